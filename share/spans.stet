@@ -1,0 +1,90 @@
+// Stretches of time after a treatment, and how to cut and join them.
+pub const minutes_per_hour = 60
+pub const minutes_per_day = 24 * minutes_per_hour
+
+// A time, counted from the end of the treatment.
+pub type Minutes = Int where 0 <= it <= 365 * minutes_per_day
+
+// A span has its first minute but not its last, so hours 0 to 24 and 24 to 48 don't overlap.
+pub data Span { from: Minutes, until: Minutes } where from < until
+
+pub fn Span.has(self, minute: Int) -> Bool { @from <= minute < @until }
+
+pub fn Span.overlaps(self, other: Span) -> Bool {
+  claim result == (any minute: Int { @has(minute) and other.has(minute) })
+
+  later_start = max(@from, other.from)
+  @has(later_start) and other.has(later_start)
+}
+
+// The time that both have, if there's any.
+pub fn Span.shared_with(self, other: Span) -> Span? {
+  claim every minute: Int {
+    (result is some(shared) and shared.has(minute)) == (@has(minute) and other.has(minute))
+  }
+
+  if not @overlaps(other) { return none }
+  Span { from: max(@from, other.from), until: min(@until, other.until) }
+}
+
+pub fn Span.has_gap_to(self, other: Span) -> Bool { @until < other.from or other.until < @from }
+
+pub spec fn covers(spans: [Span], minute: Int) -> Bool {
+  any span in spans { span.has(minute) }
+}
+
+pub spec fn are_separate(spans: [Span]) -> Bool {
+  every i in 0..spans.size {
+    every j in 0..i { spans[i].has_gap_to(spans[j]) }
+  }
+}
+
+// What's left of `spans` once `cut` is taken out.
+pub fn without(spans: [Span], cut: Span) -> List<Span> {
+  claim every minute: Int {
+    covers(result, minute) == (covers(spans, minute) and not cut.has(minute))
+  }
+
+  var left = List<Span>()
+  for done, span in spans {
+    invariant every minute: Int {
+      covers(left, minute) == (covers(spans[..done], minute) and not cut.has(minute))
+    }
+
+    if span.from < cut.from {
+      left.push(Span { from: span.from, until: min(span.until, cut.from) })
+    }
+
+    if cut.until < span.until {
+      left.push(Span { from: max(span.from, cut.until), until: span.until })
+    }
+  }
+
+  left
+}
+
+// Adds a span, making one of it and all those that it overlaps or touches.
+pub fn joined(spans: [Span], added: Span) -> List<Span> {
+  claim every minute: Int {
+    covers(result, minute) == (covers(spans, minute) or added.has(minute))
+  }
+
+  claim if are_separate(spans) { are_separate(result) }
+
+  var kept = List<Span>(), grown = added
+  for done, span in spans {
+    invariant every minute: Int {
+      (covers(kept, minute) or grown.has(minute))
+        == (covers(spans[..done], minute) or added.has(minute))
+    }
+
+    if span.has_gap_to(grown) {
+      kept.push(span)
+    } else {
+      grown = Span { from: min(grown.from, span.from), until: max(grown.until, span.until) }
+    }
+  }
+
+  kept.push(grown)
+  kept
+}
