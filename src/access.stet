@@ -1,5 +1,6 @@
 // Who may see what. Queries get their rows from these functions, and don't test the user
 // themselves. What only a dentist may do takes `Staff`, and `State.rules` holds it to that too.
+import calls
 import server/backend { User }
 import ./roles { Role }
 import ./state { State, Treatment }
@@ -7,8 +8,18 @@ import ./state { State, Treatment }
 pub fn is_dentist(user: User) -> Bool { user.role >= Role.dentist.rank }
 pub fn is_lead(user: User) -> Bool { user.role >= Role.lead.rank }
 
-// The treatments that `user` may see, with their ids, in order of name. Drafts are for dentists.
+fn may_see(user: User, saved: Treatment) -> Bool { saved.is_published or is_dentist(user) }
+
+// The treatments that `user` may see, with their ids, in order of name.
 pub fn treatments(db: State, user: User) -> List<(Text, Treatment)> {
   by_name = db.treatments.all_by(it => it.name).map(row => (row.key(), row.value()))
-  by_name.filter(((_, treatment)) => treatment.is_published or is_dentist(user))
+  by_name.filter(((_, saved)) => may_see(user, saved))
+}
+
+// To a receptionist, a draft looks just like a treatment that doesn't exist.
+pub fn treatment(db: State, user: User, id: Str) -> Treatment {
+  claim if succeeds { result.is_published or user.role >= Role.dentist.rank }
+
+  if db.treatments.get(id) is some(saved) and may_see(user, saved) { return saved }
+  fail calls.not_found("That treatment isn't in the library.")
 }

@@ -2,9 +2,10 @@ import server/access_test { Customer }
 import server/scenarios { anonymous }
 import server/two_worlds
 import ./account { joined, signed_in }
+import ./instructions { in_hours }
 import ./main { play }
 import ./people { invited }
-import ./treatments
+import ./treatments { publish }
 
 // The whole practice works on one library, so every route is shared, and this tests the roles. It
 // finds each export by itself.
@@ -32,7 +33,7 @@ test "only a dentist can tell what someone's email address is" with scenarios {
 // too.
 const only_for_dentists = """
   /_calls/* except /_calls/account/* /_calls/reset/* /_calls/session /_calls/sign_out
-  /_calls/treatments/list
+  /_calls/treatments/list /_calls/treatments/one
   """
 
 const only_for_leads = """
@@ -48,6 +49,9 @@ fn set_up_users(name: Str) -> Customer {
     (invited("dr-{name}", :dentist), invited("left-{name}", :dentist))
   lead.send(Server.people.set_disabled(leaver_id, true))
   _ = dentist.send(Server.treatments.add("Crown {name}"))
+  _ = publish(dentist, "Extraction {name}", [
+    in_hours(:avoid, "Rinsing", 0, 24), in_hours(:avoid, "Smoking", 0, 72),
+  ])
   Customer {
     people: [copy user],
     staff: [lead, copy dentist],

@@ -1,8 +1,10 @@
 // What the server saves, and the rules that it follows. Rows are held in memory, and each change is
 // synced to a log on disk before the reply is sent.
+import calls
 import server/members
 import server/saved_state
 import server/store
+import ../share/advice { Instruction }
 import ../share/names
 import ./roles { Role }
 
@@ -21,10 +23,21 @@ pub TreatmentIndexes is store.Indexes<Text, Treatment> {
   }
 }
 
+pub data InstructionIndexes { treatment: store.Index<Text>, activity: store.Index<Text> }
+
+pub InstructionIndexes is store.Indexes<Text, Instruction> {
+  fn add_keys(edit self, _id: Text, instruction: Instruction) {
+    @treatment.add(instruction.treatment_id)
+    @activity.add(names.key(instruction.activity))
+  }
+}
+
 pub type State {
   // By user id. Show these to others, and not email addresses.
   pub names: store.Table<Text, UserName> = store.Table(),
   pub treatments: store.Table<Text, Treatment, store.InMemory, TreatmentIndexes> = store.Table(),
+  pub instructions: store.Table<Text, Instruction, store.InMemory, InstructionIndexes> =
+    store.Table(),
 }
 
 pub State is store.Tables
@@ -49,15 +62,98 @@ pub State is saved_state.Stored {
   // This runs after every change. If a rule is broken, nothing is saved.
   fn rules(before: State, after: State, edit tx: saved_state.Tx) {
     // A new table won't compile until it's listed here.
-    State { names: people, treatments } = after
+    State { names: people, treatments, instructions } = after
     is_dentist = tx.role >= Role.dentist.rank
 
     only_own_name = people.all_changes(before.names, (member_id, _, _) => member_id == tx.user_id)
     tx.guard_rule("only a dentist can set someone else's name", only_own_name or is_dentist)
 
     is_library_unchanged = treatments.all_changes(before.treatments, (_, _, _) => false)
+      and instructions.all_changes(before.instructions, (_, _, _) => false)
     kept_authors =
       tx.keeps_rule("only a dentist changes the library", is_dentist or is_library_unchanged)
     proved require kept_authors
+
+    is_revised = instructions.all_changes(before.instructions, (_, old_row, new_row) => {
+      (some(earlier), some(later)) = (old_row, new_row) else return true
+      later == earlier or later.revision > earlier.revision
+    })
+
+    kept_revisions = tx.keeps_rule("every edit of an instruction is a new revision", is_revised)
+    proved require kept_revisions
+  }
+
+  // These hold of all the rows, and are also tested when a new release starts on them.
+  fn invariants(before: State, after: State, edit checks: saved_state.Checks) {
+    State { treatments, instructions, .. } = after
+
+    agrees = instructions.all_changes(before.instructions, (id, _, row) => {
+      instruction = row else return true
+      instruction.id == id and after.contradicted_sibling(instruction) is none
+    })
+
+    checks.guard_rule("a treatment never contradicts itself", agrees)
+
+    has_one_spelling = instructions.all_new_values(
+      before.instructions,
+      it => it.activity,
+      activity => {
+        after.instructions_about(activity).all(other => other.activity == activity)
+      },
+    )
+    checks.guard_rule("an activity has one spelling", has_one_spelling)
+
+    are_whole = treatments.all_changes(before.treatments, (id, _, _) => after.is_whole(id))
+      and instructions.all_old_rows(before.instructions, it => after.is_whole(it.treatment_id))
+      and instructions.all_new_values(
+        before.instructions,
+        it => it.treatment_id,
+        id => after.is_whole(id),
+      )
+    checks.guard_rule(
+      "an instruction has a treatment, and a published treatment has an instruction",
+      are_whole,
+    )
   }
 }
+
+fn State.is_whole(self, treatment_id: Str) -> Bool {
+  count = @instruction_count(treatment_id)
+  if @treatments.get(treatment_id) is some(treatment) {
+    count > 0 or not treatment.is_published
+  } else {
+    count == 0
+  }
+}
+
+// ## Finding rows
+
+pub fn State.treatment(self, id: Str) -> Treatment {
+  @treatments.get(id) else fail calls.not_found("That treatment isn't in the library.")
+}
+
+pub fn State.instruction(self, id: Str) -> Instruction {
+  @instructions.get(id) else fail calls.not_found("That instruction has been deleted.")
+}
+
+pub fn State.instructions_of(self, treatment_id: Str) -> List<Instruction> {
+  @instructions.all_with_key(it => it.treatment, treatment_id).values()
+}
+
+pub fn State.instruction_count(self, treatment_id: Str) -> Int {
+  @instructions.count_by(it => it.treatment, treatment_id)
+}
+
+pub fn State.instructions_about(self, activity: Str) -> List<Instruction> {
+  @instructions.all_with_key(it => it.activity, names.key(activity)).values()
+}
+
+// Another instruction of the same treatment that this one contradicts.
+pub fn State.contradicted_sibling(self, instruction: Instruction) -> Instruction? {
+  siblings = @instructions_of(instruction.treatment_id)
+  siblings.first_where(other => other.id != instruction.id and other.contradicts(instruction))
+}
+
+// ## Changing rows
+
+pub fn State.remove_instruction(edit self, id: Str) { @instructions.remove(id) }

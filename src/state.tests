@@ -1,11 +1,19 @@
 // These tests break each rule on purpose. The mutations never do, so nothing else would notice if a
 // rule were weakened or removed.
 
+import ../share/advice { rinsing }
+
 fn sample_state() -> State {
   var sample = State {}
   sample.treatments.insert("extraction", Treatment { name: "Extraction", is_published: true })
   sample.treatments.insert("cleaning", Treatment { name: "Cleaning" })
+  put(edit sample, rinsing("extraction", :avoid, 0, 24))
+  put(edit sample, rinsing("cleaning", :do, 2, 48))
   sample
+}
+
+fn put(edit db: State, instruction: Instruction) {
+  db.instructions.put(instruction.id, instruction)
 }
 
 // Returns the rule that Ann would break by making this edit in that role, if any.
@@ -29,4 +37,30 @@ test "only a dentist changes the library" {
   expect broken_rule(:dentist, db => db.treatments.put("crown", crown)) is none
   rule = "only a dentist changes the library"
   expect broken_rule(:receptionist, db => db.treatments.put("crown", crown)) == rule
+  expect broken_rule(:receptionist, db => db.remove_instruction("cleaning")) == rule
+}
+
+test "every edit of an instruction is a new revision" {
+  longer = rinsing("extraction", :avoid, 0, 48)
+  expect broken_rule(:dentist, db => put(edit db, Instruction { ..longer, revision: 2 })) is none
+  expect broken_rule(:dentist, db => put(edit db, longer))
+    == "every edit of an instruction is a new revision"
+}
+
+test "a treatment never contradicts itself" {
+  added = Instruction { ..rinsing("extraction", :do, 0, 1), id: "new" }
+  expect broken_rule(:dentist, db => put(edit db, added)) == "a treatment never contradicts itself"
+}
+
+test "an activity has one spelling" {
+  added = Instruction { ..rinsing("extraction", :do, 24, 48), id: "new", activity: "RINSING" }
+  expect broken_rule(:dentist, db => put(edit db, added)) == "an activity has one spelling"
+}
+
+test "an instruction has a treatment, and a published treatment has an instruction" {
+  rule = "an instruction has a treatment, and a published treatment has an instruction"
+  expect broken_rule(:dentist, db => db.remove_instruction("cleaning")) is none
+  expect broken_rule(:dentist, db => db.remove_instruction("extraction")) == rule
+  expect broken_rule(:dentist, db => db.treatments.remove("cleaning")) == rule
+  expect broken_rule(:dentist, db => put(edit db, rinsing("crown", :do, 0, 1))) == rule
 }

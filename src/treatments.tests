@@ -1,8 +1,21 @@
 import test_tabs { css }
-import server/scenarios
+import server/scenarios { TestClient }
+import ./instructions { in_hours, instructions_of, rewrite }
 import ./main { dentist, play, receptionist }
 
 with scenarios
+
+// Writes a treatment, publishes it and returns its id.
+pub fn publish(client: TestClient, name: Str, lines: [Details]) -> Text {
+  id = client.send(Server.treatments.add(name))
+  for details in lines { _ = client.send(Server.instructions.add(id, details)) }
+  client.send(Server.treatments.set_published(as_seen(client, id), true))
+  id
+}
+
+pub fn as_seen(client: TestClient, id: Str) -> Seen<Whole> {
+  Seen.of(client.send(Server.treatments.one(id)))
+}
 
 test "a dentist adds drafts, which reception doesn't see" with test_tabs {
   play(() => {
@@ -20,5 +33,35 @@ test "a dentist adds drafts, which reception doesn't see" with test_tabs {
     desk = ann.open_tab("/treatments")
     expect desk.is_visible("There are no treatments yet.") and not desk.is_visible("New treatment")
     expect ann.send(Server.treatments.add("Crown")) fails e and e.kind is :forbidden
+  })
+}
+
+test "a published treatment always has an instruction" {
+  play(() => {
+    lee = dentist()
+    expect publish(lee, "Crown", []) fails e and e.message.starts_with("Write an instruction")
+    id = publish(lee, "Filling", [in_hours(:avoid, "Eating", 0, 2)])
+    expect lee.send(Server.instructions.remove(Seen.of(instructions_of(lee, id)[0]))) fails e
+      and e.message.starts_with("A published treatment needs an instruction.")
+  })
+}
+
+test "a treatment is withdrawn from reception before it can be deleted" {
+  play(() => {
+    (lee, ann) = (dentist(), receptionist())
+    id = publish(lee, "Filling", [in_hours(:avoid, "Eating", 0, 2)])
+    expect ann.send(Server.treatments.one(id)).name == "Filling"
+    expect lee.send(Server.treatments.remove(as_seen(lee, id))) fails e
+      and e.message.starts_with("Withdraw")
+    lee.send(Server.treatments.set_published(as_seen(lee, id), false))
+    expect ann.send(Server.treatments.one(id)) fails e and e.kind is :not_found
+
+    stale = as_seen(lee, id)
+    rewrite(lee, id, in_hours(:avoid, "Eating", 0, 3))
+    expect lee.send(Server.treatments.set_published(stale, true)) fails e
+      and e.code == "changed_elsewhere"
+    expect lee.send(Server.treatments.remove(stale)) fails e and e.code == "changed_elsewhere"
+    lee.send(Server.treatments.remove(as_seen(lee, id)))
+    expect lee.send(Server.treatments.list()).is_empty()
   })
 }

@@ -1,0 +1,35 @@
+// What a dentist tells a patient after a treatment.
+import json { Json }
+import ./names
+import ./spans { Span }
+
+pub table Stance | label: Str {
+  do             | "Do"
+  avoid          | "Avoid"
+}
+
+pub type Activity = Text where names.is_valid(it), "Name the activity, in up to 60 characters."
+pub type Note = Text where it.char_count() <= 300, "Keep it to 300 characters."
+
+// `revision` goes up with each edit, so an instruction that's changed back is still a new one.
+pub data Instruction {
+  key id: Text,
+  treatment_id: Text,
+  activity: Activity,
+  stance: Stance,
+  span: Span,
+  note: Note = "",
+  revision: Int = 1,
+}
+
+// Whoever may see an instruction may see all of it.
+pub Instruction is Json
+
+pub fn Instruction.contradicts(self, other: Instruction) -> Bool {
+  claim result
+    == (@activity == other.activity
+      and @stance != other.stance
+      and any minute: Int { @span.has(minute) and other.span.has(minute) })
+
+  @stance != other.stance and @span.overlaps(other.span) and @activity == other.activity
+}

@@ -1,0 +1,14 @@
+import ./spans { hours }
+
+// An instruction about rinsing, from a treatment of its own that has the same id.
+pub fn rinsing(id: Str, stance: Stance, from: Int, until: Int) -> Instruction {
+  Instruction { id, treatment_id: id, activity: "Rinsing", stance, span: hours(from, until) }
+}
+
+test "a contradiction takes the same activity, opposite stances and some time in common" {
+  first_day = rinsing("a", :avoid, 0, 24)
+  expect first_day.contradicts(rinsing("b", :do, 23, 48))
+  expect not first_day.contradicts(rinsing("b", :do, 24, 48))
+  expect not first_day.contradicts(rinsing("b", :avoid, 0, 48))
+  expect not first_day.contradicts(Instruction { ..rinsing("b", :do, 0, 48), activity: "Flossing" })
+}

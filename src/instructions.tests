@@ -1,0 +1,86 @@
+import server/scenarios { TestClient }
+import ./main { dentist, play }
+import ./treatments { publish }
+
+with scenarios
+
+pub fn in_hours(stance: Stance, activity: Str, from: Int, until: Int, note: Str = "") -> Details {
+  Details { activity, stance, from: Length { amount: from }, until: Length { amount: until }, note }
+}
+
+pub fn instructions_of(client: TestClient, treatment_id: Str) -> List<Instruction> {
+  client.send(Server.treatments.one(treatment_id)).lines.map(line => line.instruction)
+}
+
+// Rewrites the instruction that a treatment lists first.
+pub fn rewrite(client: TestClient, treatment_id: Str, details: Details) {
+  saved = instructions_of(client, treatment_id)[0]
+  _ = client.send(Server.instructions.update(saved.id, Edit.of(Details(saved), details)))
+}
+
+test "a form shows any time exactly" (time: Minutes) { expect Length(time).minutes() == time }
+
+test "hours that run backward or past a year are refused" {
+  play(() => {
+    lee = dentist()
+    id = lee.send(Server.treatments.add("Extraction"))
+    for until in [0, 5] {
+      expect lee.send(Server.instructions.add(id, in_hours(:avoid, "Rinsing", 5, until))) fails e
+        and e.message == "An instruction has to end later than it starts."
+    }
+
+    for until in [8761, 1 << 52] {
+      expect lee.send(Server.instructions.add(id, in_hours(:avoid, "Rinsing", 0, until))) fails e
+        and e.message.contains("within 365 days")
+    }
+
+    _ = lee.send(Server.instructions.add(id, in_hours(:avoid, "Rinsing", 0, 8760)))
+  })
+}
+
+test "a treatment can't contradict itself, however the activity is typed" {
+  play(() => {
+    lee = dentist()
+    id = publish(lee, "Extraction", [in_hours(:avoid, "Rinsing", 0, 24)])
+    expect lee.send(Server.instructions.add(id, in_hours(:do, " RINSING", 23, 48))) fails e
+      and e.message.starts_with("Extraction already says “Avoid: Rinsing” for the first 24 hours")
+    _ = lee.send(Server.instructions.add(id, in_hours(:do, " RINSING", 24, 48)))
+    expect instructions_of(lee, id).map(it => it.activity) == ["Rinsing", "Rinsing"]
+    expect rewrite(lee, id, in_hours(:avoid, "Rinsing", 0, 25)) fails e
+      and e.message.contains("contradict itself")
+
+    // An instruction doesn't contradict what it used to say.
+    rewrite(lee, id, in_hours(:do, "Rinsing", 0, 24))
+  })
+}
+
+test "only a real change makes a new revision" {
+  play(() => {
+    lee = dentist()
+    id = publish(lee, "Extraction", [in_hours(:avoid, "Rinsing", 0, 24)])
+    rewrite(lee, id, Details {
+      ..in_hours(:avoid, "Rinsing", 0, 24),
+      until: Length { amount: 1, unit: :days },
+    })
+
+    expect instructions_of(lee, id)[0].revision == 1
+    rewrite(lee, id, in_hours(:avoid, "Rinsing", 0, 24, note: "It protects the clot."))
+    expect instructions_of(lee, id)[0].revision == 2
+  })
+}
+
+test "a screen that's behind can't delete or overwrite an edited instruction" {
+  play(() => {
+    (lee, kim) = (dentist(), dentist("kim"))
+    id = publish(lee, "Extraction", [
+      in_hours(:avoid, "Rinsing", 0, 24), in_hours(:avoid, "Smoking", 0, 72),
+    ])
+    seen = instructions_of(kim, id)[0]
+    rewrite(lee, id, in_hours(:avoid, "Rinsing", 0, 48))
+    change = Edit.of(Details(seen), in_hours(:avoid, "Rinsing", 0, 12))
+    expect kim.send(Server.instructions.update(seen.id, change)) fails e
+      and e.code == "changed_elsewhere"
+    expect kim.send(Server.instructions.remove(Seen.of(seen))) fails e
+      and e.code == "changed_elsewhere"
+  })
+}
