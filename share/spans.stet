@@ -88,3 +88,14 @@ pub fn joined(spans: [Span], added: Span) -> List<Span> {
   kept.push(grown)
   kept
 }
+
+// The end of the treatment, and each time at which a span starts or ends, in order.
+pub fn turning_points(spans: [Span]) -> List<Minutes> {
+  var times: List<Minutes> = [0]
+  for span in spans {
+    if not times.has(span.from) { times.push(span.from) }
+    if not times.has(span.until) { times.push(span.until) }
+  }
+
+  times.sorted()
+}

@@ -17,3 +17,5 @@ test "a span joins those that it overlaps or touches" {
     == [hours(9, 10), hours(0, 8)]
   expect joined([hours(0, 72)], hours(2, 24)) == [hours(0, 72)]
 }
+
+expect turning_points([hours(3, 4), hours(1, 3)]) == [0, 60, 180, 240]

@@ -2,6 +2,14 @@
 
 @palette { color: #0e7490 }
 
+:root {
+  --do: light-dark(#14603c, #8fe0b4);
+  --do-wash: light-dark(#dcf4e6, #14352a);
+  --avoid: light-dark(#a3232f, #ffb0b3);
+  --avoid-wash: light-dark(#fde5e4, #451d22);
+}
+
+h1, h2, h3, p, small { overflow-wrap: anywhere }
 .tooth { width: 1.5rem; height: 1.5rem; fill: none; stroke: currentColor; stroke-width: 2; stroke-linejoin: round }
 
 /* Signing in */

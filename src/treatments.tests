@@ -65,3 +65,31 @@ test "a treatment is withdrawn from reception before it can be deleted" {
     expect lee.send(Server.treatments.list()).is_empty()
   })
 }
+
+test "a dentist creates, publishes, renames, withdraws and deletes a treatment" with test_tabs {
+  play(() => {
+    tab = dentist().open_tab("/treatments")
+    tab.click("New treatment")
+    tab.type("Name", "Extraction")
+    tab.click("Create draft")
+    expect tab.is_disabled("Publish")
+    tab.click("Add an instruction")
+    tab.type("Activity", "Rinsing")
+    tab.click("Add")
+    tab.click("Publish")
+    tab.click("Rename")
+    tab.type("Name", "Simple extraction")
+    tab.click("Save")
+
+    desk = receptionist().open_tab("/treatments")
+    expect desk.texts(css("tbody td")) == ["Simple extraction", "Published", "1"]
+    desk.click("Simple extraction")
+    expect desk.texts(css(".summary")) == ["Rinsing for the first 24 hours"]
+    expect desk.count(css("main button")) == 0
+
+    tab.click("Withdraw")
+    tab.click("Delete")
+    tab.click("Delete it")
+    expect tab.is_visible("There are no treatments yet.")
+  })
+}

@@ -9,6 +9,7 @@ import ./library_screen
 import ./people_screen
 import ./reset_screens
 import ./sign_in { SignInForm }
+import ./treatment_screen
 
 const config = site.Config {}
 

@@ -1,10 +1,11 @@
 // The list of treatments, to which a dentist can add.
 import icons { Icon }
+import router
 import extra/data_table { DataTable }
 import widgets/dialog
 import ../../src/account
 import ../../src/treatments
-import ./layout { Field, Shell }
+import ./layout { Field, FormButtons, Shell }
 
 view LibraryScreen() at "/treatments" in Shell {
   live me = await Server.account.me()
@@ -12,6 +13,7 @@ view LibraryScreen() at "/treatments" in Shell {
   live columns = [
     data_table.column("name", "Treatment", cell_class: "wrap"),
     data_table.column("is_published", "Status", searchable: false),
+    data_table.column("instruction_count", "Instructions", searchable: false),
   ]
   live table = data_table.table(@listed, treatment => treatment.id, @columns)
   var is_adding = false
@@ -52,8 +54,8 @@ view NewTreatmentDialog(on.close) {
   <dialog.Dialog aria-label="Add a treatment" on.close={on.close()}>
     <form
       on.submit={
-        _ = await Server.treatments.add(form)
-        on.close()
+        id = await Server.treatments.add(form)
+        router.push("/treatments/{id}")
       }
     >
       <h2>"Add a treatment"</h2>
@@ -68,10 +70,7 @@ view NewTreatmentDialog(on.close) {
       <p class="muted">
         "Reception won't see it until you've written its instructions and published it."
       </p>
-      <footer>
-        <button type="button" on.click={on.close()}>"Cancel"</button>
-        <button class="primary">"Create draft"</button>
-      </footer>
+      <FormButtons accept="Create draft" on.cancel={on.close()}/>
     </form>
   </dialog.Dialog>
 }
