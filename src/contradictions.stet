@@ -1,0 +1,159 @@
+// Finds the instructions that disagree, and works out which of those disagreements are settled.
+import json { Json }
+import ../share/advice { Instruction, Stance }
+
+pub data Contradiction { to_do: Instruction, to_avoid: Instruction }
+
+pub Contradiction is Json
+
+// The two instructions' ids, which stay the same through any edit.
+pub type Pair = (Text, Text)
+
+pub fn Contradiction.pair(self) -> Pair { (@to_do.id, @to_avoid.id) }
+
+// A ruling keeps both instructions as the dentist saw them, and counts only while they're the same.
+// So nothing has to remember to reopen it.
+pub data Ruling { about: Contradiction, winner: Stance }
+
+pub type Rulings = Map<Pair, Ruling>
+pub type Status = open | reopened | circular | settled
+
+pub fn find(instructions: [Instruction]) -> List<Contradiction> {
+  // It misses none.
+  claim every a in instructions {
+    every b in instructions {
+      if a.stance is :do and a.contradicts(b) {
+        result.has(Contradiction { to_do: a, to_avoid: b })
+      }
+    }
+  }
+
+  // It makes none up.
+  claim every found in result {
+    instructions.has(found.to_do)
+      and instructions.has(found.to_avoid)
+      and found.to_do.stance is :do
+      and found.to_do.contradicts(found.to_avoid)
+  }
+
+  var all = List<Contradiction>()
+  for to_do in instructions {
+    if to_do.stance is not :do { continue }
+    for to_avoid in instructions {
+      if to_do.contradicts(to_avoid) { all.push(Contradiction { to_do, to_avoid }) }
+    }
+  }
+
+  all
+}
+
+// Whether the two disagree, and a dentist has ruled for the first, as they both read now.
+pub fn beats(rulings: Rulings, winner: Instruction, loser: Instruction) -> Bool {
+  claim result
+    == (winner.contradicts(loser)
+      and if winner.stance is :do {
+        rulings.get((winner.id, loser.id))
+          == Ruling { about: Contradiction { to_do: winner, to_avoid: loser }, winner: :do }
+      } else {
+        rulings.get((loser.id, winner.id))
+          == Ruling { about: Contradiction { to_do: loser, to_avoid: winner }, winner: :avoid }
+      })
+
+  if not winner.contradicts(loser) { return false }
+  ruled = if winner.stance is :do {
+    ruled_for(rulings, winner, loser)
+  } else {
+    ruled_for(rulings, loser, winner)
+  }
+
+  ruled == winner.stance
+}
+
+fn ruled_for(rulings: Rulings, to_do: Instruction, to_avoid: Instruction) -> Stance? {
+  ruling = try rulings.get((to_do.id, to_avoid.id))
+  if ruling.about.to_do == to_do and ruling.about.to_avoid == to_avoid {
+    ruling.winner
+  } else {
+    none
+  }
+}
+
+// Four instructions for the same time, where each beats the next and the last beats the first.
+// Every pair has its ruling, and yet there's no winner. Any longer circle has one of these in it.
+pub spec fn is_circle(
+  rulings: Rulings,
+  a: Instruction,
+  b: Instruction,
+  c: Instruction,
+  d: Instruction,
+) -> Bool {
+  beats(rulings, a, b)
+    and beats(rulings, b, c)
+    and beats(rulings, c, d)
+    and beats(rulings, d, a)
+    and a.span.overlaps(c.span)
+    and b.span.overlaps(d.span)
+}
+
+fn circle_from(
+  rulings: Rulings,
+  among: [Instruction],
+  a: Instruction,
+  b: Instruction,
+) -> List<Instruction>? {
+  claim (result is not none) == (any c in among {
+    any d in among { is_circle(rulings, a, b, c, d) }
+  })
+
+  if not beats(rulings, a, b) { return none }
+  for c in among {
+    if not (a.span.overlaps(c.span) and beats(rulings, b, c)) { continue }
+    for d in among {
+      if b.span.overlaps(d.span) and beats(rulings, c, d) and beats(rulings, d, a) {
+        return [a, b, c, d]
+      }
+    }
+  }
+
+  none
+}
+
+// A circle that this contradiction's ruling is part of, beginning with its winner.
+pub fn Contradiction.circle(self, rulings: Rulings, among: [Instruction]) -> List<Instruction>? {
+  if beats(rulings, @to_do, @to_avoid) {
+    circle_from(rulings, among, @to_do, @to_avoid)
+  } else {
+    circle_from(rulings, among, @to_avoid, @to_do)
+  }
+}
+
+// `among` is the instructions that it's read with, which are a sheet's or the whole library's.
+pub fn Contradiction.status(self, rulings: Rulings, among: [Instruction]) -> Status {
+  if not rulings.has(@pair()) { return :open }
+  if ruled_for(rulings, @to_do, @to_avoid) is none { return :reopened }
+  if @circle(rulings, among) is none { :settled } else { :circular }
+}
+
+pub spec fn all_are_ruled(rulings: Rulings, among: [Instruction]) -> Bool {
+  every a in among {
+    every b in among {
+      if a.contradicts(b) { beats(rulings, a, b) or beats(rulings, b, a) }
+    }
+  }
+}
+
+pub spec fn has_circle(rulings: Rulings, among: [Instruction]) -> Bool {
+  any a in among {
+    any b in among {
+      any c in among {
+        any d in among { is_circle(rulings, a, b, c, d) }
+      }
+    }
+  }
+}
+
+pub fn unsettled(rulings: Rulings, among: [Instruction]) -> List<Contradiction> {
+  claim result.is_empty() == (all_are_ruled(rulings, among) and not has_circle(rulings, among))
+
+  find(among).filter(found => found.status(rulings, among) != :settled)
+}
