@@ -64,7 +64,7 @@ pub fn without(spans: [Span], cut: Span) -> List<Span> {
 }
 
 // Adds a span, making one of it and all those that it overlaps or touches.
-pub fn joined(spans: [Span], added: Span) -> List<Span> {
+fn joined(spans: [Span], added: Span) -> List<Span> {
   claim every minute: Int {
     covers(result, minute) == (covers(spans, minute) or added.has(minute))
   }
@@ -87,6 +87,21 @@ pub fn joined(spans: [Span], added: Span) -> List<Span> {
 
   kept.push(grown)
   kept
+}
+
+// The same minutes, in as few spans as will hold them.
+pub fn union(spans: [Span]) -> List<Span> {
+  claim every minute: Int { covers(result, minute) == covers(spans, minute) }
+  claim are_separate(result)
+
+  var merged = List<Span>()
+  for done, span in spans {
+    invariant every minute: Int { covers(merged, minute) == covers(spans[..done], minute) }
+
+    merged = joined(merged, span)
+  }
+
+  merged
 }
 
 // The end of the treatment, and each time at which a span starts or ends, in order.

@@ -1,0 +1,191 @@
+// Merges the instructions of several treatments into one timeline.
+import ../share/advice { Activity, Instruction, Stance }
+import ../share/spans { Span, are_separate, covers }
+import ./contradictions { Rulings, all_are_ruled, beats, has_circle }
+import ./winners { is_always_decided }
+
+// All the times at which a patient should do an activity, or else all those at which they
+// shouldn't.
+pub data Track { activity: Activity, stance: Stance, spans: List<Span>, notes: List<TimedNote> }
+
+// A note keeps its own hours, which may be fewer than its track's.
+pub data TimedNote { text: Text, span: Span }
+
+pub spec fn says(tracks: [Track], activity: Str, stance: Stance, minute: Int) -> Bool {
+  any track in tracks {
+    track.activity == activity and track.stance == stance and covers(track.spans, minute)
+  }
+}
+
+// An instruction stands for each of its minutes in which nothing that beats it applies.
+pub spec fn stands(
+  rulings: Rulings,
+  all: [Instruction],
+  instruction: Instruction,
+  minute: Int,
+) -> Bool {
+  instruction.span.has(minute) and not any other in all {
+    other.span.has(minute) and beats(rulings, other, instruction)
+  }
+}
+
+pub fn merge(rulings: Rulings, all: [Instruction]) -> List<Track>? {
+  // There's a timeline exactly when every contradiction is settled.
+  claim (result is not none) == (all_are_ruled(rulings, all) and not has_circle(rulings, all))
+
+  // It never requires and forbids the same activity at once.
+  claim if result is some(made) {
+    every a in made {
+      every b in made {
+        every minute: Int {
+          if a.activity == b.activity and covers(a.spans, minute) and covers(b.spans, minute) {
+            a.stance == b.stance
+          }
+        }
+      }
+    }
+  }
+
+  // No instruction is shortened, except where it lost a ruling.
+  claim if result is some(made) {
+    every it in all {
+      every minute: Int {
+        if stands(rulings, all, it, minute) { says(made, it.activity, it.stance, minute) }
+      }
+    }
+  }
+
+  // It says nothing else.
+  claim if result is some(made) {
+    every track in made {
+      every minute: Int {
+        if covers(track.spans, minute) {
+          any it in all {
+            it.activity == track.activity
+              and it.stance == track.stance
+              and stands(rulings, all, it, minute)
+          }
+        }
+      }
+    }
+  }
+
+  // However the rulings fall, a patient is never left with no advice where a treatment gave some.
+  claim if result is some(made) {
+    every it in all {
+      every minute: Int {
+        if it.span.has(minute) {
+          says(made, it.activity, :do, minute) or says(made, it.activity, :avoid, minute)
+        }
+      }
+    }
+  }
+
+  // Instructions that agree and overlap have become one.
+  claim if result is some(made) { are_merged(made) }
+
+  if not contradictions.unsettled(rulings, all).is_empty() { return none }
+  prove every it in all { is_always_decided(rulings, all, it) } by {
+    winners.always_a_winner(rulings, all, it)
+  }
+
+  tracks_of(rulings, all)
+}
+
+spec fn are_merged(tracks: [Track]) -> Bool {
+  every i in 0..tracks.size {
+    are_separate(tracks[i].spans) and every j in 0..i {
+      tracks[i].activity != tracks[j].activity or tracks[i].stance != tracks[j].stance
+    }
+  }
+}
+
+fn Track.is_for(self, instruction: Instruction) -> Bool {
+  @activity == instruction.activity and @stance == instruction.stance
+}
+
+spec fn Track.is_exact(self, rulings: Rulings, all: [Instruction]) -> Bool {
+  every minute: Int {
+    covers(@spans, minute) == (any it in all { @is_for(it) and stands(rulings, all, it, minute) })
+  }
+}
+
+fn tracks_of(rulings: Rulings, all: [Instruction]) -> List<Track> {
+  claim every track in result { track.is_exact(rulings, all) }
+  claim every it in all {
+    any track in result { track.is_for(it) }
+  }
+
+  claim are_merged(result)
+
+  var tracks = List<Track>()
+  for instruction in all {
+    if tracks.any(track => track.is_for(instruction)) { continue }
+    tracks.push(track_for(rulings, all, instruction.activity, instruction.stance))
+  }
+
+  tracks
+}
+
+fn track_for(rulings: Rulings, all: [Instruction], activity: Activity, stance: Stance) -> Track {
+  claim result.activity == activity and result.stance == stance
+  claim result.is_exact(rulings, all) and are_separate(result.spans)
+
+  sources = all.filter(it => it.activity == activity and it.stance == stance)
+  Track {
+    activity,
+    stance,
+    spans: joined_spans(rulings, all, sources),
+    notes: notes_of(rulings, all, sources),
+  }
+}
+
+// The times at which any of `sources` stands.
+fn joined_spans(rulings: Rulings, all: [Instruction], sources: [Instruction]) -> List<Span> {
+  claim every minute: Int {
+    covers(result, minute) == (any it in sources { stands(rulings, all, it, minute) })
+  }
+
+  claim are_separate(result)
+
+  var pieces = List<Span>()
+  for done, source in sources {
+    invariant every minute: Int {
+      covers(pieces, minute) == (any it in sources[..done] { stands(rulings, all, it, minute) })
+    }
+
+    pieces.append(standing_spans(rulings, all, source))
+  }
+
+  spans.union(pieces)
+}
+
+fn standing_spans(rulings: Rulings, all: [Instruction], instruction: Instruction) -> List<Span> {
+  claim every minute: Int {
+    covers(result, minute) == stands(rulings, all, instruction, minute)
+  }
+
+  var left: List<Span> = [instruction.span]
+  for done, other in all {
+    invariant every minute: Int {
+      covers(left, minute) == stands(rulings, all[..done], instruction, minute)
+    }
+
+    if beats(rulings, other, instruction) { left = spans.without(left, other.span) }
+  }
+
+  left
+}
+
+// A note goes wherever its instruction stands, and one that two treatments share is given once.
+fn notes_of(rulings: Rulings, all: [Instruction], sources: [Instruction]) -> List<TimedNote> {
+  var notes = List<TimedNote>()
+  for text in Set.of(sources.map(it => it.note)) {
+    if text.is_empty() { continue }
+    for span in joined_spans(rulings, all, sources.filter(it => it.note == text)) {
+      notes.push(TimedNote { text, span })
+    }
+  }
+
+  notes.sorted_by(note => note.span.from)
+}
