@@ -2,8 +2,9 @@
 // themselves. What only a dentist may do takes `Staff`, and `State.rules` holds it to that too.
 import calls
 import server/backend { User }
+import server/private_rows
 import ./roles { Role }
-import ./state { State, Treatment }
+import ./state { SignedRuling, State, Treatment }
 
 pub fn is_dentist(user: User) -> Bool { user.role >= Role.dentist.rank }
 pub fn is_lead(user: User) -> Bool { user.role >= Role.lead.rank }
@@ -22,4 +23,12 @@ pub fn treatment(db: State, user: User, id: Str) -> Treatment {
 
   if db.treatments.get(id) is some(saved) and may_see(user, saved) { return saved }
   fail calls.not_found("That treatment isn't in the library.")
+}
+
+// A dentist may write anything in a reason, even about a patient, so only dentists can read one.
+pub fn reason(rank: Int, signed: SignedRuling) -> Text? {
+  claim if result is not none { rank >= Role.dentist.rank }
+
+  if rank < Role.dentist.rank { return none }
+  signed.reason.read(private_rows.read_as(signed.reason.owner))
 }

@@ -1,3 +1,4 @@
+import calls { Seen }
 import server/access_test { Customer }
 import server/scenarios { anonymous }
 import server/two_worlds
@@ -5,6 +6,7 @@ import ./account { joined, signed_in }
 import ./instructions { in_hours }
 import ./main { play }
 import ./people { invited }
+import ./rulings { first_case, publish_rivals }
 import ./treatments { publish }
 
 // The whole practice works on one library, so every route is shared, and this tests the roles. It
@@ -20,11 +22,42 @@ test "only a dentist can tell what someone's email address is" with scenarios {
   set_time_limit(5m)
   two_worlds.run(play, worlds => {
     (admin, (bo, _)) = (signed_in("admin"), invited("bo"))
+    _ = publish_rivals(admin)
     _ = worlds.secretly_either(
       owner: admin,
       outsiders: [bo, anonymous()],
       () => admin.post_call(Server.people.invite("Ann", "ann@example.com", :receptionist)),
       () => admin.post_call(Server.people.invite("Ann", "amy@example.com", :receptionist)),
+    )
+  })
+}
+
+test "only a dentist can tell what the reason for a ruling was" with scenarios {
+  set_time_limit(5m)
+  two_worlds.run(play, worlds => {
+    ((lee, _), (ann, _)) = (invited("lee", :dentist), invited("ann"))
+    _ = publish_rivals(lee)
+    seen = Seen.of(first_case(lee).question)
+    _ = worlds.secretly_either(
+      owner: lee,
+      outsiders: [ann, anonymous()],
+      () => lee.post_call(Server.rulings.decide(seen, :avoid, "The clot comes first.")),
+      () => lee.post_call(Server.rulings.decide(seen, :avoid, "We had a dry socket.")),
+    )
+  })
+}
+
+test "only a dentist can tell what a draft says" with scenarios {
+  set_time_limit(5m)
+  two_worlds.run(play, worlds => {
+    ((lee, _), (ann, _)) = (invited("lee", :dentist), invited("ann"))
+    _ = publish_rivals(lee)
+    draft = lee.send(Server.treatments.add("Crown"))
+    _ = worlds.secretly_either(
+      owner: lee,
+      outsiders: [ann, anonymous()],
+      () => lee.post_call(Server.instructions.add(draft, in_hours(:do, "Rinsing", 0, 5))),
+      () => lee.post_call(Server.instructions.add(draft, in_hours(:avoid, "Toffee", 0, 9))),
     )
   })
 }
@@ -50,8 +83,14 @@ fn set_up_users(name: Str) -> Customer {
   lead.send(Server.people.set_disabled(leaver_id, true))
   _ = dentist.send(Server.treatments.add("Crown {name}"))
   _ = publish(dentist, "Extraction {name}", [
-    in_hours(:avoid, "Rinsing", 0, 24), in_hours(:avoid, "Smoking", 0, 72),
+    in_hours(:avoid, "Rinsing {name}", 0, 24),
+    in_hours(:avoid, "Smoking", 0, 72),
   ])
+  _ = publish(dentist, "Cleaning {name}", [in_hours(:do, "Rinsing {name}", 2, 48)])
+  for open in dentist.send(Server.rulings.list()).filter(it => it.status is :open) {
+    dentist.send(Server.rulings.decide(Seen.of(open.question), :avoid, ""))
+  }
+
   Customer {
     people: [copy user],
     staff: [lead, copy dentist],

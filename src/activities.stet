@@ -5,12 +5,5 @@ import ./state { State }
 pub data Listed { key name: Text }
 
 export query list(_: Staff, db: State) -> List<Listed> {
-  var activities = List<Listed>()
-  for instruction in db.instructions.all_by(it => it.activity).values() {
-    if activities.last()?.name != instruction.activity {
-      activities.push(Listed { name: instruction.activity })
-    }
-  }
-
-  activities
+  db.instructions_by_activity().map(related => Listed { name: related[0].activity })
 }

@@ -7,6 +7,7 @@ import ./activities
 import ./instructions
 import ./people
 import ./reset
+import ./rulings
 import ./state { database }
 import ./treatments
 
@@ -24,6 +25,7 @@ pub fn add(edit router: backend.Router) {
   instructions.add_routes(edit router)
   people.add_routes(edit router)
   reset.add_routes(edit router)
+  rulings.add_routes(edit router)
   treatments.add_routes(edit router)
   backend.add_sign_out(edit router, database)
   router.background(() => account_mail.send_codes(database))

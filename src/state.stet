@@ -2,10 +2,12 @@
 // synced to a log on disk before the reply is sent.
 import calls
 import server/members
+import server/private_rows { Private }
 import server/saved_state
 import server/store
 import ../share/advice { Instruction }
 import ../share/names
+import ./contradictions { Pair, Ruling, Rulings }
 import ./roles { Role }
 
 // A form shows the message that follows each `where`.
@@ -32,12 +34,31 @@ pub InstructionIndexes is store.Indexes<Text, Instruction> {
   }
 }
 
+// `id` is new for each ruling, so that a dentist can't replace one that they haven't seen.
+pub data SignedRuling {
+  id: Text,
+  ruling: Ruling,
+  dentist_id: Text,
+  at: Moment,
+  reason: Private<Text>,
+}
+
+pub data RulingIndexes { instruction: store.Index<Text> }
+
+pub RulingIndexes is store.Indexes<Pair, SignedRuling> {
+  fn add_keys(edit self, pair: Pair, _signed: SignedRuling) {
+    @instruction.add(pair.0)
+    @instruction.add(pair.1)
+  }
+}
+
 pub type State {
   // By user id. Show these to others, and not email addresses.
   pub names: store.Table<Text, UserName> = store.Table(),
   pub treatments: store.Table<Text, Treatment, store.InMemory, TreatmentIndexes> = store.Table(),
   pub instructions: store.Table<Text, Instruction, store.InMemory, InstructionIndexes> =
     store.Table(),
+  pub rulings: store.Table<Pair, SignedRuling, store.InMemory, RulingIndexes> = store.Table(),
 }
 
 pub State is store.Tables
@@ -62,7 +83,7 @@ pub State is saved_state.Stored {
   // This runs after every change. If a rule is broken, nothing is saved.
   fn rules(before: State, after: State, edit tx: saved_state.Tx) {
     // A new table won't compile until it's listed here.
-    State { names: people, treatments, instructions } = after
+    State { names: people, treatments, instructions, rulings } = after
     is_dentist = tx.role >= Role.dentist.rank
 
     only_own_name = people.all_changes(before.names, (member_id, _, _) => member_id == tx.user_id)
@@ -70,6 +91,7 @@ pub State is saved_state.Stored {
 
     is_library_unchanged = treatments.all_changes(before.treatments, (_, _, _) => false)
       and instructions.all_changes(before.instructions, (_, _, _) => false)
+      and rulings.all_changes(before.rulings, (_, _, _) => false)
     kept_authors =
       tx.keeps_rule("only a dentist changes the library", is_dentist or is_library_unchanged)
     proved require kept_authors
@@ -81,6 +103,26 @@ pub State is saved_state.Stored {
 
     kept_revisions = tx.keeps_rule("every edit of an instruction is a new revision", is_revised)
     proved require kept_revisions
+
+    is_current = rulings.all_changes(before.rulings, (pair, _, row) => {
+      signed = row else return true
+      signed.dentist_id == tx.user_id
+        and instructions.get(pair.0) == signed.ruling.about.to_do
+        and instructions.get(pair.1) == signed.ruling.about.to_avoid
+    })
+
+    kept_current = tx.keeps_rule(
+      "a dentist rules in their own name, on the instructions as they are",
+      is_current,
+    )
+    proved require kept_current
+
+    is_reopened = instructions.all_changes(before.instructions, (id, _, row) => {
+      after.rulings_on(id)
+        .all(it => row is some(edited) and it.about.to_do != edited and it.about.to_avoid != edited)
+    })
+
+    tx.guard_rule("no ruling outlasts a change to either instruction", is_reopened)
   }
 
   // These hold of all the rows, and are also tested when a new release starts on them.
@@ -148,6 +190,25 @@ pub fn State.instructions_about(self, activity: Str) -> List<Instruction> {
   @instructions.all_with_key(it => it.activity, names.key(activity)).values()
 }
 
+// Every instruction, in a list for each activity, in order of name.
+pub fn State.instructions_by_activity(self) -> List<List<Instruction>> {
+  var groups = Map<Text, List<Instruction>>()
+  for instruction in @instructions.all_by(it => it.activity).values() {
+    groups.get_or_insert(instruction.activity, []).push(instruction)
+  }
+
+  groups.values()
+}
+
+// This includes the rulings that an edit has reopened.
+pub fn State.all_rulings(self) -> Rulings {
+  Map.of(@rulings.all().to_list(), ((pair, signed)) => (pair, signed.ruling))
+}
+
+fn State.rulings_on(self, instruction_id: Str) -> List<Ruling> {
+  @rulings.all_with_key(it => it.instruction, instruction_id).map(row => row.value().ruling)
+}
+
 // Another instruction of the same treatment that this one contradicts.
 pub fn State.contradicted_sibling(self, instruction: Instruction) -> Instruction? {
   siblings = @instructions_of(instruction.treatment_id)
@@ -156,4 +217,23 @@ pub fn State.contradicted_sibling(self, instruction: Instruction) -> Instruction
 
 // ## Changing rows
 
-pub fn State.remove_instruction(edit self, id: Str) { @instructions.remove(id) }
+pub fn State.remove_treatment(edit self, id: Str) {
+  for instruction in @instructions_of(id) {
+    invariant @has_no_new_rulings(old self)
+
+    @remove_instruction(instruction.id)
+  }
+
+  @treatments.remove(id)
+}
+
+spec fn State.has_no_new_rulings(self, before: State) -> Bool {
+  every pair: Pair {
+    @rulings.row(pair) is none or identical(@rulings.row(pair), before.rulings.row(pair))
+  }
+}
+
+pub fn State.remove_instruction(edit self, id: Str) {
+  for pair in @rulings.all_with_key(it => it.instruction, id).keys() { @rulings.remove(pair) }
+  @instructions.remove(id)
+}

@@ -2,6 +2,7 @@
 // rule were weakened or removed.
 
 import ../share/advice { rinsing }
+import ./contradictions { Contradiction }
 
 fn sample_state() -> State {
   var sample = State {}
@@ -9,7 +10,25 @@ fn sample_state() -> State {
   sample.treatments.insert("cleaning", Treatment { name: "Cleaning" })
   put(edit sample, rinsing("extraction", :avoid, 0, 24))
   put(edit sample, rinsing("cleaning", :do, 2, 48))
+  sign(edit sample, "kim", revision: 1)
   sample
+}
+
+fn sign(edit db: State, dentist_id: Str, revision: Int = 1) {
+  to_do = Instruction { ..rinsing("cleaning", :do, 2, 48), revision }
+  ruling = Ruling {
+    about: Contradiction { to_do, to_avoid: rinsing("extraction", :avoid, 0, 24) },
+    winner: :avoid,
+  }
+
+  reason = Private(dentist_id, Text(""))
+  db.rulings.put(ruling.about.pair(), SignedRuling {
+    id: "1",
+    ruling,
+    dentist_id,
+    at: Moment.epoch(),
+    reason,
+  })
 }
 
 fn put(edit db: State, instruction: Instruction) {
@@ -38,6 +57,7 @@ test "only a dentist changes the library" {
   rule = "only a dentist changes the library"
   expect broken_rule(:receptionist, db => db.treatments.put("crown", crown)) == rule
   expect broken_rule(:receptionist, db => db.remove_instruction("cleaning")) == rule
+  expect broken_rule(:receptionist, db => sign(edit db, "ann")) == rule
 }
 
 test "every edit of an instruction is a new revision" {
@@ -63,4 +83,16 @@ test "an instruction has a treatment, and a published treatment has an instructi
   expect broken_rule(:dentist, db => db.remove_instruction("extraction")) == rule
   expect broken_rule(:dentist, db => db.treatments.remove("cleaning")) == rule
   expect broken_rule(:dentist, db => put(edit db, rinsing("crown", :do, 0, 1))) == rule
+}
+
+test "a dentist rules in their own name, on the instructions as they are" {
+  rule = "a dentist rules in their own name, on the instructions as they are"
+  expect broken_rule(:dentist, db => sign(edit db, "ann")) is none
+  expect broken_rule(:dentist, db => sign(edit db, "bo")) == rule
+  expect broken_rule(:dentist, db => sign(edit db, "ann", revision: 2)) == rule
+}
+
+test "no ruling outlasts a change to either instruction" {
+  expect broken_rule(:dentist, db => db.instructions.remove("cleaning"))
+    == "no ruling outlasts a change to either instruction"
 }

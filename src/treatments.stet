@@ -77,8 +77,7 @@ export mutation remove(_: Staff, edit db: State, seen: Seen<Whole>) {
     fail calls.invalid("Withdraw this treatment before you delete it.")
   }
 
-  for instruction in db.instructions_of(id) { db.remove_instruction(instruction.id) }
-  db.treatments.remove(id)
+  db.remove_treatment(id)
 }
 
 // Returns the name as it's to be saved, unless another treatment has it.

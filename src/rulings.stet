@@ -1,0 +1,121 @@
+// The contradictions in the library, and the dentists' rulings on them.
+import calls { Seen }
+import unicode
+import server/backend { Staff, Tx }
+import server/private_rows { Private }
+import ../share/advice { Instruction, Note, Stance }
+import ./access
+import ./account
+import ./contradictions { Contradiction, Ruling, Rulings, Status }
+import ./state { SignedRuling, State }
+
+// What a dentist decides on: both instructions, and the ruling that theirs would replace.
+pub data Question { about: Contradiction, ruling_id: Text? }
+
+pub data Case {
+  key id: Text,
+  question: Question,
+  status: Status,
+  to_do: Side,
+  to_avoid: Side,
+  last_ruling: LastRuling?,
+  // The treatments whose rulings go round in a circle with this one, if any do.
+  circle: List<Text>,
+}
+
+// `as_ruled` is how the instruction read at the last ruling, if it has been edited since.
+pub data Side { treatment: Text, is_draft: Bool, instruction: Instruction, as_ruled: Instruction? }
+pub data LastRuling { winner: Stance, dentist: Text, at: Moment, reason: Text }
+
+export query list(staff: Staff, db: State) -> List<Case> {
+  rulings = db.all_rulings()
+  db.instructions_by_activity().flat_map(related => {
+    contradictions.find(related).map(about => describe(db, staff, rulings, related, about))
+  })
+}
+
+export query unsettled_count(_: Staff, db: State) -> Int {
+  rulings = db.all_rulings()
+  db.instructions_by_activity().sum(related => contradictions.unsettled(rulings, related).size)
+}
+
+fn describe(
+  db: State,
+  staff: Staff,
+  rulings: Rulings,
+  related: [Instruction],
+  about: Contradiction,
+) -> Case {
+  signed = db.rulings.get(about.pair())
+  Case {
+    id: "{about.to_do.id}-{about.to_avoid.id}",
+    question: Question { about, ruling_id: signed?.id },
+    status: about.status(rulings, related),
+    to_do: side(db, about.to_do, signed?.ruling.about.to_do),
+    to_avoid: side(db, about.to_avoid, signed?.ruling.about.to_avoid),
+    last_ruling: signed.map(it => LastRuling {
+      winner: it.ruling.winner,
+      dentist: account.name_of(db, it.dentist_id),
+      at: it.at,
+      reason: access.reason(staff.role, it) else "",
+    }),
+    circle: (about.circle(rulings, related) else []).map(it => db.treatment(it.treatment_id).name),
+  }
+}
+
+fn side(db: State, instruction: Instruction, ruled: Instruction?) -> Side {
+  treatment = db.treatment(instruction.treatment_id)
+  Side {
+    treatment: treatment.name,
+    is_draft: not treatment.is_published,
+    instruction,
+    as_ruled: if ruled == instruction { none } else { ruled },
+  }
+}
+
+// allow(mass-assignment): what was seen is only compared, and never saved.
+export mutation decide(
+  _: Staff,
+  edit db: State,
+  edit tx: Tx,
+  seen: Seen<Question>,
+  winner: Stance,
+  reason: Note,
+) {
+  about = still_as_seen(db, seen)
+  db.rulings.put(about.pair(), SignedRuling {
+    id: tx.new_id(),
+    ruling: Ruling { about, winner },
+    dentist_id: tx.user_id,
+    at: tx.now,
+    reason: Private(tx.user_id, Text(unicode.trim(reason))),
+  })
+}
+
+// For a dentist who is no longer sure. Reception can't make the sheet until there's a new ruling.
+// allow(mass-assignment): what was seen is only compared, and never saved.
+export mutation retract(_: Staff, edit db: State, seen: Seen<Question>) {
+  about = still_as_seen(db, seen)
+  db.rulings.remove(about.pair())
+}
+
+// Returns the contradiction as it's saved, and refuses unless that's what the dentist was shown.
+fn still_as_seen(db: State, seen: Seen<Question>) -> Contradiction {
+  (do_id, avoid_id) = seen.value.about.pair()
+  about = Contradiction { to_do: db.instruction(do_id), to_avoid: db.instruction(avoid_id) }
+  why = if about == seen.value.about {
+    "Another ruling was made or taken back while you were deciding. Read it, and then decide again."
+  } else {
+    "One of these instructions has just been edited. Read it again before you rule."
+  }
+
+  seen.check_unchanged(
+    Question { about, ruling_id: db.rulings.get(about.pair())?.id },
+    message: why,
+  )
+  if about.to_do.stance is not :do or not about.to_do.contradicts(about.to_avoid) {
+    fail calls.invalid("Those instructions don't contradict each other.")
+  }
+
+  about
+}
