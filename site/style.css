@@ -3,6 +3,7 @@
 @palette { color: #0e7490 }
 
 :root {
+  --tint: color-mix(in srgb, var(--primary) 8%, var(--background));
   --do: light-dark(#14603c, #8fe0b4);
   --do-wash: light-dark(#dcf4e6, #14352a);
   --avoid: light-dark(#a3232f, #ffb0b3);
@@ -10,6 +11,8 @@
 }
 
 h1, h2, h3, p, small { overflow-wrap: anywhere }
+.search { max-width: 20rem }
+dialog.roomy { width: 52rem }
 .tooth { width: 1.5rem; height: 1.5rem; fill: none; stroke: currentColor; stroke-width: 2; stroke-linejoin: round }
 
 /* Signing in */

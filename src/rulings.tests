@@ -1,5 +1,6 @@
 import tasks
-import server/scenarios { TestClient, kill, start }
+import test_tabs { css }
+import server/scenarios { TestClient, becomes_true, kill, start }
 import ./instructions { in_hours, instructions_of, rewrite }
 import ./main { dentist, play, receptionist }
 import ./treatments { as_seen, publish }
@@ -124,5 +125,67 @@ test "there's no ruling on instructions that agree, or that have been deleted" {
     expect lee.send(Server.rulings.list()).is_empty()
     expect lee.send(Server.rulings.decide(seen, :do, "")) fails e
       and e.message == "That instruction has been deleted."
+  })
+}
+
+// ## Through the page
+
+test "a dentist sees what each ruling would mean, rules, changes it and takes it back"
+    with test_tabs {
+  play(() => {
+    lee = dentist()
+    _ = publish_rivals(lee)
+    tab = lee.open_tab("/rulings")
+    expect tab.texts(css("nav .badge")) == ["1"]
+    expect tab.is_visible("Cleaning and Extraction disagree from 2 hours to 24 hours after.")
+    expect tab.texts(css(".outcome")) == [
+      "Avoid for the first 2 hours",
+      "Do from 2 hours to 48 hours after",
+      "Avoid for the first 24 hours",
+      "Do from 24 hours to 48 hours after",
+    ]
+
+    tab.click("Save ruling")
+    expect first_case(lee).status is :open
+    tab.click("Extraction wins")
+    tab.type("Reason", "The clot comes first.")
+    tab.click("Save ruling")
+    expect tab.count(css("nav .badge")) == 0 and tab.is_visible("To settle (0)")
+    tab.click("Settled (1)")
+    expect tab.texts(css("tbody td")) == [
+      "Rinsing",
+      "Avoid from 2 hours to 24 hours after",
+      "Extraction",
+      "Cleaning",
+      "Mar 1, 2027 by lee",
+      "Review",
+    ]
+
+    tab.click("Review Rinsing: Extraction over Cleaning")
+    expect tab.texts(css(".history"))
+      == ["lee ruled for Extraction on Mar 1, 2027. “The clot comes first.”"]
+    tab.click("Cleaning wins")
+    tab.click("Save ruling")
+    tab.click("Review Rinsing: Cleaning over Extraction")
+    tab.click("Take back")
+    expect first_case(lee).status is :open and tab.is_visible("There are no rulings yet.")
+  })
+}
+
+test "a reopened ruling shows on its instruction, and says what changed" with test_tabs {
+  play(() => {
+    lee = dentist()
+    (extraction, _) = publish_rivals(lee)
+    rule(lee, :avoid)
+    tab = lee.open_tab("/treatments/{extraction}")
+    expect tab.texts(css("li .badge")) == ["1 ruling"]
+    rewrite(dentist("kim"), extraction, in_hours(:avoid, "Rinsing", 0, 36))
+    expect becomes_true(15s, () => tab.texts(css("li .badge")) == ["1 to settle"])
+    tab.click("1 to settle")
+    expect tab.texts(css(".history"))
+      == ["Reopened by an edit. lee ruled for Extraction on Mar 1, 2027."]
+    expect tab.texts(css(".was")) == ["Before the edit: Avoid “Rinsing” for the first 24 hours."]
+    tab.type("Search", "floss")
+    expect tab.count(css(".case")) == 0
   })
 }

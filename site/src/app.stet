@@ -8,6 +8,7 @@ import ./desk_screen
 import ./library_screen
 import ./people_screen
 import ./reset_screens
+import ./rulings_screen
 import ./sign_in { SignInForm }
 import ./treatment_screen
 

@@ -49,6 +49,7 @@ pub view EditInstructionDialog(line: Line, on.close) {
     >
       <h2>"Edit instruction"</h2>
       <Fields draft={edit @draft}/>
+      <p class="muted">"Any change reopens the rulings on this instruction."</p>
       <FormButtons accept="Save" on.cancel={on.close()}/>
     </form>
   </dialog.AlertDialog>

@@ -7,6 +7,7 @@ import widgets/menus
 import widgets/toasts
 import widgets/tooltips
 import ../../src/account
+import ../../src/rulings
 import ./sign_in { SignInAgain }
 
 // Goes around every screen, including the sign-in form.
@@ -35,6 +36,7 @@ pub view Shell(children: view()) in Layout {
       <a class="brand" href="/"><Tooth/>"Aftercare"</a>
       <nav>
         <NavLink section="treatments" icon={icons.book_open} label="Treatments"/>
+        if @me.is_dentist { <RulingsLink/> }
       </nav>
       <div class="row"><AccountMenu me={@me}/></div>
     </header>
@@ -45,11 +47,20 @@ pub view Shell(children: view()) in Layout {
   <tooltips.Tooltips/>
 }
 
-view NavLink(section: Str, icon: icons.Drawing, label: Str) {
+view NavLink(section: Str, icon: icons.Drawing, label: Str, children: view()) {
   <a href="/{section}" aria-current={if (router.segments().first() else "") == section { "page" }}>
     <Icon name={icon}/>
     {label}
+    children()
   </a>
+}
+
+view RulingsLink() {
+  live count = Server.rulings.unsettled_count()
+
+  <NavLink section="rulings" icon={icons.scale} label="Rulings">
+    if @count is some(count) and count > 0 { <span class="badge warning">"{count}"</span> }
+  </NavLink>
 }
 
 view AccountMenu(me: account.Me) {

@@ -5,9 +5,11 @@ import icons { Icon }
 import router
 import widgets/dialog
 import widgets/toasts
+import ../../share/advice { Instruction }
 import ../../share/wording
 import ../../src/account
 import ../../src/instructions
+import ../../src/rulings
 import ../../src/treatments { Line, Whole }
 import ./chart { Bar, Chart, StanceBadge }
 import ./instruction_form { EditInstructionDialog, NewInstructionDialog }
@@ -145,6 +147,7 @@ view InstructionRow(line: Line, may_edit: Bool) {
       if not @instruction.note.is_empty() { <small>{@instruction.note}</small> }
     </div>
     if may_edit {
+      <Disputes instruction={@instruction}/>
       <button
         class="ghost icon"
         aria-label="Edit {@summary}"
@@ -166,4 +169,24 @@ view InstructionRow(line: Line, may_edit: Bool) {
       <EditInstructionDialog line={line} on.close={@is_editing = false}/>
     }
   </li>
+}
+
+view Disputes(instruction: Instruction) {
+  live cases = Server.rulings.list()
+
+  all = @cases else return
+  own = all.filter(
+    case => instruction.id == case.to_do.instruction.id
+      or instruction.id == case.to_avoid.instruction.id
+  )
+  settled = own.count(case => case.status is :settled)
+
+  if settled > 0 {
+    <span class="badge">{settled.with_noun("ruling", "rulings")}</span>
+  }
+  if own.size > settled {
+    <a class="badge warning" href="/rulings?search={instruction.activity}">
+      "{own.size - settled} to settle"
+    </a>
+  }
 }

@@ -1,0 +1,148 @@
+// One contradiction, with what each ruling would put on the sheet.
+import calls
+import locale
+import widgets/toasts
+import ../../share/advice { Instruction }
+import ../../share/spans { Span }
+import ../../share/wording
+import ../../src/rulings { Case, Side }
+import ./chart { Bar, Chart, StanceBadge }
+import ./layout { Field }
+
+pub fn disputed_span(case: Case) -> Span {
+  case.to_do.instruction.span.shared_with(case.to_avoid.instruction.span)
+    else panic("a contradiction's instructions overlap")
+}
+
+// The winner and the loser of the last ruling.
+pub fn ranked_sides(case: Case) -> (Side, Side) {
+  if case.last_ruling?.winner is some(:do) {
+    (case.to_do, case.to_avoid)
+  } else {
+    (case.to_avoid, case.to_do)
+  }
+}
+
+pub view CaseForm(case: Case, children: view(), on.done) {
+  live decision = calls.deciding_on(case.question)
+  live sides: List<Side> = [case.to_do, case.to_avoid]
+  live title =
+    "{case.to_do.instruction.activity}: {case.to_do.treatment} and {case.to_avoid.treatment}"
+
+  <form
+    class="case"
+    aria-label={@title}
+    on.submit={
+      await Server.rulings.decide(@decision.seen, form)
+      toasts.show("Your ruling is saved.", kind: :success)
+      await on.done()
+    }
+  >
+    <div class="row">
+      <hgroup>
+        <h2>{case.to_do.instruction.activity}</h2>
+        <p>
+          "{case.to_do.treatment} and {case.to_avoid.treatment} disagree {wording.during(disputed_span(case))}."
+        </p>
+      </hgroup>
+    </div>
+    <History case={case}/>
+    <Chart
+      bars={@sides.map(it => Bar {
+        label: it.treatment,
+        stance: it.instruction.stance,
+        span: it.instruction.span,
+      })}
+    />
+    <div class="sides" role="radiogroup" aria-label="Which wins?">
+      <Choice side={case.to_do} rival={case.to_avoid.instruction}/>
+      <Choice side={case.to_avoid} rival={case.to_do.instruction}/>
+    </div>
+    <div class="verdict">
+      <Field
+        label="Reason"
+        name="reason"
+        placeholder="Optional. Only dentists see it."
+        autocomplete="off"
+      />
+      children()
+      if case.status is :settled {
+        <button
+          type="button"
+          on.click={
+            await Server.rulings.retract(@decision.seen)
+            await on.done()
+          }
+        >
+          "Take back"
+        </button>
+      }
+      <button class="primary">"Save ruling"</button>
+    </div>
+  </form>
+}
+
+view History(case: Case) {
+  last = case.last_ruling else return
+
+  <div class="alert history" class.warning={case.status != :settled}>
+    <p>
+      match case.status {
+        :reopened => <strong>"Reopened by an edit. "</strong>
+        :circular => {
+          <strong>"These rulings go round in a circle. "</strong>
+          "{case.circle.join(" beats ")} beats {case.circle[0]}. "
+          "Change one of them, or those treatments can't all share a sheet. "
+        }
+        else => {}
+      }
+      "{last.dentist} ruled for {ranked_sides(case).0.treatment} on {locale.moment_date(last.at)}."
+      if not last.reason.is_empty() { " “{last.reason}”" }
+    </p>
+  </div>
+}
+
+view Choice(side: Side, rival: Instruction) {
+  live instruction = side.instruction
+
+  <label class="choice">
+    <input
+      type="radio"
+      name="winner"
+      value={@instruction.stance.name}
+      aria-label="{side.treatment} wins"
+      required
+    />
+    <span class="about">
+      <span class="row">
+        <strong>"{side.treatment} wins"</strong>
+        if side.is_draft { <span class="badge">"Draft"</span> }
+        <a
+          class="end"
+          href="/treatments/{@instruction.treatment_id}"
+          aria-label="Edit {side.treatment}"
+        >
+          "Edit"
+        </a>
+      </span>
+      if not @instruction.note.is_empty() { <small>"“{@instruction.note}”"</small> }
+      if side.as_ruled is some(was) {
+        <small class="was">
+          "Before the edit: {was.stance.label} “{was.activity}” {wording.during(was.span)}. {was.note}"
+        </small>
+      }
+      <small class="outcome-title">"Together they will say"</small>
+      for i, bar in outcome(@instruction, rival) key i {
+        <span class="outcome"><StanceBadge stance={bar.stance}/>" {wording.during(bar.span)}"</span>
+      }
+    </span>
+  </label>
+}
+
+// The winner keeps all of its hours, and the loser keeps the rest of its own.
+fn outcome(winner: Instruction, loser: Instruction) -> List<Bar> {
+  var bars = spans.without([loser.span], winner.span)
+    .map(span => Bar { label: loser.activity, stance: loser.stance, span })
+  bars.push(Bar { label: winner.activity, stance: winner.stance, span: winner.span })
+  bars.sorted_by(bar => bar.span.from)
+}

@@ -1,0 +1,142 @@
+// The dentist's screen of contradictions: those that need a ruling, and those that have one.
+import fields
+import icons { Icon }
+import locale
+import text_search
+import extra/data_table { DataTable }
+import widgets/dialog
+import widgets/tabs
+import ../../share/advice { Stance }
+import ../../share/wording
+import ../../src/rulings { Case }
+import ./case_form { CaseForm, disputed_span, ranked_sides }
+import ./chart { StanceBadge }
+import ./layout { Shell }
+
+type Pile = unsettled | settled
+
+view RulingsScreen(edit show: Pile = :unsettled, edit search: Text = "") at "/rulings" in Shell {
+  live cases = await Server.rulings.list()
+  live unsettled = @cases.filter(case => case.status != :settled)
+  live settled = @cases.filter(case => case.status == :settled)
+
+  <title>"Rulings"</title>
+  <header>
+    <hgroup>
+      <h1>"Rulings"</h1>
+      <p>"When two treatments disagree, reception can't combine them until you say which wins."</p>
+    </hgroup>
+  </header>
+  <tabs.Tabs
+    id="piles"
+    aria-label="Contradictions"
+    items={Pile.all}
+    selected={@show}
+    on.select={@show = value}
+  >
+    view label(pile) {
+      if pile is :settled { "Settled ({@settled.size})" } else { "To settle ({@unsettled.size})" }
+    }
+  </tabs.Tabs>
+  <tabs.Panel id="piles" class="stack">
+    if @show is :settled {
+      <SettledTable cases={@settled}/>
+    } else {
+      <Queue cases={@unsettled} search={edit @search}/>
+    }
+  </tabs.Panel>
+}
+
+view Queue(cases: [Case], edit search: Text) {
+  live found = cases.filter(case => {
+    names = [case.to_do.instruction.activity, case.to_do.treatment, case.to_avoid.treatment]
+    names.any(name => text_search.contains(name, @search.trim()))
+  })
+
+  if cases.is_empty() {
+    <div class="empty">
+      <Icon name={icons.circle_check}/>
+      <p>"There's nothing to settle. Any treatments can share a sheet."</p>
+    </div>
+  } else {
+    <input
+      type="search"
+      class="search"
+      aria-label="Search"
+      placeholder="Search by treatment or activity"
+      value={edit @search}
+    />
+    if @found.is_empty() {
+      <p class="empty">"Nothing that matches your search needs a ruling."</p>
+    }
+    for case in @found { <div class="card"><CaseForm case={case}/></div> }
+  }
+}
+
+data SettledRow {
+  id: Text,
+  activity: Text,
+  stance: Stance,
+  during: Text,
+  winner: Text,
+  loser: Text,
+  dentist: Text,
+  at: Moment,
+}
+
+SettledRow is fields.Fields
+
+fn settled_row(case: Case) -> SettledRow? {
+  last = try case.last_ruling
+  (winner, loser) = ranked_sides(case)
+  SettledRow {
+    id: case.id,
+    activity: winner.instruction.activity,
+    stance: last.winner,
+    during: wording.during(disputed_span(case)),
+    winner: winner.treatment,
+    loser: loser.treatment,
+    dentist: last.dentist,
+    at: last.at,
+  }
+}
+
+view SettledTable(cases: [Case]) {
+  live columns = [
+    data_table.column("activity", "Activity", cell_class: "wrap"),
+    data_table.column("stance", "Ruling", cell_class: "wrap"),
+    data_table.column("winner", "Winner", cell_class: "wrap"),
+    data_table.column("loser", "Gives way", cell_class: "wrap"),
+    data_table.column("at", "Ruled", cell_class: "wrap", also_shows: ["dentist"]),
+    data_table.actions_column("Review", width: 96),
+  ]
+  live rows = cases.filter_map(settled_row)
+  live table = data_table.table(@rows, row => row.id, @columns, default_sort: "-at")
+  var reviewed_id: Text? = none
+
+  <DataTable table={@table} label="Settled contradictions" empty="There are no rulings yet.">
+    view cell(row, field) {
+      match field {
+        "stance" => <span class="row"><StanceBadge stance={row.stance}/>" {row.during}"</span>
+        "at" => <span>
+          {locale.moment_date(row.at)}<span class="muted">" by {row.dentist}"</span>
+        </span>
+        "actions" => <button
+          class="small"
+          aria-label="Review {row.activity}: {row.winner} over {row.loser}"
+          on.click={@reviewed_id = row.id}
+        >
+          "Review"
+        </button>
+        else => "{@table.cell_text(row, field)}"
+      }
+    }
+  </DataTable>
+  if cases.first_where(it => it.id == @reviewed_id) is some(case) {
+    <dialog.Dialog aria-label="Review a ruling" class="roomy" on.close={@reviewed_id = none}>
+      <CaseForm case={case} key={case.id} on.done={@reviewed_id = none}>
+        <button type="button" class="ghost" on.click={@reviewed_id = none}>"Close"</button>
+      </CaseForm>
+    </dialog.Dialog>
+  }
+}
