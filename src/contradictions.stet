@@ -1,6 +1,7 @@
 // Finds the instructions that disagree, and works out which of those disagreements are settled.
 import json { Json }
 import ../share/advice { Instruction, Stance }
+import ../share/spans { Span }
 
 pub data Contradiction { to_do: Instruction, to_avoid: Instruction }
 
@@ -10,6 +11,11 @@ pub Contradiction is Json
 pub type Pair = (Text, Text)
 
 pub fn Contradiction.pair(self) -> Pair { (@to_do.id, @to_avoid.id) }
+
+// The time in which they disagree.
+pub fn Contradiction.span(self) -> Span {
+  @to_do.span.shared_with(@to_avoid.span) else panic("a contradiction's instructions overlap")
+}
 
 // A ruling keeps both instructions as the dentist saw them, and counts only while they're the same.
 // So nothing has to remember to reopen it.

@@ -66,8 +66,7 @@ export mutation update(_: Staff, edit db: State, id: Text, change: Edit<Details>
 export mutation remove(_: Staff, edit db: State, seen: Seen<Instruction>) {
   saved = db.instruction(seen.value.id)
   seen.check_unchanged(saved)
-  if db.treatment(saved.treatment_id).is_published
-      and db.instruction_count(saved.treatment_id) == 1 {
+  if db.treatment_of(saved).is_published and db.instruction_count(saved.treatment_id) == 1 {
     fail calls.invalid(
       "A published treatment needs an instruction. Withdraw it before you delete its last one."
     )
@@ -102,7 +101,7 @@ fn save(edit db: State, take instruction: Instruction) {
   }
 
   if db.contradicted_sibling(instruction) is some(other) {
-    name = db.treatment(other.treatment_id).name
+    name = db.treatment_of(other).name
     fail calls.invalid(
       "{name} already says “{other.stance.label}: {other.activity}” {wording.during(other.span)}, and a treatment can't contradict itself."
     )

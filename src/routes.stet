@@ -8,6 +8,7 @@ import ./instructions
 import ./people
 import ./reset
 import ./rulings
+import ./sheets
 import ./state { database }
 import ./treatments
 
@@ -26,6 +27,7 @@ pub fn add(edit router: backend.Router) {
   people.add_routes(edit router)
   reset.add_routes(edit router)
   rulings.add_routes(edit router)
+  sheets.add_routes(edit router)
   treatments.add_routes(edit router)
   backend.add_sign_out(edit router, database)
   router.background(() => account_mail.send_codes(database))

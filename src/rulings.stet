@@ -4,6 +4,7 @@ import unicode
 import server/backend { Staff, Tx }
 import server/private_rows { Private }
 import ../share/advice { Instruction, Note, Stance }
+import ../share/spans { Span }
 import ./access
 import ./account
 import ./contradictions { Contradiction, Ruling, Rulings, Status }
@@ -16,6 +17,7 @@ pub data Case {
   key id: Text,
   question: Question,
   status: Status,
+  span: Span,
   to_do: Side,
   to_avoid: Side,
   last_ruling: LastRuling?,
@@ -51,6 +53,7 @@ fn describe(
     id: "{about.to_do.id}-{about.to_avoid.id}",
     question: Question { about, ruling_id: signed?.id },
     status: about.status(rulings, related),
+    span: about.span(),
     to_do: side(db, about.to_do, signed?.ruling.about.to_do),
     to_avoid: side(db, about.to_avoid, signed?.ruling.about.to_avoid),
     last_ruling: signed.map(it => LastRuling {
@@ -59,12 +62,12 @@ fn describe(
       at: it.at,
       reason: access.reason(staff.role, it) else "",
     }),
-    circle: (about.circle(rulings, related) else []).map(it => db.treatment(it.treatment_id).name),
+    circle: (about.circle(rulings, related) else []).map(it => db.treatment_of(it).name),
   }
 }
 
 fn side(db: State, instruction: Instruction, ruled: Instruction?) -> Side {
-  treatment = db.treatment(instruction.treatment_id)
+  treatment = db.treatment_of(instruction)
   Side {
     treatment: treatment.name,
     is_draft: not treatment.is_published,

@@ -174,6 +174,16 @@ pub fn State.treatment(self, id: Str) -> Treatment {
   @treatments.get(id) else fail calls.not_found("That treatment isn't in the library.")
 }
 
+// In order of name. An id that's repeated or unknown adds nothing.
+pub fn State.treatment_names(self, ids: [Text]) -> List<Text> {
+  by_name = @treatments.all_by(it => it.name).to_list().filter(((id, _)) => ids.has(id))
+  by_name.map(((_, treatment)) => treatment.name)
+}
+
+pub fn State.treatment_of(self, instruction: Instruction) -> Treatment {
+  @treatments.get(instruction.treatment_id) else panic("an instruction has a treatment")
+}
+
 pub fn State.instruction(self, id: Str) -> Instruction {
   @instructions.get(id) else fail calls.not_found("That instruction has been deleted.")
 }
@@ -202,6 +212,8 @@ pub fn State.instructions_by_activity(self) -> List<List<Instruction>> {
 
 // This includes the rulings that an edit has reopened.
 pub fn State.all_rulings(self) -> Rulings {
+  claim every pair: Pair { result.get(pair) == @rulings.row(pair)?.ruling }
+
   Map.of(@rulings.all().to_list(), ((pair, signed)) => (pair, signed.ruling))
 }
 

@@ -3,16 +3,11 @@ import calls
 import locale
 import widgets/toasts
 import ../../share/advice { Instruction }
-import ../../share/spans { Span }
+import ../../share/spans
 import ../../share/wording
 import ../../src/rulings { Case, Side }
 import ./chart { Bar, Chart, StanceBadge }
 import ./layout { Field }
-
-pub fn disputed_span(case: Case) -> Span {
-  case.to_do.instruction.span.shared_with(case.to_avoid.instruction.span)
-    else panic("a contradiction's instructions overlap")
-}
 
 // The winner and the loser of the last ruling.
 pub fn ranked_sides(case: Case) -> (Side, Side) {
@@ -42,7 +37,7 @@ pub view CaseForm(case: Case, children: view(), on.done) {
       <hgroup>
         <h2>{case.to_do.instruction.activity}</h2>
         <p>
-          "{case.to_do.treatment} and {case.to_avoid.treatment} disagree {wording.during(disputed_span(case))}."
+          "{case.to_do.treatment} and {case.to_avoid.treatment} disagree {wording.during(case.span)}."
         </p>
       </hgroup>
     </div>

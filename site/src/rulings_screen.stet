@@ -9,7 +9,7 @@ import widgets/tabs
 import ../../share/advice { Stance }
 import ../../share/wording
 import ../../src/rulings { Case }
-import ./case_form { CaseForm, disputed_span, ranked_sides }
+import ./case_form { CaseForm, ranked_sides }
 import ./chart { StanceBadge }
 import ./layout { Shell }
 
@@ -93,7 +93,7 @@ fn settled_row(case: Case) -> SettledRow? {
     id: case.id,
     activity: winner.instruction.activity,
     stance: last.winner,
-    during: wording.during(disputed_span(case)),
+    during: wording.during(case.span),
     winner: winner.treatment,
     loser: loser.treatment,
     dentist: last.dentist,

@@ -1,0 +1,62 @@
+// The sheet for some treatments. It's worked out afresh at each request and never saved, so it
+// can't outlive a ruling. The page adds the finishing time, which the server never learns.
+import server/backend { User }
+import ../share/advice { Instruction }
+import ../share/spans { Span }
+import ./contradictions { Contradiction, Rulings }
+import ./state { State }
+import ./timeline { Track }
+
+pub data Sheet { treatments: List<Text>, tracks: List<Track> }
+
+// An unsettled contradiction, as reception is told of it.
+pub data Hold { activity: Text, asked_by: Text, forbidden_by: Text, span: Span }
+
+pub type Outcome = ready(Sheet) | held(List<Hold>) | unavailable
+
+export query make(_: User, db: State, treatment_ids: List<Text>) -> Outcome {
+  outcome(db, treatment_ids)
+}
+
+// A dentist gets the same answer as a receptionist, so not even they can print a draft.
+pub fn outcome(db: State, treatment_ids: [Text]) -> Outcome {
+  claim if result is not :unavailable {
+    every id in treatment_ids { db.treatments.row(id)?.is_published == true }
+  }
+
+  // Any two of its treatments' saved instructions that disagree have a saved ruling, as they are
+  // now.
+  claim if result is :ready(_) {
+    every a in saved_instructions(db) {
+      every b in saved_instructions(db) {
+        if treatment_ids.has(a.treatment_id)
+            and treatment_ids.has(b.treatment_id)
+            and a.stance is :do
+            and a.contradicts(b) {
+          db.rulings.row((a.id, b.id))?.ruling.about == Contradiction { to_do: a, to_avoid: b }
+        }
+      }
+    }
+  }
+
+  are_published = treatment_ids.all(id => db.treatments.get(id)?.is_published == true)
+  if treatment_ids.is_empty() or not are_published { return :unavailable }
+
+  instructions = db.instructions.all().values().filter(it => treatment_ids.has(it.treatment_id))
+  rulings = db.all_rulings()
+  tracks = timeline.merge(rulings, instructions) else return :held(holds(db, rulings, instructions))
+  :ready(Sheet { treatments: db.treatment_names(treatment_ids), tracks })
+}
+
+spec fn saved_instructions(db: State) -> [Instruction] {
+  db.instructions.entries().map(entry => entry.1)
+}
+
+fn holds(db: State, rulings: Rulings, instructions: [Instruction]) -> List<Hold> {
+  contradictions.unsettled(rulings, instructions).map(about => Hold {
+    activity: about.to_do.activity,
+    asked_by: db.treatment_of(about.to_do).name,
+    forbidden_by: db.treatment_of(about.to_avoid).name,
+    span: about.span(),
+  })
+}
