@@ -66,7 +66,7 @@ test "only a dentist can tell what a draft says" with scenarios {
 // too.
 const only_for_dentists = """
   /_calls/* except /_calls/account/* /_calls/reset/* /_calls/session /_calls/sign_out
-  /_calls/treatments/list /_calls/treatments/one /_calls/sheets/make
+  /_calls/treatments/list /_calls/treatments/one /_calls/sheets/make /_calls/practice/letterhead
   """
 
 const only_for_leads = """

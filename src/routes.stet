@@ -6,8 +6,10 @@ import ./account_mail
 import ./activities
 import ./instructions
 import ./people
+import ./practice
 import ./reset
 import ./rulings
+import ./samples
 import ./sheets
 import ./state { database }
 import ./treatments
@@ -25,8 +27,10 @@ pub fn add(edit router: backend.Router) {
   activities.add_routes(edit router)
   instructions.add_routes(edit router)
   people.add_routes(edit router)
+  practice.add_routes(edit router)
   reset.add_routes(edit router)
   rulings.add_routes(edit router)
+  samples.add_routes(edit router)
   sheets.add_routes(edit router)
   treatments.add_routes(edit router)
   backend.add_sign_out(edit router, database)

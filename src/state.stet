@@ -52,6 +52,10 @@ pub RulingIndexes is store.Indexes<Pair, SignedRuling> {
   }
 }
 
+pub type Heading = Text where it.char_count() <= 80, "Keep it to 80 characters."
+pub type Paragraph = Text where it.char_count() <= 600, "Keep it to 600 characters."
+pub data Practice { name: Heading = "", phone: Heading = "", closing: Paragraph = "" }
+
 pub type State {
   // By user id. Show these to others, and not email addresses.
   pub names: store.Table<Text, UserName> = store.Table(),
@@ -59,6 +63,7 @@ pub type State {
   pub instructions: store.Table<Text, Instruction, store.InMemory, InstructionIndexes> =
     store.Table(),
   pub rulings: store.Table<Pair, SignedRuling, store.InMemory, RulingIndexes> = store.Table(),
+  pub practice: Practice = Practice {},
 }
 
 pub State is store.Tables
@@ -83,7 +88,7 @@ pub State is saved_state.Stored {
   // This runs after every change. If a rule is broken, nothing is saved.
   fn rules(before: State, after: State, edit tx: saved_state.Tx) {
     // A new table won't compile until it's listed here.
-    State { names: people, treatments, instructions, rulings } = after
+    State { names: people, treatments, instructions, rulings, practice } = after
     is_dentist = tx.role >= Role.dentist.rank
 
     only_own_name = people.all_changes(before.names, (member_id, _, _) => member_id == tx.user_id)
@@ -92,6 +97,7 @@ pub State is saved_state.Stored {
     is_library_unchanged = treatments.all_changes(before.treatments, (_, _, _) => false)
       and instructions.all_changes(before.instructions, (_, _, _) => false)
       and rulings.all_changes(before.rulings, (_, _, _) => false)
+      and practice == before.practice
     kept_authors =
       tx.keeps_rule("only a dentist changes the library", is_dentist or is_library_unchanged)
     proved require kept_authors

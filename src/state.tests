@@ -58,6 +58,7 @@ test "only a dentist changes the library" {
   expect broken_rule(:receptionist, db => db.treatments.put("crown", crown)) == rule
   expect broken_rule(:receptionist, db => db.remove_instruction("cleaning")) == rule
   expect broken_rule(:receptionist, db => sign(edit db, "ann")) == rule
+  expect broken_rule(:receptionist, db => { db.practice.phone = "555 0199" }) == rule
 }
 
 test "every edit of an instruction is a new revision" {

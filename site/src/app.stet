@@ -7,6 +7,7 @@ import ./account_screen
 import ./desk_screen
 import ./library_screen
 import ./people_screen
+import ./practice_screen
 import ./reset_screens
 import ./rulings_screen
 import ./sign_in { SignInForm }

@@ -71,7 +71,10 @@ view AccountMenu(me: account.Me) {
       <Icon name={icons.chevron_down}/>
     }
     <menus.MenuLink href="/account">"Your account"</menus.MenuLink>
-    if me.is_dentist { <menus.MenuLink href="/people">"People"</menus.MenuLink> }
+    if me.is_dentist {
+      <menus.MenuLink href="/practice">"Practice details"</menus.MenuLink>
+      <menus.MenuLink href="/people">"People"</menus.MenuLink>
+    }
     <menus.MenuItem on.click={Server.sign_out("/")}>"Sign out"</menus.MenuItem>
   </menus.Menu>
 }

@@ -4,6 +4,7 @@ import router
 import extra/data_table { DataTable }
 import widgets/dialog
 import ../../src/account
+import ../../src/samples
 import ../../src/treatments
 import ./layout { Field, FormButtons, Shell }
 
@@ -30,6 +31,14 @@ view LibraryScreen() at "/treatments" in Shell {
       </button>
     }
   </header>
+  if @me.is_dentist and @listed.is_empty() {
+    <div class="card row">
+      <p>
+        "To try the app, start with six sample drafts. They aren't clinical advice, so check each before you publish it."
+      </p>
+      <button class="end" on.click={await Server.samples.load()}>"Load sample treatments"</button>
+    </div>
+  }
   <DataTable table={@table} label="Treatments" empty="There are no treatments yet.">
     view cell(treatment, field) {
       match field {

@@ -1,0 +1,16 @@
+import test_tabs { css }
+import server/scenarios
+import ./main { dentist, play, receptionist }
+import ./treatments
+
+test "the samples are loaded once, as drafts" with scenarios, test_tabs {
+  play(() => {
+    (lee, ann) = (dentist(), receptionist())
+    expect ann.send(Server.samples.load()) fails e and e.kind is :forbidden
+    tab = lee.open_tab("/treatments")
+    tab.click("Load sample treatments")
+    expect tab.count(css("tbody tr")) == 6 and tab.texts(css("nav .badge")) == ["3"]
+    expect ann.send(Server.treatments.list()).is_empty()
+    expect lee.send(Server.samples.load()) fails e and e.message.contains("an empty library")
+  })
+}
