@@ -13,6 +13,8 @@
 h1, h2, h3, p, small { overflow-wrap: anywhere }
 .search { max-width: 20rem }
 dialog.roomy { width: 52rem }
+.brand .tooth { color: var(--primary-text); fill: var(--tint) }
+nav .badge { border-radius: 1rem; background: var(--avoid-wash); color: var(--avoid); font-weight: 650 }
 .tooth { width: 1.5rem; height: 1.5rem; fill: none; stroke: currentColor; stroke-width: 2; stroke-linejoin: round }
 
 /* Signing in */
@@ -25,3 +27,11 @@ dialog.roomy { width: 52rem }
 .sign-in-again > .row { order: -1 }
 .sign-in-again::backdrop { background: var(--background) }
 fieldset[name=code] { display: contents }
+
+@media print {
+  /* At this size, a visit with three treatments usually fits on one page. */
+  :root { font-size: 13.5px }
+  @page { margin: 14mm }
+  .shell > header, .toasts { display: none }
+  .shell > main { padding: 0 }
+}

@@ -1,6 +1,6 @@
 import calls { Seen }
 import server/access_test { Customer }
-import server/scenarios { anonymous }
+import server/scenarios { TestClient, anonymous }
 import server/two_worlds
 import ./account { joined, signed_in }
 import ./instructions { in_hours }
@@ -8,6 +8,7 @@ import ./main { play }
 import ./people { invited }
 import ./rulings { first_case, publish_rivals }
 import ./treatments { publish }
+import ./samples
 
 // The whole practice works on one library, so every route is shared, and this tests the roles. It
 // finds each export by itself.
@@ -29,6 +30,7 @@ test "only a dentist can tell what someone's email address is" with scenarios {
       () => admin.post_call(Server.people.invite("Ann", "ann@example.com", :receptionist)),
       () => admin.post_call(Server.people.invite("Ann", "amy@example.com", :receptionist)),
     )
+    try_samples(bo)
   })
 }
 
@@ -44,6 +46,7 @@ test "only a dentist can tell what the reason for a ruling was" with scenarios {
       () => lee.post_call(Server.rulings.decide(seen, :avoid, "The clot comes first.")),
       () => lee.post_call(Server.rulings.decide(seen, :avoid, "We had a dry socket.")),
     )
+    try_samples(ann)
   })
 }
 
@@ -59,7 +62,14 @@ test "only a dentist can tell what a draft says" with scenarios {
       () => lee.post_call(Server.instructions.add(draft, in_hours(:do, "Rinsing", 0, 5))),
       () => lee.post_call(Server.instructions.add(draft, in_hours(:avoid, "Toffee", 0, 9))),
     )
+    try_samples(ann)
   })
+}
+
+// two_worlds can't find this call by itself, since it only works on an empty library.
+fn try_samples(outsider: TestClient) {
+  expect outsider.send(Server.samples.load()) fails e and e.kind is :forbidden
+  expect anonymous().send(Server.samples.load()) fails e and e.kind is :signed_out
 }
 
 // What a lower role may use comes after `except`, so that a route that's added later is refused

@@ -1,9 +1,11 @@
-import calls { Seen }
-import test_tabs
-import server/scenarios { TestClient, anonymous }
+import calls { Edit, Seen }
+import test_tabs { BrowserTab, css, open_blank_tab }
+import server/scenarios { TestClient, anonymous, becomes_true, wait }
 import ../share/advice { Stance }
+import ./account { sign_in_by_form }
 import ./instructions { in_hours, rewrite }
 import ./main { dentist, play, receptionist }
+import ./practice { Letterhead }
 import ./rulings { publish_rivals, rule }
 import ./treatments { as_seen, publish }
 
@@ -79,5 +81,146 @@ test "rulings that go round in a circle hold the sheet, and are shown to the den
       and tab.screen().contains("A beats B beats C beats D beats A.")
     rule(lee, :avoid)
     expect lines(lee, ids) == some(["Avoid Rinsing 0-9"])
+  })
+}
+
+// ## Through the page
+
+// Opens the front desk, and picks both of `publish_rivals`'s treatments.
+pub fn pick_rivals(client: TestClient) -> BrowserTab {
+  tab = client.open_tab("/")
+  tab.click("Extraction")
+  tab.click("Cleaning")
+  tab
+}
+
+// Browsers differ in the kind of space that they put before AM.
+fn read(tab: BrowserTab, selector: Str) -> List<Text> {
+  tab.texts(css(selector)).map(text => text.replace("\u{202f}", " "))
+}
+
+test "a receptionist gets one timeline, in clock times" with test_tabs {
+  play(() => {
+    lee = dentist()
+    _ = publish_rivals(lee)
+    rule(lee, :avoid)
+    letterhead = Letterhead { name: "Harbor Dental", phone: "555 0100", closing: "Worried?" }
+    _ = lee.send(
+      Server.practice.update(Edit.of(lee.send(Server.practice.letterhead()), letterhead))
+    )
+    tab = pick_rivals(receptionist())
+    tab.type("Time", "14:30")
+    expect read(tab, ".masthead p")
+      == ["Cleaning + Extraction", "Finished Monday, March 1, 2027 at 2:30 PM", "Harbor Dental"]
+    expect read(tab, ".step h3, .rule, .ended") == [
+      "Mon Mar 1, 2:30 PM Right away",
+      "Avoid Rinsing until Tue Mar 2, 2:30 PM",
+      "Avoid Smoking until Thu Mar 4, 2:30 PM",
+      "Tue Mar 2, 2:30 PM After 24 hours",
+      "Do Rinsing until Wed Mar 3, 2:30 PM",
+      "Wed Mar 3, 2:30 PM After 48 hours",
+      "Back to normal: Rinsing",
+      "Thu Mar 4, 2:30 PM After 72 hours",
+      "Restriction ends: Smoking",
+    ]
+    expect read(tab, ".closing > *") == ["Worried?", "Call 555 0100"]
+    expect read(tab, ".axis span") == ["0", "24 h", "48 h", "72 h"]
+    expect tab.attribute(css(".bar.do"), "aria-label")
+      == "Do: Rinsing, from 24 hours to 48 hours after"
+  })
+}
+
+test "a note says when it applies, if that's less than its merged instruction" with test_tabs {
+  play(() => {
+    lee = dentist()
+    _ = publish(lee, "Extraction", [
+      in_hours(:do, "Ice", 1, 4, note: "Press firmly."),
+      in_hours(:do, "Ice", 8, 9, note: "Once more."),
+    ])
+    _ = publish(lee, "Cleaning", [in_hours(:do, "Ice", 2, 6, note: "Take breaks.")])
+    expect read(pick_rivals(lee), ".rule, .note") == [
+      "Do Ice until Mon Mar 1, 3:00 PM",
+      "Until Mon Mar 1, 1:00 PM: Press firmly.",
+      "From Mon Mar 1, 11:00 AM until Mon Mar 1, 3:00 PM: Take breaks.",
+      "Do Ice until Mon Mar 1, 6:00 PM",
+      "Once more.",
+    ]
+  })
+}
+
+test "24 hours are still 24 hours when the clocks go forward" with test_tabs {
+  play(() => {
+    lee = dentist()
+    _ = publish_rivals(lee)
+    tab = open_blank_tab()
+    tab.set_time_zone("America/New_York")
+    tab.visit("/")
+    sign_in_by_form(tab, "lee", "a-password")
+    tab.click("Extraction")
+    (other_day, clocks) = ("it isn't today's", "The clocks change")
+    expect tab.value("Time") == "04:00"
+    expect not tab.screen().contains(other_day) and not tab.screen().contains(clocks)
+    tab.type("Date", "2027-03-13")
+    tab.type("Time", "15:00")
+    expect read(tab, ".rule")[0] == "Avoid Rinsing until Sun Mar 14, 4:00 PM"
+    expect tab.screen().contains(other_day) and tab.screen().contains(clocks)
+  })
+}
+
+test "the time follows the clock until a sheet is begun, or a time is typed" with test_tabs {
+  play(() => {
+    lee = dentist()
+    _ = publish_rivals(lee)
+    _ = lee.send(Server.treatments.add("A draft"))
+    tab = lee.open_tab("/")
+    expect read(tab, ".pick") == ["Cleaning", "Extraction"]
+    wait(3m)
+    tab.click("Extraction")
+    wait(2m)
+    expect tab.value("Time") == "09:03"
+    tab.click("Next patient")
+    expect tab.value("Time") == "09:05" and not tab.is_checked("Extraction")
+
+    tab.type("Date", "2027-02-28")
+    wait(1m)
+    tab.click("Extraction")
+    expect read(tab, ".rule")[0] == "Avoid Rinsing until Mon Mar 1, 9:05 AM"
+    tab.type("Time", "")
+    expect tab.is_disabled("Print sheet") and tab.count(css(".paper")) == 0
+  })
+}
+
+test "a sheet on the screen comes with a ruling, and goes with an edit or a withdrawal"
+    with test_tabs {
+  play(() => {
+    lee = dentist()
+    (extraction, _) = publish_rivals(lee)
+    tab = pick_rivals(receptionist())
+    expect read(tab, ".held li small")
+      == ["Cleaning asks for it and Extraction forbids it, from 2 hours to 24 hours after."]
+    expect tab.is_disabled("Print sheet")
+    rule(lee, :avoid)
+    expect becomes_true(15s, () => tab.count(css(".paper")) == 1)
+    rewrite(lee, extraction, in_hours(:avoid, "Rinsing", 0, 12))
+    expect becomes_true(15s, () => tab.count(css(".paper")) == 0) and tab.is_disabled("Print sheet")
+    lee.send(Server.treatments.set_published(as_seen(lee, extraction), false))
+    expect becomes_true(15s, () => tab.screen().contains("has withdrawn a treatment"))
+  })
+}
+
+test "a screen that's behind doesn't print" with test_tabs {
+  play(() => {
+    lee = dentist()
+    (extraction, _) = publish_rivals(lee)
+    rule(lee, :avoid)
+    tab = pick_rivals(receptionist())
+    tab.click("Print sheet")
+    expect not tab.screen().contains("it wasn't printed")
+
+    // The page may not have heard of this edit by the time that it has the server's answer.
+    tab.set_network(:late_request(1s), only: "POST /_calls/sheets/make")
+    tab.click("Print sheet")
+    rewrite(lee, extraction, in_hours(:avoid, "Rinsing", 0, 12))
+    expect becomes_true(3s, () => tab.screen().contains("it wasn't printed"))
   })
 }

@@ -12,7 +12,11 @@ pub view Chart(bars: [Bar]) {
   live marks = spans.turning_points(bars.map(bar => bar.span))
   live labels = distinct_labels(bars)
 
-  <figure class="chart" class.crowded={@marks.size > 7} style.--columns="{max(1, @marks.size - 1)}">
+  <figure
+    class="chart"
+    class.crowded={@marks.size > 10}
+    style.--columns="{max(1, @marks.size - 1)}"
+  >
     <div class="axis" aria-hidden="true">
       for mark in @marks {
         <span style.left="{percent(@marks, mark)}%">{wording.short_length(mark)}</span>

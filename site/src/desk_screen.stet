@@ -1,7 +1,97 @@
 // The front desk, where a receptionist makes a sheet.
+import icons { Icon }
+import widgets/toasts
+import ../../src/practice
+import ../../src/sheets { Outcome }
+import ../../src/treatments { Listed }
+import ./desk
+import ./holds { HeldNotice }
 import ./layout { Shell }
+import ./paper { Paper }
 
 view DeskScreen() at "/" in Shell {
-  <title>"Front desk"</title>
-  <h1>"Front desk"</h1>
+  live listed = await Server.treatments.list()
+  live letterhead = await Server.practice.letterhead()
+  live outcome = Server.sheets.make(desk.picked)
+  live is_ready = @outcome is some(:ready(_)) and desk.finished is not none
+
+  // This screen may be behind, so the server has the last word before anything is printed.
+  fn print() {
+    shown: Outcome? = copy @outcome
+    latest = await Server.sheets.make(desk.picked)
+    if latest == shown and latest == @outcome { return Window.print() }
+    Server.refresh()
+    toasts.show(
+      "This sheet has just changed, so it wasn't printed. Look at it again.",
+      kind: :warning,
+    )
+  }
+
+  <title>"Aftercare sheet"</title>
+  <header class="off-paper">
+    <hgroup>
+      <h1>"Front desk"</h1>
+      <p>"One sheet for all of a visit's treatments. It needs nothing about the patient."</p>
+    </hgroup>
+    <div class="row">
+      <button on.click={desk.start_over()}>"Next patient"</button>
+      <button class="primary" disabled={not @is_ready} on.click={await print()}>
+        <Icon name={icons.printer}/>"Print sheet"
+      </button>
+    </div>
+  </header>
+  <div class="desk">
+    <div class="controls off-paper">
+      <Picker treatments={@listed.filter(it => it.is_published)}/>
+      <desk.FinishingTime/>
+    </div>
+    <div>
+      match (@outcome, desk.finished) {
+        _
+          if desk.picked.is_empty() => <Blank text="Pick the treatments, and their sheet will appear here."/>
+        (some(:ready(sheet)), some(finished)) => <Paper
+          sheet={sheet}
+          letterhead={@letterhead}
+          finished={finished}
+        />
+        (
+          some(:ready(_)),
+          none,
+        ) => <Blank text="Enter the date and time when the treatment finished."/>
+        (some(:held(holds)), _) => <HeldNotice holds={holds}/>
+        (
+          some(:unavailable),
+          _,
+        ) => <Blank text="The dentist has withdrawn a treatment that you picked. Check with them, or press Next patient."/>
+        (none, _) => <Blank text={@outcome.failure?.message else "Checking the instructions…"}/>
+      }
+    </div>
+  </div>
+}
+
+view Blank(text: Str) {
+  <div class="empty blank"><Icon name={icons.file_text}/><p>{text}</p></div>
+}
+
+view Picker(treatments: [Listed]) {
+  <div role="group" aria-label="Treatments">
+    <h2>"Treatments"</h2>
+    if treatments.is_empty() {
+      <p class="muted">
+        "There are none until a dentist publishes them in "
+        <a href="/treatments">"the library"</a> "."
+      </p>
+    }
+    for treatment in treatments {
+      <label class="pick">
+        <input
+          type="checkbox"
+          data-never-store=""
+          checked={desk.picked.has(treatment.id)}
+          on.change={desk.pick(treatment.id, checked)}
+        />
+        {treatment.name}
+      </label>
+    }
+  </div>
 }

@@ -35,6 +35,7 @@ pub view Shell(children: view()) in Layout {
     <header>
       <a class="brand" href="/"><Tooth/>"Aftercare"</a>
       <nav>
+        <NavLink section="" icon={icons.clipboard_list} label="Front desk"/>
         <NavLink section="treatments" icon={icons.book_open} label="Treatments"/>
         if @me.is_dentist { <RulingsLink/> }
       </nav>

@@ -1,0 +1,81 @@
+// What the receptionist has entered. It's kept while they look at other screens, and never saved.
+import locale
+import time
+import widgets/relative_time { RelativeTime }
+import ./layout { Field }
+
+pub var picked: List<Text> = []
+var finish_date: time.Date? = none
+var finish_time: time.TimeOfDay? = none
+var is_time_typed = false
+
+pub live finished = if (@finish_date, @finish_time) is (some(day), some(of_day)) {
+  locale.moment_at(day, of_day)
+} else {
+  none
+}
+
+// The desk is open all day, so its time follows the clock until a sheet is begun.
+live is_following_clock = @picked.is_empty() and not @is_time_typed
+
+fn finish_now() {
+  now = Clock.now()
+  local = now + (locale.utc_offset(now) else 0s)
+  clock = time.time_of_day(local)
+  @finish_date = time.date(local)
+  @finish_time = time.TimeOfDay.of(clock.hour, clock.minute, 0)
+  @is_time_typed = false
+}
+
+pub fn pick(id: Str, is_picked: Bool) {
+  if @is_following_clock { finish_now() }
+  @picked.retain(other => other != id)
+  if is_picked { @picked.push(id) }
+  @picked.sort()
+}
+
+pub fn start_over() {
+  @picked.clear()
+  finish_now()
+}
+
+pub view FinishingTime() {
+  var today = locale.local_date(Clock.now())
+
+  task follow_clock {
+    loop {
+      @today = locale.local_date(Clock.now())
+      if @is_following_clock { finish_now() }
+      await sleep(20s)
+    }
+  }
+
+  <div role="group" aria-label="Finished at">
+    <div class="row">
+      <h2>"Finished at"</h2>
+      <button class="link end" on.click={finish_now()}>"Set to now"</button>
+    </div>
+    <div class="when">
+      <Field
+        label="Date"
+        type="date"
+        data-never-store=""
+        value={edit @finish_date}
+        on.input={@is_time_typed = true}
+      />
+      <Field
+        label="Time"
+        type="time"
+        data-never-store=""
+        value={edit @finish_time}
+        on.input={@is_time_typed = true}
+      />
+    </div>
+    if @finished is some(finished) {
+      <small class="muted">"That's " <RelativeTime at={finished}/> "."</small>
+      if @finish_date != @today {
+        <p class="alert warning">"Check the date, since it isn't today's."</p>
+      }
+    }
+  </div>
+}

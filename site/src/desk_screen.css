@@ -1,0 +1,17 @@
+.desk { display: grid; grid-template-columns: 19rem minmax(0, 1fr); align-items: start; gap: 2rem }
+.controls { display: grid; gap: 1.5rem }
+.controls :global([role=group]) { display: grid; gap: .4rem }
+.controls :global(h2) { font-size: 1rem }
+.pick { width: auto; padding: .55rem .75rem; border: 1px solid var(--border); border-radius: var(--radius); cursor: pointer; overflow-wrap: anywhere }
+.pick:hover { border-color: var(--primary) }
+.pick:has(:checked) { border-color: var(--primary); background: var(--tint); font-weight: 600 }
+.blank { min-height: 24rem; place-content: center; border-radius: var(--radius); background: var(--tint) }
+
+@media (width < 62rem), print {
+  .desk { grid-template-columns: minmax(0, 1fr) }
+  .blank { min-height: 10rem }
+}
+
+@media print {
+  .off-paper { display: none }
+}

@@ -1,0 +1,1 @@
+.held { border-top: 4px solid var(--warning) }

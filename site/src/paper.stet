@@ -1,0 +1,105 @@
+// The sheet that a patient takes home.
+import locale
+import ../../share/advice { Stance }
+import ../../share/spans { Minutes, Span }
+import ../../share/wording
+import ../../src/practice { Letterhead }
+import ../../src/sheets { Sheet }
+import ./chart { Bar, Chart, StanceBadge }
+import ./layout { Tooth }
+import ./steps { Entry, Step }
+
+pub view Paper(sheet: Sheet, letterhead: Letterhead, finished: Moment) {
+  live entries = steps.entries_of(sheet.tracks)
+  live clocks_change = @entries.any(
+    entry => locale.utc_offset(after(finished, entry.span.until)) != locale.utc_offset(finished)
+  )
+
+  <article class="paper light" aria-label="Aftercare sheet">
+    <div class="masthead">
+      <div>
+        <h2>"Your aftercare"</h2>
+        <p class="treated">{sheet.treatments.join(" + ")}</p>
+        <p class="finished">
+          "Finished {locale.moment_date(finished, :full)} at {locale.moment_time(finished)}"
+        </p>
+      </div>
+      <p class="practice"><Tooth/>{letterhead.name}</p>
+    </div>
+    <Chart bars={@entries.map(it => Bar { label: it.activity, stance: it.stance, span: it.span })}/>
+    <ol class="steps">
+      for step in steps.steps_of(@entries) { <StepRow step={step} finished={finished}/> }
+    </ol>
+    if @clocks_change {
+      <p class="muted">
+        "The clocks change while you recover. These times already allow for that."
+      </p>
+    }
+    if not letterhead.closing.is_empty() or not letterhead.phone.is_empty() {
+      <div class="closing">
+        <p>{letterhead.closing}</p>
+        if not letterhead.phone.is_empty() { <strong>"Call {letterhead.phone}"</strong> }
+      </div>
+    }
+  </article>
+}
+
+view StepRow(step: Step, finished: Moment) {
+  <li class="step" class.quiet={step.starting.is_empty()}>
+    <h3>
+      {clock_time(finished, step.at)}
+      " "
+      <small>
+        if step.at == 0 { "Right away" } else { "After {wording.length(step.at)}" }
+      </small>
+    </h3>
+    <div class="changes">
+      for entry in step.starting key entry.activity {
+        <EntryRow entry={entry} finished={finished}/>
+      }
+      for stance in Stance.all {
+        ended = step.ending.filter(entry => entry.stance == stance).map(entry => entry.activity)
+        if ended.is_empty() { continue }
+        <p class="ended">
+          <span class="muted">
+            if stance is :do { "Back to normal: " } else { "Restriction ends: " }
+          </span>
+          {ended.join(" · ")}
+        </p>
+      }
+    </div>
+  </li>
+}
+
+view EntryRow(entry: Entry, finished: Moment) {
+  <div class="entry">
+    <p class="rule">
+      <StanceBadge stance={entry.stance}/>
+      " "
+      <span>
+        <strong>{entry.activity}</strong>" until {clock_time(finished, entry.span.until)}"
+      </span>
+    </p>
+    for i, note in entry.notes key i {
+      <p class="note">"{note_times(note.span, entry.span, finished)}{note.text}"</p>
+    }
+  </div>
+}
+
+// Says when a note applies, unless that's for the whole of its entry.
+fn note_times(note: Span, entry: Span, finished: Moment) -> Text {
+  if note == entry { return "" }
+  until = clock_time(finished, note.until)
+  if note.from == entry.from {
+    "Until {until}: "
+  } else {
+    "From {clock_time(finished, note.from)} until {until}: "
+  }
+}
+
+fn after(finished: Moment, time: Minutes) -> Moment { finished + 1m * time }
+
+fn clock_time(finished: Moment, time: Minutes) -> Text {
+  at = after(finished, time)
+  "{locale.moment_date(at, :short_weekday)} {locale.moment_date(at, :month_and_day)}, {locale.moment_time(at)}"
+}
