@@ -9,6 +9,7 @@ import ./people { invited }
 import ./rulings { first_case, publish_rivals }
 import ./treatments { publish }
 import ./samples
+import ./requests
 
 // The whole practice works on one library, so every route is shared, and this tests the roles. It
 // finds each export by itself.
@@ -30,7 +31,7 @@ test "only a dentist can tell what someone's email address is" with scenarios {
       () => admin.post_call(Server.people.invite("Ann", "ann@example.com", :receptionist)),
       () => admin.post_call(Server.people.invite("Ann", "amy@example.com", :receptionist)),
     )
-    try_samples(bo)
+    try_rare_calls(bo)
   })
 }
 
@@ -46,7 +47,7 @@ test "only a dentist can tell what the reason for a ruling was" with scenarios {
       () => lee.post_call(Server.rulings.decide(seen, :avoid, "The clot comes first.")),
       () => lee.post_call(Server.rulings.decide(seen, :avoid, "We had a dry socket.")),
     )
-    try_samples(ann)
+    try_rare_calls(ann)
   })
 }
 
@@ -62,12 +63,14 @@ test "only a dentist can tell what a draft says" with scenarios {
       () => lee.post_call(Server.instructions.add(draft, in_hours(:do, "Rinsing", 0, 5))),
       () => lee.post_call(Server.instructions.add(draft, in_hours(:avoid, "Toffee", 0, 9))),
     )
-    try_samples(ann)
+    try_rare_calls(ann)
   })
 }
 
-// two_worlds can't find this call by itself, since it only works on an empty library.
-fn try_samples(outsider: TestClient) {
+// two_worlds can't find these by itself, since they need an empty library and a held sheet.
+fn try_rare_calls(outsider: TestClient) {
+  asking = Server.requests.ask(outsider.send(Server.treatments.list()).map(it => it.id))
+  _ = (outsider.post_call(asking), anonymous().post_call(asking))
   expect outsider.send(Server.samples.load()) fails e and e.kind is :forbidden
   expect anonymous().send(Server.samples.load()) fails e and e.kind is :signed_out
 }
@@ -77,6 +80,7 @@ fn try_samples(outsider: TestClient) {
 const only_for_dentists = """
   /_calls/* except /_calls/account/* /_calls/reset/* /_calls/session /_calls/sign_out
   /_calls/treatments/list /_calls/treatments/one /_calls/sheets/make /_calls/practice/letterhead
+  /_calls/requests/list /_calls/requests/ask /_calls/requests/clear
   """
 
 const only_for_leads = """
@@ -92,11 +96,12 @@ fn set_up_users(name: Str) -> Customer {
     (invited("dr-{name}", :dentist), invited("left-{name}", :dentist))
   lead.send(Server.people.set_disabled(leaver_id, true))
   _ = dentist.send(Server.treatments.add("Crown {name}"))
-  _ = publish(dentist, "Extraction {name}", [
+  extraction = publish(dentist, "Extraction {name}", [
     in_hours(:avoid, "Rinsing {name}", 0, 24),
     in_hours(:avoid, "Smoking", 0, 72),
   ])
-  _ = publish(dentist, "Cleaning {name}", [in_hours(:do, "Rinsing {name}", 2, 48)])
+  cleaning = publish(dentist, "Cleaning {name}", [in_hours(:do, "Rinsing {name}", 2, 48)])
+  user.send(Server.requests.ask([extraction, cleaning]))
   for open in dentist.send(Server.rulings.list()).filter(it => it.status is :open) {
     dentist.send(Server.rulings.decide(Seen.of(open.question), :avoid, ""))
   }

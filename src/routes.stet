@@ -7,6 +7,7 @@ import ./activities
 import ./instructions
 import ./people
 import ./practice
+import ./requests
 import ./reset
 import ./rulings
 import ./samples
@@ -28,6 +29,7 @@ pub fn add(edit router: backend.Router) {
   instructions.add_routes(edit router)
   people.add_routes(edit router)
   practice.add_routes(edit router)
+  requests.add_routes(edit router)
   reset.add_routes(edit router)
   rulings.add_routes(edit router)
   samples.add_routes(edit router)

@@ -3,14 +3,14 @@
 import server/backend { User }
 import ../share/advice { Instruction }
 import ../share/spans { Span }
-import ./contradictions { Contradiction, Rulings }
+import ./contradictions { Contradiction, Pair, Rulings }
 import ./state { State }
 import ./timeline { Track }
 
 pub data Sheet { treatments: List<Text>, tracks: List<Track> }
 
 // An unsettled contradiction, as reception is told of it.
-pub data Hold { activity: Text, asked_by: Text, forbidden_by: Text, span: Span }
+pub data Hold { key pair: Pair, activity: Text, asked_by: Text, forbidden_by: Text, span: Span }
 
 pub type Outcome = ready(Sheet) | held(List<Hold>) | unavailable
 
@@ -54,6 +54,7 @@ spec fn saved_instructions(db: State) -> [Instruction] {
 
 fn holds(db: State, rulings: Rulings, instructions: [Instruction]) -> List<Hold> {
   contradictions.unsettled(rulings, instructions).map(about => Hold {
+    pair: about.pair(),
     activity: about.to_do.activity,
     asked_by: db.treatment_of(about.to_do).name,
     forbidden_by: db.treatment_of(about.to_avoid).name,

@@ -52,6 +52,9 @@ pub RulingIndexes is store.Indexes<Pair, SignedRuling> {
   }
 }
 
+// `title` has the treatments' names as they were, since one may become a draft again.
+pub data Request { treatment_ids: List<Text>, title: Text, asker_id: Text, at: Moment }
+
 pub type Heading = Text where it.char_count() <= 80, "Keep it to 80 characters."
 pub type Paragraph = Text where it.char_count() <= 600, "Keep it to 600 characters."
 pub data Practice { name: Heading = "", phone: Heading = "", closing: Paragraph = "" }
@@ -63,6 +66,7 @@ pub type State {
   pub instructions: store.Table<Text, Instruction, store.InMemory, InstructionIndexes> =
     store.Table(),
   pub rulings: store.Table<Pair, SignedRuling, store.InMemory, RulingIndexes> = store.Table(),
+  pub requests: store.Table<Text, Request> = store.Table(),
   pub practice: Practice = Practice {},
 }
 
@@ -88,11 +92,15 @@ pub State is saved_state.Stored {
   // This runs after every change. If a rule is broken, nothing is saved.
   fn rules(before: State, after: State, edit tx: saved_state.Tx) {
     // A new table won't compile until it's listed here.
-    State { names: people, treatments, instructions, rulings, practice } = after
+    State { names: people, treatments, instructions, rulings, requests, practice } = after
     is_dentist = tx.role >= Role.dentist.rank
 
     only_own_name = people.all_changes(before.names, (member_id, _, _) => member_id == tx.user_id)
     tx.guard_rule("only a dentist can set someone else's name", only_own_name or is_dentist)
+
+    only_own_request =
+      requests.all_new_values(before.requests, it => it.asker_id, id => id == tx.user_id)
+    tx.guard_rule("nobody asks in someone else's name", only_own_request)
 
     is_library_unchanged = treatments.all_changes(before.treatments, (_, _, _) => false)
       and instructions.all_changes(before.instructions, (_, _, _) => false)

@@ -97,3 +97,9 @@ test "no ruling outlasts a change to either instruction" {
   expect broken_rule(:dentist, db => db.instructions.remove("cleaning"))
     == "no ruling outlasts a change to either instruction"
 }
+
+test "nobody asks in someone else's name" {
+  request = Request { treatment_ids: [], title: "", asker_id: "bo", at: Moment.epoch() }
+  expect broken_rule(:receptionist, db => db.requests.put("1", request))
+    == "nobody asks in someone else's name"
+}

@@ -18,7 +18,7 @@ pub fn ranked_sides(case: Case) -> (Side, Side) {
   }
 }
 
-pub view CaseForm(case: Case, children: view(), on.done) {
+pub view CaseForm(case: Case, is_urgent: Bool = false, children: view(), on.done) {
   live decision = calls.deciding_on(case.question)
   live sides: List<Side> = [case.to_do, case.to_avoid]
   live title =
@@ -40,6 +40,9 @@ pub view CaseForm(case: Case, children: view(), on.done) {
           "{case.to_do.treatment} and {case.to_avoid.treatment} disagree {wording.during(case.span)}."
         </p>
       </hgroup>
+      if is_urgent {
+        <span class="badge warning end">"A patient is waiting"</span>
+      }
     </div>
     <History case={case}/>
     <Chart

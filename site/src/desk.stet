@@ -39,6 +39,14 @@ pub fn start_over() {
   finish_now()
 }
 
+// Goes back to a patient who has been waiting. The time on the screen is someone else's by now.
+pub fn return_to(treatment_ids: [Text]) {
+  if treatment_ids == @picked { return }
+  @picked = treatment_ids.sorted()
+  finish_now()
+  @finish_time = none
+}
+
 pub view FinishingTime() {
   var today = locale.local_date(Clock.now())
 

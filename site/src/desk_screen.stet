@@ -2,8 +2,10 @@
 import icons { Icon }
 import widgets/toasts
 import ../../src/practice
+import ../../src/requests
 import ../../src/sheets { Outcome }
 import ../../src/treatments { Listed }
+import ./asking { AskButton, RequestList }
 import ./desk
 import ./holds { HeldNotice }
 import ./layout { Shell }
@@ -12,6 +14,7 @@ import ./paper { Paper }
 view DeskScreen() at "/" in Shell {
   live listed = await Server.treatments.list()
   live letterhead = await Server.practice.letterhead()
+  live asked = await Server.requests.list()
   live outcome = Server.sheets.make(desk.picked)
   live is_ready = @outcome is some(:ready(_)) and desk.finished is not none
 
@@ -44,6 +47,7 @@ view DeskScreen() at "/" in Shell {
     <div class="controls off-paper">
       <Picker treatments={@listed.filter(it => it.is_published)}/>
       <desk.FinishingTime/>
+      if not @asked.is_empty() { <RequestList asked={@asked}/> }
     </div>
     <div>
       match (@outcome, desk.finished) {
@@ -58,7 +62,9 @@ view DeskScreen() at "/" in Shell {
           some(:ready(_)),
           none,
         ) => <Blank text="Enter the date and time when the treatment finished."/>
-        (some(:held(holds)), _) => <HeldNotice holds={holds}/>
+        (some(:held(holds)), _) => <HeldNotice holds={holds}>
+          <AskButton asked={@asked}/>
+        </HeldNotice>
         (
           some(:unavailable),
           _,

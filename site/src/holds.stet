@@ -3,7 +3,7 @@ import icons { Icon }
 import ../../share/wording
 import ../../src/sheets { Hold }
 
-pub view HeldNotice(holds: [Hold]) {
+pub view HeldNotice(holds: [Hold], children: view()) {
   <div class="card stack held">
     <h2 class="row">
       <Icon name={icons.scale} class="warning"/>"This sheet needs the dentist first"
@@ -12,7 +12,7 @@ pub view HeldNotice(holds: [Hold]) {
       "These treatments give opposite instructions. The sheet will appear here as soon as a dentist has said which wins."
     </p>
     <ul class="list">
-      for i, hold in holds key i {
+      for hold in holds {
         <li>
           <div>
             <strong>{hold.activity}</strong>
@@ -23,5 +23,6 @@ pub view HeldNotice(holds: [Hold]) {
         </li>
       }
     </ul>
+    children()
   </div>
 }

@@ -8,6 +8,7 @@ import widgets/toasts
 import widgets/tooltips
 import ../../src/account
 import ../../src/rulings
+import ./asking { WaitingBanner }
 import ./sign_in { SignInAgain }
 
 // Goes around every screen, including the sign-in form.
@@ -41,7 +42,10 @@ pub view Shell(children: view()) in Layout {
       </nav>
       <div class="row"><AccountMenu me={@me}/></div>
     </header>
-    <main class="flow">children()</main>
+    <main class="flow">
+      if @me.is_dentist { <WaitingBanner/> }
+      children()
+    </main>
   </div>
   <dialog.ConfirmDialog/>
   <toasts.ToastList/>

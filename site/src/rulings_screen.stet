@@ -8,6 +8,7 @@ import widgets/dialog
 import widgets/tabs
 import ../../share/advice { Stance }
 import ../../share/wording
+import ../../src/requests
 import ../../src/rulings { Case }
 import ./case_form { CaseForm, ranked_sides }
 import ./chart { StanceBadge }
@@ -17,6 +18,7 @@ type Pile = unsettled | settled
 
 view RulingsScreen(edit show: Pile = :unsettled, edit search: Text = "") at "/rulings" in Shell {
   live cases = await Server.rulings.list()
+  live asked = await Server.requests.list()
   live unsettled = @cases.filter(case => case.status != :settled)
   live settled = @cases.filter(case => case.status == :settled)
 
@@ -42,12 +44,17 @@ view RulingsScreen(edit show: Pile = :unsettled, edit search: Text = "") at "/ru
     if @show is :settled {
       <SettledTable cases={@settled}/>
     } else {
-      <Queue cases={@unsettled} search={edit @search}/>
+      <Queue cases={@unsettled} asked={@asked} search={edit @search}/>
     }
   </tabs.Panel>
 }
 
-view Queue(cases: [Case], edit search: Text) {
+fn is_urgent(case: Case, asked: [requests.Listed]) -> Bool {
+  pair = (case.to_do.instruction.id, case.to_avoid.instruction.id)
+  asked.any(request => request.progress is :waiting(pairs) and pairs.has(pair))
+}
+
+view Queue(cases: [Case], asked: [requests.Listed], edit search: Text) {
   live found = cases.filter(case => {
     names = [case.to_do.instruction.activity, case.to_do.treatment, case.to_avoid.treatment]
     names.any(name => text_search.contains(name, @search.trim()))
@@ -69,7 +76,9 @@ view Queue(cases: [Case], edit search: Text) {
     if @found.is_empty() {
       <p class="empty">"Nothing that matches your search needs a ruling."</p>
     }
-    for case in @found { <div class="card"><CaseForm case={case}/></div> }
+    for case in @found.sorted_by(it => not is_urgent(it, asked)) {
+      <div class="card"><CaseForm case={case} is_urgent={is_urgent(case, asked)}/></div>
+    }
   }
 }
 

@@ -1,0 +1,80 @@
+import tasks
+import test_tabs { css }
+import server/scenarios { wait }
+import ./instructions { in_hours, rewrite }
+import ./main { dentist, play, receptionist }
+import ./rulings { publish_rivals, rule }
+import ./sheets { pick_rivals }
+import ./treatments { as_seen, publish }
+
+with scenarios
+
+test "reception asks, helps someone else, and comes back once the dentist has ruled"
+    with test_tabs {
+  play(() => {
+    lee = dentist()
+    _ = publish_rivals(lee)
+    _ = publish(lee, "Crown", [in_hours(:avoid, "Flossing", 0, 24)])
+    _ = publish(lee, "Braces", [in_hours(:do, "Flossing", 0, 24)])
+    (surgery, desk) = (lee.open_tab("/treatments"), pick_rivals(receptionist()))
+    desk.type("Time", "08:40")
+    desk.click("Tell the dentist a patient is waiting")
+    desk.click("Next patient")
+    expect desk.texts(css(".requests .badge")) == ["Waiting"]
+
+    wait(3s)
+    expect surgery.texts(css(".waiting"))
+      == ["Reception is waiting for Cleaning + Extraction. Settle it now"]
+    surgery.click("Settle it now")
+    expect surgery.texts(css(".case h2, .case .badge"))
+      == ["Rinsing", "A patient is waiting", "Flossing"]
+    surgery.click("Extraction wins")
+    surgery.click(css(".case[aria-label^=Rinsing] button"))
+
+    wait(3s)
+    expect surgery.count(css(".waiting")) == 0
+    expect desk.texts(css(".requests .badge")) == ["Ready"]
+    desk.click("Cleaning + Extraction")
+
+    // The time on the screen was the next patient's, so it has to be entered again.
+    expect desk.value("Time") == "" and desk.is_disabled("Print sheet")
+    desk.type("Time", "08:40")
+    expect desk.texts(css(".treated")) == ["Cleaning + Extraction"]
+    desk.click("Clear Cleaning + Extraction")
+    expect desk.count(css(".requests")) == 0
+  })
+}
+
+test "two receptionists who ask at once leave one request, which lapses after 12 hours" {
+  play(() => {
+    (extraction, cleaning) = publish_rivals(dentist())
+    desks = [receptionist(), receptionist("bo")]
+    picks: List<List<Text>> = [[extraction, cleaning], [cleaning, extraction, cleaning]]
+    replies = simulate(
+      only: [],
+      () => tasks.map_index(2, i => desks[i].post_call(Server.requests.ask(picks[i]))),
+    )
+    expect replies.all(reply => reply.status() == 200)
+    wait(11h + 59m)
+    expect desks[0].send(Server.requests.list()).size == 1
+    wait(2m)
+    expect desks[0].send(Server.requests.list()).is_empty()
+  })
+}
+
+test "a request follows its sheet, and there's none for a sheet that isn't held" {
+  play(() => {
+    (lee, ann) = (dentist(), receptionist())
+    (extraction, cleaning) = publish_rivals(lee)
+    asking = Server.requests.ask([extraction, cleaning])
+    ann.send(asking)
+    rule(lee, :avoid)
+    expect ann.send(Server.requests.list())[0].progress is :ready
+    expect ann.send(asking) fails e and e.message.contains("this sheet is ready")
+    rewrite(lee, extraction, in_hours(:avoid, "Rinsing", 0, 12))
+    expect ann.send(Server.requests.list())[0].progress is :waiting(_)
+    lee.send(Server.treatments.set_published(as_seen(lee, cleaning), false))
+    expect ann.send(Server.requests.list())[0].progress is :withdrawn
+    expect ann.send(asking) fails e and e.message.contains("has been withdrawn")
+  })
+}
