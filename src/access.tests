@@ -40,6 +40,7 @@ test "only a dentist can tell what the reason for a ruling was" with scenarios {
   two_worlds.run(play, worlds => {
     ((lee, _), (ann, _)) = (invited("lee", :dentist), invited("ann"))
     _ = publish_rivals(lee)
+    _ = publish(lee, "Implant", [in_hours(:avoid, "Rinsing", 0, 12)])
     seen = Seen.of(first_case(lee).question)
     _ = worlds.secretly_either(
       owner: lee,

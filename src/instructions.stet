@@ -93,7 +93,7 @@ fn usual_spelling(db: State, id: Str, activity: Str) -> Activity {
 }
 
 // Saves an instruction as its next revision. If nothing in it has changed, it isn't an edit.
-fn save(edit db: State, take instruction: Instruction) {
+pub fn save(edit db: State, take instruction: Instruction) {
   if db.instructions.get(instruction.id) is some(saved) {
     instruction.revision = saved.revision
     if instruction == saved { return }

@@ -4,6 +4,7 @@ import calls { CallError }
 import site
 import ./layout { Lobby }
 import ./account_screen
+import ./activities_screen
 import ./desk_screen
 import ./library_screen
 import ./people_screen

@@ -38,7 +38,10 @@ pub view Shell(children: view()) in Layout {
       <nav>
         <NavLink section="" icon={icons.clipboard_list} label="Front desk"/>
         <NavLink section="treatments" icon={icons.book_open} label="Treatments"/>
-        if @me.is_dentist { <RulingsLink/> }
+        if @me.is_dentist {
+          <NavLink section="activities" icon={icons.tags} label="Activities"/>
+          <RulingsLink/>
+        }
       </nav>
       <div class="row"><AccountMenu me={@me}/></div>
     </header>
