@@ -11,6 +11,7 @@
 }
 
 h1, h2, h3, p, small { overflow-wrap: anywhere }
+.settings { max-width: 34rem }
 .search { max-width: 20rem }
 dialog.roomy { width: 52rem }
 .brand .tooth { color: var(--primary-text); fill: var(--tint) }

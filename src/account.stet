@@ -1,5 +1,5 @@
 // Joining, signing in, and a user's own account.
-import calls
+import calls { Edit }
 import server/backend { Password, Session, User }
 import ../share/joining { anyone_may_join }
 import ./access
@@ -18,6 +18,13 @@ export query me(user: User, db: State) -> Me {
     is_dentist: access.is_dentist(user),
     is_lead: access.is_lead(user),
   }
+}
+
+// Rulings and requests show this name.
+export mutation rename(user: User, edit db: State, name: Edit<UserName>) -> UserName {
+  chosen = name.over(name_of(db, user.id))
+  db.names.put(user.id, chosen)
+  chosen
 }
 
 // The page calls this twice: the first call mails a code, and the second brings it. Without that, a
