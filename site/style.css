@@ -12,6 +12,9 @@
 
 h1, h2, h3, p, small { overflow-wrap: anywhere }
 .settings { max-width: 34rem }
+.list small { white-space: normal }
+.row-link { font-weight: 600 }
+.disputes { margin-top: .3rem }
 .search { max-width: 20rem }
 dialog.roomy { width: 52rem }
 .brand .tooth { color: var(--primary-text); fill: var(--tint) }
@@ -32,7 +35,7 @@ fieldset[name=code] { display: contents }
 @media print {
   /* At this size, a visit with three treatments usually fits on one page. */
   :root { font-size: 13.5px }
-  @page { margin: 14mm }
+  @page { margin: 12mm }
   .shell > header, .toasts { display: none }
   .shell > main { padding: 0 }
 }

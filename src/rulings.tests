@@ -189,3 +189,16 @@ test "a reopened ruling shows on its instruction, and says what changed" with te
     expect tab.count(css(".case")) == 0
   })
 }
+
+test "a long list of contradictions is shown 20 at a time" with test_tabs {
+  play(() => {
+    lee = dentist()
+    for stance in Stance.all {
+      _ = publish(lee, stance.label, List.filled_by(5, i => in_hours(stance, "Rinsing", i, 9)))
+    }
+
+    tab = lee.open_tab("/rulings")
+    expect tab.is_visible("To settle (25)") and tab.count(css(".case")) == 20
+    expect tab.is_visible("5 more will appear as you settle these.")
+  })
+}

@@ -119,7 +119,7 @@ test "a receptionist gets one timeline, in clock times" with test_tabs {
       "Tue Mar 2, 2:30 PM After 24 hours",
       "Do Rinsing until Wed Mar 3, 2:30 PM",
       "Wed Mar 3, 2:30 PM After 48 hours",
-      "Back to normal: Rinsing",
+      "Instruction ends: Rinsing",
       "Thu Mar 4, 2:30 PM After 72 hours",
       "Restriction ends: Smoking",
     ]
@@ -222,5 +222,24 @@ test "a screen that's behind doesn't print" with test_tabs {
     tab.click("Print sheet")
     rewrite(lee, extraction, in_hours(:avoid, "Rinsing", 0, 12))
     expect becomes_true(3s, () => tab.screen().contains("it wasn't printed"))
+  })
+}
+
+test "the desk fits a phone, and only the sheet is printed" with test_tabs {
+  play(() => {
+    lee = dentist()
+    _ = publish_rivals(lee)
+    rule(lee, :avoid)
+    tab = pick_rivals(lee)
+    tab.resize(390, 800)
+    expect not tab.overflows_horizontally(css("html"))
+    expect tab.is_visible("Next patient")
+      and tab.is_visible("Set to now")
+      and tab.is_visible("Account menu")
+    tab.set_printing(true)
+    expect tab.is_visible("Your aftercare")
+    for control in ["Next patient", "Set to now", "Account menu"] {
+      expect not tab.is_visible(control)
+    }
   })
 }

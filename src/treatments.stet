@@ -10,7 +10,13 @@ import ./state { State, Treatment }
 
 pub type TreatmentName = state.TreatmentName
 
-pub data Listed { key id: Text, name: TreatmentName, is_published: Bool, instruction_count: Int }
+pub data Listed {
+  key id: Text,
+  name: TreatmentName,
+  is_published: Bool,
+  instruction_count: Int,
+  activities: Text,
+}
 
 pub Listed is fields.Fields
 
@@ -24,6 +30,7 @@ export query list(user: User, db: State) -> List<Listed> {
     name: treatment.name,
     is_published: treatment.is_published,
     instruction_count: db.instruction_count(id),
+    activities: Map.of(db.instructions_of(id), it => (it.activity, true)).keys().join(", "),
   })
 }
 

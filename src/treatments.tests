@@ -82,7 +82,7 @@ test "a dentist creates, publishes, renames, withdraws and deletes a treatment" 
     tab.click("Save")
 
     desk = receptionist().open_tab("/treatments")
-    expect desk.texts(css("tbody td")) == ["Simple extraction", "Published", "1"]
+    expect desk.texts(css("tbody td")) == ["Simple extraction", "Rinsing", "Published", "1"]
     desk.click("Simple extraction")
     expect desk.texts(css(".summary")) == ["Rinsing for the first 24 hours"]
     expect desk.count(css("main button")) == 0

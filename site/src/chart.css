@@ -41,3 +41,8 @@ figcaption { margin-top: .2rem; text-align: end }
 /* Where the times would run together, every other one is raised. */
 .crowded .axis { height: 2rem }
 .crowded .axis span:nth-child(even) { bottom: .95rem }
+
+@media screen and (width < 40rem) {
+  .axis { height: 2rem }
+  .axis span:nth-child(even) { bottom: .95rem }
+}

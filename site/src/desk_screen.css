@@ -2,6 +2,7 @@
 .controls { display: grid; gap: 1.5rem }
 .controls :global([role=group]) { display: grid; gap: .4rem }
 .controls :global(h2) { font-size: 1rem }
+.picks { display: grid; gap: .4rem; max-height: 24rem; overflow-y: auto }
 .pick { width: auto; padding: .55rem .75rem; border: 1px solid var(--border); border-radius: var(--radius); cursor: pointer; overflow-wrap: anywhere }
 .pick:hover { border-color: var(--primary) }
 .pick:has(:checked) { border-color: var(--primary); background: var(--tint); font-weight: 600 }

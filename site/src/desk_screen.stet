@@ -88,16 +88,18 @@ view Picker(treatments: [Listed]) {
         <a href="/treatments">"the library"</a> "."
       </p>
     }
-    for treatment in treatments {
-      <label class="pick">
-        <input
-          type="checkbox"
-          data-never-store=""
-          checked={desk.picked.has(treatment.id)}
-          on.change={desk.pick(treatment.id, checked)}
-        />
-        {treatment.name}
-      </label>
-    }
+    <div class="picks">
+      for treatment in treatments {
+        <label class="pick">
+          <input
+            type="checkbox"
+            data-never-store=""
+            checked={desk.picked.has(treatment.id)}
+            on.change={desk.pick(treatment.id, checked)}
+          />
+          {treatment.name}
+        </label>
+      }
+    </div>
   </div>
 }

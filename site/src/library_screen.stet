@@ -13,6 +13,7 @@ view LibraryScreen() at "/treatments" in Shell {
   live listed = await Server.treatments.list()
   live columns = [
     data_table.column("name", "Treatment", cell_class: "wrap"),
+    data_table.column("activities", "Covers", sortable: false, cell_class: "wrap"),
     data_table.column("is_published", "Status", searchable: false),
     data_table.column("instruction_count", "Instructions", searchable: false),
   ]
@@ -43,6 +44,7 @@ view LibraryScreen() at "/treatments" in Shell {
     view cell(treatment, field) {
       match field {
         "name" => <a class="row-link" href="/treatments/{treatment.id}">{treatment.name}</a>
+        "activities" => <span class="muted">{treatment.activities}</span>
         "is_published" => <PublishedBadge is_published={treatment.is_published}/>
         else => "{@table.cell_text(treatment, field)}"
       }

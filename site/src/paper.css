@@ -38,5 +38,8 @@ h3 small { display: block; font-weight: 400; line-height: 1 }
 }
 
 @media print {
-  .paper { padding: 0; border: 0; box-shadow: none }
+  .paper { padding: 0; border: 0; box-shadow: none; gap: .6rem }
+  h3 { padding-bottom: .25rem }
+  .changes { gap: .3rem; padding-bottom: .7rem }
+  .finished, .note, h3 small { color: #333 }
 }

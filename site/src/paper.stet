@@ -62,7 +62,7 @@ view StepRow(step: Step, finished: Moment) {
         if ended.is_empty() { continue }
         <p class="ended">
           <span class="muted">
-            if stance is :do { "Back to normal: " } else { "Restriction ends: " }
+            if stance is :do { "Instruction ends: " } else { "Restriction ends: " }
           </span>
           {ended.join(" · ")}
         </p>

@@ -14,6 +14,9 @@ import ./case_form { CaseForm, ranked_sides }
 import ./chart { StanceBadge }
 import ./layout { Shell }
 
+// A new library may have hundreds of contradictions, and each is a whole form.
+const most_shown = 20
+
 type Pile = unsettled | settled
 
 view RulingsScreen(edit show: Pile = :unsettled, edit search: Text = "") at "/rulings" in Shell {
@@ -76,8 +79,12 @@ view Queue(cases: [Case], asked: [requests.Listed], edit search: Text) {
     if @found.is_empty() {
       <p class="empty">"Nothing that matches your search needs a ruling."</p>
     }
-    for case in @found.sorted_by(it => not is_urgent(it, asked)) {
+    urgent_first = @found.sorted_by(it => not is_urgent(it, asked))
+    for case in urgent_first[..min(most_shown, urgent_first.size)] {
       <div class="card"><CaseForm case={case} is_urgent={is_urgent(case, asked)}/></div>
+    }
+    if @found.size > most_shown {
+      <p class="empty">"{@found.size - most_shown} more will appear as you settle these."</p>
     }
   }
 }

@@ -145,9 +145,9 @@ view InstructionRow(line: Line, may_edit: Bool) {
         <strong>{@instruction.activity}</strong>" {wording.during(@instruction.span)}"
       </p>
       if not @instruction.note.is_empty() { <small>{@instruction.note}</small> }
+      if may_edit { <Disputes instruction={@instruction}/> }
     </div>
     if may_edit {
-      <Disputes instruction={@instruction}/>
       <button
         class="ghost icon"
         aria-label="Edit {@summary}"
@@ -181,12 +181,15 @@ view Disputes(instruction: Instruction) {
   )
   settled = own.count(case => case.status is :settled)
 
-  if settled > 0 {
-    <span class="badge">{settled.with_noun("ruling", "rulings")}</span>
-  }
-  if own.size > settled {
-    <a class="badge warning" href="/rulings?search={instruction.activity}">
-      "{own.size - settled} to settle"
-    </a>
-  }
+  if own.is_empty() { return }
+  <div class="row disputes">
+    if settled > 0 {
+      <span class="badge">{settled.with_noun("ruling", "rulings")}</span>
+    }
+    if own.size > settled {
+      <a class="badge warning" href="/rulings?search={instruction.activity}">
+        "{own.size - settled} to settle"
+      </a>
+    }
+  </div>
 }
