@@ -22,7 +22,8 @@ nav .badge { border-radius: 1rem; background: var(--avoid-wash); color: var(--av
 .tooth { width: 1.5rem; height: 1.5rem; fill: none; stroke: currentColor; stroke-width: 2; stroke-linejoin: round }
 
 /* Signing in */
-.lobby { padding-top: 12vh }
+.lobby { max-width: 32rem; margin-inline: auto; padding: 12vh 1rem 2rem }
+body:has(.sign-in) { background: var(--tint) }
 .sign-in .tooth { width: 2.75rem; height: 2.75rem; color: var(--primary-text) }
 .sign-in { width: 100%; max-width: 24rem; margin-inline: auto }
 .signed-out { visibility: hidden }

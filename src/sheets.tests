@@ -185,6 +185,8 @@ test "the time follows the clock until a sheet is begun, or a time is typed" wit
     wait(1m)
     tab.click("Extraction")
     expect read(tab, ".rule")[0] == "Avoid Rinsing until Mon Mar 1, 9:05 AM"
+    tab.type("Date", "2099-12-31")
+    expect read(tab, ".rule")[0] == "Avoid Rinsing until Fri Jan 1, 9:05 AM"
     tab.type("Time", "")
     expect tab.is_disabled("Print sheet") and tab.count(css(".paper")) == 0
   })

@@ -23,8 +23,8 @@ pub view Layout(children: view()) {
   if Server.session_ended { <title>"Sign in again"</title> }
 }
 
-// Goes around the screens that a visitor can reach.
-pub view Lobby(children: view()) in Layout { <main class="flow narrow lobby">children()</main> }
+// Goes around the screens for choosing a password.
+pub view Lobby(children: view()) in Layout { <main class="lobby stack">children()</main> }
 
 // Goes around the screens that need an account.
 pub view Shell(children: view()) in Layout {
