@@ -1,4 +1,4 @@
-// Who may see what. Queries get their rows from these functions, and don't test the user
+// Who may see what. Queries ask these functions, and don't test the user
 // themselves. What only a dentist may do takes `Staff`, and `State.rules` holds it to that too.
 import calls
 import server/backend { User }

@@ -20,9 +20,9 @@ export query make(_: User, db: State, treatment_ids: List<Text>) -> Outcome {
 
 // A dentist gets the same answer as a receptionist, so not even they can print a draft.
 pub fn outcome(db: State, treatment_ids: [Text]) -> Outcome {
-  claim if result is not :unavailable {
-    every id in treatment_ids { db.treatments.row(id)?.is_published == true }
-  }
+  claim (result is not :unavailable)
+    == (treatment_ids.size > 0
+      and every id in treatment_ids { db.treatments.row(id)?.is_published == true })
 
   // Any two of its treatments' saved instructions that disagree have a saved ruling, as they are
   // now.
@@ -39,10 +39,17 @@ pub fn outcome(db: State, treatment_ids: [Text]) -> Outcome {
     }
   }
 
+  // It says just what those instructions do, after the saved rulings, and is only held for a
+  // reason.
+  spec chosen = saved_instructions(db).filter(it => treatment_ids.has(it.treatment_id))
+  claim if result is :ready(sheet) { timeline.is_faithful(sheet.tracks, db.all_rulings(), chosen) }
+  claim if result is :held(_) { timeline.merge(db.all_rulings(), chosen) is none }
+
   are_published = treatment_ids.all(id => db.treatments.get(id)?.is_published == true)
   if treatment_ids.is_empty() or not are_published { return :unavailable }
 
   instructions = db.instructions.all().values().filter(it => treatment_ids.has(it.treatment_id))
+  prove identical(instructions[..], chosen)
   rulings = db.all_rulings()
   tracks = timeline.merge(rulings, instructions) else return :held(holds(db, rulings, instructions))
   :ready(Sheet { treatments: db.treatment_names(treatment_ids), tracks })

@@ -29,6 +29,29 @@ pub spec fn stands(
   }
 }
 
+// No instruction is shortened, except where it lost a ruling, and the tracks say nothing else.
+pub spec fn is_faithful(tracks: [Track], rulings: Rulings, all: [Instruction]) -> Bool {
+  misses_nothing = every it in all {
+    every minute: Int {
+      if stands(rulings, all, it, minute) { says(tracks, it.activity, it.stance, minute) }
+    }
+  }
+
+  adds_nothing = every track in tracks {
+    every minute: Int {
+      if covers(track.spans, minute) {
+        any it in all {
+          it.activity == track.activity
+            and it.stance == track.stance
+            and stands(rulings, all, it, minute)
+        }
+      }
+    }
+  }
+
+  misses_nothing and adds_nothing
+}
+
 pub fn merge(rulings: Rulings, all: [Instruction]) -> List<Track>? {
   // There's a timeline exactly when every contradiction is settled.
   claim (result is not none) == (all_are_ruled(rulings, all) and not has_circle(rulings, all))
@@ -46,29 +69,7 @@ pub fn merge(rulings: Rulings, all: [Instruction]) -> List<Track>? {
     }
   }
 
-  // No instruction is shortened, except where it lost a ruling.
-  claim if result is some(made) {
-    every it in all {
-      every minute: Int {
-        if stands(rulings, all, it, minute) { says(made, it.activity, it.stance, minute) }
-      }
-    }
-  }
-
-  // It says nothing else.
-  claim if result is some(made) {
-    every track in made {
-      every minute: Int {
-        if covers(track.spans, minute) {
-          any it in all {
-            it.activity == track.activity
-              and it.stance == track.stance
-              and stands(rulings, all, it, minute)
-          }
-        }
-      }
-    }
-  }
+  claim if result is some(made) { is_faithful(made, rulings, all) }
 
   // However the rulings fall, a patient is never left with no advice where a treatment gave some.
   claim if result is some(made) {
