@@ -19,7 +19,15 @@ test "reception asks, helps someone else, and comes back once the dentist has ru
     (surgery, desk) = (lee.open_tab("/treatments"), pick_rivals(receptionist()))
     desk.type("Time", "08:40")
     desk.click("Tell the dentist a patient is waiting")
+
+    // It's the same request in whichever order the treatments are picked.
+    desk.click("Extraction")
+    desk.click("Extraction")
+    expect not desk.is_visible("Tell the dentist a patient is waiting")
     desk.click("Next patient")
+    desk.click("Crown")
+    desk.click("Braces")
+    expect desk.is_visible("Tell the dentist a patient is waiting")
     expect desk.texts(css(".requests .badge")) == ["Waiting"]
 
     wait(3s)
