@@ -23,7 +23,7 @@ nav .badge { border-radius: 1rem; background: var(--avoid-wash); color: var(--av
 
 /* Signing in */
 .lobby { max-width: 32rem; margin-inline: auto; padding: 12vh 1rem 2rem }
-body:has(.sign-in) { background: var(--tint) }
+body:has(.sign-in) { min-height: 100dvh; background: var(--tint) }
 .sign-in .tooth { width: 2.75rem; height: 2.75rem; color: var(--primary-text) }
 .sign-in { width: 100%; max-width: 24rem; margin-inline: auto }
 .signed-out { visibility: hidden }
