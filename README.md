@@ -24,7 +24,7 @@ A treatment doesn't contradict itself, a published one has an instruction, an ac
 ## What's only tested
 `stet test --thorough --scripts` runs the tests, some of them in Chromium.
 
-- Everything on the page, including the clock times, the order of the steps, the charts and the print layout. No test reaches a printer.
+- Everything on the page, including the clock times, the order of the steps, the charts and the print layout. That Print sheet opens the browser's print dialog isn't tested.
 - Which notes go on a sheet, and that an instruction or a ruling is saved as it was entered.
 - That receptionists and visitors can't learn what a draft says, or the reason for a ruling.
 - Screens that are out of date, people who act at once, lost replies, crashes and restarts.

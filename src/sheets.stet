@@ -43,7 +43,10 @@ pub fn outcome(db: State, treatment_ids: [Text]) -> Outcome {
   // reason.
   spec chosen = saved_instructions(db).filter(it => treatment_ids.has(it.treatment_id))
   claim if result is :ready(sheet) { timeline.is_faithful(sheet.tracks, db.all_rulings(), chosen) }
-  claim if result is :held(_) { timeline.merge(db.all_rulings(), chosen) is none }
+  claim if result is :ready(sheet) { timeline.are_merged(sheet.tracks) }
+  claim if result is not :unavailable {
+    (result is :held(_)) == (timeline.merge(db.all_rulings(), chosen) is none)
+  }
 
   are_published = treatment_ids.all(id => db.treatments.get(id)?.is_published == true)
   if treatment_ids.is_empty() or not are_published { return :unavailable }

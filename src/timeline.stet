@@ -93,7 +93,7 @@ pub fn merge(rulings: Rulings, all: [Instruction]) -> List<Track>? {
   tracks_of(rulings, all)
 }
 
-spec fn are_merged(tracks: [Track]) -> Bool {
+pub spec fn are_merged(tracks: [Track]) -> Bool {
   every i in 0..tracks.size {
     are_separate(tracks[i].spans) and every j in 0..i {
       tracks[i].activity != tracks[j].activity or tracks[i].stance != tracks[j].stance
