@@ -1,8 +1,9 @@
-import test_tabs { css }
-import server/scenarios
-import ./instructions { in_hours }
-import ./main { dentist, play }
+import test_tabs { css, role }
+import server/scenarios { TestClient }
+import ./instructions { in_hours, instructions_of }
+import ./main { dentist, play, receptionist }
 import ./rulings { first_case, publish_rivals, rule }
+import ./sheets { lines, pick_rivals, read }
 import ./treatments { publish }
 
 with scenarios
@@ -46,5 +47,82 @@ test "a join that would make a treatment contradict itself changes nothing" {
     expect lee.send(Server.activities.rename(Seen.of(before[0]), "Smoking")) fails e
       and e.message.starts_with("Cleaning already says")
     expect lee.send(Server.activities.list()) == before
+  })
+}
+
+// ## Spellings
+
+pub fn activity_names(client: TestClient) -> List<Text> {
+  client.send(Server.activities.list()).map(it => it.name)
+}
+
+test "a space or an invisible character doesn't hide a contradiction" with test_tabs {
+  typed = each("Mouth wash", "Mouthwash\u{200b}", "Mouth\u{ad}wash")
+  play(() => {
+    lee = dentist()
+    _ = publish(lee, "Extraction", [in_hours(:avoid, "Mouthwash", 0, 24)])
+    cleaning = publish(lee, "Cleaning", [in_hours(:do, typed, 0, 48)])
+    tab = pick_rivals(receptionist())
+    expect tab.is_disabled("Print sheet") and lee.send(Server.rulings.unsettled_count()) == 1
+    expect instructions_of(lee, cleaning)[0].activity == "Mouthwash"
+
+    rule(lee, :avoid)
+    expect scenarios.becomes_true(15s, () => tab.count(css(".paper")) == 1)
+    expect read(tab, ".finished, .step h3, .rule") == [
+      "Finished Monday, March 1, 2027 at 9:00 AM",
+      "Mon Mar 1, 9:00 AM Right away",
+      "Avoid Mouthwash until Tue Mar 2, 9:00 AM",
+      "Tue Mar 2, 9:00 AM After 24 hours",
+      "Do Mouthwash until Wed Mar 3, 9:00 AM",
+      "Wed Mar 3, 9:00 AM After 48 hours",
+    ]
+  })
+}
+
+test "respelling an activity renames all of its instructions, and reopens their ruling" {
+  play(() => {
+    lee = dentist()
+    ids = [
+      publish(lee, "Extraction", [in_hours(:avoid, "Mouthwash", 0, 24)]),
+      publish(lee, "Cleaning", [in_hours(:do, "Mouth wash", 0, 48)]),
+    ]
+    expect activity_names(lee) == ["Mouthwash"]
+    rule(lee, :avoid)
+    lee.send(Server.activities.rename(Seen.of(lee.send(Server.activities.list())[0]), "Mouth wash"))
+    expect ids.all(id => instructions_of(lee, id)[0].activity == "Mouth wash")
+    expect first_case(lee).status is :reopened
+  })
+}
+
+test "restrictions merge however each was spaced or hyphenated" {
+  play(() => {
+    lee = dentist()
+    ids: List<Text> = [
+      publish(lee, "Extraction", [in_hours(:avoid, "Salt-water rinses", 0, 24)]),
+      publish(lee, "Cleaning", [in_hours(:avoid, "Saltwater rinses", 12, 48)]),
+      publish(lee, "Implant", [in_hours(:avoid, "salt water rinses", 0, 6)]),
+    ]
+    expect lines(lee, ids) == some(["Avoid Salt-water rinses 0-48"])
+    expect activity_names(lee) == ["Salt-water rinses"]
+  })
+}
+
+test "a hyphen doesn't let a treatment contradict itself" {
+  play(() => {
+    lee = dentist()
+    id = publish(lee, "Extraction", [in_hours(:avoid, "Mouthwash", 0, 24)])
+    expect lee.send(Server.instructions.add(id, in_hours(:do, "Mouth-wash", 12, 48))) fails e
+      and e.message.contains("a treatment can't contradict itself")
+    _ = lee.send(Server.instructions.add(id, in_hours(:do, "Mouth-wash", 24, 48)))
+    expect instructions_of(lee, id).map(it => it.activity) == ["Mouthwash", "Mouthwash"]
+  })
+}
+
+test "digits that are apart, and plurals, make different activities" {
+  play(() => {
+    lee = dentist()
+    typed = ["Taking 1-2 tablets", "Taking 1 – 2 tablets", "Taking 12 tablets", "Rinse", "Rinses"]
+    _ = publish(lee, "Extraction", typed.map(name => in_hours(:do, name, 0, 24)))
+    expect activity_names(lee) == ["Rinse", "Rinses", "Taking 1-2 tablets", "Taking 12 tablets"]
   })
 }

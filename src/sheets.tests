@@ -12,7 +12,7 @@ import ./treatments { as_seen, publish }
 with scenarios
 
 // The sheet's spans, as in "Avoid Rinsing 0-24", or none if there's no sheet.
-fn lines(client: TestClient, ids: List<Text>) -> List<Text>? {
+pub fn lines(client: TestClient, ids: List<Text>) -> List<Text>? {
   :ready(sheet) = client.send(Server.sheets.make(ids)) else return none
   sheet.tracks
     .flat_map(
@@ -95,7 +95,7 @@ pub fn pick_rivals(client: TestClient) -> BrowserTab {
 }
 
 // Browsers differ in the kind of space that they put before AM.
-fn read(tab: BrowserTab, selector: Str) -> List<Text> {
+pub fn read(tab: BrowserTab, selector: Str) -> List<Text> {
   tab.texts(css(selector)).map(text => text.replace("\u{202f}", " "))
 }
 
