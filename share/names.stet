@@ -18,6 +18,36 @@ pub fn tidy(name: Str) -> Text {
 // Two names that differ only in capitals or spacing have the same key.
 pub fn key(name: Str) -> Text { unicode.name_key(tidy(name)) }
 
+// Two names are for the same activity if they differ only in capitals, spaces, hyphens, dashes or
+// invisible characters. But a gap between two digits counts, since "1-2 tablets" aren't 12.
+pub fn activity_key(name: Str) -> Text {
+  var kept = "", follows_digit = false, follows_gap = false
+  for char in name.chars {
+    if char.is_space() or is_dash(char) {
+      follows_gap = true
+    } else if not is_invisible(char) {
+      is_digit = unicode.is_digit(char)
+      if is_digit and follows_digit and follows_gap { kept.add(" ") }
+      kept.push_char(char)
+      follows_digit = is_digit
+      follows_gap = false
+    }
+  }
+
+  unicode.name_key(kept)
+}
+
+pub fn is_same_activity(a: Str, b: Str) -> Bool { a == b or activity_key(a) == activity_key(b) }
+
+// Unicode files the hyphen bullet, the swung dash and the minus signs under other categories.
+fn is_dash(char: Char) -> Bool {
+  unicode.category(char) is :dash_punctuation or char is '⁃' | '⁓' | '−' | '⁻' | '₋'
+}
+
+fn is_invisible(char: Char) -> Bool {
+  unicode.is_default_ignorable(char) or unicode.category(char) is :control
+}
+
 pub fn is_valid(name: Str) -> Bool {
   not unicode.trim(name).is_empty() and name.char_count() <= 60
 }

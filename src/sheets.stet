@@ -44,6 +44,7 @@ pub fn outcome(db: State, treatment_ids: [Text]) -> Outcome {
   spec chosen = saved_instructions(db).filter(it => treatment_ids.has(it.treatment_id))
   claim if result is :ready(sheet) { timeline.is_faithful(sheet.tracks, db.all_rulings(), chosen) }
   claim if result is :ready(sheet) { timeline.are_merged(sheet.tracks) }
+  claim if result is :ready(sheet) { timeline.is_consistent(sheet.tracks) }
   claim if result is not :unavailable {
     (result is :held(_)) == (timeline.merge(db.all_rulings(), chosen) is none)
   }

@@ -1,5 +1,6 @@
 // Merges the instructions of several treatments into one timeline.
 import ../share/advice { Activity, Instruction, Stance }
+import ../share/names { is_same_activity }
 import ../share/spans { Span, are_separate, covers }
 import ./contradictions { Rulings, all_are_ruled, beats, has_circle }
 import ./winners { is_always_decided }
@@ -52,23 +53,26 @@ pub spec fn is_faithful(tracks: [Track], rulings: Rulings, all: [Instruction]) -
   misses_nothing and adds_nothing
 }
 
-pub fn merge(rulings: Rulings, all: [Instruction]) -> List<Track>? {
-  // There's a timeline exactly when every contradiction is settled.
-  claim (result is not none) == (all_are_ruled(rulings, all) and not has_circle(rulings, all))
-
-  // It never requires and forbids the same activity at once.
-  claim if result is some(made) {
-    every a in made {
-      every b in made {
-        every minute: Int {
-          if a.activity == b.activity and covers(a.spans, minute) and covers(b.spans, minute) {
-            a.stance == b.stance
-          }
+// The tracks never require and forbid the same activity at once, however each spells it.
+pub spec fn is_consistent(tracks: [Track]) -> Bool {
+  every a in tracks {
+    every b in tracks {
+      every minute: Int {
+        if is_same_activity(a.activity, b.activity)
+            and covers(a.spans, minute)
+            and covers(b.spans, minute) {
+          a.stance == b.stance
         }
       }
     }
   }
+}
 
+pub fn merge(rulings: Rulings, all: [Instruction]) -> List<Track>? {
+  // There's a timeline exactly when every contradiction is settled.
+  claim (result is not none) == (all_are_ruled(rulings, all) and not has_circle(rulings, all))
+
+  claim if result is some(made) { is_consistent(made) }
   claim if result is some(made) { is_faithful(made, rulings, all) }
 
   // However the rulings fall, a patient is never left with no advice where a treatment gave some.
@@ -96,7 +100,8 @@ pub fn merge(rulings: Rulings, all: [Instruction]) -> List<Track>? {
 pub spec fn are_merged(tracks: [Track]) -> Bool {
   every i in 0..tracks.size {
     are_separate(tracks[i].spans) and every j in 0..i {
-      tracks[i].activity != tracks[j].activity or tracks[i].stance != tracks[j].stance
+      not is_same_activity(tracks[i].activity, tracks[j].activity)
+        or tracks[i].stance != tracks[j].stance
     }
   }
 }

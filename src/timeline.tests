@@ -69,3 +69,48 @@ test "it matches a model that goes hour by hour" (drawn: [Drawn; 6]) {
     expect said.size <= 1 and said.first() == highest?.stance
   }
 }
+
+// `meaning` is the model's own word on which names are the same.
+table Spelling | typed: Str           | meaning: Int {
+  solid        | "Mouthwash"          | 0
+  spaced       | "mouth wash"         | 0
+  pasted       | "Mouth-\u{200b}wash" | 0
+  range        | "1-2 tablets"        | 1
+  wide_range   | "1 – 2 tablets"      | 1
+  dozen        | "12 tablets"         | 2
+}
+
+test "it matches that model however the activities are spelled" (drawn: [(Drawn, Spelling); 6]) {
+  ranked = drawn.sorted_by(it => it.0.priority)
+  all = List.filled_by(6, i => {
+    (it, spelling) = ranked[i]
+    Instruction {
+      ..rinsing("{i}", it.stance, it.from, it.from + it.extra + 1),
+      activity: spelling.typed,
+    }
+  })
+
+  var wins = List<(Instruction, Instruction)>()
+  for i, low in all {
+    for j, high in all[..i] {
+      are_alike = ranked[i].1.meaning == ranked[j].1.meaning
+      if are_alike and low.stance != high.stance and low.span.overlaps(high.span) {
+        wins.push((high, low))
+      }
+    }
+  }
+
+  expect (merge(Map(), all) is not none) == wins.is_empty()
+  tracks = merge(rulings_for(wins), all.sorted_by(it => it.span.until)) else panic("it's settled")
+  for meaning in 0..3 {
+    typed = Spelling.all.filter(it => it.meaning == meaning).map(it => Text(it.typed))
+    own = tracks.filter(it => typed.has(it.activity))
+    expect own.all(it => it.activity == own[0].activity)
+    for hour in 0..12 {
+      said = own.filter(track => track.spans.any(it => it.from <= hour * 60 < it.until))
+      highest =
+        all.first_where(it => typed.has(it.activity) and it.span.from <= hour * 60 < it.span.until)
+      expect said.size <= 1 and said.first()?.stance == highest?.stance
+    }
+  }
+}
