@@ -25,11 +25,15 @@ pub data Instruction {
 // Whoever may see an instruction may see all of it.
 pub Instruction is Json
 
+pub fn Instruction.is_about(self, activity: Str) -> Bool {
+  names.is_same_activity(@activity, activity)
+}
+
 pub fn Instruction.contradicts(self, other: Instruction) -> Bool {
   claim result
-    == (@activity == other.activity
+    == (names.is_same_activity(@activity, other.activity)
       and @stance != other.stance
       and any minute: Int { @span.has(minute) and other.span.has(minute) })
 
-  @stance != other.stance and @span.overlaps(other.span) and @activity == other.activity
+  @stance != other.stance and @span.overlaps(other.span) and @is_about(other.activity)
 }

@@ -15,7 +15,7 @@ pub fn tidy(name: Str) -> Text {
   tidied
 }
 
-// Two names that differ only in capitals or spacing have the same key.
+// Two treatments' names have the same key if they differ only in capitals or extra spaces.
 pub fn key(name: Str) -> Text { unicode.name_key(tidy(name)) }
 
 // Two names are for the same activity if they differ only in capitals, spaces, hyphens, dashes or

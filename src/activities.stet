@@ -34,7 +34,7 @@ export mutation rename(_: Staff, edit db: State, seen: Seen<Listed>, name: Activ
 
   seen.check_unchanged(describe(db, related))
 
-  namesake = db.instructions_about(name).first_where(it => it.activity != seen.value.name)
+  namesake = db.instructions_about(name).first_where(it => not it.is_about(seen.value.name))
   activity = namesake?.activity else names.tidy(name)
   for instruction in related {
     instructions.save(edit db, Instruction { ..instruction, activity })

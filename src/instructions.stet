@@ -86,8 +86,10 @@ fn written(db: State, id: Str, treatment_id: Str, details: Details) -> Instructi
   }
 }
 
-// Spells an activity as the other instructions do, so that a capital can't hide a contradiction.
-fn usual_spelling(db: State, id: Str, activity: Str) -> Activity {
+// Spells an activity as the other instructions do. An older library may have several spellings, so
+// a name that wasn't touched stays, or else saving an instruction unchanged would be an edit.
+fn usual_spelling(db: State, id: Str, activity: Activity) -> Activity {
+  if db.instructions.get(id)?.activity == activity { return activity }
   db.instructions_about(activity).first_where(other => other.id != id)?.activity
     else names.tidy(activity)
 }

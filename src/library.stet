@@ -30,17 +30,21 @@ pub fn State.instruction_count(self, treatment_id: Str) -> Int {
 }
 
 pub fn State.instructions_about(self, activity: Str) -> List<Instruction> {
-  @instructions.all_with_key(it => it.activity, names.key(activity)).values()
+  @instructions.all_with_key(it => it.activity, names.activity_key(activity)).values()
+}
+
+fn State.spelling_count(self, activity: Str) -> Int {
+  Set.of(@instructions_about(activity).map(it => it.activity)).size
 }
 
 // Every instruction, in a list for each activity, in order of name.
 pub fn State.instructions_by_activity(self) -> List<List<Instruction>> {
   var groups = Map<Text, List<Instruction>>()
-  for instruction in @instructions.all_by(it => it.activity).values() {
-    groups.get_or_insert(instruction.activity, []).push(instruction)
+  for instruction in @instructions.all().values() {
+    groups.get_or_insert(names.activity_key(instruction.activity), []).push(instruction)
   }
 
-  groups.values()
+  groups.values().sorted_by(related => names.key(related[0].activity))
 }
 
 // This includes the rulings that an edit has reopened.

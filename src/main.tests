@@ -7,6 +7,11 @@ pub fn receptionist(name: Str = "ann") -> TestClient { invited(name, :receptioni
 
 // Starts the server and runs a scene.
 pub fn play(scene: fn()) {
+  play_after(() => {}, scene)
+}
+
+// The same, where `prepare` first runs on the server's disk.
+pub fn play_after(prepare: concurrent fn(), scene: fn()) {
   settings: [Str] = [
     "ADMIN_EMAIL=admin@example.com",
     "ADMIN_PASSWORD=a-password",
@@ -15,5 +20,8 @@ pub fn play(scene: fn()) {
     "SITE_URL=https://app.example",
   ]
 
-  scenarios.run(main, settings: settings, scene)
+  scenarios.run(() => {
+    prepare()
+    main()
+  }, settings: settings, scene)
 }

@@ -32,7 +32,7 @@ pub data InstructionIndexes { treatment: store.Index<Text>, activity: store.Inde
 pub InstructionIndexes is store.Indexes<Text, Instruction> {
   fn add_keys(edit self, _id: Text, instruction: Instruction) {
     @treatment.add(instruction.treatment_id)
-    @activity.add(names.key(instruction.activity))
+    @activity.add(names.activity_key(instruction.activity))
   }
 }
 
@@ -139,27 +139,33 @@ pub State is saved_state.Stored {
     })
 
     tx.guard_rule("no ruling outlasts a change to either instruction", is_reopened)
+
+    // These two aren't invariants, since an older library that breaks them still has to open.
+    agrees = instructions.all_changes(before.instructions, (_, _, row) => {
+      instruction = row else return true
+      after.contradicted_sibling(instruction) is none
+    })
+
+    tx.guard_rule("a treatment never contradicts itself", agrees)
+
+    adds_no_spelling = instructions.all_new_values(
+      before.instructions,
+      it => it.activity,
+      activity => after.spelling_count(activity) <= max(1, before.spelling_count(activity)),
+    )
+    tx.guard_rule("an activity has one spelling", adds_no_spelling)
   }
 
   // These hold of all the rows, and are also tested when a new release starts on them.
   fn invariants(before: State, after: State, edit checks: saved_state.Checks) {
     State { treatments, instructions, .. } = after
 
-    agrees = instructions.all_changes(before.instructions, (id, _, row) => {
+    has_own_id = instructions.all_changes(before.instructions, (id, _, row) => {
       instruction = row else return true
-      instruction.id == id and after.contradicted_sibling(instruction) is none
+      instruction.id == id
     })
 
-    checks.guard_rule("a treatment never contradicts itself", agrees)
-
-    has_one_spelling = instructions.all_new_values(
-      before.instructions,
-      it => it.activity,
-      activity => {
-        after.instructions_about(activity).all(other => other.activity == activity)
-      },
-    )
-    checks.guard_rule("an activity has one spelling", has_one_spelling)
+    checks.guard_rule("an instruction is saved under its own id", has_own_id)
 
     are_whole = treatments.all_changes(before.treatments, (id, _, _) => after.is_whole(id))
       and instructions.all_old_rows(before.instructions, it => after.is_whole(it.treatment_id))

@@ -74,8 +74,14 @@ test "a treatment never contradicts itself" {
 }
 
 test "an activity has one spelling" {
-  added = Instruction { ..rinsing("extraction", :do, 24, 48), id: "new", activity: "RINSING" }
+  activity = each("RINSING", "Rin-sing")
+  added = Instruction { ..rinsing("extraction", :do, 24, 48), id: "new", activity }
   expect broken_rule(:dentist, db => put(edit db, added)) == "an activity has one spelling"
+}
+
+test "an instruction is saved under its own id" {
+  expect broken_rule(:dentist, db => db.instructions.put("new", rinsing("cleaning", :do, 0, 1)))
+    == "an instruction is saved under its own id"
 }
 
 test "an instruction has a treatment, and a published treatment has an instruction" {

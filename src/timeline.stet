@@ -14,7 +14,9 @@ pub data TimedNote { text: Text, span: Span }
 
 pub spec fn says(tracks: [Track], activity: Str, stance: Stance, minute: Int) -> Bool {
   any track in tracks {
-    track.activity == activity and track.stance == stance and covers(track.spans, minute)
+    is_same_activity(track.activity, activity)
+      and track.stance == stance
+      and covers(track.spans, minute)
   }
 }
 
@@ -42,7 +44,7 @@ pub spec fn is_faithful(tracks: [Track], rulings: Rulings, all: [Instruction]) -
     every minute: Int {
       if covers(track.spans, minute) {
         any it in all {
-          it.activity == track.activity
+          it.is_about(track.activity)
             and it.stance == track.stance
             and stands(rulings, all, it, minute)
         }
@@ -107,7 +109,7 @@ pub spec fn are_merged(tracks: [Track]) -> Bool {
 }
 
 fn Track.is_for(self, instruction: Instruction) -> Bool {
-  @activity == instruction.activity and @stance == instruction.stance
+  instruction.is_about(@activity) and @stance == instruction.stance
 }
 
 spec fn Track.is_exact(self, rulings: Rulings, all: [Instruction]) -> Bool {
@@ -134,12 +136,13 @@ fn tracks_of(rulings: Rulings, all: [Instruction]) -> List<Track> {
 }
 
 fn track_for(rulings: Rulings, all: [Instruction], activity: Activity, stance: Stance) -> Track {
-  claim result.activity == activity and result.stance == stance
+  claim is_same_activity(result.activity, activity) and result.stance == stance
   claim result.is_exact(rulings, all) and are_separate(result.spans)
 
-  sources = all.filter(it => it.activity == activity and it.stance == stance)
+  sources = all.filter(it => it.is_about(activity) and it.stance == stance)
   Track {
-    activity,
+    // An older library may have several spellings, and a sheet uses the first throughout.
+    activity: all.first_where(it => it.is_about(activity))?.activity else activity,
     stance,
     spans: joined_spans(rulings, all, sources),
     notes: notes_of(rulings, all, sources),

@@ -5,7 +5,7 @@ import ./timeline { stands }
 
 spec fn is_decided(rulings: Rulings, all: [Instruction], given: Instruction, minute: Int) -> Bool {
   any winner in all {
-    winner.activity == given.activity and stands(rulings, all, winner, minute)
+    winner.is_about(given.activity) and stands(rulings, all, winner, minute)
   }
 }
 
@@ -16,7 +16,7 @@ pub spec fn is_always_decided(rulings: Rulings, all: [Instruction], given: Instr
 }
 
 spec fn is_ally(other: Instruction, given: Instruction, minute: Int) -> Bool {
-  other.activity == given.activity and other.stance == given.stance and other.span.has(minute)
+  other.is_about(given.activity) and other.stance == given.stance and other.span.has(minute)
 }
 
 // At this minute, `a` beats all that `b` does.

@@ -1,0 +1,98 @@
+// A library that was saved while a space or a hyphen still made two activities of one.
+import calls { Seen }
+import server/rules
+import server/saved_state
+import server/scenarios
+import server/store
+import ../share/advice { Instruction, Stance }
+import ../share/spans { hours }
+import ./activities { activity_names }
+import ./instructions { in_hours, instructions_of, rewrite }
+import ./main { dentist, play_after }
+import ./rulings { first_case, rule }
+import ./sheets { lines }
+import ./state { Treatment }
+import ./treatments { publish }
+
+with scenarios
+
+// Two of the State's tables, without the rules that would now refuse these rows.
+type OlderState {
+  treatments: store.Table<Text, Treatment> = store.Table(),
+  instructions: store.Table<Text, Instruction> = store.Table(),
+}
+
+OlderState is store.Tables
+
+OlderState is saved_state.Stored {
+  fn rules(_before: OlderState, _after: OlderState, edit _tx: saved_state.Tx) {}
+}
+
+// A treatment's name, which is also its id, a stance, an activity, and the hours from and until.
+type Row = (Text, Stance, Text, Int, Int)
+
+fn save_older(rows: List<Row>) {
+  older = saved_state.Database<OlderState>.new()
+  with saved_state.Store = older.open() {
+    older.change(rules.no_caller(), (db, _) => {
+      for i, (name, stance, activity, from, until) in rows {
+        db.treatments.put(name, Treatment { name, is_published: true })
+        db.instructions.insert("0{i}", Instruction {
+          id: "0{i}",
+          treatment_id: name,
+          activity,
+          stance,
+          span: hours(from, until),
+        })
+      }
+    })
+
+    older.close()
+  }
+}
+
+fn play_on(rows: List<Row>, scene: fn()) { play_after(() => save_older(rows), scene) }
+
+const rivals: List<Row> = [
+  ("Extraction", :avoid, "Mouthwash", 0, 24),
+  ("Cleaning", :do, "Mouth wash", 0, 48),
+]
+
+test "two saved spellings that disagree hold their sheet until there's a ruling" {
+  play_on(rivals, () => {
+    lee = dentist()
+    expect lines(lee, ["Extraction"]) == some(["Avoid Mouthwash 0-24"])
+    expect lines(lee, ["Cleaning"]) == some(["Do Mouth wash 0-48"])
+    expect lines(lee, ["Extraction", "Cleaning"]) is none
+    expect lee.send(Server.rulings.unsettled_count()) == 1
+    rule(lee, :avoid)
+    expect lines(lee, ["Extraction", "Cleaning"])
+      == some(["Avoid Mouthwash 0-24", "Do Mouthwash 24-48"])
+
+    rewrite(lee, "Cleaning", in_hours(:do, "Mouth wash", 0, 48))
+    expect first_case(lee).status is :settled
+  })
+}
+
+test "saved restrictions merge however they were spelled" {
+  rows: List<Row> = [
+    ("Extraction", :avoid, "Salt-water rinses", 0, 24),
+    ("Cleaning", :avoid, "Saltwater rinses", 12, 48),
+  ]
+  play_on(rows, () => {
+    expect lines(dentist(), ["Cleaning", "Extraction"]) == some(["Avoid Salt-water rinses 0-48"])
+  })
+}
+
+test "a new instruction takes the oldest spelling, and a rename changes them all" {
+  play_on(rivals, () => {
+    lee = dentist()
+    implant = publish(lee, "Implant", [in_hours(:do, "mouth wash", 48, 72)])
+    expect instructions_of(lee, implant)[0].activity == "Mouthwash"
+    expect activity_names(lee) == ["Mouthwash"]
+    lee.send(Server.activities.rename(Seen.of(lee.send(Server.activities.list())[0]), "Mouth-wash"))
+    for id in [implant, "Extraction", "Cleaning"] {
+      expect instructions_of(lee, id)[0].activity == "Mouth-wash"
+    }
+  })
+}
