@@ -37,3 +37,24 @@ pub fn Instruction.contradicts(self, other: Instruction) -> Bool {
 
   @stance != other.stance and @span.overlaps(other.span) and @is_about(other.activity)
 }
+
+// Instructions grouped by activity. Working out a name's key is slow, so code that would compare
+// every pair looks in here. Groups and their members are in the order in which they were given.
+pub type ByActivity { groups: Map<Text, List<Instruction>> }
+
+pub fn ByActivity.new(all: [Instruction]) -> ByActivity {
+  var groups = Map<Text, List<Instruction>>()
+  for instruction in all {
+    groups.get_or_insert(names.activity_key(instruction.activity), []).push(instruction)
+  }
+
+  ByActivity { groups }
+}
+
+pub fn ByActivity.about(self, activity: Str) -> [Instruction] {
+  from self
+
+  @groups.get(names.activity_key(activity)) else []
+}
+
+pub fn ByActivity.all(self) -> List<List<Instruction>> { @groups.values() }

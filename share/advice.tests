@@ -12,3 +12,14 @@ test "a contradiction takes the same activity, opposite stances and some time in
   expect not first_day.contradicts(rinsing("b", :avoid, 0, 48))
   expect not first_day.contradicts(Instruction { ..rinsing("b", :do, 0, 48), activity: "Flossing" })
 }
+
+test "instructions are grouped by activity, in their own order" {
+  (a, b, c) = (
+    rinsing("a", :do, 0, 1),
+    Instruction { ..rinsing("b", :do, 0, 1), activity: "Flossing" },
+    Instruction { ..rinsing("c", :do, 0, 1), activity: "rin-sing" },
+  )
+  groups = ByActivity([a, b, c])
+  expect groups.all() == [[a, c], [b]]
+  expect groups.about("RIN SING") == [a, c] and groups.about("Rinse").is_empty()
+}

@@ -1,6 +1,6 @@
 // Finds the instructions that disagree, and works out which of those disagreements are settled.
 import json { Json }
-import ../share/advice { Instruction, Stance }
+import ../share/advice { ByActivity, Instruction, Stance }
 import ../share/spans { Span }
 
 pub data Contradiction { to_do: Instruction, to_avoid: Instruction }
@@ -42,10 +42,11 @@ pub fn find(instructions: [Instruction]) -> List<Contradiction> {
       and found.to_do.contradicts(found.to_avoid)
   }
 
+  groups = ByActivity(instructions)
   var all = List<Contradiction>()
   for to_do in instructions {
     if to_do.stance is not :do { continue }
-    for to_avoid in instructions {
+    for to_avoid in groups.about(to_do.activity) {
       if to_do.contradicts(to_avoid) { all.push(Contradiction { to_do, to_avoid }) }
     }
   }
@@ -161,5 +162,6 @@ pub spec fn has_circle(rulings: Rulings, among: [Instruction]) -> Bool {
 pub fn unsettled(rulings: Rulings, among: [Instruction]) -> List<Contradiction> {
   claim result.is_empty() == (all_are_ruled(rulings, among) and not has_circle(rulings, among))
 
-  find(among).filter(found => found.status(rulings, among) != :settled)
+  groups = ByActivity(among)
+  find(among).filter(found => found.status(rulings, groups.about(found.to_do.activity)) != :settled)
 }

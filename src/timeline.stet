@@ -1,5 +1,5 @@
 // Merges the instructions of several treatments into one timeline.
-import ../share/advice { Activity, Instruction, Stance }
+import ../share/advice { Activity, ByActivity, Instruction, Stance }
 import ../share/names { is_same_activity }
 import ../share/spans { Span, are_separate, covers }
 import ./contradictions { Rulings, all_are_ruled, beats, has_circle }
@@ -126,10 +126,12 @@ fn tracks_of(rulings: Rulings, all: [Instruction]) -> List<Track> {
 
   claim are_merged(result)
 
-  var tracks = List<Track>()
+  groups = ByActivity(all)
+  var tracks = List<Track>(), tracked = Set<(Text, Stance)>()
   for instruction in all {
-    if tracks.any(track => track.is_for(instruction)) { continue }
-    tracks.push(track_for(rulings, all, instruction.activity, instruction.stance))
+    Instruction { activity, stance, .. } = instruction
+    if not tracked.add((names.activity_key(activity), stance)) { continue }
+    tracks.push(track_for(rulings, groups.about(activity), activity, stance))
   }
 
   tracks
