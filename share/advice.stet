@@ -43,8 +43,21 @@ pub fn Instruction.contradicts(self, other: Instruction) -> Bool {
 pub type ByActivity { groups: Map<Text, List<Instruction>> }
 
 pub fn ByActivity.new(all: [Instruction]) -> ByActivity {
+  claim every key: Text {
+    every it: Instruction {
+      is_filed(result.groups, key, it) == (all.has(it) and names.activity_key(it.activity) == key)
+    }
+  }
+
   var groups = Map<Text, List<Instruction>>()
-  for instruction in all {
+  for done, instruction in all {
+    invariant every key: Text {
+      every it: Instruction {
+        is_filed(groups, key, it)
+          == (all[..done].has(it) and names.activity_key(it.activity) == key)
+      }
+    }
+
     groups.get_or_insert(names.activity_key(instruction.activity), []).push(instruction)
   }
 
@@ -54,7 +67,20 @@ pub fn ByActivity.new(all: [Instruction]) -> ByActivity {
 pub fn ByActivity.about(self, activity: Str) -> [Instruction] {
   from self
 
+  claim every it: Instruction {
+    result.has(it) == is_filed(@groups, names.activity_key(activity), it)
+  }
+
   @groups.get(names.activity_key(activity)) else []
 }
 
 pub fn ByActivity.all(self) -> List<List<Instruction>> { @groups.values() }
+
+spec fn is_filed(groups: Map<Text, List<Instruction>>, key: Str, it: Instruction) -> Bool {
+  groups.get(key) is some(group) and group.has(it)
+}
+
+// `related` has just those of `all` that are about the activity.
+pub spec fn is_group(related: [Instruction], all: [Instruction], activity: Str) -> Bool {
+  every it: Instruction { related.has(it) == (all.has(it) and it.is_about(activity)) }
+}

@@ -1,6 +1,6 @@
 // Finds the instructions that disagree, and works out which of those disagreements are settled.
 import json { Json }
-import ../share/advice { ByActivity, Instruction, Stance }
+import ../share/advice { ByActivity, Instruction, Stance, is_group }
 import ../share/spans { Span }
 
 pub data Contradiction { to_do: Instruction, to_avoid: Instruction }
@@ -44,9 +44,23 @@ pub fn find(instructions: [Instruction]) -> List<Contradiction> {
 
   groups = ByActivity(instructions)
   var all = List<Contradiction>()
-  for to_do in instructions {
+  for done, to_do in instructions {
+    invariant every a in instructions[..done] {
+      every b in instructions {
+        if a.stance is :do and a.contradicts(b) { all.has(Contradiction { to_do: a, to_avoid: b }) }
+      }
+    }
+
     if to_do.stance is not :do { continue }
-    for to_avoid in groups.about(to_do.activity) {
+    related = groups.about(to_do.activity)
+    prove is_group(related, instructions, to_do.activity)
+    spec earlier = all
+    for compared, to_avoid in related {
+      invariant every found in earlier { all.has(found) }
+      invariant every b in related[..compared] {
+        if to_do.contradicts(b) { all.has(Contradiction { to_do, to_avoid: b }) }
+      }
+
       if to_do.contradicts(to_avoid) { all.push(Contradiction { to_do, to_avoid }) }
     }
   }
@@ -134,8 +148,21 @@ pub fn Contradiction.circle(self, rulings: Rulings, among: [Instruction]) -> Lis
   }
 }
 
+spec fn Contradiction.is_settled(self, rulings: Rulings, among: [Instruction]) -> Bool {
+  is_ruled = beats(rulings, @to_do, @to_avoid) or beats(rulings, @to_avoid, @to_do)
+  is_ruled and not any c in among {
+    any d in among {
+      is_circle(rulings, @to_do, @to_avoid, c, d) or is_circle(rulings, @to_avoid, @to_do, c, d)
+    }
+  }
+}
+
 // `among` is the instructions that it's read with, which are a sheet's or the whole library's.
 pub fn Contradiction.status(self, rulings: Rulings, among: [Instruction]) -> Status {
+  claim if @to_do.stance is :do and @to_do.contradicts(@to_avoid) {
+    (result is :settled) == @is_settled(rulings, among)
+  }
+
   if not rulings.has(@pair()) { return :open }
   if ruled_for(rulings, @to_do, @to_avoid) is none { return :reopened }
   if @circle(rulings, among) is none { :settled } else { :circular }
@@ -163,5 +190,25 @@ pub fn unsettled(rulings: Rulings, among: [Instruction]) -> List<Contradiction> 
   claim result.is_empty() == (all_are_ruled(rulings, among) and not has_circle(rulings, among))
 
   groups = ByActivity(among)
-  find(among).filter(found => found.status(rulings, groups.about(found.to_do.activity)) != :settled)
+  all = find(among)
+  var left = List<Contradiction>()
+  for done, found in all {
+    invariant left.is_empty() == (every it in all[..done] { it.is_settled(rulings, among) })
+
+    related = groups.about(found.to_do.activity)
+    proof circles_keep_to_one_activity(rulings, related, among, found)
+    if found.status(rulings, related) != :settled { left.push(found) }
+  }
+
+  left
+}
+
+proof fn circles_keep_to_one_activity(
+  rulings: Rulings,
+  related: [Instruction],
+  all: [Instruction],
+  found: Contradiction,
+) {
+  require is_group(related, all, found.to_do.activity)
+  claim found.is_settled(rulings, related) == found.is_settled(rulings, all)
 }

@@ -39,7 +39,9 @@ fn State.spelling_count(self, activity: Str) -> Int {
 
 // Every instruction, in a list for each activity, in order of name.
 pub fn State.instructions_by_activity(self) -> List<List<Instruction>> {
-  ByActivity(@instructions.all().values()).all().sorted_by(related => names.key(related[0].activity))
+  ByActivity(@instructions.all().values())
+    .all()
+    .sorted_by(related => names.key(related[0].activity))
 }
 
 // This includes the rulings that an edit has reopened.

@@ -1,5 +1,5 @@
 // Merges the instructions of several treatments into one timeline.
-import ../share/advice { Activity, ByActivity, Instruction, Stance }
+import ../share/advice { Activity, ByActivity, Instruction, Stance, is_group }
 import ../share/names { is_same_activity }
 import ../share/spans { Span, are_separate, covers }
 import ./contradictions { Rulings, all_are_ruled, beats, has_circle }
@@ -128,13 +128,35 @@ fn tracks_of(rulings: Rulings, all: [Instruction]) -> List<Track> {
 
   groups = ByActivity(all)
   var tracks = List<Track>(), tracked = Set<(Text, Stance)>()
-  for instruction in all {
+  for done, instruction in all {
+    invariant every track in tracks { track.is_exact(rulings, all) }
+    invariant every it in all[..done] { tracked.has((names.activity_key(it.activity), it.stance)) }
+    invariant every key: (Text, Stance) {
+      tracked.has(key)
+        == (any track in tracks { (names.activity_key(track.activity), track.stance) == key })
+    }
+
+    invariant are_merged(tracks)
+
     Instruction { activity, stance, .. } = instruction
     if not tracked.add((names.activity_key(activity), stance)) { continue }
-    tracks.push(track_for(rulings, groups.about(activity), activity, stance))
+    related = groups.about(activity)
+    track = track_for(rulings, related, activity, stance)
+    proof other_activities_change_nothing(rulings, related, all, track)
+    tracks.push(track)
   }
 
   tracks
+}
+
+proof fn other_activities_change_nothing(
+  rulings: Rulings,
+  related: [Instruction],
+  all: [Instruction],
+  track: Track,
+) {
+  require is_group(related, all, track.activity) and track.is_exact(rulings, related)
+  claim track.is_exact(rulings, all)
 }
 
 fn track_for(rulings: Rulings, all: [Instruction], activity: Activity, stance: Stance) -> Track {
