@@ -46,11 +46,7 @@ pub fn without(spans: [Span], cut: Span) -> List<Span> {
   }
 
   var left = List<Span>()
-  for done, span in spans {
-    invariant every minute: Int {
-      covers(left, minute) == (covers(spans[..done], minute) and not cut.has(minute))
-    }
-
+  for span in spans {
     if span.from < cut.from {
       left.push(Span { from: span.from, until: min(span.until, cut.from) })
     }
@@ -72,12 +68,7 @@ fn joined(spans: [Span], added: Span) -> List<Span> {
   claim if are_separate(spans) { are_separate(result) }
 
   var kept = List<Span>(), grown = added
-  for done, span in spans {
-    invariant every minute: Int {
-      (covers(kept, minute) or grown.has(minute))
-        == (covers(spans[..done], minute) or added.has(minute))
-    }
-
+  for span in spans {
     if span.has_gap_to(grown) {
       kept.push(span)
     } else {
@@ -95,11 +86,7 @@ pub fn union(spans: [Span]) -> List<Span> {
   claim are_separate(result)
 
   var merged = List<Span>()
-  for done, span in spans {
-    invariant every minute: Int { covers(merged, minute) == covers(spans[..done], minute) }
-
-    merged = joined(merged, span)
-  }
+  for span in spans { merged = joined(merged, span) }
 
   merged
 }

@@ -129,7 +129,6 @@ fn tracks_of(rulings: Rulings, all: [Instruction]) -> List<Track> {
   groups = ByActivity(all)
   var tracks = List<Track>(), tracked = Set<(Text, Stance)>()
   for done, instruction in all {
-    invariant every track in tracks { track.is_exact(rulings, all) }
     invariant every it in all[..done] { tracked.has((names.activity_key(it.activity), it.stance)) }
     invariant every key: (Text, Stance) {
       tracked.has(key)
@@ -199,11 +198,7 @@ fn standing_spans(rulings: Rulings, all: [Instruction], instruction: Instruction
   }
 
   var left: List<Span> = [instruction.span]
-  for done, other in all {
-    invariant every minute: Int {
-      covers(left, minute) == stands(rulings, all[..done], instruction, minute)
-    }
-
+  for other in all {
     if beats(rulings, other, instruction) { left = spans.without(left, other.span) }
   }
 

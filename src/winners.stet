@@ -71,6 +71,7 @@ proof fn has_strongest_ally(
         outdoes(rulings, all, best, last, minute) or outdoes(rulings, all, last, best, minute)
       }
     } by {
+      // This is where the proof needs there to be no circle.
       one_outdoes_the_other(rulings, all, best, last, minute)
     }
   }
