@@ -27,6 +27,7 @@ fn treatments_with(db: State, related: [Instruction], stance: Stance) -> List<Te
 // A new name may change what an instruction means, so this counts as an edit of each of them.
 // Giving an activity the name of another joins the two.
 export mutation rename(_: Staff, edit db: State, seen: Seen<Listed>, name: Activity) {
+  instructions.check_not_blank(name, "name")
   related = db.instructions_about(seen.value.name)
   if related.is_empty() {
     fail calls.not_found("That activity has been renamed or removed.")

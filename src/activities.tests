@@ -126,3 +126,41 @@ test "digits that are apart, and plurals, make different activities" {
     expect activity_names(lee) == ["Rinse", "Rinses", "Taking 1-2 tablets", "Taking 12 tablets"]
   })
 }
+
+const blank_message = "Name the activity, in up to 60 characters."
+
+test "a name with only spaces, dashes or invisible characters is refused as blank" {
+  play(() => {
+    lee = dentist()
+    id = publish(lee, "Extraction", [in_hours(:avoid, "Mouthwash", 0, 24)])
+    seen = Seen.of(lee.send(Server.activities.list())[0])
+    saved = lee.send(Server.treatments.one(id)).lines[0]
+    for name in ["\u{200b}", "-", " – \u{ad}"] {
+      details = in_hours(:avoid, name, 0, 24)
+      expect lee.send(Server.instructions.add(id, details)) fails e and e.message == blank_message
+      change = calls.Edit.of(saved.details, details)
+      expect lee.send(Server.instructions.update(saved.instruction.id, change)) fails e
+        and e.message == blank_message
+      expect lee.send(Server.activities.rename(seen, name)) fails e and e.message == blank_message
+    }
+  })
+}
+
+test "a form says at its field that a name is blank" with test_tabs {
+  play(() => {
+    lee = dentist()
+    id = publish(lee, "Extraction", [in_hours(:avoid, "Mouthwash", 0, 24)])
+    forms: List<(Text, Text, Text, Text)> = [
+      ("/treatments/{id}", "Add an instruction", "Activity", "Add"),
+      ("/treatments/{id}", "Edit Mouthwash for the first 24 hours", "Activity", "Save"),
+      ("/activities", "Rename Mouthwash", "Name", "Save"),
+    ]
+    for (address, opener, field, accept) in forms {
+      tab = lee.open_tab(address)
+      tab.click(opener)
+      tab.type(field, "-")
+      tab.click(accept)
+      expect tab.is_visible(blank_message) and tab.attribute(field, "aria-invalid") == "true"
+    }
+  })
+}

@@ -76,6 +76,7 @@ export mutation remove(_: Staff, edit db: State, seen: Seen<Instruction>) {
 }
 
 fn written(db: State, id: Str, treatment_id: Str, details: Details) -> Instruction {
+  check_not_blank(details.activity, "activity")
   Instruction {
     id,
     treatment_id,
@@ -83,6 +84,13 @@ fn written(db: State, id: Str, treatment_id: Str, details: Details) -> Instructi
     stance: details.stance,
     span: details.span(),
     note: unicode.trim(details.note),
+  }
+}
+
+// Activity's `where` can't say this, since an older library may have such a name.
+pub fn check_not_blank(activity: Str, field: Str) {
+  if names.activity_key(activity).is_empty() {
+    fail calls.invalid("Name the activity, in up to 60 characters.", field: field)
   }
 }
 

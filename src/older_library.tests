@@ -96,3 +96,12 @@ test "a new instruction takes the oldest spelling, and a rename changes them all
     }
   })
 }
+
+test "a saved name that would now be blank is kept, and can be changed" {
+  play_on([("Extraction", :avoid, "-", 0, 24)], () => {
+    lee = dentist()
+    expect lines(lee, ["Extraction"]) == some(["Avoid - 0-24"]) and activity_names(lee) == ["-"]
+    rewrite(lee, "Extraction", in_hours(:avoid, "Smoking", 0, 24))
+    expect activity_names(lee) == ["Smoking"]
+  })
+}
