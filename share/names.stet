@@ -1,4 +1,5 @@
 // How the names of treatments and activities are tidied and compared.
+import text_search
 import unicode
 
 // Trims a name, and leaves one space between its words.
@@ -38,6 +39,11 @@ pub fn activity_key(name: Str) -> Text {
 }
 
 pub fn is_same_activity(a: Str, b: Str) -> Bool { a == b or activity_key(a) == activity_key(b) }
+
+// Whether what has been typed so far is part of an activity's name, however either is spelled.
+pub fn activity_contains(name: Str, typed: Str) -> Bool {
+  text_search.contains(activity_key(name), activity_key(typed))
+}
 
 // Unicode files the hyphen bullet, the swung dash and the minus signs under other categories.
 fn is_dash(char: Char) -> Bool {

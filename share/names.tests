@@ -12,6 +12,14 @@ test is_same_activity {
   "Café", "Cafe"                                => false
 }
 
+test activity_contains {
+  "Salt-water rinses", ""           => true
+  "Salt-water rinses", "salt wat"   => true
+  "Salt-water rinses", "WATERRINSE" => true
+  "Taking 1-2 tablets", "1 –"       => true
+  "Taking 1-2 tablets", "12"        => false
+}
+
 test "everything that Unicode calls a dash is one" {
   for range in (unicode.property_ranges("Dash") else panic("it's a property")).chunks(2) {
     for code in range[0]..=range[1] { expect Char.of(u32(code)) is some(char) and is_dash(char) }

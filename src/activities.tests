@@ -61,7 +61,17 @@ test "a space or an invisible character doesn't hide a contradiction" with test_
   play(() => {
     lee = dentist()
     _ = publish(lee, "Extraction", [in_hours(:avoid, "Mouthwash", 0, 24)])
-    cleaning = publish(lee, "Cleaning", [in_hours(:do, typed, 0, 48)])
+    cleaning = lee.send(Server.treatments.add("Cleaning"))
+    editor = lee.open_tab("/treatments/{cleaning}")
+    editor.click("Add an instruction")
+    editor.click(role(:radio, "Do"))
+    editor.type("Activity", typed)
+    expect editor.is_visible(role(:option, "Mouthwash"))
+    expect not editor.screen().contains("This name is new")
+    editor.type("Ends after", "48")
+    editor.click("Add")
+    editor.click("Publish")
+
     tab = pick_rivals(receptionist())
     expect tab.is_disabled("Print sheet") and lee.send(Server.rulings.unsettled_count()) == 1
     expect instructions_of(lee, cleaning)[0].activity == "Mouthwash"
@@ -91,6 +101,19 @@ test "respelling an activity renames all of its instructions, and reopens their 
     lee.send(Server.activities.rename(Seen.of(lee.send(Server.activities.list())[0]), "Mouth wash"))
     expect ids.all(id => instructions_of(lee, id)[0].activity == "Mouth wash")
     expect first_case(lee).status is :reopened
+  })
+}
+
+test "any spelling of another activity's name joins the two" with test_tabs {
+  play(() => {
+    lee = dentist()
+    _ = publish(lee, "Extraction", [in_hours(:avoid, "Mouthwash", 0, 24)])
+    _ = publish(lee, "Cleaning", [in_hours(:do, "Gargling", 0, 48)])
+    tab = lee.open_tab("/activities")
+    tab.click("Rename Gargling")
+    tab.type(css("dialog input"), "mouth-wash")
+    tab.click("Join them")
+    expect tab.texts(css("tbody td")) == ["Mouthwash", "Cleaning", "Extraction", "Rename"]
   })
 }
 

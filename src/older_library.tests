@@ -1,5 +1,6 @@
 // A library that was saved while a space or a hyphen still made two activities of one.
 import calls { Seen }
+import test_tabs { css }
 import server/rules
 import server/saved_state
 import server/scenarios
@@ -71,6 +72,17 @@ test "two saved spellings that disagree hold their sheet until there's a ruling"
 
     rewrite(lee, "Cleaning", in_hours(:do, "Mouth wash", 0, 48))
     expect first_case(lee).status is :settled
+  })
+}
+
+test "either spelling's link leads a dentist to the contradiction" with test_tabs {
+  play_on(rivals, () => {
+    lee = dentist()
+    for id in ["Extraction", "Cleaning"] {
+      tab = lee.open_tab("/treatments/{id}")
+      tab.click("1 to settle")
+      expect tab.is_visible("Cleaning and Extraction disagree for the first 24 hours.")
+    }
   })
 }
 

@@ -70,7 +70,7 @@ view RenameDialog(activity: Listed, all: [Listed], on.close) {
   live decision = calls.deciding_on(activity)
   var typed = activity.name
   live namesake =
-    all.first_where(it => it.name != activity.name and names.key(it.name) == names.key(@typed))
+    all.first_where(it => it.name != activity.name and names.is_same_activity(it.name, @typed))
 
   <dialog.Dialog aria-label="Rename activity" on.close={on.close()}>
     <form

@@ -1,6 +1,5 @@
 // The dialogs that add an instruction and edit one.
 import editing { Draft }
-import text_search
 import widgets/combobox
 import widgets/dialog
 import ../../share/advice { Activity, Stance }
@@ -83,10 +82,10 @@ view Fields(edit draft: Draft<Details>) {
 view ActivityField(edit activity: Draft<Activity>) {
   live listed = Server.activities.list()
   live known: List<Text> = if @listed is some(listed) { listed.map(it => it.name) } else { [] }
-  live typed = names.tidy(@activity.text())
+  live typed = @activity.text()
   live is_new = @listed is not none
-    and not @typed.is_empty()
-    and @known.all(name => names.key(name) != names.key(@typed))
+    and not names.activity_key(@typed).is_empty()
+    and not @known.any(name => names.is_same_activity(name, @typed))
 
   <div>
     <label>
@@ -97,7 +96,7 @@ view ActivityField(edit activity: Draft<Activity>) {
         autofocus
         form-part={edit @activity}
         text={@activity.text()}
-        options={@known.filter(name => text_search.contains(name, @typed))}
+        options={@known.filter(name => names.activity_contains(name, @typed))}
         no_options=""
         on.input={editing.enter(edit @activity, value)}
         on.pick={editing.enter(edit @activity, value)}

@@ -7,6 +7,7 @@ import extra/data_table { DataTable }
 import widgets/dialog
 import widgets/tabs
 import ../../share/advice { Stance }
+import ../../share/names
 import ../../share/wording
 import ../../src/requests
 import ../../src/rulings { Case }
@@ -59,8 +60,9 @@ fn is_urgent(case: Case, asked: [requests.Listed]) -> Bool {
 
 view Queue(cases: [Case], asked: [requests.Listed], edit search: Text) {
   live found = cases.filter(case => {
-    names = [case.to_do.instruction.activity, case.to_do.treatment, case.to_avoid.treatment]
-    names.any(name => text_search.contains(name, @search.trim()))
+    treatments = [case.to_do.treatment, case.to_avoid.treatment]
+    treatments.any(name => text_search.contains(name, @search.trim()))
+      or names.activity_contains(case.to_do.instruction.activity, @search)
   })
 
   if cases.is_empty() {
