@@ -14,6 +14,7 @@ import ./rulings { first_case, rule }
 import ./sheets { lines }
 import ./state { Treatment }
 import ./treatments { publish }
+import ./requests
 
 with scenarios
 
@@ -115,5 +116,30 @@ test "a saved name that would now be blank is kept, and can be changed" {
     expect lines(lee, ["Extraction"]) == some(["Avoid - 0-24"]) and activity_names(lee) == ["-"]
     rewrite(lee, "Extraction", in_hours(:avoid, "Smoking", 0, 24))
     expect activity_names(lee) == ["Smoking"]
+  })
+}
+
+test "a saved treatment that contradicts itself gets no sheet until it's edited" with test_tabs {
+  rows: List<Row> = [
+    ("Extraction", :avoid, "Mouthwash", 0, 24),
+    ("Extraction", :do, "Mouth-wash", 12, 48),
+  ]
+  play_on(rows, () => {
+    lee = dentist()
+    expect lee.send(Server.rulings.decide(Seen.of(first_case(lee).question), :do, "")) fails e
+      and e.message.starts_with("A treatment can't contradict itself.")
+    expect lines(lee, ["Extraction"]) is none
+
+    lee.send(Server.requests.ask(["Extraction"]))
+    tab = lee.open_tab("/rulings")
+    expect tab.screen().contains("Extraction contradicts itself")
+      and tab.is_visible("A patient is waiting")
+    expect tab.texts(css(".outcome"))
+      == ["Do Mouth-wash from 12 hours to 48 hours after", "Avoid Mouthwash for the first 24 hours"]
+    tab.click("Edit Extraction")
+    tab.click("Edit Mouth-wash from 12 hours to 48 hours after")
+    tab.type("Starts after", "24")
+    tab.click("Save")
+    expect lines(lee, ["Extraction"]) == some(["Avoid Mouthwash 0-24", "Do Mouthwash 24-48"])
   })
 }

@@ -17,6 +17,7 @@ pub data Case {
   key id: Text,
   question: Question,
   status: Status,
+  is_in_one_treatment: Bool,
   span: Span,
   to_do: Side,
   to_avoid: Side,
@@ -53,6 +54,7 @@ fn describe(
     id: "{about.to_do.id}-{about.to_avoid.id}",
     question: Question { about, ruling_id: signed?.id },
     status: about.status(rulings, related),
+    is_in_one_treatment: about.is_in_one_treatment(),
     span: about.span(),
     to_do: side(db, about.to_do, signed?.ruling.about.to_do),
     to_avoid: side(db, about.to_avoid, signed?.ruling.about.to_avoid),
@@ -86,6 +88,10 @@ export mutation decide(
   reason: Note,
 ) {
   about = still_as_seen(db, seen)
+  if about.is_in_one_treatment() {
+    fail calls.invalid("A treatment can't contradict itself. Edit or delete one of the two.")
+  }
+
   db.rulings.put(about.pair(), SignedRuling {
     id: tx.new_id(),
     ruling: Ruling { about, winner },

@@ -33,17 +33,9 @@ pub view CaseForm(case: Case, is_urgent: Bool = false, children: view(), on.done
       await on.done()
     }
   >
-    <div class="row">
-      <hgroup>
-        <h2>{case.to_do.instruction.activity}</h2>
-        <p>
-          "{case.to_do.treatment} and {case.to_avoid.treatment} disagree {wording.during(case.span)}."
-        </p>
-      </hgroup>
-      if is_urgent {
-        <span class="badge warning end">"A patient is waiting"</span>
-      }
-    </div>
+    <Heading case={case} is_urgent={is_urgent}>
+      "{case.to_do.treatment} and {case.to_avoid.treatment} disagree {wording.during(case.span)}."
+    </Heading>
     <History case={case}/>
     <Chart
       bars={@sides.map(it => Bar {
@@ -78,6 +70,34 @@ pub view CaseForm(case: Case, is_urgent: Bool = false, children: view(), on.done
       <button class="primary">"Save ruling"</button>
     </div>
   </form>
+}
+
+pub view SelfContradiction(case: Case, is_urgent: Bool) {
+  <div class="stack">
+    <Heading case={case} is_urgent={is_urgent}>
+      "{case.to_do.treatment} contradicts itself, and gets no sheet until you edit or delete one of these."
+    </Heading>
+    for instruction in [case.to_do.instruction, case.to_avoid.instruction] {
+      <p class="outcome">
+        <StanceBadge stance={instruction.stance}/>
+        " {instruction.activity} {wording.during(instruction.span)}"
+      </p>
+    }
+    <p>
+      <a class="button primary" href="/treatments/{case.to_do.instruction.treatment_id}">
+        "Edit {case.to_do.treatment}"
+      </a>
+    </p>
+  </div>
+}
+
+view Heading(case: Case, is_urgent: Bool, children: view()) {
+  <div class="row">
+    <hgroup><h2>{case.to_do.instruction.activity}</h2><p>children()</p></hgroup>
+    if is_urgent {
+      <span class="badge warning end">"A patient is waiting"</span>
+    }
+  </div>
 }
 
 view History(case: Case) {

@@ -11,7 +11,7 @@ import ../../share/names
 import ../../share/wording
 import ../../src/requests
 import ../../src/rulings { Case }
-import ./case_form { CaseForm, ranked_sides }
+import ./case_form { CaseForm, SelfContradiction, ranked_sides }
 import ./chart { StanceBadge }
 import ./layout { Shell }
 
@@ -83,7 +83,13 @@ view Queue(cases: [Case], asked: [requests.Listed], edit search: Text) {
     }
     urgent_first = @found.sorted_by(it => not is_urgent(it, asked))
     for case in urgent_first[..min(most_shown, urgent_first.size)] {
-      <div class="card"><CaseForm case={case} is_urgent={is_urgent(case, asked)}/></div>
+      <div class="card">
+        if case.is_in_one_treatment {
+          <SelfContradiction case={case} is_urgent={is_urgent(case, asked)}/>
+        } else {
+          <CaseForm case={case} is_urgent={is_urgent(case, asked)}/>
+        }
+      </div>
     }
     if @found.size > most_shown {
       <p class="empty">"{@found.size - most_shown} more will appear as you settle these."</p>
