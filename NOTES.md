@@ -1,23 +1,26 @@
 # Notes
 
 ## Open questions for the owner
-- **Does a losing instruction go altogether?** Here it gives way only for the hours in which the two disagree. If "avoid rinsing for 24 hours" beats "rinse from hour 2 to day 7", the sheet still says to rinse from hour 24.
-- **May a ruling shorten a restriction?** The brief says that restrictions merge without shortening, and also that the dentist picks the winner. Here a "do" that wins does cut into the restriction that it beat, and into no other.
-- **What if rulings go round in a circle?** With two "do"s and two "avoid"s for the same hours, each can lose to another, which leaves no winner. Here that counts as unsettled until a dentist changes one of the four rulings.
-- **Can different activities contradict each other?** Here they can't. "Rinse your mouth" and "Use mouthwash" are never compared, and nor is the wording of notes. The app suggests the names that are in use, and lets a dentist join two of them.
+There are none.
 
 ## Rules that must always hold
+Activities:
+- Two names are the same activity if they differ only in capitals, spaces, hyphens, dashes or invisible characters. But spaces, hyphens or dashes between two digits keep those digits apart.
+- A name with nothing else in it is refused as blank.
+- Different activities never contradict each other, and notes aren't compared.
+
 Sheets:
-- A sheet never tells a patient to do and to avoid the same activity at the same time.
-- Restrictions that overlap become one, which lasts from the earlier start to the later end.
+- A sheet never tells a patient to do and to avoid the same activity at the same time, however its name was spaced or hyphenated.
+- Restrictions on one activity that overlap become one, however each was typed. It lasts from the earlier start to the later end.
 - An instruction is on the sheet for all of its hours, apart from those in which it lost a ruling. Nothing else is on it.
-- Nobody gets a sheet while any contradiction between its treatments is unsettled.
+- A losing instruction gives way only for the disputed hours, and a winning "do" cuts only the restriction that it beat.
+- Nobody gets a sheet while any contradiction between its treatments is unsettled. A circle of rulings is unsettled.
 - Nobody is asked anything about the patient. Sheets and finishing times are never saved.
 
 Instructions and rulings:
 - Editing either instruction reopens the ruling, even if it's then changed back.
 - A dentist rules only on the instructions as they saw them, and never overwrites a colleague's ruling unseen.
-- A treatment never contradicts itself.
+- A treatment never contradicts itself. If an older library has one that does, under two spellings, it gets no sheet until a dentist edits or deletes one of the two. It's on the dentists' list, but can't be ruled on.
 - A treatment that reception can pick has at least one instruction.
 
 People:
@@ -31,7 +34,10 @@ People:
 - An instruction that ends at hour 24 doesn't contradict one that starts then. If they agree, they become one.
 - Hours are elapsed time, shown in the device's time zone. If the clocks change during a sheet, it says so.
 - The finishing time follows the clock until a treatment is picked or a time is typed. A date that isn't today gets a warning, and is allowed.
-- Names that differ only in capitals or spacing are the same.
+- Treatments' names are the same if they differ only in capitals or extra spaces.
+- An instruction takes the spelling of its activity that's already in use. Renaming the activity changes that spelling.
+- A minus sign counts as a dash. A soft hyphen or a zero-width space counts as invisible, so it doesn't keep two digits apart.
+- An older library opens unchanged, even with several spellings of one activity or a name that's now blank. A treatment shows its names as they were saved, and a sheet uses the oldest spelling among its own instructions. The activity is listed once, under its oldest spelling, which new instructions take. A blank name has to be replaced when its instruction is next saved.
 - A treatment starts as a draft, and has to be withdrawn before it's deleted. An edit to a published one applies at once. A draft's contradictions can be settled before it's published.
 - Changing a note or renaming an activity counts as an edit. Saving an instruction unchanged, or renaming or withdrawing its treatment, doesn't.
 - Any dentist can change or take back a ruling. Only the latest one is kept.

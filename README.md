@@ -1,6 +1,8 @@
 # Aftercare
 
-A dental practice's library of aftercare instructions. Dentists write what to do or avoid, and when, after each treatment. The app finds where two treatments disagree, and a dentist rules on which wins. A receptionist picks a visit's treatments and its finishing time, and prints one merged timeline. If a contradiction is unsettled there's no sheet, and reception can tell the dentist that a patient is waiting. NOTES.md has the rules and the open questions.
+A dental practice's library of aftercare instructions. Dentists write what to do or avoid, and when, after each treatment. The app finds where two treatments disagree, and a dentist rules on which wins. A receptionist picks a visit's treatments and its finishing time, and prints one merged timeline. If a contradiction is unsettled there's no sheet, and reception can tell the dentist that a patient is waiting. NOTES.md has the rules.
+
+Contradictions are found by an activity's name. Two names are the same if they differ only in capitals, spaces, hyphens, dashes or invisible characters, except that "1-2" isn't "12". **Synonyms, plurals and misspellings aren't matched,** so "Rinse" and "Rinses" are two activities until a dentist joins them under Activities.
 
 ## Starting it
 
@@ -9,7 +11,7 @@ A dental practice's library of aftercare instructions. Dentists write what to do
 Open http://127.0.0.1:8081 and sign in as that lead dentist. Under Treatments, write your own or load the sample drafts, which aren't clinical advice, and publish them. The account menu has your name, the practice's details for the sheet, and People, where you invite the others. Any lead dentist can demote or disable another. `stet run` prints the mail that it would send, and needs Node 22.15 or later.
 
 ## What's proved
-`stet prove --thorough` shows these, taking Stet's store on trust. They're about the timeline that the server sends, and "the same activity" means one with the same name.
+`stet prove --thorough` shows these, taking Stet's store on trust. They're about the timeline that the server sends, and "the same activity" means one whose name the app takes to be the same. Which names those are is only tested. They hold even if a library has saved several spellings of one activity.
 
 - A sheet never requires and forbids the same activity at once.
 - Overlapping restrictions become one. Each instruction is on the sheet for all of its time, except while one that was ruled to beat it applies, and the sheet says nothing else.
@@ -19,18 +21,20 @@ Open http://127.0.0.1:8081 and sign in as that lead dentist. Under Treatments, w
 - Only a dentist changes treatments, instructions, rulings or the practice's details, and rules only in their own name.
 
 ## What's checked on every save
-A treatment doesn't contradict itself, a published one has an instruction, an activity has one spelling, and a deleted instruction leaves no ruling.
+An instruction that's added or edited doesn't contradict its own treatment, a published treatment has an instruction, an activity doesn't gain another spelling, and a deleted instruction leaves no ruling.
 
 ## What's only tested
 `stet test --thorough --scripts` runs the tests, some of them in Chromium.
 
 - Everything on the page, including the clock times, the order of the steps, the charts and the print layout. That Print sheet opens the browser's print dialog isn't tested.
+- Which names are the same activity, that a blank one is refused, and that a sheet spells each activity one way.
+- That an older library opens, and that a treatment in it that contradicts itself can't be ruled on.
 - Which notes go on a sheet, and that an instruction or a ruling is saved as it was entered.
 - That receptionists and visitors can't learn what a draft says, or the reason for a ruling.
 - Screens that are out of date, people who act at once, lost replies, crashes and restarts.
 
 ## Reading it
-Start with share/advice.stet, src/contradictions.stet and src/timeline.stet, which are the pure rules. src/state.stet has the saved data and what every change must obey, and src/access.stet says who sees what. The other files in src/ export what the screens in site/src/ call. After changing a saved type, run `stet accept`.
+Start with share/names.stet, share/advice.stet, src/contradictions.stet and src/timeline.stet, which are the pure rules. src/state.stet has the saved data and what every change must obey, and src/access.stet says who sees what. The other files in src/ export what the screens in site/src/ call. After changing a saved type, run `stet accept`.
 
 The page uses Stet's look, data tables, dialogs, tabs, menus, toasts, tooltips and combobox. It leaves MultiSelect: the desk has checkboxes, since a small practice's treatments can all be in view, one click each. Stet has no part for charts, so site/src/chart.stet draws them.
 
