@@ -13,7 +13,9 @@ pub type Pair = (Text, Text)
 pub fn Contradiction.pair(self) -> Pair { (@to_do.id, @to_avoid.id) }
 
 // Only an older library has one of these, under two spellings. It needs an edit, and not a ruling.
-pub fn Contradiction.is_in_one_treatment(self) -> Bool { @to_do.treatment_id == @to_avoid.treatment_id }
+pub fn Contradiction.is_in_one_treatment(self) -> Bool {
+  @to_do.treatment_id == @to_avoid.treatment_id
+}
 
 // The time in which they disagree.
 pub fn Contradiction.span(self) -> Span {

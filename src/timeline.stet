@@ -108,7 +108,7 @@ pub spec fn are_merged(tracks: [Track]) -> Bool {
   }
 }
 
-fn Track.is_for(self, instruction: Instruction) -> Bool {
+spec fn Track.is_for(self, instruction: Instruction) -> Bool {
   instruction.is_about(@activity) and @stance == instruction.stance
 }
 
