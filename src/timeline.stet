@@ -70,6 +70,40 @@ pub spec fn is_consistent(tracks: [Track]) -> Bool {
   }
 }
 
+pub spec fn mentions(notes: [TimedNote], text: Str, minute: Int) -> Bool {
+  any note in notes { note.text == text and note.span.has(minute) }
+}
+
+// A track has a note for just the minutes in which one of its instructions with that note stands.
+pub spec fn Track.has_exact_notes(self, rulings: Rulings, all: [Instruction]) -> Bool {
+  every text: Text {
+    every minute: Int {
+      mentions(@notes, text, minute)
+        == (not text.is_empty() and any it in all {
+          @is_for(it) and it.note == text and stands(rulings, all, it, minute)
+        })
+    }
+  }
+}
+
+// A note that two treatments share is given once.
+pub spec fn are_unrepeated(notes: [TimedNote]) -> Bool {
+  every i in 0..notes.size {
+    every j in 0..i {
+      notes[i].text != notes[j].text or notes[i].span.has_gap_to(notes[j].span)
+    }
+  }
+}
+
+// A note never runs outside its track's hours, where the sheet may be saying the opposite.
+pub spec fn Track.covers_its_notes(self) -> Bool {
+  every note in @notes {
+    every minute: Int {
+      if note.span.has(minute) { covers(@spans, minute) }
+    }
+  }
+}
+
 pub fn merge(rulings: Rulings, all: [Instruction]) -> List<Track>? {
   // There's a timeline exactly when every contradiction is settled.
   claim (result is not none) == (all_are_ruled(rulings, all) and not has_circle(rulings, all))
@@ -91,12 +125,27 @@ pub fn merge(rulings: Rulings, all: [Instruction]) -> List<Track>? {
   // Instructions that agree and overlap have become one.
   claim if result is some(made) { are_merged(made) }
 
+  claim if result is some(made) {
+    every track in made {
+      track.has_exact_notes(rulings, all) and are_unrepeated(track.notes)
+    }
+  }
+
+  claim if result is some(made) {
+    every track in made { track.covers_its_notes() }
+  }
+
   if not contradictions.unsettled(rulings, all).is_empty() { return none }
   prove every it in all { is_always_decided(rulings, all, it) } by {
     winners.always_a_winner(rulings, all, it)
   }
 
-  tracks_of(rulings, all)
+  tracks = tracks_of(rulings, all)
+  prove every track in tracks { track.covers_its_notes() } by {
+    exact_notes_are_covered(rulings, all, track)
+  }
+
+  tracks
 }
 
 pub spec fn are_merged(tracks: [Track]) -> Bool {
@@ -120,6 +169,10 @@ spec fn Track.is_exact(self, rulings: Rulings, all: [Instruction]) -> Bool {
 
 fn tracks_of(rulings: Rulings, all: [Instruction]) -> List<Track> {
   claim every track in result { track.is_exact(rulings, all) }
+  claim every track in result {
+    track.has_exact_notes(rulings, all) and are_unrepeated(track.notes)
+  }
+
   claim every it in all {
     any track in result { track.is_for(it) }
   }
@@ -155,12 +208,15 @@ proof fn other_activities_change_nothing(
   track: Track,
 ) {
   require is_group(related, all, track.activity) and track.is_exact(rulings, related)
+  require track.has_exact_notes(rulings, related)
   claim track.is_exact(rulings, all)
+  claim track.has_exact_notes(rulings, all)
 }
 
 fn track_for(rulings: Rulings, all: [Instruction], activity: Activity, stance: Stance) -> Track {
   claim is_same_activity(result.activity, activity) and result.stance == stance
   claim result.is_exact(rulings, all) and are_separate(result.spans)
+  claim result.has_exact_notes(rulings, all) and are_unrepeated(result.notes)
 
   sources = all.filter(it => it.is_about(activity) and it.stance == stance)
   Track {
@@ -207,13 +263,69 @@ fn standing_spans(rulings: Rulings, all: [Instruction], instruction: Instruction
 
 // A note goes wherever its instruction stands, and one that two treatments share is given once.
 fn notes_of(rulings: Rulings, all: [Instruction], sources: [Instruction]) -> List<TimedNote> {
-  var notes = List<TimedNote>()
-  for text in Set.of(sources.map(it => it.note)) {
-    if text.is_empty() { continue }
-    for span in joined_spans(rulings, all, sources.filter(it => it.note == text)) {
-      notes.push(TimedNote { text, span })
+  claim every text: Text {
+    every minute: Int {
+      mentions(result, text, minute) == is_noted(rulings, all, sources, text, minute)
     }
   }
 
+  claim are_unrepeated(result)
+
+  texts = Set.of(sources.map(it => it.note))
+  var notes = List<TimedNote>()
+  for text in texts {
+    invariant every said: Text {
+      every minute: Int {
+        mentions(notes, said, minute)
+          == (not _rest.has(said) and is_noted(rulings, all, sources, said, minute))
+      }
+    }
+
+    invariant every note in notes { not _rest.has(note.text) }
+    invariant are_unrepeated(notes)
+
+    if text.is_empty() { continue }
+    notes.append(times_of_note(rulings, all, sources, text))
+  }
+
   notes.sorted_by(note => note.span.from)
+}
+
+fn times_of_note(
+  rulings: Rulings,
+  all: [Instruction],
+  sources: [Instruction],
+  text: Str,
+) -> List<TimedNote> {
+  claim every note in result { note.text == text }
+  claim every minute: Int {
+    mentions(result, text, minute)
+      == (any it in sources { it.note == text and stands(rulings, all, it, minute) })
+  }
+
+  claim are_unrepeated(result)
+
+  joined_spans(rulings, all, sources.filter(it => it.note == text))
+    .map(span => TimedNote { text, span })
+}
+
+spec fn is_noted(
+  rulings: Rulings,
+  all: [Instruction],
+  sources: [Instruction],
+  text: Str,
+  minute: Int,
+) -> Bool {
+  not text.is_empty() and any it in sources { it.note == text and stands(rulings, all, it, minute) }
+}
+
+proof fn exact_notes_are_covered(rulings: Rulings, all: [Instruction], track: Track) {
+  require track.is_exact(rulings, all) and track.has_exact_notes(rulings, all)
+  claim track.covers_its_notes()
+
+  prove every note in track.notes {
+    every minute: Int {
+      if note.span.has(minute) { mentions(track.notes, note.text, minute) }
+    }
+  }
 }
