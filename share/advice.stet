@@ -49,8 +49,11 @@ pub fn ByActivity.new(all: [Instruction]) -> ByActivity {
     }
   }
 
+  claim every key: Text { first_filed(result.groups, key) == first_with_key(all, key) }
+
   var groups = Map<Text, List<Instruction>>()
   for done, instruction in all {
+    invariant every key: Text { first_filed(groups, key) == first_with_key(all[..done], key) }
     invariant every key: Text {
       every it: Instruction {
         is_filed(groups, key, it)
@@ -71,6 +74,8 @@ pub fn ByActivity.about(self, activity: Str) -> [Instruction] {
     result.has(it) == is_filed(@groups, names.activity_key(activity), it)
   }
 
+  claim result.first() == first_filed(@groups, names.activity_key(activity))
+
   @groups.get(names.activity_key(activity)) else []
 }
 
@@ -78,6 +83,14 @@ pub fn ByActivity.all(self) -> List<List<Instruction>> { @groups.values() }
 
 spec fn is_filed(groups: Map<Text, List<Instruction>>, key: Str, it: Instruction) -> Bool {
   groups.get(key) is some(group) and group.has(it)
+}
+
+spec fn first_filed(groups: Map<Text, List<Instruction>>, key: Str) -> Instruction? {
+  (try groups.get(key)).first()
+}
+
+pub spec fn first_with_key(all: [Instruction], key: Str) -> Instruction? {
+  all.first_where(it => names.activity_key(it.activity) == key)
 }
 
 // `related` has just those of `all` that are about the activity.

@@ -70,6 +70,19 @@ pub spec fn is_consistent(tracks: [Track]) -> Bool {
   }
 }
 
+// The page compares a sheet's activities letter for letter, so it relies on this.
+pub spec fn are_spelled_one_way(tracks: [Track]) -> Bool {
+  every a in tracks {
+    every b in tracks {
+      if is_same_activity(a.activity, b.activity) { a.activity == b.activity }
+    }
+  }
+}
+
+spec fn Track.has_first_spelling(self, all: [Instruction]) -> Bool {
+  advice.first_with_key(all, names.activity_key(@activity))?.activity == @activity
+}
+
 pub spec fn mentions(notes: [TimedNote], text: Str, minute: Int) -> Bool {
   any note in notes { note.text == text and note.span.has(minute) }
 }
@@ -124,6 +137,9 @@ pub fn merge(rulings: Rulings, all: [Instruction]) -> List<Track>? {
 
   // Instructions that agree and overlap have become one.
   claim if result is some(made) { are_merged(made) }
+  claim if result is some(made) {
+    are_spelled_one_way(made) and every track in made { track.has_first_spelling(all) }
+  }
 
   claim if result is some(made) {
     every track in made {
@@ -178,6 +194,7 @@ fn tracks_of(rulings: Rulings, all: [Instruction]) -> List<Track> {
   }
 
   claim are_merged(result)
+  claim every track in result { track.has_first_spelling(all) }
 
   groups = ByActivity(all)
   var tracks = List<Track>(), tracked = Set<(Text, Stance)>()
@@ -189,6 +206,7 @@ fn tracks_of(rulings: Rulings, all: [Instruction]) -> List<Track> {
     }
 
     invariant are_merged(tracks)
+    invariant every track in tracks { track.has_first_spelling(all) }
 
     Instruction { activity, stance, .. } = instruction
     if not tracked.add((names.activity_key(activity), stance)) { continue }
@@ -215,6 +233,10 @@ proof fn other_activities_change_nothing(
 
 fn track_for(rulings: Rulings, all: [Instruction], activity: Activity, stance: Stance) -> Track {
   claim is_same_activity(result.activity, activity) and result.stance == stance
+  claim if all.first() is some(oldest) and oldest.is_about(activity) {
+    result.activity == oldest.activity
+  }
+
   claim result.is_exact(rulings, all) and are_separate(result.spans)
   claim result.has_exact_notes(rulings, all) and are_unrepeated(result.notes)
 
