@@ -49,6 +49,8 @@ pub fn outcome(db: State, treatment_ids: [Text]) -> Outcome {
     (result is :held(_)) == (timeline.merge(db.all_rulings(), chosen) is none)
   }
 
+  claim if result is :held(shown) { are_complete(shown, db, db.all_rulings(), chosen) }
+
   are_published = treatment_ids.all(id => db.treatments.get(id)?.is_published == true)
   if treatment_ids.is_empty() or not are_published { return :unavailable }
 
@@ -63,7 +65,37 @@ spec fn saved_instructions(db: State) -> [Instruction] {
   db.instructions.entries().map(entry => entry.1)
 }
 
+// It has the right treatment on each side, and just the time in which the two disagree.
+spec fn Hold.describes(self, db: State, about: Contradiction) -> Bool {
+  @pair == (about.to_do.id, about.to_avoid.id)
+    and @activity == about.to_do.activity
+    and db.treatments.row(about.to_do.treatment_id)?.name == @asked_by
+    and db.treatments.row(about.to_avoid.treatment_id)?.name == @forbidden_by
+    and every minute: Int {
+      @span.has(minute) == (about.to_do.span.has(minute) and about.to_avoid.span.has(minute))
+    }
+}
+
+// Reception is told of every unsettled contradiction, and of nothing else.
+spec fn are_complete(shown: [Hold], db: State, rulings: Rulings, among: [Instruction]) -> Bool {
+  misses_nothing = every about: Contradiction {
+    if about.is_pending(rulings, among) {
+      any hold in shown { hold.describes(db, about) }
+    }
+  }
+
+  adds_nothing = every hold in shown {
+    any about: Contradiction {
+      about.is_pending(rulings, among) and hold.describes(db, about)
+    }
+  }
+
+  misses_nothing and adds_nothing
+}
+
 fn holds(db: State, rulings: Rulings, instructions: [Instruction]) -> List<Hold> {
+  claim are_complete(result, db, rulings, instructions)
+
   contradictions.unsettled(rulings, instructions).map(about => Hold {
     pair: about.pair(),
     activity: about.to_do.activity,

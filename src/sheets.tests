@@ -210,6 +210,36 @@ test "a sheet on the screen comes with a ruling, and goes with an edit or a with
   })
 }
 
+test "reception is shown each unsettled pair once, and no other" with test_tabs {
+  play(() => {
+    lee = dentist()
+    extraction = publish(lee, "Extraction", [
+      in_hours(:avoid, "Rinsing", 0, 6), in_hours(:avoid, "Flossing", 0, 48),
+      in_hours(:do, "Ice", 1, 9),
+    ])
+    _ = publish(lee, "Cleaning", [
+      in_hours(:do, "Rinsing", 2, 48), in_hours(:do, "Flossing", 24, 72),
+      in_hours(:avoid, "Ice", 0, 3), in_hours(:avoid, "Ice", 7, 12),
+    ])
+    _ = publish(lee, "Crown", [in_hours(:avoid, "Flossing", 0, 96)])
+    for case in lee.send(Server.rulings.list())
+        .filter(it => it.to_avoid.treatment == "Extraction") {
+      lee.send(Server.rulings.decide(Seen.of(case.question), :avoid, ""))
+    }
+
+    // That leaves Ice open twice, Rinsing reopened, and Flossing open only with Crown.
+    rewrite(lee, extraction, in_hours(:avoid, "Rinsing", 0, 5))
+    expect read(pick_rivals(receptionist()), ".held li strong, .held li small") == [
+      "Ice",
+      "Extraction asks for it and Cleaning forbids it, from 1 hour to 3 hours after.",
+      "Ice",
+      "Extraction asks for it and Cleaning forbids it, from 7 hours to 9 hours after.",
+      "Rinsing",
+      "Cleaning asks for it and Extraction forbids it, from 2 hours to 5 hours after.",
+    ]
+  })
+}
+
 test "a screen that's behind doesn't print" with test_tabs {
   play(() => {
     lee = dentist()
