@@ -15,10 +15,15 @@ import server/saved_state
 import ./access
 import ./people
 import ./routes
+import ./sheets
 import ./state { database }
+import ./timeline
 
 // Only access.reason can look inside the reason for a ruling.
 claim never uses private_rows.read_as except [access.reason]
+
+// No route can make a timeline that the claims about sheets don't cover.
+claim never uses timeline.merge except [sheets.outcome]
 
 fn main() {
   system.private_file_modes()  // so that this machine's other users can't read what it saves

@@ -15,6 +15,14 @@ pub data Hold { key pair: Pair, activity: Text, asked_by: Text, forbidden_by: Te
 pub type Outcome = ready(Sheet) | held(List<Hold>) | unavailable
 
 export query make(_: User, db: State, treatment_ids: List<Text>) -> Outcome {
+  // So all of `outcome`'s claims are true of what's sent, whoever asks.
+  claim succeeds and identical(result, outcome(db, treatment_ids))
+
+  // These two harms are ruled out here as well, in case this ever does more than pass that on.
+  spec chosen = chosen_instructions(db, treatment_ids)
+  claim if succeeds and result is :ready(sheet) { timeline.is_consistent(sheet.tracks) }
+  claim if succeeds and result is :ready(sheet) { timeline.always_advises(sheet.tracks, chosen) }
+
   outcome(db, treatment_ids)
 }
 
@@ -41,10 +49,30 @@ pub fn outcome(db: State, treatment_ids: [Text]) -> Outcome {
 
   // It says just what those instructions do, after the saved rulings, and is only held for a
   // reason.
-  spec chosen = saved_instructions(db).filter(it => treatment_ids.has(it.treatment_id))
+  spec chosen = chosen_instructions(db, treatment_ids)
   claim if result is :ready(sheet) { timeline.is_faithful(sheet.tracks, db.all_rulings(), chosen) }
   claim if result is :ready(sheet) { timeline.are_merged(sheet.tracks) }
   claim if result is :ready(sheet) { timeline.is_consistent(sheet.tracks) }
+  claim if result is :ready(sheet) { timeline.always_advises(sheet.tracks, chosen) }
+  claim if result is :ready(sheet) { timeline.are_spelled_one_way(sheet.tracks) }
+  claim if result is :ready(sheet) {
+    every track in sheet.tracks {
+      track.has_exact_notes(db.all_rulings(), chosen) and timeline.are_unrepeated(track.notes)
+    }
+  }
+
+  claim if result is :ready(sheet) {
+    every track in sheet.tracks { track.covers_its_notes() }
+  }
+
+  // Its heading names the treatments that were picked, and no others.
+  claim if result is :ready(sheet) {
+    every name: Text {
+      sheet.treatments.has(name)
+        == (any id in treatment_ids { db.treatments.row(id)?.name == name })
+    }
+  }
+
   claim if result is not :unavailable {
     (result is :held(_)) == (timeline.merge(db.all_rulings(), chosen) is none)
   }
@@ -54,11 +82,20 @@ pub fn outcome(db: State, treatment_ids: [Text]) -> Outcome {
   are_published = treatment_ids.all(id => db.treatments.get(id)?.is_published == true)
   if treatment_ids.is_empty() or not are_published { return :unavailable }
 
-  instructions = db.instructions.all().values().filter(it => treatment_ids.has(it.treatment_id))
-  prove identical(instructions[..], chosen)
+  instructions = instructions_for(db, treatment_ids)
   rulings = db.all_rulings()
   tracks = timeline.merge(rulings, instructions) else return :held(holds(db, rulings, instructions))
   :ready(Sheet { treatments: db.treatment_names(treatment_ids), tracks })
+}
+
+fn instructions_for(db: State, treatment_ids: [Text]) -> List<Instruction> {
+  claim identical(result[..], chosen_instructions(db, treatment_ids))
+
+  db.instructions.all().values().filter(it => treatment_ids.has(it.treatment_id))
+}
+
+spec fn chosen_instructions(db: State, treatment_ids: [Text]) -> [Instruction] {
+  saved_instructions(db).filter(it => treatment_ids.has(it.treatment_id))
 }
 
 spec fn saved_instructions(db: State) -> [Instruction] {
@@ -96,11 +133,17 @@ spec fn are_complete(shown: [Hold], db: State, rulings: Rulings, among: [Instruc
 fn holds(db: State, rulings: Rulings, instructions: [Instruction]) -> List<Hold> {
   claim are_complete(result, db, rulings, instructions)
 
-  contradictions.unsettled(rulings, instructions).map(about => Hold {
+  contradictions.unsettled(rulings, instructions).map(about => Hold(db, about))
+}
+
+fn Hold.new(db: State, about: Contradiction) -> Hold {
+  claim result.describes(db, about)
+
+  Hold {
     pair: about.pair(),
     activity: about.to_do.activity,
     asked_by: db.treatment_of(about.to_do).name,
     forbidden_by: db.treatment_of(about.to_avoid).name,
     span: about.span(),
-  })
+  }
 }

@@ -70,6 +70,17 @@ pub spec fn is_consistent(tracks: [Track]) -> Bool {
   }
 }
 
+// However the rulings fall, a patient is never left with no advice where a treatment gave some.
+pub spec fn always_advises(tracks: [Track], all: [Instruction]) -> Bool {
+  every it in all {
+    every minute: Int {
+      if it.span.has(minute) {
+        says(tracks, it.activity, :do, minute) or says(tracks, it.activity, :avoid, minute)
+      }
+    }
+  }
+}
+
 // The page compares a sheet's activities letter for letter, so it relies on this.
 pub spec fn are_spelled_one_way(tracks: [Track]) -> Bool {
   every a in tracks {
@@ -123,17 +134,7 @@ pub fn merge(rulings: Rulings, all: [Instruction]) -> List<Track>? {
 
   claim if result is some(made) { is_consistent(made) }
   claim if result is some(made) { is_faithful(made, rulings, all) }
-
-  // However the rulings fall, a patient is never left with no advice where a treatment gave some.
-  claim if result is some(made) {
-    every it in all {
-      every minute: Int {
-        if it.span.has(minute) {
-          says(made, it.activity, :do, minute) or says(made, it.activity, :avoid, minute)
-        }
-      }
-    }
-  }
+  claim if result is some(made) { always_advises(made, all) }
 
   // Instructions that agree and overlap have become one.
   claim if result is some(made) { are_merged(made) }
