@@ -74,9 +74,11 @@ pub fn find(instructions: [Instruction]) -> List<Contradiction> {
 }
 
 // Whether the two disagree, and a dentist has ruled for the first, as they both read now.
+// An instruction never beats one of its own treatment, whatever is saved.
 pub fn beats(rulings: Rulings, winner: Instruction, loser: Instruction) -> Bool {
   claim result
     == (winner.contradicts(loser)
+      and winner.treatment_id != loser.treatment_id
       and if winner.stance is :do {
         rulings.get((winner.id, loser.id))
           == Ruling { about: Contradiction { to_do: winner, to_avoid: loser }, winner: :do }
@@ -97,6 +99,7 @@ pub fn beats(rulings: Rulings, winner: Instruction, loser: Instruction) -> Bool 
 
 fn ruled_for(rulings: Rulings, to_do: Instruction, to_avoid: Instruction) -> Stance? {
   ruling = try rulings.get((to_do.id, to_avoid.id))
+  if ruling.about.is_in_one_treatment() { return none }
   if ruling.about.to_do == to_do and ruling.about.to_avoid == to_avoid {
     ruling.winner
   } else {

@@ -9,8 +9,13 @@ pub fn State.treatment(self, id: Str) -> Treatment {
 
 // In order of name. An id that's repeated or unknown adds nothing.
 pub fn State.treatment_names(self, ids: [Text]) -> List<Text> {
-  claim every id in ids { if @treatments.row(id) is some(saved) { result.has(saved.name) } }
-  claim every name in result { any id in ids { @treatments.row(id)?.name == name } }
+  claim every id in ids {
+    if @treatments.row(id) is some(saved) { result.has(saved.name) }
+  }
+
+  claim every name in result {
+    any id in ids { @treatments.row(id)?.name == name }
+  }
 
   by_name = @treatments.all_by(it => it.name).to_list().filter(((id, _)) => ids.has(id))
   by_name.map(((_, treatment)) => treatment.name)

@@ -1,6 +1,7 @@
 // A library that was saved while a space or a hyphen still made two activities of one.
 import calls { Seen }
 import test_tabs { css }
+import server/private_rows { Private }
 import server/rules
 import server/saved_state
 import server/scenarios
@@ -8,20 +9,22 @@ import server/store
 import ../share/advice { Instruction, Stance }
 import ../share/spans { hours }
 import ./activities { activity_names }
+import ./contradictions { Contradiction, Pair, Ruling, Status }
 import ./instructions { in_hours, instructions_of, rewrite }
 import ./main { dentist, play_after }
 import ./rulings { first_case, rule }
 import ./sheets { lines }
-import ./state { Treatment }
+import ./state { SignedRuling, Treatment }
 import ./treatments { publish }
 import ./requests
 
 with scenarios
 
-// Two of the State's tables, without the rules that would now refuse these rows.
+// Three of the State's tables, without the rules that would now refuse these rows.
 type OlderState {
   treatments: store.Table<Text, Treatment> = store.Table(),
   instructions: store.Table<Text, Instruction> = store.Table(),
+  rulings: store.Table<Pair, SignedRuling> = store.Table(),
 }
 
 OlderState is store.Tables
@@ -33,19 +36,48 @@ OlderState is saved_state.Stored {
 // A treatment's name, which is also its id, a stance, an activity, and the hours from and until.
 type Row = (Text, Stance, Text, Int, Int)
 
-fn save_older(rows: List<Row>) {
+// A ruling on two of the rows, by their positions. If it's stale, the "do" was edited afterward.
+data OlderRuling { to_do: Int, to_avoid: Int, winner: Stance, is_stale: Bool = false }
+
+fn instruction_at(rows: [Row], i: Int) -> Instruction {
+  (name, stance, activity, from, until) = rows[i]
+  Instruction {
+    id: "0{i}",
+    treatment_id: name,
+    activity,
+    stance,
+    span: hours(from, until),
+    revision: 2,
+  }
+}
+
+fn signed(rows: [Row], ruled: OlderRuling) -> SignedRuling {
+  var about = Contradiction {
+    to_do: instruction_at(rows, ruled.to_do),
+    to_avoid: instruction_at(rows, ruled.to_avoid),
+  }
+
+  if ruled.is_stale { about.to_do.revision -= 1 }
+  SignedRuling {
+    id: "{ruled.to_do}-{ruled.to_avoid}",
+    ruling: Ruling { about, winner: ruled.winner },
+    dentist_id: "kim",
+    at: Moment.epoch(),
+    reason: Private("kim", Text("The clot comes first.")),
+  }
+}
+
+fn save_older(rows: List<Row>, ruled: List<OlderRuling>) {
   older = saved_state.Database<OlderState>.new()
   with saved_state.Store = older.open() {
     older.change(rules.no_caller(), (db, _) => {
-      for i, (name, stance, activity, from, until) in rows {
+      for i, (name, _, _, _, _) in rows {
         db.treatments.put(name, Treatment { name, is_published: true })
-        db.instructions.insert("0{i}", Instruction {
-          id: "0{i}",
-          treatment_id: name,
-          activity,
-          stance,
-          span: hours(from, until),
-        })
+        db.instructions.insert("0{i}", instruction_at(rows, i))
+      }
+
+      for row in ruled.map(it => signed(rows, it)) {
+        db.rulings.insert(row.ruling.about.pair(), row)
       }
     })
 
@@ -53,7 +85,9 @@ fn save_older(rows: List<Row>) {
   }
 }
 
-fn play_on(rows: List<Row>, scene: fn()) { play_after(() => save_older(rows), scene) }
+fn play_on(rows: List<Row>, ruled: List<OlderRuling> = [], scene: fn()) {
+  play_after(() => save_older(rows, ruled), scene)
+}
 
 const rivals: List<Row> = [
   ("Extraction", :avoid, "Mouthwash", 0, 24),
@@ -141,5 +175,65 @@ test "a saved treatment that contradicts itself gets no sheet until it's edited"
     tab.type("Starts after", "24")
     tab.click("Save")
     expect lines(lee, ["Extraction"]) == some(["Avoid Mouthwash 0-24", "Do Mouthwash 24-48"])
+  })
+}
+
+// ## With rulings
+
+fn statuses(client: scenarios.TestClient) -> List<Status> {
+  client.send(Server.rulings.list()).map(case => case.status)
+}
+
+test "a saved ruling still counts, but not for a rival that another spelling hid" {
+  rows: List<Row> = [
+    ("Extraction", :avoid, "Mouthwash", 0, 24),
+    ("Cleaning", :do, "Mouthwash", 0, 48),
+    ("Implant", :avoid, "Mouth wash", 0, 36),
+  ]
+  play_on(rows, ruled: [OlderRuling { to_do: 1, to_avoid: 0, winner: :avoid }], () => {
+    lee = dentist()
+    expect statuses(lee) == [:settled, :open]
+    expect first_case(lee).last_ruling?.reason == "The clot comes first."
+    expect lines(lee, ["Extraction", "Cleaning"])
+      == some(["Avoid Mouthwash 0-24", "Do Mouthwash 24-48"])
+    expect lines(lee, ["Extraction", "Cleaning", "Implant"]) is none
+
+    // Joining the spellings edits only the instruction whose name it changes.
+    lee.send(Server.activities.rename(Seen.of(lee.send(Server.activities.list())[0]), "Mouthwash"))
+    expect statuses(lee) == [:settled, :open]
+    rewrite(lee, "Extraction", in_hours(:avoid, "Mouthwash", 0, 12))
+    expect statuses(lee) == [:reopened, :open] and lines(lee, ["Extraction", "Cleaning"]) is none
+  })
+}
+
+test "a saved ruling that had been reopened stays so, until it's made again" {
+  rows: List<Row> = [
+    ("Extraction", :avoid, "Mouthwash", 0, 24),
+    ("Cleaning", :do, "Mouthwash", 0, 48),
+  ]
+  play_on(
+    rows,
+    ruled: [OlderRuling { to_do: 1, to_avoid: 0, winner: :avoid, is_stale: true }],
+    () => {
+      lee = dentist()
+      expect statuses(lee) == [:reopened] and lines(lee, ["Extraction", "Cleaning"]) is none
+      rule(lee, :do)
+      expect lines(lee, ["Extraction", "Cleaning"]) == some(["Do Mouthwash 0-48"])
+    },
+  )
+}
+
+// No export saves such a ruling, but the sheet mustn't depend on that.
+test "not even a saved ruling gets a sheet for a treatment that contradicts itself" {
+  rows: List<Row> = [
+    ("Extraction", :avoid, "Mouthwash", 0, 24),
+    ("Extraction", :do, "Mouth-wash", 12, 48),
+  ]
+  play_on(rows, ruled: [OlderRuling { to_do: 1, to_avoid: 0, winner: each(:do, :avoid) }], () => {
+    lee = dentist()
+    expect lines(lee, ["Extraction"]) is none and lee.send(Server.rulings.unsettled_count()) == 1
+    expect first_case(lee).is_in_one_treatment and first_case(lee).status != :settled
+    lee.send(Server.instructions.remove(Seen.of(instructions_of(lee, "Extraction")[1])))
+    expect lines(lee, ["Extraction"]) == some(["Avoid Mouthwash 0-24"])
   })
 }

@@ -47,9 +47,16 @@ pub fn outcome(db: State, treatment_ids: [Text]) -> Outcome {
     }
   }
 
+  // A treatment that contradicts itself is on no sheet, whatever rulings are saved.
+  spec chosen = chosen_instructions(db, treatment_ids)
+  claim if result is :ready(_) {
+    every a in chosen {
+      every b in chosen { if a.contradicts(b) { a.treatment_id != b.treatment_id } }
+    }
+  }
+
   // It says just what those instructions do, after the saved rulings, and is only held for a
   // reason.
-  spec chosen = chosen_instructions(db, treatment_ids)
   claim if result is :ready(sheet) { timeline.is_faithful(sheet.tracks, db.all_rulings(), chosen) }
   claim if result is :ready(sheet) { timeline.are_merged(sheet.tracks) }
   claim if result is :ready(sheet) { timeline.is_consistent(sheet.tracks) }

@@ -133,6 +133,14 @@ pub State is saved_state.Stored {
     )
     proved require kept_current
 
+    is_between_two = rulings.all_new_values(
+      before.rulings,
+      it => it.ruling.about,
+      about => about.to_do.treatment_id != about.to_avoid.treatment_id,
+    )
+    kept_between_two = tx.keeps_rule("a ruling is between two treatments", is_between_two)
+    proved require kept_between_two
+
     is_reopened = instructions.all_changes(before.instructions, (id, _, row) => {
       after.rulings_on(id)
         .all(it => row is some(edited) and it.about.to_do != edited and it.about.to_avoid != edited)

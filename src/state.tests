@@ -16,11 +16,15 @@ fn sample_state() -> State {
 
 fn sign(edit db: State, dentist_id: Str, revision: Int = 1) {
   to_do = Instruction { ..rinsing("cleaning", :do, 2, 48), revision }
-  ruling = Ruling {
-    about: Contradiction { to_do, to_avoid: rinsing("extraction", :avoid, 0, 24) },
-    winner: :avoid,
-  }
+  rule_on(
+    edit db,
+    Contradiction { to_do, to_avoid: rinsing("extraction", :avoid, 0, 24) },
+    dentist_id,
+  )
+}
 
+fn rule_on(edit db: State, about: Contradiction, dentist_id: Str) {
+  ruling = Ruling { about, winner: :avoid }
   reason = Private(dentist_id, Text(""))
   db.rulings.put(ruling.about.pair(), SignedRuling {
     id: "1",
@@ -36,8 +40,7 @@ fn put(edit db: State, instruction: Instruction) {
 }
 
 // Returns the rule that Ann would break by making this edit in that role, if any.
-fn broken_rule(role: Role, make_edit: fn(edit State)) -> Text? {
-  before = sample_state()
+fn broken_rule(role: Role, before: State = sample_state(), make_edit: fn(edit State)) -> Text? {
   var after = copy before, tx = saved_state.fake_tx("ann", Moment.epoch(), role.rank)
   make_edit(edit after)
   saved_state.run_rules(before, after, edit tx)
@@ -97,6 +100,15 @@ test "a dentist rules in their own name, on the instructions as they are" {
   expect broken_rule(:dentist, db => sign(edit db, "ann")) is none
   expect broken_rule(:dentist, db => sign(edit db, "bo")) == rule
   expect broken_rule(:dentist, db => sign(edit db, "ann", revision: 2)) == rule
+}
+
+test "a ruling is between two treatments" {
+  to_do = Instruction { ..rinsing("extraction", :do, 0, 1), id: "older" }
+  about = Contradiction { to_do, to_avoid: rinsing("extraction", :avoid, 0, 24) }
+  var older = sample_state()
+  put(edit older, to_do)
+  expect broken_rule(:dentist, before: older, db => rule_on(edit db, about, "ann"))
+    == "a ruling is between two treatments"
 }
 
 test "no ruling outlasts a change to either instruction" {
