@@ -49,6 +49,14 @@ fn describe(
   related: [Instruction],
   about: Contradiction,
 ) -> Case {
+  // The dentist is shown the very instructions and ruling that their decision will be checked
+  // against.
+  claim result.question.about == about
+    and result.to_do.instruction == about.to_do
+    and result.to_avoid.instruction == about.to_avoid
+  claim result.question.ruling_id == db.rulings.row(about.pair())?.id
+  claim result.last_ruling?.winner == db.rulings.row(about.pair())?.ruling.winner
+
   signed = db.rulings.get(about.pair())
   Case {
     id: "{about.to_do.id}-{about.to_avoid.id}",
@@ -87,6 +95,17 @@ export mutation decide(
   winner: Stance,
   reason: Note,
 ) {
+  spec asked = seen.value.about
+  claim succeeds
+    == (seen.value.is_current(old db) and asked.to_do.treatment_id != asked.to_avoid.treatment_id)
+
+  // It saves the winner that the dentist chose, and leaves every other ruling alone.
+  claim if succeeds {
+    db.rulings.row(asked.pair())?.ruling == Ruling { about: asked, winner }
+  }
+
+  claim db.rulings.differs_only_at(old db.rulings, asked.pair())
+
   about = still_as_seen(db, seen)
   if about.is_in_one_treatment() {
     fail calls.invalid("A treatment can't contradict itself. Edit or delete one of the two.")
@@ -104,8 +123,22 @@ export mutation decide(
 // For a dentist who is no longer sure. Reception can't make the sheet until there's a new ruling.
 // allow(mass-assignment): what was seen is only compared, and never saved.
 export mutation retract(_: Staff, edit db: State, seen: Seen<Question>) {
+  claim succeeds == seen.value.is_current(old db)
+  claim if succeeds { db.rulings.row(seen.value.about.pair()) is none }
+  claim db.rulings.differs_only_at(old db.rulings, seen.value.about.pair())
+
   about = still_as_seen(db, seen)
   db.rulings.remove(about.pair())
+}
+
+// It's about two saved instructions that disagree, and nobody has edited or ruled on them since.
+spec fn Question.is_current(self, db: State) -> Bool {
+  Contradiction { to_do, to_avoid } = @about
+  to_do.stance is :do
+    and to_do.contradicts(to_avoid)
+    and db.instructions.row(to_do.id) == to_do
+    and db.instructions.row(to_avoid.id) == to_avoid
+    and db.rulings.row((to_do.id, to_avoid.id))?.id == @ruling_id
 }
 
 // Returns the contradiction as it's saved, and refuses unless that's what the dentist was shown.

@@ -93,6 +93,25 @@ test "of two dentists who rule at once, one is told of the other's ruling" {
   })
 }
 
+test "a dentist who saw an earlier ruling can't replace or take back a later one" {
+  play(() => {
+    lee = dentist()
+    _ = publish_rivals(lee)
+    rule(lee, :avoid)
+    seen = Seen.of(first_case(lee).question)
+
+    // Even one with the same winner has its own author and reason.
+    winner = each(Stance.do, :avoid)
+    rule(dentist("kim"), winner, reason: "I've looked again.")
+    expect lee.send(Server.rulings.decide(seen, :do, "")) fails e
+      and e.message.starts_with("Another ruling was made")
+    expect lee.send(Server.rulings.retract(seen)) fails e
+      and e.message.starts_with("Another ruling was made")
+    expect first_case(lee).last_ruling is some(last)
+      and (last.winner, last.dentist, last.reason) == (winner, "kim", "I've looked again.")
+  })
+}
+
 test "a ruling that's sent again is saved, even if the server crashes or its disk fails" {
   play(() => {
     lee = dentist()
@@ -169,6 +188,29 @@ test "a dentist sees what each ruling would mean, rules, changes it and takes it
     tab.click("Review Rinsing: Cleaning over Extraction")
     tab.click("Take back")
     expect first_case(lee).status is :open and tab.is_visible("There are no rulings yet.")
+  })
+}
+
+test "a dentist whose screen is behind is shown a colleague's ruling before replacing it"
+    with test_tabs {
+  play(() => {
+    lee = dentist()
+    _ = publish_rivals(lee)
+    rule(lee, :avoid)
+    tab = lee.open_tab("/rulings?show=settled")
+    tab.click("Review Rinsing: Extraction over Cleaning")
+    tab.set_network(:offline)
+    rule(dentist("kim"), :do)
+    tab.click("Extraction wins")
+    tab.click("Save ruling")
+    tab.set_network(:ok)
+    expect becomes_true(20s, () => tab.screen().contains("Another ruling was made"))
+    expect tab.texts(css(".history")) == ["kim ruled for Cleaning on Mar 1, 2027."]
+    expect first_case(lee).last_ruling?.winner == Stance.do
+
+    tab.click("Extraction wins")
+    tab.click("Save ruling")
+    expect first_case(lee).last_ruling?.winner == Stance.avoid
   })
 }
 

@@ -141,6 +141,13 @@ pub State is saved_state.Stored {
     kept_between_two = tx.keeps_rule("a ruling is between two treatments", is_between_two)
     proved require kept_between_two
 
+    has_new_id = rulings.all_changes(before.rulings, (_, old_row, new_row) => {
+      (some(earlier), some(later)) = (old_row, new_row) else return true
+      later.id != earlier.id
+    })
+
+    tx.guard_rule("a ruling that replaces another has a new id", has_new_id)
+
     is_reopened = instructions.all_changes(before.instructions, (id, _, row) => {
       after.rulings_on(id)
         .all(it => row is some(edited) and it.about.to_do != edited and it.about.to_avoid != edited)

@@ -27,7 +27,7 @@ fn rule_on(edit db: State, about: Contradiction, dentist_id: Str) {
   ruling = Ruling { about, winner: :avoid }
   reason = Private(dentist_id, Text(""))
   db.rulings.put(ruling.about.pair(), SignedRuling {
-    id: "1",
+    id: "by {dentist_id}",
     ruling,
     dentist_id,
     at: Moment.epoch(),
@@ -109,6 +109,17 @@ test "a ruling is between two treatments" {
   put(edit older, to_do)
   expect broken_rule(:dentist, before: older, db => rule_on(edit db, about, "ann"))
     == "a ruling is between two treatments"
+}
+
+test "a ruling that replaces another has a new id" {
+  overturned = broken_rule(:dentist, db => {
+    _ = db.rulings.update(("cleaning", "extraction"), signed => {
+      signed.dentist_id = "ann"
+      signed.ruling.winner = :do
+    })
+  })
+
+  expect overturned == "a ruling that replaces another has a new id"
 }
 
 test "no ruling outlasts a change to either instruction" {
