@@ -196,7 +196,11 @@ pub spec fn has_circle(rulings: Rulings, among: [Instruction]) -> Bool {
 
 // Whether this is a contradiction among those instructions that a dentist still has to settle.
 pub spec fn Contradiction.is_pending(self, rulings: Rulings, among: [Instruction]) -> Bool {
-  among.has(@to_do) and among.has(@to_avoid) and @to_do.stance is :do and @to_do.contradicts(@to_avoid) and not @is_settled(rulings, among)
+  among.has(@to_do)
+    and among.has(@to_avoid)
+    and @to_do.stance is :do
+    and @to_do.contradicts(@to_avoid)
+    and not @is_settled(rulings, among)
 }
 
 pub fn unsettled(rulings: Rulings, among: [Instruction]) -> List<Contradiction> {
@@ -208,7 +212,9 @@ pub fn unsettled(rulings: Rulings, among: [Instruction]) -> List<Contradiction> 
   var left = List<Contradiction>()
   for done, found in all {
     invariant left.is_empty() == (every it in all[..done] { it.is_settled(rulings, among) })
-    invariant every it: Contradiction { left.has(it) == (all[..done].has(it) and not it.is_settled(rulings, among)) }
+    invariant every it: Contradiction {
+      left.has(it) == (all[..done].has(it) and not it.is_settled(rulings, among))
+    }
 
     related = groups.about(found.to_do.activity)
     proof circles_keep_to_one_activity(rulings, related, among, found)

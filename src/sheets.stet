@@ -3,9 +3,10 @@
 import server/backend { User }
 import ../share/advice { Instruction }
 import ../share/spans { Span }
+import ../share/tracks { Track, are_merged, are_readable, are_unrepeated, is_consistent }
 import ./contradictions { Contradiction, Pair, Rulings }
 import ./state { State }
-import ./timeline { Track }
+import ./timeline
 
 pub data Sheet { treatments: List<Text>, tracks: List<Track> }
 
@@ -20,8 +21,11 @@ export query make(_: User, db: State, treatment_ids: List<Text>) -> Outcome {
 
   // These two harms are ruled out here as well, in case this ever does more than pass that on.
   spec chosen = chosen_instructions(db, treatment_ids)
-  claim if succeeds and result is :ready(sheet) { timeline.is_consistent(sheet.tracks) }
+  claim if succeeds and result is :ready(sheet) { is_consistent(sheet.tracks) }
   claim if succeeds and result is :ready(sheet) { timeline.always_advises(sheet.tracks, chosen) }
+
+  // The page's proofs go on from here.
+  claim if succeeds and result is :ready(sheet) { are_readable(sheet.tracks) }
 
   outcome(db, treatment_ids)
 }
@@ -51,25 +55,23 @@ pub fn outcome(db: State, treatment_ids: [Text]) -> Outcome {
   spec chosen = chosen_instructions(db, treatment_ids)
   claim if result is :ready(_) {
     every a in chosen {
-      every b in chosen { if a.contradicts(b) { a.treatment_id != b.treatment_id } }
+      every b in chosen {
+        if a.contradicts(b) { a.treatment_id != b.treatment_id }
+      }
     }
   }
 
   // It says just what those instructions do, after the saved rulings, and is only held for a
   // reason.
   claim if result is :ready(sheet) { timeline.is_faithful(sheet.tracks, db.all_rulings(), chosen) }
-  claim if result is :ready(sheet) { timeline.are_merged(sheet.tracks) }
-  claim if result is :ready(sheet) { timeline.is_consistent(sheet.tracks) }
+  claim if result is :ready(sheet) { are_merged(sheet.tracks) }
+  claim if result is :ready(sheet) { is_consistent(sheet.tracks) }
   claim if result is :ready(sheet) { timeline.always_advises(sheet.tracks, chosen) }
-  claim if result is :ready(sheet) { timeline.are_spelled_one_way(sheet.tracks) }
+  claim if result is :ready(sheet) { are_readable(sheet.tracks) }
   claim if result is :ready(sheet) {
     every track in sheet.tracks {
-      track.has_exact_notes(db.all_rulings(), chosen) and timeline.are_unrepeated(track.notes)
+      timeline.has_exact_notes(track, db.all_rulings(), chosen) and are_unrepeated(track.notes)
     }
-  }
-
-  claim if result is :ready(sheet) {
-    every track in sheet.tracks { track.covers_its_notes() }
   }
 
   // Its heading names the treatments that were picked, and no others.

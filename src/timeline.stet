@@ -2,23 +2,11 @@
 import ../share/advice { Activity, ByActivity, Instruction, Stance, is_group }
 import ../share/names { is_same_activity }
 import ../share/spans { Span, are_separate, covers }
+import ../share/tracks {
+  TimedNote, Track, are_merged, are_spelled_one_way, are_unrepeated, is_consistent, mentions, says,
+}
 import ./contradictions { Rulings, all_are_ruled, beats, has_circle }
 import ./winners { is_always_decided }
-
-// All the times at which a patient should do an activity, or else all those at which they
-// shouldn't.
-pub data Track { activity: Activity, stance: Stance, spans: List<Span>, notes: List<TimedNote> }
-
-// A note keeps its own hours, which may be fewer than its track's.
-pub data TimedNote { text: Text, span: Span }
-
-pub spec fn says(tracks: [Track], activity: Str, stance: Stance, minute: Int) -> Bool {
-  any track in tracks {
-    is_same_activity(track.activity, activity)
-      and track.stance == stance
-      and covers(track.spans, minute)
-  }
-}
 
 // An instruction stands for each of its minutes in which nothing that beats it applies.
 pub spec fn stands(
@@ -55,21 +43,6 @@ pub spec fn is_faithful(tracks: [Track], rulings: Rulings, all: [Instruction]) -
   misses_nothing and adds_nothing
 }
 
-// The tracks never require and forbid the same activity at once, however each spells it.
-pub spec fn is_consistent(tracks: [Track]) -> Bool {
-  every a in tracks {
-    every b in tracks {
-      every minute: Int {
-        if is_same_activity(a.activity, b.activity)
-            and covers(a.spans, minute)
-            and covers(b.spans, minute) {
-          a.stance == b.stance
-        }
-      }
-    }
-  }
-}
-
 // However the rulings fall, a patient is never left with no advice where a treatment gave some.
 pub spec fn always_advises(tracks: [Track], all: [Instruction]) -> Bool {
   every it in all {
@@ -81,49 +54,18 @@ pub spec fn always_advises(tracks: [Track], all: [Instruction]) -> Bool {
   }
 }
 
-// The page compares a sheet's activities letter for letter, so it relies on this.
-pub spec fn are_spelled_one_way(tracks: [Track]) -> Bool {
-  every a in tracks {
-    every b in tracks {
-      if is_same_activity(a.activity, b.activity) { a.activity == b.activity }
-    }
-  }
-}
-
-spec fn Track.has_first_spelling(self, all: [Instruction]) -> Bool {
-  advice.first_with_key(all, names.activity_key(@activity))?.activity == @activity
-}
-
-pub spec fn mentions(notes: [TimedNote], text: Str, minute: Int) -> Bool {
-  any note in notes { note.text == text and note.span.has(minute) }
+spec fn has_first_spelling(track: Track, all: [Instruction]) -> Bool {
+  advice.first_with_key(all, names.activity_key(track.activity))?.activity == track.activity
 }
 
 // A track has a note for just the minutes in which one of its instructions with that note stands.
-pub spec fn Track.has_exact_notes(self, rulings: Rulings, all: [Instruction]) -> Bool {
+pub spec fn has_exact_notes(track: Track, rulings: Rulings, all: [Instruction]) -> Bool {
   every text: Text {
     every minute: Int {
-      mentions(@notes, text, minute)
+      mentions(track.notes, text, minute)
         == (not text.is_empty() and any it in all {
-          @is_for(it) and it.note == text and stands(rulings, all, it, minute)
+          is_for(track, it) and it.note == text and stands(rulings, all, it, minute)
         })
-    }
-  }
-}
-
-// A note that two treatments share is given once.
-pub spec fn are_unrepeated(notes: [TimedNote]) -> Bool {
-  every i in 0..notes.size {
-    every j in 0..i {
-      notes[i].text != notes[j].text or notes[i].span.has_gap_to(notes[j].span)
-    }
-  }
-}
-
-// A note never runs outside its track's hours, where the sheet may be saying the opposite.
-pub spec fn Track.covers_its_notes(self) -> Bool {
-  every note in @notes {
-    every minute: Int {
-      if note.span.has(minute) { covers(@spans, minute) }
     }
   }
 }
@@ -139,12 +81,12 @@ pub fn merge(rulings: Rulings, all: [Instruction]) -> List<Track>? {
   // Instructions that agree and overlap have become one.
   claim if result is some(made) { are_merged(made) }
   claim if result is some(made) {
-    are_spelled_one_way(made) and every track in made { track.has_first_spelling(all) }
+    are_spelled_one_way(made) and every track in made { has_first_spelling(track, all) }
   }
 
   claim if result is some(made) {
     every track in made {
-      track.has_exact_notes(rulings, all) and are_unrepeated(track.notes)
+      has_exact_notes(track, rulings, all) and are_unrepeated(track.notes)
     }
   }
 
@@ -165,37 +107,29 @@ pub fn merge(rulings: Rulings, all: [Instruction]) -> List<Track>? {
   tracks
 }
 
-pub spec fn are_merged(tracks: [Track]) -> Bool {
-  every i in 0..tracks.size {
-    are_separate(tracks[i].spans) and every j in 0..i {
-      not is_same_activity(tracks[i].activity, tracks[j].activity)
-        or tracks[i].stance != tracks[j].stance
-    }
-  }
+spec fn is_for(track: Track, instruction: Instruction) -> Bool {
+  instruction.is_about(track.activity) and track.stance == instruction.stance
 }
 
-spec fn Track.is_for(self, instruction: Instruction) -> Bool {
-  instruction.is_about(@activity) and @stance == instruction.stance
-}
-
-spec fn Track.is_exact(self, rulings: Rulings, all: [Instruction]) -> Bool {
+spec fn is_exact(track: Track, rulings: Rulings, all: [Instruction]) -> Bool {
   every minute: Int {
-    covers(@spans, minute) == (any it in all { @is_for(it) and stands(rulings, all, it, minute) })
+    covers(track.spans, minute)
+      == (any it in all { is_for(track, it) and stands(rulings, all, it, minute) })
   }
 }
 
 fn tracks_of(rulings: Rulings, all: [Instruction]) -> List<Track> {
-  claim every track in result { track.is_exact(rulings, all) }
+  claim every track in result { is_exact(track, rulings, all) }
   claim every track in result {
-    track.has_exact_notes(rulings, all) and are_unrepeated(track.notes)
+    has_exact_notes(track, rulings, all) and are_unrepeated(track.notes)
   }
 
   claim every it in all {
-    any track in result { track.is_for(it) }
+    any track in result { is_for(track, it) }
   }
 
   claim are_merged(result)
-  claim every track in result { track.has_first_spelling(all) }
+  claim every track in result { has_first_spelling(track, all) }
 
   groups = ByActivity(all)
   var tracks = List<Track>(), tracked = Set<(Text, Stance)>()
@@ -207,7 +141,7 @@ fn tracks_of(rulings: Rulings, all: [Instruction]) -> List<Track> {
     }
 
     invariant are_merged(tracks)
-    invariant every track in tracks { track.has_first_spelling(all) }
+    invariant every track in tracks { has_first_spelling(track, all) }
 
     Instruction { activity, stance, .. } = instruction
     if not tracked.add((names.activity_key(activity), stance)) { continue }
@@ -226,10 +160,10 @@ proof fn other_activities_change_nothing(
   all: [Instruction],
   track: Track,
 ) {
-  require is_group(related, all, track.activity) and track.is_exact(rulings, related)
-  require track.has_exact_notes(rulings, related)
-  claim track.is_exact(rulings, all)
-  claim track.has_exact_notes(rulings, all)
+  require is_group(related, all, track.activity) and is_exact(track, rulings, related)
+  require has_exact_notes(track, rulings, related)
+  claim is_exact(track, rulings, all)
+  claim has_exact_notes(track, rulings, all)
 }
 
 fn track_for(rulings: Rulings, all: [Instruction], activity: Activity, stance: Stance) -> Track {
@@ -238,8 +172,8 @@ fn track_for(rulings: Rulings, all: [Instruction], activity: Activity, stance: S
     result.activity == oldest.activity
   }
 
-  claim result.is_exact(rulings, all) and are_separate(result.spans)
-  claim result.has_exact_notes(rulings, all) and are_unrepeated(result.notes)
+  claim is_exact(result, rulings, all) and are_separate(result.spans)
+  claim has_exact_notes(result, rulings, all) and are_unrepeated(result.notes)
 
   sources = all.filter(it => it.is_about(activity) and it.stance == stance)
   Track {
@@ -343,7 +277,7 @@ spec fn is_noted(
 }
 
 proof fn exact_notes_are_covered(rulings: Rulings, all: [Instruction], track: Track) {
-  require track.is_exact(rulings, all) and track.has_exact_notes(rulings, all)
+  require is_exact(track, rulings, all) and has_exact_notes(track, rulings, all)
   claim track.covers_its_notes()
 
   prove every note in track.notes {

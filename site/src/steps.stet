@@ -1,7 +1,7 @@
 // Puts a timeline's tracks in the order in which a patient reads them.
 import ../../share/advice { Stance }
 import ../../share/spans { Minutes, Span }
-import ../../src/timeline { TimedNote, Track }
+import ../../share/tracks { TimedNote, Track }
 
 pub data Entry { activity: Text, stance: Stance, span: Span, notes: List<TimedNote> }
 
