@@ -29,6 +29,8 @@ pub fn Span.shared_with(self, other: Span) -> Span? {
 
 pub fn Span.has_gap_to(self, other: Span) -> Bool { @until < other.from or other.until < @from }
 
+pub spec fn Span.contains(self, other: Span) -> Bool { @from <= other.from and other.until <= @until }
+
 pub spec fn covers(spans: [Span], minute: Int) -> Bool {
   any span in spans { span.has(minute) }
 }
@@ -37,6 +39,17 @@ pub spec fn are_separate(spans: [Span]) -> Bool {
   every i in 0..spans.size {
     every j in 0..i { spans[i].has_gap_to(spans[j]) }
   }
+}
+
+// A span can't cross a gap between those that cover it.
+pub proof fn lies_in_one(spans: [Span], inner: Span) {
+  require are_separate(spans)
+  require every minute: Int { if inner.has(minute) { covers(spans, minute) } }
+  claim any span in spans { span.contains(inner) }
+  claim every span in spans { inner.overlaps(span) == span.contains(inner) }
+
+  prove covers(spans, inner.from)
+  prove every span in spans { not covers(spans, span.until) and not covers(spans, span.from - 1) }
 }
 
 // What's left of `spans` once `cut` is taken out.

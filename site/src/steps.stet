@@ -1,24 +1,89 @@
 // Puts a timeline's tracks in the order in which a patient reads them.
 import ../../share/advice { Stance }
-import ../../share/spans { Minutes, Span }
-import ../../share/tracks { TimedNote, Track }
+import ../../share/names { is_same_activity }
+import ../../share/spans { Minutes, Span, are_separate }
+import ../../share/tracks { TimedNote, Track, are_readable }
 
 pub data Entry { activity: Text, stance: Stance, span: Span, notes: List<TimedNote> }
 
 // What changes at one time.
 pub data Step { key at: Minutes, starting: List<Entry>, ending: List<Entry> }
 
-// One entry for each span of each track, with the earliest first.
-pub fn entries_of(tracks: [Track]) -> List<Entry> {
-  var entries = List<Entry>()
-  for track in tracks {
-    for span in track.spans {
-      notes = track.notes.filter(note => note.span.overlaps(span))
-      entries.push(Entry { activity: track.activity, stance: track.stance, span, notes })
+// It says what the track does in that span, with just the notes that lie within it.
+spec fn Entry.shows(self, track: Track, span: Span) -> Bool {
+  @activity == track.activity
+    and @stance == track.stance
+    and @span == span
+    and @notes == track.notes.filter(note => span.contains(note.span))
+}
+
+// Entries about one activity spell it alike, and never apply at once.
+spec fn are_apart(a: Entry, b: Entry) -> Bool {
+  if is_same_activity(a.activity, b.activity) {
+    a.activity == b.activity and not a.span.overlaps(b.span)
+  }
+}
+
+spec fn are_all_apart(entries: [Entry]) -> Bool {
+  every i in 0..entries.size {
+    every j in 0..i { are_apart(entries[i], entries[j]) }
+  }
+}
+
+// The entries miss no span, and make none up.
+spec fn are_faithful(entries: [Entry], tracks: [Track]) -> Bool {
+  misses_nothing = every track in tracks {
+    every span in track.spans {
+      any entry in entries { entry.shows(track, span) }
     }
   }
 
+  adds_nothing = every entry in entries {
+    any track in tracks {
+      track.spans.has(entry.span) and entry.shows(track, entry.span)
+    }
+  }
+
+  misses_nothing and adds_nothing
+}
+
+// One entry for each span of each track, with the earliest first.
+pub fn entries_of(tracks: [Track]) -> List<Entry> {
+  claim if are_readable(tracks) { are_faithful(result, tracks) }
+  claim if are_readable(tracks) { are_all_apart(result) }
+  claim every i in 1..result.size { result[i - 1].span.from <= result[i].span.from }
+
+  var entries = List<Entry>()
+  for done, track in tracks {
+    invariant if are_readable(tracks) { are_faithful(entries, tracks[..done]) }
+    invariant if are_readable(tracks) { are_all_apart(entries) }
+
+    entries.append(track.spans.map(span => Entry(track, span)))
+  }
+
   entries.sorted_by(entry => (entry.span.from, Int(entry.stance), entry.span.until))
+}
+
+fn Entry.new(track: Track, span: Span) -> Entry {
+  claim if track.spans.has(span) and are_separate(track.spans) and track.covers_its_notes() {
+    result.shows(track, span)
+  } by {
+    prove every note in track.notes { note.span.overlaps(span) == span.contains(note.span) } by {
+      spans.lies_in_one(track.spans, note.span)
+    }
+  }
+
+  notes = track.notes.filter(note => note.span.overlaps(span))
+  Entry { activity: track.activity, stance: track.stance, span, notes }
+}
+
+// No note falls between two entries.
+pub proof fn every_note_is_shown(tracks: [Track], entries: [Entry], track: Track, note: TimedNote) {
+  require are_readable(tracks) and are_faithful(entries, tracks)
+  require tracks.has(track) and track.notes.has(note)
+  claim any entry in entries { entry.shows(track, entry.span) and entry.notes.has(note) }
+
+  spans.lies_in_one(track.spans, note.span)
 }
 
 pub fn steps_of(entries: [Entry]) -> List<Step> {
