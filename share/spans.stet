@@ -29,7 +29,9 @@ pub fn Span.shared_with(self, other: Span) -> Span? {
 
 pub fn Span.has_gap_to(self, other: Span) -> Bool { @until < other.from or other.until < @from }
 
-pub spec fn Span.contains(self, other: Span) -> Bool { @from <= other.from and other.until <= @until }
+pub spec fn Span.contains(self, other: Span) -> Bool {
+  @from <= other.from and other.until <= @until
+}
 
 pub spec fn covers(spans: [Span], minute: Int) -> Bool {
   any span in spans { span.has(minute) }
@@ -44,12 +46,17 @@ pub spec fn are_separate(spans: [Span]) -> Bool {
 // A span can't cross a gap between those that cover it.
 pub proof fn lies_in_one(spans: [Span], inner: Span) {
   require are_separate(spans)
-  require every minute: Int { if inner.has(minute) { covers(spans, minute) } }
+  require every minute: Int {
+    if inner.has(minute) { covers(spans, minute) }
+  }
+
   claim any span in spans { span.contains(inner) }
   claim every span in spans { inner.overlaps(span) == span.contains(inner) }
 
   prove covers(spans, inner.from)
-  prove every span in spans { not covers(spans, span.until) and not covers(spans, span.from - 1) }
+  prove every span in spans {
+    not covers(spans, span.until) and not covers(spans, span.from - 1)
+  }
 }
 
 // What's left of `spans` once `cut` is taken out.
@@ -106,8 +113,20 @@ pub fn union(spans: [Span]) -> List<Span> {
 
 // The end of the treatment, and each time at which a span starts or ends, in order.
 pub fn turning_points(spans: [Span]) -> List<Minutes> {
+  claim every time: Minutes {
+    result.has(time) == (time == 0 or any span in spans { time == span.from or time == span.until })
+  }
+
+  claim every i in 0..result.size {
+    every j in 0..i { result[j] < result[i] }
+  }
+
   var times: List<Minutes> = [0]
   for span in spans {
+    invariant every i in 0..times.size {
+      every j in 0..i { times[j] != times[i] }
+    }
+
     if not times.has(span.from) { times.push(span.from) }
     if not times.has(span.until) { times.push(span.until) }
   }

@@ -86,13 +86,55 @@ pub proof fn every_note_is_shown(tracks: [Track], entries: [Entry], track: Track
   spans.lies_in_one(track.spans, note.span)
 }
 
+spec fn is_advised(entries: [Entry], activity: Str, minute: Int) -> Bool {
+  any entry in entries {
+    is_same_activity(entry.activity, activity) and entry.span.has(minute)
+  }
+}
+
+// A patient is told that something ends exactly when the sheet stops saying anything about it.
+spec fn Step.ends_truly(self, entries: [Entry]) -> Bool {
+  every entry: Entry {
+    @ending.has(entry)
+      == (entries.has(entry)
+        and entry.span.has(@at - 1)
+        and not is_advised(entries, entry.activity, @at))
+  }
+}
+
 pub fn steps_of(entries: [Entry]) -> List<Step> {
+  // Time only goes forward, so no two steps are for the same time.
+  claim every i in 0..result.size {
+    every j in 0..i { result[j].at < result[i].at }
+  }
+
+  // Each entry is given once, at its start.
+  claim every entry in entries {
+    any step in result { step.at == entry.span.from }
+  }
+
+  claim every step in result {
+    step.starting == entries.filter(entry => entry.span.from == step.at)
+  }
+
+  claim every entry in entries {
+    any step in result { step.at == entry.span.until }
+  }
+
+  claim if are_all_apart(entries) {
+    every step in result { step.ends_truly(entries) }
+  }
+
+  claim every step in result { step.starting.size + step.ending.size > 0 }
+
   steps = spans.turning_points(entries.map(entry => entry.span)).map(at => step_at(entries, at))
   steps.filter(step => not step.starting.is_empty() or not step.ending.is_empty())
 }
 
 // When one entry takes over from another, there's no need to say that the first has ended.
 fn step_at(entries: [Entry], at: Minutes) -> Step {
+  claim if are_all_apart(entries) { result.ends_truly(entries) }
+
   starting = entries.filter(entry => entry.span.from == at)
   ending = entries.filter(
     entry => entry.span.until == at and starting.all(next => next.activity != entry.activity)
