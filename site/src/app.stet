@@ -2,6 +2,7 @@
 // import that file here.
 import calls { CallError }
 import site
+import ../../src/sheets
 import ./layout { Layout }
 import ./account_screen
 import ./activities_screen
@@ -9,12 +10,19 @@ import ./desk_screen
 import ./library_screen
 import ./people_screen
 import ./practice_screen
+import ./printer { BrowserPrinter, Printer }
 import ./reset_screens
 import ./rulings_screen
 import ./sign_in { SignInForm }
 import ./treatment_screen
 
 const config = site.Config {}
+
+with Printer = BrowserPrinter {}
+
+// Whichever handler prints, it has just asked the server, and been given a sheet.
+claim before Printer.print() { Server.sheets.make returned :ready(_) }
+claim never uses Window.print except [Printer.print]
 
 // This takes a screen's place if there's no such address, or if a query that the screen awaits is
 // refused.

@@ -10,6 +10,7 @@ import ./desk
 import ./holds { HeldNotice }
 import ./layout { Shell }
 import ./paper { Paper }
+import ./printer { Printer }
 
 view DeskScreen() at "/" in Shell {
   live listed = await Server.treatments.list()
@@ -22,7 +23,8 @@ view DeskScreen() at "/" in Shell {
   fn print() {
     shown: Outcome? = copy @outcome
     latest = await Server.sheets.make(desk.picked)
-    if latest == shown and latest == @outcome { return Window.print() }
+    is_still_shown = latest == shown and latest == @outcome and desk.finished is not none
+    if latest is :ready(_) and is_still_shown { return Printer.print() }
     Server.refresh()
     toasts.show(
       "This sheet has just changed, so it wasn't printed. Look at it again.",
