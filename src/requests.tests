@@ -1,3 +1,4 @@
+import json
 import tasks
 import test_tabs { css }
 import server/scenarios { wait }
@@ -84,5 +85,26 @@ test "a request follows its sheet, and there's none for a sheet that isn't held"
     lee.send(Server.treatments.set_published(as_seen(lee, cleaning), false))
     expect ann.send(Server.requests.list())[0].progress is :withdrawn
     expect ann.send(asking) fails e and e.message.contains("has been withdrawn")
+  })
+}
+
+test "a request saves its treatments, who asked and when, and is erased once it has lapsed"
+    with test_tabs {
+  play(() => {
+    lee = dentist()
+    (extraction, cleaning) = publish_rivals(lee)
+    implant = publish(lee, "Implant", [in_hours(:avoid, "Rinsing", 0, 12)])
+    ann = receptionist()
+    tab = pick_rivals(ann)
+    tab.type("Time", "08:40")
+    tab.click("Tell the dentist a patient is waiting")
+    tab.close()
+    saved = json.decode<Map<Text, json.Tree>>(scenarios.stored_rows("requests")[0].value)
+    expect saved.keys().sorted() == ["asker_id", "at", "title", "treatment_ids"]
+    expect Clock.now() - ann.send(Server.requests.list())[0].asked_at < 1m
+
+    scenarios.move_clock(12h + 1m)
+    ann.send(Server.requests.ask([implant, cleaning]))
+    expect scenarios.stored_rows("requests") is [left] and not left.value.contains(extraction)
   })
 }

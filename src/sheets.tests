@@ -1,5 +1,5 @@
 import calls { Edit, Seen }
-import test_tabs { BrowserTab, css, open_blank_tab }
+import test_tabs { BrowserTab, TabStorageArea, css, open_blank_tab }
 import server/scenarios { TestClient, anonymous, becomes_true, wait }
 import ../share/advice { Stance }
 import ./account { sign_in_by_form }
@@ -273,5 +273,50 @@ test "the desk fits a phone, and only the sheet is printed" with test_tabs {
     for control in ["Next patient", "Set to now", "Account menu"] {
       expect not tab.is_visible(control)
     }
+  })
+}
+
+// ## What's left behind
+
+fn kept_on_device(tab: BrowserTab) -> Text {
+  TabStorageArea.all
+    .flat_map(
+      area => tab.stored_keys(area).map(key => Text("{key} {tab.stored(area, key) else ""}"))
+    )
+    .join("\n")
+}
+
+test "neither a sheet nor its finishing time is saved, logged or kept on the device"
+    with test_tabs {
+  play(() => {
+    (lee, ann) = (dentist(), receptionist())
+    (extraction, _) = publish_rivals(lee)
+    rule(lee, :avoid)
+    (rows, since) = (scenarios.stored_rows(), scenarios.checkpoint())
+    tab = pick_rivals(ann)
+
+    // There's nowhere to enter anything but the two treatments, a date and a time.
+    expect tab.count(css("input, textarea, select")) == 4
+    tab.type("Date", "2026-12-31")
+    tab.type("Time", "23:17")
+    tab.click("Print sheet")
+    tab.hide()
+    wait(10s)
+    expect scenarios.stored_rows() == rows and rows.any(row => row.value.contains("Rinsing"))
+    expect kept_on_device(tab) == ""
+    for text in ["Rinsing", "Extraction", extraction] {
+      expect since.places_reached(text).is_empty()
+    }
+
+    tab.show()
+    tab.reload()
+    expect (tab.value("Date"), tab.value("Time")) == ("2027-03-01", "09:00")
+    expect not tab.is_checked("Extraction") and tab.count(css(".paper")) == 0
+
+    // Typing in an ordinary form is kept, so this test can see what is.
+    tab.visit("/account")
+    tab.type("Your name", "Annabel")
+    tab.hide()
+    expect kept_on_device(tab).contains("Annabel")
   })
 }

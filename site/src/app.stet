@@ -24,6 +24,10 @@ with Printer = BrowserPrinter {}
 claim before Printer.print() { Server.sheets.make returned :ready(_) }
 claim never uses Window.print except [Printer.print]
 
+// No screen's code keeps anything on the device. Stet keeps what's typed, unless a field says not
+// to.
+claim never uses Storage
+
 // This takes a screen's place if there's no such address, or if a query that the screen awaits is
 // refused.
 view ErrorPage(error: CallError) at else in Layout {
