@@ -1,0 +1,115 @@
+// No claim says what a view draws, so these tests read the sheet as a patient would.
+import calls { Seen }
+import test_tabs
+import server/scenarios
+import ../share/advice { Stance }
+import ./instructions { in_hours }
+import ./main { dentist, play }
+import ./rulings
+import ./sheets { pick_rivals, read }
+import ./treatments { publish }
+
+with scenarios, test_tabs
+
+test "all that ends at one time is named, and a restriction isn't taken for an instruction" {
+  play(() => {
+    lee = dentist()
+    _ = publish(lee, "Extraction", [in_hours(:avoid, "Smoking", 0, 3), in_hours(:do, "Ice", 1, 3)])
+    _ = publish(lee, "Cleaning", [in_hours(:avoid, "Eating", 2, 3), in_hours(:do, "Gauze", 2, 3)])
+    expect read(pick_rivals(lee), ".step:last-child h3, .ended") == [
+      "Mon Mar 1, 12:00 PM After 3 hours",
+      "Instruction ends: Ice · Gauze",
+      "Restriction ends: Smoking · Eating",
+    ]
+  })
+}
+
+type Hour = Int where 0 <= it <= 4
+
+// A treatment's one instruction, which is about rinsing. The dentist rules for the earlier of two.
+data Drawn { stance: Stance, from: Hour, extra: Hour, has_note: Bool }
+
+fn Drawn.until(self) -> Int { @from + @extra + 1 }
+
+// What the sheet should say in this hour, and whether it should give the note.
+fn advice_in(drawn: [Drawn], hour: Int) -> (Stance?, Bool) {
+  applying = drawn.filter(it => it.from <= hour < it.until())
+  stance = applying.first()?.stance
+  unbeaten = applying[..applying.find_where(it => it.stance != stance) else applying.size]
+  (stance, unbeaten.any(it => it.has_note))
+}
+
+// The first hour from `from` on in which `lasts` is false.
+fn end_of(from: Int, lasts: fn(Int) -> Bool) -> Int {
+  var hour = from
+  while lasts(hour) { hour += 1 }
+
+  hour
+}
+
+// The treatments finish at 1 AM, so everything has ended by noon.
+fn clock(hour: Int) -> Text { "Mon Mar 1, {1 + hour}:00 AM" }
+
+fn entry_lines(drawn: [Drawn], stance: Stance, from: Int) -> List<Text> {
+  until = end_of(from, hour => advice_in(drawn, hour).0 == stance)
+  var lines: List<Text> = ["{stance.label} Rinsing until {clock(until)}"]
+  noted = (some(stance), true)
+  for start in from..until {
+    if advice_in(drawn, start) != noted or advice_in(drawn, start - 1) == noted { continue }
+    end = end_of(start, hour => advice_in(drawn, hour) == noted)
+    lines.push(match (start == from, end == until) {
+      (true, true) => "Gently."
+      (true, false) => "Until {clock(end)}: Gently."
+      (false, _) => "From {clock(start)} until {clock(end)}: Gently."
+    })
+  }
+
+  lines
+}
+
+fn sheet_lines(drawn: [Drawn]) -> List<Text> {
+  var lines = List<Text>()
+  for hour in 0..10 {
+    (earlier, now) = (advice_in(drawn, hour - 1).0, advice_in(drawn, hour).0)
+    if now == earlier { continue }
+    lines.push(
+      if hour == 0 {
+        "{clock(hour)} Right away"
+      } else {
+        "{clock(hour)} After {hour.with_noun("hour", "hours")}"
+      }
+    )
+    match (earlier, now) {
+      (_, some(stance)) => lines.append(entry_lines(drawn, stance, hour))
+      (some(:do), none) => lines.push("Instruction ends: Rinsing")
+      (_, none) => lines.push("Restriction ends: Rinsing")
+    }
+  }
+
+  lines
+}
+
+test "from the dentist's entries to the paper, it matches a model that goes hour by hour" (
+  drawn: [Drawn; 4],
+) {
+  set_time_limit(120s)
+  play(() => {
+    lee = dentist()
+    for i, it in drawn {
+      note = if it.has_note { "Gently." } else { "" }
+      _ = publish(lee, "Treatment {i}", [
+        in_hours(it.stance, "Rinsing", it.from, it.until(), note: note),
+      ])
+    }
+
+    for case in lee.send(Server.rulings.list()) {
+      winner = if case.to_do.treatment < case.to_avoid.treatment { Stance.do } else { :avoid }
+      lee.send(Server.rulings.decide(Seen.of(case.question), winner, ""))
+    }
+
+    tab = lee.open_tab("/")
+    tab.type("Time", "01:00")
+    for i in 0..drawn.size { tab.click("Treatment {i}") }
+    expect read(tab, ".step h3, .rule, .note, .ended") == sheet_lines(drawn)
+  })
+}
