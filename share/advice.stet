@@ -81,6 +81,25 @@ pub fn ByActivity.about(self, activity: Str) -> [Instruction] {
 
 pub fn ByActivity.all(self) -> List<List<Instruction>> { @groups.values() }
 
+// A list for each activity.
+pub fn grouped(all: [Instruction]) -> List<List<Instruction>> {
+  claim every it in all {
+    any related in result { is_group(related, all, it.activity) }
+  }
+
+  by_activity = ByActivity(all)
+  prove every it in all {
+    is_filed(by_activity.groups, names.activity_key(it.activity), it)
+  }
+
+  prove every it in all {
+    by_activity.groups.get(names.activity_key(it.activity)) is some(related)
+      and is_group(related, all, it.activity)
+  }
+
+  by_activity.all()
+}
+
 spec fn is_filed(groups: Map<Text, List<Instruction>>, key: Str, it: Instruction) -> Bool {
   groups.get(key) is some(group) and group.has(it)
 }

@@ -203,6 +203,17 @@ pub spec fn Contradiction.is_pending(self, rulings: Rulings, among: [Instruction
     and not @is_settled(rulings, among)
 }
 
+// So whatever holds a sheet is also unsettled in the whole library, which the dentists see.
+pub proof fn stays_pending(
+  rulings: Rulings,
+  chosen: [Instruction],
+  all: [Instruction],
+  about: Contradiction,
+) {
+  require every it in chosen { all.has(it) }
+  claim if about.is_pending(rulings, chosen) { about.is_pending(rulings, all) }
+}
+
 pub fn unsettled(rulings: Rulings, among: [Instruction]) -> List<Contradiction> {
   claim result.is_empty() == (all_are_ruled(rulings, among) and not has_circle(rulings, among))
   claim every it: Contradiction { result.has(it) == it.is_pending(rulings, among) }
@@ -232,4 +243,26 @@ proof fn circles_keep_to_one_activity(
 ) {
   require is_group(related, all, found.to_do.activity)
   claim found.is_settled(rulings, related) == found.is_settled(rulings, all)
+}
+
+pub proof fn is_pending_in_its_group(
+  rulings: Rulings,
+  groups: [List<Instruction>],
+  all: [Instruction],
+  about: Contradiction,
+) {
+  require every it in all {
+    any related in groups { is_group(related, all, it.activity) }
+  }
+
+  require about.is_pending(rulings, all)
+  claim any related in groups { about.is_pending(rulings, related) }
+
+  prove every related in groups {
+    if is_group(related, all, about.to_do.activity) { about.is_pending(rulings, related) }
+  } by {
+    if is_group(related, all, about.to_do.activity) {
+      circles_keep_to_one_activity(rulings, related, all, about)
+    }
+  }
 }

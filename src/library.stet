@@ -45,11 +45,23 @@ fn State.spelling_count(self, activity: Str) -> Int {
   Set.of(@instructions_about(activity).map(it => it.activity)).size
 }
 
+pub spec fn State.saved_instructions(self) -> [Instruction] {
+  @instructions.entries().map(entry => entry.1)
+}
+
+pub fn State.all_instructions(self) -> List<Instruction> {
+  claim identical(result[..], @saved_instructions())
+
+  @instructions.all().values()
+}
+
 // Every instruction, in a list for each activity, in order of name.
 pub fn State.instructions_by_activity(self) -> List<List<Instruction>> {
-  ByActivity(@instructions.all().values())
-    .all()
-    .sorted_by(related => names.key(related[0].activity))
+  claim every it in @saved_instructions() {
+    any related in result { is_group(related, @saved_instructions(), it.activity) }
+  }
+
+  advice.grouped(@all_instructions()).sorted_by(related => names.key(related[0].activity))
 }
 
 // This includes the rulings that an edit has reopened.

@@ -31,15 +31,57 @@ pub data Side { treatment: Text, is_draft: Bool, instruction: Instruction, as_ru
 pub data LastRuling { winner: Stance, dentist: Text, at: Moment, reason: Text }
 
 export query list(staff: Staff, db: State) -> List<Case> {
+  // The dentists are shown every contradiction that they have yet to settle.
+  claim succeeds and every about: Contradiction {
+    if about.is_pending(db.all_rulings(), db.saved_instructions()) {
+      asks_for_ruling(result, about)
+    }
+  }
+
   rulings = db.all_rulings()
-  db.instructions_by_activity().flat_map(related => {
-    contradictions.find(related).map(about => describe(db, staff, rulings, related, about))
-  })
+  groups = db.instructions_by_activity()
+  prove every about: Contradiction {
+    if about.is_pending(rulings, db.saved_instructions()) {
+      any related in groups { about.is_pending(rulings, related) }
+    }
+  } by {
+    contradictions.is_pending_in_its_group(rulings, groups, db.saved_instructions(), about)
+  }
+
+  var cases = List<Case>()
+  for done, related in groups {
+    invariant every about: Contradiction {
+      every earlier in groups[..done] {
+        if about.is_pending(rulings, earlier) { asks_for_ruling(cases, about) }
+      }
+    }
+
+    cases.append(cases_among(db, staff, rulings, related))
+  }
+
+  cases
 }
 
 export query unsettled_count(_: Staff, db: State) -> Int {
   rulings = db.all_rulings()
   db.instructions_by_activity().sum(related => contradictions.unsettled(rulings, related).size)
+}
+
+spec fn asks_for_ruling(cases: [Case], about: Contradiction) -> Bool {
+  any case in cases { case.question.about == about and case.status != :settled }
+}
+
+fn cases_among(db: State, staff: Staff, rulings: Rulings, related: [Instruction]) -> List<Case> {
+  claim every about: Contradiction {
+    if about.is_pending(rulings, related) { asks_for_ruling(result, about) }
+  }
+
+  found = contradictions.find(related)
+  prove every about: Contradiction {
+    if about.is_pending(rulings, related) { found.has(about) }
+  }
+
+  found.map(about => describe(db, staff, rulings, related, about))
 }
 
 fn describe(
@@ -56,6 +98,7 @@ fn describe(
     and result.to_avoid.instruction == about.to_avoid
   claim result.question.ruling_id == db.rulings.row(about.pair())?.id
   claim result.last_ruling?.winner == db.rulings.row(about.pair())?.ruling.winner
+  claim if about.is_pending(rulings, related) { result.status != :settled }
 
   signed = db.rulings.get(about.pair())
   Case {

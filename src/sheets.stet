@@ -39,8 +39,8 @@ pub fn outcome(db: State, treatment_ids: [Text]) -> Outcome {
   // Any two of its treatments' saved instructions that disagree have a saved ruling, as they are
   // now.
   claim if result is :ready(_) {
-    every a in saved_instructions(db) {
-      every b in saved_instructions(db) {
+    every a in db.saved_instructions() {
+      every b in db.saved_instructions() {
         if treatment_ids.has(a.treatment_id)
             and treatment_ids.has(b.treatment_id)
             and a.stance is :do
@@ -100,15 +100,11 @@ pub fn outcome(db: State, treatment_ids: [Text]) -> Outcome {
 fn instructions_for(db: State, treatment_ids: [Text]) -> List<Instruction> {
   claim identical(result[..], chosen_instructions(db, treatment_ids))
 
-  db.instructions.all().values().filter(it => treatment_ids.has(it.treatment_id))
+  db.all_instructions().filter(it => treatment_ids.has(it.treatment_id))
 }
 
 spec fn chosen_instructions(db: State, treatment_ids: [Text]) -> [Instruction] {
-  saved_instructions(db).filter(it => treatment_ids.has(it.treatment_id))
-}
-
-spec fn saved_instructions(db: State) -> [Instruction] {
-  db.instructions.entries().map(entry => entry.1)
+  db.saved_instructions().filter(it => treatment_ids.has(it.treatment_id))
 }
 
 // It has the right treatment on each side, and just the time in which the two disagree.
