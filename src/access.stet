@@ -13,7 +13,11 @@ fn may_see(user: User, saved: Treatment) -> Bool { saved.is_published or is_dent
 
 // The treatments that `user` may see, with their ids, in order of name.
 pub fn treatments(db: State, user: User) -> List<(Text, Treatment)> {
-  by_name = db.treatments.all_by(it => it.name).map(row => (row.key(), row.value()))
+  claim every it in result {
+    db.treatments.row(it.0) == it.1 and (it.1.is_published or user.role >= Role.dentist.rank)
+  }
+
+  by_name = db.treatments.all_by(it => it.name).to_list()
   by_name.filter(((_, saved)) => may_see(user, saved))
 }
 

@@ -68,6 +68,23 @@ test "only a dentist can tell what a draft says" with scenarios {
   })
 }
 
+test "only a dentist can tell what a draft is called" with scenarios {
+  set_time_limit(5m)
+  two_worlds.run(play, worlds => {
+    ((lee, _), (ann, _)) = (invited("lee", :dentist), invited("ann"))
+    _ = publish_rivals(lee)
+
+    // One sorts before the published treatments, and the other after them.
+    _ = worlds.secretly_either(
+      owner: lee,
+      outsiders: [ann, anonymous()],
+      () => lee.post_call(Server.treatments.add("Braces")),
+      () => lee.post_call(Server.treatments.add("Whitening")),
+    )
+    try_rare_calls(ann)
+  })
+}
+
 // two_worlds can't find these by itself, since they need an empty library and a held sheet.
 fn try_rare_calls(outsider: TestClient) {
   asking = Server.requests.ask(outsider.send(Server.treatments.list()).map(it => it.id))

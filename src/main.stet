@@ -15,12 +15,14 @@ import server/saved_state
 import ./access
 import ./people
 import ./routes
+import ./rulings
 import ./sheets
 import ./state { database }
 import ./timeline
 
-// Only access.reason can look inside the reason for a ruling.
+// Only access.reason can look inside the reason for a ruling, and only for the dentists' list.
 claim never uses private_rows.read_as except [access.reason]
+claim never uses access.reason except [rulings.list]
 
 // No route can make a timeline that the claims about sheets don't cover.
 claim never uses timeline.merge except [sheets.outcome]

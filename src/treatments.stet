@@ -6,6 +6,7 @@ import ../share/advice { Instruction }
 import ../share/names
 import ./access
 import ./instructions { Details }
+import ./roles { Role }
 import ./state { State, Treatment }
 
 pub type TreatmentName = state.TreatmentName
@@ -25,6 +26,10 @@ pub data Whole { id: Text, name: TreatmentName, is_published: Bool, lines: List<
 pub data Line { instruction: Instruction, details: Details }
 
 export query list(user: User, db: State) -> List<Listed> {
+  claim if succeeds and user.role < Role.dentist.rank {
+    every it in result { db.treatments.row(it.id)?.is_published == true }
+  }
+
   access.treatments(db, user).map(((id, treatment)) => Listed {
     id,
     name: treatment.name,
@@ -35,6 +40,10 @@ export query list(user: User, db: State) -> List<Listed> {
 }
 
 export query one(user: User, db: State, id: Text) -> Whole {
+  claim if user.role < Role.dentist.rank {
+    succeeds == (db.treatments.row(id)?.is_published == true)
+  }
+
   whole(db, id, access.treatment(db, user, id))
 }
 
