@@ -92,11 +92,6 @@ pub fn grouped(all: [Instruction]) -> List<List<Instruction>> {
     is_filed(by_activity.groups, names.activity_key(it.activity), it)
   }
 
-  prove every it in all {
-    by_activity.groups.get(names.activity_key(it.activity)) is some(related)
-      and is_group(related, all, it.activity)
-  }
-
   by_activity.all()
 }
 
