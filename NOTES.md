@@ -15,12 +15,12 @@ Sheets:
 - An instruction is on the sheet for all of its hours, apart from those in which it lost a ruling. Nothing else is on it.
 - A losing instruction gives way only for the disputed hours, and a winning "do" cuts only the restriction that it beat.
 - Nobody gets a sheet while any contradiction between its treatments is unsettled. A circle of rulings is unsettled.
-- Nobody is asked anything about the patient. Sheets and finishing times are never saved.
+- Nobody is asked anything about the patient. Sheets and finishing times are never saved, and a finishing time is never sent to the server.
 
 Instructions and rulings:
 - Editing either instruction reopens the ruling, even if it's then changed back.
 - A dentist rules only on the instructions as they saw them, and never overwrites a colleague's ruling unseen.
-- A treatment never contradicts itself. If an older library has one that does, under two spellings, it gets no sheet until a dentist edits or deletes one of the two. It's on the dentists' list, but can't be ruled on.
+- A treatment never contradicts itself. If an older library has one that does, under two spellings, it gets no sheet until a dentist edits or deletes one of the two. It's on the dentists' list, but can't be ruled on, and a saved ruling on it would count for nothing.
 - A treatment that reception can pick has at least one instruction.
 
 People:
@@ -42,6 +42,6 @@ People:
 - Changing a note or renaming an activity counts as an edit. Saving an instruction unchanged, or renaming or withdrawing its treatment, doesn't.
 - Any dentist can change or take back a ruling. Only the latest one is kept.
 - A note is printed only for the hours in which its instruction stands, and one that two treatments share is printed once.
-- A sheet leaves the screen when its ruling is reopened, and Print sheet asks the server again first. The browser's own Print command prints whatever is on the screen.
+- A sheet leaves the screen when its ruling is reopened, and Print sheet asks the server again first. It prints nothing if the server can't be reached, or if the sheet changes or leaves the screen meanwhile. The browser's own Print command prints whatever is on the screen.
 - Every contradiction is on the dentists' list. A request from reception puts its own first, and shows a banner to dentists who have the app open. No mail is sent.
 - A request saves its treatments, who asked and when. Anyone can clear it. It lapses after 12 hours, and is erased at the next request after that. Going back to its sheet means entering the finishing time again.

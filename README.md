@@ -11,30 +11,49 @@ Contradictions are found by an activity's name. Two names are the same if they d
 Open http://127.0.0.1:8081 and sign in as that lead dentist. Under Treatments, write your own or load the sample drafts, which aren't clinical advice, and publish them. The account menu has your name, the practice's details for the sheet, and People, where you invite the others. Any lead dentist can demote or disable another. `stet run` prints the mail that it would send, and needs Node 22.15 or later.
 
 ## What's proved
-`stet prove --thorough` shows these, taking Stet's store on trust. They're about the timeline that the server sends, and "the same activity" means one whose name the app takes to be the same. Which names those are is only tested. They hold even if a library has saved several spellings of one activity.
+`stet prove --thorough` shows these of every call that returns, taking Stet's store, sign-in, transport and page runtime on trust. "The same activity" means one whose name the app takes to be the same, and which names those are is only tested.
 
-- A sheet never requires and forbids the same activity at once.
+**The sheet that the server sends,** whatever spellings and rulings are saved:
+- It never requires and forbids the same activity at once.
 - Overlapping restrictions become one. Each instruction is on the sheet for all of its time, except while one that was ruled to beat it applies, and the sheet says nothing else.
 - Whenever a treatment says something about an activity, so does the sheet, however the rulings fall.
-- Published treatments get a sheet exactly when each of their contradictions has a ruling on both instructions as they are now, and those rulings don't go round in a circle. A draft never gets one.
+- A note is given once, for just the time in which an instruction that has it stands.
+- It spells each activity one way, and names just the treatments that were picked.
+- Published treatments get a sheet exactly when none contradicts itself, each of their contradictions has a ruling on both instructions as they are now, and those rulings don't go round in a circle. A draft never gets one.
+- If it's held, reception is sent every unsettled pair and no other, with the right treatments and hours. Each is also sent to the dentists as unsettled.
+
+**The steps that the page makes of it.** These proofs stop before anything is worded or drawn.
+- Each stretch of doing or avoiding is given once, at its start, with its true end and just its own notes. No note is left out.
+- The steps are in order of time. One says that something ends exactly when the sheet stops saying anything about that activity.
+- The page's code only prints after the server has answered with a sheet. That it's the one on the screen is only tested.
+
+**Changes to the library:**
 - Every edit gives an instruction a higher revision, and a ruling is only made on, and only counts for, the current ones. So an edit reopens it.
+- A dentist can rule on a contradiction between two treatments, or take its ruling back, exactly when they send both instructions, and the id of any ruling on them, as those are now saved. The saved winner is the one that they sent, and no other ruling changes. That the form sends what the dentist saw and chose is only tested.
+- No route saves a ruling between two instructions of one treatment.
 - Only a dentist changes treatments, instructions, rulings or the practice's details, and rules only in their own name.
 
+A receptionist also can't list or open a draft.
+
+The compiler checks that no other route merges a timeline, that only the dentists' list reads the reason for a ruling, and that the page's own code stores nothing on the device.
+
 ## What's checked on every save
-An instruction that's added or edited doesn't contradict its own treatment, a published treatment has an instruction, an activity doesn't gain another spelling, and a deleted instruction leaves no ruling.
+These aren't proved, but a change that breaks one is refused. An instruction that's added or edited doesn't contradict its own treatment, a published treatment has an instruction, an activity doesn't gain another spelling, a deleted instruction leaves no ruling, a ruling that replaces another has a different id, and nobody asks for a ruling in someone else's name.
 
 ## What's only tested
 `stet test --thorough --scripts` runs the tests, some of them in Chromium.
 
-- Everything on the page, including the clock times, the order of the steps, the charts and the print layout. That Print sheet opens the browser's print dialog isn't tested.
-- Which names are the same activity, that a blank one is refused, and that a sheet spells each activity one way.
-- That an older library opens, and that a treatment in it that contradicts itself can't be ruled on.
-- Which notes go on a sheet, and that an instruction or a ruling is saved as it was entered.
-- That receptionists and visitors can't learn what a draft says, or the reason for a ruling.
+- All that the page draws, including the clock times, the charts and the print layout. A sheet's words are compared with a model, on generated libraries.
+- That Print sheet prints once, and doesn't if the server can't be reached, or if the sheet has changed or left the screen. The tests use a fake printer. The real one is proved to call the browser's print, but no test sees the dialog.
+- That making and printing a sheet saves nothing on the server or the device, that no request's address or body depends on the finishing time, and what a request for a ruling saves.
+- Which names are the same activity, and that a blank one is refused.
+- That an older library opens, with its rulings.
+- That an instruction, or a ruling's reason, is saved as it was entered.
+- Who may call what, apart from the above, and that no reply lets a receptionist or a visitor work out a draft's name, what it says, or the reason for a ruling.
 - Screens that are out of date, people who act at once, lost replies, crashes and restarts.
 
 ## Reading it
-Start with share/names.stet, share/advice.stet, src/contradictions.stet and src/timeline.stet, which are the pure rules. src/state.stet has the saved data and what every change must obey, and src/access.stet says who sees what. The other files in src/ export what the screens in site/src/ call. After changing a saved type, run `stet accept`.
+Start with share/names.stet, share/advice.stet, src/contradictions.stet and src/timeline.stet, which are the pure rules. share/tracks.stet says what the server promises the page about a timeline, and site/src/steps.stet goes on from there. src/state.stet has the saved data and what every change must obey, and src/access.stet says who sees what. The other files in src/ export what the screens in site/src/ call. After changing a saved type, run `stet accept`.
 
 The page uses Stet's look, data tables, dialogs, tabs, menus, toasts, tooltips and combobox. It leaves MultiSelect: the desk has checkboxes, since a small practice's treatments can all be in view, one click each. Stet has no part for charts, so site/src/chart.stet draws them.
 
