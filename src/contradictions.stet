@@ -135,9 +135,15 @@ fn circle_from(
   })
 
   if not beats(rulings, a, b) { return none }
-  for c in among {
+  for done, c in among {
+    invariant every it in among[..done] {
+      every d in among { not is_circle(rulings, a, b, it, d) }
+    }
+
     if not (a.span.overlaps(c.span) and beats(rulings, b, c)) { continue }
-    for d in among {
+    for tried, d in among {
+      invariant every it in among[..tried] { not is_circle(rulings, a, b, c, it) }
+
       if b.span.overlaps(d.span) and beats(rulings, c, d) and beats(rulings, d, a) {
         return [a, b, c, d]
       }

@@ -94,7 +94,20 @@ pub fn outcome(db: State, treatment_ids: [Text]) -> Outcome {
   instructions = instructions_for(db, treatment_ids)
   rulings = db.all_rulings()
   tracks = timeline.merge(rulings, instructions) else return :held(holds(db, rulings, instructions))
+  proof rulings_are_saved(db, rulings, instructions)
   :ready(Sheet { treatments: db.treatment_names(treatment_ids), tracks })
+}
+
+proof fn rulings_are_saved(db: State, rulings: Rulings, among: [Instruction]) {
+  require contradictions.all_are_ruled(rulings, among)
+  require every pair: Pair { rulings.get(pair) == db.rulings.row(pair)?.ruling }
+  claim every a in among {
+    every b in among {
+      if a.stance is :do and a.contradicts(b) {
+        db.rulings.row((a.id, b.id))?.ruling.about == Contradiction { to_do: a, to_avoid: b }
+      }
+    }
+  }
 }
 
 fn instructions_for(db: State, treatment_ids: [Text]) -> List<Instruction> {
