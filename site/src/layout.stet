@@ -36,10 +36,10 @@ pub view Shell(children: view()) in Layout {
     <header>
       <a class="brand" href="/"><Tooth/>"Aftercare"</a>
       <nav>
-        <NavLink section="" icon={icons.clipboard_list} label="Front desk"/>
-        <NavLink section="treatments" icon={icons.book_open} label="Treatments"/>
+        <NavLink to="/" icon={icons.clipboard_list} label="Front desk"/>
+        <NavLink to="/treatments" icon={icons.book_open} label="Treatments"/>
         if @me.is_dentist {
-          <NavLink section="activities" icon={icons.tags} label="Activities"/>
+          <NavLink to="/activities" icon={icons.tags} label="Activities"/>
           <RulingsLink/>
         }
       </nav>
@@ -55,8 +55,10 @@ pub view Shell(children: view()) in Layout {
   <tooltips.Tooltips/>
 }
 
-view NavLink(section: Str, icon: icons.Drawing, label: Str, children: view()) {
-  <a href="/{section}" aria-current={if (router.segments().first() else "") == section { "page" }}>
+view NavLink(to: Href, icon: icons.Drawing, label: Str, children: view()) {
+  live is_current = to.text() == "/{router.segments().first() else ""}"
+
+  <a href={to} aria-current={if @is_current { "page" }}>
     <Icon name={icon}/>
     {label}
     children()
@@ -66,7 +68,7 @@ view NavLink(section: Str, icon: icons.Drawing, label: Str, children: view()) {
 view RulingsLink() {
   live count = Server.rulings.unsettled_count()
 
-  <NavLink section="rulings" icon={icons.scale} label="Rulings">
+  <NavLink to="/rulings" icon={icons.scale} label="Rulings">
     if @count is some(count) and count > 0 { <span class="badge warning">"{count}"</span> }
   </NavLink>
 }
