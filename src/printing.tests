@@ -87,3 +87,23 @@ test "it doesn't print a sheet that has left the screen while the server was ask
     expect Printer.print never called and tab.screen().contains("it wasn't printed")
   })
 }
+
+test "it doesn't print another screen" {
+  play_at_desk((tab, _, _) => {
+    tab.set_network(:late_reply(1500ms), only: asking_again)
+    tab.click("Print sheet")
+    tab.click(css("nav a", text: "Treatments"))
+    wait(3s)
+    expect Printer.print never called and tab.screen().contains("it wasn't printed")
+  })
+}
+
+test "it doesn't print with a finishing time that's still being typed" {
+  play_at_desk((tab, _, _) => {
+    tab.set_network(:late_reply(1500ms), only: asking_again)
+    tab.click("Print sheet")
+    tab.type("Time", "01:00")
+    wait(3s)
+    expect Printer.print never called and tab.screen().contains("it wasn't printed")
+  })
+}
