@@ -1,9 +1,13 @@
 // When Print sheet prints, and when it mustn't.
+import calls { Edit }
 import test_tabs { BrowserTab, css }
 import server/scenarios { TestClient, becomes_true, wait }
 import ../site/src/printer { Printer }
 import ./instructions { in_hours, rewrite }
+import ./account { signed_in }
 import ./main { dentist, play, receptionist }
+import ./people
+import ./practice { Letterhead }
 import ./rulings { publish_rivals, rule }
 import ./sheets { pick_rivals }
 import ./treatments { as_seen }
@@ -106,4 +110,78 @@ test "it doesn't print with a finishing time that's still being typed" {
     wait(3s)
     expect Printer.print never called and tab.screen().contains("it wasn't printed")
   })
+}
+
+type Interruption =
+  | next_patient
+  | tick
+  | other_time
+  | same_time
+  | other_date
+  | open_menu
+  | other_screen
+  | this_screen
+  | new_phone
+  | new_draft
+  | disabled
+
+fn interrupt(tab: BrowserTab, admin: TestClient, interruption: Interruption) {
+  (is_signed_in, is_at_desk) = (tab.is_visible("Account menu"), tab.is_visible("Next patient"))
+  match interruption {
+    :next_patient if is_at_desk => tab.click("Next patient")
+    :tick if is_at_desk => tab.click("Cleaning")
+    :other_time if is_at_desk => tab.type("Time", "01:00")
+    :same_time if is_at_desk => tab.type("Time", "09:00")
+    :other_date if is_at_desk => tab.type("Date", "2027-02-28")
+    :open_menu if is_signed_in => tab.click("Account menu")
+    :other_screen if is_signed_in => tab.click(css("nav a", text: "Treatments"))
+    :this_screen if is_signed_in => tab.click(css("nav a", text: "Front desk"))
+    :new_phone => {
+      saved = admin.send(Server.practice.letterhead())
+      change = Edit.of(saved, Letterhead { ..saved, phone: "{saved.phone}5" })
+      _ = admin.send(Server.practice.update(change))
+    }
+    :new_draft => _ = admin.post_call(Server.treatments.add("Crown"))
+    :disabled => for person in admin.send(Server.people.list()).filter(it => it.name == "ann") {
+      admin.send(Server.people.set_disabled(person.id, true))
+    }
+    else => {}
+  }
+}
+
+fn paper_in_sight(tab: BrowserTab) -> List<Text> {
+  if tab.is_visible("Your aftercare") { tab.texts(css(".paper")) } else { [] }
+}
+
+// Interrupts a press of Print sheet, and goes by what could be seen on the screen meanwhile.
+fn check_printing(interruptions: [Interruption]) {
+  play_at_desk((tab, _, _) => {
+    (admin, pressed_for) = (signed_in("admin"), paper_in_sight(tab))
+    tab.set_network(:late_reply(1900ms), only: asking_again)
+    tab.click("Print sheet")
+    var has_stayed = true
+    for interruption in interruptions {
+      interrupt(tab, admin, interruption)
+      wait(600ms)
+      if paper_in_sight(tab) != pressed_for { has_stayed = false }
+    }
+
+    wait(3s)
+    expect Printer.print.calls.size == if has_stayed { 1 } else { 0 }
+  })
+}
+
+test "it prints exactly when the sheet has stayed on the screen, unchanged, since the press" {
+  set_time_limit(120s)
+  check_printing([each(Interruption.all)])
+}
+
+test "a sheet that has changed and changed back hasn't stayed" {
+  set_time_limit(120s)
+  (first, second) = each(
+    (Interruption.tick, Interruption.tick),
+    (:other_time, :same_time),
+    (:other_screen, :this_screen),
+  )
+  check_printing([first, second])
 }
