@@ -131,7 +131,7 @@ fn interrupt(tab: BrowserTab, admin: TestClient, interruption: Interruption) {
     :next_patient if is_at_desk => tab.click("Next patient")
     :tick if is_at_desk => tab.click("Cleaning")
     :other_time if is_at_desk => tab.type("Time", "01:00")
-    :same_time if is_at_desk => tab.type("Time", "09:00")
+    :same_time if is_at_desk => tab.click("Set to now")
     :other_date if is_at_desk => tab.type("Date", "2027-02-28")
     :open_menu if is_signed_in => tab.click("Account menu")
     :other_screen if is_signed_in => tab.click(css("nav a", text: "Treatments"))
@@ -153,16 +153,18 @@ fn paper_in_sight(tab: BrowserTab) -> List<Text> {
   if tab.is_visible("Your aftercare") { tab.texts(css(".paper")) } else { [] }
 }
 
-// Interrupts a press of Print sheet, and goes by what could be seen on the screen meanwhile.
+// Interrupts a press of Print sheet, and watches the screen for as long as nothing has been
+// printed.
 fn check_printing(interruptions: [Interruption]) {
   play_at_desk((tab, _, _) => {
     (admin, pressed_for) = (signed_in("admin"), paper_in_sight(tab))
     tab.set_network(:late_reply(1900ms), only: asking_again)
     tab.click("Print sheet")
     var has_stayed = true
-    for interruption in interruptions {
-      interrupt(tab, admin, interruption)
-      wait(600ms)
+    for tick in 0..12 {
+      if tick % 3 == 0 and interruptions.get(tick / 3) is some(next) { interrupt(tab, admin, next) }
+      wait(200ms)
+      if Printer.print.calls.size > 0 { break }
       if paper_in_sight(tab) != pressed_for { has_stayed = false }
     }
 

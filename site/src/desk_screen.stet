@@ -1,9 +1,9 @@
 // The front desk, where a receptionist makes a sheet.
 import icons { Icon }
 import widgets/toasts
-import ../../src/practice
+import ../../src/practice { Letterhead }
 import ../../src/requests
-import ../../src/sheets { Outcome }
+import ../../src/sheets { Outcome, Sheet }
 import ../../src/treatments { Listed }
 import ./asking { AskButton, RequestList }
 import ./desk
@@ -11,6 +11,10 @@ import ./holds { HeldNotice }
 import ./layout { Shell }
 import ./paper { Paper }
 import ./printer { Printer }
+
+// How many times a sheet has changed on the screen, or left it. This is outside the screen, since a
+// press of Print sheet goes on waiting after that has gone.
+var sheet_changes = 0
 
 view DeskScreen() at "/" in Shell {
   live listed = await Server.treatments.list()
@@ -22,12 +26,13 @@ view DeskScreen() at "/" in Shell {
   // This screen may be behind, so the server has the last word before anything is printed.
   fn print() {
     shown: Outcome? = copy @outcome
+    changes_at_press = @sheet_changes
     latest = await Server.sheets.make(desk.picked)
-    is_still_shown = latest == shown and latest == @outcome and desk.finished is not none
+    is_still_shown = latest == shown and latest == @outcome and @sheet_changes == changes_at_press
     if latest is :ready(_) and is_still_shown { return Printer.print() }
     Server.refresh()
     toasts.show(
-      "This sheet has just changed, so it wasn't printed. Look at it again.",
+      "The sheet has just changed or left the screen, so it wasn't printed. Look at it again.",
       kind: :warning,
     )
   }
@@ -55,7 +60,7 @@ view DeskScreen() at "/" in Shell {
       match (@outcome, desk.finished) {
         _
           if desk.picked.is_empty() => <Blank text="Pick the treatments, and their sheet will appear here."/>
-        (some(:ready(sheet)), some(finished)) => <Paper
+        (some(:ready(sheet)), some(finished)) => <WatchedPaper
           sheet={sheet}
           letterhead={@letterhead}
           finished={finished}
@@ -75,6 +80,18 @@ view DeskScreen() at "/" in Shell {
       }
     </div>
   </div>
+}
+
+view WatchedPaper(sheet: Sheet, letterhead: Letterhead, finished: Moment) {
+  task count_changes {
+    run while not Server.session_ended
+    restart on sheet, letterhead, finished
+
+    on_exit(() => { @sheet_changes += 1 })
+    await sleep(forever)
+  }
+
+  <Paper sheet={sheet} letterhead={letterhead} finished={finished}/>
 }
 
 view Blank(text: Str) {
