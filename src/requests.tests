@@ -108,3 +108,22 @@ test "a request saves its treatments, who asked and when, and is erased once it 
     expect scenarios.stored_rows("requests") is [left] and not left.value.contains(extraction)
   })
 }
+
+test "a waiting patient doesn't get the time of a later one with the same treatments"
+    with test_tabs {
+  play(() => {
+    lee = dentist()
+    _ = publish_rivals(lee)
+    desk = pick_rivals(receptionist())
+    desk.type("Time", "08:40")
+    desk.click("Tell the dentist a patient is waiting")
+    rule(lee, :avoid)
+    wait(1m)
+
+    desk.click("Next patient")
+    desk.click("Extraction")
+    desk.click("Cleaning")
+    desk.click(css(".requests .link"))
+    expect desk.value("Time") == "" and desk.is_disabled("Print sheet")
+  })
+}
