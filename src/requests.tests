@@ -127,3 +127,36 @@ test "a waiting patient doesn't get the time of a later one with the same treatm
     expect desk.value("Time") == "" and desk.is_disabled("Print sheet")
   })
 }
+
+// The desk can't tell whose time it has, so none of it may survive.
+test "whatever is on the desk, going back to a request leaves just its treatments" with test_tabs {
+  set_time_limit(120s)
+  play(() => {
+    (lee, ann) = (dentist(), receptionist())
+    (extraction, cleaning) = publish_rivals(lee)
+    _ = publish(lee, "Crown", [in_hours(:avoid, "Flossing", 0, 24)])
+    ann.send(Server.requests.ask([extraction, cleaning]))
+    rule(lee, :avoid)
+
+    desk = ann.open_tab("/")
+    treatments: List<Text> = ["Cleaning", "Crown", "Extraction"]
+    for picks in 0..(1 << treatments.size) {
+      for is_typed in [false, true] {
+        desk.click("Next patient")
+        for i, name in treatments {
+          if (picks >> i) & 1 == 1 { desk.click(name) }
+        }
+
+        if is_typed {
+          desk.type("Date", "2027-02-28")
+          desk.type("Time", "07:15")
+        }
+
+        desk.click(css(".requests .link"))
+        expect treatments.filter(name => desk.is_checked(name)) == ["Cleaning", "Extraction"]
+        expect (desk.value("Date"), desk.value("Time")) == ("2027-03-01", "")
+        expect desk.count(css(".paper")) == 0
+      }
+    }
+  })
+}
