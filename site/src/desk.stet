@@ -39,9 +39,9 @@ pub fn start_over() {
   finish_now()
 }
 
-// Goes back to a patient who has been waiting. The time on the screen is someone else's by now.
+// Goes back to a patient who has been waiting. The time on the screen may be someone else's by now,
+// even if the treatments are the same.
 pub fn return_to(treatment_ids: [Text]) {
-  if treatment_ids == @picked { return }
   @picked = treatment_ids.sorted()
   finish_now()
   @finish_time = none
