@@ -3,6 +3,7 @@ import test_tabs { css }
 import server/scenarios { TestClient, becomes_true, kill, start }
 import ./instructions { in_hours, instructions_of, rewrite }
 import ./main { dentist, play, receptionist }
+import ./sheets { lines }
 import ./treatments { as_seen, publish }
 
 with scenarios
@@ -242,5 +243,36 @@ test "a long list of contradictions is shown 20 at a time" with test_tabs {
     tab = lee.open_tab("/rulings")
     expect tab.is_visible("To settle (25)") and tab.count(css(".case")) == 20
     expect tab.is_visible("5 more will appear as you settle these.")
+  })
+}
+
+// ## Taking a ruling back
+
+// Publishes four treatments, and rules that A beats B, which beats C, which beats D, which beats A.
+pub fn publish_circle(client: TestClient) -> List<Text> {
+  stances = [("A", Stance.do), ("B", :avoid), ("C", :do), ("D", :avoid)]
+  ids = stances.map(((name, stance)) => publish(client, name, [in_hours(stance, "Rinsing", 0, 9)]))
+  for case in client.send(Server.rulings.list()) {
+    does_win = (case.to_do.treatment == "A") == (case.to_avoid.treatment == "B")
+    client.send(
+      Server.rulings.decide(Seen.of(case.question), if does_win { :do } else { :avoid }, "")
+    )
+  }
+
+  ids
+}
+
+const take_back = ".case[aria-label='Rinsing: A and B'] button[type=button]"
+
+test "a ruling in a circle can be taken back, since it still decides smaller sheets"
+    with test_tabs {
+  play(() => {
+    lee = dentist()
+    ids = publish_circle(lee)
+    expect lines(lee, ids[..2]) == some(["Do Rinsing 0-9"])
+    tab = lee.open_tab("/rulings")
+    expect tab.texts(css(take_back)) == ["Take back"]
+    tab.click(css(take_back))
+    expect lines(lee, ids[..2]) is none and tab.is_visible("To settle (1)")
   })
 }

@@ -1,12 +1,11 @@
 import calls { Edit, Seen }
 import test_tabs { BrowserTab, TabStorageArea, css, open_blank_tab }
 import server/scenarios { TestClient, anonymous, becomes_true, wait }
-import ../share/advice { Stance }
 import ./account { sign_in_by_form }
 import ./instructions { in_hours, rewrite }
 import ./main { dentist, play, receptionist }
 import ./practice { Letterhead }
-import ./rulings { publish_rivals, rule }
+import ./rulings { publish_circle, publish_rivals, rule }
 import ./treatments { as_seen, publish }
 
 with scenarios
@@ -66,15 +65,7 @@ test "rulings that go round in a circle hold the sheet, and are shown to the den
     with test_tabs {
   play(() => {
     lee = dentist()
-    stances = [("A", Stance.do), ("B", :avoid), ("C", :do), ("D", :avoid)]
-    ids = stances.map(((name, stance)) => publish(lee, name, [in_hours(stance, "Rinsing", 0, 9)]))
-    for case in lee.send(Server.rulings.list()) {
-      does_win = (case.to_do.treatment == "A") == (case.to_avoid.treatment == "B")
-      lee.send(
-        Server.rulings.decide(Seen.of(case.question), if does_win { :do } else { :avoid }, "")
-      )
-    }
-
+    ids = publish_circle(lee)
     expect lines(lee, ids) is none and lines(lee, ids[..3]) == some(["Do Rinsing 0-9"])
     tab = lee.open_tab("/rulings")
     expect tab.is_visible("To settle (4)")
