@@ -276,3 +276,28 @@ test "a ruling in a circle can be taken back, since it still decides smaller she
     expect lines(lee, ids[..2]) is none and tab.is_visible("To settle (1)")
   })
 }
+
+test "whatever its status, a case has Take back exactly when it has a ruling" with test_tabs {
+  set_time_limit(120s)
+  play(() => {
+    (lee, status) = (dentist(), each(Status.all))
+    ids = publish_circle(lee)
+    match status {
+      :open => lee.send(Server.rulings.retract(Seen.of(first_case(lee).question)))
+      :reopened => rewrite(lee, ids[0], in_hours(:do, "Rinsing", 0, 8))
+      :circular => {}
+      :settled => rule(lee, :avoid)
+    }
+
+    tab = lee.open_tab("/rulings")
+    if status is :settled {
+      tab.click("Settled (4)")
+      tab.click("Review Rinsing: B over A")
+    }
+
+    expect first_case(lee).status == status
+    expect tab.count(css(take_back, text: "Take back")) == if status is :open { 0 } else { 1 }
+    if status is not :open { tab.click(css(take_back, text: "Take back")) }
+    expect first_case(lee).last_ruling is none
+  })
+}
