@@ -56,7 +56,7 @@ pub view CaseForm(case: Case, is_urgent: Bool = false, children: view(), on.done
         autocomplete="off"
       />
       children()
-      if case.status is :settled {
+      if case.last_ruling is not none {
         <button
           type="button"
           on.click={
