@@ -113,3 +113,20 @@ test "from the dentist's entries to the paper, it matches a model that goes hour
     expect read(tab, ".step h3, .rule, .note, .ended") == sheet_lines(drawn)
   })
 }
+
+// ## Long sheets
+
+test "a restriction for a year doesn't read as if it ended at once" {
+  play(() => {
+    lee = dentist()
+    _ = publish(lee, "Implant", [in_hours(:avoid, "Smoking", 0, 365 * 24)])
+    tab = lee.open_tab("/")
+    tab.click("Implant")
+    tab.type("Date", "2027-01-08")
+    expect read(tab, ".step h3, .rule") == [
+      "Fri Jan 8, 9:00 AM Right away",
+      "Avoid Smoking until Sat Jan 8, 2028, 9:00 AM",
+      "Sat Jan 8, 2028, 9:00 AM After 365 days",
+    ]
+  })
+}
