@@ -1,6 +1,7 @@
 // No claim says what a view draws, so these tests read the sheet as a patient would.
 import calls { Seen }
 import test_tabs
+import time
 import server/scenarios
 import ../share/advice { Stance }
 import ./instructions { in_hours }
@@ -128,5 +129,35 @@ test "a restriction for a year doesn't read as if it ended at once" {
       "Avoid Smoking until Sat Jan 8, 2028, 9:00 AM",
       "Sat Jan 8, 2028, 9:00 AM After 365 days",
     ]
+  })
+}
+
+// A patient takes a date that has no year for the nearest one to their visit.
+fn nearest_to(visit: time.Date, month: Int, day: Int) -> time.Date? {
+  [visit.year - 1, visit.year, visit.year + 1]
+    .filter_map(year => time.Date.of(year, month, day))
+    .min_by(date => (date.day_number() - visit.day_number()).abs())
+}
+
+test "in each week of a year, no date can be taken for another" {
+  set_time_limit(120s)
+  play(() => {
+    lee = dentist()
+    days = List.filled_by(53, week => 1 + 7 * week)
+    _ = publish(lee, "Implant", days.map(n => in_hours(:avoid, "Food {n}", 0, n * 24)))
+    tab = lee.open_tab("/")
+    tab.click("Implant")
+    for typed in ["2027-01-08", "2027-07-01", "2027-12-31", "2028-02-29"] {
+      tab.type("Date", typed)
+      visit = time.Date.parse(typed) else panic("it's a date")
+      for lines in [read(tab, ".rule"), read(tab, ".quiet h3")] {
+        expect lines.size == days.size
+        for i, line in lines {
+          end = visit.plus_days(days[i]) else panic("it's in range")
+          expect line.contains(" {end.day}, ")
+          expect line.contains(", {end.year}, ") or nearest_to(visit, end.month, end.day) == end
+        }
+      }
+    }
   })
 }
