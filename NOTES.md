@@ -32,7 +32,7 @@ People:
 ## Other rules that a user would notice
 - Times are whole minutes, hours or days, up to 365 days. All of a visit's treatments count from its one finishing time.
 - An instruction that ends at hour 24 doesn't contradict one that starts then. If they agree, they become one.
-- Hours are elapsed time, shown in the device's time zone. If the clocks change during a sheet, it says so.
+- Hours are elapsed time, shown in the device's time zone. If the clocks change during a sheet, it says so. A date that's more than 180 days after the visit has its year.
 - The finishing time follows the clock until a treatment is picked or a time is typed. A date that isn't today gets a warning, and is allowed.
 - Treatments' names are the same if they differ only in capitals or extra spaces.
 - An instruction takes the spelling of its activity that's already in use. Renaming the activity changes that spelling.

@@ -1,7 +1,7 @@
 // The sheet that a patient takes home.
 import locale
 import ../../share/advice { Stance }
-import ../../share/spans { Minutes, Span }
+import ../../share/spans { Minutes, Span, minutes_per_day }
 import ../../share/wording
 import ../../src/practice { Letterhead }
 import ../../src/sheets { Sheet }
@@ -99,7 +99,11 @@ fn note_times(note: Span, entry: Span, finished: Moment) -> Text {
 
 fn after(finished: Moment, time: Minutes) -> Moment { finished + 1m * time }
 
+// Without its year, a date that's much further off could be taken for one that has passed.
+const longest_without_year = 180 * minutes_per_day
+
 fn clock_time(finished: Moment, time: Minutes) -> Text {
   at = after(finished, time)
-  "{locale.moment_date(at, :short_weekday)} {locale.moment_date(at, :month_and_day)}, {locale.moment_time(at)}"
+  date = locale.moment_date(at, if time > longest_without_year { :medium } else { :month_and_day })
+  "{locale.moment_date(at, :short_weekday)} {date}, {locale.moment_time(at)}"
 }
