@@ -1,9 +1,10 @@
 // No claim says what a view draws, so these tests read the sheet as a patient would.
 import calls { Seen }
-import test_tabs
+import test_tabs { BrowserTab, open_blank_tab }
 import time
 import server/scenarios
 import ../share/advice { Stance }
+import ./account { sign_in_by_form }
 import ./instructions { in_hours }
 import ./main { dentist, play }
 import ./rulings
@@ -159,5 +160,24 @@ test "in each week of a year, no date can be taken for another" {
         }
       }
     }
+  })
+}
+
+fn desk_in_new_york() -> BrowserTab {
+  tab = open_blank_tab()
+  tab.set_time_zone("America/New_York")
+  tab.visit("/")
+  sign_in_by_form(tab, "lee", "a-password")
+  tab
+}
+
+test "a sheet says that the clocks change, even if they've changed back by its end" {
+  play(() => {
+    _ = publish(dentist(), "Implant", [in_hours(:do, "Flossing", 30 * 24, 300 * 24)])
+    tab = desk_in_new_york()
+    tab.click("Implant")
+    tab.type("Time", "09:00")
+    expect read(tab, ".step h3")[0] == "Wed Mar 31, 10:00 AM After 30 days"
+    expect tab.screen().contains("The clocks change")
   })
 }
