@@ -181,3 +181,31 @@ test "a sheet says that the clocks change, even if they've changed back by its e
     expect tab.screen().contains("The clocks change")
   })
 }
+
+test "a sheet says that the clocks change exactly when they do, between the visit and its end" {
+  set_time_limit(120s)
+  play(() => {
+    (lee, lengths) = (dentist(), [1, 14, 130, 250, 365])
+    for days in lengths {
+      _ = publish(lee, "{days} days", [in_hours(:avoid, "Smoking", 0, days * 24)])
+    }
+
+    // They change in the night before each of these days.
+    changes = ["2027-03-14", "2027-11-07", "2028-03-12", "2028-11-05"].filter_map(
+      day => time.Date.parse(day)
+    )
+    tab = desk_in_new_york()
+    tab.type("Time", "12:00")
+    for days in lengths {
+      tab.click("{days} days")
+      for typed in ["2027-01-08", "2027-03-13", "2027-03-14", "2027-11-06", "2027-11-07"] {
+        tab.type("Date", typed)
+        visit = time.Date.parse(typed) else panic("it's a date")
+        expect tab.screen().contains("The clocks change")
+          == changes.any(day => 0 < day.day_number() - visit.day_number() <= days)
+      }
+
+      tab.click("{days} days")
+    }
+  })
+}
