@@ -11,9 +11,7 @@ import ./steps { Entry, Step }
 
 pub view Paper(sheet: Sheet, letterhead: Letterhead, finished: Moment) {
   live entries = steps.entries_of(sheet.tracks)
-  live clocks_change = @entries.any(
-    entry => locale.utc_offset(after(finished, entry.span.until)) != locale.utc_offset(finished)
-  )
+  live clocks_change = do_clocks_change(finished, @entries.map(it => it.span.until).max() else 0)
 
   <article class="paper light" aria-label="Aftercare sheet">
     <div class="masthead">
@@ -98,6 +96,16 @@ fn note_times(note: Span, entry: Span, finished: Moment) -> Text {
 }
 
 fn after(finished: Moment, time: Minutes) -> Moment { finished + 1m * time }
+
+// This looks at each day, since they may have changed back by the end.
+fn do_clocks_change(finished: Moment, until: Minutes) -> Bool {
+  for time in 0..until by minutes_per_day {
+    offset = locale.utc_offset(after(finished, until - time))
+    if offset != locale.utc_offset(finished) { return true }
+  }
+
+  false
+}
 
 // Without its year, a date that's much further off could be taken for one that has passed.
 const longest_without_year = 180 * minutes_per_day
