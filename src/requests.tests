@@ -1,7 +1,7 @@
 import json
 import tasks
 import test_tabs { css }
-import server/scenarios { wait }
+import server/scenarios { TestClient, wait }
 import ./instructions { in_hours, rewrite }
 import ./main { dentist, play, receptionist }
 import ./rulings { publish_rivals, rule }
@@ -158,5 +158,36 @@ test "whatever is on the desk, going back to a request leaves just its treatment
         expect desk.count(css(".paper")) == 0
       }
     }
+  })
+}
+
+// Publishes nine treatments, and returns 128 different visits that are all held.
+fn publish_held_visits(client: TestClient) -> List<List<Text>> {
+  (extraction, cleaning) = publish_rivals(client)
+  var visits: List<List<Text>> = [[extraction, cleaning]]
+  for i in 0..7 {
+    id = publish(client, "Filling {i}", [in_hours(:avoid, "Eating", 0, 2)])
+    visits.append(visits.map(visit => visit + [id]))
+  }
+
+  visits
+}
+
+test "a hundred patients can be waiting, but one account can't add requests without end" {
+  set_time_limit(120s)
+  play(() => {
+    (visits, ann) = (publish_held_visits(dentist()), receptionist())
+    for visit in visits[..100] { ann.send(Server.requests.ask(visit)) }
+    expect ann.send(Server.requests.ask(visits[100])) fails e
+      and e.message == "There are already 100 requests. Clear those that are done with."
+
+    // Asking again takes no more room, and a request that's cleared or has lapsed makes some.
+    ann.send(Server.requests.ask(visits[0]))
+    ann.send(Server.requests.clear(ann.send(Server.requests.list())[0].id))
+    ann.send(Server.requests.ask(visits[100]))
+    expect ann.send(Server.requests.list()).size == 100
+    scenarios.move_clock(12h + 1m)
+    ann.send(Server.requests.ask(visits[101]))
+    expect ann.send(Server.requests.list()).size == 1
   })
 }
