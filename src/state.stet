@@ -57,6 +57,9 @@ pub RulingIndexes is store.Indexes<Pair, SignedRuling> {
 // `title` has the treatments' names as they were, since one may become a draft again.
 pub data Request { treatment_ids: List<Text>, title: Text, asker_id: Text, at: Moment }
 
+// Every desk waits for the list of requests, which works out a sheet for each.
+pub const most_requests = 100
+
 pub type Heading = Text where it.char_count() <= 80, "Keep it to 80 characters."
 pub type Paragraph = Text where it.char_count() <= 600, "Keep it to 600 characters."
 pub data Practice { name: Heading = "", phone: Heading = "", closing: Paragraph = "" }
@@ -103,6 +106,11 @@ pub State is saved_state.Stored {
     only_own_request =
       requests.all_new_values(before.requests, it => it.asker_id, id => id == tx.user_id)
     tx.guard_rule("nobody asks in someone else's name", only_own_request)
+
+    // This isn't an invariant, since an older release may have saved more.
+    are_few = requests.size() <= max(most_requests, before.requests.size())
+    kept_few = tx.keeps_rule("requests don't pile up", are_few)
+    proved require kept_few
 
     is_library_unchanged = treatments.all_changes(before.treatments, (_, _, _) => false)
       and instructions.all_changes(before.instructions, (_, _, _) => false)

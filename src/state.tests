@@ -132,3 +132,17 @@ test "nobody asks in someone else's name" {
   expect broken_rule(:receptionist, db => db.requests.put("1", request))
     == "nobody asks in someone else's name"
 }
+
+fn add_requests(edit db: State, count: Int) {
+  request = Request { treatment_ids: [], title: "", asker_id: "ann", at: Moment.epoch() }
+  for i in 0..count { db.requests.put("{i}", request) }
+}
+
+test "requests don't pile up" {
+  expect broken_rule(:receptionist, db => add_requests(edit db, 100)) is none
+  expect broken_rule(:receptionist, db => add_requests(edit db, 101)) == "requests don't pile up"
+
+  var older = sample_state()
+  add_requests(edit older, 150)
+  expect broken_rule(:receptionist, before: older, db => db.requests.remove("0")) is none
+}
