@@ -44,4 +44,5 @@ People:
 - A note is printed only for the hours in which its instruction stands, and one that two treatments share is printed once.
 - A sheet leaves the screen when its ruling is reopened, and Print sheet asks the server again first. It prints nothing if the server can't be reached, or if the sheet changes or leaves the screen meanwhile, even for a moment. A new finishing time is a change. The browser's own Print command prints whatever is on the screen.
 - Every contradiction is on the dentists' list. A request from reception puts its own first, and shows a banner to dentists who have the app open. No mail is sent.
-- A request saves its treatments, who asked and when. Anyone can clear it. It lapses after 12 hours, and is erased at the next request after that. Going back to its sheet means entering the finishing time again.
+- A request saves its treatments, who asked and when. Anyone can clear it. It lapses after 12 hours, and is erased at the next request after that. Going back to its sheet always means entering the finishing time again.
+- The practice can have 100 requests at once. Another is refused until one is cleared or lapses, unless it's for the same treatments as one of them.

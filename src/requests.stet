@@ -5,7 +5,7 @@ import server/backend { Now, Tx, User }
 import ./account
 import ./contradictions { Pair }
 import ./sheets
-import ./state { Request, State }
+import ./state { Request, State, most_requests }
 
 // By then the patient has gone, and a ruling that's reopened later mustn't seem urgent.
 const lifetime = 12h
@@ -51,6 +51,12 @@ export mutation ask(_: User, edit db: State, edit tx: Tx, treatment_ids: List<Te
   ids = db.treatments.all().keys().filter(id => treatment_ids.has(id))
   for (id, earlier) in db.requests.all().to_list() {
     if earlier.treatment_ids == ids or not is_recent(earlier, tx.now) { db.requests.remove(id) }
+  }
+
+  if db.requests.size() >= most_requests {
+    fail calls.invalid(
+      "There are already {most_requests} requests. Clear those that are done with."
+    )
   }
 
   title = db.treatment_names(ids).join(" + ")
