@@ -57,7 +57,13 @@ pub fn activity_names(client: TestClient) -> List<Text> {
 }
 
 test "a space or an invisible character doesn't hide a contradiction" with test_tabs {
-  typed = each("Mouth wash", "Mouthwash\u{200b}", "Mouth\u{ad}wash")
+  typed = each(
+    "Mouth wash",
+    "Mouthwash\u{200b}",
+    "Mouth\u{ad}wash",
+    "Mouthwash\u{fffc}",
+    "Mouth\u{2800}wash",
+  )
   play(() => {
     lee = dentist()
     _ = publish(lee, "Extraction", [in_hours(:avoid, "Mouthwash", 0, 24)])
