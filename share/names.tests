@@ -26,6 +26,30 @@ test "everything that Unicode calls a dash is one" {
   }
 }
 
+// These format characters are drawn, as signs before a number or among hieroglyphs.
+fn is_drawn_format(code: Int) -> Bool {
+  code is 0x600..=0x605 | 0x6dd | 0x70f | 0x890 | 0x891 | 0x8e2 | 0x110bd | 0x110cd
+    | 0x13430..=0x1343f
+}
+
+// Chromium was given each assigned character below U+1FC00, and left no ink for these symbols.
+const blank_symbols: List<Char> = ['\u{2800}', '\u{fffc}']
+
+test "no character that leaves no ink makes another activity" {
+  for code in 0..=0x10ffff {
+    char = Char.of(u32(code)) else continue
+    leaves_no_ink = match unicode.category(char) {
+      :control | :space_separator | :line_separator | :paragraph_separator => true
+      :format => not is_drawn_format(code)
+      else => blank_symbols.has(char)
+    }
+
+    if leaves_no_ink {
+      expect activity_key("{char}Mouth{char}wash{char}") == "mouthwash"
+    }
+  }
+}
+
 table Sign | small: Str | capital: Str | is_digit: Bool {
   a        | "a"        | "A"          | false
   accented | "é"        | "E\u{301}"   | false
@@ -37,6 +61,7 @@ table Filler       | typed: Str | is_gap: Bool {
   space            | " "        | true
   tab              | "\t"       | true
   no_break_space   | "\u{a0}"   | true
+  braille_blank    | "\u{2800}" | true
   hyphen           | "-"        | true
   no_break_hyphen  | "\u{2011}" | true
   em_dash          | "\u{2014}" | true
@@ -45,6 +70,7 @@ table Filler       | typed: Str | is_gap: Bool {
   zero_width_space | "\u{200b}" | false
   direction_mark   | "\u{200e}" | false
   byte_order_mark  | "\u{feff}" | false
+  placeholder      | "\u{fffc}" | false
   control          | "\u{1f}"   | false
 }
 
