@@ -36,7 +36,7 @@ People:
 - The finishing time follows the clock until a treatment is picked or a time is typed. A date that isn't today gets a warning, and is allowed.
 - Treatments' names are the same if they differ only in capitals or extra spaces.
 - An instruction takes the spelling of its activity that's already in use. Renaming the activity changes that spelling.
-- A minus sign counts as a dash. A soft hyphen or a zero-width space counts as invisible, so it doesn't keep two digits apart.
+- A minus sign counts as a dash, and a blank braille cell as a space. A soft hyphen, a zero-width space or a pasted picture's placeholder counts as invisible, so it doesn't keep two digits apart.
 - An older library opens unchanged, even with several spellings of one activity or a name that's now blank. A treatment shows its names as they were saved, and a sheet uses the oldest spelling among its own instructions. The activity is listed once, under its oldest spelling, which new instructions take. A blank name has to be replaced when its instruction is next saved.
 - A treatment starts as a draft, and has to be withdrawn before it's deleted. An edit to a published one applies at once. A draft's contradictions can be settled before it's published.
 - Changing a note or renaming an activity counts as an edit. Saving an instruction unchanged, or renaming or withdrawing its treatment, doesn't.

@@ -24,7 +24,7 @@ pub fn key(name: Str) -> Text { unicode.name_key(tidy(name)) }
 pub fn activity_key(name: Str) -> Text {
   var kept = "", follows_digit = false, follows_gap = false
   for char in name.chars {
-    if char.is_space() or is_dash(char) {
+    if char.is_space() or char == blank_braille_cell or is_dash(char) {
       follows_gap = true
     } else if not is_invisible(char) {
       is_digit = unicode.is_digit(char)
@@ -50,8 +50,14 @@ fn is_dash(char: Char) -> Bool {
   unicode.category(char) is :dash_punctuation or char is '⁃' | '⁓' | '−' | '⁻' | '₋'
 }
 
+// Unicode calls this a symbol, but it looks just like a space.
+const blank_braille_cell: Char = '\u{2800}'
+
+// Browsers also draw nothing for the marks that pasted text has for an annotation or a picture.
 fn is_invisible(char: Char) -> Bool {
-  unicode.is_default_ignorable(char) or unicode.category(char) is :control
+  unicode.is_default_ignorable(char)
+    or unicode.category(char) is :control
+    or char is '\u{fff9}'..='\u{fffc}'
 }
 
 pub fn is_valid(name: Str) -> Bool {
