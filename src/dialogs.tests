@@ -1,6 +1,8 @@
 // Dialogs about something that a colleague can take away, and bring back.
+import calls { Seen }
 import test_tabs { css }
 import server/scenarios { wait }
+import ./activities
 import ./instructions { in_hours, rewrite }
 import ./main { dentist, play }
 import ./rulings { publish_rivals, rule }
@@ -20,5 +22,33 @@ test "a review that a colleague's edit has closed doesn't open again by itself" 
     rule(kim, :do)
     wait(3s)
     expect tab.count(css("dialog form")) == 0 and tab.is_visible("Settled (1)")
+  })
+}
+
+// An instruction or a treatment never comes back, so these are all the dialogs whose record can.
+table Dialog | address: Str            | opener: Str {
+  review     | "/rulings?show=settled" | "Review Rinsing: Extraction over Cleaning"
+  rename     | "/activities"           | "Rename Rinsing"
+}
+
+test "a dialog closes when its record goes, and only a click opens it again" {
+  set_time_limit(120s)
+  play(() => {
+    (lee, kim, dialog) = (dentist(), dentist("kim"), each(Dialog.all))
+    _ = publish_rivals(lee)
+    rule(lee, :avoid)
+    tab = lee.open_tab(dialog.address)
+    tab.click(dialog.opener)
+    for name in ["Gargling", "Rinsing"] {
+      kim.send(Server.activities.rename(Seen.of(kim.send(Server.activities.list())[0]), name))
+      wait(3s)
+      expect tab.count(css("dialog form")) == 0
+    }
+
+    rule(kim, :avoid)
+    wait(3s)
+    expect tab.count(css("dialog form")) == 0
+    tab.click(dialog.opener)
+    expect tab.count(css("dialog form")) == 1
   })
 }
