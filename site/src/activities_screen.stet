@@ -27,6 +27,14 @@ view ActivitiesScreen() at "/activities" in Shell {
   ]
   live table = data_table.table(@rows, row => row.name, @columns)
   var renaming: Text? = none
+  live renamed = @listed.first_where(it => it.name == @renaming)
+
+  // Or else the dialog would open by itself if its name came back into use.
+  task forget_rename {
+    run while @renaming is not none and @renamed is none
+
+    @renaming = none
+  }
 
   <title>"Activities"</title>
   <header>
@@ -56,7 +64,7 @@ view ActivitiesScreen() at "/activities" in Shell {
       }
     }
   </DataTable>
-  if @listed.first_where(it => it.name == @renaming) is some(activity) {
+  if @renamed is some(activity) {
     <RenameDialog
       key={activity.name}
       activity={activity}

@@ -137,6 +137,14 @@ view SettledTable(cases: [Case]) {
   live rows = cases.filter_map(settled_row)
   live table = data_table.table(@rows, row => row.id, @columns, default_sort: "-at")
   var reviewed_id: Text? = none
+  live reviewed = cases.first_where(it => it.id == @reviewed_id)
+
+  // Or else the dialog would open by itself if its case were settled again.
+  task forget_review {
+    run while @reviewed_id is not none and @reviewed is none
+
+    @reviewed_id = none
+  }
 
   <DataTable table={@table} label="Settled contradictions" empty="There are no rulings yet.">
     view cell(row, field) {
@@ -156,7 +164,7 @@ view SettledTable(cases: [Case]) {
       }
     }
   </DataTable>
-  if cases.first_where(it => it.id == @reviewed_id) is some(case) {
+  if @reviewed is some(case) {
     <dialog.Dialog aria-label="Review a ruling" class="roomy" on.close={@reviewed_id = none}>
       <CaseForm case={case} key={case.id} on.done={@reviewed_id = none}>
         <button type="button" class="ghost" on.click={@reviewed_id = none}>"Close"</button>
