@@ -1,7 +1,11 @@
 # Notes
 
 ## Open questions for the owner
-There are none.
+1. **Should the browser's own Print be blocked?** A desk that has lost its connection keeps its last sheet on the screen. If a dentist then reopens its ruling, Print sheet refuses, but Ctrl+P prints it, with no warning on the paper. That is a way to get a sheet with an unsettled contradiction. The alternative is to print only by the button, so that nothing can be printed in an outage. Please decide this before a release.
+2. **Should a doubtful finishing time get a warning?** It stays until Next patient is pressed, so the afternoon's patient can get the morning's time, and restrictions that end hours early. AM for PM does the same. Today only a small "That's 6 hours ago" shows it. The alternative is to warn of a time that's in the future or over an hour old, or to clear the desk after printing.
+3. **Should punctuation be ignored in an activity's name?** A straight and a curly apostrophe make two activities, and so does a final full stop, so their contradiction isn't found. Phones type the curly one unasked. The form only warns that the name is new.
+4. **Should a ruling's preview show the whole sheet?** "Together they will say" covers just the two instructions. In the samples it says to rinse until 72 hours, while the sheet says 7 days, because of the extraction's other instruction. The alternative is to preview all that both treatments say about the activity.
+5. **Should a request hide a treatment that has been withdrawn?** It shows reception the name that the treatment had when it was published, for up to 12 hours, though that's now a draft's. The alternative is to say "a withdrawn treatment", which makes it harder to tell which patient it was for.
 
 ## Rules that must always hold
 Activities:
@@ -25,7 +29,7 @@ Instructions and rulings:
 
 People:
 - A visitor sees only the forms to sign in and choose a password. Nobody joins without an invitation.
-- A receptionist makes sheets, reads the published treatments, and asks the dentist for rulings. They never see a draft, or a dentist's reason for a ruling.
+- A receptionist makes sheets, reads the published treatments, and asks the dentist for rulings. They never see a dentist's reason for a ruling, or a draft, apart from a withdrawn treatment's name in an earlier request.
 - Only a dentist writes treatments, instructions, rulings and the practice's details. A dentist can also do all that a receptionist can, and invite or disable receptionists.
 - A lead dentist is a dentist who also gives out roles.
 
@@ -33,14 +37,14 @@ People:
 - Times are whole minutes, hours or days, up to 365 days. All of a visit's treatments count from its one finishing time.
 - An instruction that ends at hour 24 doesn't contradict one that starts then. If they agree, they become one.
 - Hours are elapsed time, shown in the device's time zone. If the clocks change during a sheet, it says so. A date that's more than 180 days after the visit has its year.
-- The finishing time follows the clock until a treatment is picked or a time is typed. A date that isn't today gets a warning, and is allowed.
+- The finishing time follows the clock until a treatment is picked or a time is typed. A date that isn't today gets a warning, and is allowed. In the hour that's repeated when the clocks go back, a time means the earlier of the two, even if the clock filled it in.
 - Treatments' names are the same if they differ only in capitals or extra spaces.
 - An instruction takes the spelling of its activity that's already in use. Renaming the activity changes that spelling.
 - A minus sign counts as a dash, and a blank braille cell as a space. A soft hyphen, a zero-width space or a pasted picture's placeholder counts as invisible, so it doesn't keep two digits apart.
 - An older library opens unchanged, even with several spellings of one activity or a name that's now blank. A treatment shows its names as they were saved, and a sheet uses the oldest spelling among its own instructions. The activity is listed once, under its oldest spelling, which new instructions take. A blank name has to be replaced when its instruction is next saved.
 - A treatment starts as a draft, and has to be withdrawn before it's deleted. An edit to a published one applies at once. A draft's contradictions can be settled before it's published.
 - Changing a note or renaming an activity counts as an edit. Saving an instruction unchanged, or renaming or withdrawing its treatment, doesn't.
-- Any dentist can change or take back a ruling. Only the latest one is kept.
+- Any dentist can change or take back a ruling, even one that's reopened or in a circle. Only the latest one is kept.
 - A note is printed only for the hours in which its instruction stands, and one that two treatments share is printed once.
 - A sheet leaves the screen when its ruling is reopened, and Print sheet asks the server again first. It prints nothing if the server can't be reached, or if the sheet changes or leaves the screen meanwhile, even for a moment. A new finishing time is a change. The browser's own Print command prints whatever is on the screen.
 - Every contradiction is on the dentists' list. A request from reception puts its own first, and shows a banner to dentists who have the app open. No mail is sent.

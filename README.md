@@ -2,7 +2,7 @@
 
 A dental practice's library of aftercare instructions. Dentists write what to do or avoid, and when, after each treatment. The app finds where two treatments disagree, and a dentist rules on which wins. A receptionist picks a visit's treatments and its finishing time, and prints one merged timeline. If a contradiction is unsettled there's no sheet, and reception can tell the dentist that a patient is waiting. NOTES.md has the rules.
 
-Contradictions are found by an activity's name. Two names are the same if they differ only in capitals, spaces, hyphens, dashes or invisible characters, except that "1-2" isn't "12". **Synonyms, plurals and misspellings aren't matched,** so "Rinse" and "Rinses" are two activities until a dentist joins them under Activities.
+Contradictions are found by an activity's name. Two names are the same if they differ only in capitals, spaces, hyphens, dashes or invisible characters, except that "1-2" isn't "12". **Synonyms, plurals, misspellings and other punctuation aren't matched,** so "Rinse" and "Rinses" are two activities until a dentist joins them under Activities.
 
 ## Starting it
 
@@ -25,7 +25,7 @@ Open http://127.0.0.1:8081 and sign in as that lead dentist. Under Treatments, w
 **The steps that the page makes of it.** These proofs stop before anything is worded or drawn.
 - Each stretch of doing or avoiding is given once, at its start, with its true end and just its own notes. No note is left out.
 - The steps are in order of time. One says that something ends exactly when the sheet stops saying anything about that activity.
-- The page's code only prints after the server has answered with a sheet. That it's the one on the screen is only tested.
+- The page's code only prints after the server has answered with a sheet. That it's the one on the screen is only tested, and the browser's own Print command isn't covered.
 
 **Changes to the library:**
 - Every edit gives an instruction a higher revision, and a ruling is only made on, and only counts for, the current ones. So an edit reopens it.
@@ -33,7 +33,7 @@ Open http://127.0.0.1:8081 and sign in as that lead dentist. Under Treatments, w
 - No route saves a ruling between two instructions of one treatment.
 - Only a dentist changes treatments, instructions, rulings or the practice's details, and rules only in their own name.
 
-A receptionist also can't list or open a draft.
+A receptionist also can't list or open a draft, and no route takes the number of requests for a ruling above 100.
 
 The compiler checks that no other route merges a timeline, that only the dentists' list reads the reason for a ruling, and that the page's own code stores nothing on the device.
 
@@ -44,12 +44,13 @@ These aren't proved, but a change that breaks one is refused. An instruction tha
 `stet test --thorough --scripts` runs the tests, some of them in Chromium.
 
 - All that the page draws, including the clock times, the charts and the print layout. A sheet's words are compared with a model, on generated libraries.
-- That Print sheet prints once, and doesn't if the server can't be reached, or if the sheet has changed or left the screen. The tests use a fake printer. The real one is proved to call the browser's print, but no test sees the dialog.
+- That Print sheet prints once, and doesn't if the server can't be reached, or if the sheet or its finishing time has changed or left the screen. The tests use a fake printer. The real one is proved to call the browser's print, but no test sees the dialog.
 - That making and printing a sheet saves nothing on the server or the device, that no request's address or body depends on the finishing time, and what a request for a ruling saves.
 - Which names are the same activity, and that a blank one is refused.
 - That an older library opens, with its rulings.
 - That an instruction, or a ruling's reason, is saved as it was entered.
-- Who may call what, apart from the above, and that no reply lets a receptionist or a visitor work out a draft's name, what it says, or the reason for a ruling.
+- Who may call what, apart from the above, and that no reply lets a receptionist or a visitor work out a draft's name, what it says, or the reason for a ruling. The exception is that a request keeps the name of a treatment that's then withdrawn.
+- That every link has an address, and that 100 requests are accepted.
 - Screens that are out of date, people who act at once, lost replies, crashes and restarts.
 
 ## Reading it
