@@ -3,14 +3,13 @@
 ## Open questions for the owner
 1. **Should the browser's own Print be blocked?** A desk that has lost its connection keeps its last sheet on the screen. If a dentist then reopens its ruling, Print sheet refuses, but Ctrl+P prints it, with no warning on the paper. That is a way to get a sheet with an unsettled contradiction. The alternative is to print only by the button, so that nothing can be printed in an outage. Please decide this before a release.
 2. **Should a doubtful finishing time get a warning?** It stays until Next patient is pressed, so the afternoon's patient can get the morning's time, and restrictions that end hours early. AM for PM does the same. Today only a small "That's 6 hours ago" shows it. The alternative is to warn of a time that's in the future or over an hour old, or to clear the desk after printing.
-3. **Should punctuation be ignored in an activity's name?** A straight and a curly apostrophe make two activities, and so does a final full stop, so their contradiction isn't found. Phones type the curly one unasked. The form only warns that the name is new.
-4. **Should a ruling's preview show the whole sheet?** "Together they will say" covers just the two instructions. In the samples it says to rinse until 72 hours, while the sheet says 7 days, because of the extraction's other instruction. The alternative is to preview all that both treatments say about the activity.
-5. **Should a request hide a treatment that has been withdrawn?** It shows reception the name that the treatment had when it was published, for up to 12 hours, though that's now a draft's. The alternative is to say "a withdrawn treatment", which makes it harder to tell which patient it was for.
+3. **Should a ruling's preview show the whole sheet?** "Together they will say" covers just the two instructions. In the samples it says to rinse until 72 hours, while the sheet says 7 days, because of the extraction's other instruction. The alternative is to preview all that both treatments say about the activity.
 
 ## Rules that must always hold
 Activities:
 - Two names are the same activity if they differ only in capitals, spaces, hyphens, dashes or invisible characters. But spaces, hyphens or dashes between two digits keep those digits apart.
 - A name with nothing else in it is refused as blank.
+- Any other punctuation makes another activity, even a curly apostrophe for a straight one or a final full stop. The form warns that such a name is new.
 - Different activities never contradict each other, and notes aren't compared.
 
 Sheets:
@@ -48,5 +47,5 @@ People:
 - A note is printed only for the hours in which its instruction stands, and one that two treatments share is printed once.
 - A sheet leaves the screen when its ruling is reopened, and Print sheet asks the server again first. It prints nothing if the server can't be reached, or if the sheet changes or leaves the screen meanwhile, even for a moment. A new finishing time is a change. The browser's own Print command prints whatever is on the screen.
 - Every contradiction is on the dentists' list. A request from reception puts its own first, and shows a banner to dentists who have the app open. No mail is sent.
-- A request saves its treatments, who asked and when. Anyone can clear it. It lapses after 12 hours, and is erased at the next request after that. Going back to its sheet always means entering the finishing time again.
+- A request saves its treatments, who asked and when. It keeps the names that they had then, even if one is withdrawn. Anyone can clear it. It lapses after 12 hours, and is erased at the next request after that. Going back to its sheet always means entering the finishing time again.
 - The practice can have 100 requests at once. Another is refused until one is cleared or lapses, unless it's for the same treatments as one of them.

@@ -8,6 +8,8 @@ test is_same_activity {
   "١٢", "١-٢"                                   => false
   "1-23", "12-3"                                => false
   "1.5 ml", "15 ml"                             => false
+  "Rinse", "Rinse."                             => false
+  "Baby's bottle", "Baby’s bottle"              => false
   "Rinse", "Rinses"                             => false
   "Café", "Cafe"                                => false
 }

@@ -171,6 +171,17 @@ fn desk_in_new_york() -> BrowserTab {
   tab
 }
 
+test "in the hour that's repeated, a time means the earlier of the two" {
+  play(() => {
+    _ = publish(dentist(), "Implant", [in_hours(:avoid, "Smoking", 0, 2)])
+    tab = desk_in_new_york()
+    tab.click("Implant")
+    tab.type("Date", "2027-11-07")
+    tab.type("Time", "01:30")
+    expect read(tab, ".rule") == ["Avoid Smoking until Sun Nov 7, 2:30 AM"]
+  })
+}
+
 test "a sheet says that the clocks change, even if they've changed back by its end" {
   play(() => {
     _ = publish(dentist(), "Implant", [in_hours(:do, "Flossing", 30 * 24, 300 * 24)])

@@ -84,6 +84,7 @@ test "a request follows its sheet, and there's none for a sheet that isn't held"
     expect ann.send(Server.requests.list())[0].progress is :waiting(_)
     lee.send(Server.treatments.set_published(as_seen(lee, cleaning), false))
     expect ann.send(Server.requests.list())[0].progress is :withdrawn
+    expect ann.send(Server.requests.list())[0].title == "Cleaning + Extraction"
     expect ann.send(asking) fails e and e.message.contains("has been withdrawn")
   })
 }
