@@ -14,9 +14,9 @@ import ./treatments { as_seen }
 
 with scenarios, test_tabs, Printer = FakePrinter {}
 
-data FakePrinter {}
+pub data FakePrinter {}
 
-FakePrinter is Printer {
+pub FakePrinter is Printer {
   fn print(self) {}
 }
 

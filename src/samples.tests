@@ -1,7 +1,26 @@
+import calls { Seen }
 import test_tabs { css }
-import server/scenarios
+import server/scenarios { TestClient }
 import ./main { dentist, play, receptionist }
-import ./treatments
+import ./rulings
+import ./treatments { as_seen }
+
+// Loads and publishes the samples, and rules for Tooth extraction against Deep cleaning.
+pub fn publish_samples(client: TestClient) {
+  client.send(Server.samples.load())
+  for it in client.send(Server.treatments.list()) { set_published(client, it.name, true) }
+  client.send(Server.rulings.decide(extraction_question(client), :avoid, ""))
+}
+
+pub fn set_published(client: TestClient, name: Str, is_published: Bool) {
+  id = client.send(Server.treatments.list()).filter(it => it.name == name)[0].id
+  client.send(Server.treatments.set_published(as_seen(client, id), is_published))
+}
+
+pub fn extraction_question(client: TestClient) -> Seen<rulings.Question> {
+  cases = client.send(Server.rulings.list())
+  Seen.of(cases.filter(it => it.to_avoid.treatment == "Tooth extraction")[0].question)
+}
 
 test "the samples are loaded once, as drafts" with scenarios, test_tabs {
   play(() => {
