@@ -20,7 +20,7 @@ pub FakePrinter is Printer {
   fn print(self) {}
 }
 
-const asking_again = "POST /_calls/sheets/make"
+pub const asking_again = "POST /_calls/sheets/make"
 
 // Gives the scene a desk that shows a sheet, a dentist, and Extraction's id.
 fn play_at_desk(scene: fn(BrowserTab, TestClient, Str)) {
