@@ -1,9 +1,8 @@
 # Notes
 
 ## Open questions for the owner
-1. **Should the browser's own Print be blocked?** A desk that has lost its connection keeps its last sheet on the screen. If a dentist then reopens its ruling, Print sheet refuses, but Ctrl+P prints it, with no warning on the paper. That is a way to get a sheet with an unsettled contradiction. The alternative is to print only by the button, so that nothing can be printed in an outage. Please decide this before a release.
-2. **Should a doubtful finishing time get a warning?** It stays until Next patient is pressed, so the afternoon's patient can get the morning's time, and restrictions that end hours early. AM for PM does the same. Today only a small "That's 6 hours ago" shows it. The alternative is to warn of a time that's in the future or over an hour old, or to clear the desk after printing.
-3. **Should a ruling's preview show the whole sheet?** "Together they will say" covers just the two instructions. In the samples it says to rinse until 72 hours, while the sheet says 7 days, because of the extraction's other instruction. The alternative is to preview all that both treatments say about the activity.
+1. **Should a doubtful finishing time get a warning?** It stays until Next patient is pressed, so the afternoon's patient can get the morning's time, and restrictions that end hours early. AM for PM does the same. Today only a small "That's 6 hours ago" shows it. The alternative is to warn of a time that's in the future or over an hour old, or to clear the desk after printing.
+2. **Should a ruling's preview show the whole sheet?** "Together they will say" covers just the two instructions. In the samples it says to rinse until 72 hours, while the sheet says 7 days, because of the extraction's other instruction. The alternative is to preview all that both treatments say about the activity.
 
 ## Rules that must always hold
 Activities:
@@ -18,6 +17,7 @@ Sheets:
 - An instruction is on the sheet for all of its hours, apart from those in which it lost a ruling. Nothing else is on it.
 - A losing instruction gives way only for the disputed hours, and a winning "do" cuts only the restriction that it beat.
 - Nobody gets a sheet while any contradiction between its treatments is unsettled. A circle of rulings is unsettled.
+- No sheet reaches paper unless the server confirmed it for that press of Print sheet, so nothing can be printed in an outage. Each press is good for one print dialog.
 - Nobody is asked anything about the patient. Sheets and finishing times are never saved, and a finishing time is never sent to the server.
 
 Instructions and rulings:
@@ -45,7 +45,8 @@ People:
 - Changing a note or renaming an activity counts as an edit. Saving an instruction unchanged, or renaming or withdrawing its treatment, doesn't.
 - Any dentist can change or take back a ruling, even one that's reopened or in a circle. Only the latest one is kept.
 - A note is printed only for the hours in which its instruction stands, and one that two treatments share is printed once.
-- A sheet leaves the screen when its ruling is reopened, and Print sheet asks the server again first. It prints nothing if the server can't be reached, or if the sheet changes or leaves the screen meanwhile, even for a moment. A new finishing time is a change. The browser's own Print command prints whatever is on the screen.
+- A sheet leaves the screen when its ruling is reopened, and Print sheet asks the server again first. It prints nothing if the server can't be reached, or if the sheet changes or leaves the screen meanwhile, even for a moment. A new finishing time is a change.
+- On the desk, the browser's own Print gives only the line "Use the Print sheet button to print a sheet." So does a press whose dialog doesn't open within 3 seconds, or whose sheet changes before the browser has laid it out. Other screens print as they look.
 - Every contradiction is on the dentists' list. A request from reception puts its own first, and shows a banner to dentists who have the app open. No mail is sent.
 - A request saves its treatments, who asked and when. It keeps the names that they had then, even if one is withdrawn. Anyone can clear it. It lapses after 12 hours, and is erased at the next request after that. Going back to its sheet always means entering the finishing time again.
 - The practice can have 100 requests at once. Another is refused until one is cleared or lapses, unless it's for the same treatments as one of them.

@@ -58,7 +58,6 @@ type Situation =
   | no_time
   | menu_open
   | offline
-  | signed_out
   | press_unanswered
   | press_failed
   | press_refused
@@ -81,11 +80,6 @@ fn arrange(tab: BrowserTab, lee: TestClient, situation: Situation) {
     :offline => {
       tab.set_network(:offline)
       wait(10s)
-    }
-    :signed_out => {
-      ann = lee.send(Server.people.list()).filter(it => it.name == "ann")[0]
-      lee.send(Server.people.set_disabled(ann.id, true))
-      expect becomes_true(30s, () => tab.is_visible("Your session has ended."))
     }
     :press_unanswered => {
       tab.set_network(:late_reply(1500ms), only: asking_again)
@@ -145,6 +139,16 @@ test "a sheet stays in its print dialog for as long as that's open" {
     tab.set_printing(true)
     wait(1m)
     expect tab.is_visible("Your aftercare") and not tab.is_visible(one_line)
+  })
+}
+
+test "once the session has ended, the paper has the form to sign in, and no sheet" {
+  play_with_samples((tab, lee) => {
+    ann = lee.send(Server.people.list()).filter(it => it.name == "ann")[0]
+    lee.send(Server.people.set_disabled(ann.id, true))
+    expect becomes_true(30s, () => tab.is_visible("Your session has ended."))
+    tab.set_printing(true)
+    expect tab.is_visible("Your session has ended.") and tab.texts(css(".paper")).is_empty()
   })
 }
 

@@ -259,6 +259,7 @@ test "the desk fits a phone, and only the sheet is printed" with test_tabs {
     expect tab.is_visible("Next patient")
       and tab.is_visible("Set to now")
       and tab.is_visible("Account menu")
+    tab.click("Print sheet")
     tab.set_printing(true)
     expect tab.is_visible("Your aftercare")
     for control in ["Next patient", "Set to now", "Account menu"] {

@@ -24,6 +24,10 @@ with Printer = BrowserPrinter {}
 claim before Printer.print() { Server.sheets.make returned :ready(_) }
 claim never uses Window.print except [Printer.print]
 
+// The same goes for laying the sheet out for paper, which nothing prints without.
+claim before printer.print_once() { Server.sheets.make returned :ready(_) }
+claim never uses Printer.print except [printer.print_once]
+
 // No screen's code keeps anything on the device. Stet keeps what's typed, unless a field says not
 // to.
 claim never uses Storage

@@ -13,6 +13,10 @@
   .blank { min-height: 10rem }
 }
 
+@media screen {
+  .only-on-paper { display: none }
+}
+
 @media print {
   .off-paper { display: none }
 }

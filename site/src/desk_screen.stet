@@ -10,7 +10,7 @@ import ./desk
 import ./holds { HeldNotice }
 import ./layout { Shell }
 import ./paper { Paper }
-import ./printer { Printer }
+import ./printer
 
 // How many times a sheet has changed on the screen, or left it. This is outside the screen, since a
 // press of Print sheet goes on waiting after that has gone.
@@ -29,7 +29,7 @@ view DeskScreen() at "/" in Shell {
     changes_at_press = @sheet_changes
     latest = await Server.sheets.make(desk.picked)
     is_still_shown = latest == shown and latest == @outcome and @sheet_changes == changes_at_press
-    if latest is :ready(_) and is_still_shown { return Printer.print() }
+    if latest is :ready(_) and is_still_shown { return printer.print_once() }
     Server.refresh()
     toasts.show(
       "The sheet has just changed or left the screen, so it wasn't printed. Look at it again.",
@@ -50,7 +50,10 @@ view DeskScreen() at "/" in Shell {
       </button>
     </div>
   </header>
-  <div class="desk">
+  if not printer.print_once.running {
+    <p class="only-on-paper">"Use the Print sheet button to print a sheet."</p>
+  }
+  <div class="desk" class.off-paper={not printer.print_once.running}>
     <div class="controls off-paper">
       <Picker treatments={@listed.filter(it => it.is_published)}/>
       <desk.FinishingTime/>
@@ -87,7 +90,10 @@ view WatchedPaper(sheet: Sheet, letterhead: Letterhead, finished: Moment) {
     run while not Server.session_ended
     restart on sheet, letterhead, finished
 
-    on_exit(() => { @sheet_changes += 1 })
+    on_exit(() => {
+      @sheet_changes += 1
+      printer.print_once.stop()
+    })
     await sleep(forever)
   }
 
