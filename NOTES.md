@@ -18,6 +18,7 @@ Sheets:
 - A losing instruction gives way only for the disputed hours, and a winning "do" cuts only the restriction that it beat.
 - Nobody gets a sheet while any contradiction between its treatments is unsettled. A circle of rulings is unsettled.
 - No sheet reaches paper unless the server confirmed it for that press of Print sheet, so nothing can be printed in an outage. Each press is good for one print dialog.
+- A desk that knows it's out of touch with the server shows no sheet, whatever messages are dismissed.
 - Nobody is asked anything about the patient. Sheets and finishing times are never saved, and a finishing time is never sent to the server.
 
 Instructions and rulings:
@@ -46,6 +47,7 @@ People:
 - Any dentist can change or take back a ruling, even one that's reopened or in a circle. Only the latest one is kept.
 - A note is printed only for the hours in which its instruction stands, and one that two treatments share is printed once.
 - A sheet leaves the screen when its ruling is reopened, and Print sheet asks the server again first. It prints nothing if the server can't be reached, or if the sheet changes or leaves the screen meanwhile, even for a moment. A new finishing time is a change.
+- A desk knows that it's out of touch once the page says that it couldn't be brought up to date, or a press of Print sheet gets no answer. A notice then takes the place of its sheet, or of its list of what's unsettled. The picks and the time stay, and the answer comes back by itself, without printing.
 - On the desk, the browser's own Print gives only the line "Use the Print sheet button to print a sheet." So does a press whose dialog doesn't open within 3 seconds, or whose sheet changes before the browser has laid it out. Other screens print as they look.
 - Every contradiction is on the dentists' list. A request from reception puts its own first, and shows a banner to dentists who have the app open. No mail is sent.
 - A request saves its treatments, who asked and when. It keeps the names that they had then, even if one is withdrawn. Anyone can clear it. It lapses after 12 hours, and is erased at the next request after that. Going back to its sheet always means entering the finishing time again.

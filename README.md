@@ -4,6 +4,8 @@ A dental practice's library of aftercare instructions. Dentists write what to do
 
 Contradictions are found by an activity's name. Two names are the same if they differ only in capitals, spaces, hyphens, dashes or invisible characters, except that "1-2" isn't "12". **Synonyms, plurals, misspellings and other punctuation aren't matched,** so "Rinse" and "Rinses" are two activities until a dentist joins them under Activities.
 
+Only Print sheet puts a sheet on paper, and it asks the server first, so nothing can be printed in an outage. A desk that's out of touch also takes its sheet off the screen. It notices a refused or disconnected line in about 3 seconds, but **a line that dies with no sign can go unnoticed for about 40 seconds,** and until then the screen may show a sheet that's out of date. A tab that's hidden only starts to check when it's shown again.
+
 ## Starting it
 
     ADMIN_EMAIL=you@example.com ADMIN_PASSWORD=… stet run --watch
@@ -46,6 +48,7 @@ These aren't proved, but a change that breaks one is refused. An instruction tha
 - All that the page draws, including the clock times, the charts and the print layout. A sheet's words are compared with a model, on generated libraries.
 - That Print sheet prints once, and doesn't if the server can't be reached, or if the sheet or its finishing time has changed or left the screen. The tests use a fake printer. The real one is proved to call the browser's print, but no test sees the dialog.
 - That the browser's own Print gives one line and no sheet on the desk, and that a press is good for one dialog. That relies on the browser saying when its dialog opens and closes, and has only been tried in Chromium on a computer.
+- That a desk which is out of touch shows no sheet until it has caught up. The 40 seconds are Stet's own figure.
 - That making and printing a sheet saves nothing on the server or the device, that no request's address or body depends on the finishing time, and what a request for a ruling saves.
 - Which names are the same activity, and that a blank one is refused.
 - That an older library opens, with its rulings.

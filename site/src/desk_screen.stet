@@ -6,6 +6,7 @@ import ../../src/requests
 import ../../src/sheets { Outcome, Sheet }
 import ../../src/treatments { Listed }
 import ./asking { AskButton, RequestList }
+import ./connection
 import ./desk
 import ./holds { HeldNotice }
 import ./layout { Shell }
@@ -21,13 +22,32 @@ view DeskScreen() at "/" in Shell {
   live letterhead = await Server.practice.letterhead()
   live asked = await Server.requests.list()
   live outcome = Server.sheets.make(desk.picked)
-  live is_ready = @outcome is some(:ready(_)) and desk.finished is not none
+  live is_ready =
+    @outcome is some(:ready(_)) and desk.finished is not none and not connection.is_lost
+
+  // The desk has caught up once the server gives the very answer that it has.
+  task catch_up {
+    run while connection.is_lost and not Server.session_ended
+
+    loop {
+      Server.refresh()
+      latest: Outcome? = await Server.sheets.make(desk.picked) catch _ { none }
+
+      // allow(stops-itself): all that's cut short is the sleep.
+      if latest is not none and latest == @outcome { connection.mark_caught_up() }
+      await sleep(2s)
+    }
+  }
 
   // This screen may be behind, so the server has the last word before anything is printed.
   fn print() {
     shown: Outcome? = copy @outcome
     changes_at_press = @sheet_changes
-    latest = await Server.sheets.make(desk.picked)
+    latest = await Server.sheets.make(desk.picked) catch error {
+      connection.mark_lost()
+      fail error
+    }
+
     is_still_shown = latest == shown and latest == @outcome and @sheet_changes == changes_at_press
     if latest is :ready(_) and is_still_shown { return printer.print_once() }
     Server.refresh()
@@ -63,6 +83,7 @@ view DeskScreen() at "/" in Shell {
       match (@outcome, desk.finished) {
         _
           if desk.picked.is_empty() => <Blank text="Pick the treatments, and their sheet will appear here."/>
+        _ if connection.is_lost => <OutOfTouchNotice/>
         (some(:ready(sheet)), some(finished)) => <WatchedPaper
           sheet={sheet}
           letterhead={@letterhead}
@@ -94,10 +115,22 @@ view WatchedPaper(sheet: Sheet, letterhead: Letterhead, finished: Moment) {
       @sheet_changes += 1
       printer.print_once.stop()
     })
+
     await sleep(forever)
   }
 
   <Paper sheet={sheet} letterhead={letterhead} finished={finished}/>
+}
+
+view OutOfTouchNotice() {
+  <div class="card stack" role="status">
+    <h2 class="row">
+      <Icon name={icons.wifi_off} class="warning"/>"This desk is out of touch with the server"
+    </h2>
+    <p>
+      "It may have missed a change by the dentist, so it can't show or print a sheet. Your treatments and time are kept, and the answer will appear here when the desk has caught up."
+    </p>
+  </div>
 }
 
 view Blank(text: Str) {

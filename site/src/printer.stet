@@ -24,20 +24,27 @@ pub action print_once() {
 
   // Some browsers return from printing at once, and others only when the dialog has closed. So
   // this is listening before it prints.
-  await race(() => Window.wait_for(["afterprint"]), () => give_up_unless_opened(), () => {
-    Printer.print()
-    await sleep(forever)
-  })
+  await race(
+    () => Window.wait_for(["afterprint"]),
+    () => give_up_unless_opened(),
+    () => {
+      Printer.print()
+      await sleep(forever)
+    },
+  )
 }
 
 fn give_up_unless_opened() {
-  has_opened = await race(() => {
-    await Window.wait_for(["beforeprint"])
-    true
-  }, () => {
-    await sleep(time_to_open)
-    false
-  })
+  has_opened = await race(
+    () => {
+      await Window.wait_for(["beforeprint"])
+      true
+    },
+    () => {
+      await sleep(time_to_open)
+      false
+    },
+  )
 
   if has_opened { await sleep(forever) }
 }
