@@ -1,0 +1,99 @@
+// A finishing time that may be the last patient's, or a slip of the hand.
+import test_tabs { BrowserTab, css }
+import server/scenarios { TestClient, becomes_true, wait }
+import ../site/src/printer { Printer }
+import ./main { dentist, play, receptionist }
+import ./printing { FakePrinter }
+import ./printout { printout }
+import ./samples { publish_samples, set_published }
+import ./sheets { read }
+
+with scenarios, test_tabs, Printer = FakePrinter {}
+
+// Gives the scene a desk on which a sample was picked at 9:00 AM, and a dentist.
+fn play_having_picked(treatment: Str, scene: fn(BrowserTab, TestClient)) {
+  play(() => {
+    lee = dentist()
+    publish_samples(lee)
+    tab = receptionist().open_tab("/")
+    tab.click(treatment)
+    scene(tab, lee)
+  })
+}
+
+fn warnings(tab: BrowserTab) -> List<Text> { read(tab, "[aria-label='Finished at'] .warning") }
+fn questions(tab: BrowserTab) -> List<Text> { read(tab, "dialog h2") }
+
+// A hidden tab doesn't follow changes, which makes a long wait cheap.
+fn leave_for(tab: BrowserTab, duration: Duration) {
+  tab.hide()
+  wait(duration)
+  tab.show()
+}
+
+test "a patient doesn't get the last patient's time because Next patient was forgotten" {
+  set_time_limit(120s)
+  play_having_picked("White filling", (tab, _) => {
+    leave_for(tab, 1h)
+    expect warnings(tab).is_empty()
+    wait(65s)
+    untouched = warnings(tab)
+    leave_for(tab, 59m)
+    tab.click("Root canal")
+    tab.click("White filling")
+    tab.click("Print sheet")
+    expect Printer.print never called
+    expect untouched == ["Check the time, since it's 1 hour and 1 minute behind the clock."]
+    expect questions(tab) == ["Did the treatment finish on Monday, March 1, 2027 at 9:00 AM?"]
+    tab.click("Cancel")
+    wait(5s)
+    expect Printer.print never called and not tab.screen().contains("it wasn't printed")
+    expect tab.value("Time") == "09:00" and tab.is_checked("Root canal")
+
+    tab.click("Set to now")
+    expect warnings(tab).is_empty()
+    tab.click("Print sheet")
+    expect Printer.print.calls.size == 1
+    expect printout(tab).contains("Avoid Hot food and drinks until Mon Mar 1, 1:00 PM")
+  })
+}
+
+test "a time is doubtful from 61 minutes either side of the clock" {
+  set_time_limit(120s)
+  play_having_picked("Root canal", (tab, _) => {
+    (typed, off) = each(
+      ("08:00", ""),
+      ("10:00", ""),
+      ("07:59", "1 hour and 1 minute behind"),
+      ("10:01", "1 hour and 1 minute ahead of"),
+      ("21:00", "12 hours ahead of"),
+    )
+    tab.type("Time", typed)
+    expect warnings(tab).join("")
+      == if off.is_empty() { "" } else { "Check the time, since it's {off} the clock." }
+    tab.click("Print sheet")
+    expect (questions(tab).size, Printer.print.calls.size)
+      == if off.is_empty() { (0, 1) } else { (1, 0) }
+  })
+}
+
+test "a yes prints the doubtful time once, and only if the server then agrees" {
+  set_time_limit(120s)
+  play_having_picked("Root canal", (tab, lee) => {
+    tab.type("Time", "07:00")
+    tab.click("Print sheet")
+    tab.click("Yes, print")
+    sheet = printout(tab)
+    expect sheet.starts_with("Your aftercare") and not sheet.contains("the clock")
+    expect sheet.contains("Finished Monday, March 1, 2027 at 7:00 AM")
+
+    wait(1s)
+    tab.click("Print sheet")
+    expect questions(tab).size == 1
+    set_published(lee, "Root canal", false)
+    wait(each(0s, 3s))
+    tab.click(each("Yes, print", "Cancel"))
+    wait(5s)
+    expect Printer.print.calls.size == 1
+  })
+}
