@@ -1,5 +1,6 @@
 // A finishing time that may be the last patient's, or a slip of the hand.
 import test_tabs { BrowserTab, css }
+import time
 import server/scenarios { TestClient, becomes_true, wait }
 import ../site/src/printer { Printer }
 import ./main { dentist, play, receptionist }
@@ -95,5 +96,69 @@ test "a yes prints the doubtful time once, and only if the server then agrees" {
     tab.click(each("Yes, print", "Cancel"))
     wait(5s)
     expect Printer.print.calls.size == 1
+  })
+}
+
+type Answer = yes | cancel | escape
+type Seconds = Int where 0 <= it <= 70
+type Slack = Int where -2 <= it <= 2
+
+table Distance | minutes: Int {
+  hour         | 60
+  none_at_all  | 0
+  half_a_day   | 720
+  day          | 1440
+}
+
+// Reception enters a time that's about this far from the clock, dawdles, and presses Print sheet.
+data Attempt {
+  keeps_time: Bool,
+  distance: Distance,
+  slack: Slack,
+  is_ahead: Bool,
+  before_press: Seconds,
+  before_answer: Seconds,
+  answer: Answer,
+}
+
+fn clock_minute() -> Int { Clock.now().ms() / 60_000 }
+
+test "a sheet is printed exactly when its time is within an hour at the press, or gets a yes" (
+  attempts: [Attempt; 4],
+) {
+  set_time_limit(120s)
+  play_having_picked("Root canal", (tab, _) => {
+    var entered = clock_minute(), expected = 0
+    for it in attempts {
+      if not it.keeps_time {
+        entered = clock_minute() + it.slack + it.distance.minutes * if it.is_ahead { 1 } else { -1 }
+        tab.type("Date", "{time.date(Moment.from_ms(entered * 60_000))}")
+        tab.type("Time", "{(entered / 60 % 24).zero_pad(2)}:{(entered % 60).zero_pad(2)}")
+      }
+
+      leave_for(tab, 1s * (1 + it.before_press))
+      is_doubtful = (entered - clock_minute()).abs() > 60
+      way = if entered > clock_minute() { "ahead of the clock" } else { "behind the clock" }
+      expect warnings(tab).count(text => text.contains(way)) == Int(is_doubtful)
+
+      finished = read(tab, ".finished")[0].replace("Finished ", "")
+      tab.click("Print sheet")
+      if is_doubtful {
+        leave_for(tab, 1s * it.before_answer)
+        expect questions(tab) == ["Did the treatment finish on {finished}?"]
+        expect Printer.print.calls.size == expected
+        match it.answer {
+          :yes => tab.click("Yes, print")
+          :cancel => tab.click("Cancel")
+          :escape => tab.press("escape")
+        }
+      }
+
+      is_printed = not is_doubtful or it.answer is :yes
+      expected += Int(is_printed)
+      expect Printer.print.calls.size == expected and questions(tab).is_empty()
+      paper = printout(tab)
+      expect paper.contains("Finished {finished}") == is_printed and not paper.contains("the clock")
+    }
   })
 }
