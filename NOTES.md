@@ -1,8 +1,7 @@
 # Notes
 
 ## Open questions for the owner
-1. **Should a doubtful finishing time get a warning?** It stays until Next patient is pressed, so the afternoon's patient can get the morning's time, and restrictions that end hours early. AM for PM does the same. Today only a small "That's 6 hours ago" shows it. The alternative is to warn of a time that's in the future or over an hour old, or to clear the desk after printing.
-2. **Should a ruling's preview show the whole sheet?** "Together they will say" covers just the two instructions. In the samples it says to rinse until 72 hours, while the sheet says 7 days, because of the extraction's other instruction. The alternative is to preview all that both treatments say about the activity.
+1. **Should a ruling's preview show the whole sheet?** "Together they will say" covers just the two instructions. In the samples it says to rinse until 72 hours, while the sheet says 7 days, because of the extraction's other instruction. The alternative is to preview all that both treatments say about the activity.
 
 ## Rules that must always hold
 Activities:
@@ -18,6 +17,7 @@ Sheets:
 - A losing instruction gives way only for the disputed hours, and a winning "do" cuts only the restriction that it beat.
 - Nobody gets a sheet while any contradiction between its treatments is unsettled. A circle of rulings is unsettled.
 - No sheet reaches paper unless the server confirmed it for that press of Print sheet, so nothing can be printed in an outage. Each press is good for one print dialog.
+- A sheet with a doubtful finishing time is never printed without a yes to that very time. A time is doubtful if it's more than 60 whole minutes before or after the device's clock.
 - A desk that knows it's out of touch with the server shows no sheet, whatever messages are dismissed.
 - Nobody is asked anything about the patient. Sheets and finishing times are never saved, and a finishing time is never sent to the server.
 
@@ -38,6 +38,7 @@ People:
 - An instruction that ends at hour 24 doesn't contradict one that starts then. If they agree, they become one.
 - Hours are elapsed time, shown in the device's time zone. If the clocks change during a sheet, it says so. A date that's more than 180 days after the visit has its year.
 - The finishing time follows the clock until a treatment is picked or a time is typed. A date that isn't today gets a warning, and is allowed. In the hour that's repeated when the clocks go back, a time means the earlier of the two, even if the clock filled it in.
+- A doubtful time gets a warning that says how far off it is and which way, even if nobody touches the desk. It's never on the paper. Print sheet judges the time at each press, and asks about a doubtful one before it asks the server. Cancelling changes nothing.
 - Treatments' names are the same if they differ only in capitals or extra spaces.
 - An instruction takes the spelling of its activity that's already in use. Renaming the activity changes that spelling.
 - A minus sign counts as a dash, and a blank braille cell as a space. A soft hyphen, a zero-width space or a pasted picture's placeholder counts as invisible, so it doesn't keep two digits apart.
@@ -46,7 +47,7 @@ People:
 - Changing a note or renaming an activity counts as an edit. Saving an instruction unchanged, or renaming or withdrawing its treatment, doesn't.
 - Any dentist can change or take back a ruling, even one that's reopened or in a circle. Only the latest one is kept.
 - A note is printed only for the hours in which its instruction stands, and one that two treatments share is printed once.
-- A sheet leaves the screen when its ruling is reopened, and Print sheet asks the server again first. It prints nothing if the server can't be reached, or if the sheet changes or leaves the screen meanwhile, even for a moment. A new finishing time is a change.
+- A sheet leaves the screen when its ruling is reopened, and Print sheet asks the server again first. It prints nothing if the server can't be reached, or if the sheet changes or leaves the screen after the press, even for a moment. A new finishing time is a change.
 - A desk knows that it's out of touch once the page says that it couldn't be brought up to date, or a press of Print sheet gets no answer. A notice then takes the place of its sheet, or of its list of what's unsettled. The picks and the time stay, and the answer comes back by itself, without printing.
 - On the desk, the browser's own Print gives only the line "Use the Print sheet button to print a sheet." So does a press whose dialog doesn't open within 3 seconds, or whose sheet changes before the browser has laid it out. Other screens print as they look.
 - Every contradiction is on the dentists' list. A request from reception puts its own first, and shows a banner to dentists who have the app open. No mail is sent.

@@ -28,6 +28,7 @@ Open http://127.0.0.1:8081 and sign in as that lead dentist. Under Treatments, w
 - Each stretch of doing or avoiding is given once, at its start, with its true end and just its own notes. No note is left out.
 - The steps are in order of time. One says that something ends exactly when the sheet stops saying anything about that activity.
 - The page's code only prints, or starts to lay a sheet out for paper, after the server has answered that press with a sheet. That it's the one on the screen, and that the styles keep it off the paper at other times, is only tested.
+- It also only prints after that press has found a time within 60 whole minutes of the clock, or has got a yes. That the time which was judged and asked about is the sheet's, and that the server is asked after the yes, is only tested.
 
 **Changes to the library:**
 - Every edit gives an instruction a higher revision, and a ruling is only made on, and only counts for, the current ones. So an edit reopens it.
@@ -48,6 +49,7 @@ These aren't proved, but a change that breaks one is refused. An instruction tha
 - All that the page draws, including the clock times, the charts and the print layout. A sheet's words are compared with a model, on generated libraries.
 - That Print sheet prints once, and doesn't if the server can't be reached, or if the sheet or its finishing time has changed or left the screen. The tests use a fake printer. The real one is proved to call the browser's print, but no test sees the dialog.
 - That the browser's own Print gives one line and no sheet on the desk, and that a press is good for one dialog. That relies on the browser saying when its dialog opens and closes, and has only been tried in Chromium on a computer.
+- The warning and the question about a doubtful finishing time, on generated times and delays.
 - That a desk which is out of touch shows no sheet until it has caught up. The 40 seconds are Stet's own figure.
 - That making and printing a sheet saves nothing on the server or the device, that no request's address or body depends on the finishing time, and what a request for a ruling saves.
 - Which names are the same activity, and that a blank one is refused.

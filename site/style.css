@@ -39,4 +39,7 @@ fieldset[name=code] { display: contents }
   @page { margin: 12mm }
   .shell > header, .toasts { display: none }
   .shell > main { padding: 0 }
+
+  /* The desk's question about a finishing time is never on the paper. */
+  .shell:has(.desk) ~ dialog { display: none }
 }

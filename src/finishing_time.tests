@@ -4,7 +4,7 @@ import time
 import server/scenarios { TestClient, becomes_true, wait }
 import ../site/src/printer { Printer }
 import ./main { dentist, play, receptionist }
-import ./printing { FakePrinter }
+import ./printing { FakePrinter, asking_again }
 import ./printout { printout }
 import ./samples { publish_samples, set_published }
 import ./sheets { read }
@@ -95,6 +95,19 @@ test "a yes prints the doubtful time once, and only if the server then agrees" {
     wait(each(0s, 3s))
     tab.click(each("Yes, print", "Cancel"))
     wait(5s)
+    expect Printer.print.calls.size == 1
+  })
+}
+
+test "the server is asked after the yes" {
+  play_having_picked("Root canal", (tab, _) => {
+    tab.type("Time", "07:00")
+    tab.click("Print sheet")
+    wait(3s)
+    tab.set_network(:late_request(1s), only: asking_again)
+    tab.click("Yes, print")
+    expect Printer.print never called
+    wait(2s)
     expect Printer.print.calls.size == 1
   })
 }

@@ -57,6 +57,8 @@ type Situation =
   | held
   | no_time
   | menu_open
+  | question_open
+  | question_cancelled
   | offline
   | press_unanswered
   | press_failed
@@ -77,6 +79,11 @@ fn arrange(tab: BrowserTab, lee: TestClient, situation: Situation) {
     }
     :no_time => tab.type("Time", "")
     :menu_open => tab.click("Account menu")
+    :question_open | :question_cancelled => {
+      tab.type("Time", "07:00")
+      tab.click("Print sheet")
+      if situation is :question_cancelled { tab.click("Cancel") }
+    }
     :offline => {
       tab.set_network(:offline)
       wait(10s)

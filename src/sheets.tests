@@ -292,6 +292,7 @@ test "neither a sheet nor its finishing time is saved, logged or kept on the dev
     tab.type("Date", "2026-12-31")
     tab.type("Time", "23:17")
     tab.click("Print sheet")
+    tab.click("Yes, print")
     tab.hide()
     wait(10s)
     expect scenarios.stored_rows() == rows and rows.any(row => row.value.contains("Rinsing"))

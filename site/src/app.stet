@@ -2,11 +2,13 @@
 // import that file here.
 import calls { CallError }
 import site
+import widgets/dialog
 import ../../src/sheets
 import ./layout { Layout }
 import ./account_screen
 import ./activities_screen
 import ./desk_screen
+import ./doubts
 import ./library_screen
 import ./people_screen
 import ./practice_screen
@@ -27,6 +29,11 @@ claim never uses Window.print except [Printer.print]
 // The same goes for laying the sheet out for paper, which nothing prints without.
 claim before printer.print_once() { Server.sheets.make returned :ready(_) }
 claim never uses Printer.print except [printer.print_once]
+
+// That press found its finishing time near the clock, or else got a yes.
+claim before printer.print_once() {
+  doubts.is_doubtful returned false or dialog.confirm returned true
+}
 
 // No screen's code keeps anything on the device. Stet keeps what's typed, unless a field says not
 // to.

@@ -46,6 +46,7 @@ fn requests_for(date: Str, time: Str) -> List<Text> {
   tab.type("Time", time)
   expect tab.is_visible("Your aftercare")
   tab.click("Print sheet")
+  if date != "2027-03-01" { tab.click("Yes, print") }
   tab.click("Cleaning")
   tab.click("Tell the dentist a patient is waiting")
   wait(30s)

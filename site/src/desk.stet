@@ -2,6 +2,7 @@
 import locale
 import time
 import widgets/relative_time { RelativeTime }
+import ./doubts
 import ./layout { Field }
 
 pub var picked: List<Text> = []
@@ -47,14 +48,19 @@ pub fn return_to(treatment_ids: [Text]) {
   @finish_time = none
 }
 
+// It's a third of a minute, so that a tick comes just as the clock's minute changes.
+const tick = 20s
+
 pub view FinishingTime() {
-  var today = locale.local_date(Clock.now())
+  var now = Clock.now()
 
   task follow_clock {
+    restart on @finished
+
     loop {
-      @today = locale.local_date(Clock.now())
+      @now = Clock.now()
       if @is_following_clock { finish_now() }
-      await sleep(20s)
+      await sleep(tick - Duration.from_ms(@now.ms().floor_mod(tick.ms())))
     }
   }
 
@@ -80,8 +86,14 @@ pub view FinishingTime() {
       />
     </div>
     if @finished is some(finished) {
-      <small class="muted">"That's " <RelativeTime at={finished}/> "."</small>
-      if @finish_date != @today {
+      if doubts.is_doubtful(finished, @now) {
+        <p class="alert warning" role="status">
+          "Check the time, since it's {doubts.how_far_off(finished, @now)}."
+        </p>
+      } else {
+        <small class="muted">"That's " <RelativeTime at={finished}/> "."</small>
+      }
+      if @finish_date != locale.local_date(@now) {
         <p class="alert warning">"Check the date, since it isn't today's."</p>
       }
     }

@@ -8,6 +8,7 @@ import ../../src/treatments { Listed }
 import ./asking { AskButton, RequestList }
 import ./connection
 import ./desk
+import ./doubts
 import ./holds { HeldNotice }
 import ./layout { Shell }
 import ./paper { Paper }
@@ -43,6 +44,8 @@ view DeskScreen() at "/" in Shell {
   fn print() {
     shown: Outcome? = copy @outcome
     changes_at_press = @sheet_changes
+    finished = desk.finished else return
+    if not await doubts.may_print(finished) { return }
     latest = await Server.sheets.make(desk.picked) catch error {
       connection.mark_lost()
       fail error
