@@ -1,7 +1,8 @@
 # Notes
 
 ## Open questions for the owner
-1. **Should a ruling's preview show the whole sheet?** "Together they will say" covers just the two instructions. In the samples it says to rinse until 72 hours, while the sheet says 7 days, because of the extraction's other instruction. The alternative is to preview all that both treatments say about the activity.
+1. **Should a ruling's preview repeat the sheet's notes?** It gives the hours of doing and avoiding, and each choice quotes only its own instruction's note. The ticket asks for all that the sheet says about the activity, but also for Flossing's previews to stay as they were, and those have notes. The alternative is to list each note under its hours.
+2. **Which hours does a circle leave "Still to settle"?** Today it's all the hours of each contradiction in the circle, which are those that the desk lists as held, since changing any of those rulings could change them. The alternative is only the hours in which all four instructions apply.
 
 ## Rules that must always hold
 Activities:
@@ -24,6 +25,7 @@ Sheets:
 Instructions and rulings:
 - Editing either instruction reopens the ruling, even if it's then changed back.
 - A dentist rules only on the instructions as they saw them, and never overwrites a colleague's ruling unseen.
+- Where two treatments have a sheet, the preview of their saved ruling has exactly that sheet's hours of doing and avoiding the activity.
 - A treatment never contradicts itself. If an older library has one that does, under two spellings, it gets no sheet until a dentist edits or deletes one of the two. It's on the dentists' list, but can't be ruled on, and a saved ruling on it would count for nothing.
 - A treatment that reception can pick has at least one instruction.
 
@@ -45,6 +47,7 @@ People:
 - An older library opens unchanged, even with several spellings of one activity or a name that's now blank. A treatment shows its names as they were saved, and a sheet uses the oldest spelling among its own instructions. The activity is listed once, under its oldest spelling, which new instructions take. A blank name has to be replaced when its instruction is next saved.
 - A treatment starts as a draft, and has to be withdrawn before it's deleted. An edit to a published one applies at once. A draft's contradictions can be settled before it's published.
 - Changing a note or renaming an activity counts as an edit. Saving an instruction unchanged, or renaming or withdrawing its treatment, doesn't.
+- Each choice of a ruling previews a sheet of just its two treatments once that choice is saved, with their other instructions and current rulings, and with a draft taken as published. Hours that another contradiction or a circle would leave in dispute are "Still to settle", and neither do nor avoid. The form says that other treatments aren't counted.
 - Any dentist can change or take back a ruling, even one that's reopened or in a circle. Only the latest one is kept.
 - A note is printed only for the hours in which its instruction stands, and one that two treatments share is printed once.
 - A sheet leaves the screen when its ruling is reopened, and Print sheet asks the server again first. It prints nothing if the server can't be reached, or if the sheet changes or leaves the screen after the press, even for a moment. A new finishing time is a change.

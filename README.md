@@ -52,6 +52,7 @@ These aren't proved, but a change that breaks one is refused. An instruction tha
 - The warning and the question about a doubtful finishing time, on generated times and delays.
 - That a desk which is out of touch shows no sheet until it has caught up. The 40 seconds are Stet's own figure.
 - That making and printing a sheet saves nothing on the server or the device, that no request's address or body depends on the finishing time, and what a request for a ruling saves.
+- That the form draws each choice's preview as the server sent it. What it shows is compared with a model, on generated libraries.
 - Which names are the same activity, and that a blank one is refused.
 - That an older library opens, with its rulings.
 - That an instruction, or a ruling's reason, is saved as it was entered.
@@ -60,7 +61,7 @@ These aren't proved, but a change that breaks one is refused. An instruction tha
 - Screens that are out of date, people who act at once, lost replies, crashes and restarts.
 
 ## Reading it
-Start with share/names.stet, share/advice.stet, src/contradictions.stet and src/timeline.stet, which are the pure rules. share/tracks.stet says what the server promises the page about a timeline, and site/src/steps.stet goes on from there. src/state.stet has the saved data and what every change must obey, and src/access.stet says who sees what. The other files in src/ export what the screens in site/src/ call. After changing a saved type, run `stet accept`.
+Start with share/names.stet, share/advice.stet, src/contradictions.stet and src/timeline.stet, which are the pure rules. share/tracks.stet says what the server promises the page about a timeline, and site/src/steps.stet goes on from there. src/previews.stet uses the same merge for a ruling's preview. src/state.stet has the saved data and what every change must obey, and src/access.stet says who sees what. The other files in src/ export what the screens in site/src/ call. After changing a saved type, run `stet accept`.
 
 The page uses Stet's look, data tables, dialogs, tabs, menus, toasts, tooltips and combobox. It leaves MultiSelect: the desk has checkboxes, since a small practice's treatments can all be in view, one click each. Stet has no part for charts, so site/src/chart.stet draws them.
 

@@ -14,6 +14,7 @@ import server/private_rows
 import server/saved_state
 import ./access
 import ./people
+import ./previews
 import ./routes
 import ./rulings
 import ./sheets
@@ -26,6 +27,7 @@ claim never uses access.reason except [rulings.list]
 
 // No route can make a timeline that the claims about sheets don't cover.
 claim never uses timeline.merge except [sheets.outcome]
+claim never uses timeline.joined_spans except [sheets.outcome, previews.choices]
 
 fn main() {
   system.private_file_modes()  // so that this machine's other users can't read what it saves

@@ -1,6 +1,6 @@
 // What a dentist is shown that each ruling would put on the sheet.
 import calls { Seen }
-import test_tabs { BrowserTab, css }
+import test_tabs { BrowserTab, css, role }
 import server/scenarios { TestClient, becomes_true }
 import ../share/advice { Instruction, Stance }
 import ../share/spans { hours }
@@ -8,7 +8,7 @@ import ../share/wording
 import ./instructions { Details, in_hours, instructions_of, rewrite }
 import ./main { dentist, play }
 import ./rulings { Case }
-import ./samples { set_published }
+import ./samples { publish_samples, set_published }
 import ./treatments { as_seen, publish }
 
 with scenarios, test_tabs
@@ -64,6 +64,23 @@ test "hours that another contradiction disputes are still to settle, until it ha
     expect previews_in(tab, first) == [
       "Do for the first 4 days",
       "Avoid for the first 24 hours, Do from 24 hours to 4 days after",
+    ]
+  })
+}
+
+test "a saved ruling's review shows its sheet's hours, and what the other choice would give" {
+  play(() => {
+    lee = dentist()
+    publish_samples(lee)
+    tab = lee.open_tab("/")
+    for name in ["Deep cleaning", "Tooth extraction"] { tab.click(name) }
+    expect tab.is_visible(role(:img, "Avoid: Salt-water rinses, for the first 24 hours"))
+    expect tab.is_visible(role(:img, "Do: Salt-water rinses, from 24 hours to 7 days after"))
+    tab.visit("/rulings?show=settled")
+    tab.click("Review Salt-water rinses: Tooth extraction over Deep cleaning")
+    expect previews_in(tab, "dialog") == [
+      "Avoid for the first 2 hours, Do from 2 hours to 7 days after",
+      "Avoid for the first 24 hours, Do from 24 hours to 7 days after",
     ]
   })
 }

@@ -7,6 +7,7 @@ import ./activities
 import ./instructions
 import ./people
 import ./practice
+import ./previews
 import ./requests
 import ./reset
 import ./rulings
@@ -29,6 +30,7 @@ pub fn add(edit router: backend.Router) {
   instructions.add_routes(edit router)
   people.add_routes(edit router)
   practice.add_routes(edit router)
+  previews.add_routes(edit router)
   requests.add_routes(edit router)
   reset.add_routes(edit router)
   rulings.add_routes(edit router)

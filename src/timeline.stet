@@ -186,7 +186,7 @@ fn track_for(rulings: Rulings, all: [Instruction], activity: Activity, stance: S
 }
 
 // The times at which any of `sources` stands.
-fn joined_spans(rulings: Rulings, all: [Instruction], sources: [Instruction]) -> List<Span> {
+pub fn joined_spans(rulings: Rulings, all: [Instruction], sources: [Instruction]) -> List<Span> {
   claim every minute: Int {
     covers(result, minute) == (any it in sources { stands(rulings, all, it, minute) })
   }

@@ -2,9 +2,10 @@
 import calls
 import locale
 import widgets/toasts
-import ../../share/advice { Instruction }
-import ../../share/spans
+import ../../share/advice { Stance }
+import ../../share/spans { Span }
 import ../../share/wording
+import ../../src/previews { Preview }
 import ../../src/rulings { Case, Side }
 import ./chart { Bar, Chart, StanceBadge }
 import ./layout { Field }
@@ -20,6 +21,7 @@ pub fn ranked_sides(case: Case) -> (Side, Side) {
 
 pub view CaseForm(case: Case, is_urgent: Bool = false, children: view(), on.done) {
   live decision = calls.deciding_on(case.question)
+  live choices = Server.previews.choices(case.to_do.instruction.id, case.to_avoid.instruction.id)
   live sides: List<Side> = [case.to_do, case.to_avoid]
   live title =
     "{case.to_do.instruction.activity}: {case.to_do.treatment} and {case.to_avoid.treatment}"
@@ -45,9 +47,15 @@ pub view CaseForm(case: Case, is_urgent: Bool = false, children: view(), on.done
       })}
     />
     <div class="sides" role="radiogroup" aria-label="Which wins?">
-      <Choice side={case.to_do} rival={case.to_avoid.instruction}/>
-      <Choice side={case.to_avoid} rival={case.to_do.instruction}/>
+      <Choice side={case.to_do} preview={@choices?.if_do_wins}/>
+      <Choice side={case.to_avoid} preview={@choices?.if_avoid_wins}/>
     </div>
+    <small class="muted">
+      {
+        @choices.failure?.message
+          else "That's for a sheet of just these two. Other treatments aren't counted."
+      }
+    </small>
     <div class="verdict">
       <Field
         label="Reason"
@@ -120,7 +128,7 @@ view History(case: Case) {
   </div>
 }
 
-view Choice(side: Side, rival: Instruction) {
+view Choice(side: Side, preview: Preview?) {
   live instruction = side.instruction
 
   <label class="choice">
@@ -150,17 +158,30 @@ view Choice(side: Side, rival: Instruction) {
         </small>
       }
       <small class="outcome-title">"Together they will say"</small>
-      for i, bar in outcome(@instruction, rival) key i {
-        <span class="outcome"><StanceBadge stance={bar.stance}/>" {wording.during(bar.span)}"</span>
+      if preview is some(known) {
+        for i, (stance, span) in in_order(known) key i {
+          <span class="outcome">
+            if stance is some(settled) {
+              <StanceBadge stance={settled}/>
+            } else {
+              <span class="badge warning">"Still to settle"</span>
+            }
+            " {wording.during(span)}"
+          </span>
+        }
+      } else {
+        <span class="muted">"Not worked out yet"</span>
       }
     </span>
   </label>
 }
 
-// The winner keeps all of its hours, and the loser keeps the rest of its own.
-fn outcome(winner: Instruction, loser: Instruction) -> List<Bar> {
-  var bars = spans.without([loser.span], winner.span)
-    .map(span => Bar { label: loser.activity, stance: loser.stance, span })
-  bars.push(Bar { label: winner.activity, stance: winner.stance, span: winner.span })
-  bars.sorted_by(bar => bar.span.from)
+// Hours that are still to settle have no stance.
+fn in_order(preview: Preview) -> List<(Stance?, Span)> {
+  var stretches = List<(Stance?, Span)>()
+  for span in preview.to_do { stretches.push((:do, span)) }
+  for span in preview.to_avoid { stretches.push((:avoid, span)) }
+  for span in preview.to_settle { stretches.push((none, span)) }
+
+  stretches.sorted_by(it => it.1.from)
 }
