@@ -30,6 +30,11 @@ Open http://127.0.0.1:8081 and sign in as that lead dentist. Under Treatments, w
 - The page's code only prints, or starts to lay a sheet out for paper, after the server has answered that press with a sheet. That it's the one on the screen, and that the styles keep it off the paper at other times, is only tested.
 - It also only prints after that press has found a time within 60 whole minutes of the clock, or has got a yes. That the time which was judged and asked about is the sheet's, and that the server is asked after the yes, is only tested.
 
+**The preview that the server sends for each choice of a ruling:**
+- It's made from all that the two treatments say about the activity, drafts or not, and from the saved rulings with that choice in its place.
+- The hours of each contradiction that would be left unsettled are still to settle, and neither do nor avoid. The other hours have just the instructions that stand.
+- Where the two treatments have a sheet, the preview of their saved ruling has exactly that sheet's hours of doing and avoiding the activity, and nothing still to settle.
+
 **Changes to the library:**
 - Every edit gives an instruction a higher revision, and a ruling is only made on, and only counts for, the current ones. So an edit reopens it.
 - A dentist can rule on a contradiction between two treatments, or take its ruling back, exactly when they send both instructions, and the id of any ruling on them, as those are now saved. The saved winner is the one that they sent, and no other ruling changes. That the form sends what the dentist saw and chose is only tested.
@@ -38,7 +43,7 @@ Open http://127.0.0.1:8081 and sign in as that lead dentist. Under Treatments, w
 
 A receptionist also can't list or open a draft, and no route takes the number of requests for a ruling above 100.
 
-The compiler checks that no other route merges a timeline, that only the dentists' list reads the reason for a ruling, and that the page's own code stores nothing on the device.
+The compiler checks that no other route merges a timeline or a preview, that only the dentists' list reads the reason for a ruling, and that the page's own code stores nothing on the device.
 
 ## What's checked on every save
 These aren't proved, but a change that breaks one is refused. An instruction that's added or edited doesn't contradict its own treatment, a published treatment has an instruction, an activity doesn't gain another spelling, a deleted instruction leaves no ruling, a ruling that replaces another has a different id, and nobody asks for a ruling in someone else's name.

@@ -1,16 +1,34 @@
 // What a sheet of just two treatments would say about one activity, after each ruling that a
 // dentist could make. It's a query of its own, since the list may have thousands of cases.
 import server/backend { Staff }
-import ../share/advice { Instruction, Stance }
-import ../share/spans { Span }
-import ./contradictions { Contradiction, Ruling, Rulings }
+import ../share/advice { Instruction, Stance, is_group }
+import ../share/names { is_same_activity }
+import ../share/spans { Span, covers }
+import ../share/tracks { Track, says }
+import ./contradictions { Contradiction, Pair, Ruling, Rulings, all_are_ruled, beats, has_circle }
+import ./sheets
 import ./state { State }
-import ./timeline
+import ./timeline { stands }
 
 pub data Preview { to_do: List<Span>, to_avoid: List<Span>, to_settle: List<Span> }
 pub data Choices { if_do_wins: Preview, if_avoid_wins: Preview }
 
 export query choices(_: Staff, db: State, do_id: Text, avoid_id: Text) -> Choices {
+  claim succeeds
+    == (db.instructions.row(do_id) is not none and db.instructions.row(avoid_id) is not none)
+  claim if succeeds
+      and db.instructions.row(do_id) is some(to_do)
+      and db.instructions.row(avoid_id) is some(to_avoid) {
+    identical(result.if_do_wins, once_saved(db, Ruling {
+      about: Contradiction { to_do, to_avoid },
+      winner: :do,
+    }))
+      and identical(result.if_avoid_wins, once_saved(db, Ruling {
+        about: Contradiction { to_do, to_avoid },
+        winner: :avoid,
+      }))
+  }
+
   about = Contradiction { to_do: db.instruction(do_id), to_avoid: db.instruction(avoid_id) }
   Choices {
     if_do_wins: once_saved(db, Ruling { about, winner: :do }),
@@ -20,24 +38,80 @@ export query choices(_: Staff, db: State, do_id: Text, avoid_id: Text) -> Choice
 
 // It doesn't ask whether the treatments are published.
 fn once_saved(db: State, ruling: Ruling) -> Preview {
-  var rulings = db.all_rulings()
-  rulings[ruling.about.pair()] = ruling
-  Preview(rulings, db.all_instructions().filter(it => bears_on(it, ruling.about)))
+  // So the claims of those three are true of it.
+  claim identical(result, Preview(rulings_with(db, ruling), instructions_for(db, ruling.about)))
+
+  Preview(rulings_with(db, ruling), instructions_for(db, ruling.about))
 }
 
-fn bears_on(instruction: Instruction, about: Contradiction) -> Bool {
-  Instruction { treatment_id, .. } = instruction
-  (treatment_id == about.to_do.treatment_id or treatment_id == about.to_avoid.treatment_id)
-    and instruction.is_about(about.to_do.activity)
+fn rulings_with(db: State, ruling: Ruling) -> Rulings {
+  claim every pair: Pair {
+    result.get(pair)
+      == if pair == ruling.about.pair() { some(ruling) } else { db.rulings.row(pair)?.ruling }
+  }
+
+  var rulings = db.all_rulings()
+  rulings[ruling.about.pair()] = ruling
+  rulings
+}
+
+// All that the two treatments say about the activity.
+fn instructions_for(db: State, about: Contradiction) -> List<Instruction> {
+  claim every it: Instruction {
+    result.has(it)
+      == (db.saved_instructions().has(it)
+        and is_party(it.treatment_id, about)
+        and it.is_about(about.to_do.activity))
+  }
+
+  db.all_instructions()
+    .filter(it => is_party(it.treatment_id, about) and it.is_about(about.to_do.activity))
+}
+
+fn is_party(treatment_id: Str, about: Contradiction) -> Bool {
+  treatment_id == about.to_do.treatment_id or treatment_id == about.to_avoid.treatment_id
+}
+
+spec fn is_disputed(rulings: Rulings, related: [Instruction], minute: Int) -> Bool {
+  any about: Contradiction {
+    about.is_pending(rulings, related)
+      and about.to_do.span.has(minute)
+      and about.to_avoid.span.has(minute)
+  }
+}
+
+spec fn is_advised(rulings: Rulings, related: [Instruction], stance: Stance, minute: Int) -> Bool {
+  any it in related { it.stance == stance and stands(rulings, related, it, minute) }
+}
+
+// Disputed minutes are still to settle and nothing else, and the rest have whatever stands.
+spec fn Preview.is_exact(self, rulings: Rulings, related: [Instruction]) -> Bool {
+  every minute: Int {
+    is_open = is_disputed(rulings, related, minute)
+    covers(@to_settle, minute) == is_open
+      and covers(@to_do, minute) == (not is_open and is_advised(rulings, related, :do, minute))
+      and covers(@to_avoid, minute)
+        == (not is_open and is_advised(rulings, related, :avoid, minute))
+  }
 }
 
 fn Preview.new(rulings: Rulings, related: [Instruction]) -> Preview {
-  to_settle = spans.union(contradictions.unsettled(rulings, related).map(it => it.span()))
+  claim result.is_exact(rulings, related)
+
+  to_settle = disputed_spans(rulings, related)
   Preview {
     to_do: settled_spans(rulings, related, :do, to_settle),
     to_avoid: settled_spans(rulings, related, :avoid, to_settle),
     to_settle,
   }
+}
+
+fn disputed_spans(rulings: Rulings, related: [Instruction]) -> List<Span> {
+  claim every minute: Int {
+    covers(result, minute) == is_disputed(rulings, related, minute)
+  }
+
+  spans.union(contradictions.unsettled(rulings, related).map(it => it.span()))
 }
 
 fn settled_spans(
@@ -46,8 +120,100 @@ fn settled_spans(
   stance: Stance,
   to_settle: [Span],
 ) -> List<Span> {
+  claim every minute: Int {
+    covers(result, minute)
+      == (is_advised(rulings, related, stance, minute) and not covers(to_settle, minute))
+  }
+
   var left = timeline.joined_spans(rulings, related, related.filter(it => it.stance == stance))
   for span in to_settle { left = spans.without(left, span) }
 
   left
+}
+
+spec fn Preview.agrees_with(self, tracks: [Track], activity: Str) -> Bool {
+  every minute: Int {
+    not covers(@to_settle, minute)
+      and covers(@to_do, minute) == says(tracks, activity, :do, minute)
+      and covers(@to_avoid, minute) == says(tracks, activity, :avoid, minute)
+  }
+}
+
+// Where two treatments have a sheet, the preview of their saved ruling has just that sheet's hours.
+pub proof fn agrees_with_sheet(db: State, ruling: Ruling, treatment_ids: [Text]) {
+  require db.rulings.row(ruling.about.pair())?.ruling == ruling
+  require every id: Text {
+    treatment_ids.has(id)
+      == (id == ruling.about.to_do.treatment_id or id == ruling.about.to_avoid.treatment_id)
+  }
+
+  claim if sheets.outcome(db, treatment_ids) returns :ready(sheet)
+      and once_saved(db, ruling) returns preview {
+    preview.agrees_with(sheet.tracks, ruling.about.to_do.activity)
+  }
+
+  if sheets.outcome(db, treatment_ids) returns :ready(sheet)
+      and once_saved(db, ruling) returns preview {
+    (previewed, related) = (rulings_with(db, ruling), instructions_for(db, ruling.about))
+    (saved, chosen) = (db.all_rulings(), sheets.chosen_instructions(db, treatment_ids))
+    one_activity_agrees(
+      preview, previewed, related, sheet.tracks, saved, chosen, ruling.about.to_do.activity,
+    )
+  }
+}
+
+proof fn one_activity_agrees(
+  preview: Preview,
+  previewed: Rulings,
+  related: [Instruction],
+  tracks: [Track],
+  saved: Rulings,
+  chosen: [Instruction],
+  activity: Str,
+) {
+  require preview.is_exact(previewed, related) and timeline.is_faithful(tracks, saved, chosen)
+  require all_are_ruled(saved, chosen) and not has_circle(saved, chosen)
+  require is_group(related, chosen, activity)
+  require every pair: Pair { previewed.get(pair) == saved.get(pair) }
+  claim preview.agrees_with(tracks, activity)
+
+  prove every a: Instruction {
+    every b: Instruction { beats(previewed, a, b) == beats(saved, a, b) }
+  }
+
+  prove every about: Contradiction { not about.is_pending(previewed, related) }
+  prove every it in related {
+    every minute: Int {
+      stands(previewed, related, it, minute) == stands(saved, chosen, it, minute)
+    }
+  }
+
+  prove every stance: Stance {
+    every minute: Int {
+      if is_advised(previewed, related, stance, minute) { says(tracks, activity, stance, minute) }
+    }
+  }
+
+  prove every track in tracks {
+    every it in chosen {
+      if is_same_activity(track.activity, activity) and it.is_about(track.activity) {
+        related.has(it)
+      }
+    }
+  }
+
+  prove every track in tracks {
+    every minute: Int {
+      if is_same_activity(track.activity, activity) and covers(track.spans, minute) {
+        is_advised(previewed, related, track.stance, minute)
+      }
+    }
+  }
+
+  prove every minute: Int { not covers(preview.to_settle, minute) }
+  prove every stance: Stance {
+    every minute: Int {
+      is_advised(previewed, related, stance, minute) == says(tracks, activity, stance, minute)
+    }
+  }
 }

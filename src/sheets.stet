@@ -116,7 +116,7 @@ fn instructions_for(db: State, treatment_ids: [Text]) -> List<Instruction> {
   db.all_instructions().filter(it => treatment_ids.has(it.treatment_id))
 }
 
-spec fn chosen_instructions(db: State, treatment_ids: [Text]) -> [Instruction] {
+pub spec fn chosen_instructions(db: State, treatment_ids: [Text]) -> [Instruction] {
   db.saved_instructions().filter(it => treatment_ids.has(it.treatment_id))
 }
 
