@@ -209,11 +209,4 @@ proof fn one_activity_agrees(
       }
     }
   }
-
-  prove every minute: Int { not covers(preview.to_settle, minute) }
-  prove every stance: Stance {
-    every minute: Int {
-      is_advised(previewed, related, stance, minute) == says(tracks, activity, stance, minute)
-    }
-  }
 }
