@@ -2,19 +2,21 @@
 import json { Json }
 import ../share/advice { ByActivity, Instruction, Stance, is_group }
 import ../share/spans { Span }
+import ../share/visits { Order }
 
-pub data Contradiction { to_do: Instruction, to_avoid: Instruction }
+// Two instructions that disagree, as a dentist rules on them. Each order of visits has its own.
+pub data Contradiction { to_do: Instruction, to_avoid: Instruction, order: Order = :one_visit }
 
 pub Contradiction is Json
 
-// The two instructions' ids, which stay the same through any edit.
-pub type Pair = (Text, Text)
+// The two instructions' ids and the name of their Order, which stay the same through any edit.
+pub type Pair = (Text, Text, Text)
 
-pub fn Contradiction.pair(self) -> Pair { (@to_do.id, @to_avoid.id) }
+pub fn Contradiction.pair(self) -> Pair { (@to_do.id, @to_avoid.id, @order.name) }
 
 // Only an older library has one of these, under two spellings. It needs an edit, and not a ruling.
 pub fn Contradiction.is_in_one_treatment(self) -> Bool {
-  @to_do.treatment_id == @to_avoid.treatment_id
+  @order is :one_visit and @to_do.treatment_id == @to_avoid.treatment_id
 }
 
 // The time in which they disagree.
@@ -80,10 +82,10 @@ pub fn beats(rulings: Rulings, winner: Instruction, loser: Instruction) -> Bool 
     == (winner.contradicts(loser)
       and winner.treatment_id != loser.treatment_id
       and if winner.stance is :do {
-        rulings.get((winner.id, loser.id))
+        rulings.get((winner.id, loser.id, Order.one_visit.name))
           == Ruling { about: Contradiction { to_do: winner, to_avoid: loser }, winner: :do }
       } else {
-        rulings.get((loser.id, winner.id))
+        rulings.get((loser.id, winner.id, Order.one_visit.name))
           == Ruling { about: Contradiction { to_do: loser, to_avoid: winner }, winner: :avoid }
       })
 
@@ -98,7 +100,7 @@ pub fn beats(rulings: Rulings, winner: Instruction, loser: Instruction) -> Bool 
 }
 
 fn ruled_for(rulings: Rulings, to_do: Instruction, to_avoid: Instruction) -> Stance? {
-  ruling = try rulings.get((to_do.id, to_avoid.id))
+  ruling = try rulings.get((to_do.id, to_avoid.id, Order.one_visit.name))
   if ruling.about.is_in_one_treatment() { return none }
   if ruling.about.to_do == to_do and ruling.about.to_avoid == to_avoid {
     ruling.winner

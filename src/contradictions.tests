@@ -13,7 +13,7 @@ test "each pair that disagrees is found once" {
     rinsing("a", :avoid, 0, 24), rinsing("b", :do, 2, 48), rinsing("c", :avoid, 30, 40),
     rinsing("d", :do, 24, 30),
   ]
-  expect find(all).map(it => it.pair()) == [("b", "a"), ("b", "c")]
+  expect find(all).map(it => it.pair()) == [("b", "a", "one_visit"), ("b", "c", "one_visit")]
 }
 
 test "a ruling is reopened by a new revision of either instruction" {

@@ -1,4 +1,5 @@
-// A library that was saved while a space or a hyphen still made two activities of one.
+// A library that was saved while a space or a hyphen still made two activities of one, and before
+// there were earlier visits.
 import calls { Seen }
 import test_tabs { css }
 import server/private_rows { Private }
@@ -9,12 +10,12 @@ import server/store
 import ../share/advice { Instruction, Stance }
 import ../share/spans { hours }
 import ./activities { activity_names }
-import ./contradictions { Contradiction, Pair, Ruling, Status }
+import ./contradictions { Status }
 import ./instructions { in_hours, instructions_of, rewrite }
 import ./main { dentist, play_after }
 import ./rulings { first_case, rule }
 import ./sheets { lines }
-import ./state { SignedRuling, Treatment }
+import ./state { Treatment }
 import ./treatments { publish }
 import ./requests
 
@@ -24,8 +25,13 @@ with scenarios
 type OlderState {
   treatments: store.Table<Text, Treatment> = store.Table(),
   instructions: store.Table<Text, Instruction> = store.Table(),
-  rulings: store.Table<Pair, SignedRuling> = store.Table(),
+  rulings: store.Table<(Text, Text), SignedRuling> = store.Table(),
 }
+
+// These are as they were then.
+data Contradiction { to_do: Instruction, to_avoid: Instruction }
+data Ruling { about: Contradiction, winner: Stance }
+data SignedRuling { id: Text, ruling: Ruling, dentist_id: Text, at: Moment, reason: Private<Text> }
 
 OlderState is store.Tables
 
@@ -77,7 +83,7 @@ fn save_older(rows: List<Row>, ruled: List<OlderRuling>) {
       }
 
       for row in ruled.map(it => signed(rows, it)) {
-        db.rulings.insert(row.ruling.about.pair(), row)
+        db.rulings.insert((row.ruling.about.to_do.id, row.ruling.about.to_avoid.id), row)
       }
     })
 

@@ -173,7 +173,7 @@ fn publish_drawn(client: TestClient, name: Str, usual: Stance, drawn: [Drawn]) -
 }
 
 fn ranked(case: Case, winner: Stance) -> (Text, Text) {
-  (to_do, to_avoid) = case.question.about.pair()
+  (to_do, to_avoid, _) = case.question.about.pair()
   if winner is :do { (to_do, to_avoid) } else { (to_avoid, to_do) }
 }
 

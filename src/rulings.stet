@@ -7,7 +7,7 @@ import ../share/advice { Instruction, Note, Stance }
 import ../share/spans { Span }
 import ./access
 import ./account
-import ./contradictions { Contradiction, Ruling, Rulings, Status }
+import ./contradictions { Contradiction, Pair, Ruling, Rulings, Status }
 import ./state { SignedRuling, State }
 
 // What a dentist decides on: both instructions, and the ruling that theirs would replace.
@@ -15,6 +15,7 @@ pub data Question { about: Contradiction, ruling_id: Text? }
 
 pub data Case {
   key id: Text,
+  pair: Pair,
   question: Question,
   status: Status,
   is_in_one_treatment: Bool,
@@ -102,7 +103,8 @@ fn describe(
 
   signed = db.rulings.get(about.pair())
   Case {
-    id: "{about.to_do.id}-{about.to_avoid.id}",
+    id: "{about.to_do.id}-{about.to_avoid.id}-{about.order.name}",
+    pair: about.pair(),
     question: Question { about, ruling_id: signed?.id },
     status: about.status(rulings, related),
     is_in_one_treatment: about.is_in_one_treatment(),
@@ -176,17 +178,18 @@ export mutation retract(_: Staff, edit db: State, seen: Seen<Question>) {
 
 // It's about two saved instructions that disagree, and nobody has edited or ruled on them since.
 spec fn Question.is_current(self, db: State) -> Bool {
-  Contradiction { to_do, to_avoid } = @about
-  to_do.stance is :do
+  Contradiction { to_do, to_avoid, order } = @about
+  order is :one_visit
+    and to_do.stance is :do
     and to_do.contradicts(to_avoid)
     and db.instructions.row(to_do.id) == to_do
     and db.instructions.row(to_avoid.id) == to_avoid
-    and db.rulings.row((to_do.id, to_avoid.id))?.id == @ruling_id
+    and db.rulings.row((to_do.id, to_avoid.id, order.name))?.id == @ruling_id
 }
 
 // Returns the contradiction as it's saved, and refuses unless that's what the dentist was shown.
 fn still_as_seen(db: State, seen: Seen<Question>) -> Contradiction {
-  (do_id, avoid_id) = seen.value.about.pair()
+  (do_id, avoid_id, _) = seen.value.about.pair()
   about = Contradiction { to_do: db.instruction(do_id), to_avoid: db.instruction(avoid_id) }
   why = if about == seen.value.about {
     "Another ruling was made or taken back while you were deciding. Read it, and then decide again."

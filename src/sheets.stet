@@ -45,7 +45,8 @@ pub fn outcome(db: State, treatment_ids: [Text]) -> Outcome {
             and treatment_ids.has(b.treatment_id)
             and a.stance is :do
             and a.contradicts(b) {
-          db.rulings.row((a.id, b.id))?.ruling.about == Contradiction { to_do: a, to_avoid: b }
+          db.rulings.row((a.id, b.id, "one_visit"))?.ruling.about
+            == Contradiction { to_do: a, to_avoid: b }
         }
       }
     }
@@ -104,7 +105,8 @@ proof fn rulings_are_saved(db: State, rulings: Rulings, among: [Instruction]) {
   claim every a in among {
     every b in among {
       if a.stance is :do and a.contradicts(b) {
-        db.rulings.row((a.id, b.id))?.ruling.about == Contradiction { to_do: a, to_avoid: b }
+        db.rulings.row((a.id, b.id, "one_visit"))?.ruling.about
+          == Contradiction { to_do: a, to_avoid: b }
       }
     }
   }
@@ -122,7 +124,7 @@ pub spec fn chosen_instructions(db: State, treatment_ids: [Text]) -> [Instructio
 
 // It has the right treatment on each side, and just the time in which the two disagree.
 spec fn Hold.describes(self, db: State, about: Contradiction) -> Bool {
-  @pair == (about.to_do.id, about.to_avoid.id)
+  @pair == (about.to_do.id, about.to_avoid.id, about.order.name)
     and @activity == about.to_do.activity
     and db.treatments.row(about.to_do.treatment_id)?.name == @asked_by
     and db.treatments.row(about.to_avoid.treatment_id)?.name == @forbidden_by

@@ -9,6 +9,7 @@ import server/saved_state
 import server/store
 import ../share/advice { Instruction, is_group }
 import ../share/names
+import ../share/visits { Order }
 import ./contradictions { Pair, Ruling, Rulings }
 import ./roles { Role }
 
@@ -75,7 +76,10 @@ pub type State {
   pub practice: Practice = Practice {},
 }
 
-pub State is store.Tables
+pub State is store.Tables { rulings as store.key_version(2, by: within_one_visit) }
+
+// An older library's rulings were saved under just the two ids.
+fn within_one_visit(ids: (Text, Text)) -> Pair? { (ids.0, ids.1, Order.one_visit.name) }
 
 pub const database = saved_state.Database<State>.new()
 

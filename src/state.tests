@@ -113,7 +113,7 @@ test "a ruling is between two treatments" {
 
 test "a ruling that replaces another has a new id" {
   overturned = broken_rule(:dentist, db => {
-    _ = db.rulings.update(("cleaning", "extraction"), signed => {
+    _ = db.rulings.update(("cleaning", "extraction", "one_visit"), signed => {
       signed.dentist_id = "ann"
       signed.ruling.winner = :do
     })

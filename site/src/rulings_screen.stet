@@ -54,8 +54,7 @@ view RulingsScreen(edit show: Pile = :unsettled, edit search: Text = "") at "/ru
 }
 
 fn is_urgent(case: Case, asked: [requests.Listed]) -> Bool {
-  pair = (case.to_do.instruction.id, case.to_avoid.instruction.id)
-  asked.any(request => request.progress is :waiting(pairs) and pairs.has(pair))
+  asked.any(request => request.progress is :waiting(pairs) and pairs.has(case.pair))
 }
 
 view Queue(cases: [Case], asked: [requests.Listed], edit search: Text) {
