@@ -2,6 +2,7 @@
 import json { Json }
 import ./names
 import ./spans { Span }
+import ./visits { Gap }
 
 pub table Stance | label: Str {
   do             | "Do"
@@ -38,39 +39,73 @@ pub fn Instruction.contradicts(self, other: Instruction) -> Bool {
   @stance != other.stance and @span.overlaps(other.span) and @is_about(other.activity)
 }
 
+// An instruction as one visit puts it on a sheet. `span` is what's left of its time, counted from
+// the sheet's start, which is `gap` minutes after that visit finished.
+pub data Placed { written: Instruction, gap: Gap, span: Span }
+  where span.from == max(0, written.span.from - gap) and span.until == written.span.until - gap
+
+// This is none if the instruction has ended.
+pub fn Instruction.after(self, gap: Gap) -> Placed? {
+  claim if result is some(placed) { placed.written == self and placed.gap == gap }
+  claim every minute: Int {
+    (result is some(placed) and placed.span.has(minute))
+      == (minute >= 0 and @span.has(gap + minute))
+  }
+
+  if @span.until <= gap { return none }
+  span = Span { from: max(0, @span.from - gap), until: @span.until - gap }
+  Placed { written: self, gap, span }
+}
+
+pub fn Instruction.at_this_visit(self) -> Placed { Placed { written: self, gap: 0, span: @span } }
+
+pub fn Placed.is_about(self, activity: Str) -> Bool { @written.is_about(activity) }
+
+pub fn Placed.contradicts(self, other: Placed) -> Bool {
+  claim result
+    == (names.is_same_activity(@written.activity, other.written.activity)
+      and @written.stance != other.written.stance
+      and any minute: Int { @span.has(minute) and other.span.has(minute) })
+
+  @written.stance != other.written.stance
+    and @span.overlaps(other.span)
+    and @is_about(other.written.activity)
+}
+
 // Instructions grouped by activity. Working out a name's key is slow, so code that would compare
 // every pair looks in here. Groups and their members are in the order in which they were given.
-pub type ByActivity { groups: Map<Text, List<Instruction>> }
+pub type ByActivity { groups: Map<Text, List<Placed>> }
 
-pub fn ByActivity.new(all: [Instruction]) -> ByActivity {
+pub fn ByActivity.new(all: [Placed]) -> ByActivity {
   claim every key: Text {
-    every it: Instruction {
-      is_filed(result.groups, key, it) == (all.has(it) and names.activity_key(it.activity) == key)
+    every it: Placed {
+      is_filed(result.groups, key, it)
+        == (all.has(it) and names.activity_key(it.written.activity) == key)
     }
   }
 
   claim every key: Text { first_filed(result.groups, key) == first_with_key(all, key) }
 
-  var groups = Map<Text, List<Instruction>>()
+  var groups = Map<Text, List<Placed>>()
   for done, instruction in all {
     invariant every key: Text { first_filed(groups, key) == first_with_key(all[..done], key) }
     invariant every key: Text {
-      every it: Instruction {
+      every it: Placed {
         is_filed(groups, key, it)
-          == (all[..done].has(it) and names.activity_key(it.activity) == key)
+          == (all[..done].has(it) and names.activity_key(it.written.activity) == key)
       }
     }
 
-    groups.get_or_insert(names.activity_key(instruction.activity), []).push(instruction)
+    groups.get_or_insert(names.activity_key(instruction.written.activity), []).push(instruction)
   }
 
   ByActivity { groups }
 }
 
-pub fn ByActivity.about(self, activity: Str) -> [Instruction] {
+pub fn ByActivity.about(self, activity: Str) -> [Placed] {
   from self
 
-  claim every it: Instruction {
+  claim every it: Placed {
     result.has(it) == is_filed(@groups, names.activity_key(activity), it)
   }
 
@@ -79,35 +114,35 @@ pub fn ByActivity.about(self, activity: Str) -> [Instruction] {
   @groups.get(names.activity_key(activity)) else []
 }
 
-pub fn ByActivity.all(self) -> List<List<Instruction>> { @groups.values() }
+pub fn ByActivity.all(self) -> List<List<Placed>> { @groups.values() }
 
 // A list for each activity.
-pub fn grouped(all: [Instruction]) -> List<List<Instruction>> {
+pub fn grouped(all: [Placed]) -> List<List<Placed>> {
   claim every it in all {
-    any related in result { is_group(related, all, it.activity) }
+    any related in result { is_group(related, all, it.written.activity) }
   }
 
   by_activity = ByActivity(all)
   prove every it in all {
-    is_filed(by_activity.groups, names.activity_key(it.activity), it)
+    is_filed(by_activity.groups, names.activity_key(it.written.activity), it)
   }
 
   by_activity.all()
 }
 
-spec fn is_filed(groups: Map<Text, List<Instruction>>, key: Str, it: Instruction) -> Bool {
+spec fn is_filed(groups: Map<Text, List<Placed>>, key: Str, it: Placed) -> Bool {
   groups.get(key) is some(group) and group.has(it)
 }
 
-spec fn first_filed(groups: Map<Text, List<Instruction>>, key: Str) -> Instruction? {
+spec fn first_filed(groups: Map<Text, List<Placed>>, key: Str) -> Placed? {
   (try groups.get(key)).first()
 }
 
-pub spec fn first_with_key(all: [Instruction], key: Str) -> Instruction? {
-  all.first_where(it => names.activity_key(it.activity) == key)
+pub spec fn first_with_key(all: [Placed], key: Str) -> Placed? {
+  all.first_where(it => names.activity_key(it.written.activity) == key)
 }
 
 // `related` has just those of `all` that are about the activity.
-pub spec fn is_group(related: [Instruction], all: [Instruction], activity: Str) -> Bool {
-  every it: Instruction { related.has(it) == (all.has(it) and it.is_about(activity)) }
+pub spec fn is_group(related: [Placed], all: [Placed], activity: Str) -> Bool {
+  every it: Placed { related.has(it) == (all.has(it) and it.is_about(activity)) }
 }

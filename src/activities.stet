@@ -9,7 +9,7 @@ import ./state { State }
 pub data Listed { key name: Text, asked_by: List<Text>, forbidden_by: List<Text> }
 
 export query list(_: Staff, db: State) -> List<Listed> {
-  db.instructions_by_activity().map(related => describe(db, related))
+  db.instructions_by_activity().map(related => describe(db, related.map(it => it.written)))
 }
 
 fn describe(db: State, related: [Instruction]) -> Listed {

@@ -1,6 +1,6 @@
 // Finds the instructions that disagree, and works out which of those disagreements are settled.
 import json { Json }
-import ../share/advice { ByActivity, Instruction, Stance, is_group }
+import ../share/advice { ByActivity, Instruction, Placed, Stance, is_group }
 import ../share/spans { Span }
 import ../share/visits { Order }
 
@@ -19,8 +19,25 @@ pub fn Contradiction.is_in_one_treatment(self) -> Bool {
   @order is :one_visit and @to_do.treatment_id == @to_avoid.treatment_id
 }
 
+// A contradiction where it falls on a sheet. With several visits, one may fall there several times.
+pub data Clash { to_do: Placed, to_avoid: Placed }
+
+pub fn Clash.about(self) -> Contradiction {
+  Contradiction {
+    to_do: @to_do.written,
+    to_avoid: @to_avoid.written,
+    order: Order(@to_do.gap, @to_avoid.gap),
+  }
+}
+
+pub fn Clash.pair(self) -> Pair { pair_of(@to_do, @to_avoid) }
+
+fn pair_of(to_do: Placed, to_avoid: Placed) -> Pair {
+  (to_do.written.id, to_avoid.written.id, Order(to_do.gap, to_avoid.gap).name)
+}
+
 // The time in which they disagree.
-pub fn Contradiction.span(self) -> Span {
+pub fn Clash.span(self) -> Span {
   @to_do.span.shared_with(@to_avoid.span) else panic("a contradiction's instructions overlap")
 }
 
@@ -31,12 +48,12 @@ pub data Ruling { about: Contradiction, winner: Stance }
 pub type Rulings = Map<Pair, Ruling>
 pub type Status = open | reopened | circular | settled
 
-pub fn find(instructions: [Instruction]) -> List<Contradiction> {
+pub fn find(instructions: [Placed]) -> List<Clash> {
   // It misses none.
   claim every a in instructions {
     every b in instructions {
-      if a.stance is :do and a.contradicts(b) {
-        result.has(Contradiction { to_do: a, to_avoid: b })
+      if a.written.stance is :do and a.contradicts(b) {
+        result.has(Clash { to_do: a, to_avoid: b })
       }
     }
   }
@@ -45,79 +62,74 @@ pub fn find(instructions: [Instruction]) -> List<Contradiction> {
   claim every found in result {
     instructions.has(found.to_do)
       and instructions.has(found.to_avoid)
-      and found.to_do.stance is :do
+      and found.to_do.written.stance is :do
       and found.to_do.contradicts(found.to_avoid)
   }
 
   groups = ByActivity(instructions)
-  var all = List<Contradiction>()
+  var all = List<Clash>()
   for done, to_do in instructions {
     invariant every a in instructions[..done] {
       every b in instructions {
-        if a.stance is :do and a.contradicts(b) { all.has(Contradiction { to_do: a, to_avoid: b }) }
+        if a.written.stance is :do and a.contradicts(b) { all.has(Clash { to_do: a, to_avoid: b }) }
       }
     }
 
-    if to_do.stance is not :do { continue }
-    related = groups.about(to_do.activity)
-    prove is_group(related, instructions, to_do.activity)
+    if to_do.written.stance is not :do { continue }
+    related = groups.about(to_do.written.activity)
+    prove is_group(related, instructions, to_do.written.activity)
     spec earlier = all
     for compared, to_avoid in related {
       invariant every found in earlier { all.has(found) }
       invariant every b in related[..compared] {
-        if to_do.contradicts(b) { all.has(Contradiction { to_do, to_avoid: b }) }
+        if to_do.contradicts(b) { all.has(Clash { to_do, to_avoid: b }) }
       }
 
-      if to_do.contradicts(to_avoid) { all.push(Contradiction { to_do, to_avoid }) }
+      if to_do.contradicts(to_avoid) { all.push(Clash { to_do, to_avoid }) }
     }
   }
 
   all
 }
 
-// Whether the two disagree, and a dentist has ruled for the first, as they both read now.
-// An instruction never beats one of its own treatment, whatever is saved.
-pub fn beats(rulings: Rulings, winner: Instruction, loser: Instruction) -> Bool {
+// There's a ruling for `winner` on just these two, as they read now, in the order of their visits.
+pub spec fn is_ruled(rulings: Rulings, to_do: Placed, to_avoid: Placed, winner: Stance) -> Bool {
+  order = Order(to_do.gap, to_avoid.gap)
+  about = Contradiction { to_do: to_do.written, to_avoid: to_avoid.written, order }
+  rulings.get((to_do.written.id, to_avoid.written.id, order.name)) == Ruling { about, winner }
+}
+
+// Whether the two disagree, and a dentist has ruled for the first. Within one visit, an instruction
+// never beats one of its own treatment, whatever is saved.
+pub fn beats(rulings: Rulings, winner: Placed, loser: Placed) -> Bool {
   claim result
     == (winner.contradicts(loser)
-      and winner.treatment_id != loser.treatment_id
-      and if winner.stance is :do {
-        rulings.get((winner.id, loser.id, Order.one_visit.name))
-          == Ruling { about: Contradiction { to_do: winner, to_avoid: loser }, winner: :do }
+      and (winner.gap != loser.gap or winner.written.treatment_id != loser.written.treatment_id)
+      and if winner.written.stance is :do {
+        is_ruled(rulings, winner, loser, :do)
       } else {
-        rulings.get((loser.id, winner.id, Order.one_visit.name))
-          == Ruling { about: Contradiction { to_do: loser, to_avoid: winner }, winner: :avoid }
+        is_ruled(rulings, loser, winner, :avoid)
       })
 
   if not winner.contradicts(loser) { return false }
-  ruled = if winner.stance is :do {
+  ruled = if winner.written.stance is :do {
     ruled_for(rulings, winner, loser)
   } else {
     ruled_for(rulings, loser, winner)
   }
 
-  ruled == winner.stance
+  ruled == winner.written.stance
 }
 
-fn ruled_for(rulings: Rulings, to_do: Instruction, to_avoid: Instruction) -> Stance? {
-  ruling = try rulings.get((to_do.id, to_avoid.id, Order.one_visit.name))
-  if ruling.about.is_in_one_treatment() { return none }
-  if ruling.about.to_do == to_do and ruling.about.to_avoid == to_avoid {
-    ruling.winner
-  } else {
-    none
-  }
+fn ruled_for(rulings: Rulings, to_do: Placed, to_avoid: Placed) -> Stance? {
+  Ruling { about, winner } = try rulings.get(pair_of(to_do, to_avoid))
+  if about.is_in_one_treatment() or about.order != Order(to_do.gap, to_avoid.gap) { return none }
+  if about.to_do == to_do.written and about.to_avoid == to_avoid.written { winner } else { none }
 }
 
 // Four instructions for the same time, where each beats the next and the last beats the first.
 // Every pair has its ruling, and yet there's no winner. Any longer circle has one of these in it.
-pub spec fn is_circle(
-  rulings: Rulings,
-  a: Instruction,
-  b: Instruction,
-  c: Instruction,
-  d: Instruction,
-) -> Bool {
+pub spec fn is_circle(rulings: Rulings, a: Placed, b: Placed, c: Placed, d: Placed) -> Bool {
   beats(rulings, a, b)
     and beats(rulings, b, c)
     and beats(rulings, c, d)
@@ -126,12 +138,7 @@ pub spec fn is_circle(
     and b.span.overlaps(d.span)
 }
 
-fn circle_from(
-  rulings: Rulings,
-  among: [Instruction],
-  a: Instruction,
-  b: Instruction,
-) -> List<Instruction>? {
+fn circle_from(rulings: Rulings, among: [Placed], a: Placed, b: Placed) -> List<Placed>? {
   claim (result is not none) == (any c in among {
     any d in among { is_circle(rulings, a, b, c, d) }
   })
@@ -156,7 +163,7 @@ fn circle_from(
 }
 
 // A circle that this contradiction's ruling is part of, beginning with its winner.
-pub fn Contradiction.circle(self, rulings: Rulings, among: [Instruction]) -> List<Instruction>? {
+pub fn Clash.circle(self, rulings: Rulings, among: [Placed]) -> List<Placed>? {
   if beats(rulings, @to_do, @to_avoid) {
     circle_from(rulings, among, @to_do, @to_avoid)
   } else {
@@ -164,9 +171,9 @@ pub fn Contradiction.circle(self, rulings: Rulings, among: [Instruction]) -> Lis
   }
 }
 
-spec fn Contradiction.is_settled(self, rulings: Rulings, among: [Instruction]) -> Bool {
-  is_ruled = beats(rulings, @to_do, @to_avoid) or beats(rulings, @to_avoid, @to_do)
-  is_ruled and not any c in among {
+spec fn Clash.is_settled(self, rulings: Rulings, among: [Placed]) -> Bool {
+  has_winner = beats(rulings, @to_do, @to_avoid) or beats(rulings, @to_avoid, @to_do)
+  has_winner and not any c in among {
     any d in among {
       is_circle(rulings, @to_do, @to_avoid, c, d) or is_circle(rulings, @to_avoid, @to_do, c, d)
     }
@@ -174,8 +181,8 @@ spec fn Contradiction.is_settled(self, rulings: Rulings, among: [Instruction]) -
 }
 
 // `among` is the instructions that it's read with, which are a sheet's or the whole library's.
-pub fn Contradiction.status(self, rulings: Rulings, among: [Instruction]) -> Status {
-  claim if @to_do.stance is :do and @to_do.contradicts(@to_avoid) {
+pub fn Clash.status(self, rulings: Rulings, among: [Placed]) -> Status {
+  claim if @to_do.written.stance is :do and @to_do.contradicts(@to_avoid) {
     (result is :settled) == @is_settled(rulings, among)
   }
 
@@ -184,7 +191,7 @@ pub fn Contradiction.status(self, rulings: Rulings, among: [Instruction]) -> Sta
   if @circle(rulings, among) is none { :settled } else { :circular }
 }
 
-pub spec fn all_are_ruled(rulings: Rulings, among: [Instruction]) -> Bool {
+pub spec fn all_are_ruled(rulings: Rulings, among: [Placed]) -> Bool {
   every a in among {
     every b in among {
       if a.contradicts(b) { beats(rulings, a, b) or beats(rulings, b, a) }
@@ -192,7 +199,7 @@ pub spec fn all_are_ruled(rulings: Rulings, among: [Instruction]) -> Bool {
   }
 }
 
-pub spec fn has_circle(rulings: Rulings, among: [Instruction]) -> Bool {
+pub spec fn has_circle(rulings: Rulings, among: [Placed]) -> Bool {
   any a in among {
     any b in among {
       any c in among {
@@ -203,39 +210,34 @@ pub spec fn has_circle(rulings: Rulings, among: [Instruction]) -> Bool {
 }
 
 // Whether this is a contradiction among those instructions that a dentist still has to settle.
-pub spec fn Contradiction.is_pending(self, rulings: Rulings, among: [Instruction]) -> Bool {
+pub spec fn Clash.is_pending(self, rulings: Rulings, among: [Placed]) -> Bool {
   among.has(@to_do)
     and among.has(@to_avoid)
-    and @to_do.stance is :do
+    and @to_do.written.stance is :do
     and @to_do.contradicts(@to_avoid)
     and not @is_settled(rulings, among)
 }
 
 // So whatever holds a sheet is also unsettled in the whole library, which the dentists see.
-pub proof fn stays_pending(
-  rulings: Rulings,
-  chosen: [Instruction],
-  all: [Instruction],
-  about: Contradiction,
-) {
+pub proof fn stays_pending(rulings: Rulings, chosen: [Placed], all: [Placed], clash: Clash) {
   require every it in chosen { all.has(it) }
-  claim if about.is_pending(rulings, chosen) { about.is_pending(rulings, all) }
+  claim if clash.is_pending(rulings, chosen) { clash.is_pending(rulings, all) }
 }
 
-pub fn unsettled(rulings: Rulings, among: [Instruction]) -> List<Contradiction> {
+pub fn unsettled(rulings: Rulings, among: [Placed]) -> List<Clash> {
   claim result.is_empty() == (all_are_ruled(rulings, among) and not has_circle(rulings, among))
-  claim every it: Contradiction { result.has(it) == it.is_pending(rulings, among) }
+  claim every it: Clash { result.has(it) == it.is_pending(rulings, among) }
 
   groups = ByActivity(among)
   all = find(among)
-  var left = List<Contradiction>()
+  var left = List<Clash>()
   for done, found in all {
     invariant left.is_empty() == (every it in all[..done] { it.is_settled(rulings, among) })
-    invariant every it: Contradiction {
+    invariant every it: Clash {
       left.has(it) == (all[..done].has(it) and not it.is_settled(rulings, among))
     }
 
-    related = groups.about(found.to_do.activity)
+    related = groups.about(found.to_do.written.activity)
     proof circles_keep_to_one_activity(rulings, related, among, found)
     if found.status(rulings, related) != :settled { left.push(found) }
   }
@@ -245,32 +247,32 @@ pub fn unsettled(rulings: Rulings, among: [Instruction]) -> List<Contradiction> 
 
 proof fn circles_keep_to_one_activity(
   rulings: Rulings,
-  related: [Instruction],
-  all: [Instruction],
-  found: Contradiction,
+  related: [Placed],
+  all: [Placed],
+  found: Clash,
 ) {
-  require is_group(related, all, found.to_do.activity)
+  require is_group(related, all, found.to_do.written.activity)
   claim found.is_settled(rulings, related) == found.is_settled(rulings, all)
 }
 
 pub proof fn is_pending_in_its_group(
   rulings: Rulings,
-  groups: [List<Instruction>],
-  all: [Instruction],
-  about: Contradiction,
+  groups: [List<Placed>],
+  all: [Placed],
+  clash: Clash,
 ) {
   require every it in all {
-    any related in groups { is_group(related, all, it.activity) }
+    any related in groups { is_group(related, all, it.written.activity) }
   }
 
-  require about.is_pending(rulings, all)
-  claim any related in groups { about.is_pending(rulings, related) }
+  require clash.is_pending(rulings, all)
+  claim any related in groups { clash.is_pending(rulings, related) }
 
   prove every related in groups {
-    if is_group(related, all, about.to_do.activity) { about.is_pending(rulings, related) }
+    if is_group(related, all, clash.to_do.written.activity) { clash.is_pending(rulings, related) }
   } by {
-    if is_group(related, all, about.to_do.activity) {
-      circles_keep_to_one_activity(rulings, related, all, about)
+    if is_group(related, all, clash.to_do.written.activity) {
+      circles_keep_to_one_activity(rulings, related, all, clash)
     }
   }
 }

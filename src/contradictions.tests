@@ -1,9 +1,9 @@
-import ../share/advice { rinsing }
+import ../share/advice { one_visit, rinsing }
 
 // The rulings by which the first of each pair beats the second.
 pub fn rulings_for(wins: [(Instruction, Instruction)]) -> Rulings {
   Map.of(wins, ((winner, loser)) => {
-    about = find([winner, loser])[0]
+    about = find(one_visit([winner, loser]))[0].about()
     (about.pair(), Ruling { about, winner: winner.stance })
   })
 }
@@ -13,18 +13,25 @@ test "each pair that disagrees is found once" {
     rinsing("a", :avoid, 0, 24), rinsing("b", :do, 2, 48), rinsing("c", :avoid, 30, 40),
     rinsing("d", :do, 24, 30),
   ]
-  expect find(all).map(it => it.pair()) == [("b", "a", "one_visit"), ("b", "c", "one_visit")]
+  expect find(one_visit(all)).map(it => it.pair())
+    == [("b", "a", "one_visit"), ("b", "c", "one_visit")]
 }
 
 test "a ruling is reopened by a new revision of either instruction" {
   (rinse, rest) = (rinsing("a", :do, 2, 48), rinsing("b", :avoid, 0, 24))
   rulings = rulings_for([(rest, rinse)])
-  ruled = Contradiction { to_do: rinse, to_avoid: rest }
+  ruled = Clash { to_do: rinse.at_this_visit(), to_avoid: rest.at_this_visit() }
   expect ruled.status(Map(), []) is :open and ruled.status(rulings, []) is :settled
-  expect beats(rulings, rest, rinse) and not beats(rulings, rinse, rest)
+  expect beats(rulings, ruled.to_avoid, ruled.to_do)
+    and not beats(rulings, ruled.to_do, ruled.to_avoid)
 
   var edited = copy ruled
-  if each(true, false) { edited.to_do.revision += 1 } else { edited.to_avoid.revision += 1 }
+  if each(true, false) {
+    edited.to_do.written.revision += 1
+  } else {
+    edited.to_avoid.written.revision += 1
+  }
+
   expect edited.status(rulings, []) is :reopened
 }
 
@@ -36,8 +43,8 @@ test "rulings that go round in a circle are unsettled, but only when all four ar
     rinsing("d", :avoid, 0, 9),
   )
   rulings = rulings_for([(a, b), (b, c), (c, d), (d, a)])
-  expect unsettled(rulings, [a, b, c, d]).size == 4
-  expect unsettled(rulings, [a, b, c]).is_empty()
+  expect unsettled(rulings, one_visit([a, b, c, d])).size == 4
+  expect unsettled(rulings, one_visit([a, b, c])).is_empty()
 }
 
 test "it isn't a circle if the four never apply at once" {
@@ -47,5 +54,22 @@ test "it isn't a circle if the four never apply at once" {
     rinsing("c", :do, 4, 9),
     rinsing("d", :avoid, 0, 9),
   )
-  expect unsettled(rulings_for([(a, b), (b, c), (c, d), (d, a)]), [a, b, c, d]).is_empty()
+  expect unsettled(rulings_for([(a, b), (b, c), (c, d), (d, a)]), one_visit([a, b, c, d]))
+    .is_empty()
+}
+
+test "a ruling counts in just its own order of visits, at any gap" {
+  (rinse, rest) = (rinsing("a", :do, 0, 48), rinsing("b", :avoid, 0, 24))
+  ruled = each(Order.all)
+  about = Contradiction { to_do: rinse, to_avoid: rest, order: ruled }
+  rulings: Rulings = Map.of([about], it => (it.pair(), Ruling { about: it, winner: :avoid }))
+  gaps = [
+    (0, 0, Order.one_visit), (90, 90, :one_visit), (1, 0, :do_first), (600, 90, :do_first),
+    (0, 1, :avoid_first), (90, 600, :avoid_first),
+  ]
+  for (do_gap, avoid_gap, order) in gaps {
+    both = [rinse.after(do_gap), rest.after(avoid_gap)].filter_map(it => it)
+    expect beats(rulings, both[1], both[0]) == (order == ruled)
+    expect unsettled(rulings, both).is_empty() == (order == ruled)
+  }
 }

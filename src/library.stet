@@ -55,13 +55,22 @@ pub fn State.all_instructions(self) -> List<Instruction> {
   @instructions.all().values()
 }
 
-// Every instruction, in a list for each activity, in order of name.
-pub fn State.instructions_by_activity(self) -> List<List<Instruction>> {
-  claim every it in @saved_instructions() {
-    any related in result { is_group(related, @saved_instructions(), it.activity) }
+// The whole library, as if it were one visit.
+pub fn State.as_one_visit(self) -> List<Placed> {
+  claim every it: Placed {
+    result.has(it) == (it.gap == 0 and @saved_instructions().has(it.written))
   }
 
-  advice.grouped(@all_instructions()).sorted_by(related => names.key(related[0].activity))
+  @all_instructions().map(it => it.at_this_visit())
+}
+
+// The same, in a list for each activity, in order of name.
+pub fn State.instructions_by_activity(self) -> List<List<Placed>> {
+  claim every it in @as_one_visit() {
+    any related in result { is_group(related, @as_one_visit(), it.written.activity) }
+  }
+
+  advice.grouped(@as_one_visit()).sorted_by(related => names.key(related[0].written.activity))
 }
 
 // This includes the rulings that an edit has reopened.

@@ -1,11 +1,13 @@
 // What a sheet of just two treatments would say about one activity, after each ruling that a
 // dentist could make. It's a query of its own, since the list may have thousands of cases.
 import server/backend { Staff }
-import ../share/advice { Instruction, Stance, is_group }
+import ../share/advice { Placed, Stance, is_group }
 import ../share/names { is_same_activity }
 import ../share/spans { Span, covers }
 import ../share/tracks { Track, says }
-import ./contradictions { Contradiction, Pair, Ruling, Rulings, all_are_ruled, beats, has_circle }
+import ./contradictions {
+  Clash, Contradiction, Pair, Ruling, Rulings, all_are_ruled, beats, has_circle,
+}
 import ./sheets
 import ./state { State }
 import ./timeline { stands }
@@ -56,36 +58,40 @@ fn rulings_with(db: State, ruling: Ruling) -> Rulings {
 }
 
 // All that the two treatments say about the activity.
-fn instructions_for(db: State, about: Contradiction) -> List<Instruction> {
-  claim every it: Instruction {
+fn instructions_for(db: State, about: Contradiction) -> List<Placed> {
+  claim every it: Placed {
     result.has(it)
-      == (db.saved_instructions().has(it)
-        and is_party(it.treatment_id, about)
+      == (db.saved_instructions().has(it.written)
+        and it.gap == 0
+        and is_party(it.written.treatment_id, about)
         and it.is_about(about.to_do.activity))
   }
 
   db.all_instructions()
     .filter(it => is_party(it.treatment_id, about) and it.is_about(about.to_do.activity))
+    .map(it => it.at_this_visit())
 }
 
 fn is_party(treatment_id: Str, about: Contradiction) -> Bool {
   treatment_id == about.to_do.treatment_id or treatment_id == about.to_avoid.treatment_id
 }
 
-spec fn is_disputed(rulings: Rulings, related: [Instruction], minute: Int) -> Bool {
-  any about: Contradiction {
-    about.is_pending(rulings, related)
-      and about.to_do.span.has(minute)
-      and about.to_avoid.span.has(minute)
+spec fn is_disputed(rulings: Rulings, related: [Placed], minute: Int) -> Bool {
+  any clash: Clash {
+    clash.is_pending(rulings, related)
+      and clash.to_do.span.has(minute)
+      and clash.to_avoid.span.has(minute)
   }
 }
 
-spec fn is_advised(rulings: Rulings, related: [Instruction], stance: Stance, minute: Int) -> Bool {
-  any it in related { it.stance == stance and stands(rulings, related, it, minute) }
+spec fn is_advised(rulings: Rulings, related: [Placed], stance: Stance, minute: Int) -> Bool {
+  any it in related {
+    it.written.stance == stance and stands(rulings, related, it, minute)
+  }
 }
 
 // Disputed minutes are still to settle and nothing else, and the rest have whatever stands.
-spec fn Preview.is_exact(self, rulings: Rulings, related: [Instruction]) -> Bool {
+spec fn Preview.is_exact(self, rulings: Rulings, related: [Placed]) -> Bool {
   every minute: Int {
     is_open = is_disputed(rulings, related, minute)
     covers(@to_settle, minute) == is_open
@@ -95,7 +101,7 @@ spec fn Preview.is_exact(self, rulings: Rulings, related: [Instruction]) -> Bool
   }
 }
 
-fn Preview.new(rulings: Rulings, related: [Instruction]) -> Preview {
+fn Preview.new(rulings: Rulings, related: [Placed]) -> Preview {
   claim result.is_exact(rulings, related)
 
   to_settle = disputed_spans(rulings, related)
@@ -106,7 +112,7 @@ fn Preview.new(rulings: Rulings, related: [Instruction]) -> Preview {
   }
 }
 
-fn disputed_spans(rulings: Rulings, related: [Instruction]) -> List<Span> {
+fn disputed_spans(rulings: Rulings, related: [Placed]) -> List<Span> {
   claim every minute: Int {
     covers(result, minute) == is_disputed(rulings, related, minute)
   }
@@ -116,7 +122,7 @@ fn disputed_spans(rulings: Rulings, related: [Instruction]) -> List<Span> {
 
 fn settled_spans(
   rulings: Rulings,
-  related: [Instruction],
+  related: [Placed],
   stance: Stance,
   to_settle: [Span],
 ) -> List<Span> {
@@ -125,7 +131,8 @@ fn settled_spans(
       == (is_advised(rulings, related, stance, minute) and not covers(to_settle, minute))
   }
 
-  var left = timeline.joined_spans(rulings, related, related.filter(it => it.stance == stance))
+  var left =
+    timeline.joined_spans(rulings, related, related.filter(it => it.written.stance == stance))
   for span in to_settle { left = spans.without(left, span) }
 
   left
@@ -155,7 +162,7 @@ pub proof fn agrees_with_sheet(db: State, ruling: Ruling, treatment_ids: [Text])
   if sheets.outcome(db, treatment_ids) returns :ready(sheet)
       and once_saved(db, ruling) returns preview {
     (previewed, related) = (rulings_with(db, ruling), instructions_for(db, ruling.about))
-    (saved, chosen) = (db.all_rulings(), sheets.chosen_instructions(db, treatment_ids))
+    (saved, chosen) = (db.all_rulings(), sheets.instructions_for(db, treatment_ids))
     one_activity_agrees(
       preview, previewed, related, sheet.tracks, saved, chosen, ruling.about.to_do.activity,
     )
@@ -165,10 +172,10 @@ pub proof fn agrees_with_sheet(db: State, ruling: Ruling, treatment_ids: [Text])
 proof fn one_activity_agrees(
   preview: Preview,
   previewed: Rulings,
-  related: [Instruction],
+  related: [Placed],
   tracks: [Track],
   saved: Rulings,
-  chosen: [Instruction],
+  chosen: [Placed],
   activity: Str,
 ) {
   require preview.is_exact(previewed, related) and timeline.is_faithful(tracks, saved, chosen)
@@ -177,11 +184,11 @@ proof fn one_activity_agrees(
   require every pair: Pair { previewed.get(pair) == saved.get(pair) }
   claim preview.agrees_with(tracks, activity)
 
-  prove every a: Instruction {
-    every b: Instruction { beats(previewed, a, b) == beats(saved, a, b) }
+  prove every a: Placed {
+    every b: Placed { beats(previewed, a, b) == beats(saved, a, b) }
   }
 
-  prove every about: Contradiction { not about.is_pending(previewed, related) }
+  prove every clash: Clash { not clash.is_pending(previewed, related) }
   prove every it in related {
     every minute: Int {
       stands(previewed, related, it, minute) == stands(saved, chosen, it, minute)

@@ -3,11 +3,11 @@ import calls { Seen }
 import unicode
 import server/backend { Staff, Tx }
 import server/private_rows { Private }
-import ../share/advice { Instruction, Note, Stance }
+import ../share/advice { Instruction, Note, Placed, Stance }
 import ../share/spans { Span }
 import ./access
 import ./account
-import ./contradictions { Contradiction, Pair, Ruling, Rulings, Status }
+import ./contradictions { Clash, Contradiction, Pair, Ruling, Rulings, Status }
 import ./state { SignedRuling, State }
 
 // What a dentist decides on: both instructions, and the ruling that theirs would replace.
@@ -33,27 +33,25 @@ pub data LastRuling { winner: Stance, dentist: Text, at: Moment, reason: Text }
 
 export query list(staff: Staff, db: State) -> List<Case> {
   // The dentists are shown every contradiction that they have yet to settle.
-  claim succeeds and every about: Contradiction {
-    if about.is_pending(db.all_rulings(), db.saved_instructions()) {
-      asks_for_ruling(result, about)
-    }
+  claim succeeds and every clash: Clash {
+    if clash.is_pending(db.all_rulings(), db.as_one_visit()) { asks_for_ruling(result, clash) }
   }
 
   rulings = db.all_rulings()
   groups = db.instructions_by_activity()
-  prove every about: Contradiction {
-    if about.is_pending(rulings, db.saved_instructions()) {
-      any related in groups { about.is_pending(rulings, related) }
+  prove every clash: Clash {
+    if clash.is_pending(rulings, db.as_one_visit()) {
+      any related in groups { clash.is_pending(rulings, related) }
     }
   } by {
-    contradictions.is_pending_in_its_group(rulings, groups, db.saved_instructions(), about)
+    contradictions.is_pending_in_its_group(rulings, groups, db.as_one_visit(), clash)
   }
 
   var cases = List<Case>()
   for done, related in groups {
-    invariant every about: Contradiction {
+    invariant every clash: Clash {
       every earlier in groups[..done] {
-        if about.is_pending(rulings, earlier) { asks_for_ruling(cases, about) }
+        if clash.is_pending(rulings, earlier) { asks_for_ruling(cases, clash) }
       }
     }
 
@@ -68,47 +66,44 @@ export query unsettled_count(_: Staff, db: State) -> Int {
   db.instructions_by_activity().sum(related => contradictions.unsettled(rulings, related).size)
 }
 
-spec fn asks_for_ruling(cases: [Case], about: Contradiction) -> Bool {
-  any case in cases { case.question.about == about and case.status != :settled }
+spec fn asks_for_ruling(cases: [Case], clash: Clash) -> Bool {
+  any case in cases {
+    case.question.about == clash.about() and case.status != :settled
+  }
 }
 
-fn cases_among(db: State, staff: Staff, rulings: Rulings, related: [Instruction]) -> List<Case> {
-  claim every about: Contradiction {
-    if about.is_pending(rulings, related) { asks_for_ruling(result, about) }
+fn cases_among(db: State, staff: Staff, rulings: Rulings, related: [Placed]) -> List<Case> {
+  claim every clash: Clash {
+    if clash.is_pending(rulings, related) { asks_for_ruling(result, clash) }
   }
 
   found = contradictions.find(related)
-  prove every about: Contradiction {
-    if about.is_pending(rulings, related) { found.has(about) }
+  prove every clash: Clash {
+    if clash.is_pending(rulings, related) { found.has(clash) }
   }
 
-  found.map(about => describe(db, staff, rulings, related, about))
+  found.map(clash => describe(db, staff, rulings, related, clash))
 }
 
-fn describe(
-  db: State,
-  staff: Staff,
-  rulings: Rulings,
-  related: [Instruction],
-  about: Contradiction,
-) -> Case {
+fn describe(db: State, staff: Staff, rulings: Rulings, related: [Placed], clash: Clash) -> Case {
   // The dentist is shown the very instructions and ruling that their decision will be checked
   // against.
-  claim result.question.about == about
-    and result.to_do.instruction == about.to_do
-    and result.to_avoid.instruction == about.to_avoid
-  claim result.question.ruling_id == db.rulings.row(about.pair())?.id
-  claim result.last_ruling?.winner == db.rulings.row(about.pair())?.ruling.winner
-  claim if about.is_pending(rulings, related) { result.status != :settled }
+  claim result.question.about == clash.about()
+    and result.to_do.instruction == clash.to_do.written
+    and result.to_avoid.instruction == clash.to_avoid.written
+  claim result.question.ruling_id == db.rulings.row(clash.pair())?.id
+  claim result.last_ruling?.winner == db.rulings.row(clash.pair())?.ruling.winner
+  claim if clash.is_pending(rulings, related) { result.status != :settled }
 
+  about = clash.about()
   signed = db.rulings.get(about.pair())
   Case {
     id: "{about.to_do.id}-{about.to_avoid.id}-{about.order.name}",
     pair: about.pair(),
     question: Question { about, ruling_id: signed?.id },
-    status: about.status(rulings, related),
+    status: clash.status(rulings, related),
     is_in_one_treatment: about.is_in_one_treatment(),
-    span: about.span(),
+    span: clash.span(),
     to_do: side(db, about.to_do, signed?.ruling.about.to_do),
     to_avoid: side(db, about.to_avoid, signed?.ruling.about.to_avoid),
     last_ruling: signed.map(it => LastRuling {
@@ -117,7 +112,7 @@ fn describe(
       at: it.at,
       reason: access.reason(staff.role, it) else "",
     }),
-    circle: (about.circle(rulings, related) else []).map(it => db.treatment_of(it).name),
+    circle: (clash.circle(rulings, related) else []).map(it => db.treatment_of(it.written).name),
   }
 }
 

@@ -1,10 +1,11 @@
 // The sheet for some treatments. It's worked out afresh at each request and never saved, so it
 // can't outlive a ruling. The page adds the finishing time, which the server never learns.
 import server/backend { User }
-import ../share/advice { Instruction }
+import ../share/advice { Placed }
 import ../share/spans { Span }
 import ../share/tracks { Track, are_merged, are_readable, are_unrepeated, is_consistent }
-import ./contradictions { Contradiction, Pair, Rulings }
+import ../share/visits { Order }
+import ./contradictions { Clash, Contradiction, Pair, Rulings }
 import ./state { State }
 import ./timeline
 
@@ -20,7 +21,7 @@ export query make(_: User, db: State, treatment_ids: List<Text>) -> Outcome {
   claim succeeds and identical(result, outcome(db, treatment_ids))
 
   // These two harms are ruled out here as well, in case this ever does more than pass that on.
-  spec chosen = chosen_instructions(db, treatment_ids)
+  spec chosen = instructions_for(db, treatment_ids)
   claim if succeeds and result is :ready(sheet) { is_consistent(sheet.tracks) }
   claim if succeeds and result is :ready(sheet) { timeline.always_advises(sheet.tracks, chosen) }
 
@@ -36,28 +37,15 @@ pub fn outcome(db: State, treatment_ids: [Text]) -> Outcome {
     == (treatment_ids.size > 0
       and every id in treatment_ids { db.treatments.row(id)?.is_published == true })
 
-  // Any two of its treatments' saved instructions that disagree have a saved ruling, as they are
-  // now.
-  claim if result is :ready(_) {
-    every a in db.saved_instructions() {
-      every b in db.saved_instructions() {
-        if treatment_ids.has(a.treatment_id)
-            and treatment_ids.has(b.treatment_id)
-            and a.stance is :do
-            and a.contradicts(b) {
-          db.rulings.row((a.id, b.id, "one_visit"))?.ruling.about
-            == Contradiction { to_do: a, to_avoid: b }
-        }
-      }
-    }
-  }
+  // Any two of its instructions that disagree have a saved ruling, as they are now.
+  spec chosen = instructions_for(db, treatment_ids)
+  claim if result is :ready(_) { have_saved_rulings(db, chosen) }
 
   // A treatment that contradicts itself is on no sheet, whatever rulings are saved.
-  spec chosen = chosen_instructions(db, treatment_ids)
   claim if result is :ready(_) {
     every a in chosen {
       every b in chosen {
-        if a.contradicts(b) { a.treatment_id != b.treatment_id }
+        if a.contradicts(b) { a.written.treatment_id != b.written.treatment_id }
       }
     }
   }
@@ -99,71 +87,79 @@ pub fn outcome(db: State, treatment_ids: [Text]) -> Outcome {
   :ready(Sheet { treatments: db.treatment_names(treatment_ids), tracks })
 }
 
-proof fn rulings_are_saved(db: State, rulings: Rulings, among: [Instruction]) {
-  require contradictions.all_are_ruled(rulings, among)
-  require every pair: Pair { rulings.get(pair) == db.rulings.row(pair)?.ruling }
-  claim every a in among {
+spec fn have_saved_rulings(db: State, among: [Placed]) -> Bool {
+  every a in among {
     every b in among {
-      if a.stance is :do and a.contradicts(b) {
-        db.rulings.row((a.id, b.id, "one_visit"))?.ruling.about
-          == Contradiction { to_do: a, to_avoid: b }
+      if a.written.stance is :do and a.contradicts(b) {
+        order = Order(a.gap, b.gap)
+        db.rulings.row((a.written.id, b.written.id, order.name))?.ruling.about
+          == Contradiction { to_do: a.written, to_avoid: b.written, order }
       }
     }
   }
 }
 
-fn instructions_for(db: State, treatment_ids: [Text]) -> List<Instruction> {
-  claim identical(result[..], chosen_instructions(db, treatment_ids))
-
-  db.all_instructions().filter(it => treatment_ids.has(it.treatment_id))
+proof fn rulings_are_saved(db: State, rulings: Rulings, among: [Placed]) {
+  require contradictions.all_are_ruled(rulings, among)
+  require every pair: Pair { rulings.get(pair) == db.rulings.row(pair)?.ruling }
+  claim have_saved_rulings(db, among)
 }
 
-pub spec fn chosen_instructions(db: State, treatment_ids: [Text]) -> [Instruction] {
-  db.saved_instructions().filter(it => treatment_ids.has(it.treatment_id))
+pub fn instructions_for(db: State, treatment_ids: [Text]) -> List<Placed> {
+  claim every it: Placed {
+    result.has(it)
+      == (db.saved_instructions().has(it.written)
+        and it.gap == 0
+        and treatment_ids.has(it.written.treatment_id))
+  }
+
+  db.all_instructions()
+    .filter(it => treatment_ids.has(it.treatment_id))
+    .map(it => it.at_this_visit())
 }
 
 // It has the right treatment on each side, and just the time in which the two disagree.
-spec fn Hold.describes(self, db: State, about: Contradiction) -> Bool {
-  @pair == (about.to_do.id, about.to_avoid.id, about.order.name)
-    and @activity == about.to_do.activity
-    and db.treatments.row(about.to_do.treatment_id)?.name == @asked_by
-    and db.treatments.row(about.to_avoid.treatment_id)?.name == @forbidden_by
+spec fn Hold.describes(self, db: State, clash: Clash) -> Bool {
+  @pair == clash.about().pair()
+    and @activity == clash.to_do.written.activity
+    and db.treatments.row(clash.to_do.written.treatment_id)?.name == @asked_by
+    and db.treatments.row(clash.to_avoid.written.treatment_id)?.name == @forbidden_by
     and every minute: Int {
-      @span.has(minute) == (about.to_do.span.has(minute) and about.to_avoid.span.has(minute))
+      @span.has(minute) == (clash.to_do.span.has(minute) and clash.to_avoid.span.has(minute))
     }
 }
 
 // Reception is told of every unsettled contradiction, and of nothing else.
-spec fn are_complete(shown: [Hold], db: State, rulings: Rulings, among: [Instruction]) -> Bool {
-  misses_nothing = every about: Contradiction {
-    if about.is_pending(rulings, among) {
-      any hold in shown { hold.describes(db, about) }
+spec fn are_complete(shown: [Hold], db: State, rulings: Rulings, among: [Placed]) -> Bool {
+  misses_nothing = every clash: Clash {
+    if clash.is_pending(rulings, among) {
+      any hold in shown { hold.describes(db, clash) }
     }
   }
 
   adds_nothing = every hold in shown {
-    any about: Contradiction {
-      about.is_pending(rulings, among) and hold.describes(db, about)
+    any clash: Clash {
+      clash.is_pending(rulings, among) and hold.describes(db, clash)
     }
   }
 
   misses_nothing and adds_nothing
 }
 
-fn holds(db: State, rulings: Rulings, instructions: [Instruction]) -> List<Hold> {
+fn holds(db: State, rulings: Rulings, instructions: [Placed]) -> List<Hold> {
   claim are_complete(result, db, rulings, instructions)
 
-  contradictions.unsettled(rulings, instructions).map(about => Hold(db, about))
+  contradictions.unsettled(rulings, instructions).map(clash => Hold(db, clash))
 }
 
-fn Hold.new(db: State, about: Contradiction) -> Hold {
-  claim result.describes(db, about)
+fn Hold.new(db: State, clash: Clash) -> Hold {
+  claim result.describes(db, clash)
 
   Hold {
-    pair: about.pair(),
-    activity: about.to_do.activity,
-    asked_by: db.treatment_of(about.to_do).name,
-    forbidden_by: db.treatment_of(about.to_avoid).name,
-    span: about.span(),
+    pair: clash.pair(),
+    activity: clash.to_do.written.activity,
+    asked_by: db.treatment_of(clash.to_do.written).name,
+    forbidden_by: db.treatment_of(clash.to_avoid.written).name,
+    span: clash.span(),
   }
 }

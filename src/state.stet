@@ -7,7 +7,7 @@ import server/members
 import server/private_rows { Private }
 import server/saved_state
 import server/store
-import ../share/advice { Instruction, is_group }
+import ../share/advice { Instruction, Placed, is_group }
 import ../share/names
 import ../share/visits { Order }
 import ./contradictions { Pair, Ruling, Rulings }

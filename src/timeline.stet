@@ -1,5 +1,5 @@
 // Merges the instructions of several treatments into one timeline.
-import ../share/advice { Activity, ByActivity, Instruction, Stance, is_group }
+import ../share/advice { Activity, ByActivity, Instruction, Placed, Stance, is_group }
 import ../share/names { is_same_activity }
 import ../share/spans { Span, are_separate, covers }
 import ../share/tracks {
@@ -9,22 +9,19 @@ import ./contradictions { Rulings, all_are_ruled, beats, has_circle }
 import ./winners { is_always_decided }
 
 // An instruction stands for each of its minutes in which nothing that beats it applies.
-pub spec fn stands(
-  rulings: Rulings,
-  all: [Instruction],
-  instruction: Instruction,
-  minute: Int,
-) -> Bool {
+pub spec fn stands(rulings: Rulings, all: [Placed], instruction: Placed, minute: Int) -> Bool {
   instruction.span.has(minute) and not any other in all {
     other.span.has(minute) and beats(rulings, other, instruction)
   }
 }
 
 // No instruction is shortened, except where it lost a ruling, and the tracks say nothing else.
-pub spec fn is_faithful(tracks: [Track], rulings: Rulings, all: [Instruction]) -> Bool {
+pub spec fn is_faithful(tracks: [Track], rulings: Rulings, all: [Placed]) -> Bool {
   misses_nothing = every it in all {
     every minute: Int {
-      if stands(rulings, all, it, minute) { says(tracks, it.activity, it.stance, minute) }
+      if stands(rulings, all, it, minute) {
+        says(tracks, it.written.activity, it.written.stance, minute)
+      }
     }
   }
 
@@ -33,7 +30,7 @@ pub spec fn is_faithful(tracks: [Track], rulings: Rulings, all: [Instruction]) -
       if covers(track.spans, minute) {
         any it in all {
           it.is_about(track.activity)
-            and it.stance == track.stance
+            and it.written.stance == track.stance
             and stands(rulings, all, it, minute)
         }
       }
@@ -44,33 +41,34 @@ pub spec fn is_faithful(tracks: [Track], rulings: Rulings, all: [Instruction]) -
 }
 
 // However the rulings fall, a patient is never left with no advice where a treatment gave some.
-pub spec fn always_advises(tracks: [Track], all: [Instruction]) -> Bool {
+pub spec fn always_advises(tracks: [Track], all: [Placed]) -> Bool {
   every it in all {
     every minute: Int {
       if it.span.has(minute) {
-        says(tracks, it.activity, :do, minute) or says(tracks, it.activity, :avoid, minute)
+        says(tracks, it.written.activity, :do, minute)
+          or says(tracks, it.written.activity, :avoid, minute)
       }
     }
   }
 }
 
-spec fn has_first_spelling(track: Track, all: [Instruction]) -> Bool {
-  advice.first_with_key(all, names.activity_key(track.activity))?.activity == track.activity
+spec fn has_first_spelling(track: Track, all: [Placed]) -> Bool {
+  advice.first_with_key(all, names.activity_key(track.activity))?.written.activity == track.activity
 }
 
 // A track has a note for just the minutes in which one of its instructions with that note stands.
-pub spec fn has_exact_notes(track: Track, rulings: Rulings, all: [Instruction]) -> Bool {
+pub spec fn has_exact_notes(track: Track, rulings: Rulings, all: [Placed]) -> Bool {
   every text: Text {
     every minute: Int {
       mentions(track.notes, text, minute)
         == (not text.is_empty() and any it in all {
-          is_for(track, it) and it.note == text and stands(rulings, all, it, minute)
+          is_for(track, it) and it.written.note == text and stands(rulings, all, it, minute)
         })
     }
   }
 }
 
-pub fn merge(rulings: Rulings, all: [Instruction]) -> List<Track>? {
+pub fn merge(rulings: Rulings, all: [Placed]) -> List<Track>? {
   // There's a timeline exactly when every contradiction is settled.
   claim (result is not none) == (all_are_ruled(rulings, all) and not has_circle(rulings, all))
 
@@ -107,18 +105,18 @@ pub fn merge(rulings: Rulings, all: [Instruction]) -> List<Track>? {
   tracks
 }
 
-spec fn is_for(track: Track, instruction: Instruction) -> Bool {
-  instruction.is_about(track.activity) and track.stance == instruction.stance
+spec fn is_for(track: Track, instruction: Placed) -> Bool {
+  instruction.is_about(track.activity) and track.stance == instruction.written.stance
 }
 
-spec fn is_exact(track: Track, rulings: Rulings, all: [Instruction]) -> Bool {
+spec fn is_exact(track: Track, rulings: Rulings, all: [Placed]) -> Bool {
   every minute: Int {
     covers(track.spans, minute)
       == (any it in all { is_for(track, it) and stands(rulings, all, it, minute) })
   }
 }
 
-fn tracks_of(rulings: Rulings, all: [Instruction]) -> List<Track> {
+fn tracks_of(rulings: Rulings, all: [Placed]) -> List<Track> {
   claim every track in result { is_exact(track, rulings, all) }
   claim every track in result {
     has_exact_notes(track, rulings, all) and are_unrepeated(track.notes)
@@ -134,7 +132,10 @@ fn tracks_of(rulings: Rulings, all: [Instruction]) -> List<Track> {
   groups = ByActivity(all)
   var tracks = List<Track>(), tracked = Set<(Text, Stance)>()
   for done, instruction in all {
-    invariant every it in all[..done] { tracked.has((names.activity_key(it.activity), it.stance)) }
+    invariant every it in all[..done] {
+      tracked.has((names.activity_key(it.written.activity), it.written.stance))
+    }
+
     invariant every key: (Text, Stance) {
       tracked.has(key)
         == (any track in tracks { (names.activity_key(track.activity), track.stance) == key })
@@ -143,7 +144,7 @@ fn tracks_of(rulings: Rulings, all: [Instruction]) -> List<Track> {
     invariant are_merged(tracks)
     invariant every track in tracks { has_first_spelling(track, all) }
 
-    Instruction { activity, stance, .. } = instruction
+    Instruction { activity, stance, .. } = instruction.written
     if not tracked.add((names.activity_key(activity), stance)) { continue }
     related = groups.about(activity)
     track = track_for(rulings, related, activity, stance)
@@ -156,8 +157,8 @@ fn tracks_of(rulings: Rulings, all: [Instruction]) -> List<Track> {
 
 proof fn other_activities_change_nothing(
   rulings: Rulings,
-  related: [Instruction],
-  all: [Instruction],
+  related: [Placed],
+  all: [Placed],
   track: Track,
 ) {
   require is_group(related, all, track.activity) and is_exact(track, rulings, related)
@@ -166,19 +167,19 @@ proof fn other_activities_change_nothing(
   claim has_exact_notes(track, rulings, all)
 }
 
-fn track_for(rulings: Rulings, all: [Instruction], activity: Activity, stance: Stance) -> Track {
+fn track_for(rulings: Rulings, all: [Placed], activity: Activity, stance: Stance) -> Track {
   claim is_same_activity(result.activity, activity) and result.stance == stance
   claim if all.first() is some(oldest) and oldest.is_about(activity) {
-    result.activity == oldest.activity
+    result.activity == oldest.written.activity
   }
 
   claim is_exact(result, rulings, all) and are_separate(result.spans)
   claim has_exact_notes(result, rulings, all) and are_unrepeated(result.notes)
 
-  sources = all.filter(it => it.is_about(activity) and it.stance == stance)
+  sources = all.filter(it => it.is_about(activity) and it.written.stance == stance)
   Track {
     // An older library may have several spellings, and a sheet uses the first throughout.
-    activity: all.first_where(it => it.is_about(activity))?.activity else activity,
+    activity: all.first_where(it => it.is_about(activity))?.written.activity else activity,
     stance,
     spans: joined_spans(rulings, all, sources),
     notes: notes_of(rulings, all, sources),
@@ -186,7 +187,7 @@ fn track_for(rulings: Rulings, all: [Instruction], activity: Activity, stance: S
 }
 
 // The times at which any of `sources` stands.
-pub fn joined_spans(rulings: Rulings, all: [Instruction], sources: [Instruction]) -> List<Span> {
+pub fn joined_spans(rulings: Rulings, all: [Placed], sources: [Placed]) -> List<Span> {
   claim every minute: Int {
     covers(result, minute) == (any it in sources { stands(rulings, all, it, minute) })
   }
@@ -205,7 +206,7 @@ pub fn joined_spans(rulings: Rulings, all: [Instruction], sources: [Instruction]
   spans.union(pieces)
 }
 
-fn standing_spans(rulings: Rulings, all: [Instruction], instruction: Instruction) -> List<Span> {
+fn standing_spans(rulings: Rulings, all: [Placed], instruction: Placed) -> List<Span> {
   claim every minute: Int {
     covers(result, minute) == stands(rulings, all, instruction, minute)
   }
@@ -219,7 +220,7 @@ fn standing_spans(rulings: Rulings, all: [Instruction], instruction: Instruction
 }
 
 // A note goes wherever its instruction stands, and one that two treatments share is given once.
-fn notes_of(rulings: Rulings, all: [Instruction], sources: [Instruction]) -> List<TimedNote> {
+fn notes_of(rulings: Rulings, all: [Placed], sources: [Placed]) -> List<TimedNote> {
   claim every text: Text {
     every minute: Int {
       mentions(result, text, minute) == is_noted(rulings, all, sources, text, minute)
@@ -228,7 +229,7 @@ fn notes_of(rulings: Rulings, all: [Instruction], sources: [Instruction]) -> Lis
 
   claim are_unrepeated(result)
 
-  texts = Set.of(sources.map(it => it.note))
+  texts = Set.of(sources.map(it => it.written.note))
   var notes = List<TimedNote>()
   for text in texts {
     invariant every said: Text {
@@ -248,35 +249,31 @@ fn notes_of(rulings: Rulings, all: [Instruction], sources: [Instruction]) -> Lis
   notes.sorted_by(note => note.span.from)
 }
 
-fn times_of_note(
-  rulings: Rulings,
-  all: [Instruction],
-  sources: [Instruction],
-  text: Str,
-) -> List<TimedNote> {
+fn times_of_note(rulings: Rulings, all: [Placed], sources: [Placed], text: Str) -> List<TimedNote> {
   claim every note in result { note.text == text }
   claim every minute: Int {
     mentions(result, text, minute)
-      == (any it in sources { it.note == text and stands(rulings, all, it, minute) })
+      == (any it in sources { it.written.note == text and stands(rulings, all, it, minute) })
   }
 
   claim are_unrepeated(result)
 
-  joined_spans(rulings, all, sources.filter(it => it.note == text))
+  joined_spans(rulings, all, sources.filter(it => it.written.note == text))
     .map(span => TimedNote { text, span })
 }
 
 spec fn is_noted(
   rulings: Rulings,
-  all: [Instruction],
-  sources: [Instruction],
+  all: [Placed],
+  sources: [Placed],
   text: Str,
   minute: Int,
 ) -> Bool {
-  not text.is_empty() and any it in sources { it.note == text and stands(rulings, all, it, minute) }
+  not text.is_empty()
+    and any it in sources { it.written.note == text and stands(rulings, all, it, minute) }
 }
 
-proof fn exact_notes_are_covered(rulings: Rulings, all: [Instruction], track: Track) {
+proof fn exact_notes_are_covered(rulings: Rulings, all: [Placed], track: Track) {
   require is_exact(track, rulings, all) and has_exact_notes(track, rulings, all)
   claim track.covers_its_notes()
 

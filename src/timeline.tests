@@ -1,6 +1,8 @@
-import ../share/advice { rinsing }
+import ../share/advice { one_visit, rinsing }
 import ../share/spans { hours }
 import ./contradictions { rulings_for }
+
+fn merged(rulings: Rulings, all: [Instruction]) -> List<Track>? { merge(rulings, one_visit(all)) }
 
 fn times_of(tracks: List<Track>?, stance: Stance) -> List<Span> {
   (tracks else panic("there's no timeline"))
@@ -14,26 +16,26 @@ test "restrictions that overlap, nest or touch become one" {
     rinsing("a", :avoid, 0, 24), rinsing("b", :avoid, 2, 6), rinsing("c", :avoid, 48, 72),
     rinsing("d", :avoid, 12, 48), rinsing("e", :avoid, 73, 80),
   ]
-  expect times_of(merge(Map(), all), :avoid) == [hours(0, 72), hours(73, 80)]
+  expect times_of(merged(Map(), all), :avoid) == [hours(0, 72), hours(73, 80)]
 }
 
 test "the loser gives way only while the two disagree" {
   (rinse, rest) = (rinsing("a", :do, 0, 48), rinsing("b", :avoid, 6, 24))
-  expect merge(Map(), [rinse, rest]) is none
-  tracks = merge(rulings_for([(rest, rinse)]), [rinse, rest])
+  expect merged(Map(), [rinse, rest]) is none
+  tracks = merged(rulings_for([(rest, rinse)]), [rinse, rest])
   expect times_of(tracks, :do) == [hours(0, 6), hours(24, 48)]
     and times_of(tracks, :avoid) == [hours(6, 24)]
 }
 
 test "a ruling does nothing to a sheet that lacks its winner" {
   (rinse, rest) = (rinsing("a", :do, 0, 48), rinsing("b", :avoid, 0, 24))
-  expect times_of(merge(rulings_for([(rinse, rest)]), [rest]), :avoid) == [hours(0, 24)]
+  expect times_of(merged(rulings_for([(rinse, rest)]), [rest]), :avoid) == [hours(0, 24)]
 }
 
 test "beating one restriction doesn't shorten another" {
   (rinse, weak, strong) =
     (rinsing("a", :do, 0, 48), rinsing("b", :avoid, 0, 72), rinsing("c", :avoid, 0, 12))
-  tracks = merge(rulings_for([(rinse, weak), (strong, rinse)]), [rinse, weak, strong])
+  tracks = merged(rulings_for([(rinse, weak), (strong, rinse)]), [rinse, weak, strong])
   expect times_of(tracks, :avoid) == [hours(0, 12), hours(48, 72)]
     and times_of(tracks, :do) == [hours(12, 48)]
 }
@@ -42,7 +44,7 @@ test "a note keeps its own hours, and goes if its instruction loses them all" {
   gently = Instruction { ..rinsing("a", :do, 0, 24), note: "Gently." }
   again = Instruction { ..rinsing("b", :do, 12, 48), note: "Gently." }
   loser = Instruction { ..rinsing("c", :avoid, 0, 6), note: "It stings." }
-  tracks = merge(rulings_for([(gently, loser)]), [gently, again, loser, rinsing("d", :do, 6, 96)])
+  tracks = merged(rulings_for([(gently, loser)]), [gently, again, loser, rinsing("d", :do, 6, 96)])
     else panic("it's settled")
   expect tracks.flat_map(it => it.notes) == [TimedNote { text: "Gently.", span: hours(0, 48) }]
 }
@@ -60,7 +62,7 @@ test "it matches a model that goes hour by hour" (drawn: [Drawn; 6]) {
   )
   wins =
     all.flat_map(a => all.filter(b => a.id < b.id and a.contradicts(b)).map(b => (copy a, copy b)))
-  tracks = merge(rulings_for(wins), all.sorted_by(it => it.span.until))
+  tracks = merged(rulings_for(wins), all.sorted_by(it => it.span.until))
   for hour in 0..12 {
     said = Stance.all.filter(
       stance => times_of(tracks, stance).any(it => it.from <= hour * 60 < it.until)
@@ -100,8 +102,8 @@ test "it matches that model however the activities are spelled" (drawn: [(Drawn,
     }
   }
 
-  expect (merge(Map(), all) is not none) == wins.is_empty()
-  tracks = merge(rulings_for(wins), all.sorted_by(it => it.span.until)) else panic("it's settled")
+  expect (merged(Map(), all) is not none) == wins.is_empty()
+  tracks = merged(rulings_for(wins), all.sorted_by(it => it.span.until)) else panic("it's settled")
   for meaning in 0..3 {
     typed = Spelling.all.filter(it => it.meaning == meaning).map(it => Text(it.typed))
     own = tracks.filter(it => typed.has(it.activity))

@@ -1,45 +1,35 @@
 // The proof that settled rulings leave a winner at every minute. None of this file runs.
-import ../share/advice { Instruction }
+import ../share/advice { Placed }
 import ./contradictions { Rulings, all_are_ruled, beats, has_circle, is_circle }
 import ./timeline { stands }
 
-spec fn is_decided(rulings: Rulings, all: [Instruction], given: Instruction, minute: Int) -> Bool {
+spec fn is_decided(rulings: Rulings, all: [Placed], given: Placed, minute: Int) -> Bool {
   any winner in all {
-    winner.is_about(given.activity) and stands(rulings, all, winner, minute)
+    winner.is_about(given.written.activity) and stands(rulings, all, winner, minute)
   }
 }
 
-pub spec fn is_always_decided(rulings: Rulings, all: [Instruction], given: Instruction) -> Bool {
+pub spec fn is_always_decided(rulings: Rulings, all: [Placed], given: Placed) -> Bool {
   every minute: Int {
     if given.span.has(minute) { is_decided(rulings, all, given, minute) }
   }
 }
 
-spec fn is_ally(other: Instruction, given: Instruction, minute: Int) -> Bool {
-  other.is_about(given.activity) and other.stance == given.stance and other.span.has(minute)
+spec fn is_ally(other: Placed, given: Placed, minute: Int) -> Bool {
+  other.is_about(given.written.activity)
+    and other.written.stance == given.written.stance
+    and other.span.has(minute)
 }
 
 // At this minute, `a` beats all that `b` does.
-spec fn outdoes(
-  rulings: Rulings,
-  all: [Instruction],
-  a: Instruction,
-  b: Instruction,
-  minute: Int,
-) -> Bool {
+spec fn outdoes(rulings: Rulings, all: [Placed], a: Placed, b: Placed, minute: Int) -> Bool {
   every rival in all {
     if rival.span.has(minute) and beats(rulings, b, rival) { beats(rulings, a, rival) }
   }
 }
 
 // If each of two allies beat a rival that the other lost to, the four would be a circle.
-proof fn one_outdoes_the_other(
-  rulings: Rulings,
-  all: [Instruction],
-  a: Instruction,
-  b: Instruction,
-  minute: Int,
-) {
+proof fn one_outdoes_the_other(rulings: Rulings, all: [Placed], a: Placed, b: Placed, minute: Int) {
   require all_are_ruled(rulings, all) and not has_circle(rulings, all)
   require all.has(a) and all.has(b)
   claim if a.span.has(minute) and is_ally(b, a, minute) {
@@ -50,8 +40,8 @@ proof fn one_outdoes_the_other(
 // So one ally outdoes all of the others. This goes by induction on how many have been compared.
 proof fn has_strongest_ally(
   rulings: Rulings,
-  all: [Instruction],
-  given: Instruction,
+  all: [Placed],
+  given: Placed,
   minute: Int,
   count: Size,
 ) {
@@ -78,7 +68,7 @@ proof fn has_strongest_ally(
 }
 
 // Either the strongest ally stands, or the rival that beats it beats them all, and stands itself.
-pub proof fn always_a_winner(rulings: Rulings, all: [Instruction], given: Instruction) {
+pub proof fn always_a_winner(rulings: Rulings, all: [Placed], given: Placed) {
   require all_are_ruled(rulings, all) and not has_circle(rulings, all) and all.has(given)
   claim is_always_decided(rulings, all, given)
 
