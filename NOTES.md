@@ -1,7 +1,7 @@
 # Notes
 
 ## Open questions for the owner
-1. **Should a treatment that contradicts itself hold a sheet once the hours of that contradiction are over?** Only an older library can have one. The ticket says that hours before this visit can't hold a sheet, but a standing rule says that such a treatment gets no sheet until it's edited. The rule is kept, so it holds the sheet for as long as its visit would be on the paper. The alternative is to let it through.
+1. **Should a treatment that contradicts itself hold a sheet once the hours of that contradiction are over?** Only an older library can have one. The ticket says that hours before this visit can't hold a sheet, but a standing rule says that such a treatment gets no sheet until it's edited. The rule is kept, so it holds the sheet for as long as any of its instructions has hours left. The alternative is to let it through.
 
 ## Rules that must always hold
 Activities:

@@ -14,7 +14,7 @@ import ./contradictions { Status }
 import ./instructions { in_hours, instructions_of, rewrite }
 import ./main { dentist, play_after }
 import ./rulings { first_case, rule }
-import ./sheets { lines }
+import ./sheets { hours_before, lines }
 import ./state { Treatment }
 import ./treatments { publish }
 import ./requests
@@ -181,6 +181,23 @@ test "a saved treatment that contradicts itself gets no sheet until it's edited"
     tab.type("Starts after", "24")
     tab.click("Save")
     expect lines(lee, ["Extraction"]) == some(["Avoid Mouthwash 0-24", "Do Mouthwash 24-48"])
+  })
+}
+
+test "a treatment that contradicts itself holds a later visit's sheet until all of it has ended" {
+  rows: List<Row> = [
+    ("Extraction", :avoid, "Mouthwash", 0, 24),
+    ("Extraction", :do, "Mouth-wash", 12, 48),
+    ("Filling", :avoid, "Eating", 0, 2),
+  ]
+  play_on(rows, () => {
+    lee = dentist()
+    for hours in [23, 24, 47] {
+      expect lines(lee, ["Filling"], earlier: [hours_before(hours, ["Extraction"])]) is none
+    }
+
+    expect lines(lee, ["Filling"], earlier: [hours_before(48, ["Extraction"])])
+      == some(["Avoid Eating 0-2"])
   })
 }
 

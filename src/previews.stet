@@ -154,15 +154,15 @@ pub proof fn agrees_with_sheet(db: State, ruling: Ruling, treatment_ids: [Text])
       == (id == ruling.about.to_do.treatment_id or id == ruling.about.to_avoid.treatment_id)
   }
 
-  claim if sheets.outcome(db, treatment_ids) returns :ready(sheet)
+  claim if sheets.outcome(db, treatment_ids, []) returns :ready(sheet)
       and once_saved(db, ruling) returns preview {
     preview.agrees_with(sheet.tracks, ruling.about.to_do.activity)
   }
 
-  if sheets.outcome(db, treatment_ids) returns :ready(sheet)
+  if sheets.outcome(db, treatment_ids, []) returns :ready(sheet)
       and once_saved(db, ruling) returns preview {
     (previewed, related) = (rulings_with(db, ruling), instructions_for(db, ruling.about))
-    (saved, chosen) = (db.all_rulings(), sheets.instructions_for(db, treatment_ids))
+    (saved, chosen) = (db.all_rulings(), sheets.instructions_for(db, treatment_ids, []))
     one_activity_agrees(
       preview, previewed, related, sheet.tracks, saved, chosen, ruling.about.to_do.activity,
     )

@@ -29,7 +29,7 @@ export query list(_: User, db: State, now: Now) -> List<Listed> {
     title: request.title,
     asked_by: account.name_of(db, request.asker_id),
     asked_at: request.at,
-    progress: match sheets.outcome(db, request.treatment_ids) {
+    progress: match sheets.outcome(db, request.treatment_ids, []) {
       :held(holds) => :waiting(holds.map(hold => hold.pair))
       :ready(_) => :ready
       :unavailable => :withdrawn
@@ -42,7 +42,7 @@ fn is_recent(request: Request, now: Moment) -> Bool { now < request.at + lifetim
 // This replaces any request for the same treatments. It has a new id, so a late Clear can't take
 // it.
 export mutation ask(_: User, edit db: State, edit tx: Tx, treatment_ids: List<Text>) {
-  match sheets.outcome(db, treatment_ids) {
+  match sheets.outcome(db, treatment_ids, []) {
     :held(_) => {}
     :ready(_) => fail calls.invalid("There's no need to ask: this sheet is ready.")
     :unavailable => fail calls.invalid("One of those treatments has been withdrawn.")

@@ -1,53 +1,59 @@
-// The sheet for some treatments. It's worked out afresh at each request and never saved, so it
-// can't outlive a ruling. The page adds the finishing time, which the server never learns.
+// The sheet for this visit's treatments and any earlier visits'. It's worked out afresh at each
+// request and never saved, so it can't outlive a ruling. The page adds the finishing times, which
+// the server never learns.
 import server/backend { User }
 import ../share/advice { Placed }
 import ../share/spans { Span }
 import ../share/tracks { Track, are_merged, are_readable, are_unrepeated, is_consistent }
-import ../share/visits { Order }
+import ../share/visits { EarlierVisits, Gap, Order, Visit }
 import ./contradictions { Clash, Contradiction, Pair, Rulings }
 import ./state { State }
 import ./timeline
 
-pub data Sheet { treatments: List<Text>, tracks: List<Track> }
+pub data Sheet { treatments: List<Text>, earlier: List<NamedVisit> = [], tracks: List<Track> }
+pub data NamedVisit { key gap: Gap, treatments: List<Text>, has_ended: Bool }
 
 // An unsettled contradiction, as reception is told of it.
-pub data Hold { key pair: Pair, activity: Text, asked_by: Text, forbidden_by: Text, span: Span }
+pub data Hold { pair: Pair, activity: Text, asked_by: Source, forbidden_by: Source, span: Span }
+pub data Source { treatment: Text, gap: Gap }
 
 pub type Outcome = ready(Sheet) | held(List<Hold>) | unavailable
 
-export query make(_: User, db: State, treatment_ids: List<Text>) -> Outcome {
+export query make(
+  _: User,
+  db: State,
+  treatment_ids: List<Text>,
+  earlier: EarlierVisits = [],
+) -> Outcome {
   // So all of `outcome`'s claims are true of what's sent, whoever asks.
-  claim succeeds and identical(result, outcome(db, treatment_ids))
+  claim succeeds and identical(result, outcome(db, treatment_ids, earlier))
 
   // These two harms are ruled out here as well, in case this ever does more than pass that on.
-  spec chosen = instructions_for(db, treatment_ids)
+  spec chosen = instructions_for(db, treatment_ids, earlier)
   claim if succeeds and result is :ready(sheet) { is_consistent(sheet.tracks) }
   claim if succeeds and result is :ready(sheet) { timeline.always_advises(sheet.tracks, chosen) }
 
   // The page's proofs go on from here.
   claim if succeeds and result is :ready(sheet) { are_readable(sheet.tracks) }
 
-  outcome(db, treatment_ids)
+  outcome(db, treatment_ids, earlier)
 }
 
 // A dentist gets the same answer as a receptionist, so not even they can print a draft.
-pub fn outcome(db: State, treatment_ids: [Text]) -> Outcome {
+pub fn outcome(db: State, treatment_ids: [Text], earlier: [Visit]) -> Outcome {
   claim (result is not :unavailable)
     == (treatment_ids.size > 0
-      and every id in treatment_ids { db.treatments.row(id)?.is_published == true })
+      and are_published(db, treatment_ids)
+      and every visit in earlier { are_published(db, visit.treatment_ids) })
 
-  // Any two of its instructions that disagree have a saved ruling, as they are now.
-  spec chosen = instructions_for(db, treatment_ids)
+  // Any two of its instructions that disagree have a saved ruling, as they are now, for the order
+  // of their visits.
+  spec chosen = instructions_for(db, treatment_ids, earlier)
   claim if result is :ready(_) { have_saved_rulings(db, chosen) }
 
   // A treatment that contradicts itself is on no sheet, whatever rulings are saved.
   claim if result is :ready(_) {
-    every a in chosen {
-      every b in chosen {
-        if a.contradicts(b) { a.written.treatment_id != b.written.treatment_id }
-      }
-    }
+    every it in chosen { not contradicts_itself(db, it.written.treatment_id) }
   }
 
   // It says just what those instructions do, after the saved rulings, and is only held for a
@@ -64,27 +70,91 @@ pub fn outcome(db: State, treatment_ids: [Text]) -> Outcome {
   }
 
   // Its heading names the treatments that were picked, and no others.
+  claim if result is :ready(sheet) { are_names(sheet.treatments, db, treatment_ids) }
   claim if result is :ready(sheet) {
-    every name: Text {
-      sheet.treatments.has(name)
-        == (any id in treatment_ids { db.treatments.row(id)?.name == name })
-    }
+    sheet.earlier.size == earlier.size
+      and every i in 0..earlier.size { sheet.earlier[i].describes(db, earlier[i]) }
   }
 
   claim if result is not :unavailable {
-    (result is :held(_)) == (timeline.merge(db.all_rulings(), chosen) is none)
+    (result is :held(_))
+      == (timeline.merge(db.all_rulings(), chosen) is none or any it in chosen {
+        it.gap > 0 and contradicts_itself(db, it.written.treatment_id)
+      })
   }
 
-  claim if result is :held(shown) { are_complete(shown, db, db.all_rulings(), chosen) }
+  claim if result is :held(shown) and timeline.merge(db.all_rulings(), chosen) is none {
+    are_complete(shown, db, db.all_rulings(), chosen)
+  }
 
-  are_published = treatment_ids.all(id => db.treatments.get(id)?.is_published == true)
-  if treatment_ids.is_empty() or not are_published { return :unavailable }
+  are_available = are_published(db, treatment_ids)
+    and earlier.all(visit => are_published(db, visit.treatment_ids))
+  if treatment_ids.is_empty() or not are_available { return :unavailable }
 
-  instructions = instructions_for(db, treatment_ids)
+  instructions = instructions_for(db, treatment_ids, earlier)
   rulings = db.all_rulings()
   tracks = timeline.merge(rulings, instructions) else return :held(holds(db, rulings, instructions))
   proof rulings_are_saved(db, rulings, instructions)
-  :ready(Sheet { treatments: db.treatment_names(treatment_ids), tracks })
+  faults = earlier_faults(db, instructions)
+  if not faults.is_empty() { return :held(faults.map(clash => Hold(db, clash))) }
+
+  :ready(Sheet {
+    treatments: db.treatment_names(treatment_ids),
+    earlier: earlier.map(visit => NamedVisit(db, visit)),
+    tracks,
+  })
+}
+
+fn are_published(db: State, treatment_ids: [Text]) -> Bool {
+  claim result == (every id in treatment_ids { db.treatments.row(id)?.is_published == true })
+
+  treatment_ids.all(id => db.treatments.get(id)?.is_published == true)
+}
+
+spec fn are_names(names: [Text], db: State, treatment_ids: [Text]) -> Bool {
+  every name: Text {
+    names.has(name) == (any id in treatment_ids { db.treatments.row(id)?.name == name })
+  }
+}
+
+spec fn NamedVisit.describes(self, db: State, visit: Visit) -> Bool {
+  @gap == visit.gap
+    and are_names(@treatments, db, visit.treatment_ids)
+    and @has_ended == (every it in db.saved_instructions() {
+      if visit.treatment_ids.has(it.treatment_id) { it.span.until <= visit.gap }
+    })
+}
+
+fn NamedVisit.new(db: State, visit: Visit) -> NamedVisit {
+  claim result.describes(db, visit)
+
+  own = db.all_instructions().filter(it => visit.treatment_ids.has(it.treatment_id))
+  NamedVisit {
+    gap: visit.gap,
+    treatments: db.treatment_names(visit.treatment_ids),
+    has_ended: own.all(it => it.after(visit.gap) is none),
+  }
+}
+
+spec fn contradicts_itself(db: State, treatment_id: Str) -> Bool {
+  any a in db.saved_instructions() {
+    any b in db.saved_instructions() {
+      a.treatment_id == treatment_id and b.treatment_id == treatment_id and a.contradicts(b)
+    }
+  }
+}
+
+// An older library's treatment may contradict itself in hours that are over, where the merge can't
+// see it. It still gets no sheet while any of it is left.
+fn earlier_faults(db: State, chosen: [Placed]) -> List<Clash> {
+  claim result.is_empty() == (every it in chosen {
+    not (it.gap > 0 and contradicts_itself(db, it.written.treatment_id))
+  })
+
+  ids = Set.of(chosen.filter(it => it.gap > 0).map(it => it.written.treatment_id))
+  if ids.size == 0 { return [] }
+  contradictions.find(db.as_one_visit().filter(it => ids.has(it.written.treatment_id)))
+    .filter(it => it.to_do.written.treatment_id == it.to_avoid.written.treatment_id)
 }
 
 spec fn have_saved_rulings(db: State, among: [Placed]) -> Bool {
@@ -105,25 +175,39 @@ proof fn rulings_are_saved(db: State, rulings: Rulings, among: [Placed]) {
   claim have_saved_rulings(db, among)
 }
 
-pub fn instructions_for(db: State, treatment_ids: [Text]) -> List<Placed> {
+// What's left of every visit's instructions. The oldest is first, since a sheet takes its spelling.
+pub fn instructions_for(db: State, treatment_ids: [Text], earlier: [Visit]) -> List<Placed> {
   claim every it: Placed {
     result.has(it)
-      == (db.saved_instructions().has(it.written)
-        and it.gap == 0
-        and treatment_ids.has(it.written.treatment_id))
+      == (db.saved_instructions().has(it.written) and is_picked(it, treatment_ids, earlier))
   }
 
-  db.all_instructions()
-    .filter(it => treatment_ids.has(it.treatment_id))
-    .map(it => it.at_this_visit())
+  var placed = List<Placed>()
+  for instruction in db.all_instructions() {
+    for visit in earlier {
+      if not visit.treatment_ids.has(instruction.treatment_id) { continue }
+      if instruction.after(visit.gap) is some(left) { placed.push(left) }
+    }
+
+    if treatment_ids.has(instruction.treatment_id) { placed.push(instruction.at_this_visit()) }
+  }
+
+  placed
 }
 
-// It has the right treatment on each side, and just the time in which the two disagree.
+pub spec fn is_picked(it: Placed, treatment_ids: [Text], earlier: [Visit]) -> Bool {
+  (it.gap == 0 and treatment_ids.has(it.written.treatment_id)) or any visit in earlier {
+    it.gap == visit.gap and visit.treatment_ids.has(it.written.treatment_id)
+  }
+}
+
+// It has the right treatment and visit on each side, and just the time in which the two disagree.
 spec fn Hold.describes(self, db: State, clash: Clash) -> Bool {
   @pair == clash.about().pair()
     and @activity == clash.to_do.written.activity
-    and db.treatments.row(clash.to_do.written.treatment_id)?.name == @asked_by
-    and db.treatments.row(clash.to_avoid.written.treatment_id)?.name == @forbidden_by
+    and db.treatments.row(clash.to_do.written.treatment_id)?.name == @asked_by.treatment
+    and db.treatments.row(clash.to_avoid.written.treatment_id)?.name == @forbidden_by.treatment
+    and (@asked_by.gap, @forbidden_by.gap) == (clash.to_do.gap, clash.to_avoid.gap)
     and every minute: Int {
       @span.has(minute) == (clash.to_do.span.has(minute) and clash.to_avoid.span.has(minute))
     }
@@ -158,8 +242,12 @@ fn Hold.new(db: State, clash: Clash) -> Hold {
   Hold {
     pair: clash.pair(),
     activity: clash.to_do.written.activity,
-    asked_by: db.treatment_of(clash.to_do.written).name,
-    forbidden_by: db.treatment_of(clash.to_avoid.written).name,
+    asked_by: Source(db, clash.to_do),
+    forbidden_by: Source(db, clash.to_avoid),
     span: clash.span(),
   }
+}
+
+pub fn Source.new(db: State, placed: Placed) -> Source {
+  Source { treatment: db.treatment_of(placed.written).name, gap: placed.gap }
 }

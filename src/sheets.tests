@@ -11,8 +11,8 @@ import ./treatments { as_seen, publish }
 with scenarios
 
 // The sheet's spans, as in "Avoid Rinsing 0-24", or none if there's no sheet.
-pub fn lines(client: TestClient, ids: List<Text>) -> List<Text>? {
-  :ready(sheet) = client.send(Server.sheets.make(ids)) else return none
+pub fn lines(client: TestClient, ids: List<Text>, earlier: EarlierVisits = []) -> List<Text>? {
+  :ready(sheet) = client.send(Server.sheets.make(ids, earlier)) else return none
   sheet.tracks
     .flat_map(
       track => track.spans.map(
@@ -72,6 +72,69 @@ test "rulings that go round in a circle hold the sheet, and are shown to the den
       and tab.screen().contains("A beats B beats C beats D beats A.")
     rule(lee, :avoid)
     expect lines(lee, ids) == some(["Avoid Rinsing 0-9"])
+  })
+}
+
+// ## With earlier visits
+
+pub fn hours_before(hours: Int, treatment_ids: List<Text>) -> Visit {
+  Visit { treatment_ids, gap: hours * 60 }
+}
+
+test "each instruction counts from its own visit, and hours that are over can't hold a sheet" {
+  play(() => {
+    (lee, ann) = (dentist(), receptionist())
+    (extraction, cleaning) = publish_rivals(lee)
+    expect lines(ann, [cleaning], earlier: [hours_before(22, [extraction])])
+      == some(["Avoid Rinsing 0-2", "Avoid Smoking 0-72", "Do Rinsing 2-48"])
+    expect lines(ann, [cleaning], earlier: [hours_before(24, [extraction, cleaning])])
+      == some(["Avoid Smoking 0-72", "Do Rinsing 0-48"])
+
+    // A ruling for one visit applies within an earlier one, and never between two.
+    filling = publish(lee, "Filling", [in_hours(:avoid, "Eating", 0, 2)])
+    both: EarlierVisits = [hours_before(23, [extraction, cleaning])]
+    expect lines(ann, [filling], earlier: both) is none
+    rule(lee, :avoid)
+    expect lines(ann, [filling], earlier: both)
+      == some(["Avoid Eating 0-2", "Avoid Rinsing 0-1", "Avoid Smoking 0-49", "Do Rinsing 1-25"])
+    :held([hold]) = ann.send(Server.sheets.make([cleaning], [hours_before(21, [extraction])]))
+      else panic("one pair holds it")
+    expect hold.asked_by == Source { treatment: "Cleaning", gap: 0 }
+    expect hold.forbidden_by == Source { treatment: "Extraction", gap: 21 * 60 }
+    expect hold.span == Span { from: 120, until: 180 }
+  })
+}
+
+test "a visit ends with its last instruction, but its treatments still have to be published" {
+  play(() => {
+    lee = dentist()
+    (extraction, cleaning) = publish_rivals(lee)
+    gaps = [1 << 52, 48 * 60, 48 * 60 - 1]
+    earlier: EarlierVisits = gaps.map(gap => Visit { treatment_ids: [extraction], gap })
+    :ready(sheet) = lee.send(Server.sheets.make([cleaning], earlier)) else panic("nothing holds it")
+    expect sheet.earlier.map(it => it.has_ended) == [true, true, false]
+    expect sheet.earlier.all(it => it.treatments == ["Extraction"])
+
+    lee.send(Server.treatments.set_published(as_seen(lee, extraction), false))
+    expect lee.send(Server.sheets.make([cleaning], [earlier[0]])) is :unavailable
+  })
+}
+
+test "earlier visits that the desk couldn't have sent are refused" {
+  play(() => {
+    ann = receptionist()
+    status = each(
+      (200, [3, 2, 1]),
+      (400, [4, 3, 2, 1]),
+      (400, [2, 2]),
+      (400, [1, 2]),
+      (400, [0]),
+      (400, [-1]),
+    )
+    visits = status.1.map(gap => Text(`{"treatment_ids": ["a"], "gap": ` + "{gap}}")).join(", ")
+    body = `{"treatment_ids": ["a"], "earlier": [` + visits + "]}"
+    expect ann.post("/_calls/sheets/make", body).status() == status.0
+    expect EarlierVisits.of([hours_before(1, [])]) is none
   })
 }
 

@@ -12,12 +12,12 @@ pub view HeldNotice(holds: [Hold], children: view()) {
       "These treatments give opposite instructions. The sheet will appear here as soon as a dentist has said which wins."
     </p>
     <ul class="list">
-      for hold in holds {
+      for i, hold in holds key i {
         <li>
           <div>
             <strong>{hold.activity}</strong>
             <small>
-              "{hold.asked_by} asks for it and {hold.forbidden_by} forbids it, {wording.during(hold.span)}."
+              "{hold.asked_by.treatment} asks for it and {hold.forbidden_by.treatment} forbids it, {wording.during(hold.span)}."
             </small>
           </div>
         </li>
