@@ -30,3 +30,12 @@ pub fn Order.new(do_gap: Gap, avoid_gap: Gap) -> Order {
   if do_gap == avoid_gap { return :one_visit }
   if do_gap > avoid_gap { :do_first } else { :avoid_first }
 }
+
+// The gaps of the "do" and of the "avoid", on a sheet of just their visits, `gap` apart.
+pub fn Order.gaps(self, gap: Gap) -> (Gap, Gap) {
+  match self {
+    :one_visit => (0, 0)
+    :do_first => (gap, 0)
+    :avoid_first => (0, gap)
+  }
+}

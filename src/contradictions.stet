@@ -1,8 +1,8 @@
 // Finds the instructions that disagree, and works out which of those disagreements are settled.
 import json { Json }
 import ../share/advice { ByActivity, Instruction, Placed, Stance, is_group }
-import ../share/spans { Span }
-import ../share/visits { Order }
+import ../share/spans { Minutes, Span, minutes_per_day, minutes_per_hour }
+import ../share/visits { Gap, Order }
 
 // Two instructions that disagree, as a dentist rules on them. Each order of visits has its own.
 pub data Contradiction { to_do: Instruction, to_avoid: Instruction, order: Order = :one_visit }
@@ -35,6 +35,9 @@ pub fn Clash.pair(self) -> Pair { pair_of(@to_do, @to_avoid) }
 fn pair_of(to_do: Placed, to_avoid: Placed) -> Pair {
   (to_do.written.id, to_avoid.written.id, Order(to_do.gap, to_avoid.gap).name)
 }
+
+// How far apart their visits are.
+pub fn Clash.gap(self) -> Gap { (@to_do.gap - @to_avoid.gap).abs() }
 
 // The time in which they disagree.
 pub fn Clash.span(self) -> Span {
@@ -86,6 +89,65 @@ pub fn find(instructions: [Placed]) -> List<Clash> {
       }
 
       if to_do.contradicts(to_avoid) { all.push(Clash { to_do, to_avoid }) }
+    }
+  }
+
+  all
+}
+
+// Where the two disagree on a sheet of just their visits, if they do when those are `gap` apart.
+pub fn Contradiction.at(self, gap: Gap) -> Clash? {
+  claim if result is some(clash) { clash.about() == self }
+
+  (do_gap, avoid_gap) = @order.gaps(gap)
+  (to_do, to_avoid) = (try @to_do.after(do_gap), try @to_avoid.after(avoid_gap))
+  if Order(do_gap, avoid_gap) != @order or @to_do.stance is not :do { return none }
+  if to_do.contradicts(to_avoid) { Clash { to_do, to_avoid } } else { none }
+}
+
+// The same, at a gap that's easy to think about.
+pub fn Contradiction.example(self) -> Clash? {
+  claim (result is not none) == @is_possible()
+  claim if result is some(clash) { clash.about() == self }
+
+  if @at(minutes_per_day) is some(clash) { return clash }
+  if @at((@to_do.span.from - @to_avoid.span.from).abs()) is some(clash) { return clash }
+  if @at(minutes_per_hour) is some(clash) { clash } else { @at(1) }
+}
+
+// At some gap, one minute of a sheet would have both the "do" and the "avoid".
+pub spec fn Contradiction.is_possible(self) -> Bool {
+  @to_do.stance is :do
+    and @to_avoid.stance is :avoid
+    and @to_do.is_about(@to_avoid.activity)
+    and any gap: Gap {
+      any minute: Minutes {
+        match @order {
+          :one_visit => @to_do.span.has(minute) and @to_avoid.span.has(minute)
+          :do_first => gap > 0 and @to_do.span.has(gap + minute) and @to_avoid.span.has(minute)
+          :avoid_first => gap > 0 and @to_do.span.has(minute) and @to_avoid.span.has(gap + minute)
+        }
+      }
+    }
+}
+
+// An example of each ordered pair that would disagree between visits.
+pub fn find_between(related: [Placed]) -> List<Clash> {
+  claim every about: Contradiction {
+    (any found in result { found.about() == about })
+      == (about.order != :one_visit
+        and about.is_possible()
+        and (any it in related { it.written == about.to_do })
+        and (any it in related { it.written == about.to_avoid }))
+  }
+
+  var all = List<Clash>()
+  for to_do in related.filter(it => it.written.stance is :do) {
+    for to_avoid in related.filter(it => it.written.stance is :avoid) {
+      for order in [Order.do_first, :avoid_first] {
+        about = Contradiction { to_do: to_do.written, to_avoid: to_avoid.written, order }
+        if about.example() is some(clash) { all.push(clash) }
+      }
     }
   }
 

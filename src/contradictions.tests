@@ -73,3 +73,27 @@ test "a ruling counts in just its own order of visits, at any gap" {
     expect unsettled(rulings, both).is_empty() == (order == ruled)
   }
 }
+
+type Minute = Int where 0 <= it <= 4
+
+test "a pair is found between visits exactly when some gap makes the two disagree" (
+  a: (Minute, Minute),
+  b: (Minute, Minute),
+) {
+  rinse = Instruction { ..rinsing("a", :do, 0, 1), span: Span { from: a.0, until: a.0 + a.1 + 1 } }
+  rest = Instruction {
+    ..rinsing("b", :avoid, 0, 1),
+    span: Span { from: b.0, until: b.0 + b.1 + 1 },
+  }
+
+  var expected = List<Order>()
+  for (order, earlier, later) in [(Order.do_first, rinse, rest), (Order.avoid_first, rest, rinse)] {
+    for gap in 1..10 {
+      for minute in later.span.from..later.span.until {
+        if earlier.span.has(gap + minute) and not expected.has(order) { expected.push(order) }
+      }
+    }
+  }
+
+  expect find_between(one_visit([rest, rinse])).map(it => it.about().order) == expected
+}

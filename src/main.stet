@@ -21,9 +21,9 @@ import ./sheets
 import ./state { database }
 import ./timeline
 
-// Only access.reason can look inside the reason for a ruling, and only for the dentists' list.
+// Only access.reason can look inside the reason for a ruling, and only for the dentists' lists.
 claim never uses private_rows.read_as except [access.reason]
-claim never uses access.reason except [rulings.list]
+claim never uses access.reason except [rulings.list, rulings.between_visits]
 
 // No route can make a timeline that the claims about sheets don't cover.
 claim never uses timeline.merge except [sheets.outcome]

@@ -5,6 +5,7 @@ import server/backend { Staff, Tx }
 import server/private_rows { Private }
 import ../share/advice { Instruction, Note, Placed, Stance }
 import ../share/spans { Span }
+import ../share/visits { Gap }
 import ./access
 import ./account
 import ./contradictions { Clash, Contradiction, Pair, Ruling, Rulings, Status }
@@ -19,6 +20,8 @@ pub data Case {
   question: Question,
   status: Status,
   is_in_one_treatment: Bool,
+  // A gap between the visits at which the two disagree, or 0 for one visit, and when they then do.
+  gap: Gap,
   span: Span,
   to_do: Side,
   to_avoid: Side,
@@ -31,6 +34,7 @@ pub data Case {
 pub data Side { treatment: Text, is_draft: Bool, instruction: Instruction, as_ruled: Instruction? }
 pub data LastRuling { winner: Stance, dentist: Text, at: Moment, reason: Text }
 
+// The contradictions within one visit.
 export query list(staff: Staff, db: State) -> List<Case> {
   // The dentists are shown every contradiction that they have yet to settle.
   claim succeeds and every clash: Clash {
@@ -64,6 +68,14 @@ export query list(staff: Staff, db: State) -> List<Case> {
 export query unsettled_count(_: Staff, db: State) -> Int {
   rulings = db.all_rulings()
   db.instructions_by_activity().sum(related => contradictions.unsettled(rulings, related).size)
+}
+
+// Every ordered pair that would disagree at some gap. Whether one is in a circle depends on the
+// gaps, so none is here.
+export query between_visits(staff: Staff, db: State) -> List<Case> {
+  rulings = db.all_rulings()
+  found = db.instructions_by_activity().flat_map(related => contradictions.find_between(related))
+  found.map(clash => describe(db, staff, rulings, [], clash))
 }
 
 spec fn asks_for_ruling(cases: [Case], clash: Clash) -> Bool {
@@ -103,7 +115,8 @@ fn describe(db: State, staff: Staff, rulings: Rulings, related: [Placed], clash:
     question: Question { about, ruling_id: signed?.id },
     status: clash.status(rulings, related),
     is_in_one_treatment: about.is_in_one_treatment(),
-    span: clash.span(),
+    gap: clash.gap(),
+    span: about.at(clash.gap())?.span() else panic("they disagree at their own gap"),
     to_do: side(db, about.to_do, signed?.ruling.about.to_do),
     to_avoid: side(db, about.to_avoid, signed?.ruling.about.to_avoid),
     last_ruling: signed.map(it => LastRuling {
@@ -136,8 +149,9 @@ export mutation decide(
   reason: Note,
 ) {
   spec asked = seen.value.about
-  claim succeeds
-    == (seen.value.is_current(old db) and asked.to_do.treatment_id != asked.to_avoid.treatment_id)
+  spec may_be_ruled =
+    asked.order != :one_visit or asked.to_do.treatment_id != asked.to_avoid.treatment_id
+  claim succeeds == (seen.value.is_current(old db) and may_be_ruled)
 
   // It saves the winner that the dentist chose, and leaves every other ruling alone.
   claim if succeeds {
@@ -174,9 +188,7 @@ export mutation retract(_: Staff, edit db: State, seen: Seen<Question>) {
 // It's about two saved instructions that disagree, and nobody has edited or ruled on them since.
 spec fn Question.is_current(self, db: State) -> Bool {
   Contradiction { to_do, to_avoid, order } = @about
-  order is :one_visit
-    and to_do.stance is :do
-    and to_do.contradicts(to_avoid)
+  @about.is_possible()
     and db.instructions.row(to_do.id) == to_do
     and db.instructions.row(to_avoid.id) == to_avoid
     and db.rulings.row((to_do.id, to_avoid.id, order.name))?.id == @ruling_id
@@ -184,8 +196,13 @@ spec fn Question.is_current(self, db: State) -> Bool {
 
 // Returns the contradiction as it's saved, and refuses unless that's what the dentist was shown.
 fn still_as_seen(db: State, seen: Seen<Question>) -> Contradiction {
-  (do_id, avoid_id, _) = seen.value.about.pair()
-  about = Contradiction { to_do: db.instruction(do_id), to_avoid: db.instruction(avoid_id) }
+  Contradiction { to_do, to_avoid, order } = seen.value.about
+  about = Contradiction {
+    to_do: db.instruction(to_do.id),
+    to_avoid: db.instruction(to_avoid.id),
+    order,
+  }
+
   why = if about == seen.value.about {
     "Another ruling was made or taken back while you were deciding. Read it, and then decide again."
   } else {
@@ -196,7 +213,7 @@ fn still_as_seen(db: State, seen: Seen<Question>) -> Contradiction {
     Question { about, ruling_id: db.rulings.get(about.pair())?.id },
     message: why,
   )
-  if about.to_do.stance is not :do or not about.to_do.contradicts(about.to_avoid) {
+  if about.example() is none {
     fail calls.invalid("Those instructions don't contradict each other.")
   }
 

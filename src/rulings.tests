@@ -1,9 +1,10 @@
 import tasks
 import test_tabs { css }
 import server/scenarios { TestClient, becomes_true, kill, start }
+import ../share/visits { Order }
 import ./instructions { in_hours, instructions_of, rewrite }
 import ./main { dentist, play, receptionist }
-import ./sheets { lines }
+import ./sheets { hours_before, lines }
 import ./treatments { as_seen, publish }
 
 with scenarios
@@ -145,6 +146,97 @@ test "there's no ruling on instructions that agree, or that have been deleted" {
     expect lee.send(Server.rulings.list()).is_empty()
     expect lee.send(Server.rulings.decide(seen, :do, "")) fails e
       and e.message == "That instruction has been deleted."
+  })
+}
+
+// ## Between visits
+
+// The first case that has one of `earlier`'s instructions before one of `later`'s.
+pub fn case_between(client: TestClient, earlier: Str, later: Str) -> Case {
+  client.send(Server.rulings.between_visits())
+    .filter(case => {
+      names = (case.to_do.treatment[..], case.to_avoid.treatment[..])
+      if case.question.about.order is :do_first {
+        names == (earlier, later)
+      } else {
+        names == (later, earlier)
+      }
+    })[0]
+}
+
+pub fn rule_between(client: TestClient, earlier: Str, later: Str, winner: Stance) {
+  seen = Seen.of(case_between(client, earlier, later).question)
+  client.send(Server.rulings.decide(seen, winner, ""))
+}
+
+test "each order of visits has its own ruling, which can be changed and taken back" {
+  play(() => {
+    (lee, ann) = (dentist(), receptionist())
+    (extraction, cleaning) = publish_rivals(lee)
+    rule_between(lee, "Cleaning", "Extraction", :avoid)
+    kill()
+    start([])
+    expect lines(ann, [extraction], earlier: [hours_before(12, [cleaning])])
+      == some(["Avoid Rinsing 0-24", "Avoid Smoking 0-60", "Do Rinsing 24-36"])
+    expect lines(ann, [cleaning], earlier: [hours_before(12, [extraction])]) is none
+    expect lines(ann, [cleaning, extraction]) is none and first_case(lee).status is :open
+
+    seen = Seen.of(case_between(lee, "Cleaning", "Extraction").question)
+    dentist("kim").send(Server.rulings.decide(seen, :do, " It has healed. "))
+    expect lee.send(Server.rulings.retract(seen)) fails e
+      and e.message.starts_with("Another ruling was made")
+    changed = case_between(lee, "Cleaning", "Extraction")
+    expect changed.last_ruling is some(last)
+      and (last.winner, last.dentist, last.reason) == (:do, "kim", "It has healed.")
+    expect lines(ann, [extraction], earlier: [hours_before(12, [cleaning])])
+      == some(["Avoid Smoking 0-60", "Do Rinsing 0-36"])
+
+    lee.send(Server.rulings.retract(Seen.of(changed.question)))
+    expect lines(ann, [extraction], earlier: [hours_before(12, [cleaning])]) is none
+  })
+}
+
+test "of two dentists who rule between visits at once, both are heard only if the orders differ" {
+  play(() => {
+    dentists = [dentist(), dentist("kim")]
+    _ = publish_rivals(dentists[0])
+    (cases, other) = (dentists[0].send(Server.rulings.between_visits()), each(0, 1))
+    seen = [cases[0], cases[other]].map(it => Seen.of(it.question))
+    replies = simulate(
+      only: [],
+      () => tasks.map_index(
+        2,
+        i => dentists[i].post_call(Server.rulings.decide(seen[i], Stance.all[i], "")),
+      ),
+    )
+    expect replies.count(reply => reply.status() == 200) == 1 + other
+  })
+}
+
+test "deleting an instruction removes its rulings of every kind" {
+  play(() => {
+    lee = dentist()
+    (extraction, _) = publish_rivals(lee)
+    rule(lee, :avoid)
+    rule_between(lee, "Cleaning", "Extraction", :avoid)
+    rule_between(lee, "Extraction", "Cleaning", :do)
+    expect scenarios.stored_rows("rulings").size == 3
+    lee.send(Server.instructions.remove(Seen.of(instructions_of(lee, extraction)[0])))
+    expect scenarios.stored_rows("rulings").is_empty()
+  })
+}
+
+test "there's no ruling in an order in which the two could never disagree" {
+  play(() => {
+    lee = dentist()
+    _ = publish(lee, "Extraction", [
+      in_hours(:avoid, "Rinsing", 0, 24), in_hours(:do, "Rinsing", 24, 48),
+    ])
+    [case] = lee.send(Server.rulings.between_visits()) else panic("there's one pair")
+    about = Contradiction { ..case.question.about, order: each(Order.avoid_first, :one_visit) }
+    expect lee.send(
+      Server.rulings.decide(Seen.of(Question { about, ruling_id: none }), :do, "")
+    ) fails e and e.message == "Those instructions don't contradict each other."
   })
 }
 

@@ -137,6 +137,7 @@ pub State is saved_state.Stored {
       signed.dentist_id == tx.user_id
         and instructions.get(pair.0) == signed.ruling.about.to_do
         and instructions.get(pair.1) == signed.ruling.about.to_avoid
+        and pair.2 == signed.ruling.about.order.name
     })
 
     kept_current = tx.keeps_rule(
@@ -148,9 +149,10 @@ pub State is saved_state.Stored {
     is_between_two = rulings.all_new_values(
       before.rulings,
       it => it.ruling.about,
-      about => about.to_do.treatment_id != about.to_avoid.treatment_id,
+      about => about.order != :one_visit or about.to_do.treatment_id != about.to_avoid.treatment_id,
     )
-    kept_between_two = tx.keeps_rule("a ruling is between two treatments", is_between_two)
+    kept_between_two =
+      tx.keeps_rule("a ruling for one visit is between two treatments", is_between_two)
     proved require kept_between_two
 
     has_new_id = rulings.all_changes(before.rulings, (_, old_row, new_row) => {

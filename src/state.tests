@@ -100,15 +100,27 @@ test "a dentist rules in their own name, on the instructions as they are" {
   expect broken_rule(:dentist, db => sign(edit db, "ann")) is none
   expect broken_rule(:dentist, db => sign(edit db, "bo")) == rule
   expect broken_rule(:dentist, db => sign(edit db, "ann", revision: 2)) == rule
+
+  misfiled = broken_rule(:dentist, db => {
+    signed = db.rulings.get(("cleaning", "extraction", "one_visit")) else panic("it's signed")
+    db.rulings.put(("cleaning", "extraction", "do_first"), SignedRuling {
+      ..signed,
+      dentist_id: "ann",
+    })
+  })
+
+  expect misfiled == rule
 }
 
-test "a ruling is between two treatments" {
+test "a ruling for one visit is between two treatments" {
   to_do = Instruction { ..rinsing("extraction", :do, 0, 1), id: "older" }
   about = Contradiction { to_do, to_avoid: rinsing("extraction", :avoid, 0, 24) }
   var older = sample_state()
   put(edit older, to_do)
   expect broken_rule(:dentist, before: older, db => rule_on(edit db, about, "ann"))
-    == "a ruling is between two treatments"
+    == "a ruling for one visit is between two treatments"
+  between = Contradiction { ..about, order: each(:do_first, :avoid_first) }
+  expect broken_rule(:dentist, before: older, db => rule_on(edit db, between, "ann")) is none
 }
 
 test "a ruling that replaces another has a new id" {
