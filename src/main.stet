@@ -23,7 +23,7 @@ import ./timeline
 
 // Only access.reason can look inside the reason for a ruling, and only for the dentists' lists.
 claim never uses private_rows.read_as except [access.reason]
-claim never uses access.reason except [rulings.list, rulings.between_visits]
+claim never uses access.reason except [rulings.list, rulings.between_visits, rulings.awaited]
 
 // No route can make a timeline that the claims about sheets don't cover.
 claim never uses timeline.merge except [sheets.outcome]

@@ -21,15 +21,17 @@ import ./requests
 
 with scenarios
 
-// Three of the State's tables, without the rules that would now refuse these rows.
+// Four of the State's tables, without the rules that would now refuse these rows.
 type OlderState {
   treatments: store.Table<Text, Treatment> = store.Table(),
   instructions: store.Table<Text, Instruction> = store.Table(),
   rulings: store.Table<(Text, Text), SignedRuling> = store.Table(),
+  requests: store.Table<Text, Request> = store.Table(),
 }
 
 // These are as they were then.
 data Contradiction { to_do: Instruction, to_avoid: Instruction }
+data Request { treatment_ids: List<Text>, title: Text, asker_id: Text, at: Moment }
 data Ruling { about: Contradiction, winner: Stance }
 data SignedRuling { id: Text, ruling: Ruling, dentist_id: Text, at: Moment, reason: Private<Text> }
 
@@ -73,10 +75,15 @@ fn signed(rows: [Row], ruled: OlderRuling) -> SignedRuling {
   }
 }
 
-fn save_older(rows: List<Row>, ruled: List<OlderRuling>) {
+fn save_older(rows: List<Row>, ruled: List<OlderRuling>, asked: List<Text>?) {
   older = saved_state.Database<OlderState>.new()
   with saved_state.Store = older.open() {
-    older.change(rules.no_caller(), (db, _) => {
+    older.change(rules.no_caller(), (db, tx) => {
+      if asked is some(treatment_ids) {
+        title = treatment_ids.join(" + ")
+        db.requests.insert("0", Request { treatment_ids, title, asker_id: "ann", at: tx.now })
+      }
+
       for i, (name, _, _, _, _) in rows {
         db.treatments.put(name, Treatment { name, is_published: true })
         db.instructions.insert("0{i}", instruction_at(rows, i))
@@ -91,8 +98,8 @@ fn save_older(rows: List<Row>, ruled: List<OlderRuling>) {
   }
 }
 
-fn play_on(rows: List<Row>, ruled: List<OlderRuling> = [], scene: fn()) {
-  play_after(() => save_older(rows, ruled), scene)
+fn play_on(rows: List<Row>, ruled: List<OlderRuling> = [], asked: List<Text>? = none, scene: fn()) {
+  play_after(() => save_older(rows, ruled, asked), scene)
 }
 
 const rivals: List<Row> = [
@@ -226,6 +233,28 @@ test "a saved ruling still counts, but not for a rival that another spelling hid
     expect statuses(lee) == [:settled, :open]
     rewrite(lee, "Extraction", in_hours(:avoid, "Mouthwash", 0, 12))
     expect statuses(lee) == [:reopened, :open] and lines(lee, ["Extraction", "Cleaning"]) is none
+  })
+}
+
+test "a saved request is still listed, and a saved ruling counts within any one visit alone" {
+  rows: List<Row> = [
+    ("Extraction", :avoid, "Mouthwash", 0, 24),
+    ("Cleaning", :do, "Mouthwash", 0, 48),
+    ("Filling", :avoid, "Eating", 0, 2),
+  ]
+  ruled: List<OlderRuling> = [OlderRuling { to_do: 1, to_avoid: 0, winner: :avoid }]
+  both: List<Text> = ["Cleaning", "Extraction"]
+  play_on(rows, ruled: ruled, asked: both, () => {
+    lee = dentist()
+    [request] = lee.send(Server.requests.list()) else panic("there's one request")
+    expect request.treatment_ids == both
+      and request.earlier.is_empty()
+      and request.progress is :ready
+    expect lines(lee, ["Filling"], earlier: [hours_before(20, both)])
+      == some(["Avoid Eating 0-2", "Avoid Mouthwash 0-4", "Do Mouthwash 4-28"])
+    expect lines(lee, ["Cleaning"], earlier: [hours_before(20, ["Extraction"])]) is none
+    expect lines(lee, ["Extraction"], earlier: [hours_before(20, ["Cleaning"])]) is none
+    expect lee.send(Server.rulings.between_visits()).map(it => it.status) == [:open, :open]
   })
 }
 

@@ -4,8 +4,8 @@ import test_tabs { css }
 import server/scenarios { TestClient, wait }
 import ./instructions { in_hours, rewrite }
 import ./main { dentist, play, receptionist }
-import ./rulings { publish_rivals, rule }
-import ./sheets { pick_rivals }
+import ./rulings { case_between, publish_rivals, rule, rule_between }
+import ./sheets { hours_before, pick_rivals }
 import ./treatments { as_seen, publish }
 
 with scenarios
@@ -101,7 +101,7 @@ test "a request saves its treatments, who asked and when, and is erased once it 
     tab.click("Tell the dentist a patient is waiting")
     tab.close()
     saved = json.decode<Map<Text, json.Tree>>(scenarios.stored_rows("requests")[0].value)
-    expect saved.keys().sorted() == ["asker_id", "at", "title", "treatment_ids"]
+    expect saved.keys().sorted() == ["asker_id", "at", "earlier", "title", "treatment_ids"]
     expect Clock.now() - ann.send(Server.requests.list())[0].asked_at < 1m
 
     scenarios.move_clock(12h + 1m)
@@ -190,5 +190,64 @@ test "a hundred patients can be waiting, but one account can't add requests with
     scenarios.move_clock(12h + 1m)
     ann.send(Server.requests.ask(visits[101]))
     expect ann.send(Server.requests.list()).size == 1
+  })
+}
+
+// ## With earlier visits
+
+test "a request is the same as another only if each visit's treatments and gap are" {
+  play(() => {
+    (lee, ann) = (dentist(), receptionist())
+    (extraction, cleaning) = publish_rivals(lee)
+    filling = publish(lee, "Filling", [in_hours(:avoid, "Eating", 0, 2)])
+    histories: List<EarlierVisits> = [
+      [hours_before(24, [cleaning])],
+      [Visit { treatment_ids: [cleaning], gap: 24 * 60 + 1 }],
+      [hours_before(24, [cleaning, filling])],
+      [hours_before(100, [filling]), hours_before(24, [cleaning])],
+      [hours_before(24, [filling, cleaning, filling])],
+    ]
+    for earlier in histories { ann.send(Server.requests.ask([extraction], earlier)) }
+    expect ann.send(Server.requests.list()).map(it => it.title) == [
+      "Extraction, after Cleaning (24 hours earlier)",
+      "Extraction, after Cleaning (24 hours 1 minute earlier)",
+      "Extraction, after Filling (4 days 4 hours earlier) and Cleaning (24 hours earlier)",
+      "Extraction, after Cleaning + Filling (24 hours earlier)",
+    ]
+
+    lee.send(Server.treatments.set_published(as_seen(lee, filling), false))
+    rule_between(lee, "Cleaning", "Extraction", :avoid)
+    expect ann.send(Server.requests.list()).map(it => it.progress)
+      == [:ready, :ready, :withdrawn, :withdrawn]
+  })
+}
+
+test "a pair between visits is awaited once, at its own visits' gap, while a request waits" {
+  play(() => {
+    (lee, ann) = (dentist(), receptionist())
+    (extraction, cleaning) = publish_rivals(lee)
+    filling = publish(lee, "Filling", [in_hours(:avoid, "Eating", 0, 2)])
+    ann.send(Server.requests.ask([extraction, cleaning], [hours_before(99, [filling])]))
+    expect lee.send(Server.rulings.awaited()).is_empty()
+
+    for hours in [10, 20] {
+      earlier: EarlierVisits = [hours_before(hours, [cleaning]), hours_before(3, [extraction])]
+      ann.send(Server.requests.ask([filling], earlier))
+    }
+
+    [case] = lee.send(Server.rulings.awaited()) else panic("both wait on one pair")
+    expect case.question == case_between(lee, "Cleaning", "Extraction").question
+    expect case.gap == 7 * 60 and lee.send(Server.rulings.unsettled_count()) == 1
+
+    match each("ruled", "cleared", "lapsed", "withdrawn") {
+      "ruled" => rule_between(lee, "Cleaning", "Extraction", :do)
+      "cleared" => for it in ann.send(Server.requests.list()) {
+        ann.send(Server.requests.clear(it.id))
+      }
+      "lapsed" => scenarios.move_clock(12h + 1m)
+      else => lee.send(Server.treatments.set_published(as_seen(lee, filling), false))
+    }
+
+    expect lee.send(Server.rulings.awaited()).is_empty()
   })
 }

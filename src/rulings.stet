@@ -1,7 +1,7 @@
 // The contradictions in the library, and the dentists' rulings on them.
 import calls { Seen }
 import unicode
-import server/backend { Staff, Tx }
+import server/backend { Now, Staff, Tx }
 import server/private_rows { Private }
 import ../share/advice { Instruction, Note, Placed, Stance }
 import ../share/spans { Span }
@@ -9,6 +9,8 @@ import ../share/visits { Gap }
 import ./access
 import ./account
 import ./contradictions { Clash, Contradiction, Pair, Ruling, Rulings, Status }
+import ./requests
+import ./sheets { Source }
 import ./state { SignedRuling, State }
 
 // What a dentist decides on: both instructions, and the ruling that theirs would replace.
@@ -27,7 +29,7 @@ pub data Case {
   to_avoid: Side,
   last_ruling: LastRuling?,
   // The treatments whose rulings go round in a circle with this one, if any do.
-  circle: List<Text>,
+  circle: List<Source>,
 }
 
 // `as_ruled` is how the instruction read at the last ruling, if it has been edited since.
@@ -78,6 +80,36 @@ export query between_visits(staff: Staff, db: State) -> List<Case> {
   found.map(clash => describe(db, staff, rulings, [], clash))
 }
 
+// What requests wait on, apart from what `list` already has as unsettled. That leaves pairs between
+// visits, and rulings in a circle that only a request's gaps make. It's a query of its own, since
+// one that takes the time is run again every few seconds.
+export query awaited(staff: Staff, db: State, now: Now) -> List<Case> {
+  waiting = requests.recent(db, now).map(it => it.1).filter(
+    it => not it.earlier.is_empty() and sheets.is_available(db, it.treatment_ids, it.earlier)
+  )
+  if waiting.is_empty() { return [] }
+
+  rulings = db.all_rulings()
+  var cases = List<Case>(), pairs = Set<Pair>()
+  for request in waiting {
+    for related in advice.grouped(sheets.instructions_for(db, request.treatment_ids, request.earlier)) {
+      for clash in contradictions.unsettled(rulings, related) {
+        if pairs.add(clash.pair()) and not is_unsettled_anyway(db, rulings, clash.about()) {
+          cases.push(describe(db, staff, rulings, related, clash))
+        }
+      }
+    }
+  }
+
+  cases
+}
+
+fn is_unsettled_anyway(db: State, rulings: Rulings, about: Contradiction) -> Bool {
+  clash = about.at(0) else return false
+  related = db.instructions_about(about.to_do.activity).map(it => it.at_this_visit())
+  clash.status(rulings, related) != :settled
+}
+
 spec fn asks_for_ruling(cases: [Case], clash: Clash) -> Bool {
   any case in cases {
     case.question.about == clash.about() and case.status != :settled
@@ -125,7 +157,7 @@ fn describe(db: State, staff: Staff, rulings: Rulings, related: [Placed], clash:
       at: it.at,
       reason: access.reason(staff.role, it) else "",
     }),
-    circle: (clash.circle(rulings, related) else []).map(it => db.treatment_of(it.written).name),
+    circle: (clash.circle(rulings, related) else []).map(it => Source(db, it)),
   }
 }
 

@@ -87,9 +87,7 @@ pub fn outcome(db: State, treatment_ids: [Text], earlier: [Visit]) -> Outcome {
     are_complete(shown, db, db.all_rulings(), chosen)
   }
 
-  are_available = are_published(db, treatment_ids)
-    and earlier.all(visit => are_published(db, visit.treatment_ids))
-  if treatment_ids.is_empty() or not are_available { return :unavailable }
+  if not is_available(db, treatment_ids, earlier) { return :unavailable }
 
   instructions = instructions_for(db, treatment_ids, earlier)
   rulings = db.all_rulings()
@@ -103,6 +101,12 @@ pub fn outcome(db: State, treatment_ids: [Text], earlier: [Visit]) -> Outcome {
     earlier: earlier.map(visit => NamedVisit(db, visit)),
     tracks,
   })
+}
+
+pub fn is_available(db: State, treatment_ids: [Text], earlier: [Visit]) -> Bool {
+  not treatment_ids.is_empty()
+    and are_published(db, treatment_ids)
+    and earlier.all(visit => are_published(db, visit.treatment_ids))
 }
 
 fn are_published(db: State, treatment_ids: [Text]) -> Bool {

@@ -9,7 +9,7 @@ import server/saved_state
 import server/store
 import ../share/advice { Instruction, Placed, is_group }
 import ../share/names
-import ../share/visits { Order }
+import ../share/visits { Order, Visit }
 import ./contradictions { Pair, Ruling, Rulings }
 import ./roles { Role }
 
@@ -56,7 +56,7 @@ pub RulingIndexes is store.Indexes<Pair, SignedRuling> {
 }
 
 // `title` has the treatments' names as they were, since one may become a draft again.
-pub data Request { treatment_ids: List<Text>, title: Text, asker_id: Text, at: Moment }
+pub data Request { treatment_ids: List<Text>, title: Text, asker_id: Text, at: Moment, earlier: List<Visit> = [] }
 
 // Every desk waits for the list of requests, which works out a sheet for each.
 pub const most_requests = 100

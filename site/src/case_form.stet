@@ -7,6 +7,7 @@ import ../../share/spans { Span }
 import ../../share/wording
 import ../../src/previews { Preview }
 import ../../src/rulings { Case, Side }
+import ../../src/sheets { Source }
 import ./chart { Bar, Chart, StanceBadge }
 import ./layout { Field }
 
@@ -117,7 +118,7 @@ view History(case: Case) {
         :reopened => <strong>"Reopened by an edit. "</strong>
         :circular => {
           <strong>"These rulings go round in a circle. "</strong>
-          "{case.circle.join(" beats ")} beats {case.circle[0]}. "
+          "{circle_text(case.circle)}. "
           "Change one of them, or those treatments can't all share a sheet. "
         }
         else => {}
@@ -126,6 +127,14 @@ view History(case: Case) {
       if not last.reason.is_empty() { " “{last.reason}”" }
     </p>
   </div>
+}
+
+fn circle_text(circle: [Source]) -> Text {
+  spans_visits = circle.any(it => it.gap > 0)
+  names: List<Text> = circle.map(
+    it => if spans_visits { "{it.treatment} ({wording.visit(it.gap)})" } else { it.treatment }
+  )
+  "{names.join(" beats ")} beats {names[0]}"
 }
 
 view Choice(side: Side, preview: Preview?) {

@@ -19,7 +19,7 @@ pub view Chart(bars: [Bar]) {
   >
     <div class="axis" aria-hidden="true">
       for mark in @marks {
-        <span style.left="{percent(@marks, mark)}%">{wording.short_length(mark)}</span>
+        <span style.left="{percent(@marks, mark)}%">{wording.short_length(mark).join(" ")}</span>
       }
     </div>
     for label in @labels {
