@@ -1,10 +1,12 @@
 // What a sheet of just two treatments would say about one activity, after each ruling that a
 // dentist could make. It's a query of its own, since the list may have thousands of cases.
+import calls
 import server/backend { Staff }
 import ../share/advice { Placed, Stance, is_group }
 import ../share/names { is_same_activity }
 import ../share/spans { Span, covers }
 import ../share/tracks { Track, says }
+import ../share/visits { Gap, Order, Visit }
 import ./contradictions {
   Clash, Contradiction, Pair, Ruling, Rulings, all_are_ruled, beats, has_circle,
 }
@@ -15,35 +17,44 @@ import ./timeline { stands }
 pub data Preview { to_do: List<Span>, to_avoid: List<Span>, to_settle: List<Span> }
 pub data Choices { if_do_wins: Preview, if_avoid_wins: Preview }
 
-export query choices(_: Staff, db: State, do_id: Text, avoid_id: Text) -> Choices {
+// Between visits, it's for a sheet with one of the treatments at each, `gap` apart.
+export query choices(
+  _: Staff,
+  db: State,
+  do_id: Text,
+  avoid_id: Text,
+  order: Order = :one_visit,
+  gap: Gap = 0,
+) -> Choices {
   claim succeeds
-    == (db.instructions.row(do_id) is not none and db.instructions.row(avoid_id) is not none)
+    == (db.instructions.row(do_id) is not none
+      and db.instructions.row(avoid_id) is not none
+      and (order is :one_visit or gap > 0))
   claim if succeeds
       and db.instructions.row(do_id) is some(to_do)
       and db.instructions.row(avoid_id) is some(to_avoid) {
-    identical(result.if_do_wins, once_saved(db, Ruling {
-      about: Contradiction { to_do, to_avoid },
-      winner: :do,
-    }))
-      and identical(result.if_avoid_wins, once_saved(db, Ruling {
-        about: Contradiction { to_do, to_avoid },
-        winner: :avoid,
-      }))
+    about = Contradiction { to_do, to_avoid, order }
+    identical(result.if_do_wins, once_saved(db, Ruling { about, winner: :do }, gap))
+      and identical(result.if_avoid_wins, once_saved(db, Ruling { about, winner: :avoid }, gap))
   }
 
-  about = Contradiction { to_do: db.instruction(do_id), to_avoid: db.instruction(avoid_id) }
+  if order != :one_visit and gap == 0 { fail calls.invalid("Enter a gap of a minute or more.") }
+  about = Contradiction { to_do: db.instruction(do_id), to_avoid: db.instruction(avoid_id), order }
   Choices {
-    if_do_wins: once_saved(db, Ruling { about, winner: :do }),
-    if_avoid_wins: once_saved(db, Ruling { about, winner: :avoid }),
+    if_do_wins: once_saved(db, Ruling { about, winner: :do }, gap),
+    if_avoid_wins: once_saved(db, Ruling { about, winner: :avoid }, gap),
   }
 }
 
 // It doesn't ask whether the treatments are published.
-fn once_saved(db: State, ruling: Ruling) -> Preview {
+fn once_saved(db: State, ruling: Ruling, gap: Gap) -> Preview {
   // So the claims of those three are true of it.
-  claim identical(result, Preview(rulings_with(db, ruling), instructions_for(db, ruling.about)))
+  claim identical(
+    result,
+    Preview(rulings_with(db, ruling), instructions_for(db, ruling.about, gap)),
+  )
 
-  Preview(rulings_with(db, ruling), instructions_for(db, ruling.about))
+  Preview(rulings_with(db, ruling), instructions_for(db, ruling.about, gap))
 }
 
 fn rulings_with(db: State, ruling: Ruling) -> Rulings {
@@ -57,23 +68,29 @@ fn rulings_with(db: State, ruling: Ruling) -> Rulings {
   rulings
 }
 
-// All that the two treatments say about the activity.
-fn instructions_for(db: State, about: Contradiction) -> List<Placed> {
+// All that's left of what the two treatments say about the activity.
+fn instructions_for(db: State, about: Contradiction, gap: Gap) -> List<Placed> {
   claim every it: Placed {
     result.has(it)
       == (db.saved_instructions().has(it.written)
-        and it.gap == 0
-        and is_party(it.written.treatment_id, about)
+        and is_party(it, about, gap)
         and it.is_about(about.to_do.activity))
   }
 
-  db.all_instructions()
-    .filter(it => is_party(it.treatment_id, about) and it.is_about(about.to_do.activity))
-    .map(it => it.at_this_visit())
+  (do_gap, avoid_gap) = about.order.gaps(gap)
+  both = [
+    Visit { treatment_ids: [about.to_do.treatment_id], gap: do_gap },
+    Visit { treatment_ids: [about.to_avoid.treatment_id], gap: avoid_gap },
+  ]
+  sheets.instructions_for(db, [], both).filter(it => it.is_about(about.to_do.activity))
 }
 
-fn is_party(treatment_id: Str, about: Contradiction) -> Bool {
-  treatment_id == about.to_do.treatment_id or treatment_id == about.to_avoid.treatment_id
+// It's from one of the two treatments, at that treatment's visit.
+spec fn is_party(it: Placed, about: Contradiction, gap: Gap) -> Bool {
+  do_gap = if about.order is :do_first { gap } else { 0 }
+  avoid_gap = if about.order is :avoid_first { gap } else { 0 }
+  (it.written.treatment_id == about.to_do.treatment_id and it.gap == do_gap)
+    or (it.written.treatment_id == about.to_avoid.treatment_id and it.gap == avoid_gap)
 }
 
 spec fn is_disputed(rulings: Rulings, related: [Placed], minute: Int) -> Bool {
@@ -147,22 +164,27 @@ spec fn Preview.agrees_with(self, tracks: [Track], activity: Str) -> Bool {
 }
 
 // Where two treatments have a sheet, the preview of their saved ruling has just that sheet's hours.
-pub proof fn agrees_with_sheet(db: State, ruling: Ruling, treatment_ids: [Text]) {
+pub proof fn agrees_with_sheet(
+  db: State,
+  ruling: Ruling,
+  gap: Gap,
+  treatment_ids: [Text],
+  earlier: [Visit],
+) {
   require db.rulings.row(ruling.about.pair())?.ruling == ruling
-  require every id: Text {
-    treatment_ids.has(id)
-      == (id == ruling.about.to_do.treatment_id or id == ruling.about.to_avoid.treatment_id)
+  require every it: Placed {
+    sheets.is_picked(it, treatment_ids, earlier) == is_party(it, ruling.about, gap)
   }
 
-  claim if sheets.outcome(db, treatment_ids, []) returns :ready(sheet)
-      and once_saved(db, ruling) returns preview {
+  claim if sheets.outcome(db, treatment_ids, earlier) returns :ready(sheet)
+      and once_saved(db, ruling, gap) returns preview {
     preview.agrees_with(sheet.tracks, ruling.about.to_do.activity)
   }
 
-  if sheets.outcome(db, treatment_ids, []) returns :ready(sheet)
-      and once_saved(db, ruling) returns preview {
-    (previewed, related) = (rulings_with(db, ruling), instructions_for(db, ruling.about))
-    (saved, chosen) = (db.all_rulings(), sheets.instructions_for(db, treatment_ids, []))
+  if sheets.outcome(db, treatment_ids, earlier) returns :ready(sheet)
+      and once_saved(db, ruling, gap) returns preview {
+    (previewed, related) = (rulings_with(db, ruling), instructions_for(db, ruling.about, gap))
+    (saved, chosen) = (db.all_rulings(), sheets.instructions_for(db, treatment_ids, earlier))
     one_activity_agrees(
       preview, previewed, related, sheet.tracks, saved, chosen, ruling.about.to_do.activity,
     )

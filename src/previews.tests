@@ -14,7 +14,7 @@ import ./treatments { as_seen, publish }
 with scenarios, test_tabs
 
 // The previews of the choices for "do" and for "avoid", in the case that `form` selects.
-fn previews_in(tab: BrowserTab, form: Str) -> List<Text> {
+pub fn previews_in(tab: BrowserTab, form: Str) -> List<Text> {
   ["do", "avoid"].map(
     winner => tab.texts(css("{form} .choice:has([value={winner}]) .outcome")).join(", ")
   )

@@ -80,19 +80,36 @@ export query between_visits(staff: Staff, db: State) -> List<Case> {
   found.map(clash => describe(db, staff, rulings, [], clash))
 }
 
+// The pairs between visits whose rulings still count.
+export query settled_between(_: Staff, db: State) -> List<Pair> {
+  db.all_rulings()
+    .values()
+    .map(it => it.about)
+    .filter(about => {
+      about.order != :one_visit
+        and db.instructions.get(about.to_do.id) == about.to_do
+        and db.instructions.get(about.to_avoid.id) == about.to_avoid
+    })
+    .map(about => about.pair())
+}
+
 // What requests wait on, apart from what `list` already has as unsettled. That leaves pairs between
 // visits, and rulings in a circle that only a request's gaps make. It's a query of its own, since
 // one that takes the time is run again every few seconds.
 export query awaited(staff: Staff, db: State, now: Now) -> List<Case> {
-  waiting = requests.recent(db, now).map(it => it.1).filter(
-    it => not it.earlier.is_empty() and sheets.is_available(db, it.treatment_ids, it.earlier)
-  )
+  waiting = requests.recent(db, now)
+    .map(it => it.1)
+    .filter(
+      it => not it.earlier.is_empty() and sheets.is_available(db, it.treatment_ids, it.earlier)
+    )
   if waiting.is_empty() { return [] }
 
   rulings = db.all_rulings()
   var cases = List<Case>(), pairs = Set<Pair>()
   for request in waiting {
-    for related in advice.grouped(sheets.instructions_for(db, request.treatment_ids, request.earlier)) {
+    for related in advice.grouped(
+      sheets.instructions_for(db, request.treatment_ids, request.earlier)
+    ) {
       for clash in contradictions.unsettled(rulings, related) {
         if pairs.add(clash.pair()) and not is_unsettled_anyway(db, rulings, clash.about()) {
           cases.push(describe(db, staff, rulings, related, clash))

@@ -5,10 +5,14 @@ import ./main { dentist, play, receptionist }
 import ./rulings
 import ./treatments { as_seen }
 
-// Loads and publishes the samples, and rules for Tooth extraction against Deep cleaning.
-pub fn publish_samples(client: TestClient) {
+pub fn publish_unruled(client: TestClient) {
   client.send(Server.samples.load())
   for it in client.send(Server.treatments.list()) { set_published(client, it.name, true) }
+}
+
+// Loads and publishes the samples, and rules for Tooth extraction against Deep cleaning.
+pub fn publish_samples(client: TestClient) {
+  publish_unruled(client)
   client.send(Server.rulings.decide(extraction_question(client), :avoid, ""))
 }
 

@@ -333,7 +333,7 @@ test "the desk fits a phone, and only the sheet is printed" with test_tabs {
 
 // ## What's left behind
 
-fn kept_on_device(tab: BrowserTab) -> Text {
+pub fn kept_on_device(tab: BrowserTab) -> Text {
   TabStorageArea.all
     .flat_map(
       area => tab.stored_keys(area).map(key => Text("{key} {tab.stored(area, key) else ""}"))

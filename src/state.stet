@@ -56,7 +56,13 @@ pub RulingIndexes is store.Indexes<Pair, SignedRuling> {
 }
 
 // `title` has the treatments' names as they were, since one may become a draft again.
-pub data Request { treatment_ids: List<Text>, title: Text, asker_id: Text, at: Moment, earlier: List<Visit> = [] }
+pub data Request {
+  treatment_ids: List<Text>,
+  title: Text,
+  asker_id: Text,
+  at: Moment,
+  earlier: List<Visit> = [],
+}
 
 // Every desk waits for the list of requests, which works out a sheet for each.
 pub const most_requests = 100

@@ -19,3 +19,6 @@
 .outcome { display: flex; align-items: center; gap: .5rem }
 .verdict { display: flex; flex-wrap: wrap; align-items: end; gap: .5rem }
 .verdict > :global(div) { flex: 1 1 16rem }
+.gap { display: flex; flex-wrap: wrap; align-items: end; gap: .5rem }
+.gap > strong { padding-bottom: .4rem }
+.gap > :global(div) { width: 5rem }

@@ -3,8 +3,9 @@ import calls
 import locale
 import widgets/toasts
 import ../../share/advice { Stance }
-import ../../share/spans { Span }
-import ../../share/wording
+import ../../share/spans { Span, minutes_per_day, minutes_per_hour }
+import ../../share/visits { Gap }
+import ../../share/wording { Style }
 import ../../src/previews { Preview }
 import ../../src/rulings { Case, Side }
 import ../../src/sheets { Source }
@@ -20,16 +21,56 @@ pub fn ranked_sides(case: Case) -> (Side, Side) {
   }
 }
 
+pub fn is_between_visits(case: Case) -> Bool { case.question.about.order != :one_visit }
+
+// The sides of the earlier visit and of the later one.
+pub fn ordered_sides(case: Case) -> (Side, Side) {
+  if case.question.about.order is :avoid_first {
+    (case.to_avoid, case.to_do)
+  } else {
+    (case.to_do, case.to_avoid)
+  }
+}
+
+fn visit_of(case: Case, side: Side) -> Str? {
+  if not is_between_visits(case) { return none }
+  if side == ordered_sides(case).0 { "earlier visit" } else { "later visit" }
+}
+
+// Between visits, both sides may have the same treatment.
+pub fn name_of(case: Case, side: Side) -> Text {
+  if visit_of(case, side) is some(visit) { "{side.treatment} ({visit})" } else { side.treatment }
+}
+
+pub fn title_of(case: Case) -> Text {
+  (first, second) = ordered_sides(case)
+  joiner = if is_between_visits(case) { ", then " } else { " and " }
+  "{case.to_do.instruction.activity}: {first.treatment}{joiner}{second.treatment}"
+}
+
+fn style_of(case: Case) -> Style {
+  if is_between_visits(case) { :mixed } else { :one_unit }
+}
+
+// What's left of each side's instruction, when their visits are this far apart.
+fn bars_of(case: Case, gap: Gap) -> List<Bar> {
+  (do_gap, avoid_gap) = case.question.about.order.gaps(gap)
+  [(case.to_do, do_gap), (case.to_avoid, avoid_gap)].filter_map(((side, own_gap)) => {
+    left = try side.instruction.after(own_gap)
+    Bar { label: name_of(case, side), stance: side.instruction.stance, span: left.span }
+  })
+}
+
 pub view CaseForm(case: Case, is_urgent: Bool = false, children: view(), on.done) {
   live decision = calls.deciding_on(case.question)
-  live choices = Server.previews.choices(case.to_do.instruction.id, case.to_avoid.instruction.id)
-  live sides: List<Side> = [case.to_do, case.to_avoid]
-  live title =
-    "{case.to_do.instruction.activity}: {case.to_do.treatment} and {case.to_avoid.treatment}"
+  var gap: Gap = case.gap
+  live choices = Server.previews.choices(
+    case.to_do.instruction.id, case.to_avoid.instruction.id, case.question.about.order, @gap,
+  )
 
   <form
     class="case"
-    aria-label={@title}
+    aria-label={title_of(case)}
     on.submit={
       await Server.rulings.decide(@decision.seen, form)
       toasts.show("Your ruling is saved.", kind: :success)
@@ -37,19 +78,24 @@ pub view CaseForm(case: Case, is_urgent: Bool = false, children: view(), on.done
     }
   >
     <Heading case={case} is_urgent={is_urgent}>
-      "{case.to_do.treatment} and {case.to_avoid.treatment} disagree {wording.during(case.span)}."
+      if is_between_visits(case) {
+        (first, second) = ordered_sides(case)
+        "{first.treatment} comes first, and {second.treatment} is at a later visit. "
+        "Your ruling is for that order, and covers every gap between the two."
+      } else {
+        "{case.to_do.treatment} and {case.to_avoid.treatment} disagree {wording.during(case.span)}."
+      }
     </Heading>
     <History case={case}/>
-    <Chart
-      bars={@sides.map(it => Bar {
-        label: it.treatment,
-        stance: it.instruction.stance,
-        span: it.instruction.span,
-      })}
-    />
+    if is_between_visits(case) {
+      <GapFields first={@gap} on.gap={@gap = value}/>
+      <AtGap case={case} gap={@gap}/>
+    } else {
+      <Chart bars={bars_of(case, 0)}/>
+    }
     <div class="sides" role="radiogroup" aria-label="Which wins?">
-      <Choice side={case.to_do} preview={@choices?.if_do_wins}/>
-      <Choice side={case.to_avoid} preview={@choices?.if_avoid_wins}/>
+      <Choice case={case} side={case.to_do} preview={@choices?.if_do_wins}/>
+      <Choice case={case} side={case.to_avoid} preview={@choices?.if_avoid_wins}/>
     </div>
     <small class="muted">
       {
@@ -79,6 +125,55 @@ pub view CaseForm(case: Case, is_urgent: Bool = false, children: view(), on.done
       <button class="primary">"Save ruling"</button>
     </div>
   </form>
+}
+
+// The gap is only for the preview, so it's never kept, and Enter doesn't save the ruling. It's 0
+// while what's typed isn't a length.
+view GapFields(first: Gap, on.gap: Gap) {
+  var days = "{wording.split(first).0}"
+  var hours = "{wording.split(first).1}"
+  var minutes = "{wording.split(first).2}"
+
+  <div
+    class="gap"
+    role="group"
+    aria-label="Gap between the visits"
+    data-never-store=""
+    on.input={on.gap(typed_gap(@days, @hours, @minutes) else 0)}
+    on.keydown.enter.prevent={}
+  >
+    <strong>"Preview at a gap of"</strong>
+    <Field label="Days" inputmode="numeric" autocomplete="off" value={edit @days}/>
+    <Field label="Hours" inputmode="numeric" autocomplete="off" value={edit @hours}/>
+    <Field label="Minutes" inputmode="numeric" autocomplete="off" value={edit @minutes}/>
+  </div>
+}
+
+fn typed_gap(days: Str, hours: Str, minutes: Str) -> Gap? {
+  var total = 0
+  for (typed, length) in [(days, minutes_per_day), (hours, minutes_per_hour), (minutes, 1)] {
+    if typed.is_blank() { continue }
+    amount = try Gap.of(try typed.trim().to_int())
+    total = try total.checked_add(try amount.checked_mul(length))
+  }
+
+  total
+}
+
+view AtGap(case: Case, gap: Gap) {
+  live bars = bars_of(case, gap)
+
+  if gap == 0 { return }
+  <p class="at-gap">
+    "At a gap of {wording.gap_length(gap)}, "
+    if @bars is [a, b] and a.span.shared_with(b.span) is some(span) {
+      "they disagree {wording.during(span, style: :mixed)}."
+    } else {
+      "they don't disagree."
+    }
+    " Times count from the later visit."
+  </p>
+  <Chart bars={@bars} style={:mixed} start="the later visit"/>
 }
 
 pub view SelfContradiction(case: Case, is_urgent: Bool) {
@@ -123,7 +218,7 @@ view History(case: Case) {
         }
         else => {}
       }
-      "{last.dentist} ruled for {ranked_sides(case).0.treatment} on {locale.moment_date(last.at)}."
+      "{last.dentist} ruled for {name_of(case, ranked_sides(case).0)} on {locale.moment_date(last.at)}."
       if not last.reason.is_empty() { " “{last.reason}”" }
     </p>
   </div>
@@ -131,26 +226,32 @@ view History(case: Case) {
 
 fn circle_text(circle: [Source]) -> Text {
   spans_visits = circle.any(it => it.gap > 0)
-  names: List<Text> = circle.map(
-    it => if spans_visits { "{it.treatment} ({wording.visit(it.gap)})" } else { it.treatment }
-  )
+  names: List<Text> = circle.map(it => if spans_visits {
+    "{it.treatment} ({wording.visit(it.gap)})"
+  } else {
+    it.treatment
+  })
+
   "{names.join(" beats ")} beats {names[0]}"
 }
 
-view Choice(side: Side, preview: Preview?) {
+view Choice(case: Case, side: Side, preview: Preview?) {
   live instruction = side.instruction
+  live is_one_treatment = case.to_do.treatment == case.to_avoid.treatment
+  live name = if @is_one_treatment { name_of(case, side) } else { side.treatment }
 
   <label class="choice">
     <input
       type="radio"
       name="winner"
       value={@instruction.stance.name}
-      aria-label="{side.treatment} wins"
+      aria-label="{@name} wins"
       required
     />
     <span class="about">
       <span class="row">
         <strong>"{side.treatment} wins"</strong>
+        if visit_of(case, side) is some(visit) { <span class="badge">{visit}</span> }
         if side.is_draft { <span class="badge">"Draft"</span> }
         <a
           class="end"
@@ -175,7 +276,7 @@ view Choice(side: Side, preview: Preview?) {
             } else {
               <span class="badge warning">"Still to settle"</span>
             }
-            " {wording.during(span)}"
+            " {wording.during(span, style: style_of(case))}"
           </span>
         }
       } else {

@@ -9,8 +9,10 @@
   break-inside: avoid;
 }
 .axis, figcaption { grid-column: 2; color: var(--muted-foreground); font-size: .6875rem }
-.axis { position: relative; height: 1.25rem }
-.axis span { position: absolute; bottom: .15rem; translate: -50%; white-space: nowrap }
+
+/* An odd length has a line for each of its units, so that it's no wider than a round one. */
+.axis { --extra: calc((var(--lines) - 1) * .8rem); position: relative; height: calc(1.25rem + var(--extra)) }
+.axis span { position: absolute; bottom: .25rem; translate: -50%; line-height: .8rem; text-align: center; white-space: pre }
 figcaption { margin-top: .2rem; text-align: end }
 .lane-label { line-height: 1.15; overflow-wrap: anywhere }
 .lane {
@@ -39,10 +41,10 @@ figcaption { margin-top: .2rem; text-align: end }
 @container (width < 3.2rem) { .bar b { display: none } }
 
 /* Where the times would run together, every other one is raised. */
-.crowded .axis { height: 2rem }
-.crowded .axis span:nth-child(even) { bottom: .95rem }
+.crowded .axis { height: calc(2rem + 2 * var(--extra)) }
+.crowded .axis span:nth-child(even) { bottom: calc(1.05rem + var(--extra)) }
 
 @media screen and (width < 40rem) {
-  .axis { height: 2rem }
-  .axis span:nth-child(even) { bottom: .95rem }
+  .axis { height: calc(2rem + 2 * var(--extra)) }
+  .axis span:nth-child(even) { bottom: calc(1.05rem + var(--extra)) }
 }

@@ -2,24 +2,28 @@
 import icons { Icon }
 import ../../share/advice { Stance }
 import ../../share/spans { Minutes, Span }
-import ../../share/wording
+import ../../share/wording { Style }
 
 // Bars with the same label share a row.
 pub data Bar { label: Text, stance: Stance, span: Span }
 
 // Half an hour has to show beside a week, so the times at which anything changes are evenly spaced.
-pub view Chart(bars: [Bar]) {
+pub view Chart(bars: [Bar], style: Style = :one_unit, start: Str = "treatment") {
   live marks = spans.turning_points(bars.map(bar => bar.span))
+  live lines = @marks.map(mark => wording.short_length(mark, style: style).size).max() else 1
   live labels = distinct_labels(bars)
 
   <figure
     class="chart"
     class.crowded={@marks.size > 10}
     style.--columns="{max(1, @marks.size - 1)}"
+    style.--lines="{@lines}"
   >
     <div class="axis" aria-hidden="true">
       for mark in @marks {
-        <span style.left="{percent(@marks, mark)}%">{wording.short_length(mark).join(" ")}</span>
+        <span style.left="{percent(@marks, mark)}%">
+          {wording.short_length(mark, style: style).join("\n")}
+        </span>
       }
     </div>
     for label in @labels {
@@ -29,7 +33,7 @@ pub view Chart(bars: [Bar]) {
           <span
             class="bar {bar.stance.name}"
             role="img"
-            aria-label="{bar.stance.label}: {label}, {wording.during(bar.span)}"
+            aria-label="{bar.stance.label}: {label}, {wording.during(bar.span, style: style)}"
             style.left="{percent(@marks, bar.span.from)}%"
             style.right="{100.0 - percent(@marks, bar.span.until)}%"
           >
@@ -39,7 +43,7 @@ pub view Chart(bars: [Bar]) {
         }
       </div>
     }
-    <figcaption>"Time after treatment, not to scale"</figcaption>
+    <figcaption>"Time after {start}, not to scale"</figcaption>
   </figure>
 }
 

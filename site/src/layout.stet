@@ -66,10 +66,12 @@ view NavLink(to: Href, icon: icons.Drawing, label: Str, children: view()) {
 }
 
 view RulingsLink() {
-  live count = Server.rulings.unsettled_count()
+  live unsettled = Server.rulings.unsettled_count()
+  live awaited = Server.rulings.awaited()
+  live count = (@unsettled else 0) + (@awaited?.size else 0)
 
   <NavLink to="/rulings" icon={icons.scale} label="Rulings">
-    if @count is some(count) and count > 0 { <span class="badge warning">"{count}"</span> }
+    if @count > 0 { <span class="badge warning">"{@count}"</span> }
   </NavLink>
 }
 

@@ -6,25 +6,28 @@ import text_search
 import extra/data_table { DataTable }
 import widgets/dialog
 import widgets/tabs
-import ../../share/advice { Stance }
+import ../../share/advice { Instruction, Stance }
 import ../../share/names
 import ../../share/wording
 import ../../src/requests
-import ../../src/rulings { Case }
-import ./case_form { CaseForm, SelfContradiction, ranked_sides }
+import ../../src/rulings { Case, Side }
+import ./case_form { CaseForm, SelfContradiction, name_of, ordered_sides, ranked_sides, title_of }
 import ./chart { StanceBadge }
 import ./layout { Shell }
 
 // A new library may have hundreds of contradictions, and each is a whole form.
 const most_shown = 20
 
-type Pile = unsettled | settled
+type Pile = unsettled | settled | between_visits
 
 view RulingsScreen(edit show: Pile = :unsettled, edit search: Text = "") at "/rulings" in Shell {
   live cases = await Server.rulings.list()
   live asked = await Server.requests.list()
-  live unsettled = @cases.filter(case => case.status != :settled)
-  live settled = @cases.filter(case => case.status == :settled)
+  live awaited = await Server.rulings.awaited()
+  live awaited_ids = Set.of(@awaited.map(it => it.id))
+  live others = @cases.filter(case => not @awaited_ids.has(case.id))
+  live unsettled = @awaited + @others.filter(case => case.status != :settled)
+  live settled = @others.filter(case => case.status == :settled)
 
   <title>"Rulings"</title>
   <header>
@@ -41,14 +44,18 @@ view RulingsScreen(edit show: Pile = :unsettled, edit search: Text = "") at "/ru
     on.select={@show = value}
   >
     view label(pile) {
-      if pile is :settled { "Settled ({@settled.size})" } else { "To settle ({@unsettled.size})" }
+      match pile {
+        :unsettled => "To settle ({@unsettled.size})"
+        :settled => "Settled ({@settled.size})"
+        :between_visits => "Between visits"
+      }
     }
   </tabs.Tabs>
   <tabs.Panel id="piles" class="stack">
-    if @show is :settled {
-      <SettledTable cases={@settled}/>
-    } else {
-      <Queue cases={@unsettled} asked={@asked} search={edit @search}/>
+    match @show {
+      :unsettled => <Queue cases={@unsettled} asked={@asked} search={edit @search}/>
+      :settled => <SettledTable cases={@settled}/>
+      :between_visits => <BetweenTable awaited={@awaited}/>
     }
   </tabs.Panel>
 }
@@ -67,7 +74,7 @@ view Queue(cases: [Case], asked: [requests.Listed], edit search: Text) {
   if cases.is_empty() {
     <div class="empty">
       <Icon name={icons.circle_check}/>
-      <p>"There's nothing to settle. Any treatments can share a sheet."</p>
+      <p>"There's nothing to settle. Any treatments of one visit can share a sheet."</p>
     </div>
   } else {
     <input
@@ -136,14 +143,6 @@ view SettledTable(cases: [Case]) {
   live rows = cases.filter_map(settled_row)
   live table = data_table.table(@rows, row => row.id, @columns, default_sort: "-at")
   var reviewed_id: Text? = none
-  live reviewed = cases.first_where(it => it.id == @reviewed_id)
-
-  // Or else the dialog would open by itself if its case were settled again.
-  task forget_review {
-    run while @reviewed_id is not none and @reviewed is none
-
-    @reviewed_id = none
-  }
 
   <DataTable table={@table} label="Settled contradictions" empty="There are no rulings yet.">
     view cell(row, field) {
@@ -163,6 +162,114 @@ view SettledTable(cases: [Case]) {
       }
     }
   </DataTable>
+  <ReviewDialog cases={cases} reviewed_id={edit @reviewed_id}/>
+}
+
+data BetweenRow {
+  id: Text,
+  title: Text,
+  activity: Text,
+  earlier: Text,
+  later: Text,
+  ruling: Text,
+  tone: Tone,
+}
+
+type Tone = awaited | unsettled | settled
+
+BetweenRow is fields.Fields
+
+fn between_row(case: Case, is_awaited: Bool) -> BetweenRow {
+  (earlier, later) = ordered_sides(case)
+  BetweenRow {
+    id: case.id,
+    title: title_of(case),
+    activity: case.to_do.instruction.activity,
+    earlier: side_text(earlier),
+    later: side_text(later),
+    ruling: match case.status {
+      _ if is_awaited => "A patient is waiting"
+      :settled => "{name_of(case, ranked_sides(case).0)} wins"
+      :reopened => "Reopened"
+      else => "No ruling"
+    },
+    tone: if is_awaited {
+      :awaited
+    } else if case.status is :settled {
+      :settled
+    } else {
+      :unsettled
+    },
+  }
+}
+
+// One treatment may have several instructions about the activity.
+fn side_text(side: Side) -> Text {
+  Instruction { stance, span, .. } = side.instruction
+  draft = if side.is_draft { " (draft)" } else { "" }
+  "{side.treatment}{draft}: {stance.name} {wording.during(span)}"
+}
+
+// There are far more of these than of the others, so they're only fetched while they're shown.
+view BetweenTable(awaited: [Case]) {
+  live listed = Server.rulings.between_visits()
+  live urgent = awaited.filter(case_form.is_between_visits)
+  live urgent_ids = Set.of(@urgent.map(it => it.id))
+  live cases = @urgent + (@listed else []).filter(it => not @urgent_ids.has(it.id))
+  live columns = [
+    data_table.column("activity", "Activity", cell_class: "wrap"),
+    data_table.column("earlier", "Earlier visit", cell_class: "wrap"),
+    data_table.column("later", "Later visit", cell_class: "wrap"),
+    data_table.column("ruling", "Ruling", cell_class: "wrap"),
+    data_table.actions_column("Review", width: 96),
+  ]
+  live rows = @listed.map(_ => @cases.map(it => between_row(it, @urgent_ids.has(it.id))))
+  live table = data_table.table(@rows, row => row.id, @columns)
+  var reviewed_id: Text? = none
+
+  <p class="muted">
+    {
+      @listed.failure?.message
+        else "A ruling for one visit never applies between two, since a fresh wound changes the answer. These pairs would disagree at some gap, so you can rule before a patient is waiting."
+    }
+  </p>
+  <DataTable
+    table={@table}
+    label="Between visits"
+    empty="No instructions would disagree between visits."
+  >
+    view cell(row, field) {
+      match field {
+        "ruling" if row.tone != :settled => <span
+          class="badge"
+          class.warning={row.tone is :awaited}
+        >
+          {row.ruling}
+        </span>
+        "actions" => <button
+          class="small"
+          aria-label="Review {row.title}"
+          on.click={@reviewed_id = row.id}
+        >
+          "Review"
+        </button>
+        else => "{@table.cell_text(row, field)}"
+      }
+    }
+  </DataTable>
+  <ReviewDialog cases={@cases} reviewed_id={edit @reviewed_id}/>
+}
+
+view ReviewDialog(cases: [Case], edit reviewed_id: Text?) {
+  live reviewed = cases.first_where(it => it.id == @reviewed_id)
+
+  // Or else the dialog would open by itself if its case came back.
+  task forget_review {
+    run while @reviewed_id is not none and @reviewed is none
+
+    @reviewed_id = none
+  }
+
   if @reviewed is some(case) {
     <dialog.Dialog aria-label="Review a ruling" class="roomy" on.close={@reviewed_id = none}>
       <CaseForm case={case} key={case.id} on.done={@reviewed_id = none}>

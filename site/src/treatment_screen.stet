@@ -173,22 +173,26 @@ view InstructionRow(line: Line, may_edit: Bool) {
 
 view Disputes(instruction: Instruction) {
   live cases = Server.rulings.list()
+  live between = Server.rulings.settled_between()
 
   all = @cases else return
   own = all.filter(
     case => instruction.id == case.to_do.instruction.id
       or instruction.id == case.to_avoid.instruction.id
   )
-  settled = own.count(case => case.status is :settled)
+  unsettled = own.count(case => case.status != :settled)
+  own_between =
+    (@between else []).count(pair => instruction.id == pair.0 or instruction.id == pair.1)
+  settled = own.size - unsettled + own_between
 
-  if own.is_empty() { return }
+  if settled + unsettled == 0 { return }
   <div class="row disputes">
     if settled > 0 {
       <span class="badge">{settled.with_noun("ruling", "rulings")}</span>
     }
-    if own.size > settled {
+    if unsettled > 0 {
       <a class="badge warning" href="/rulings?search={instruction.activity}">
-        "{own.size - settled} to settle"
+        "{unsettled} to settle"
       </a>
     }
   </div>
