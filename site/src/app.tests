@@ -61,6 +61,32 @@ fn requests_for(date: Str, time: Str) -> List<Text> {
 // Comparing two visits finds a finishing time however it's encoded.
 test "nothing that the desk sends depends on the finishing time" {
   sent = requests_for("2027-03-01", "08:40")
-  expect sent.has(`/_calls/requests/ask {"treatment_ids":["Cleaning","Extraction"]}`)
+  expect sent.has(`/_calls/requests/ask {"treatment_ids":["Cleaning","Extraction"],"earlier":[]}`)
   expect sent == requests_for("2026-12-31", "23:17")
+}
+
+// The same for a patient who had an earlier visit 26 hours before.
+fn requests_after(earlier_date: Str, date: Str, hour: Int) -> List<Text> {
+  Server.requests.clear()
+  tab = open_tab("/", browser: date)
+  tab.click("Extraction")
+  tab.type("Date", date)
+  tab.type("Time", "{hour}:17")
+  tab.click("Add an earlier visit")
+  tab.click("Cleaning at earlier visit 1")
+  tab.type("Date of earlier visit 1", earlier_date)
+  tab.type("Time of earlier visit 1", "{hour - 2}:17")
+  tab.click("Tell the dentist a patient is waiting")
+  wait(30s)
+  expect tab.address() == "/"
+  tab.close()
+  Map.of(Server.requests, it => (Text("{it.path} {it.body}"), true)).keys().sorted()
+}
+
+test "of earlier visits, the desk sends the gaps and nothing else about the times" {
+  sent = requests_after("2027-02-28", "2027-03-01", 12)
+  expect sent.has(
+    `/_calls/requests/ask {"treatment_ids":["Extraction"],"earlier":[{"treatment_ids":["Cleaning"],"gap":1560}]}`
+  )
+  expect sent == requests_after("2026-12-30", "2026-12-31", 23)
 }

@@ -6,13 +6,18 @@ import ../../src/requests { Listed }
 import ./desk
 
 pub view AskButton(asked: [Listed]) {
-  if asked.any(request => request.treatment_ids == desk.picked) {
+  if asked.any(
+    request => request.treatment_ids == desk.treatment_ids and request.earlier == desk.earlier
+  ) {
     <p class="alert success" role="status">
       "The dentists can see that you're waiting. You can help the next patient meanwhile."
     </p>
   } else {
     <div>
-      <button class="primary" on.click={await Server.requests.ask(desk.picked)}>
+      <button
+        class="primary"
+        on.click={await Server.requests.ask(desk.treatment_ids, desk.earlier)}
+      >
         <Icon name={icons.bell_ring}/>"Tell the dentist a patient is waiting"
       </button>
     </div>
@@ -26,7 +31,7 @@ pub view RequestList(asked: [Listed]) {
       for request in asked {
         <li>
           <div>
-            <button class="link" on.click={desk.return_to(request.treatment_ids)}>
+            <button class="link" on.click={desk.return_to(request.treatment_ids, request.earlier)}>
               {request.title}
             </button>
             <small>

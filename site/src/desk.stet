@@ -2,8 +2,11 @@
 import locale
 import time
 import widgets/relative_time { RelativeTime }
+import ../../share/visits { EarlierVisits, Visit }
 import ./doubts
+import ./earlier_visits
 import ./layout { Field }
+import ./picker
 
 pub var picked: List<Text> = []
 var finish_date: time.Date? = none
@@ -15,6 +18,13 @@ pub live finished = if (@finish_date, @finish_time) is (some(day), some(of_day))
 } else {
   none
 }
+
+pub live checked = earlier_visits.check(@finished)
+
+// What the server is asked about. It's nothing while an earlier visit is incomplete, so that
+// there's never a sheet that leaves one out.
+pub live treatment_ids: List<Text> = if @checked is :complete(_) { @picked } else { [] }
+pub live earlier: EarlierVisits = if @checked is :complete(visits) { visits } else { [] }
 
 // The desk is open all day, so its time follows the clock until a sheet is begun.
 live is_following_clock = @picked.is_empty() and not @is_time_typed
@@ -30,20 +40,20 @@ fn finish_now() {
 
 pub fn pick(id: Str, is_picked: Bool) {
   if @is_following_clock { finish_now() }
-  @picked.retain(other => other != id)
-  if is_picked { @picked.push(id) }
-  @picked.sort()
+  picker.set_picked(edit @picked, id, is_picked)
 }
 
 pub fn start_over() {
   @picked.clear()
+  earlier_visits.replace_with([])
   finish_now()
 }
 
 // Goes back to a patient who has been waiting. The time on the screen may be someone else's by now,
 // even if the treatments are the same.
-pub fn return_to(treatment_ids: [Text]) {
-  @picked = treatment_ids.sorted()
+pub fn return_to(ids: [Text], visits: [Visit]) {
+  @picked = ids.sorted()
+  earlier_visits.replace_with(visits)
   finish_now()
   @finish_time = none
 }

@@ -2,10 +2,7 @@
 .controls { display: grid; gap: 1.5rem }
 .controls :global([role=group]) { display: grid; gap: .4rem }
 .controls :global(h2) { font-size: 1rem }
-.picks { display: grid; gap: .4rem; max-height: 24rem; overflow-y: auto }
-.pick { width: auto; padding: .55rem .75rem; border: 1px solid var(--border); border-radius: var(--radius); cursor: pointer; overflow-wrap: anywhere }
-.pick:hover { border-color: var(--primary) }
-.pick:has(:checked) { border-color: var(--primary); background: var(--tint); font-weight: 600 }
+.over { max-width: none; margin-bottom: 1rem }
 .blank { min-height: 24rem; place-content: center; border-radius: var(--radius); background: var(--tint) }
 
 @media (width < 62rem), print {

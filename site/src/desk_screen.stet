@@ -9,9 +9,11 @@ import ./asking { AskButton, RequestList }
 import ./connection
 import ./desk
 import ./doubts
+import ./earlier_visits { EarlierVisitFields }
 import ./holds { HeldNotice }
 import ./layout { Shell }
 import ./paper { Paper }
+import ./picker { Picker }
 import ./printer
 
 // How many times a sheet has changed on the screen, or left it. This is outside the screen, since a
@@ -20,9 +22,10 @@ var sheet_changes = 0
 
 view DeskScreen() at "/" in Shell {
   live listed = await Server.treatments.list()
+  live published = @listed.filter(it => it.is_published)
   live letterhead = await Server.practice.letterhead()
   live asked = await Server.requests.list()
-  live outcome = Server.sheets.make(desk.picked)
+  live outcome = Server.sheets.make(desk.treatment_ids, desk.earlier)
   live is_ready =
     @outcome is some(:ready(_)) and desk.finished is not none and not connection.is_lost
 
@@ -32,7 +35,7 @@ view DeskScreen() at "/" in Shell {
 
     loop {
       Server.refresh()
-      latest: Outcome? = await Server.sheets.make(desk.picked) catch _ { none }
+      latest: Outcome? = await Server.sheets.make(desk.treatment_ids, desk.earlier) catch _ { none }
 
       // allow(stops-itself): all that's cut short is the sleep.
       if latest is not none and latest == @outcome { connection.mark_caught_up() }
@@ -46,7 +49,7 @@ view DeskScreen() at "/" in Shell {
     changes_at_press = @sheet_changes
     finished = desk.finished else return
     if not await doubts.may_print(finished) { return }
-    latest = await Server.sheets.make(desk.picked) catch error {
+    latest = await Server.sheets.make(desk.treatment_ids, desk.earlier) catch error {
       connection.mark_lost()
       fail error
     }
@@ -78,15 +81,17 @@ view DeskScreen() at "/" in Shell {
   }
   <div class="desk" class.off-paper={not printer.print_once.running}>
     <div class="controls off-paper">
-      <Picker treatments={@listed.filter(it => it.is_published)}/>
+      <Treatments treatments={@published}/>
       <desk.FinishingTime/>
+      <EarlierVisitFields treatments={@published}/>
       if not @asked.is_empty() { <RequestList asked={@asked}/> }
     </div>
     <div>
       match (@outcome, desk.finished) {
         _
-          if desk.picked.is_empty() => <Blank text="Pick the treatments, and their sheet will appear here."/>
+          if desk.picked.is_empty() => <Blank text="Pick the treatments of this visit, and their sheet will appear here."/>
         _ if connection.is_lost => <OutOfTouchNotice/>
+        _ if desk.checked is :incomplete(why) => <Blank text={why}/>
         (some(:ready(sheet)), some(finished)) => <WatchedPaper
           sheet={sheet}
           letterhead={@letterhead}
@@ -96,7 +101,10 @@ view DeskScreen() at "/" in Shell {
           some(:ready(_)),
           none,
         ) => <Blank text="Enter the date and time when the treatment finished."/>
-        (some(:held(holds)), _) => <HeldNotice holds={holds}>
+        (some(:held(holds)), _) => <HeldNotice
+          holds={holds}
+          this_finish={if desk.earlier.is_empty() { none } else { desk.finished }}
+        >
           <AskButton asked={@asked}/>
         </HeldNotice>
         (
@@ -122,6 +130,11 @@ view WatchedPaper(sheet: Sheet, letterhead: Letterhead, finished: Moment) {
     await sleep(forever)
   }
 
+  for visit in sheet.earlier if visit.has_ended {
+    <p class="alert off-paper over" role="status">
+      "The aftercare for {visit.treatments.join(" + ")}, finished {earlier_visits.finish_text(finished, visit.gap)}, has ended. It's left off this sheet."
+    </p>
+  }
   <Paper sheet={sheet} letterhead={letterhead} finished={finished}/>
 }
 
@@ -140,7 +153,7 @@ view Blank(text: Str) {
   <div class="empty blank"><Icon name={icons.file_text}/><p>{text}</p></div>
 }
 
-view Picker(treatments: [Listed]) {
+view Treatments(treatments: [Listed]) {
   <div role="group" aria-label="Treatments">
     <h2>"Treatments"</h2>
     if treatments.is_empty() {
@@ -149,18 +162,6 @@ view Picker(treatments: [Listed]) {
         <a href="/treatments">"the library"</a> "."
       </p>
     }
-    <div class="picks">
-      for treatment in treatments {
-        <label class="pick">
-          <input
-            type="checkbox"
-            data-never-store=""
-            checked={desk.picked.has(treatment.id)}
-            on.change={desk.pick(treatment.id, checked)}
-          />
-          {treatment.name}
-        </label>
-      }
-    </div>
+    <Picker treatments={treatments} picked={desk.picked} on.pick={desk.pick(value.0, value.1)}/>
   </div>
 }

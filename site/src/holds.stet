@@ -1,9 +1,11 @@
 // What reception sees of a sheet that needs the dentist.
 import icons { Icon }
 import ../../share/wording
-import ../../src/sheets { Hold }
+import ../../src/sheets { Hold, Source }
+import ./earlier_visits
 
-pub view HeldNotice(holds: [Hold], children: view()) {
+// `this_finish` is only given if there are earlier visits.
+pub view HeldNotice(holds: [Hold], this_finish: Moment?, children: view()) {
   <div class="card stack held">
     <h2 class="row">
       <Icon name={icons.scale} class="warning"/>"This sheet needs the dentist first"
@@ -16,13 +18,27 @@ pub view HeldNotice(holds: [Hold], children: view()) {
         <li>
           <div>
             <strong>{hold.activity}</strong>
-            <small>
-              "{hold.asked_by.treatment} asks for it and {hold.forbidden_by.treatment} forbids it, {wording.during(hold.span)}."
-            </small>
+            <small>{describe(hold, this_finish)}</small>
           </div>
         </li>
       }
     </ul>
+    if this_finish is not none { <small class="muted">"Times count from this visit."</small> }
     children()
   </div>
+}
+
+fn describe(hold: Hold, this_finish: Moment?) -> Text {
+  Hold { asked_by, forbidden_by, span, .. } = hold
+  finish = this_finish
+    else return "{asked_by.treatment} asks for it and {forbidden_by.treatment} forbids it, {wording.during(span)}."
+
+  // This holds a sheet even if its hours are over.
+  if asked_by == forbidden_by { return "{asked_by.treatment} contradicts itself." }
+  "{with_visit(asked_by, finish)} asks for it and {with_visit(forbidden_by, finish)} forbids it, {wording.during(span, style: :mixed)}."
+}
+
+fn with_visit(source: Source, this_finish: Moment) -> Text {
+  if source.gap == 0 { return "{source.treatment} (this visit)" }
+  "{source.treatment} (earlier visit, {earlier_visits.finish_text(this_finish, source.gap)})"
 }

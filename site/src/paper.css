@@ -15,6 +15,8 @@
 h2 { margin-bottom: .25rem; font-size: 1.75rem }
 .treated { font-size: 1rem; font-weight: 600 }
 .finished, .note, h3 small { color: var(--muted-foreground) }
+.paper .finished + .earlier, .paper .replaces { margin-top: .4rem }
+.replaces { font-weight: 600 }
 .practice { display: flex; align-items: center; gap: .4rem; color: var(--primary-text); font-weight: 650 }
 
 .steps { margin: 0; padding: 0; list-style: none }

@@ -2,15 +2,18 @@
 import locale
 import ../../share/advice { Stance }
 import ../../share/spans { Minutes, Span, minutes_per_day }
-import ../../share/wording
+import ../../share/wording { Style }
 import ../../src/practice { Letterhead }
 import ../../src/sheets { Sheet }
 import ./chart { Bar, Chart, StanceBadge }
+import ./earlier_visits
 import ./layout { Tooth }
 import ./steps { Entry, Step }
 
 pub view Paper(sheet: Sheet, letterhead: Letterhead, finished: Moment) {
   live entries = steps.entries_of(sheet.tracks)
+  live earlier = sheet.earlier.filter(visit => not visit.has_ended)
+  live style = if @earlier.is_empty() { Style.one_unit } else { :mixed }
   live clocks_change = do_clocks_change(finished, @entries.map(it => it.span.until).max() else 0)
 
   <article class="paper light" aria-label="Aftercare sheet">
@@ -21,12 +24,29 @@ pub view Paper(sheet: Sheet, letterhead: Letterhead, finished: Moment) {
         <p class="finished">
           "Finished {locale.moment_date(finished, :full)} at {locale.moment_time(finished)}"
         </p>
+        for visit in @earlier {
+          <p class="earlier">
+            "Earlier visit: " <strong>{visit.treatments.join(" + ")}</strong>
+            ", finished {earlier_visits.finish_text(finished, visit.gap)}"
+          </p>
+        }
+        if @earlier.size == 1 {
+          <p class="replaces">"This sheet replaces the one from that visit."</p>
+        } else if @earlier.size > 1 {
+          <p class="replaces">"This sheet replaces the ones from those visits."</p>
+        }
       </div>
       <p class="practice"><Tooth/>{letterhead.name}</p>
     </div>
-    <Chart bars={@entries.map(it => Bar { label: it.activity, stance: it.stance, span: it.span })}/>
+    <Chart
+      bars={@entries.map(it => Bar { label: it.activity, stance: it.stance, span: it.span })}
+      style={@style}
+      start={if @earlier.is_empty() { "treatment" } else { "this visit" }}
+    />
     <ol class="steps">
-      for step in steps.steps_of(@entries) { <StepRow step={step} finished={finished}/> }
+      for step in steps.steps_of(@entries) {
+        <StepRow step={step} finished={finished} style={@style}/>
+      }
     </ol>
     if @clocks_change {
       <p class="muted">
@@ -42,13 +62,13 @@ pub view Paper(sheet: Sheet, letterhead: Letterhead, finished: Moment) {
   </article>
 }
 
-view StepRow(step: Step, finished: Moment) {
+view StepRow(step: Step, finished: Moment, style: Style) {
   <li class="step" class.quiet={step.starting.is_empty()}>
     <h3>
       {clock_time(finished, step.at)}
       " "
       <small>
-        if step.at == 0 { "Right away" } else { "After {wording.length(step.at)}" }
+        if step.at == 0 { "Right away" } else { "After {wording.length(step.at, style: style)}" }
       </small>
     </h3>
     <div class="changes">
