@@ -1,0 +1,213 @@
+// Sheets that earlier visits hold, from the desk to the dentist and back. It's 9:00 AM on Monday,
+// March 1, 2027.
+import calls { Seen }
+import test_tabs { BrowserTab, css }
+import server/scenarios { TestClient, becomes_true, wait }
+import ../share/advice { Stance }
+import ./between_visits { gap_in }
+import ./earlier_visits { add_visit, begin, is_held, play_at_desk, rinses, set_finish, stretches }
+import ./instructions { Details, in_hours, instructions_of }
+import ./main { dentist, play, receptionist }
+import ./previews { previews_in }
+import ./rulings { case_between, rule_between }
+import ./sheets { read }
+import ./treatments { publish }
+
+with scenarios, test_tabs
+
+const ask = "Tell the dentist a patient is waiting"
+const cleaning = "Deep cleaning"
+const extraction = "Tooth extraction"
+
+fn rule_within(client: TestClient, to_do: Str, to_avoid: Str, winner: Stance) {
+  case = client.send(Server.rulings.list())
+    .filter(it => it.to_do.treatment == to_do and it.to_avoid.treatment == to_avoid)[0]
+  client.send(Server.rulings.decide(Seen.of(case.question), winner, ""))
+}
+
+fn gets_sheet(tab: BrowserTab) -> Bool { becomes_true(15s, () => tab.count(css(".paper")) == 1) }
+
+test "two visits need no ruling until they dispute a minute, and then one for one visit is no help" {
+  set_time_limit(120s)
+  play_at_desk((tab, lee) => {
+    begin(tab, [cleaning])
+    add_visit(tab, [extraction], "2027-02-28", "09:00")
+    expect stretches(tab, rinses) == ["Right away: Do until Sun Mar 7, 9:00 AM"]
+    expect stretches(tab, "Hard exercise") == ["Right away: Avoid until Tue Mar 2, 9:00 AM"]
+    set_finish(tab, 1, "2027-02-28", "11:00")
+    expect stretches(tab, rinses) == [
+      "Right away: Avoid until Mon Mar 1, 11:00 AM",
+      "After 2 hours: Do until Sun Mar 7, 11:00 AM",
+    ]
+
+    set_finish(tab, 1, "2027-02-28", "11:01")
+    expect read(tab, ".held li small") == [
+      "Deep cleaning (this visit) asks for it and Tooth extraction (earlier visit, Sunday, February 28, 2027 at 11:01 AM) forbids it, from 2 hours to 2 hours 1 minute after.",
+    ]
+    rule_within(lee, cleaning, extraction, :avoid)
+    wait(5s)
+    expect is_held(tab)
+  })
+}
+
+test "reception asks about two visits, the dentist rules, and reception comes back to them" {
+  set_time_limit(120s)
+  play_at_desk((desk, lee) => {
+    surgery = lee.open_tab("/treatments")
+    begin(desk, [extraction])
+    add_visit(desk, [cleaning], "2027-02-28", "09:00")
+    expect is_held(desk) and surgery.texts(css("nav .badge")) == ["3"]
+    desk.click(ask)
+    expect not desk.is_visible(ask)
+
+    // Another gap is another patient.
+    set_finish(desk, 1, "2027-02-28", "09:01")
+    expect desk.is_visible(ask)
+    begin(desk, ["Root canal"])
+    for hour in ["07:00", "08:00"] { add_visit(desk, ["White filling"], "2027-03-01", hour) }
+
+    title = "Tooth extraction, after Deep cleaning (24 hours earlier)"
+    wait(3s)
+    expect surgery.texts(css("nav .badge")) == ["4"]
+    expect surgery.texts(css(".waiting")) == ["Reception is waiting for {title}. Settle it now"]
+    surgery.click("Settle it now")
+    form = ".card:first-of-type"
+    expect surgery.has_text(css(form), "Deep cleaning comes first")
+      and gap_in(surgery) == ["0", "24", "0"]
+    expect previews_in(surgery, form) == [
+      "Do for the first 7 days",
+      "Avoid for the first 24 hours, Do from 24 hours to 7 days after",
+    ]
+    surgery.click(css("{form} [aria-label='Tooth extraction wins']"))
+    surgery.click(css("{form} button.primary"))
+    wait(3s)
+    expect surgery.texts(css("nav .badge")) == ["3"]
+      and desk.texts(css(".requests .badge")) == ["Ready"]
+
+    desk.click(title)
+    expect desk.count(css(".visit")) == 1 and desk.count(css("input:checked")) == 2
+    expect desk.is_checked(extraction) and desk.is_checked("Deep cleaning at earlier visit 1")
+    for field in ["Time", "Date of earlier visit 1", "Time of earlier visit 1"] {
+      expect desk.value(field) == ""
+    }
+
+    desk.type("Time", "09:00")
+    expect desk.is_disabled("Print sheet")
+    set_finish(desk, 1, "2027-02-28", "09:00")
+    expect stretches(desk, rinses) == [
+      "Right away: Avoid until Tue Mar 2, 9:00 AM",
+      "After 24 hours: Do until Mon Mar 8, 9:00 AM",
+    ]
+    expect stretches(desk, "Flossing") == ["Right away: Do until Sun Mar 7, 9:00 AM"]
+  })
+}
+
+test "going back to a request for one visit removes the desk's earlier visits" {
+  play_at_desk((tab, _) => {
+    begin(tab, [cleaning, extraction])
+    tab.click(ask)
+    add_visit(tab, ["Root canal"], "2027-02-28", "09:00")
+    expect tab.is_visible(ask)
+    tab.click("Deep cleaning + Tooth extraction")
+    expect tab.count(css(".visit")) == 0 and not tab.is_visible(ask)
+  })
+}
+
+test "two treatments have three rulings, each for its own sheets, and an edit reopens them all" {
+  set_time_limit(120s)
+  play_at_desk((saturday, lee) => {
+    rule_between(lee, cleaning, extraction, :avoid)
+    (together, reversed) = (lee.open_tab("/"), lee.open_tab("/"))
+    begin(saturday, [extraction])
+    add_visit(saturday, [cleaning], "2027-02-27", "09:00")
+    begin(together, [cleaning, extraction])
+    begin(reversed, [cleaning])
+    add_visit(reversed, [extraction], "2027-02-28", "11:01")
+    expect gets_sheet(saturday) and is_held(together) and is_held(reversed)
+
+    rule_within(lee, cleaning, extraction, :avoid)
+    rule_between(lee, extraction, cleaning, :avoid)
+    expect gets_sheet(together) and gets_sheet(reversed)
+
+    saved = case_between(lee, cleaning, extraction).to_do.instruction
+    change = calls.Edit.of(Details(saved), Details { ..Details(saved), note: "Use warm water." })
+    _ = lee.send(Server.instructions.update(saved.id, change))
+    cases = lee.send(Server.rulings.list()) + lee.send(Server.rulings.between_visits())
+    expect cases.filter(it => it.status != :open).map(it => it.status)
+      == [:reopened, :reopened, :reopened]
+    expect becomes_true(15s, () => is_held(saturday) and is_held(together) and is_held(reversed))
+  })
+}
+
+test "one treatment at two visits needs a ruling between visits" {
+  play_at_desk((tab, lee) => {
+    begin(tab, [extraction])
+    add_visit(tab, [extraction], "2027-02-25", "09:00")
+    expect is_held(tab)
+      and read(tab, ".held li small") == [
+        "Tooth extraction (earlier visit, Thursday, February 25, 2027 at 9:00 AM) asks for it and Tooth extraction (this visit) forbids it, for the first 24 hours.",
+      ]
+    rule_between(lee, extraction, extraction, :avoid)
+    expect gets_sheet(tab)
+      and stretches(tab, rinses) == [
+        "Right away: Avoid until Tue Mar 2, 9:00 AM",
+        "After 24 hours: Do until Mon Mar 8, 9:00 AM",
+      ]
+  })
+}
+
+test "an earlier visit's own contradiction holds the sheet until its hours are over" {
+  play_at_desk((tab, lee) => {
+    begin(tab, ["Root canal"])
+    add_visit(tab, [cleaning, "Temporary crown"], "2027-02-27", "09:00")
+    expect stretches(tab, "Flossing") == ["Right away: Do until Sat Mar 6, 9:00 AM"]
+    set_finish(tab, 1, "2027-02-27", "10:00")
+    expect is_held(tab)
+    rule_within(lee, cleaning, "Temporary crown", :avoid)
+    expect gets_sheet(tab)
+      and stretches(tab, "Flossing") == [
+        "Right away: Avoid until Mon Mar 1, 10:00 AM",
+        "After 1 hour: Do until Sat Mar 6, 10:00 AM",
+      ]
+  })
+}
+
+test "a circle of both kinds of ruling holds the sheet, and is shown once reception asks" {
+  set_time_limit(120s)
+  play(() => {
+    lee = dentist()
+    for (name, stance) in [
+      ("A", Stance.do),
+      ("B", Stance.avoid),
+      ("C", Stance.do),
+      ("D", Stance.avoid),
+    ] {
+      _ = publish(lee, name, [in_hours(stance, "Rinsing", 0, 96)])
+    }
+
+    rule_within(lee, "A", "B", :do)
+    rule_within(lee, "C", "D", :do)
+    rule_between(lee, "B", "C", :avoid)
+    rule_between(lee, "A", "D", :avoid)
+    (desk, surgery) = (receptionist().open_tab("/"), lee.open_tab("/rulings"))
+    begin(desk, ["C", "D"])
+    add_visit(desk, ["A", "B"], "2027-02-28", "09:00")
+    expect is_held(desk) and desk.count(css(".held li")) == 4
+    expect surgery.is_visible("To settle (2)") and surgery.is_visible("Settled (2)")
+
+    desk.click(ask)
+    wait(3s)
+    expect surgery.is_visible("To settle (6)") and surgery.texts(css("nav .badge")) == ["6"]
+    expect surgery.count(css(".card:nth-of-type(-n+4) .badge", text: "A patient is waiting")) == 4
+    expect surgery.has_text(
+      css("[aria-label='Rinsing: A and B'] .history"),
+      "A (24 hours earlier) beats B (24 hours earlier) beats C (this visit) beats D (this visit) beats A (24 hours earlier).",
+    )
+
+    form = "[aria-label='Rinsing: A, then D']"
+    surgery.click(css("{form} [aria-label='A wins']"))
+    surgery.click(css("{form} button.primary"))
+    expect gets_sheet(desk) and read(desk, ".rule") == ["Do Rinsing until Fri Mar 5, 9:00 AM"]
+    expect surgery.is_visible("To settle (2)") and surgery.is_visible("Settled (2)")
+  })
+}
