@@ -39,16 +39,19 @@ fn mixed_amounts(time: Gap) -> List<(Int, Unit)> {
   [(days, Unit.days), (hours, Unit.hours), (minutes, Unit.minutes)].filter(it => it.0 > 0)
 }
 
-fn in_words(parts: [(Int, Unit)]) -> Text {
-  parts.map(((amount, unit)) => amount.with_noun(unit.noun, unit.name)).join(" ")
+fn in_words(parts: [(Int, Unit)]) -> List<Text> {
+  parts.map(((amount, unit)) => amount.with_noun(unit.noun, unit.name))
 }
 
-pub fn length(time: Minutes, style: Style = :one_unit) -> Text { in_words(amounts(time, style)) }
+// An amount for each unit, as in "5 hours" and "30 minutes".
+pub fn length_parts(time: Minutes, style: Style) -> List<Text> { in_words(amounts(time, style)) }
+
+pub fn length(time: Minutes, style: Style = :one_unit) -> Text { length_parts(time, style).join(" ") }
 
 // Unlike an instruction, a gap may be longer than a year.
-pub fn gap_length(gap: Gap) -> Text { in_words(mixed_amounts(gap)) }
+pub fn gap_length(gap: Gap) -> Text { in_words(mixed_amounts(gap)).join(" ") }
 
-// An amount for each unit, as in "5 h" and "30 min".
+// The parts of a length for a chart, as in "5 h" and "30 min".
 pub fn short_length(time: Minutes, style: Style = :one_unit) -> List<Text> {
   if time == 0 { return ["0"] }
   amounts(time, style).map(((amount, unit)) => Text("{amount} {unit.short}"))

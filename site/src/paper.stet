@@ -68,7 +68,10 @@ view StepRow(step: Step, finished: Moment, style: Style) {
       {clock_time(finished, step.at)}
       " "
       <small>
-        if step.at == 0 { "Right away" } else { "After {wording.length(step.at, style: style)}" }
+        if step.at == 0 { "Right away" } else {
+          "After"
+          for part in wording.length_parts(step.at, style) { " " <span class="amount">{part}</span> }
+        }
       </small>
     </h3>
     <div class="changes">
