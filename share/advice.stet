@@ -49,7 +49,7 @@ pub fn Instruction.after(self, gap: Gap) -> Placed? {
   claim if result is some(placed) { placed.written == self and placed.gap == gap }
   claim every minute: Int {
     (result is some(placed) and placed.span.has(minute))
-      == (minute >= 0 and @span.has(gap + minute))
+      == (minute >= 0 and @span.from <= gap + minute < @span.until)
   }
 
   if @span.until <= gap { return none }

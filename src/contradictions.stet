@@ -122,11 +122,13 @@ pub spec fn Contradiction.is_possible(self) -> Bool {
     and @to_do.is_about(@to_avoid.activity)
     and any gap: Gap {
       any minute: Minutes {
-        match @order {
-          :one_visit => @to_do.span.has(minute) and @to_avoid.span.has(minute)
-          :do_first => gap > 0 and @to_do.span.has(gap + minute) and @to_avoid.span.has(minute)
-          :avoid_first => gap > 0 and @to_do.span.has(minute) and @to_avoid.span.has(gap + minute)
-        }
+        (since_do, since_avoid) = (
+          minute + if @order is :do_first { gap } else { 0 },
+          minute + if @order is :avoid_first { gap } else { 0 },
+        )
+        gap > 0
+          and @to_do.span.from <= since_do < @to_do.span.until
+          and @to_avoid.span.from <= since_avoid < @to_avoid.span.until
       }
     }
 }
