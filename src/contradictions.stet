@@ -208,18 +208,20 @@ fn circle_from(rulings: Rulings, among: [Placed], a: Placed, b: Placed) -> List<
   })
 
   if not beats(rulings, a, b) { return none }
+
+  // Four visits have many more instructions than one, so each is only compared with `a` once.
+  closing = among.filter(d => b.span.overlaps(d.span) and beats(rulings, d, a))
+  if closing.is_empty() { return none }
   for done, c in among {
     invariant every it in among[..done] {
       every d in among { not is_circle(rulings, a, b, it, d) }
     }
 
     if not (a.span.overlaps(c.span) and beats(rulings, b, c)) { continue }
-    for tried, d in among {
-      invariant every it in among[..tried] { not is_circle(rulings, a, b, c, it) }
+    for tried, d in closing {
+      invariant every it in closing[..tried] { not beats(rulings, c, it) }
 
-      if b.span.overlaps(d.span) and beats(rulings, c, d) and beats(rulings, d, a) {
-        return [a, b, c, d]
-      }
+      if beats(rulings, c, d) { return [a, b, c, d] }
     }
   }
 
