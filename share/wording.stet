@@ -46,7 +46,9 @@ fn in_words(parts: [(Int, Unit)]) -> List<Text> {
 // An amount for each unit, as in "5 hours" and "30 minutes".
 pub fn length_parts(time: Minutes, style: Style) -> List<Text> { in_words(amounts(time, style)) }
 
-pub fn length(time: Minutes, style: Style = :one_unit) -> Text { length_parts(time, style).join(" ") }
+pub fn length(time: Minutes, style: Style = :one_unit) -> Text {
+  length_parts(time, style).join(" ")
+}
 
 // Unlike an instruction, a gap may be longer than a year.
 pub fn gap_length(gap: Gap) -> Text { in_words(mixed_amounts(gap)).join(" ") }

@@ -135,25 +135,53 @@ pub spec fn Contradiction.is_possible(self) -> Bool {
 
 // An example of each ordered pair that would disagree between visits.
 pub fn find_between(related: [Placed]) -> List<Clash> {
-  claim every about: Contradiction {
-    (any found in result { found.about() == about })
-      == (about.order != :one_visit
-        and about.is_possible()
-        and (any it in related { it.written == about.to_do })
-        and (any it in related { it.written == about.to_avoid }))
+  claim misses_no_order(result, related)
+  claim every found in result {
+    found.about().is_between_visits()
+      and (any it in related { it.written == found.to_do.written })
+      and (any it in related { it.written == found.to_avoid.written })
   }
 
-  var all = List<Clash>()
-  for to_do in related.filter(it => it.written.stance is :do) {
-    for to_avoid in related.filter(it => it.written.stance is :avoid) {
-      for order in [Order.do_first, :avoid_first] {
-        about = Contradiction { to_do: to_do.written, to_avoid: to_avoid.written, order }
-        if about.example() is some(clash) { all.push(clash) }
+  related.flat_map(a => related.flat_map(b => examples_between(a.written, b.written)))
+}
+
+pub spec fn Contradiction.is_between_visits(self) -> Bool {
+  opaque
+
+  @order != :one_visit and @is_possible()
+}
+
+pub spec fn misses_no_order(all: [Clash], among: [Placed]) -> Bool {
+  every a in among {
+    every b in among {
+      every order: Order {
+        about = Contradiction { to_do: a.written, to_avoid: b.written, order }
+        if about.is_between_visits() {
+          any found in all { found.about() == about }
+        }
       }
     }
   }
+}
 
-  all
+fn examples_between(to_do: Instruction, to_avoid: Instruction) -> List<Clash> {
+  claim every order: Order {
+    about = Contradiction { to_do, to_avoid, order }
+    if about.is_between_visits() {
+      any found in result { found.about() == about }
+    }
+  }
+
+  claim every found in result {
+    found.about().is_between_visits()
+      and found.to_do.written == to_do
+      and found.to_avoid.written == to_avoid
+  }
+
+  if to_do.stance is not :do or to_avoid.stance is not :avoid { return [] }
+  [Order.do_first, :avoid_first].filter_map(
+    order => Contradiction { to_do, to_avoid, order }.example()
+  )
 }
 
 // There's a ruling for `winner` on just these two, as they read now, in the order of their visits.
@@ -238,6 +266,8 @@ pub fn Clash.circle(self, rulings: Rulings, among: [Placed]) -> List<Placed>? {
 }
 
 spec fn Clash.is_settled(self, rulings: Rulings, among: [Placed]) -> Bool {
+  opaque
+
   has_winner = beats(rulings, @to_do, @to_avoid) or beats(rulings, @to_avoid, @to_do)
   has_winner and not any c in among {
     any d in among {
@@ -284,7 +314,8 @@ pub spec fn Clash.is_pending(self, rulings: Rulings, among: [Placed]) -> Bool {
     and not @is_settled(rulings, among)
 }
 
-// So whatever holds a sheet is also unsettled in the whole library, which the dentists see.
+// So whatever holds one visit's sheet is also unsettled in the whole library, which the dentists
+// see.
 pub proof fn stays_pending(rulings: Rulings, chosen: [Placed], all: [Placed], clash: Clash) {
   require every it in chosen { all.has(it) }
   claim if clash.is_pending(rulings, chosen) { clash.is_pending(rulings, all) }
@@ -298,17 +329,40 @@ pub fn unsettled(rulings: Rulings, among: [Placed]) -> List<Clash> {
   all = find(among)
   var left = List<Clash>()
   for done, found in all {
-    invariant left.is_empty() == (every it in all[..done] { it.is_settled(rulings, among) })
     invariant every it: Clash {
       left.has(it) == (all[..done].has(it) and not it.is_settled(rulings, among))
     }
 
     related = groups.about(found.to_do.written.activity)
     proof circles_keep_to_one_activity(rulings, related, among, found)
-    if found.status(rulings, related) != :settled { left.push(found) }
+    status = found.status(rulings, related)
+    prove (status is :settled) == found.is_settled(rulings, among)
+    if status != :settled { left.push(found) }
   }
 
+  prove every it: Clash { left.has(it) == it.is_pending(rulings, among) }
+  proof nothing_else_holds(rulings, among, left)
   left
+}
+
+proof fn nothing_else_holds(rulings: Rulings, among: [Placed], pending: [Clash]) {
+  require every it: Clash { pending.has(it) == it.is_pending(rulings, among) }
+  claim pending.is_empty() == (all_are_ruled(rulings, among) and not has_circle(rulings, among))
+
+  if pending.is_empty() {
+    prove every a in among {
+      every b in among {
+        if a.written.stance is :do and a.contradicts(b) {
+          Clash { to_do: a, to_avoid: b }.is_settled(rulings, among)
+        }
+      }
+    }
+
+    prove all_are_ruled(rulings, among)
+    prove not has_circle(rulings, among)
+  } else {
+    prove pending[0].is_pending(rulings, among)
+  }
 }
 
 proof fn circles_keep_to_one_activity(

@@ -11,7 +11,7 @@ import ./account
 import ./contradictions { Clash, Contradiction, Pair, Ruling, Rulings, Status }
 import ./requests
 import ./sheets { Source }
-import ./state { SignedRuling, State }
+import ./state { Request, SignedRuling, State }
 
 // What a dentist decides on: both instructions, and the ruling that theirs would replace.
 pub data Question { about: Contradiction, ruling_id: Text? }
@@ -75,9 +75,61 @@ export query unsettled_count(_: Staff, db: State) -> Int {
 // Every ordered pair that would disagree at some gap. Whether one is in a circle depends on the
 // gaps, so none is here.
 export query between_visits(staff: Staff, db: State) -> List<Case> {
+  claim succeeds and every about: Contradiction {
+    if about.is_between_visits()
+        and db.saved_instructions().has(about.to_do)
+        and db.saved_instructions().has(about.to_avoid) {
+      any case in result { case.question.about == about }
+    }
+  }
+
+  claim succeeds and every case in result { case.question.about.is_between_visits() }
+
   rulings = db.all_rulings()
-  found = db.instructions_by_activity().flat_map(related => contradictions.find_between(related))
-  found.map(clash => describe(db, staff, rulings, [], clash))
+  between(db).map(clash => describe(db, staff, rulings, [], clash))
+}
+
+fn between(db: State) -> List<Clash> {
+  claim every about: Contradiction {
+    if about.is_between_visits()
+        and db.saved_instructions().has(about.to_do)
+        and db.saved_instructions().has(about.to_avoid) {
+      any found in result { found.about() == about }
+    }
+  }
+
+  claim every found in result { found.about().is_between_visits() }
+
+  groups = db.instructions_by_activity()
+  prove every about: Contradiction {
+    if about.is_between_visits()
+        and db.saved_instructions().has(about.to_do)
+        and db.saved_instructions().has(about.to_avoid) {
+      any related in groups {
+        related.has(about.to_do.at_this_visit()) and related.has(about.to_avoid.at_this_visit())
+      }
+    }
+  }
+
+  var all = List<Clash>()
+  for done, related in groups {
+    invariant every earlier in groups[..done] { contradictions.misses_no_order(all, earlier) }
+    invariant every found in all { found.about().is_between_visits() }
+
+    all.append(contradictions.find_between(related))
+  }
+
+  prove every related in groups {
+    every about: Contradiction {
+      if about.is_between_visits()
+          and related.has(about.to_do.at_this_visit())
+          and related.has(about.to_avoid.at_this_visit()) {
+        any found in all { found.about() == about }
+      }
+    }
+  }
+
+  all
 }
 
 // The pairs between visits whose rulings still count.
@@ -97,41 +149,99 @@ export query settled_between(_: Staff, db: State) -> List<Pair> {
 // visits, and rulings in a circle that only a request's gaps make. It's a query of its own, since
 // one that takes the time is run again every few seconds.
 export query awaited(staff: Staff, db: State, now: Now) -> List<Case> {
-  waiting = requests.recent(db, now)
-    .map(it => it.1)
-    .filter(
-      it => not it.earlier.is_empty() and sheets.is_available(db, it.treatment_ids, it.earlier)
-    )
+  // So between the two, the dentists are shown all that holds a request's sheet.
+  claim succeeds and every it in requests.recent(db, now) {
+    if spans_visits(db, it.1) { shows_holds(result, db, it.1) }
+  }
+
+  waiting = requests.recent(db, now).map(it => it.1).filter(it => spans_visits(db, it))
   if waiting.is_empty() { return [] }
 
   rulings = db.all_rulings()
-  var cases = List<Case>(), pairs = Set<Pair>()
-  for request in waiting {
-    for related in advice.grouped(
-      sheets.instructions_for(db, request.treatment_ids, request.earlier)
-    ) {
-      for clash in contradictions.unsettled(rulings, related) {
-        if pairs.add(clash.pair()) and not is_unsettled_anyway(db, rulings, clash.about()) {
-          cases.push(describe(db, staff, rulings, related, clash))
-        }
-      }
+  listed = contradictions.unsettled(rulings, db.as_one_visit()).map(it => it.about())
+  var cases = List<Case>(), shown = Set.of(listed)
+  for done, request in waiting {
+    invariant every about: Contradiction {
+      if shown.has(about) { listed.has(about) or has_unsettled(cases, about) }
     }
+
+    invariant every it in waiting[..done] { has_holds(shown, rulings, chosen_by(db, it)) }
+
+    add_holds(edit cases, edit shown, db, staff, rulings, chosen_by(db, request))
   }
 
+  prove every about in listed { is_listed(db, about) }
+  prove every about: Contradiction {
+    if shown.has(about) { is_listed(db, about) or has_unsettled(cases, about) }
+  }
+
+  prove every it in waiting { shows_holds(cases, db, it) }
   cases
 }
 
-fn is_unsettled_anyway(db: State, rulings: Rulings, about: Contradiction) -> Bool {
-  clash = about.at(0) else return false
-  related = db.instructions_about(about.to_do.activity).map(it => it.at_this_visit())
-  clash.status(rulings, related) != :settled
-}
+// Adds a case for each contradiction that holds this sheet, unless it's already shown.
+fn add_holds(
+  edit cases: List<Case>,
+  edit shown: Set<Contradiction>,
+  db: State,
+  staff: Staff,
+  rulings: Rulings,
+  chosen: [Placed],
+) {
+  claim has_holds(shown, rulings, chosen)
+  claim every about: Contradiction {
+    (if (old shown).has(about) { shown.has(about) })
+      and (if has_unsettled(old cases, about) { has_unsettled(cases, about) })
+      and (if shown.has(about) { (old shown).has(about) or has_unsettled(cases, about) })
+  }
 
-spec fn asks_for_ruling(cases: [Case], clash: Clash) -> Bool {
-  any case in cases {
-    case.question.about == clash.about() and case.status != :settled
+  holds = contradictions.unsettled(rulings, chosen)
+  for done, clash in holds {
+    invariant every it in holds[..done] { shown.has(it.about()) }
+    invariant every about: Contradiction {
+      (if (old shown).has(about) { shown.has(about) })
+        and (if has_unsettled(old cases, about) { has_unsettled(cases, about) })
+        and (if shown.has(about) { (old shown).has(about) or has_unsettled(cases, about) })
+    }
+
+    if shown.add(clash.about()) { cases.push(describe(db, staff, rulings, chosen, clash)) }
   }
 }
+
+spec fn has_holds(shown: Set<Contradiction>, rulings: Rulings, chosen: [Placed]) -> Bool {
+  every clash: Clash {
+    if clash.is_pending(rulings, chosen) { shown.has(clash.about()) }
+  }
+}
+
+fn spans_visits(db: State, request: Request) -> Bool {
+  not request.earlier.is_empty() and sheets.is_available(db, request.treatment_ids, request.earlier)
+}
+
+fn chosen_by(db: State, request: Request) -> List<Placed> {
+  sheets.instructions_for(db, request.treatment_ids, request.earlier)
+}
+
+spec fn shows_holds(cases: [Case], db: State, request: Request) -> Bool {
+  every clash: Clash {
+    if clash.is_pending(db.all_rulings(), chosen_by(db, request)) {
+      has_unsettled(cases, clash.about()) or is_listed(db, clash.about())
+    }
+  }
+}
+
+// `list` has it as unsettled.
+spec fn is_listed(db: State, about: Contradiction) -> Bool {
+  any clash: Clash {
+    clash.about() == about and clash.is_pending(db.all_rulings(), db.as_one_visit())
+  }
+}
+
+spec fn has_unsettled(cases: [Case], about: Contradiction) -> Bool {
+  any case in cases { case.question.about == about and case.status != :settled }
+}
+
+spec fn asks_for_ruling(cases: [Case], clash: Clash) -> Bool { has_unsettled(cases, clash.about()) }
 
 fn cases_among(db: State, staff: Staff, rulings: Rulings, related: [Placed]) -> List<Case> {
   claim every clash: Clash {

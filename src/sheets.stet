@@ -2,9 +2,9 @@
 // request and never saved, so it can't outlive a ruling. The page adds the finishing times, which
 // the server never learns.
 import server/backend { User }
-import ../share/advice { Placed }
-import ../share/spans { Span }
-import ../share/tracks { Track, are_merged, are_readable, are_unrepeated, is_consistent }
+import ../share/advice { Instruction, Placed }
+import ../share/spans { Minutes, Span }
+import ../share/tracks { Track, are_merged, are_readable, are_unrepeated, is_consistent, says }
 import ../share/visits { EarlierVisits, Gap, Order, Visit }
 import ./contradictions { Clash, Contradiction, Pair, Rulings }
 import ./state { State }
@@ -32,6 +32,17 @@ export query make(
   spec chosen = instructions_for(db, treatment_ids, earlier)
   claim if succeeds and result is :ready(sheet) { is_consistent(sheet.tracks) }
   claim if succeeds and result is :ready(sheet) { timeline.always_advises(sheet.tracks, chosen) }
+
+  // A patient who gives up an earlier visit's sheet isn't left without its advice.
+  claim if succeeds and result is :ready(sheet) {
+    every visit in earlier { still_advises(sheet.tracks, db, visit) }
+  } by {
+    if outcome(db, treatment_ids, earlier) returns :ready(sheet) {
+      prove every visit in earlier { still_advises(sheet.tracks, db, visit) } by {
+        no_visit_is_dropped(sheet.tracks, db, chosen, visit)
+      }
+    }
+  }
 
   // The page's proofs go on from here.
   claim if succeeds and result is :ready(sheet) { are_readable(sheet.tracks) }
@@ -95,6 +106,11 @@ pub fn outcome(db: State, treatment_ids: [Text], earlier: [Visit]) -> Outcome {
   proof rulings_are_saved(db, rulings, instructions)
   faults = earlier_faults(db, instructions)
   if not faults.is_empty() { return :held(faults.map(clash => Hold(db, clash))) }
+  prove every it in instructions { not contradicts_itself(db, it.written.treatment_id) } by {
+    if it.gap == 0 {
+      has_no_fault(db, rulings, instructions, it.written.treatment_id)
+    }
+  }
 
   :ready(Sheet {
     treatments: db.treatment_names(treatment_ids),
@@ -107,6 +123,36 @@ pub fn is_available(db: State, treatment_ids: [Text], earlier: [Visit]) -> Bool 
   not treatment_ids.is_empty()
     and are_published(db, treatment_ids)
     and earlier.all(visit => are_published(db, visit.treatment_ids))
+}
+
+spec fn still_advises(tracks: [Track], db: State, visit: Visit) -> Bool {
+  every it in db.saved_instructions() {
+    every minute: Minutes {
+      is_due = it.span.from <= visit.gap + minute < it.span.until
+      if visit.treatment_ids.has(it.treatment_id) and is_due {
+        says(tracks, it.activity, :do, minute) or says(tracks, it.activity, :avoid, minute)
+      }
+    }
+  }
+}
+
+proof fn no_visit_is_dropped(tracks: [Track], db: State, chosen: [Placed], visit: Visit) {
+  require timeline.always_advises(tracks, chosen)
+  require every it: Placed {
+    if db.saved_instructions().has(it.written)
+        and it.gap == visit.gap
+        and visit.treatment_ids.has(it.written.treatment_id) {
+      chosen.has(it)
+    }
+  }
+
+  claim still_advises(tracks, db, visit)
+
+  prove every it in db.saved_instructions() {
+    if visit.treatment_ids.has(it.treatment_id) and it.after(visit.gap) is some(left) {
+      chosen.has(left)
+    }
+  }
 }
 
 fn are_published(db: State, treatment_ids: [Text]) -> Bool {
@@ -141,6 +187,8 @@ fn NamedVisit.new(db: State, visit: Visit) -> NamedVisit {
 }
 
 spec fn contradicts_itself(db: State, treatment_id: Str) -> Bool {
+  opaque
+
   any a in db.saved_instructions() {
     any b in db.saved_instructions() {
       a.treatment_id == treatment_id and b.treatment_id == treatment_id and a.contradicts(b)
@@ -157,8 +205,61 @@ fn earlier_faults(db: State, chosen: [Placed]) -> List<Clash> {
 
   ids = Set.of(chosen.filter(it => it.gap > 0).map(it => it.written.treatment_id))
   if ids.size == 0 { return [] }
-  contradictions.find(db.as_one_visit().filter(it => ids.has(it.written.treatment_id)))
-    .filter(it => it.to_do.written.treatment_id == it.to_avoid.written.treatment_id)
+  var faults = List<Clash>()
+  for id in ids {
+    invariant faults.is_empty() == (every done: Text {
+      not (ids.has(done) and not _rest.has(done) and contradicts_itself(db, done))
+    })
+
+    faults.append(faults_of(db, id))
+  }
+
+  faults
+}
+
+fn faults_of(db: State, treatment_id: Str) -> List<Clash> {
+  claim result.is_empty() == not contradicts_itself(db, treatment_id)
+
+  own = db.all_instructions()
+    .filter(it => it.treatment_id == treatment_id)
+    .map(it => it.at_this_visit())
+  prove every it in db.saved_instructions() {
+    if it.treatment_id == treatment_id { own.has(it.at_this_visit()) }
+  }
+
+  prove every it in own {
+    db.saved_instructions().has(it.written)
+      and it.written.treatment_id == treatment_id
+      and it.span == it.written.span
+  }
+
+  faults = contradictions.find(own)
+  prove every it in faults { it.to_do.written.contradicts(it.to_avoid.written) }
+  prove if not faults.is_empty() {
+    own.has(faults[0].to_do)
+      and own.has(faults[0].to_avoid)
+      and contradicts_itself(db, treatment_id)
+  }
+
+  prove every a in own {
+    every b in own {
+      if a.written.contradicts(b.written) {
+        a.contradicts(b) and b.contradicts(a) and not faults.is_empty()
+      }
+    }
+  }
+
+  faults
+}
+
+// At this visit, all of a treatment's hours are on the sheet, so the merge sees any fault.
+proof fn has_no_fault(db: State, rulings: Rulings, chosen: [Placed], treatment_id: Str) {
+  require contradictions.all_are_ruled(rulings, chosen)
+  require every it in db.saved_instructions() {
+    if it.treatment_id == treatment_id { chosen.has(it.at_this_visit()) }
+  }
+
+  claim not contradicts_itself(db, treatment_id)
 }
 
 spec fn have_saved_rulings(db: State, among: [Placed]) -> Bool {
@@ -186,16 +287,26 @@ pub fn instructions_for(db: State, treatment_ids: [Text], earlier: [Visit]) -> L
       == (db.saved_instructions().has(it.written) and is_picked(it, treatment_ids, earlier))
   }
 
-  var placed = List<Placed>()
-  for instruction in db.all_instructions() {
-    for visit in earlier {
-      if not visit.treatment_ids.has(instruction.treatment_id) { continue }
-      if instruction.after(visit.gap) is some(left) { placed.push(left) }
-    }
+  db.all_instructions().flat_map(instruction => placings(instruction, treatment_ids, earlier))
+}
 
-    if treatment_ids.has(instruction.treatment_id) { placed.push(instruction.at_this_visit()) }
+// One for each visit that has its treatment, unless it has ended.
+fn placings(instruction: Instruction, treatment_ids: [Text], earlier: [Visit]) -> List<Placed> {
+  claim every it: Placed {
+    result.has(it) == (it.written == instruction and is_picked(it, treatment_ids, earlier))
   }
 
+  var placed = List<Placed>()
+  for done, visit in earlier {
+    invariant every it: Placed {
+      placed.has(it) == (it.written == instruction and is_picked(it, [], earlier[..done]))
+    }
+
+    if not visit.treatment_ids.has(instruction.treatment_id) { continue }
+    if instruction.after(visit.gap) is some(left) { placed.push(left) }
+  }
+
+  if treatment_ids.has(instruction.treatment_id) { placed.push(instruction.at_this_visit()) }
   placed
 }
 

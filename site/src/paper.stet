@@ -68,9 +68,13 @@ view StepRow(step: Step, finished: Moment, style: Style) {
       {clock_time(finished, step.at)}
       " "
       <small>
-        if step.at == 0 { "Right away" } else {
+        if step.at == 0 {
+          "Right away"
+        } else {
           "After"
-          for part in wording.length_parts(step.at, style) { " " <span class="amount">{part}</span> }
+          for part in wording.length_parts(step.at, style) {
+            " " <span class="amount">{part}</span>
+          }
         }
       </small>
     </h3>
