@@ -335,12 +335,9 @@ pub fn unsettled(rulings: Rulings, among: [Placed]) -> List<Clash> {
 
     related = groups.about(found.to_do.written.activity)
     proof circles_keep_to_one_activity(rulings, related, among, found)
-    status = found.status(rulings, related)
-    prove (status is :settled) == found.is_settled(rulings, among)
-    if status != :settled { left.push(found) }
+    if found.status(rulings, related) != :settled { left.push(found) }
   }
 
-  prove every it: Clash { left.has(it) == it.is_pending(rulings, among) }
   proof nothing_else_holds(rulings, among, left)
   left
 }

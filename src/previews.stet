@@ -210,6 +210,8 @@ proof fn one_activity_agrees(
     every b: Placed { beats(previewed, a, b) == beats(saved, a, b) }
   }
 
+  // The sheet has no circle, and the preview only has some of its instructions.
+  prove all_are_ruled(previewed, related) and not has_circle(previewed, related)
   prove every clash: Clash { not clash.is_pending(previewed, related) }
   prove every it in related {
     every minute: Int {

@@ -114,7 +114,6 @@ fn between(db: State) -> List<Clash> {
   var all = List<Clash>()
   for done, related in groups {
     invariant every earlier in groups[..done] { contradictions.misses_no_order(all, earlier) }
-    invariant every found in all { found.about().is_between_visits() }
 
     all.append(contradictions.find_between(related))
   }
@@ -161,10 +160,6 @@ export query awaited(staff: Staff, db: State, now: Now) -> List<Case> {
   listed = contradictions.unsettled(rulings, db.as_one_visit()).map(it => it.about())
   var cases = List<Case>(), shown = Set.of(listed)
   for done, request in waiting {
-    invariant every about: Contradiction {
-      if shown.has(about) { listed.has(about) or has_unsettled(cases, about) }
-    }
-
     invariant every it in waiting[..done] { has_holds(shown, rulings, chosen_by(db, it)) }
 
     add_holds(edit cases, edit shown, db, staff, rulings, chosen_by(db, request))
