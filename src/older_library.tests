@@ -11,6 +11,7 @@ import ../share/advice { Instruction, Stance }
 import ../share/spans { hours }
 import ./activities { activity_names }
 import ./contradictions { Status }
+import ./earlier_visits { add_visit, begin }
 import ./instructions { in_hours, instructions_of, rewrite }
 import ./main { dentist, play_after }
 import ./rulings { first_case, rule }
@@ -191,7 +192,8 @@ test "a saved treatment that contradicts itself gets no sheet until it's edited"
   })
 }
 
-test "a treatment that contradicts itself holds a later visit's sheet until all of it has ended" {
+test "a treatment that contradicts itself holds a later visit's sheet until all of it has ended"
+    with test_tabs {
   rows: List<Row> = [
     ("Extraction", :avoid, "Mouthwash", 0, 24),
     ("Extraction", :do, "Mouth-wash", 12, 48),
@@ -205,6 +207,15 @@ test "a treatment that contradicts itself holds a later visit's sheet until all 
 
     expect lines(lee, ["Filling"], earlier: [hours_before(48, ["Extraction"])])
       == some(["Avoid Eating 0-2"])
+
+    desk = lee.open_tab("/")
+    begin(desk, ["Filling"])
+    add_visit(desk, ["Extraction"], "2027-02-28", "08:00")
+    expect desk.texts(css(".held li small")) == ["Extraction contradicts itself."]
+    desk.click("Tell the dentist a patient is waiting")
+    desk.click("Settle it now")
+    expect desk.has_text(css(".card"), "Extraction contradicts itself")
+      and desk.is_visible("A patient is waiting")
   })
 }
 

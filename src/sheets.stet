@@ -204,7 +204,6 @@ fn earlier_faults(db: State, chosen: [Placed]) -> List<Clash> {
   })
 
   ids = Set.of(chosen.filter(it => it.gap > 0).map(it => it.written.treatment_id))
-  if ids.size == 0 { return [] }
   var faults = List<Clash>()
   for id in ids {
     invariant faults.is_empty() == (every done: Text {
