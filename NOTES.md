@@ -40,7 +40,7 @@ People:
 - An instruction that ends at hour 24 doesn't contradict one that starts then. If they agree, they become one.
 - Hours are elapsed time, shown in the device's time zone. If the clocks change during a sheet, it says so. A date that's more than 180 days after the visit has its year.
 - The desk can have up to three earlier visits, each with its own treatments, and a date and time that start empty. A treatment may be in several. There's no sheet, and the desk says why, until every visit has a treatment and its own finishing minute, with this visit's the latest. Next patient removes the earlier visits.
-- The heading lists the earlier visits, oldest first, and says that this sheet replaces theirs. One whose instructions have all ended is named on the desk and left off the paper, but its treatments still have to be published.
+- The heading lists the earlier visits, oldest first, and says that this sheet replaces theirs. One whose instructions have all ended is named above the desk's sheet and left off the paper, but its treatments still have to be published.
 - On a sheet that has an earlier visit, lengths read "5 hours 30 minutes", and above 72 hours "4 days 1 hour". So do gaps, and the hours in a held notice or a form that's about several visits.
 - This visit's finishing time follows the clock until one of its treatments is picked or its time is typed. A date that isn't today gets a warning, and is allowed. In the hour that's repeated when the clocks go back, a time means the earlier of the two, even if the clock filled it in.
 - A doubtful time gets a warning that says how far off it is and which way, even if nobody touches the desk. It's never on the paper. Print sheet judges the time at each press, and asks about a doubtful one before it asks the server. Cancelling changes nothing.
@@ -57,6 +57,7 @@ People:
 - A sheet leaves the screen when its ruling is reopened, and Print sheet asks the server again first. It prints nothing if the server can't be reached, or if the sheet changes or leaves the screen after the press, even for a moment. A new finishing time is a change, and so is any change to an earlier visit, even one that's left off the paper.
 - A desk knows that it's out of touch once the page says that it couldn't be brought up to date, or a press of Print sheet gets no answer. A notice then takes the place of its sheet, or of its list of what's unsettled. The picks and the time stay, and the answer comes back by itself, without printing.
 - On the desk, the browser's own Print gives only the line "Use the Print sheet button to print a sheet." So does a press whose dialog doesn't open within 3 seconds, or whose sheet changes before the browser has laid it out. Other screens print as they look.
+- An instruction's badge counts its standing rulings of both kinds, and what it has to settle within one visit.
 - Every contradiction within one visit is under To settle or Settled. Between visits lists every ordered pair that would disagree at some gap of a minute or more, settled or not.
 - A request from reception puts what it waits on first under To settle, and shows a banner to dentists who have the app open. No mail is sent. A pair between visits is only under To settle, and in the menu's count, while a request waits on it. So is a ruling in a circle that only a request's gaps make.
 - A request saves each visit's treatments, each earlier visit's gap before this one, who asked and when. Its title has those gaps, and keeps the names that the treatments had then, even if one is withdrawn. Anyone can clear it. It lapses after 12 hours, and is erased at the next request after that. Going back to it replaces the desk's visits with its own, and always means entering every finishing time again. This visit's date is then today's, and the others' are empty.

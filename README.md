@@ -1,6 +1,6 @@
 # Aftercare
 
-A dental practice's library of aftercare instructions. Dentists write what to do or avoid, and when, after each treatment. The app finds where two treatments disagree, and a dentist rules on which wins. A receptionist picks a visit's treatments and its finishing time, and prints one merged timeline. If a contradiction is unsettled there's no sheet, and reception can tell the dentist that a patient is waiting. NOTES.md has the rules.
+A dental practice's library of aftercare instructions. Dentists write what to do or avoid, and when, after each treatment. The app finds where two treatments disagree, and a dentist rules on which wins. A receptionist picks a visit's treatments and its finishing time, and prints one merged timeline. They can add up to three earlier visits that the patient is still recovering from, and a contradiction between two visits has a ruling of its own for each order. If a contradiction is unsettled there's no sheet, and reception can tell the dentist that a patient is waiting. NOTES.md has the rules.
 
 Contradictions are found by an activity's name. Two names are the same if they differ only in capitals, spaces, hyphens, dashes or invisible characters, except that "1-2" isn't "12". **Synonyms, plurals, misspellings and other punctuation aren't matched,** so "Rinse" and "Rinses" are two activities until a dentist joins them under Activities.
 
@@ -15,14 +15,14 @@ Open http://127.0.0.1:8081 and sign in as that lead dentist. Under Treatments, w
 ## What's proved
 `stet prove --thorough` shows these of every call that returns, taking Stet's store, sign-in, transport and page runtime on trust. "The same activity" means one whose name the app takes to be the same, and which names those are is only tested.
 
-**The sheet that the server sends,** whatever spellings and rulings are saved:
+**The sheet that the server sends,** whatever spellings and rulings are saved, and whatever gaps it's told. Turning the desk's times into gaps is only tested.
 - It never requires and forbids the same activity at once.
-- Overlapping restrictions become one. Each instruction is on the sheet for all of its time, except while one that was ruled to beat it applies, and the sheet says nothing else.
-- Whenever a treatment says something about an activity, so does the sheet, however the rulings fall.
+- Overlapping restrictions become one. Each visit's instructions are on the sheet for all of their time that's left when this visit finishes, except while one that was ruled to beat it applies, and the sheet says nothing else.
+- Whenever a treatment of any visit still says something about an activity, so does the sheet, however the rulings fall.
 - A note is given once, for just the time in which an instruction that has it stands.
-- It spells each activity one way, and names just the treatments that were picked.
-- Published treatments get a sheet exactly when none contradicts itself, each of their contradictions has a ruling on both instructions as they are now, and those rulings don't go round in a circle. A draft never gets one.
-- If it's held, reception is sent every unsettled pair and no other, with the right treatments and hours. Each is also sent to the dentists as unsettled.
+- It spells each activity one way, names just the treatments that were picked for each visit, and marks an earlier visit as ended exactly when all of its instructions have.
+- Published treatments get a sheet exactly when none that has hours left contradicts itself, each contradiction in the sheet's hours has a ruling on both instructions as they are now, in that order of visits, and those rulings don't go round in a circle. So a ruling for one visit never settles anything between two. A draft never gets a sheet.
+- If a contradiction in its hours holds it, reception is sent every unsettled pair and no other, with the right treatments, visits and hours. Each is also sent to the dentists as unsettled: always if there's one visit, and otherwise while its request lasts. That it's shown first, and counted in the menu, is only tested.
 
 **The steps that the page makes of it.** These proofs stop before anything is worded or drawn.
 - Each stretch of doing or avoiding is given once, at its start, with its true end and just its own notes. No note is left out.
@@ -31,19 +31,21 @@ Open http://127.0.0.1:8081 and sign in as that lead dentist. Under Treatments, w
 - It also only prints after that press has found a time within 60 whole minutes of the clock, or has got a yes. That the time which was judged and asked about is the sheet's, and that the server is asked after the yes, is only tested.
 
 **The preview that the server sends for each choice of a ruling:**
-- It's made from all that the two treatments say about the activity, drafts or not, and from the saved rulings with that choice in its place.
+- It's made from all that the two treatments say about the activity, drafts or not, at one visit or at two with the gap that was asked for, and from the saved rulings with that choice in its place.
 - The hours of each contradiction that would be left unsettled are still to settle, and neither do nor avoid. The other hours have just the instructions that stand.
-- Where the two treatments have a sheet, the preview of their saved ruling has exactly that sheet's hours of doing and avoiding the activity, and nothing still to settle.
+- Where the two treatments have a sheet, the preview of their saved ruling, in that order and at that gap, has exactly that sheet's hours of doing and avoiding the activity, and nothing still to settle.
+
+**The list of pairs between visits** that the server sends has every ordered pair of instructions that would disagree at some gap, and none that wouldn't.
 
 **Changes to the library:**
 - Every edit gives an instruction a higher revision, and a ruling is only made on, and only counts for, the current ones. So an edit reopens it.
-- A dentist can rule on a contradiction between two treatments, or take its ruling back, exactly when they send both instructions, and the id of any ruling on them, as those are now saved. The saved winner is the one that they sent, and no other ruling changes. That the form sends what the dentist saw and chose is only tested.
-- No route saves a ruling between two instructions of one treatment.
+- A dentist can rule on a contradiction between two treatments or two visits, or take its ruling back, exactly when they send both instructions, and the id of any ruling on them, as those are now saved. The saved winner is the one that they sent, and no other ruling changes. That the form sends what the dentist saw and chose is only tested.
+- No route saves a ruling for one visit between two instructions of one treatment.
 - Only a dentist changes treatments, instructions, rulings or the practice's details, and rules only in their own name.
 
 A receptionist also can't list or open a draft, and no route takes the number of requests for a ruling above 100.
 
-The compiler checks that no other route merges a timeline or a preview, that only the dentists' list reads the reason for a ruling, and that the page's own code stores nothing on the device.
+The compiler checks that no other route merges a timeline or a preview, that only the dentists' lists read the reason for a ruling, and that the page's own code stores nothing on the device.
 
 ## What's checked on every save
 These aren't proved, but a change that breaks one is refused. An instruction that's added or edited doesn't contradict its own treatment, a published treatment has an instruction, an activity doesn't gain another spelling, a deleted instruction leaves no ruling, a ruling that replaces another has a different id, and nobody asks for a ruling in someone else's name.
@@ -52,23 +54,24 @@ These aren't proved, but a change that breaks one is refused. An instruction tha
 `stet test --thorough --scripts` runs the tests, some of them in Chromium.
 
 - All that the page draws, including the clock times, the charts and the print layout. A sheet's words are compared with a model, on generated libraries.
-- That Print sheet prints once, and doesn't if the server can't be reached, or if the sheet or its finishing time has changed or left the screen. The tests use a fake printer. The real one is proved to call the browser's print, but no test sees the dialog.
+- That the desk makes no sheet until its visits are complete, and sends the right gaps. What the server then sends for sheets, requests and previews is also compared with a model, on generated visits.
+- That Print sheet prints once, and doesn't if the server can't be reached, or if the sheet or any of its visits has changed or left the screen. The tests use a fake printer. The real one is proved to call the browser's print, but no test sees the dialog.
 - That the browser's own Print gives one line and no sheet on the desk, and that a press is good for one dialog. That relies on the browser saying when its dialog opens and closes, and has only been tried in Chromium on a computer.
 - The warning and the question about a doubtful finishing time, on generated times and delays.
 - That a desk which is out of touch shows no sheet until it has caught up. The 40 seconds are Stet's own figure.
-- That making and printing a sheet saves nothing on the server or the device, that no request's address or body depends on the finishing time, and what a request for a ruling saves.
+- That making and printing a sheet saves nothing on the server or the device, that no request's address or body depends on a finishing time apart from the gaps, that a preview's gap isn't kept, and what a request for a ruling saves.
 - That the form draws each choice's preview as the server sent it. What it shows is compared with a model, on generated libraries.
 - Which names are the same activity, and that a blank one is refused.
-- That an older library opens, with its rulings.
+- That an older library opens, with its requests, and with its rulings counting within one visit.
 - That an instruction, or a ruling's reason, is saved as it was entered.
 - Who may call what, apart from the above, and that no reply lets a receptionist or a visitor work out a draft's name, what it says, or the reason for a ruling. The exception is that a request keeps the name of a treatment that's then withdrawn.
 - That every link has an address, and that 100 requests are accepted.
 - Screens that are out of date, people who act at once, lost replies, crashes and restarts.
 
 ## Reading it
-Start with share/names.stet, share/advice.stet, src/contradictions.stet and src/timeline.stet, which are the pure rules. share/tracks.stet says what the server promises the page about a timeline, and site/src/steps.stet goes on from there. src/previews.stet uses the same merge for a ruling's preview. src/state.stet has the saved data and what every change must obey, and src/access.stet says who sees what. The other files in src/ export what the screens in site/src/ call. After changing a saved type, run `stet accept`.
+Start with share/names.stet, share/visits.stet, share/advice.stet, src/contradictions.stet and src/timeline.stet, which are the pure rules. They work on instructions that are `Placed` on a sheet by their visit's gap, and the whole library is read as if it were one visit. share/tracks.stet says what the server promises the page about a timeline, and site/src/steps.stet goes on from there. src/previews.stet uses the same merge for a ruling's preview. src/state.stet has the saved data and what every change must obey, and src/access.stet says who sees what. The other files in src/ export what the screens in site/src/ call. After changing a saved type, run `stet accept`.
 
-The page uses Stet's look, data tables, dialogs, tabs, menus, toasts, tooltips and combobox. It leaves MultiSelect: the desk has checkboxes, since a small practice's treatments can all be in view, one click each. Stet has no part for charts, so site/src/chart.stet draws them.
+The page uses Stet's look, data tables, dialogs, tabs, menus, toasts, tooltips and combobox. It leaves MultiSelect: each visit on the desk has checkboxes, since a small practice's treatments can all be in view, one click each. Stet has no part for charts, so site/src/chart.stet draws them.
 
 ## Putting it online
 Stet's pages are experimental, and `stet doc KNOWN.pages` lists their known bugs.
@@ -76,6 +79,6 @@ Stet's pages are experimental, and `stet doc KNOWN.pages` lists their known bugs
 For a hosting service, run `stet release --verify --target x86_64-linux-gnu` and then `stet deploy docker`, which adds a Dockerfile and out/backup. Ship everything in out/, and give it these settings. `stet doc DEPLOY BACKUPS` has the rest.
 - HOST=0.0.0.0 serves other machines, and PORT is 8080 by default. HOSTS lists the names that people call it by, separated by commas, such as aftercare.example.com or a router's nas.lan or nas.fritz.box. The server refuses any other, apart from an address or a local name such as localhost.
 - STET_BEHIND_PROXY=https says that a proxy in front of it handles TLS. With no proxy, as on a local network, set it to `none`. Passwords and cookies then travel unencrypted.
-- DATA is the folder that it saves in, which has to be on a disk that lasts. After the first start, set DATA_THERE=1, so that it won't start empty if that disk is missing. Back it up with `out/backup --from FOLDER --to NEW_FOLDER`, and never with cp.
+- DATA is the folder that it saves in, which has to be on a disk that lasts. After the first start, set DATA_THERE=1, so that it won't start empty if that disk is missing. Back it up with `out/backup --from FOLDER --to NEW_FOLDER`, and never with cp. Do that before you upgrade from a release without earlier visits, since that one can't open the data afterward.
 - ADMIN_EMAIL and ADMIN_PASSWORD add a lead dentist. Use an address that's yours, since its mail can reset the password. If no lead dentist can sign in, a new address adds another.
 - SMTP is the mail relay's HOST:PORT, and SMTP_LOGIN is user:password@HOST if it needs a login. MAIL_FROM is the sender's address, and SITE_URL is where a mail's links lead.
