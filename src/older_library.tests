@@ -14,7 +14,7 @@ import ./contradictions { Status }
 import ./earlier_visits { add_visit, begin }
 import ./instructions { in_hours, instructions_of, rewrite }
 import ./main { dentist, play_after }
-import ./rulings { first_case, rule }
+import ./rulings { first_case, rule, rule_between }
 import ./sheets { hours_before, lines }
 import ./state { Treatment }
 import ./treatments { publish }
@@ -142,6 +142,19 @@ test "saved restrictions merge however they were spelled" {
   ]
   play_on(rows, () => {
     expect lines(dentist(), ["Cleaning", "Extraction"]) == some(["Avoid Salt-water rinses 0-48"])
+  })
+}
+
+test "a sheet of two visits has the oldest spelling among what's left of them" {
+  play_on(rivals, () => {
+    lee = dentist()
+    expect lines(lee, ["Extraction"], earlier: [hours_before(48, ["Cleaning"])])
+      == some(["Avoid Mouthwash 0-24"])
+    expect lines(lee, ["Cleaning"], earlier: [hours_before(24, ["Extraction"])])
+      == some(["Do Mouth wash 0-48"])
+    rule_between(lee, "Cleaning", "Extraction", :do)
+    expect lines(lee, ["Extraction"], earlier: [hours_before(12, ["Cleaning"])])
+      == some(["Do Mouthwash 0-36"])
   })
 }
 

@@ -286,6 +286,11 @@ pub fn instructions_for(db: State, treatment_ids: [Text], earlier: [Visit]) -> L
       == (db.saved_instructions().has(it.written) and is_picked(it, treatment_ids, earlier))
   }
 
+  claim identical(
+    result[..],
+    db.saved_instructions().flat_map(it => placings(it, treatment_ids, earlier)),
+  )
+
   db.all_instructions().flat_map(instruction => placings(instruction, treatment_ids, earlier))
 }
 
