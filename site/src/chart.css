@@ -4,7 +4,7 @@
   align-items: center;
   column-gap: 1rem;
   margin: 0;
-  padding-right: 1rem;
+  padding-right: calc(1rem + (var(--lines) - 1) * .2rem);
   font-size: .8125rem;
   break-inside: avoid;
 }
