@@ -8,6 +8,7 @@ import ./main { play }
 import ./people { invited }
 import ./rulings { first_case, publish_rivals }
 import ./treatments { publish }
+import ./previews
 import ./samples
 import ./requests
 
@@ -122,6 +123,15 @@ fn set_up_users(name: Str) -> Customer {
   user.send(Server.requests.ask([extraction, cleaning]))
   for open in dentist.send(Server.rulings.list()).filter(it => it.status is :open) {
     dentist.send(Server.rulings.decide(Seen.of(open.question), :avoid, ""))
+  }
+
+  // The test can't find these by itself, since they need a gap.
+  for case in dentist.send(Server.rulings.between_visits()) {
+    about = case.question.about
+    if about.to_do.treatment_id != cleaning { continue }
+    _ = dentist.send(
+      Server.previews.choices(about.to_do.id, about.to_avoid.id, about.order, case.gap)
+    )
   }
 
   Customer {
