@@ -1,7 +1,7 @@
 # Notes
 
 ## Open questions for the owner
-1. **Should a treatment that contradicts itself hold a sheet once the hours of that contradiction are over?** Only an older library can have one. The ticket says that hours before this visit can't hold a sheet, but a standing rule says that such a treatment gets no sheet until it's edited. The rule is kept, so it holds the sheet for as long as any of its instructions has hours left. The alternative is to let it through.
+None.
 
 ## Rules that must always hold
 Activities:
@@ -24,9 +24,11 @@ Sheets:
 Instructions and rulings:
 - A contradiction between visits is settled only by a ruling on those two instructions, as they now read, in that order of visits. That ruling covers every gap. A ruling for one visit applies within any one visit, and never between two.
 - Editing either instruction reopens all of their rulings, even if it's then changed back. Deleting one removes them.
-- A dentist rules only on the instructions as they saw them, and never overwrites a colleague's ruling unseen.
+- A dentist rules only on the instructions as they saw them, and never overwrites a colleague's ruling unseen. That includes each ruling between visits that a tick would replace.
+- Without the tick for "Rule the same way between visits", saving a ruling changes no other. With it, no ruling on any other pair of instructions changes.
+- The rulings of one save are saved all together or not at all.
 - Where two treatments have a sheet, at one visit or at two with some gap, the preview of their saved ruling at that gap has exactly that sheet's hours of doing and avoiding the activity.
-- A treatment never contradicts itself within one visit. If an older library has one that does, under two spellings, it gets no sheet until a dentist edits or deletes one of the two. It's on the dentists' list, but can't be ruled on, and a saved ruling on it would count for nothing.
+- A treatment never contradicts itself within one visit. If an older library has one that does, under two spellings, it gets no sheet until a dentist edits or deletes one of the two. At an earlier visit it holds the sheet while any of its instructions has hours left, even if the disputed ones are over. It's on the dentists' list, but can't be ruled on, and a saved ruling on it would count for nothing.
 - A treatment that reception can pick has at least one instruction.
 
 People:
@@ -38,7 +40,7 @@ People:
 ## Other rules that a user would notice
 - Times are whole minutes, hours or days, up to 365 days. All of a visit's treatments count from its one finishing time.
 - An instruction that ends at hour 24 doesn't contradict one that starts then. If they agree, they become one.
-- Hours are elapsed time, shown in the device's time zone. If the clocks change during a sheet, it says so. A date that's more than 180 days after the visit has its year.
+- Hours are elapsed time, shown in the device's time zone. If the clocks change during a sheet, it says so. A date that's more than 180 days after the visit has its year. No date on a sheet, in its heading or its steps, has a line break among its weekday, month and day.
 - The desk can have up to three earlier visits, each with its own treatments, and a date and time that start empty. A treatment may be in several. There's no sheet, and the desk says why, until every visit has a treatment and its own finishing minute, with this visit's the latest. Next patient removes the earlier visits.
 - The heading lists the earlier visits, oldest first, and says that this sheet replaces theirs. One whose instructions have all ended is named above the desk's sheet and left off the paper, but its treatments still have to be published.
 - On a sheet that has an earlier visit, lengths read "5 hours 30 minutes", and above 72 hours "4 days 1 hour". So do gaps, and the hours in a held notice or a form that's about several visits.
@@ -52,6 +54,8 @@ People:
 - Changing a note or renaming an activity counts as an edit. Saving an instruction unchanged, or renaming or withdrawing its treatment, doesn't.
 - Each choice of a ruling previews a sheet of just its two treatments once that choice is saved, with their other instructions and current rulings, and with a draft taken as published. It gives hours, and doesn't repeat the sheet's notes. All the hours of each contradiction that would be left unsettled, or in a circle, are "Still to settle", and neither do nor avoid. The form says that other treatments aren't counted.
 - Between visits, the preview has one of the two treatments at each visit, and counts from the later one. Its gap starts at that of those two visits in the oldest request that waits on the ruling. Otherwise it starts at 24 hours, or at another gap if the two don't disagree then. The gap is never saved.
+- The form for a ruling within one visit has the box "Rule the same way between visits", unless its two instructions would disagree in neither order. It starts unticked, even after a reload or a save that leaves the form on the screen. A tick also saves a ruling for each listed order, with the same winning instruction, reason and dentist, and the message counts them all. Each is then changed or taken back by itself.
+- A listed order shows any ruling that it already has, even a reopened one, and a tick replaces that. If one is made, changed or taken back while the dentist is deciding, a save with the tick saves nothing and says why. A save without the tick goes ahead.
 - Any dentist can change or take back a ruling, even one that's reopened or in a circle. Only the latest one is kept.
 - A note is printed only for the hours in which its instruction stands, and one that two treatments share is printed once.
 - A sheet leaves the screen when its ruling is reopened, and Print sheet asks the server again first. It prints nothing if the server can't be reached, or if the sheet changes or leaves the screen after the press, even for a moment. A new finishing time is a change, and so is any change to an earlier visit, even one that's left off the paper.
