@@ -1,13 +1,14 @@
 // No claim says what a view draws, so these tests read the sheet as a patient would.
 import calls { Seen }
-import test_tabs { BrowserTab, open_blank_tab }
+import test_tabs { BrowserTab, css, open_blank_tab }
 import time
 import server/scenarios
 import ../share/advice { Stance }
 import ./account { sign_in_by_form }
+import ./earlier_visits { add_visit, begin, play_at_desk }
 import ./instructions { in_hours }
 import ./main { dentist, play }
-import ./rulings
+import ./rulings { rule_between }
 import ./sheets { pick_rivals, read }
 import ./treatments { publish }
 
@@ -113,6 +114,28 @@ test "from the dentist's entries to the paper, it matches a model that goes hour
     tab.type("Time", "01:00")
     for i in 0..drawn.size { tab.click("Treatment {i}") }
     expect read(tab, ".step h3, .rule, .note, .ended") == sheet_lines(drawn)
+  })
+}
+
+test "on a phone, no date is split between lines, and the page doesn't scroll sideways" {
+  set_time_limit(120s)
+  play_at_desk((tab, lee) => {
+    rule_between(lee, "Deep cleaning", "Tooth extraction", :avoid)
+    begin(tab, ["Tooth extraction"])
+    add_visit(tab, ["Deep cleaning"], "2027-02-28", "09:00")
+
+    // The boxes that are measured have every date on the sheet, with its weekday.
+    (dates, paper) = (read(tab, ".paper .date"), read(tab, ".paper")[0])
+    expect dates[..4]
+      == ["Monday, March 1, 2027", "Sunday, February 28, 2027", "Mon Mar 1", "Mon Mar 1"]
+    expect dates.size == paper.words().list().count(it => it is "Mar" | "March" | "February")
+    for width in [390, 360, 320] {
+      tab.resize(width, 800)
+
+      // One line is under 20 pixels high, and two are over 30.
+      expect tab.bounding_boxes(css(".paper .date")).all(it => it.height < 25)
+      expect not tab.overflows_horizontally(css("html"))
+    }
   })
 }
 

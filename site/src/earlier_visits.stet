@@ -67,9 +67,13 @@ const ms_per_minute = 60_000
 
 fn minute_of(moment: Moment) -> Int { moment.ms().floor_div(ms_per_minute) }
 
+pub fn finish_at(this_finish: Moment, gap: Gap) -> Moment {
+  Moment.from_ms(this_finish.ms() - gap * ms_per_minute)
+}
+
 // When a visit finished, as in "Friday, February 26, 2027 at 2:30 PM".
 pub fn finish_text(this_finish: Moment, gap: Gap) -> Text {
-  finish = Moment.from_ms(this_finish.ms() - gap * ms_per_minute)
+  finish = finish_at(this_finish, gap)
   "{locale.moment_date(finish, :full)} at {locale.moment_time(finish)}"
 }
 

@@ -23,7 +23,7 @@ h2 { margin-bottom: .25rem; font-size: 1.75rem }
 .step { display: grid; grid-template-columns: 10.75rem minmax(0, 1fr); margin: 0; break-inside: avoid }
 h3 { padding: 0 1rem .5rem 0; font-size: .875rem; line-height: 1.35rem; text-align: end }
 h3 small { display: block; font-weight: 400; line-height: 1 }
-.amount { white-space: nowrap }
+.amount, .date { white-space: nowrap }
 .changes { position: relative; display: grid; align-content: start; gap: .4rem; padding: 0 0 .9rem 1rem; border-left: 2px solid var(--border) }
 .step:last-child .changes { border-color: transparent }
 .changes::before { content: ""; position: absolute; top: .3rem; left: calc(-.375rem - 1px); box-sizing: border-box; width: .75rem; height: .75rem; border: 2px solid var(--primary); border-radius: 50%; background: var(--primary) }

@@ -22,12 +22,12 @@ pub view Paper(sheet: Sheet, letterhead: Letterhead, finished: Moment) {
         <h2>"Your aftercare"</h2>
         <p class="treated">{sheet.treatments.join(" + ")}</p>
         <p class="finished">
-          "Finished {locale.moment_date(finished, :full)} at {locale.moment_time(finished)}"
+          "Finished " <FullTime at={finished}/>
         </p>
         for visit in @earlier {
           <p class="earlier">
             "Earlier visit: " <strong>{visit.treatments.join(" + ")}</strong>
-            ", finished {earlier_visits.finish_text(finished, visit.gap)}"
+            ", finished " <FullTime at={earlier_visits.finish_at(finished, visit.gap)}/>
           </p>
         }
         if @earlier.size == 1 {
@@ -65,7 +65,7 @@ pub view Paper(sheet: Sheet, letterhead: Letterhead, finished: Moment) {
 view StepRow(step: Step, finished: Moment, style: Style) {
   <li class="step" class.quiet={step.starting.is_empty()}>
     <h3>
-      {clock_time(finished, step.at)}
+      <ClockTime finished={finished} time={step.at}/>
       " "
       <small>
         if step.at == 0 {
@@ -102,24 +102,27 @@ view EntryRow(entry: Entry, finished: Moment) {
       <StanceBadge stance={entry.stance}/>
       " "
       <span>
-        <strong>{entry.activity}</strong>" until {clock_time(finished, entry.span.until)}"
+        <strong>{entry.activity}</strong>" until "
+        <ClockTime finished={finished} time={entry.span.until}/>
       </span>
     </p>
     for i, note in entry.notes key i {
-      <p class="note">"{note_times(note.span, entry.span, finished)}{note.text}"</p>
+      <p class="note">
+        <NoteTimes note={note.span} entry={entry.span} finished={finished}/>{note.text}
+      </p>
     }
   </div>
 }
 
 // Says when a note applies, unless that's for the whole of its entry.
-fn note_times(note: Span, entry: Span, finished: Moment) -> Text {
-  if note == entry { return "" }
-  until = clock_time(finished, note.until)
+view NoteTimes(note: Span, entry: Span, finished: Moment) {
+  if note == entry { return }
   if note.from == entry.from {
-    "Until {until}: "
+    "Until "
   } else {
-    "From {clock_time(finished, note.from)} until {until}: "
+    "From " <ClockTime finished={finished} time={note.from}/> " until "
   }
+  <ClockTime finished={finished} time={note.until}/> ": "
 }
 
 fn after(finished: Moment, time: Minutes) -> Moment { finished + 1m * time }
@@ -137,8 +140,13 @@ fn do_clocks_change(finished: Moment, until: Minutes) -> Bool {
 // Without its year, a date that's much further off could be taken for one that has passed.
 const longest_without_year = 180 * minutes_per_day
 
-fn clock_time(finished: Moment, time: Minutes) -> Text {
+view ClockTime(finished: Moment, time: Minutes) {
   at = after(finished, time)
   date = locale.moment_date(at, if time > longest_without_year { :medium } else { :month_and_day })
-  "{locale.moment_date(at, :short_weekday)} {date}, {locale.moment_time(at)}"
+  <span class="date">"{locale.moment_date(at, :short_weekday)} {date}"</span>
+  ", {locale.moment_time(at)}"
+}
+
+view FullTime(at: Moment) {
+  <span class="date">{locale.moment_date(at, :full)}</span> " at {locale.moment_time(at)}"
 }
