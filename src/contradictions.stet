@@ -14,6 +14,8 @@ pub type Pair = (Text, Text, Text)
 
 pub fn Contradiction.pair(self) -> Pair { (@to_do.id, @to_avoid.id, @order.name) }
 
+pub fn Contradiction.in_order(self, order: Order) -> Contradiction { Contradiction { ..self, order } }
+
 // Only an older library has one of these, under two spellings. It needs an edit, and not a ruling.
 pub fn Contradiction.is_in_one_treatment(self) -> Bool {
   @order is :one_visit and @to_do.treatment_id == @to_avoid.treatment_id
@@ -131,6 +133,15 @@ pub spec fn Contradiction.is_possible(self) -> Bool {
           and @to_avoid.span.from <= since_avoid < @to_avoid.span.until
       }
     }
+}
+
+// The orders of visits in which the same two instructions would disagree at some gap.
+pub fn Contradiction.orders_between(self) -> List<Order> {
+  claim every order: Order {
+    result.has(order) == (order != :one_visit and @in_order(order).is_possible())
+  }
+
+  [Order.do_first, :avoid_first].filter(order => @in_order(order).example() is not none)
 }
 
 // An example of each ordered pair that would disagree between visits.

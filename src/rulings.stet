@@ -5,7 +5,7 @@ import server/backend { Now, Staff, Tx }
 import server/private_rows { Private }
 import ../share/advice { Instruction, Note, Placed, Stance }
 import ../share/spans { Span }
-import ../share/visits { Gap }
+import ../share/visits { Gap, Order }
 import ./access
 import ./account
 import ./contradictions { Clash, Contradiction, Pair, Ruling, Rulings, Status }
@@ -30,7 +30,13 @@ pub data Case {
   last_ruling: LastRuling?,
   // The treatments whose rulings go round in a circle with this one, if any do.
   circle: List<Source>,
+  // Where this one's ruling can be made the same way. It's empty if this is between visits itself.
+  other_orders: List<OtherOrder>,
 }
+
+// An order of visits in which the two would also disagree, and the ruling that it has.
+pub data OtherOrder { slot: Slot, last_ruling: LastRuling?, is_reopened: Bool }
+pub data Slot { order: Order, ruling_id: Text? }
 
 // `as_ruled` is how the instruction read at the last ruling, if it has been edited since.
 pub data Side { treatment: Text, is_draft: Bool, instruction: Instruction, as_ruled: Instruction? }
@@ -273,13 +279,34 @@ fn describe(db: State, staff: Staff, rulings: Rulings, related: [Placed], clash:
     span: about.at(clash.gap())?.span() else panic("they disagree at their own gap"),
     to_do: side(db, about.to_do, signed?.ruling.about.to_do),
     to_avoid: side(db, about.to_avoid, signed?.ruling.about.to_avoid),
-    last_ruling: signed.map(it => LastRuling {
-      winner: it.ruling.winner,
-      dentist: account.name_of(db, it.dentist_id),
-      at: it.at,
-      reason: access.reason(staff.role, it) else "",
-    }),
+    last_ruling: signed.map(it => LastRuling(db, staff, it)),
     circle: (clash.circle(rulings, related) else []).map(it => Source(db, it)),
+    other_orders: slots_of(db, about).map(slot => OtherOrder(db, staff, about, slot)),
+  }
+}
+
+fn LastRuling.new(db: State, staff: Staff, signed: SignedRuling) -> LastRuling {
+  LastRuling {
+    winner: signed.ruling.winner,
+    dentist: account.name_of(db, signed.dentist_id),
+    at: signed.at,
+    reason: access.reason(staff.role, signed) else "",
+  }
+}
+
+fn slots_of(db: State, about: Contradiction) -> List<Slot> {
+  if about.order != :one_visit { return [] }
+  about.orders_between()
+    .map(order => Slot { order, ruling_id: db.rulings.get(about.in_order(order).pair())?.id })
+}
+
+fn OtherOrder.new(db: State, staff: Staff, about: Contradiction, slot: Slot) -> OtherOrder {
+  between = about.in_order(slot.order)
+  signed = db.rulings.get(between.pair())
+  OtherOrder {
+    slot,
+    last_ruling: signed.map(it => LastRuling(db, staff, it)),
+    is_reopened: signed is some(it) and it.ruling.about != between,
   }
 }
 

@@ -240,6 +240,25 @@ test "there's no ruling in an order in which the two could never disagree" {
   })
 }
 
+test "a case within one visit lists the orders in which its two would disagree, with their rulings" {
+  play(() => {
+    lee = dentist()
+    (extraction, _) = publish_rivals(lee)
+    seen = Seen.of(case_between(lee, "Extraction", "Cleaning").question)
+    dentist("kim").send(Server.rulings.decide(seen, :do, "It has healed."))
+    [unruled, ruled] = first_case(lee).other_orders else panic("there are two")
+    expect unruled.slot == Slot { order: :do_first, ruling_id: none }
+      and unruled.last_ruling is none
+    between = case_between(lee, "Extraction", "Cleaning")
+    expect ruled.slot == Slot { order: :avoid_first, ruling_id: between.question.ruling_id }
+    expect ruled.last_ruling == between.last_ruling and between.other_orders.is_empty()
+    expect not unruled.is_reopened and not ruled.is_reopened
+
+    rewrite(lee, extraction, in_hours(:avoid, "Rinsing", 0, 36))
+    expect first_case(lee).other_orders.map(it => it.is_reopened) == [false, true]
+  })
+}
+
 // ## Through the page
 
 test "a dentist sees what each ruling would mean, rules, changes it and takes it back"
