@@ -189,7 +189,9 @@ test "a saved treatment that contradicts itself gets no sheet until it's edited"
     lee = dentist()
     expect lee.send(Server.rulings.decide(Seen.of(first_case(lee).question), :do, "")) fails e
       and e.message.starts_with("A treatment can't contradict itself.")
-    expect lines(lee, ["Extraction"]) is none
+    expect rulings.rule_with_tick(lee, first_case(lee), :do) fails e
+      and e.message.starts_with("A treatment can't contradict itself.")
+    expect lines(lee, ["Extraction"]) is none and scenarios.stored_rows("rulings").is_empty()
 
     lee.send(Server.requests.ask(["Extraction"]))
     tab = lee.open_tab("/rulings")

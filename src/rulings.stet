@@ -342,6 +342,38 @@ export mutation decide(
   claim db.rulings.differs_only_at(old db.rulings, asked.pair())
 
   about = still_as_seen(db, seen)
+  sign(edit db, edit tx, about, winner, reason)
+}
+
+// Rules within one visit, and the same way in each of the case's other orders. Those may already
+// have rulings, so they're checked too. Returns how many were saved.
+// allow(mass-assignment): what was seen is only compared, and never saved.
+export mutation decide_between_too(
+  _: Staff,
+  edit db: State,
+  edit tx: Tx,
+  seen: Seen<Question>,
+  seen_slots: Seen<List<Slot>>,
+  winner: Stance,
+  reason: Note,
+) -> Int {
+  about = still_as_seen(db, seen)
+  if about.order != :one_visit { fail calls.invalid("That ruling is already between visits.") }
+  slots = slots_of(db, about)
+  seen_slots.check_unchanged(
+    slots,
+    message: "A ruling between visits was made or taken back while you were deciding. Read it, and then decide again.",
+  )
+
+  sign(edit db, edit tx, about, winner, reason)
+  for slot in slots {
+    sign(edit db, edit tx, about.in_order(slot.order), winner, reason)
+  }
+
+  1 + slots.size
+}
+
+fn sign(edit db: State, edit tx: Tx, about: Contradiction, winner: Stance, reason: Note) {
   if about.is_in_one_treatment() {
     fail calls.invalid("A treatment can't contradict itself. Edit or delete one of the two.")
   }

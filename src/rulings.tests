@@ -259,6 +259,119 @@ test "a case within one visit lists the orders in which its two would disagree, 
   })
 }
 
+// ## The same way between visits
+
+fn seen_slots(case: Case) -> Seen<List<Slot>> { Seen.of(case.other_orders.map(it => it.slot)) }
+
+pub fn rule_with_tick(client: TestClient, case: Case, winner: Stance) -> Int {
+  client.send(
+    Server.rulings.decide_between_too(Seen.of(case.question), seen_slots(case), winner, "")
+  )
+}
+
+// The rivals' rulings: within one visit, with Cleaning first, and with Extraction first.
+pub fn signatures(client: TestClient) -> List<Text> {
+  cases = client.send(Server.rulings.list()) + client.send(Server.rulings.between_visits())
+  cases.map(case => if case.last_ruling is some(last) {
+    "{last.winner.name}, {last.dentist}, {last.reason}"
+  } else {
+    "none"
+  })
+}
+
+test "a tick replaces the rulings between visits that the dentist saw, and lasts through a restart" {
+  play(() => {
+    (lee, kim) = (dentist(), dentist("kim"))
+    _ = publish_rivals(lee)
+    rule_between(lee, "Cleaning", "Extraction", :do)
+    case = first_case(kim)
+    ticked =
+      Server.rulings.decide_between_too(Seen.of(case.question), seen_slots(case), :avoid, " Clot. ")
+    expect receptionist().send(ticked) fails e and e.kind is :forbidden
+    expect kim.send(ticked) == 3
+    kill()
+    start([])
+    expect signatures(lee) == ["avoid, kim, Clot.", "avoid, kim, Clot.", "avoid, kim, Clot."]
+  })
+}
+
+test "a tick saves nothing if any of its rulings has changed since the dentist saw it" {
+  set_time_limit(120s)
+  play(() => {
+    (lee, kim, changed) = (dentist(), dentist("kim"), each(0..3))
+    _ = publish_rivals(lee)
+    was_ruled = each(false, true)
+    if was_ruled { _ = rule_with_tick(lee, first_case(lee), :avoid) }
+    stale = first_case(lee)
+
+    cases = kim.send(Server.rulings.list()) + kim.send(Server.rulings.between_visits())
+    seen = Seen.of(cases[changed].question)
+    if was_ruled and each(false, true) {
+      kim.send(Server.rulings.retract(seen))
+    } else {
+      kim.send(Server.rulings.decide(seen, :avoid, "I've looked again."))
+    }
+
+    before = signatures(lee)
+    expect rule_with_tick(lee, stale, :do) fails e
+      and e.message.contains("was made or taken back while you were deciding")
+    expect signatures(lee) == before
+  })
+}
+
+test "a tick is refused between visits, after an edit, or if it leaves out an order" {
+  play(() => {
+    lee = dentist()
+    (extraction, _) = publish_rivals(lee)
+    expect rule_with_tick(lee, case_between(lee, "Cleaning", "Extraction"), :do) fails e
+      and e.message == "That ruling is already between visits."
+
+    case = first_case(lee)
+    expect rule_with_tick(lee, Case { ..case, other_orders: case.other_orders[..1] }, :do) fails e
+      and e.message.starts_with("A ruling between visits was made")
+    rewrite(lee, extraction, in_hours(:avoid, "Rinsing", 0, 36))
+    expect rule_with_tick(lee, case, :do) fails e and e.message.contains("has just been edited")
+    expect signatures(lee) == ["none", "none", "none"]
+  })
+}
+
+test "of a tick and a colleague's ruling between visits at once, just one is saved" {
+  play(() => {
+    (lee, kim) = (dentist(), dentist("kim"))
+    _ = publish_rivals(lee)
+    (case, between) = (first_case(lee), case_between(kim, "Extraction", "Cleaning"))
+    replies = simulate(only: [], () => tasks.map_index(2, i => if i == 0 {
+      lee.post_call(
+        Server.rulings.decide_between_too(Seen.of(case.question), seen_slots(case), :avoid, "A")
+      )
+    } else {
+      kim.post_call(Server.rulings.decide(Seen.of(between.question), :do, "B"))
+    }))
+
+    expect replies.count(reply => reply.status() == 200) == 1
+    if replies[0].status() == 200 {
+      expect signatures(lee) == ["avoid, lee, A", "avoid, lee, A", "avoid, lee, A"]
+    } else {
+      expect signatures(lee) == ["none", "none", "do, kim, B"]
+    }
+  })
+}
+
+test "a tick's rulings are saved all together or not at all, through a crash or a failed disk" {
+  set_time_limit(120s)
+  play(() => {
+    lee = dentist()
+    _ = publish_rivals(lee)
+    case = first_case(lee)
+    ticked = Server.rulings.decide_between_too(Seen.of(case.question), seen_slots(case), :do, "A")
+    same_call = lee.with_header("idempotency-key", "first-tick")
+    _ = simulate(() => same_call.post_call(ticked))
+    expect scenarios.stored_rows("rulings").size is 0 | 3
+    expect same_call.send(ticked) == 3
+    expect signatures(lee) == ["do, lee, A", "do, lee, A", "do, lee, A"]
+  })
+}
+
 // ## Through the page
 
 test "a dentist sees what each ruling would mean, rules, changes it and takes it back"

@@ -5,11 +5,12 @@ import server/scenarios { TestClient }
 import ../share/advice { Instruction, Stance }
 import ../share/spans { Span }
 import ../share/visits { EarlierVisits, Visit }
+import ./contradictions { Contradiction }
 import ./instructions { Details, Length, instructions_of }
 import ./main { dentist, play }
 import ./previews
 import ./requests
-import ./rulings { Case }
+import ./rulings { Case, rule_with_tick }
 import ./sheets
 import ./treatments { publish }
 
@@ -65,6 +66,20 @@ fn disputes(all: [Given], wins: [Win], minute: Int) -> List<Win> {
 fn unbeaten(all: [Given], wins: [Win], minute: Int) -> List<Instruction> {
   now = applying(all, minute)
   now.filter(it => not now.any(other => wins.has(win_of(other, it)))).map(it => it.0)
+}
+
+// What a ruling with the tick says: that one wins at one visit, and in each order in which the two
+// would apply at once at some gap.
+fn ticked_wins(winner: Instruction, loser: Instruction) -> List<Win> {
+  var found = List<Win>()
+  for gap in -last_minute..=last_minute {
+    both: List<Given> = [(winner, min(0, gap)), (loser, min(0, -gap))]
+    for minute in 0..last_minute {
+      if applying(both, minute).size == 2 { found.push(win_of(both[0], both[1])) }
+    }
+  }
+
+  distinct(found)
 }
 
 fn distinct<T: Key + Owned + Copy + Ordered>(items: [T]) -> List<T> {
@@ -171,10 +186,31 @@ fn check_previews(client: TestClient, wins: [Win], case: Case, gap: Size) {
   }
 }
 
+// Rules with the tick, which has to save the model's rulings and leave every other as it was.
+fn check_tick(client: TestClient, edit wins: List<Win>, case: Case, winner: Stance) {
+  Contradiction { to_do, to_avoid, .. } = case.question.about
+  ticked = if winner is :do { ticked_wins(to_do, to_avoid) } else { ticked_wins(to_avoid, to_do) }
+  before = all_cases(client)
+  expect rule_with_tick(client, case, winner) == ticked.size
+  wins.retain(it => not ticked.has(it) and not ticked.has((it.1, it.0, -it.2)))
+  wins.append(ticked)
+
+  after = all_cases(client)
+  expect after.filter_map(it => win_for(it, try it.last_ruling?.winner)).sorted() == wins.sorted()
+  for i, it in after {
+    expect (it.question != before[i].question) == ticked.has(win_for(it, winner))
+  }
+}
+
+fn all_cases(client: TestClient) -> List<Case> {
+  client.send(Server.rulings.list()) + client.send(Server.rulings.between_visits())
+}
+
 test "sheets, requests and previews match the model, for drawn libraries, rulings and visits" (
   treatments: [Drawn; 4],
   do_wins: [Bool; 23],
   unruled: (Few, Few),
+  ticks: [(Size, Stance); 2],
   patients: [[DrawnVisit; 4]; 3],
 ) {
   set_time_limit(120s)
@@ -190,6 +226,11 @@ test "sheets, requests and previews match the model, for drawn libraries, ruling
       winner = if do_wins[i % do_wins.size] { Stance.do } else { :avoid }
       lee.send(Server.rulings.decide(Seen.of(case.question), winner, ""))
       wins.push(win_for(case, winner))
+    }
+
+    for (pick, winner) in ticks {
+      cases = lee.send(Server.rulings.list())
+      check_tick(lee, edit wins, cases[pick % cases.size], winner)
     }
 
     for patient in patients {
