@@ -17,6 +17,11 @@
 .was { color: var(--foreground); font-style: italic }
 .outcome-title { margin-top: .35rem; font-size: .6875rem; font-weight: 600; letter-spacing: .05em; text-transform: uppercase }
 .outcome { display: flex; align-items: center; gap: .5rem }
+.same-way { display: flex; flex-wrap: wrap; align-items: baseline; gap: .25rem 1.5rem }
+.same-way > label { width: auto }
+.same-way ul { flex: 1 1 18rem; margin: 0; overflow-wrap: anywhere }
+.same-way li { margin: 0 }
+.same-way small { display: block }
 .verdict { display: flex; flex-wrap: wrap; align-items: end; gap: .5rem }
 .verdict > :global(div) { flex: 1 1 16rem }
 .gap { display: flex; flex-wrap: wrap; align-items: end; gap: .5rem }

@@ -4,10 +4,10 @@ import locale
 import widgets/toasts
 import ../../share/advice { Stance }
 import ../../share/spans { Span, minutes_per_day, minutes_per_hour }
-import ../../share/visits { Gap }
+import ../../share/visits { Gap, Order }
 import ../../share/wording { Style }
 import ../../src/previews { Preview }
-import ../../src/rulings { Case, Side }
+import ../../src/rulings { Case, LastRuling, Side }
 import ../../src/sheets { Source }
 import ./chart { Bar, Chart, StanceBadge }
 import ./layout { Field }
@@ -24,12 +24,10 @@ pub fn ranked_sides(case: Case) -> (Side, Side) {
 pub fn is_between_visits(case: Case) -> Bool { case.question.about.order != :one_visit }
 
 // The sides of the earlier visit and of the later one.
-pub fn ordered_sides(case: Case) -> (Side, Side) {
-  if case.question.about.order is :avoid_first {
-    (case.to_avoid, case.to_do)
-  } else {
-    (case.to_do, case.to_avoid)
-  }
+pub fn ordered_sides(case: Case) -> (Side, Side) { sides_in(case, case.question.about.order) }
+
+fn sides_in(case: Case, order: Order) -> (Side, Side) {
+  if order is :avoid_first { (case.to_avoid, case.to_do) } else { (case.to_do, case.to_avoid) }
 }
 
 fn visit_of(case: Case, side: Side) -> Str? {
@@ -63,6 +61,9 @@ fn bars_of(case: Case, gap: Gap) -> List<Bar> {
 
 pub view CaseForm(case: Case, is_urgent: Bool = false, children: view(), on.done) {
   live decision = calls.deciding_on(case.question)
+  // This is apart, so that a change between visits only stops a save that has the tick.
+  live replacing = calls.deciding_on(case.other_orders.map(it => it.slot))
+  var is_ticked = false
   var gap: Gap = case.gap
   live choices = Server.previews.choices(
     case.to_do.instruction.id, case.to_avoid.instruction.id, case.question.about.order, @gap,
@@ -72,8 +73,18 @@ pub view CaseForm(case: Case, is_urgent: Bool = false, children: view(), on.done
     class="case"
     aria-label={title_of(case)}
     on.submit={
-      await Server.rulings.decide(@decision.seen, form)
-      toasts.show("Your ruling is saved.", kind: :success)
+      count = if @is_ticked {
+        await Server.rulings.decide_between_too(@decision.seen, @replacing.seen, form)
+      } else {
+        await Server.rulings.decide(@decision.seen, form)
+        1
+      }
+
+      @is_ticked = false
+      toasts.show(
+        if count == 1 { "Your ruling is saved." } else { "{count} rulings are saved." },
+        kind: :success,
+      )
       await on.done()
     }
   >
@@ -103,6 +114,7 @@ pub view CaseForm(case: Case, is_urgent: Bool = false, children: view(), on.done
           else "That's for a sheet of just these two. Other treatments aren't counted."
       }
     </small>
+    <SameWay case={case} is_ticked={edit @is_ticked}/>
     <div class="verdict">
       <Field
         label="Reason"
@@ -116,6 +128,7 @@ pub view CaseForm(case: Case, is_urgent: Bool = false, children: view(), on.done
           type="button"
           on.click={
             await Server.rulings.retract(@decision.seen)
+            @is_ticked = false
             await on.done()
           }
         >
@@ -125,6 +138,33 @@ pub view CaseForm(case: Case, is_urgent: Bool = false, children: view(), on.done
       <button class="primary">"Save ruling"</button>
     </div>
   </form>
+}
+
+// The tick is never stored, so that it starts unticked even after a reload.
+view SameWay(case: Case, edit is_ticked: Bool) {
+  if case.other_orders.is_empty() { return }
+
+  <div class="same-way">
+    <label>
+      <input type="checkbox" data-never-store="" checked={edit @is_ticked}/>
+      "Rule the same way between visits"
+    </label>
+    <ul aria-label="Orders of visits">
+      for other in case.other_orders key other.slot.order {
+        (first, second) = sides_in(case, other.slot.order)
+        <li>
+          <span>"{first.treatment}, then {second.treatment}"</span>
+          if other.last_ruling is some(last) {
+            winner = if last.winner is :do { case.to_do } else { case.to_avoid }
+            <small class="muted">
+              if other.is_reopened { "Reopened by an edit. " }
+              "{ruling_text(last, winner.treatment)} The tick replaces that ruling."
+            </small>
+          }
+        </li>
+      }
+    </ul>
+  </div>
 }
 
 // The gap is only for the preview, so it's never kept, and Enter doesn't save the ruling. It's 0
@@ -218,10 +258,14 @@ view History(case: Case) {
         }
         else => {}
       }
-      "{last.dentist} ruled for {name_of(case, ranked_sides(case).0)} on {locale.moment_date(last.at)}."
-      if not last.reason.is_empty() { " “{last.reason}”" }
+      {ruling_text(last, name_of(case, ranked_sides(case).0))}
     </p>
   </div>
+}
+
+fn ruling_text(last: LastRuling, winner: Str) -> Text {
+  reason = if last.reason.is_empty() { "" } else { " “{last.reason}”" }
+  "{last.dentist} ruled for {winner} on {locale.moment_date(last.at)}.{reason}"
 }
 
 fn circle_text(circle: [Source]) -> Text {

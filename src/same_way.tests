@@ -1,0 +1,193 @@
+// The tick that rules the same way between visits. It's 9:00 AM on Monday, March 1, 2027.
+import calls { Edit }
+import test_tabs { BrowserTab, css }
+import server/scenarios { TestClient, becomes_true, wait }
+import ../share/advice { Stance }
+import ./earlier_visits { add_visit, begin, is_held, play_at_desk, rinses, stretches }
+import ./instructions { Details, Length }
+import ./main { dentist, play }
+import ./rulings { case_between }
+import ./treatments
+
+with scenarios, test_tabs
+
+const box = "Rule the same way between visits"
+const cleaning = "Deep cleaning"
+const extraction = "Tooth extraction"
+const rinses_form = "[aria-label='Salt-water rinses: Deep cleaning and Tooth extraction']"
+const review_rinses = "Review Salt-water rinses: Tooth extraction over Deep cleaning"
+
+fn tick(tab: BrowserTab, form: Str) { tab.click(css("{form} .same-way input")) }
+
+fn save(tab: BrowserTab, form: Str, winner: Str) {
+  tab.click(css("{form} [aria-label='{winner} wins']"))
+  tab.click(css("{form} button.primary"))
+}
+
+fn orders_in(tab: BrowserTab, form: Str) -> List<Text> { tab.texts(css("{form} .same-way li > *")) }
+
+fn protect_the_clot(tab: BrowserTab) {
+  tick(tab, rinses_form)
+  tab.type(css("{rinses_form} [name=reason]"), "Protect the clot.")
+  save(tab, rinses_form, extraction)
+}
+
+// Desks for Tooth extraction after Deep cleaning, for the reverse, and for both at one visit.
+fn open_desks(client: TestClient) -> List<BrowserTab> {
+  desks = List.filled_by(3, _ => client.open_tab("/"))
+  begin(desks[0], [extraction])
+  add_visit(desks[0], [cleaning], "2027-02-28", "09:00")
+  begin(desks[1], [cleaning])
+  add_visit(desks[1], [extraction], "2027-02-28", "15:00")
+  begin(desks[2], [cleaning, extraction])
+  desks
+}
+
+fn expect_clot_protected(desks: [BrowserTab]) {
+  wait(3s)
+  expect stretches(desks[0], rinses)
+    == ["Right away: Avoid until Tue Mar 2, 9:00 AM", "After 24 hours: Do until Mon Mar 8, 9:00 AM"]
+  expect stretches(desks[1], rinses)
+    == ["Right away: Avoid until Mon Mar 1, 3:00 PM", "After 6 hours: Do until Sun Mar 7, 3:00 PM"]
+}
+
+test "one tick saves three rulings, which are then ordinary rulings between visits" {
+  set_time_limit(120s)
+  play_at_desk((_, lee) => {
+    tab = lee.open_tab("/rulings")
+    expect tab.texts(css(".same-way label")) == [box, box, box]
+    expect tab.count(css(".same-way :checked")) == 0 and tab.texts(css("nav .badge")) == ["3"]
+    orders: List<Text> = [
+      "Deep cleaning, then Tooth extraction",
+      "Tooth extraction, then Deep cleaning",
+    ]
+    expect orders_in(tab, rinses_form) == orders
+    protect_the_clot(tab)
+    expect tab.is_visible("3 rulings are saved.") and tab.texts(css("nav .badge")) == ["2"]
+    expect tab.count(css(".same-way input")) == 2 and tab.count(css(".same-way :checked")) == 0
+
+    tab.click("Between visits")
+    expect tab.count(css("td", text: "No ruling")) == 8
+    for (order, visit) in [(orders[0], "later"), (orders[1], "earlier")] {
+      expect tab.is_visible("Tooth extraction ({visit} visit) wins")
+      tab.click("Review Salt-water rinses: {order}")
+      expect tab.texts(css(".history"))
+        == ["lee ruled for Tooth extraction ({visit} visit) on Mar 1, 2027. “Protect the clot.”"]
+      expect not tab.is_visible(box)
+      tab.click("Close")
+    }
+
+    tab.click("Review Salt-water rinses: {orders[0]}")
+    tab.click("Take back")
+    expect tab.count(css("td", text: "No ruling")) == 9 and tab.is_visible("Settled (1)")
+  })
+}
+
+test "a request that waited only on those rulings is then ready" {
+  set_time_limit(120s)
+  play_at_desk((_, lee) => {
+    desks = open_desks(lee)
+    desks[0].click("Tell the dentist a patient is waiting")
+    tab = lee.open_tab("/rulings")
+    expect tab.texts(css("nav .badge")) == ["4"]
+    protect_the_clot(tab)
+    expect tab.texts(css("nav .badge")) == ["2"]
+    expect_clot_protected(desks)
+    expect desks[0].texts(css(".requests .badge")) == ["Ready"]
+  })
+}
+
+test "a ruling without the tick is for one visit, and can be saved again with it" {
+  set_time_limit(120s)
+  play_at_desk((_, lee) => {
+    tab = lee.open_tab("/rulings")
+    save(tab, rinses_form, extraction)
+    expect tab.is_visible("Your ruling is saved.")
+    desks = open_desks(lee)
+    expect desks.map(is_held) == [true, true, false] and desks[2].count(css(".paper")) == 1
+
+    tab.click("Settled (1)")
+    tab.click(review_rinses)
+    expect not tab.is_checked(box)
+    tab.click(box)
+    save(tab, "dialog", extraction)
+    expect tab.is_visible("3 rulings are saved.")
+    expect_clot_protected(desks)
+  })
+}
+
+test "a \"do\" that wins with the tick wins in both orders, for just the disputed hours" {
+  set_time_limit(120s)
+  play_at_desk((desk, lee) => {
+    (tab, form) = (lee.open_tab("/rulings"), "[aria-label^='Flossing:']")
+    tick(tab, form)
+    save(tab, form, cleaning)
+    begin(desk, ["Temporary crown"])
+    add_visit(desk, [cleaning], "2027-02-28", "09:00")
+    expect stretches(desk, "Flossing") == ["Right away: Do until Sun Mar 7, 9:00 AM"]
+    begin(desk, [cleaning])
+    add_visit(desk, ["Temporary crown"], "2027-03-01", "07:00")
+    expect stretches(desk, "Flossing") == [
+      "Right away: Avoid until Tue Mar 2, 9:00 AM",
+      "After 24 hours: Do until Mon Mar 8, 9:00 AM",
+    ]
+  })
+}
+
+test "taking back the ruling for one visit leaves the other two" {
+  set_time_limit(120s)
+  play_at_desk((_, lee) => {
+    tab = lee.open_tab("/rulings")
+    protect_the_clot(tab)
+    desks = open_desks(lee)
+    tab.click("Settled (1)")
+    tab.click(review_rinses)
+    tab.click("Take back")
+    expect_clot_protected(desks)
+    expect is_held(desks[2])
+  })
+}
+
+test "an edit reopens all three" {
+  set_time_limit(120s)
+  play_at_desk((_, lee) => {
+    protect_the_clot(lee.open_tab("/rulings"))
+    desks = open_desks(lee)
+    saved = case_between(lee, cleaning, extraction).to_do.instruction
+    change = Edit.of(Details(saved), Details { ..Details(saved), note: "Use warm water." })
+    _ = lee.send(Server.instructions.update(saved.id, change))
+    cases = lee.send(Server.rulings.list()) + lee.send(Server.rulings.between_visits())
+    expect cases.filter(it => it.status != :open).map(it => it.status)
+      == [:reopened, :reopened, :reopened]
+    expect becomes_true(15s, () => desks.all(is_held))
+  })
+}
+
+fn add_draft(client: TestClient, name: Str, stance: Stance, minutes: Int) {
+  (from, until) = (Length { amount: 0, unit: :minutes }, Length { amount: minutes, unit: :minutes })
+  id = client.send(Server.treatments.add(name))
+  _ = client.send(Server.instructions.add(id, Details { activity: "Rinsing", stance, from, until }))
+}
+
+test "two drafts that disagree in only one order get two rulings" {
+  play(() => {
+    lee = dentist()
+    add_draft(lee, "A", :do, 1)
+    add_draft(lee, "B", :avoid, 60)
+    tab = lee.open_tab("/rulings")
+    expect orders_in(tab, ".case") == ["B, then A"]
+    tab.click(box)
+    save(tab, ".case", "A")
+    expect tab.is_visible("2 rulings are saved.") and scenarios.stored_rows("rulings").size == 2
+  })
+}
+
+test "there's no box if they disagree in neither order" {
+  play(() => {
+    lee = dentist()
+    add_draft(lee, "A", :do, 1)
+    add_draft(lee, "B", :avoid, 1)
+    tab = lee.open_tab("/rulings")
+    expect tab.is_visible("A wins") and not tab.is_visible(box)
+  })
+}
