@@ -54,7 +54,7 @@ People:
 - Changing a note or renaming an activity counts as an edit. Saving an instruction unchanged, or renaming or withdrawing its treatment, doesn't.
 - Each choice of a ruling previews a sheet of just its two treatments once that choice is saved, with their other instructions and current rulings, and with a draft taken as published. It gives hours, and doesn't repeat the sheet's notes. All the hours of each contradiction that would be left unsettled, or in a circle, are "Still to settle", and neither do nor avoid. The form says that other treatments aren't counted.
 - Between visits, the preview has one of the two treatments at each visit, and counts from the later one. Its gap starts at that of those two visits in the oldest request that waits on the ruling. Otherwise it starts at 24 hours, or at another gap if the two don't disagree then. The gap is never saved.
-- The form for a ruling within one visit has the box "Rule the same way between visits", unless its two instructions would disagree in neither order. It starts unticked, even after a reload or a save that leaves the form on the screen. A tick also saves a ruling for each listed order, with the same winning instruction, reason and dentist, and the message counts them all. Each is then changed or taken back by itself.
+- The form for a ruling within one visit has the box "Rule the same way between visits", unless its two instructions would disagree in neither order. It starts unticked, even after a reload, Back, or a save that leaves the form on the screen. A tick also saves a ruling for each listed order, with the same winning instruction, reason and dentist, and the message counts them all. Each is then changed or taken back by itself.
 - A listed order shows any ruling that it already has, even a reopened one, and a tick replaces that. If one is made, changed or taken back while the dentist is deciding, a save with the tick saves nothing and says why. A save without the tick goes ahead.
 - Any dentist can change or take back a ruling, even one that's reopened or in a circle. Only the latest one is kept.
 - A note is printed only for the hours in which its instruction stands, and one that two treatments share is printed once.

@@ -1,12 +1,14 @@
 // The tick that rules the same way between visits. It's 9:00 AM on Monday, March 1, 2027.
-import calls { Edit }
+import calls { Edit, Seen }
 import test_tabs { BrowserTab, css }
 import server/scenarios { TestClient, becomes_true, wait }
 import ../share/advice { Stance }
 import ./earlier_visits { add_visit, begin, is_held, play_at_desk, rinses, stretches }
-import ./instructions { Details, Length }
-import ./main { dentist, play }
-import ./rulings { case_between }
+import ./instructions { Details, Length, in_hours, rewrite }
+import ./main { dentist, play, receptionist }
+import ./requests
+import ./sheets { hours_before }
+import ./rulings { case_between, publish_circle, publish_rivals, rule, rule_between, signatures }
 import ./treatments
 
 with scenarios, test_tabs
@@ -189,5 +191,132 @@ test "there's no box if they disagree in neither order" {
     add_draft(lee, "B", :avoid, 1)
     tab = lee.open_tab("/rulings")
     expect tab.is_visible("A wins") and not tab.is_visible(box)
+  })
+}
+
+// ## Rulings that a tick would replace
+
+test "the form shows each ruling that a tick would replace, even a reopened one" {
+  play(() => {
+    lee = dentist()
+    (extraction_id, _) = publish_rivals(lee)
+    seen = Seen.of(case_between(lee, "Extraction", "Cleaning").question)
+    dentist("kim").send(Server.rulings.decide(seen, :do, "It has healed."))
+    tab = lee.open_tab("/rulings")
+    kims = "kim ruled for Cleaning on Mar 1, 2027. “It has healed.” The tick replaces that ruling."
+    expect orders_in(tab, ".case")
+      == ["Cleaning, then Extraction", "Extraction, then Cleaning", kims]
+
+    // The edit itself stops one press.
+    tab.click(box)
+    rewrite(dentist("max"), extraction_id, in_hours(:avoid, "Rinsing", 0, 36))
+    expect becomes_true(5s, () => orders_in(tab, ".case")[2] == "Reopened by an edit. {kims}")
+    save(tab, ".case", "Extraction")
+    expect signatures(lee) == ["none", "none", "do, kim, It has healed."]
+    save(tab, ".case", "Extraction")
+    expect signatures(lee) == ["avoid, lee, ", "avoid, lee, ", "avoid, lee, "]
+  })
+}
+
+test "a colleague's new ruling between visits stops one press, but only with the tick" {
+  set_time_limit(120s)
+  play(() => {
+    (lee, is_ticked, is_behind) = (dentist(), each(true, false), each(true, false))
+    _ = publish_rivals(lee)
+    tab = lee.open_tab("/rulings")
+    if is_ticked { tab.click(box) }
+    if is_behind { tab.set_network(:offline) }
+    rule_between(dentist("kim"), "Cleaning", "Extraction", :do)
+    wait(1s)
+    save(tab, ".case", "Extraction")
+    tab.set_network(:ok)
+    wait(20s)
+    if not is_ticked {
+      expect signatures(lee) == ["avoid, lee, ", "do, kim, ", "none"]
+      return
+    }
+
+    expect signatures(lee) == ["none", "do, kim, ", "none"] and tab.is_checked(box)
+    expect tab.count(css(".form-error")) == 1
+      and orders_in(tab, ".case")[1].starts_with("kim ruled")
+    save(tab, ".case", "Extraction")
+    expect signatures(lee) == ["avoid, lee, ", "avoid, lee, ", "avoid, lee, "]
+  })
+}
+
+test "a dentist's own ruling for a waiting patient doesn't stop their tick" {
+  play(() => {
+    lee = dentist()
+    (extraction_id, cleaning_id) = publish_rivals(lee)
+    receptionist().send(Server.requests.ask([extraction_id], [hours_before(5, [cleaning_id])]))
+    tab = lee.open_tab("/rulings")
+    save(tab, "[aria-label='Rinsing: Cleaning, then Extraction']", "Extraction")
+    wait(3s)
+    tab.click(box)
+    save(tab, ".case", "Extraction")
+    expect tab.is_visible("3 rulings are saved.")
+  })
+}
+
+// ## It starts unticked
+
+test "the box is unticked after a reload, after Back, and when a review is opened again" {
+  set_time_limit(120s)
+  play(() => {
+    lee = dentist()
+    _ = publish_rivals(lee)
+    tab = lee.open_tab("/rulings")
+    tab.type("Reason", each("", "Clot."))
+    tab.click(box)
+    expect tab.is_checked(box)
+    if each(true, false) {
+      tab.reload()
+    } else {
+      tab.click("Treatments")
+      tab.back()
+    }
+
+    expect not tab.is_checked(box)
+
+    rule(lee, :avoid)
+    tab.visit("/rulings?show=settled")
+    for leave in ["Close", "Save ruling", "Close"] {
+      tab.click("Review Rinsing: Extraction over Cleaning")
+      expect not tab.is_checked(box)
+      tab.click(box)
+      tab.click("Extraction wins")
+      tab.click(leave)
+    }
+  })
+}
+
+test "the box follows its label and the keyboard, and a tick that's undone saves one ruling" {
+  play(() => {
+    lee = dentist()
+    _ = publish_rivals(lee)
+    tab = lee.open_tab("/rulings")
+    tab.click(css(".same-way label"))
+    expect tab.is_checked(box)
+    tab.press_in(box, "space")
+    expect not tab.is_checked(box)
+    save(tab, ".case", "Extraction")
+    expect signatures(lee) == ["avoid, lee, ", "none", "none"]
+  })
+}
+
+test "the box is unticked when a circle keeps its form on the screen" {
+  play(() => {
+    lee = dentist()
+    _ = publish_circle(lee)
+    (tab, form) = (lee.open_tab("/rulings"), "[aria-label='Rinsing: A and B']")
+    tick(tab, form)
+    if each(true, false) {
+      save(tab, form, "A")
+      expect tab.is_visible("3 rulings are saved.")
+    } else {
+      tab.click(css("{form} button", text: "Take back"))
+    }
+
+    expect not tab.is_checked(css("{form} .same-way input"))
   })
 }

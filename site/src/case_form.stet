@@ -140,13 +140,13 @@ pub view CaseForm(case: Case, is_urgent: Bool = false, children: view(), on.done
   </form>
 }
 
-// The tick is never stored, so that it starts unticked even after a reload.
+// Only a click ticks the box. If it were tied to the var, Back would put the tick back.
 view SameWay(case: Case, edit is_ticked: Bool) {
   if case.other_orders.is_empty() { return }
 
   <div class="same-way">
     <label>
-      <input type="checkbox" data-never-store="" checked={edit @is_ticked}/>
+      <input type="checkbox" data-never-store="" checked={@is_ticked} on.click={@is_ticked = not @is_ticked}/>
       "Rule the same way between visits"
     </label>
     <ul aria-label="Orders of visits">
