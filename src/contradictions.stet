@@ -14,7 +14,9 @@ pub type Pair = (Text, Text, Text)
 
 pub fn Contradiction.pair(self) -> Pair { (@to_do.id, @to_avoid.id, @order.name) }
 
-pub fn Contradiction.in_order(self, order: Order) -> Contradiction { Contradiction { ..self, order } }
+pub fn Contradiction.in_order(self, order: Order) -> Contradiction {
+  Contradiction { ..self, order }
+}
 
 // Only an older library has one of these, under two spellings. It needs an edit, and not a ruling.
 pub fn Contradiction.is_in_one_treatment(self) -> Bool {

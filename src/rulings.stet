@@ -265,6 +265,12 @@ fn describe(db: State, staff: Staff, rulings: Rulings, related: [Placed], clash:
     and result.to_avoid.instruction == clash.to_avoid.written
   claim result.question.ruling_id == db.rulings.row(clash.pair())?.id
   claim result.last_ruling?.winner == db.rulings.row(clash.pair())?.ruling.winner
+  claim result.other_orders.map(it => it.slot) == slots_of(db, clash.about())
+  claim every it in result.other_orders {
+    it.last_ruling?.winner
+      == db.rulings.row(clash.about().in_order(it.slot.order).pair())?.ruling.winner
+  }
+
   claim if clash.is_pending(rulings, related) { result.status != :settled }
 
   about = clash.about()
@@ -295,6 +301,15 @@ fn LastRuling.new(db: State, staff: Staff, signed: SignedRuling) -> LastRuling {
 }
 
 fn slots_of(db: State, about: Contradiction) -> List<Slot> {
+  claim every slot: Slot {
+    result.has(slot)
+      == (about.order is :one_visit
+        and slot.order != :one_visit
+        and about.in_order(slot.order).is_possible()
+        and slot.ruling_id
+          == db.rulings.row((about.to_do.id, about.to_avoid.id, slot.order.name))?.id)
+  }
+
   if about.order != :one_visit { return [] }
   about.orders_between()
     .map(order => Slot { order, ruling_id: db.rulings.get(about.in_order(order).pair())?.id })
@@ -357,6 +372,43 @@ export mutation decide_between_too(
   winner: Stance,
   reason: Note,
 ) -> Int {
+  spec asked = seen.value.about
+  spec may_be_ruled =
+    asked.order is :one_visit and asked.to_do.treatment_id != asked.to_avoid.treatment_id
+  claim succeeds
+    == (seen.value.is_current(old db)
+      and may_be_ruled
+      and seen_slots.value == slots_of(old db, asked))
+
+  // It saves all of them, or none.
+  claim if fails { identical(db.rulings, old db.rulings) }
+  claim if succeeds {
+    every order: Order {
+      between = asked.in_order(order)
+      if between.is_possible() {
+        db.rulings.row(between.pair())?.ruling == Ruling { about: between, winner }
+      } else {
+        identical(db.rulings.row(between.pair()), (old db).rulings.row(between.pair()))
+      }
+    }
+  }
+
+  // No ruling on another pair of instructions changes.
+  claim every pair: Pair {
+    if pair.0 != asked.to_do.id or pair.1 != asked.to_avoid.id {
+      identical(db.rulings.row(pair), (old db).rulings.row(pair))
+    }
+  }
+
+  // Nobody's ruling is lost unless this dentist saw it.
+  claim every pair: Pair {
+    if (old db).rulings.row(pair) is some(earlier) {
+      identical(db.rulings.row(pair), some(earlier))
+        or seen.value.ruling_id == earlier.id
+        or seen_slots.value.any(slot => slot.ruling_id == earlier.id)
+    }
+  }
+
   about = still_as_seen(db, seen)
   if about.order != :one_visit { fail calls.invalid("That ruling is already between visits.") }
   slots = slots_of(db, about)
@@ -366,7 +418,16 @@ export mutation decide_between_too(
   )
 
   sign(edit db, edit tx, about, winner, reason)
-  for slot in slots {
+  for done, slot in slots {
+    invariant every order: Order {
+      between = about.in_order(order)
+      if order is :one_visit or slots[..done].any(it => it.order == order) {
+        db.rulings.row(between.pair())?.ruling == Ruling { about: between, winner }
+      } else {
+        identical(db.rulings.row(between.pair()), (old db).rulings.row(between.pair()))
+      }
+    }
+
     sign(edit db, edit tx, about.in_order(slot.order), winner, reason)
   }
 

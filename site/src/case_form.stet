@@ -61,6 +61,7 @@ fn bars_of(case: Case, gap: Gap) -> List<Bar> {
 
 pub view CaseForm(case: Case, is_urgent: Bool = false, children: view(), on.done) {
   live decision = calls.deciding_on(case.question)
+
   // This is apart, so that a change between visits only stops a save that has the tick.
   live replacing = calls.deciding_on(case.other_orders.map(it => it.slot))
   var is_ticked = false
@@ -146,7 +147,12 @@ view SameWay(case: Case, edit is_ticked: Bool) {
 
   <div class="same-way">
     <label>
-      <input type="checkbox" data-never-store="" checked={@is_ticked} on.click={@is_ticked = not @is_ticked}/>
+      <input
+        type="checkbox"
+        data-never-store=""
+        checked={@is_ticked}
+        on.click={@is_ticked = not @is_ticked}
+      />
       "Rule the same way between visits"
     </label>
     <ul aria-label="Orders of visits">

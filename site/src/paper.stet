@@ -143,6 +143,7 @@ const longest_without_year = 180 * minutes_per_day
 view ClockTime(finished: Moment, time: Minutes) {
   at = after(finished, time)
   date = locale.moment_date(at, if time > longest_without_year { :medium } else { :month_and_day })
+
   <span class="date">"{locale.moment_date(at, :short_weekday)} {date}"</span>
   ", {locale.moment_time(at)}"
 }
