@@ -1,6 +1,6 @@
 # Aftercare
 
-A dental practice's library of aftercare instructions. Dentists write what to do or avoid, and when, after each treatment. The app finds where two treatments disagree, and a dentist rules on which wins. A receptionist picks a visit's treatments and its finishing time, and prints one merged timeline. They can add up to three earlier visits that the patient is still recovering from, and a contradiction between two visits has a ruling of its own for each order. If a contradiction is unsettled there's no sheet, and reception can tell the dentist that a patient is waiting. NOTES.md has the rules.
+A dental practice's library of aftercare instructions. Dentists write what to do or avoid, and when, after each treatment. The app finds where two treatments disagree, and a dentist rules on which wins. A receptionist picks a visit's treatments and its finishing time, and prints one merged timeline. They can add up to three earlier visits that the patient is still recovering from, and a contradiction between two visits has a ruling of its own for each order. One tick on a ruling for one visit saves those the same way. If a contradiction is unsettled there's no sheet, and reception can tell the dentist that a patient is waiting. NOTES.md has the rules.
 
 Contradictions are found by an activity's name. Two names are the same if they differ only in capitals, spaces, hyphens, dashes or invisible characters, except that "1-2" isn't "12". **Synonyms, plurals, misspellings and other punctuation aren't matched,** so "Rinse" and "Rinses" are two activities until a dentist joins them under Activities.
 
@@ -39,7 +39,8 @@ Open http://127.0.0.1:8081 and sign in as that lead dentist. Under Treatments, w
 
 **Changes to the library:**
 - Every edit gives an instruction a higher revision, and a ruling is only made on, and only counts for, the current ones. So an edit reopens it.
-- A dentist can rule on a contradiction between two treatments or two visits, or take its ruling back, exactly when they send both instructions, and the id of any ruling on them, as those are now saved. The saved winner is the one that they sent, and no other ruling changes. That the form sends what the dentist saw and chose is only tested.
+- A dentist can rule on a contradiction between two treatments or two visits, or take its ruling back, exactly when they send both instructions, and the id of any ruling on them, as those are now saved. The saved winner is the one that they sent, and without the tick no other ruling changes. That the form sends what the dentist saw, chose and ticked is only tested.
+- A ruling for one visit can be saved with the tick exactly when they also send each order in which the two would disagree, with the id of any ruling that it now has. The same instruction then wins at one visit and in all of those orders, and no other ruling changes. So none is replaced unless its id was sent, and a save that's refused changes no ruling. That they all get the reason, and the count in the message, are only tested.
 - No route saves a ruling for one visit between two instructions of one treatment.
 - Only a dentist changes treatments, instructions, rulings or the practice's details, and rules only in their own name.
 
@@ -53,7 +54,7 @@ These aren't proved, but a change that breaks one is refused. An instruction tha
 ## What's only tested
 `stet test --thorough --scripts` runs the tests, some of them in Chromium.
 
-- All that the page draws, including the clock times, the charts and the print layout. A sheet's words are compared with a model, on generated libraries.
+- All that the page draws, including the clock times, the charts, the print layout, and that a date stays on one line on a phone. A sheet's words are compared with a model, on generated libraries.
 - That the desk makes no sheet until its visits are complete, and sends the right gaps. What the server then sends for sheets, requests and previews is also compared with a model, on generated visits.
 - That Print sheet prints once, and doesn't if the server can't be reached, or if the sheet or any of its visits has changed or left the screen. The tests use a fake printer. The real one is proved to call the browser's print, but no test sees the dialog.
 - That the browser's own Print gives one line and no sheet on the desk, and that a press is good for one dialog. That relies on the browser saying when its dialog opens and closes, and has only been tried in Chromium on a computer.
@@ -61,6 +62,7 @@ These aren't proved, but a change that breaks one is refused. An instruction tha
 - That a desk which is out of touch shows no sheet until it has caught up. The 40 seconds are Stet's own figure.
 - That making and printing a sheet saves nothing on the server or the device, that no request's address or body depends on a finishing time apart from the gaps, that a preview's gap isn't kept, and what a request for a ruling saves.
 - That the form draws each choice's preview as the server sent it. What it shows is compared with a model, on generated libraries.
+- That the tick starts unticked, that the form shows each order and any ruling that it would replace, and that a crash leaves all of a tick's rulings or none. What a tick saves is also compared with a model, on generated libraries.
 - Which names are the same activity, and that a blank one is refused.
 - That an older library opens, with its requests, and with its rulings counting within one visit.
 - That an instruction, or a ruling's reason, is saved as it was entered.
