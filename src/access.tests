@@ -6,7 +6,7 @@ import ./account { joined, signed_in }
 import ./instructions { in_hours }
 import ./main { play }
 import ./people { invited }
-import ./rulings { first_case, publish_rivals }
+import ./rulings { first_case, publish_rivals, seen_slots }
 import ./treatments { publish }
 import ./previews
 import ./samples
@@ -50,6 +50,12 @@ test "only a dentist can tell what the reason for a ruling was" with scenarios {
       () => lee.post_call(Server.rulings.decide(seen, :avoid, "We had a dry socket.")),
     )
     try_rare_calls(ann)
+
+    // Nor can it find this one, which needs a case as it now is.
+    case = first_case(lee)
+    ticked = Server.rulings.decide_between_too(Seen.of(case.question), seen_slots(case), :do, "")
+    expect ann.send(ticked) fails e and e.kind is :forbidden
+    expect anonymous().send(ticked) fails e and e.kind is :signed_out
   })
 }
 

@@ -261,7 +261,7 @@ test "a case within one visit lists the orders in which its two would disagree, 
 
 // ## The same way between visits
 
-fn seen_slots(case: Case) -> Seen<List<Slot>> { Seen.of(case.other_orders.map(it => it.slot)) }
+pub fn seen_slots(case: Case) -> Seen<List<Slot>> { Seen.of(case.other_orders.map(it => it.slot)) }
 
 pub fn rule_with_tick(client: TestClient, case: Case, winner: Stance) -> Int {
   client.send(
