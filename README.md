@@ -19,16 +19,20 @@ Open http://127.0.0.1:8081 and sign in as that lead dentist. Under Treatments, w
 - It never requires and forbids the same activity at once.
 - Overlapping restrictions become one. Each visit's instructions are on the sheet for all of their time that's left when this visit finishes, except while one that was ruled to beat it applies, and the sheet says nothing else.
 - Whenever a treatment of any visit still says something about an activity, so does the sheet, however the rulings fall.
-- A note is given once, for just the time in which an instruction that has it stands.
+- A note is given with its activity, for just the time in which its instruction is on the sheet. If two instructions about that activity share it, it's given once.
 - It spells each activity one way, names just the treatments that were picked for each visit, and marks an earlier visit as ended exactly when all of its instructions have.
-- Published treatments get a sheet exactly when none that has hours left contradicts itself, each contradiction in the sheet's hours has a ruling on both instructions as they are now, in that order of visits, and those rulings don't go round in a circle. So a ruling for one visit never settles anything between two. A draft never gets a sheet.
-- If a contradiction in its hours holds it, reception is sent every unsettled pair and no other, with the right treatments, visits and hours. Each is also sent to the dentists as unsettled: always if there's one visit, and otherwise while its request lasts. That it's shown first, and counted in the menu, is only tested.
+- A draft never gets a sheet. Published treatments are refused one in exactly three cases: a contradiction in the sheet's hours has no ruling, the rulings for those hours go round in a circle, or a treatment that has hours left contradicts itself.
+- A ruling only counts for its two instructions as they are now, in its own order of visits. So a ruling for one visit never settles anything between two.
+- If a contradiction in its hours holds it, reception is sent every unsettled pair and no other, with the right treatments, visits and hours.
+- The dentists are sent every unsettled pair within one visit, and all that hold up a waiting request of several visits. Saving a request, and finding the ones that are still waiting, are only tested. So is showing their pairs first and counting them in the menu.
 
 **The steps that the page makes of it.** These proofs stop before anything is worded or drawn.
 - Each stretch of doing or avoiding is given once, at its start, with its true end and just its own notes. No note is left out.
 - The steps are in order of time. One says that something ends exactly when the sheet stops saying anything about that activity.
-- The page's code only prints, or starts to lay a sheet out for paper, after the server has answered that press with a sheet. That it's the one on the screen, and that the styles keep it off the paper at other times, is only tested.
-- It also only prints after that press has found a time within 60 whole minutes of the clock, or has got a yes. That the time which was judged and asked about is the sheet's, and that the server is asked after the yes, is only tested.
+
+**Printing:**
+- The page only prints, or lays a sheet out for paper, after the server has answered that press with a sheet. That it's the one on the screen, and that the styles keep it off the paper at other times, is only tested.
+- It only prints after that press has found the time within 60 whole minutes of the clock, or has got a yes. That it uses the sheet's own time and the device's clock for this, and asks the server after the yes, is only tested.
 
 **The preview that the server sends for each choice of a ruling:**
 - It's made from all that the two treatments say about the activity, drafts or not, at one visit or at two with the gap that was asked for, and from the saved rulings with that choice in its place.
@@ -37,16 +41,17 @@ Open http://127.0.0.1:8081 and sign in as that lead dentist. Under Treatments, w
 
 **The list of pairs between visits** that the server sends has every ordered pair of instructions that would disagree at some gap, and none that wouldn't.
 
-**Changes to the library:**
-- Every edit gives an instruction a higher revision, and a ruling is only made on, and only counts for, the current ones. So an edit reopens it.
-- A dentist can rule on a contradiction between two treatments or two visits, or take its ruling back, exactly when they send both instructions, and the id of any ruling on them, as those are now saved. The saved winner is the one that they sent, and without the tick no other ruling changes. That the form sends what the dentist saw, chose and ticked is only tested.
-- A ruling for one visit can be saved with the tick exactly when they also send each order in which the two would disagree, with the id of any ruling that it now has. The same instruction then wins at one visit and in all of those orders, and no other ruling changes. So none is replaced unless its id was sent, and a save that's refused changes no ruling. That they all get the reason, and the count in the message, are only tested.
+**Changes to the library,** as the server takes them. That a form sends what the dentist saw, chose and ticked is only tested.
+- Editing an instruction reopens its rulings, even if it's then changed back.
+- A dentist can rule on a contradiction between two treatments or two visits, or take its ruling back, exactly when both instructions and any ruling on them are still as their form had them. The saved winner is the one that they chose, and without the tick no other ruling changes.
+- With the tick, the same instruction wins at one visit and in each order in which the two would disagree, and no other ruling changes. That they all get the reason, and the count in the message, are only tested.
+- A save with the tick has just one more condition: those orders and their rulings are still as the form had them. If it's refused, no ruling changes.
 - No route saves a ruling for one visit between two instructions of one treatment.
 - Only a dentist changes treatments, instructions, rulings or the practice's details, and rules only in their own name.
 
 A receptionist also can't list or open a draft, and no route takes the number of requests for a ruling above 100.
 
-The compiler checks that no other route merges a timeline or a preview, that only the dentists' lists read the reason for a ruling, and that the page's own code stores nothing on the device.
+The compiler checks that no other route merges a timeline or a preview, that only the dentists' lists read the reason for a ruling, and that the page's own code stores nothing on the device. But Stet keeps unsaved typing there, including a ruling's reason. That it keeps nothing from the desk is only tested.
 
 ## What's checked on every save
 These aren't proved, but a change that breaks one is refused. An instruction that's added or edited doesn't contradict its own treatment, a published treatment has an instruction, an activity doesn't gain another spelling, a deleted instruction leaves no ruling, a ruling that replaces another has a different id, and nobody asks for a ruling in someone else's name.
