@@ -36,3 +36,42 @@ Each of these was seen, and looks deliberate.
 - 60 treatments of 10 instructions, with 3,236 contradictions, nearly all ruled with the tick, and 100 requests of four visits each. The desk, the rulings and a treatment each opened within 3 seconds. The list of requests took 1.5 seconds.
 
 I didn't try an older library's data, a real printer, or any browser but Chromium.
+
+## January 8, 2027, second review, at f843c6f
+
+I looked where the review above didn't: touch screens, the paper itself, accounts, upgrades and the dentists' other forms. I ran the built server, and drove its page in Chromium. Two more bugs turned up, both in what the page draws. The code hasn't changed since that review, so its two are still open.
+
+### Bugs, worst first
+
+**1. On a phone, the instruction's form shows only the first digit of a length.** A form that said "7 days" saved 74.
+- Input: publish the samples. Emulate a phone of 390 by 844 pixels, with touch turned on. A narrow window with a mouse has smaller text, and doesn't show it at that width. As a dentist, open Dental implant and edit "Smoking for the first 14 days". Tap the middle of Ends after, press Backspace, type 7, and tap Save.
+- Right answer: the form shows "14 days", and then whatever Save will save. The dentist has no other way to check a length before it reaches patients, since an edit to a published treatment applies at once. The ticket's own phone is 390 pixels wide.
+- What it did: the form opened with "1 days", and nothing showed that a digit was hidden. After the typing it showed "7 days", and it saved "Smoking for the first 74 days". The rinses from 24 hours to 14 days likewise open as "2 hours" and "1 days".
+- At 375 pixels only a sliver of one digit shows, and at 360 both boxes look empty. At 412, two digits fit.
+
+**2. A note's lines are run together on the patient's sheet, which can change what it says.**
+- Input: add "Do Painkillers" to White filling. In Note for the patient, type "Tablets per dose: 1", press Enter, and type "1/2 hour before food". Pick White filling at the desk, and print.
+- Right answer: two lines, as the dentist wrote them. The field takes line breaks, saves them and shows them again at the next edit, and the practice's closing words keep theirs on the same sheet.
+- What it did: the screen and the paper both said "Tablets per dose: 1 1/2 hour before food". A list of four lines became "You may take - paracetamol Never take - aspirin". The treatment's own screen runs them together too.
+
+### Known gaps that could hurt, for the owner to decide
+Each of these was seen, and looks deliberate.
+- **Two doses can share a sheet,** since notes aren't compared. Two treatments that both say to do Ibuprofen gave one entry with "Take 400 mg every 6 hours." and "Take 600 mg every 8 hours." Neither names its treatment, and no dentist is asked.
+- **The last patient's time can carry over for up to an hour.** Tooth extraction was picked at 9:00 AM. At 9:55, without Next patient, I ticked White filling and then unticked the extraction. It printed without a question, and the two-hour restrictions ended at 11:00.
+- **A sheet can be printed halfway through an edit.** To extend Tooth extraction's ban on rinses to 48 hours, the dentist has to move the "do" first, or it's refused. Between the two saves, the sheet said that the restriction ends after 24 hours. Withdrawing the treatment first avoids that, but nothing suggests it.
+- **A lead dentist's invitations outlast them.** One invited a spare address as a lead dentist, and was then disabled. The link still worked, and gave that role. The invitation is listed under People, but not who sent it.
+- **A dentist can take a colleague's name, and their past rulings follow.** Your account accepts a name that's in use, and a ruling shows only its dentist's current name. So "rules only in their own name" is true of the account, but not of the name that's shown.
+- **Two patients with the same treatments share one request.** The second desk is told that the dentists can see it's waiting, and has no button. When the first patient's request is cleared, none is left for the second.
+- **An unsaved reason can follow a dentist to the desk.** I typed one, left the screen, and came back after that case had been settled elsewhere. The notice that quoted it was still showing on Front desk, where a patient might read it. It wasn't in the print layout, and signing out erased it.
+
+### Tried, with nothing found
+- Libraries saved by the builds of 5535226 and 85cd72c, opened by this one. Their ruling, its reason and a request were kept, and spellings that now match became contradictions.
+- A data file cut short and a second server on the same folder, which were both refused with a clear message.
+- Two lead dentists demoting each other at once, 100 times, which always left one. Restarting with ADMIN_EMAIL set to a demoted, a disabled, a receptionist's and a new address. A disabled person's link, and inviting a member again in capitals.
+- Back after signing out, and another person signing in after a session had ended. Neither showed anything of the first person's.
+- Sheets of three and four visits as A4 PDFs, one of them from dark mode. Nine locales, each in its own time zone, a time that the clocks skip, and a clock change of half an hour.
+- Picking before a slow page had finished loading, typing dates and times key by key, and plain HTTP under a local name. With seven windows showing at once in one browser, the seventh took 12 seconds to open.
+- Double clicks on Publish, Withdraw, Clear and Remove. A colleague's edit during a Delete or a rename, Keep mine and Use theirs on an activity and a note, and an Add whose reply was lost 17 times.
+- 100 treatments about one activity, with 3,960 contradictions ruled with the tick and 13,960 pairs between visits, and a treatment with 200 instructions of the greatest length. The desk and the lists of rulings each opened within a second.
+
+I didn't try a real phone or printer, a mail relay, out/backup, or any browser but Chromium.
