@@ -1,10 +1,13 @@
 // A note as it's read: in the dentist's own lines. It's 9:00 AM on Monday, March 1, 2027.
 import test_tabs { BrowserTab, css, role }
-import server/scenarios { TestClient }
+import server/scenarios { TestClient, wait }
 import ../site/src/printer { Printer }
 import ./earlier_visits { begin, play_at_desk }
-import ./instructions { Details, in_hours }
+import ./instructions { Details, in_hours, rewrite }
+import ./main { dentist, play }
 import ./printing { FakePrinter }
+import ./rulings { publish_rivals, rule }
+import ./sheets { pick_rivals }
 import ./treatments
 
 with scenarios, test_tabs, Printer = FakePrinter {}
@@ -41,5 +44,59 @@ test "a dose on one line isn't run into the next, on the desk, the paper or a de
     add_to(lee, "Root canal", in_hours(:avoid, "Painkillers", 0, 2))
     tab.visit("/rulings?search=Painkillers")
     expect shows(tab, note)
+  })
+}
+
+// Somewhere on the screen has the note, and whatever has its first line has all of its lines.
+fn expect_whole(tab: BrowserTab, note: Str) {
+  places = tab.count(css("body *"), showing: note.lines()[0])
+  expect places > 0 and tab.count(css("body *"), showing: note) == places
+}
+
+test "wherever a note is shown, it has the lines that the dentist wrote" {
+  set_time_limit(120s)
+  rest = each(
+    "1/2 tablet",
+    "2 at night\n\n\n1 at noon",
+    "You may take\n- paracetamol\nNever take\n- aspirin",
+    "Take it with a full glass of water, and never before driving.\n".repeat(4),
+  )
+  note = "Each day: 1\n{rest.trim()}"
+  play(() => {
+    (lee, kim) = (dentist(), dentist("kim"))
+    (extraction, _) = publish_rivals(lee)
+
+    // A form gives a colleague's note beside the dentist's own, and Stet cuts a long one short.
+    tab = lee.open_tab("/treatments/{extraction}")
+    tab.click("Edit Rinsing for the first 24 hours")
+    tab.type("Note for the patient", "Gently.")
+    rewrite(kim, extraction, in_hours(:avoid, "Rinsing", 0, 24, note: note))
+    wait(3s)
+    tab.click("Save")
+    expect tab.has_text(css("dialog"), "Each day: 1")
+    expect_whole(tab, note.first_bytes(150).trim())
+    tab.click("Cancel")
+    expect_whole(tab, note)
+
+    rule(lee, :avoid)
+    desk = pick_rivals(lee)
+    expect_whole(desk, note)
+    desk.click("Print sheet")
+    desk.set_printing(true)
+    expect_whole(desk, note)
+
+    for (pile, case) in [
+      ("settled", "Extraction over Cleaning"),
+      ("between_visits", "Cleaning, then Extraction"),
+    ] {
+      tab.visit("/rulings?show={pile}")
+      tab.click("Review Rinsing: {case}")
+      expect_whole(tab, note)
+    }
+
+    // A reopened ruling says how the note read before.
+    rewrite(kim, extraction, in_hours(:avoid, "Rinsing", 0, 24))
+    tab.visit("/rulings")
+    expect_whole(tab, note)
   })
 }
