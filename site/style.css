@@ -12,7 +12,7 @@
 
 h1, h2, h3, p, small { overflow-wrap: anywhere }
 .settings { max-width: 34rem }
-.list small { white-space: normal }
+:where(.list) small { white-space: normal }
 .row-link { font-weight: 600 }
 .disputes { margin-top: .3rem }
 .when { display: grid; grid-template-columns: minmax(0, 6fr) minmax(0, 5fr); gap: .5rem }
@@ -21,6 +21,9 @@ dialog.roomy { width: 52rem }
 .brand .tooth { color: var(--primary-text); fill: var(--tint) }
 nav .badge { border-radius: 1rem; background: var(--avoid-wash); color: var(--avoid); font-weight: 650 }
 .tooth { width: 1.5rem; height: 1.5rem; fill: none; stroke: currentColor; stroke-width: 2; stroke-linejoin: round }
+
+/* A note keeps its lines, even where a form quotes a colleague's. */
+.note, .field-error { white-space: pre-line }
 
 /* Signing in */
 .lobby { max-width: 32rem; margin-inline: auto; padding: 12vh 1rem 2rem }

@@ -100,3 +100,17 @@ test "wherever a note is shown, it has the lines that the dentist wrote" {
     expect_whole(tab, note)
   })
 }
+
+test "several notes are a list, with a gap between them, and a long word stays on a phone's sheet" {
+  play_at_desk((desk, lee) => {
+    add_to(lee, "White filling", in_hours(:avoid, "Toffee", 0, 2, note: "It sticks.\nIt pulls."))
+    add_to(lee, "Root canal", in_hours(:avoid, "Toffee", 0, 2, note: "W".repeat(300)))
+    wait(3s)
+    begin(desk, ["White filling", "Root canal"])
+    desk.resize(320, 800)
+    [first, second] =
+      desk.bounding_boxes(css(".entry:has(:nth-child(2).note) li"))[..2] else panic("there are two")
+    expect second.y >= first.y + first.height + 3.0
+    expect not desk.overflows_horizontally(css("html"))
+  })
+}

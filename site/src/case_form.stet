@@ -311,9 +311,9 @@ view Choice(case: Case, side: Side, preview: Preview?) {
           "Edit"
         </a>
       </span>
-      if not @instruction.note.is_empty() { <small>"“{@instruction.note}”"</small> }
+      if not @instruction.note.is_empty() { <small class="note">"“{@instruction.note}”"</small> }
       if side.as_ruled is some(was) {
-        <small class="was">
+        <small class="was note">
           "Before the edit: {was.stance.label} “{was.activity}” {wording.during(was.span)}. {was.note}"
         </small>
       }

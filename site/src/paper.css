@@ -29,7 +29,13 @@ h3 small { display: block; font-weight: 400; line-height: 1 }
 .changes::before { content: ""; position: absolute; top: .3rem; left: calc(-.375rem - 1px); box-sizing: border-box; width: .75rem; height: .75rem; border: 2px solid var(--primary); border-radius: 50%; background: var(--primary) }
 .quiet .changes::before { background: #fff }
 .rule { display: grid; grid-template-columns: auto 1fr; align-items: start; gap: .5rem }
-.note { margin-left: 4.75rem; font-size: .8125rem }
+.notes { margin: 0 0 0 4.75rem; padding: 0; font-size: .8125rem; list-style: none }
+.note { margin: 0; overflow-wrap: anywhere }
+
+/* A note may have several lines, so a bullet and a gap show where the next begins. */
+.several { padding-left: 1rem; list-style: disc }
+.note + .note { margin-top: .3rem }
+
 .closing { padding: .75rem 1rem; border-radius: .4rem; background: #ecf6f8; white-space: pre-line; break-inside: avoid }
 
 @media screen and (width < 40rem) {

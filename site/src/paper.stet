@@ -106,10 +106,14 @@ view EntryRow(entry: Entry, finished: Moment) {
         <ClockTime finished={finished} time={entry.span.until}/>
       </span>
     </p>
-    for i, note in entry.notes key i {
-      <p class="note">
-        <NoteTimes note={note.span} entry={entry.span} finished={finished}/>{note.text}
-      </p>
+    if not entry.notes.is_empty() {
+      <ul class="notes" class.several={entry.notes.size > 1}>
+        for i, note in entry.notes key i {
+          <li class="note">
+            <NoteTimes note={note.span} entry={entry.span} finished={finished}/>{note.text}
+          </li>
+        }
+      </ul>
     }
   </div>
 }

@@ -144,7 +144,7 @@ view InstructionRow(line: Line, may_edit: Bool) {
       <p class="summary">
         <strong>{@instruction.activity}</strong>" {wording.during(@instruction.span)}"
       </p>
-      if not @instruction.note.is_empty() { <small>{@instruction.note}</small> }
+      if not @instruction.note.is_empty() { <small class="note">{@instruction.note}</small> }
       if may_edit { <Disputes instruction={@instruction}/> }
     </div>
     if may_edit {
