@@ -1,4 +1,5 @@
-// A note as it's read: in the dentist's own lines. It's 9:00 AM on Monday, March 1, 2027.
+// Notes as they're read: in the dentist's own lines, and with a caution if several apply at once.
+// It's 9:00 AM on Monday, March 1, 2027.
 import test_tabs { BrowserTab, css, role }
 import server/scenarios { TestClient, wait }
 import ../site/src/printer { Printer }
@@ -6,8 +7,9 @@ import ./earlier_visits { begin, play_at_desk }
 import ./instructions { Details, in_hours, rewrite }
 import ./main { dentist, play }
 import ./printing { FakePrinter }
+import ./printout { printout }
 import ./rulings { publish_rivals, rule }
-import ./sheets { pick_rivals }
+import ./sheets { pick_rivals, read }
 import ./treatments
 
 with scenarios, test_tabs, Printer = FakePrinter {}
@@ -112,5 +114,42 @@ test "several notes are a list, with a gap between them, and a long word stays o
       desk.bounding_boxes(css(".entry:has(:nth-child(2).note) li"))[..2] else panic("there are two")
     expect second.y >= first.y + first.height + 3.0
     expect not desk.overflows_horizontally(css("html"))
+  })
+}
+
+// ## Separate notes
+
+pub const caution = "These are separate notes. If they disagree, ask your dentist which to follow."
+
+pub fn notice_about(activity: Str) -> Text {
+  "{activity} has different notes for the same time. Check them with the dentist."
+}
+
+const low_dose = "Take 400 mg every 6 hours."
+const high_dose = "Take 600 mg every 8 hours."
+
+fn add_two_doses(client: TestClient) {
+  add_to(client, "White filling", in_hours(:do, "Ibuprofen", 0, 48, note: low_dose))
+  add_to(client, "Root canal", in_hours(:do, "Ibuprofen", 0, 48, note: high_dose))
+}
+
+// The lines of each entry on the sheet that's for doing something.
+fn to_do(tab: BrowserTab) -> List<Text> { read(tab, ".entry:has(.do) :is(p, li)") }
+
+fn notices(tab: BrowserTab) -> List<Text> { read(tab, ".desk .alert") }
+
+test "two doses end with the caution, and one press prints it without the desk's notice" {
+  play_at_desk((desk, lee) => {
+    add_two_doses(lee)
+    begin(desk, ["White filling", "Root canal"])
+    expect to_do(desk) == ["Do Ibuprofen until Wed Mar 3, 9:00 AM", low_dose, high_dose, caution]
+    expect notices(desk) == [notice_about("Ibuprofen")]
+    expect desk.bounding_box(css(".desk .alert")).y < desk.bounding_box(css(".paper")).y
+
+    desk.click("Print sheet")
+    expect Printer.print.calls.size == 1 and desk.count(css("dialog[open]")) == 0
+    paper = printout(desk)
+    expect paper.starts_with("Your aftercare") and not paper.contains("Check them")
+    expect [low_dose, high_dose, caution].all(line => paper.lines().count(it => it == line) == 1)
   })
 }
