@@ -8,6 +8,7 @@ import ./account { sign_in_by_form }
 import ./earlier_visits { add_visit, begin, play_at_desk }
 import ./instructions { in_hours }
 import ./main { dentist, play }
+import ./notes { caution, notice_about }
 import ./rulings { rule_between }
 import ./sheets { pick_rivals, read }
 import ./treatments { publish }
@@ -29,17 +30,28 @@ test "all that ends at one time is named, and a restriction isn't taken for an i
 
 type Hour = Int where 0 <= it <= 4
 
+table Remark | words: Str {
+  silent     | ""
+  gently     | "Gently."
+  briskly    | "Briskly."
+}
+
 // A treatment's one instruction, which is about rinsing. The dentist rules for the earlier of two.
-data Drawn { stance: Stance, from: Hour, extra: Hour, has_note: Bool }
+data Drawn { stance: Stance, from: Hour, extra: Hour, note: Remark }
 
 fn Drawn.until(self) -> Int { @from + @extra + 1 }
 
-// What the sheet should say in this hour, and whether it should give the note.
-fn advice_in(drawn: [Drawn], hour: Int) -> (Stance?, Bool) {
+// What the sheet should say in this hour, and which notes it should give.
+fn advice_in(drawn: [Drawn], hour: Int) -> (Stance?, List<Remark>) {
   applying = drawn.filter(it => it.from <= hour < it.until())
   stance = applying.first()?.stance
   unbeaten = applying[..applying.find_where(it => it.stance != stance) else applying.size]
-  (stance, unbeaten.any(it => it.has_note))
+  (stance, Remark.all.filter(note => note != :silent and unbeaten.any(it => it.note == note)))
+}
+
+fn needs_caution(drawn: [Drawn], hour: Int) -> Bool {
+  (stance, notes) = advice_in(drawn, hour)
+  stance is some(:do) and notes.size > 1
 }
 
 // The first hour from `from` on in which `lasts` is false.
@@ -53,18 +65,29 @@ fn end_of(from: Int, lasts: fn(Int) -> Bool) -> Int {
 // The treatments finish at 1 AM, so everything has ended by noon.
 fn clock(hour: Int) -> Text { "Mon Mar 1, {1 + hour}:00 AM" }
 
+fn is_noted(drawn: [Drawn], stance: Stance, note: Remark, hour: Int) -> Bool {
+  (said, notes) = advice_in(drawn, hour)
+  said == stance and notes.has(note)
+}
+
 fn entry_lines(drawn: [Drawn], stance: Stance, from: Int) -> List<Text> {
   until = end_of(from, hour => advice_in(drawn, hour).0 == stance)
   var lines: List<Text> = ["{stance.label} Rinsing until {clock(until)}"]
-  noted = (some(stance), true)
+  oldest_first = Set.of(drawn.filter(it => it.stance == stance).map(it => it.note))
   for start in from..until {
-    if advice_in(drawn, start) != noted or advice_in(drawn, start - 1) == noted { continue }
-    end = end_of(start, hour => advice_in(drawn, hour) == noted)
-    lines.push(match (start == from, end == until) {
-      (true, true) => "Gently."
-      (true, false) => "Until {clock(end)}: Gently."
-      (false, _) => "From {clock(start)} until {clock(end)}: Gently."
-    })
+    for note in oldest_first {
+      end = end_of(start, hour => is_noted(drawn, stance, note, hour))
+      if end == start or is_noted(drawn, stance, note, start - 1) { continue }
+      lines.push(match (start == from, end == until) {
+        (true, true) => note.words
+        (true, false) => "Until {clock(end)}: {note.words}"
+        (false, _) => "From {clock(start)} until {clock(end)}: {note.words}"
+      })
+    }
+  }
+
+  if end_of(from, hour => hour < until and not needs_caution(drawn, hour)) < until {
+    lines.push(caution)
   }
 
   lines
@@ -99,9 +122,8 @@ test "from the dentist's entries to the paper, it matches a model that goes hour
   play(() => {
     lee = dentist()
     for i, it in drawn {
-      note = if it.has_note { "Gently." } else { "" }
       _ = publish(lee, "Treatment {i}", [
-        in_hours(it.stance, "Rinsing", it.from, it.until(), note: note),
+        in_hours(it.stance, "Rinsing", it.from, it.until(), note: it.note.words),
       ])
     }
 
@@ -113,7 +135,10 @@ test "from the dentist's entries to the paper, it matches a model that goes hour
     tab = lee.open_tab("/")
     tab.type("Time", "01:00")
     for i in 0..drawn.size { tab.click("Treatment {i}") }
-    expect read(tab, ".step h3, .rule, .note, .ended") == sheet_lines(drawn)
+    lines = sheet_lines(drawn)
+    expect read(tab, ".step :is(h3, p, li)") == lines
+    expect read(tab, ".desk .alert").count(it => it == notice_about("Rinsing"))
+      == Int(lines.has(caution))
   })
 }
 
