@@ -8,7 +8,7 @@ Activities:
 - Two names are the same activity if they differ only in capitals, spaces, hyphens, dashes or invisible characters. But spaces, hyphens or dashes between two digits keep those digits apart.
 - A name with nothing else in it is refused as blank.
 - Any other punctuation makes another activity, even a curly apostrophe for a straight one or a final full stop. The form warns that such a name is new.
-- Different activities never contradict each other, and notes aren't compared.
+- Different activities never contradict each other, and neither do notes, since the app doesn't judge what they mean.
 
 Sheets:
 - A sheet never tells a patient to do and to avoid the same activity at the same time, however its name was spaced or hyphenated.
@@ -16,6 +16,7 @@ Sheets:
 - A sheet starts at this visit's finish, and each instruction counts from its own visit's. Every visit's instructions are on the sheet for all of their remaining hours, apart from those in which they lost a ruling. Nothing else is on it.
 - A losing instruction gives way only for the disputed hours, and a winning "do" cuts only the restriction that it beat.
 - A note is in the dentist's own lines, wherever it's shown or printed.
+- A patient never gets two different notes for doing one thing in the same minute, from any treatments or visits, unless that entry ends with the caution: "These are separate notes. If they disagree, ask your dentist which to follow." It's given once, and on no other entry, so never on an "avoid".
 - Nobody gets a sheet while any contradiction in its hours is unsettled. A circle of rulings is unsettled, whether they're for one visit, between visits or both.
 - No sheet reaches paper unless the server confirmed it for that press of Print sheet, so nothing can be printed in an outage. Each press is good for one print dialog.
 - A sheet with a doubtful finishing time is never printed without a yes to that very time. Only this visit's time can be doubtful, which it is if it's more than 60 whole minutes before or after the device's clock.
@@ -59,6 +60,7 @@ People:
 - A listed order shows any ruling that it already has, even a reopened one, and a tick replaces that. If one is made, changed or taken back while the dentist is deciding, a save with the tick saves nothing and says why. A save without the tick goes ahead.
 - Any dentist can change or take back a ruling, even one that's reopened or in a circle. Only the latest one is kept.
 - A note is printed only for the hours in which its instruction stands, and one that two treatments share is printed once. If an entry has several notes, each begins with a bullet.
+- Two notes are different if their saved text differs at all, even in a capital or a space. Above the sheet, and off the paper, the desk names each activity that has the caution once, and says to check its notes with the dentist. The sheet isn't held, and Print sheet asks nothing more.
 - A sheet leaves the screen when its ruling is reopened, and Print sheet asks the server again first. It prints nothing if the server can't be reached, or if the sheet changes or leaves the screen after the press, even for a moment. A new finishing time is a change, and so is any change to an earlier visit, even one that's left off the paper.
 - A desk knows that it's out of touch once the page says that it couldn't be brought up to date, or a press of Print sheet gets no answer. A notice then takes the place of its sheet, or of its list of what's unsettled. The picks and the time stay, and the answer comes back by itself, without printing.
 - On the desk, the browser's own Print gives only the line "Use the Print sheet button to print a sheet." So does a press whose dialog doesn't open within 3 seconds, or whose sheet changes before the browser has laid it out. Other screens print as they look.

@@ -4,6 +4,8 @@ A dental practice's library of aftercare instructions. Dentists write what to do
 
 Contradictions are found by an activity's name. Two names are the same if they differ only in capitals, spaces, hyphens, dashes or invisible characters, except that "1-2" isn't "12". **Synonyms, plurals, misspellings and other punctuation aren't matched,** so "Rinse" and "Rinses" are two activities until a dentist joins them under Activities.
 
+**The app doesn't judge what notes mean,** so two doses don't hold a sheet. If different notes for doing one thing apply at the same time, the sheet gives them all with a caution, and the desk says to check them with the dentist.
+
 Only Print sheet puts a sheet on paper, and it asks the server first, so nothing can be printed in an outage. A desk that's out of touch also takes its sheet off the screen. It notices a refused or disconnected line in about 3 seconds, but **a line that dies with no sign can go unnoticed for about 40 seconds,** and until then the screen may show a sheet that's out of date. A tab that's hidden only starts to check when it's shown again.
 
 ## Starting it
@@ -28,6 +30,7 @@ Open http://127.0.0.1:8081 and sign in as that lead dentist. Under Treatments, w
 
 **The steps that the page makes of it.** These proofs stop before anything is worded or drawn.
 - Each stretch of doing or avoiding is given once, at its start, with its true end and just its own notes. No note is left out.
+- A stretch is marked for the caution exactly when it's for doing something, and has two different notes in the same minute. Any two such notes are in one stretch. The activities for the desk's notice are just those that have a marked stretch.
 - The steps are in order of time. One says that something ends exactly when the sheet stops saying anything about that activity.
 
 **Printing:**
@@ -59,7 +62,8 @@ These aren't proved, but a change that breaks one is refused. An instruction tha
 ## What's only tested
 `stet test --thorough --scripts` runs the tests, some of them in Chromium.
 
-- All that the page draws, including the clock times, the charts, the print layout, and that a date stays on one line on a phone. A sheet's words are compared with a model, on generated libraries.
+- All that the page draws, including the clock times, the charts, the print layout, and that a date stays on one line on a phone. A sheet's words, with the caution and the desk's notice, are compared with a model, on generated libraries.
+- That a note keeps its lines on each screen and on the paper.
 - That the desk makes no sheet until its visits are complete, and sends the right gaps. What the server then sends for sheets, requests and previews is also compared with a model, on generated visits.
 - That Print sheet prints once, and doesn't if the server can't be reached, or if the sheet or any of its visits has changed or left the screen. The tests use a fake printer. The real one is proved to call the browser's print, but no test sees the dialog.
 - That the browser's own Print gives one line and no sheet on the desk, and that a press is good for one dialog. That relies on the browser saying when its dialog opens and closes, and has only been tried in Chromium on a computer.

@@ -1,16 +1,17 @@
 // Notes as they're read: in the dentist's own lines, and with a caution if several apply at once.
 // It's 9:00 AM on Monday, March 1, 2027.
+import calls { Edit }
 import test_tabs { BrowserTab, css, role }
 import server/scenarios { TestClient, wait }
 import ../site/src/printer { Printer }
-import ./earlier_visits { begin, play_at_desk }
-import ./instructions { Details, in_hours, rewrite }
+import ./earlier_visits { add_visit, begin, play_at_desk, set_finish }
+import ./instructions { Details, in_hours, instructions_of, rewrite }
 import ./main { dentist, play }
 import ./printing { FakePrinter }
 import ./printout { printout }
 import ./rulings { publish_rivals, rule }
 import ./sheets { pick_rivals, read }
-import ./treatments
+import ./treatments { publish }
 
 with scenarios, test_tabs, Printer = FakePrinter {}
 
@@ -38,7 +39,7 @@ test "a dose on one line isn't run into the next, on the desk, the paper or a de
     expect shows(tab, note)
 
     begin(desk, ["White filling"])
-    expect shows(desk, note)
+    expect shows(desk, note) and not shows(desk, caution)
     desk.click("Print sheet")
     desk.set_printing(true)
     expect shows(desk, note)
@@ -150,6 +151,79 @@ test "two doses end with the caution, and one press prints it without the desk's
     expect Printer.print.calls.size == 1 and desk.count(css("dialog[open]")) == 0
     paper = printout(desk)
     expect paper.starts_with("Your aftercare") and not paper.contains("Check them")
-    expect [low_dose, high_dose, caution].all(line => paper.lines().count(it => it == line) == 1)
+    expect paper.contains("{low_dose} {high_dose} {caution}")
+  })
+}
+
+test "the caution and the notice go when the two notes are made the same, or one is emptied" {
+  play_at_desk((desk, lee) => {
+    add_two_doses(lee)
+    begin(desk, ["White filling", "Root canal"])
+    saved = instructions_of(lee, id_of(lee, "Root canal")).filter(it => it.note == high_dose)[0]
+    edited = Details { ..Details(saved), note: each(low_dose, "") }
+    _ = lee.send(Server.instructions.update(saved.id, Edit.of(Details(saved), edited)))
+    wait(3s)
+    expect to_do(desk) == ["Do Ibuprofen until Wed Mar 3, 9:00 AM", low_dose]
+    expect notices(desk).is_empty()
+  })
+}
+
+test "an earlier visit's dose brings the caution for as long as it has a minute left" {
+  play_at_desk((desk, lee) => {
+    add_two_doses(lee)
+    begin(desk, ["White filling"])
+    add_visit(desk, ["Root canal"], "2027-02-28", "09:00")
+    rule_line = "Do Ibuprofen until Wed Mar 3, 9:00 AM"
+    expect to_do(desk) == [rule_line, low_dose, "Until Tue Mar 2, 9:00 AM: {high_dose}", caution]
+    set_finish(desk, 1, "2027-02-27", "09:00")
+    expect to_do(desk) == [rule_line, low_dose] and notices(desk).is_empty()
+    set_finish(desk, 1, "2027-02-27", "09:01")
+    expect to_do(desk) == [rule_line, low_dose, "Until Mon Mar 1, 9:01 AM: {high_dose}", caution]
+    expect notices(desk) == [notice_about("Ibuprofen")]
+  })
+}
+
+test "doses that follow each other only get the caution when two visits make them overlap" {
+  play_at_desk((desk, lee) => {
+    _ = publish(lee, "Surgery", [
+      in_hours(:do, "Ibuprofen", 0, 24, note: "Take 600 mg."),
+      in_hours(:do, "Ibuprofen", 24, 72, note: "Take 400 mg."),
+    ])
+    begin(desk, ["Surgery"])
+    expect to_do(desk).size == 3 and not shows(desk, caution) and notices(desk).is_empty()
+    add_visit(desk, ["Surgery"], "2027-02-28", "09:00")
+    expect to_do(desk) == [
+      "Do Ibuprofen until Thu Mar 4, 9:00 AM",
+      "Until Tue Mar 2, 9:00 AM: Take 600 mg.",
+      "Take 400 mg.",
+      caution,
+    ]
+  })
+}
+
+test "a restriction has both of its notes, and no caution" {
+  play_at_desk((desk, lee) => {
+    _ = publish(lee, "Whitening", [in_hours(:avoid, "Smoking", 0, 24, note: "It stains.")])
+    begin(desk, ["Tooth extraction", "Whitening"])
+    expect read(desk, ".several li")
+      == ["It slows healing.", "Until Tue Mar 2, 9:00 AM: It stains."]
+    expect not shows(desk, caution) and notices(desk).is_empty()
+  })
+}
+
+test "the desk names each activity once, however many entries, notes and spellings it has" {
+  play_at_desk((desk, lee) => {
+    for (name, ice) in [("A", "Ice pack"), ("B", "ICE-PACK"), ("C", "Icepack")] {
+      _ = publish(lee, name, [
+        in_hours(:do, ice, 0, 1, note: "As {name} says."),
+        in_hours(:do, ice, 2, 3, note: "As {name} says."),
+        in_hours(:do, "Gauze", 1, 2, note: "As {name} says."),
+        in_hours(:do, "Rest", 1, 2, note: "Lie down."),
+      ])
+    }
+
+    begin(desk, ["A", "B", "C"])
+    expect to_do(desk).count(it => it == caution) == 3
+    expect notices(desk) == [notice_about("Ice pack"), notice_about("Gauze")]
   })
 }

@@ -15,6 +15,7 @@ import ./layout { Shell }
 import ./paper { Paper }
 import ./picker { Picker }
 import ./printer
+import ./steps
 
 // How many times a sheet has changed on the screen, or left it. This is outside the screen, since a
 // press of Print sheet goes on waiting after that has gone.
@@ -133,6 +134,11 @@ view WatchedPaper(sheet: Sheet, letterhead: Letterhead, finished: Moment) {
   for visit in sheet.earlier if visit.has_ended {
     <p class="alert off-paper over" role="status">
       "The aftercare for {visit.treatments.join(" + ")}, finished {earlier_visits.finish_text(finished, visit.gap)}, has ended. It's left off this sheet."
+    </p>
+  }
+  for activity in steps.to_check(steps.entries_of(sheet.tracks)) {
+    <p class="alert warning off-paper over" role="status">
+      "{activity} has different notes for the same time. Check them with the dentist."
     </p>
   }
   <Paper sheet={sheet} letterhead={letterhead} finished={finished}/>

@@ -36,6 +36,7 @@ h3 small { display: block; font-weight: 400; line-height: 1 }
 .several { padding-left: 1rem; list-style: disc }
 .note + .note { margin-top: .3rem }
 
+.paper .caution { margin: .3rem 0 0 4.75rem; font-size: .8125rem; font-weight: 650 }
 .closing { padding: .75rem 1rem; border-radius: .4rem; background: #ecf6f8; white-space: pre-line; break-inside: avoid }
 
 @media screen and (width < 40rem) {

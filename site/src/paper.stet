@@ -115,6 +115,11 @@ view EntryRow(entry: Entry, finished: Moment) {
         }
       </ul>
     }
+    if entry.needs_caution() {
+      <p class="caution">
+        "These are separate notes. If they disagree, ask your dentist which to follow."
+      </p>
+    }
   </div>
 }
 

@@ -86,6 +86,53 @@ pub proof fn every_note_is_shown(tracks: [Track], entries: [Entry], track: Track
   spans.lies_in_one(track.spans, note.span)
 }
 
+spec fn differ_at(notes: [TimedNote], minute: Int) -> Bool {
+  any a in notes {
+    any b in notes {
+      a.text != b.text and a.span.has(minute) and b.span.has(minute)
+    }
+  }
+}
+
+// The app can't tell whether two notes disagree, so any difference in their text counts.
+pub fn Entry.needs_caution(self) -> Bool {
+  claim result == (@stance is :do and any minute: Int { differ_at(@notes, minute) })
+
+  @stance is :do and @notes.any(a => @notes.any(b => a.span.overlaps(b.span) and a.text != b.text))
+}
+
+// A patient never has two different notes for doing one thing at one time without the caution.
+pub proof fn no_two_notes_without_caution(
+  tracks: [Track],
+  entries: [Entry],
+  track: Track,
+  a: TimedNote,
+  b: TimedNote,
+) {
+  require are_readable(tracks) and are_faithful(entries, tracks)
+  require tracks.has(track) and track.stance is :do
+  require track.notes.has(a) and track.notes.has(b) and a.text != b.text and a.span.overlaps(b.span)
+  claim any entry in entries {
+    entry.shows(track, entry.span)
+      and entry.notes.has(a)
+      and entry.notes.has(b)
+      and entry.needs_caution()
+  }
+
+  spans.lies_in_one(track.spans, a.span)
+  spans.lies_in_one(track.spans, b.span)
+}
+
+// The activities whose notes the desk should check with the dentist.
+pub fn to_check(entries: [Entry]) -> Set<Text> {
+  claim every activity: Text {
+    result.has(activity)
+      == (any entry in entries { entry.activity == activity and entry.needs_caution() })
+  }
+
+  Set.of(entries.filter(entry => entry.needs_caution()).map(entry => entry.activity))
+}
+
 spec fn is_advised(entries: [Entry], activity: Str, minute: Int) -> Bool {
   any entry in entries {
     is_same_activity(entry.activity, activity) and entry.span.has(minute)
