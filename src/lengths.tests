@@ -36,3 +36,25 @@ test "on a phone, a length opens with all of its digits in view" {
     }
   })
 }
+
+test "at any width from 320 pixels, with touch or a mouse, both forms show the longest lengths" {
+  set_time_limit(5m)
+  play(() => {
+    tab = implant_on(each(true, false))
+    tab.click(each("Add an instruction", "Edit Smoking for the first 14 days"))
+    for (label, amount) in [(labels[0], "525599"), (labels[1], "525600")] {
+      tab.type(label, amount)
+      tab.type("{label}, unit", "minutes")
+    }
+
+    // A select doesn't say when its text is cut off, but it has all the room it wants here.
+    unit_width = tab.bounding_box("Ends after, unit").width
+    for width in List.filled_by(21, i => 320 + 10 * i) + [600, 640, 768, 1024, 1280] {
+      tab.resize(width, 844)
+      expect not tab.overflows_horizontally(css("html, dialog, dialog input, .length"))
+      expect tab.bounding_boxes(css("dialog select")).all(it => it.width >= unit_width)
+      expect tab.bounding_boxes(css("dialog :is(input, select)"))
+        .all(it => 0.0 <= it.x and it.x + it.width <= F64(width))
+    }
+  })
+}
