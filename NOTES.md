@@ -41,6 +41,7 @@ People:
 
 ## Other rules that a user would notice
 - Times are whole minutes, hours or days, up to 365 days. All of a visit's treatments count from its one finishing time.
+- From 320 pixels wide, with touch or a mouse, an instruction's form shows each length's unit and all of its digits, without scrolling sideways.
 - An instruction that ends at hour 24 doesn't contradict one that starts then. If they agree, they become one.
 - Hours are elapsed time, shown in the device's time zone. If the clocks change during a sheet, it says so. A date that's more than 180 days after the visit has its year. No date on a sheet, in its heading or its steps, has a line break among its weekday, month and day.
 - The desk can have up to three earlier visits, each with its own treatments, and a date and time that start empty. A treatment may be in several. There's no sheet, and the desk says why, until every visit has a treatment and its own finishing minute, with this visit's the latest. Next patient removes the earlier visits.

@@ -1,4 +1,6 @@
-.lengths { display: grid; grid-template-columns: 1fr 1fr; gap: .35rem 1rem }
-.lengths > small { grid-column: 1 / -1 }
-.length { display: grid; grid-template-columns: minmax(0, 1fr) auto; align-items: end; gap: .35rem }
-.length label { grid-template-columns: minmax(0, 1fr); white-space: nowrap }
+/* The two lengths share a row only if each has room for six digits and its unit. */
+.lengths { display: flex; flex-wrap: wrap; gap: .35rem 1rem }
+.lengths > small { width: 100% }
+.length { display: grid; flex: 1; grid-template-columns: 1fr max-content; align-items: end; gap: .35rem }
+.length label { grid-template-columns: 1fr; white-space: nowrap }
+.length input { width: calc(6ch + 1.75rem); min-width: 100% }
