@@ -1,8 +1,9 @@
 // The lengths in an instruction's form: that a dentist sees all of one, and saves the one they see.
 import test_tabs { BrowserTab, css, open_blank_tab }
-import server/scenarios
+import server/scenarios { wait }
 import ./account { sign_in_by_form }
 import ./main { dentist, play }
+import ./notes { id_of }
 import ./samples { publish_unruled }
 
 with scenarios, test_tabs
@@ -56,5 +57,45 @@ test "at any width from 320 pixels, with touch or a mouse, both forms show the l
       expect tab.bounding_boxes(css("dialog :is(input, select)"))
         .all(it => 0.0 <= it.x and it.x + it.width <= F64(width))
     }
+  })
+}
+
+// ## Two dentists at once
+
+// Lee and Kim each open the form for a sample's instruction.
+fn both_edit(treatment: Str, summary: Str) -> (BrowserTab, BrowserTab) {
+  (lee, kim) = (dentist(), dentist("kim"))
+  publish_unruled(lee)
+  address = "/treatments/{id_of(lee, treatment)}"
+  (first, second) = (lee.open_tab(address), kim.open_tab(address))
+  for tab in [first, second] { tab.click("Edit {summary}") }
+
+  (first, second)
+}
+
+fn save_ending(tab: BrowserTab, amount: Str) {
+  tab.type("Ends after", amount)
+  tab.click("Save")
+  wait(3s)
+}
+
+fn is_saved_as(tab: BrowserTab, summary: Str) -> Bool {
+  tab.count(css("dialog form")) == 0 and tab.texts(css(".summary")).has(summary)
+}
+
+test "10 days against a colleague's 3 stay 10 days, until the dentist chooses" {
+  set_time_limit(120s)
+  play(() => {
+    (first, second) = both_edit("Dental implant", "Smoking for the first 14 days")
+    first.type("Ends after", "10")
+    save_ending(second, "3")
+    expect length_in(first, "Ends after") == "10 days"
+    first.click("Save")
+    expect first.has_text(css("dialog"), "This changed to “72 hours”")
+
+    (choice, length) = each(("Keep mine", "10 days"), ("Use theirs", "72 hours"))
+    first.click(choice)
+    first.click("Save")
+    expect is_saved_as(first, "Smoking for the first {length}")
   })
 }

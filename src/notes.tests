@@ -15,7 +15,7 @@ import ./treatments { publish }
 
 with scenarios, test_tabs, Printer = FakePrinter {}
 
-fn id_of(client: TestClient, treatment: Str) -> Text {
+pub fn id_of(client: TestClient, treatment: Str) -> Text {
   client.send(Server.treatments.list()).filter(it => it.name == treatment)[0].id
 }
 
