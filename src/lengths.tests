@@ -1,10 +1,13 @@
 // The lengths in an instruction's form: that a dentist sees all of one, and saves the one they see.
-import test_tabs { BrowserTab, css, open_blank_tab }
+import test_tabs { BrowserTab, css, open_blank_tab, role }
 import server/scenarios { wait }
+import ../share/wording { Unit }
 import ./account { sign_in_by_form }
+import ./instructions { Details, Length, in_hours, instructions_of, rewrite }
 import ./main { dentist, play }
 import ./notes { id_of }
 import ./samples { publish_unruled }
+import ./treatments { publish }
 
 with scenarios, test_tabs
 
@@ -97,5 +100,84 @@ test "10 days against a colleague's 3 stay 10 days, until the dentist chooses" {
     first.click(choice)
     first.click("Save")
     expect is_saved_as(first, "Smoking for the first {length}")
+  })
+}
+
+// There are few of these, so that drawn lengths often have the same number, or the same minutes.
+table Number | amount: Size {
+  one        | 1
+  four       | 4
+  sixty      | 60
+  ninety_six | 96
+}
+
+data Drawn { number: Number, unit: Unit }
+
+// An instruction that starts or ends at the drawn length, which always leaves it some hours.
+fn smoking(is_start: Bool, drawn: Drawn, note: Str) -> Details {
+  length = Length { amount: drawn.number.amount, unit: drawn.unit }
+  all_year = in_hours(:avoid, "Smoking", 0, 365 * 24, note: note)
+  if is_start {
+    Details { ..all_year, from: length }
+  } else {
+    Details { ..all_year, until: length }
+  }
+}
+
+fn minutes_in(length: Str) -> Int {
+  (amount, name) = length.cut(' ')
+  (some(count), some(unit)) =
+    (amount.to_int(), Unit.from_name(name else "")) else panic("it's a length")
+  count * unit.length
+}
+
+test "whatever two dentists enter, the length that's saved is one of theirs, whole" (
+  is_start: Bool,
+  first: Drawn,
+  typed: Number?,
+  picked: Unit?,
+  theirs: Drawn,
+  is_behind: Bool,
+  keeps_mine: Bool,
+) {
+  set_time_limit(120s)
+  play(() => {
+    (lee, kim, label) = (dentist(), dentist("kim"), labels[Int(not is_start)])
+    id = publish(lee, "Implant", [smoking(is_start, first, "")])
+    tab = lee.open_tab("/treatments/{id}")
+    tab.click(css("[aria-label^='Edit Smoking']"))
+    tab.click(role(:radio, "Do"))
+
+    // Typing the number that was there counts, but a select can't be changed to what it has.
+    (opened, unit) = (length_in(tab, label), tab.value("{label}, unit"))
+    if typed is some(number) { tab.type(label, "{number.amount}") }
+    if picked is some(it) and it.name != unit { tab.type("{label}, unit", it.name) }
+    mine = length_in(tab, label)
+    is_touched = typed is not none or mine != opened
+
+    if is_behind { tab.set_network(:offline) }
+    rewrite(kim, id, smoking(is_start, theirs, "It stains."))
+    (by_kim, their_minutes) = (instructions_of(kim, id), theirs.number.amount * theirs.unit.length)
+    wait(1s)
+    tab.click("Save")
+    tab.set_network(:ok)
+    wait(20s)
+    expect instructions_of(kim, id) == by_kim
+
+    var wanted = if is_touched { minutes_in(mine) } else { their_minutes }
+    if is_touched { expect length_in(tab, label) == mine }
+    if is_touched and their_minutes != minutes_in(opened) {
+      tab.click("Save")
+      expect instructions_of(kim, id) == by_kim
+      expect tab.has_text(css("dialog"), "changed to “{wording.length(their_minutes)}”")
+      tab.click(if keeps_mine { "Keep mine" } else { "Use theirs" })
+      if not keeps_mine { wanted = their_minutes }
+    }
+
+    expect minutes_in(length_in(tab, label)) == wanted
+    tab.click("Save")
+    saved = instructions_of(kim, id)[0]
+    expect (if is_start { saved.span.from } else { saved.span.until }) == wanted
+    expect tab.count(css("dialog form")) == 0 and saved.note == "It stains." and saved.stance is :do
   })
 }
