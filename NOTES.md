@@ -26,6 +26,7 @@ Sheets:
 Instructions and rulings:
 - A contradiction between visits is settled only by a ruling on those two instructions, as they now read, in that order of visits. That ruling covers every gap. A ruling for one visit applies within any one visit, and never between two.
 - Editing either instruction reopens all of their rulings, even if it's then changed back. Deleting one removes them.
+- Every saved length is one that a dentist entered, number and unit together.
 - A dentist rules only on the instructions as they saw them, and never overwrites a colleague's ruling unseen. That includes each ruling between visits that a tick would replace.
 - Without the tick for "Rule the same way between visits", saving a ruling changes no other. With it, no ruling on any other pair of instructions changes.
 - The rulings of one save are saved all together or not at all.
@@ -42,6 +43,7 @@ People:
 ## Other rules that a user would notice
 - Times are whole minutes, hours or days, up to 365 days. All of a visit's treatments count from its one finishing time.
 - From 320 pixels wide, with touch or a mouse, an instruction's form shows each length's unit and all of its digits, without scrolling sideways.
+- Once a dentist has touched a length's number or unit, both stay as they left them, even if they've changed it back. If a colleague changes that length meanwhile, even to the same, Save gives theirs with its unit, and saves nothing until Keep mine or Use theirs has taken one whole length. A length that hasn't been touched follows the colleague's.
 - An instruction that ends at hour 24 doesn't contradict one that starts then. If they agree, they become one.
 - Hours are elapsed time, shown in the device's time zone. If the clocks change during a sheet, it says so. A date that's more than 180 days after the visit has its year. No date on a sheet, in its heading or its steps, has a line break among its weekday, month and day.
 - The desk can have up to three earlier visits, each with its own treatments, and a date and time that start empty. A treatment may be in several. There's no sheet, and the desk says why, until every visit has a treatment and its own finishing minute, with this visit's the latest. Next patient removes the earlier visits.

@@ -3,13 +3,11 @@ import calls { Edit, Seen }
 import unicode
 import server/backend { Staff, Tx }
 import ../share/advice { Activity, Instruction, Note, Stance }
+import ../share/lengths { Length }
 import ../share/names
-import ../share/spans { Minutes, Span }
-import ../share/wording { Unit }
+import ../share/spans { Span }
+import ../share/wording
 import ./state { State }
-
-pub type Amount = Int where 0 <= it, "Enter a whole number, from 0 up."
-pub data Length { amount: Amount, unit: Unit = :hours }
 
 // An instruction as its form has it.
 pub data Details {
@@ -19,13 +17,6 @@ pub data Details {
   until: Length,
   note: Note = "",
 }
-
-fn Length.new(time: Minutes) -> Length {
-  unit = wording.unit_for(time)
-  Length { amount: time / unit.length, unit }
-}
-
-fn Length.minutes(self) -> Minutes? { Minutes.of(try @amount.checked_mul(@unit.length)) }
 
 pub fn Details.new(saved: Instruction) -> Details {
   Instruction { activity, stance, span, note, .. } = saved

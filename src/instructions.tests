@@ -19,8 +19,6 @@ pub fn rewrite(client: TestClient, treatment_id: Str, details: Details) {
   _ = client.send(Server.instructions.update(saved.id, Edit.of(Details(saved), details)))
 }
 
-test "a form shows any time exactly" (time: Minutes) { expect Length(time).minutes() == time }
-
 test "hours that run backward or past a year are refused" {
   play(() => {
     lee = dentist()

@@ -1,9 +1,10 @@
 // The lengths in an instruction's form: that a dentist sees all of one, and saves the one they see.
 import test_tabs { BrowserTab, css, open_blank_tab, role }
 import server/scenarios { wait }
+import ../share/lengths { Length }
 import ../share/wording { Unit }
 import ./account { sign_in_by_form }
-import ./instructions { Details, Length, in_hours, instructions_of, rewrite }
+import ./instructions { Details, in_hours, instructions_of, rewrite }
 import ./main { dentist, play }
 import ./notes { id_of }
 import ./samples { publish_unruled }
@@ -63,6 +64,32 @@ test "at any width from 320 pixels, with touch or a mouse, both forms show the l
   })
 }
 
+test "a length is a whole number, in any digits, and may have the reader's separators" {
+  play(() => {
+    lee = dentist()
+    id = publish(lee, "Implant", [in_hours(:avoid, "Smoking", 0, 1)])
+    tab = lee.open_tab("/treatments/{id}")
+    for (typed, hours) in [
+      (" 7 ", 7), ("008", 8), ("+9", 9), ("１４", 14), ("١٥", 15), ("1,000", 1000),
+    ] {
+      tab.click(css("[aria-label^='Edit Smoking']"))
+      tab.type("Ends after", typed)
+      tab.click("Save")
+      expect instructions_of(lee, id)[0].span.until == hours * 60
+    }
+
+    tab.click(css("[aria-label^='Edit Smoking']"))
+    for typed in ["", "x", "-1", "1.5", "1,5", "1.000", "1 2", "1e2", "3 days", "9".repeat(20)] {
+      tab.type("Ends after", typed)
+      tab.click("Save")
+      expect tab.value("Ends after") == typed
+      expect tab.texts(css(".field-error")) == ["This must be a whole number, from 0 up."]
+    }
+
+    expect instructions_of(lee, id)[0].span.until == 1000 * 60
+  })
+}
+
 // ## Two dentists at once
 
 // Lee and Kim each open the form for a sample's instruction.
@@ -100,6 +127,58 @@ test "10 days against a colleague's 3 stay 10 days, until the dentist chooses" {
     first.click(choice)
     first.click("Save")
     expect is_saved_as(first, "Smoking for the first {length}")
+  })
+}
+
+test "a dentist who only changed the note saves it with the colleague's length" {
+  play(() => {
+    (first, second) = both_edit("Dental implant", "Smoking for the first 14 days")
+    first.type("Note for the patient", "It loosens the implant.")
+    save_ending(second, "3")
+    expect length_in(first, "Ends after") == "72 hours"
+
+    // Any change by a colleague stops one press.
+    for _ in 0..2 { first.click("Save") }
+    expect is_saved_as(first, "Smoking for the first 72 hours")
+    expect first.is_visible("It loosens the implant.")
+  })
+}
+
+test "Keep mine and Use theirs each take a whole length, whichever half was changed" {
+  set_time_limit(120s)
+  (mine, theirs, choice, saved) = each(
+    ("48 hours", "96", "Keep mine", "48 hours"),
+    ("4 days", "48", "Use theirs", "48 hours"),
+    ("72 days", "48", "Keep mine", "72 days"),
+  )
+  play(() => {
+    (first, second) = both_edit("Tooth extraction", "Smoking for the first 72 hours")
+    [amount, unit] = mine.words().list() else panic("it's a length")
+    if amount != "72" { first.type("Ends after", amount) }
+    if unit != "hours" { first.type("Ends after, unit", unit) }
+    save_ending(second, theirs)
+    expect length_in(first, "Ends after") == mine
+    first.click("Save")
+    first.click(choice)
+    first.click("Save")
+    expect is_saved_as(first, "Smoking for the first {saved}")
+  })
+}
+
+test "a length that's changed back, or half typed, isn't replaced by a colleague's" {
+  set_time_limit(120s)
+  play(() => {
+    (first, second) = both_edit("Dental implant", "Smoking for the first 14 days")
+    left = each("14", "", "1x")
+    first.type("Ends after", "10")
+    first.type("Ends after", left)
+    save_ending(second, "3")
+    expect length_in(first, "Ends after") == "{left} days"
+    first.type("Ends after", "14")
+    first.click("Save")
+    first.click("Keep mine")
+    first.click("Save")
+    expect is_saved_as(first, "Smoking for the first 14 days")
   })
 }
 

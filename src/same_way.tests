@@ -3,8 +3,9 @@ import calls { Edit, Seen }
 import test_tabs { BrowserTab, css }
 import server/scenarios { TestClient, becomes_true, wait }
 import ../share/advice { Stance }
+import ../share/lengths { Length }
 import ./earlier_visits { add_visit, begin, is_held, play_at_desk, rinses, stretches }
-import ./instructions { Details, Length, in_hours, rewrite }
+import ./instructions { Details, in_hours, rewrite }
 import ./main { dentist, play, receptionist }
 import ./requests
 import ./sheets { hours_before }

@@ -3,10 +3,11 @@
 import calls { Seen }
 import server/scenarios { TestClient }
 import ../share/advice { Instruction, Stance }
+import ../share/lengths { Length }
 import ../share/spans { Span }
 import ../share/visits { EarlierVisits, Visit }
 import ./contradictions { Contradiction }
-import ./instructions { Details, Length, instructions_of }
+import ./instructions { Details, instructions_of }
 import ./main { dentist, play }
 import ./previews
 import ./requests

@@ -1,12 +1,15 @@
 // The dialogs that add an instruction and edit one.
 import editing { Draft }
+import locale
+import unicode
 import widgets/combobox
 import widgets/dialog
 import ../../share/advice { Activity, Stance }
+import ../../share/lengths { Length }
 import ../../share/names
 import ../../share/wording { Unit }
 import ../../src/activities
-import ../../src/instructions { Details, Length }
+import ../../src/instructions { Details }
 import ../../src/treatments { Line }
 import ./chart { StanceBadge }
 import ./layout { FormButtons }
@@ -114,13 +117,41 @@ view ActivityField(edit activity: Draft<Activity>) {
   </div>
 }
 
+// The two fields edit one part of the draft, which holds text such as "14 days".
 view LengthField(label: Str, edit length: Draft<Length>) {
+  // A form takes a part whose text is as it began for untouched. Nothing that's saved has two
+  // spaces, so a length that's changed back still isn't replaced by a colleague's.
+  fn enter(amount: Str, unit: Unit) {
+    plain = "{plain_number(amount)}  {unit.name}"
+    editing.enter(edit @length, plain, shown: Str("{amount} {unit.name}"))
+  }
+
+  (amount, unit) = lengths.split(@length.text()) else panic("it always has a unit")
   <div class="length">
-    <div>
-      <label>{label} <input inputmode="numeric" value={edit @length.amount} required/></label>
-    </div>
-    <select aria-label="{label}, unit" value={edit @length.unit}>
-      for unit in Unit.all { <option value={unit.name}>{unit.name}</option> }
+    <label>
+      {label}
+      <input
+        inputmode="numeric"
+        form-part={edit @length}
+        value={amount}
+        on.input={enter(value, unit)}
+        required
+      />
+    </label>
+    <select aria-label="{label}, unit" value={unit} on.change={enter(amount, value)}>
+      for it in Unit.all { <option value={it.name}>{it.name}</option> }
     </select>
   </div>
+}
+
+// As in Stet's own fields, a number may have any script's digits, or the reader's separators.
+fn plain_number(typed: Str) -> Text {
+  text = unicode.trim(typed)
+  var digits = ""
+  for char in text.chars {
+    if unicode.digit_value(char) is some(digit) { digits.add("{digit}") }
+  }
+
+  is_grouped = digits.to_int() is some(number) and text == locale.number(number)
+  if is_grouped or digits.size == text.char_count() { digits } else { text }
 }
