@@ -29,6 +29,15 @@ fn implant_on(has_touch: Bool) -> BrowserTab {
   tab
 }
 
+// No field hides any of its text, leaves the window or covers another, and nothing scrolls
+// sideways.
+fn expect_lengths_in_view(tab: BrowserTab, width: Int) {
+  expect not tab.overflows_horizontally(css("html, dialog, dialog input, .length"))
+  boxes = tab.bounding_boxes(css("dialog :is(input, select)"))
+  expect boxes.all(it => 0.0 <= it.x and it.x + it.width <= F64(width))
+  expect boxes.all(it => boxes.count(other => other.overlaps(it)) == 1)
+}
+
 test "on a phone, a length opens with all of its digits in view" {
   set_time_limit(120s)
   play(() => {
@@ -37,7 +46,7 @@ test "on a phone, a length opens with all of its digits in view" {
     expect labels.map(label => length_in(tab, label)) == ["24 hours", "14 days"]
     for width in [390, 360, 320] {
       tab.resize(width, 844)
-      expect not tab.overflows_horizontally(css(".length input"))
+      expect_lengths_in_view(tab, width)
     }
   })
 }
@@ -56,10 +65,8 @@ test "at any width from 320 pixels, with touch or a mouse, both forms show the l
     unit_width = tab.bounding_box("Ends after, unit").width
     for width in List.filled_by(21, i => 320 + 10 * i) + [600, 640, 768, 1024, 1280] {
       tab.resize(width, 844)
-      expect not tab.overflows_horizontally(css("html, dialog, dialog input, .length"))
+      expect_lengths_in_view(tab, width)
       expect tab.bounding_boxes(css("dialog select")).all(it => it.width >= unit_width)
-      expect tab.bounding_boxes(css("dialog :is(input, select)"))
-        .all(it => 0.0 <= it.x and it.x + it.width <= F64(width))
     }
   })
 }
@@ -127,6 +134,21 @@ test "10 days against a colleague's 3 stay 10 days, until the dentist chooses" {
     first.click(choice)
     first.click("Save")
     expect is_saved_as(first, "Smoking for the first {length}")
+  })
+}
+
+test "on a phone, the lengths are still in view while the form asks which to keep" {
+  play(() => {
+    (tab, kim) = (implant_on(true), dentist("kim"))
+    tab.resize(320, 844)
+    tab.click("Edit Cold compresses for the first 24 hours")
+    tab.type("Ends after", "525600")
+    tab.type("Ends after, unit", "minutes")
+    rewrite(kim, id_of(kim, "Dental implant"), in_hours(:do, "Cold compresses", 0, 12))
+    wait(3s)
+    tab.click("Save")
+    expect tab.is_visible("Keep mine")
+    expect_lengths_in_view(tab, 320)
   })
 }
 
