@@ -151,14 +151,18 @@ test "taking back the ruling for one visit leaves the other two" {
   })
 }
 
+fn edit_rinses_note(client: TestClient) {
+  saved = case_between(client, cleaning, extraction).to_do.instruction
+  change = Edit.of(Details(saved), Details { ..Details(saved), note: "Use warm water." })
+  _ = client.send(Server.instructions.update(saved.id, change))
+}
+
 test "an edit reopens all three" {
   set_time_limit(120s)
   play_at_desk((_, lee) => {
     protect_the_clot(lee.open_tab("/rulings"))
     desks = open_desks(lee)
-    saved = case_between(lee, cleaning, extraction).to_do.instruction
-    change = Edit.of(Details(saved), Details { ..Details(saved), note: "Use warm water." })
-    _ = lee.send(Server.instructions.update(saved.id, change))
+    edit_rinses_note(lee)
     cases = lee.send(Server.rulings.list()) + lee.send(Server.rulings.between_visits())
     expect cases.filter(it => it.status != :open).map(it => it.status)
       == [:reopened, :reopened, :reopened]
@@ -256,6 +260,37 @@ test "a dentist's own ruling for a waiting patient doesn't stop their tick" {
     tab.click(box)
     save(tab, ".case", "Extraction")
     expect tab.is_visible("3 rulings are saved.")
+  })
+}
+
+// ## Saving a ruling again
+
+test "a ruling that's saved again keeps its reason, until a dentist changes or clears it" {
+  set_time_limit(120s)
+  play_at_desk((_, lee) => {
+    kims = dentist("kim").open_tab("/rulings")
+    kims.type(css("{rinses_form} [name=reason]"), "Protect the clot.")
+    save(kims, rinses_form, extraction)
+
+    tab = lee.open_tab("/rulings?show=settled")
+    tab.click(review_rinses)
+    expect tab.value("Reason") == "Protect the clot."
+    tab.click(box)
+    save(tab, "dialog", extraction)
+    (kept, cleared) = ("avoid, lee, Protect the clot.", "avoid, lee, ")
+    expect signatures(lee).filter(it => it != "none") == [kept, kept, kept]
+
+    tab.click("Between visits")
+    tab.click("Review Salt-water rinses: Tooth extraction, then Deep cleaning")
+    tab.type("Reason", "")
+    save(tab, "dialog", extraction)
+    expect signatures(lee).filter(it => it != "none") == [kept, kept, cleared]
+
+    edit_rinses_note(lee)
+    tab.visit("/rulings")
+    expect tab.has_text(css(rinses_form), "Reopened by an edit.")
+    expect tab.value(css("{rinses_form} [name=reason]")) == "Protect the clot."
+    expect tab.value(css("[aria-label^='Flossing:'] [name=reason]")) == ""
   })
 }
 
