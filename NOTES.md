@@ -29,6 +29,7 @@ Instructions and rulings:
 - Every saved length is one that a dentist entered, number and unit together.
 - A dentist rules only on the instructions as they saw them, and never overwrites a colleague's ruling unseen. That includes each ruling between visits that a tick would replace.
 - Without the tick for "Rule the same way between visits", saving a ruling changes no other. With it, no ruling on any other pair of instructions changes.
+- A ruling's reason changes only when a dentist edits it, or replaces it with the tick.
 - The rulings of one save are saved all together or not at all.
 - Where two treatments have a sheet, at one visit or at two with some gap, the preview of their saved ruling at that gap has exactly that sheet's hours of doing and avoiding the activity.
 - A treatment never contradicts itself within one visit. If an older library has one that does, under two spellings, it gets no sheet until a dentist edits or deletes one of the two. At an earlier visit it holds the sheet while any of its instructions has hours left, even if the disputed ones are over. It's on the dentists' list, but can't be ruled on, and a saved ruling on it would count for nothing.
@@ -61,6 +62,7 @@ People:
 - Between visits, the preview has one of the two treatments at each visit, and counts from the later one. Its gap starts at that of those two visits in the oldest request that waits on the ruling. Otherwise it starts at 24 hours, or at another gap if the two don't disagree then. The gap is never saved.
 - The form for a ruling within one visit has the box "Rule the same way between visits", unless its two instructions would disagree in neither order. It starts unticked, even after a reload, Back, or a save that leaves the form on the screen. A tick also saves a ruling for each listed order, with the same winning instruction, reason and dentist, and the message counts them all. Each is then changed or taken back by itself.
 - A listed order shows any ruling that it already has, even a reopened one, and a tick replaces that. If one is made, changed or taken back while the dentist is deciding, a save with the tick saves nothing and says why. A save without the tick goes ahead.
+- The form for any existing ruling, even a reopened one, starts with its saved reason, and one with no ruling starts empty. The field follows a colleague's change until the dentist types in it. A save keeps whatever it then shows.
 - Any dentist can change or take back a ruling, even one that's reopened or in a circle. Only the latest one is kept.
 - A note is printed only for the hours in which its instruction stands, and one that two treatments share is printed once. If an entry has several notes, each begins with a bullet.
 - Two notes are different if their saved text differs at all, even in a capital or a space. Above the sheet, and off the paper, the desk names each activity that has the caution once, and says to check its notes with the dentist. The sheet isn't held, and Print sheet asks nothing more.

@@ -76,7 +76,7 @@ These aren't proved, but a change that breaks one is refused. An instruction tha
 - That an older library opens, with its requests, and with its rulings counting within one visit.
 - That an instruction's form shows all of each length, from 320 pixels wide. That has only been tried in Chromium, with an emulated touch screen or a mouse.
 - That two dentists' edits save one of their lengths, with its own unit, on generated lengths and choices.
-- That an instruction, or a ruling's reason, is saved as it was entered.
+- That an instruction, or a ruling's reason, is saved as it was entered, and that a ruling's form starts with its saved reason.
 - Who may call what, apart from the above, and that no reply lets a receptionist or a visitor work out a draft's name, what it says, or the reason for a ruling. The exception is that a request keeps the name of a treatment that's then withdrawn.
 - That every link has an address, and that 100 requests are accepted.
 - Screens that are out of date, people who act at once, lost replies, crashes and restarts.

@@ -65,6 +65,10 @@ pub view CaseForm(case: Case, is_urgent: Bool = false, children: view(), on.done
   // This is apart, so that a change between visits only stops a save that has the tick.
   live replacing = calls.deciding_on(case.other_orders.map(it => it.slot))
   var is_ticked = false
+
+  // A circle keeps this form on the screen. The reason's field starts over at each of its saves, or
+  // else it would no longer follow the saved one.
+  var saves = 0
   var gap: Gap = case.gap
   live choices = Server.previews.choices(
     case.to_do.instruction.id, case.to_avoid.instruction.id, case.question.about.order, @gap,
@@ -82,6 +86,7 @@ pub view CaseForm(case: Case, is_urgent: Bool = false, children: view(), on.done
       }
 
       @is_ticked = false
+      @saves += 1
       toasts.show(
         if count == 1 { "Your ruling is saved." } else { "{count} rulings are saved." },
         kind: :success,
@@ -118,8 +123,10 @@ pub view CaseForm(case: Case, is_urgent: Bool = false, children: view(), on.done
     <SameWay case={case} is_ticked={edit @is_ticked}/>
     <div class="verdict">
       <Field
+        key={@saves}
         label="Reason"
         name="reason"
+        value={case.last_ruling?.reason else ""}
         placeholder="Optional. Only dentists see it."
         autocomplete="off"
       />
@@ -130,6 +137,7 @@ pub view CaseForm(case: Case, is_urgent: Bool = false, children: view(), on.done
           on.click={
             await Server.rulings.retract(@decision.seen)
             @is_ticked = false
+            @saves += 1
             await on.done()
           }
         >
