@@ -6,6 +6,7 @@ None.
 ## Rules that must always hold
 Activities:
 - Two names are the same activity if they differ only in capitals, spaces, hyphens, dashes or invisible characters. But spaces, hyphens or dashes between two digits keep those digits apart.
+- Turkish İ and ı aren't matched with i and I, so "Sıcak içecek" and "SICAK İÇECEK" are two activities. The form warns that the second is new.
 - A name with nothing else in it is refused as blank.
 - Any other punctuation makes another activity, even a curly apostrophe for a straight one or a final full stop. The form warns that such a name is new.
 - Different activities never contradict each other, and neither do notes, since the app doesn't judge what they mean.
@@ -52,7 +53,7 @@ People:
 - On a sheet that has an earlier visit, lengths read "5 hours 30 minutes", and above 72 hours "4 days 1 hour". So do gaps, and the hours in a held notice or a form that's about several visits.
 - This visit's finishing time follows the clock until one of its treatments is picked or its time is typed. A date that isn't today gets a warning, and is allowed. In the hour that's repeated when the clocks go back, a time means the earlier of the two, even if the clock filled it in.
 - A doubtful time gets a warning that says how far off it is and which way, even if nobody touches the desk. It's never on the paper. Print sheet judges the time at each press, and asks about a doubtful one before it asks the server. Cancelling changes nothing.
-- Treatments' names are the same if they differ only in capitals or extra spaces.
+- Treatments' names are the same if they differ only in capitals or extra spaces, with the same limit for Turkish İ and ı.
 - An instruction takes the spelling of its activity that's already in use. Renaming the activity changes that spelling.
 - A minus sign counts as a dash, and a blank braille cell as a space. A soft hyphen, a zero-width space or a pasted picture's placeholder counts as invisible, so it doesn't keep two digits apart.
 - An older library opens unchanged, even with several spellings of one activity or a name that's now blank. A treatment shows its names as they were saved, and a sheet uses the oldest spelling among its own instructions. The activity is listed once, under its oldest spelling, which new instructions take. A blank name has to be replaced when its instruction is next saved.

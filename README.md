@@ -2,7 +2,7 @@
 
 A dental practice's library of aftercare instructions. Dentists write what to do or avoid, and when, after each treatment. The app finds where two treatments disagree, and a dentist rules on which wins. A receptionist picks a visit's treatments and its finishing time, and prints one merged timeline. They can add up to three earlier visits that the patient is still recovering from, and a contradiction between two visits has a ruling of its own for each order. One tick on a ruling for one visit saves those the same way. If a contradiction is unsettled there's no sheet, and reception can tell the dentist that a patient is waiting. NOTES.md has the rules.
 
-Contradictions are found by an activity's name. Two names are the same if they differ only in capitals, spaces, hyphens, dashes or invisible characters, except that "1-2" isn't "12". **Synonyms, plurals, misspellings and other punctuation aren't matched,** so "Rinse" and "Rinses" are two activities until a dentist joins them under Activities.
+Contradictions are found by an activity's name. Two names are the same if they differ only in capitals, spaces, hyphens, dashes or invisible characters, except that "1-2" isn't "12". **Synonyms, plurals, misspellings and other punctuation aren't matched,** so "Rinse" and "Rinses" are two activities until a dentist joins them under Activities. Turkish İ and ı aren't matched with i and I either, so "Sıcak içecek" and "SICAK İÇECEK" are also two.
 
 **The app doesn't judge what notes mean,** so two doses don't hold a sheet. If different notes for doing one thing apply at the same time, the sheet gives them all with a caution, and the desk says to check them with the dentist.
 

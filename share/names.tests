@@ -11,6 +11,7 @@ test is_same_activity {
   "Rinse", "Rinse."                             => false
   "Baby's bottle", "Baby’s bottle"              => false
   "Rinse", "Rinses"                             => false
+  "Sıcak içecek", "SICAK İÇECEK"                => false
   "Café", "Cafe"                                => false
 }
 
