@@ -30,7 +30,7 @@ Open http://127.0.0.1:8081 and sign in as that lead dentist. Under Treatments, w
 
 **The steps that the page makes of it.** These proofs stop before anything is worded or drawn.
 - Each stretch of doing or avoiding is given once, at its start, with its true end and just its own notes. No note is left out.
-- A stretch is marked for the caution exactly when it's for doing something, and has two different notes in the same minute. Any two such notes are in one stretch. The activities for the desk's notice are just those that have a marked stretch.
+- A stretch is marked for the caution exactly when it's for doing something, and has two different notes in the same minute. Two such notes never escape it by falling in different stretches. The activities for the desk's notice are just those that have a marked stretch.
 - The steps are in order of time. One says that something ends exactly when the sheet stops saying anything about that activity.
 
 **Printing:**

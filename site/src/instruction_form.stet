@@ -127,6 +127,7 @@ view LengthField(label: Str, edit length: Draft<Length>) {
   }
 
   (amount, unit) = lengths.split(@length.text()) else panic("it always has a unit")
+
   <div class="length">
     <label>
       {label}
