@@ -3,7 +3,7 @@ import server/access_test { Customer }
 import server/scenarios { TestClient, anonymous }
 import server/two_worlds
 import ./account { joined, signed_in }
-import ./instructions { in_hours }
+import ./instructions { in_hours, rewrite }
 import ./main { play }
 import ./people { invited }
 import ./rulings { first_case, publish_rivals, seen_slots }
@@ -126,6 +126,9 @@ fn set_up_users(name: Str) -> Customer {
     in_hours(:avoid, "Smoking", 0, 72),
   ])
   cleaning = publish(dentist, "Cleaning {name}", [in_hours(:do, "Rinsing {name}", 2, 48)])
+
+  // The test can't make up an edit by itself, since a length is text that has to be valid.
+  rewrite(dentist, extraction, in_hours(:avoid, "Rinsing {name}", 0, 24, note: "Let it heal."))
   user.send(Server.requests.ask([extraction, cleaning]))
   for open in dentist.send(Server.rulings.list()).filter(it => it.status is :open) {
     dentist.send(Server.rulings.decide(Seen.of(open.question), :avoid, ""))
