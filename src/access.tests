@@ -2,15 +2,15 @@ import calls { Seen }
 import server/access_test { Customer }
 import server/scenarios { TestClient, anonymous }
 import server/two_worlds
-import ./account { joined, signed_in }
 import ./instructions { in_hours, rewrite }
 import ./main { play }
-import ./people { invited }
-import ./rulings { first_case, publish_rivals, seen_slots }
-import ./treatments { publish }
+import ./people
 import ./previews
-import ./samples
 import ./requests
+import ./rulings { first_case, publish_rivals, seen_slots }
+import ./samples
+import ./treatments { publish }
+import ./helpers/accounts { invited, receptionist, signed_in }
 
 // The whole practice works on one library, so every route is shared, and this tests the roles. It
 // finds each export by itself.
@@ -115,7 +115,7 @@ const only_for_leads = """
 
 // This is called for each of two receptionists, on one server.
 fn set_up_users(name: Str) -> Customer {
-  (user, signed_out, lead) = (joined(name), joined("old-{name}"), signed_in("admin"))
+  (user, signed_out, lead) = (receptionist(name), receptionist("old-{name}"), signed_in("admin"))
   expect signed_out.post("/_calls/sign_out", "").status() == 204
   ((dentist, _), (leaver, leaver_id)) =
     (invited("dr-{name}", :dentist), invited("left-{name}", :dentist))

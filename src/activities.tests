@@ -1,10 +1,11 @@
 import test_tabs { css, role }
 import server/scenarios { TestClient }
 import ./instructions { in_hours, instructions_of }
-import ./main { dentist, play, receptionist }
+import ./main { play }
 import ./rulings { first_case, publish_rivals, rule }
 import ./sheets { lines, pick_rivals, read }
 import ./treatments { publish }
+import ./helpers/accounts { dentist, receptionist }
 
 with scenarios
 

@@ -1,14 +1,15 @@
 // What a dentist sees of the contradictions between visits.
 import test_tabs { BrowserTab, css }
-import server/scenarios { TestClient, becomes_true, wait }
+import server/scenarios { becomes_true }
 import ./instructions { in_hours, rewrite }
-import ./main { dentist, play, receptionist }
+import ./main { play }
 import ./previews { previews_in }
 import ./requests
 import ./rulings { case_between, publish_rivals, rule, rule_between }
 import ./samples { publish_unruled }
 import ./sheets { hours_before, kept_on_device }
 import ./treatments { publish }
+import ./helpers/accounts { dentist, receptionist }
 
 with scenarios, test_tabs
 

@@ -4,8 +4,9 @@ import test_tabs { css }
 import server/scenarios { wait }
 import ./activities
 import ./instructions { in_hours, rewrite }
-import ./main { dentist, play }
+import ./main { play }
 import ./rulings { publish_rivals, rule }
+import ./helpers/accounts { dentist }
 
 with scenarios, test_tabs
 

@@ -1,15 +1,15 @@
 // A patient who is still recovering from an earlier visit, from the desk to the paper. It's 9:00 AM
 // on Monday, March 1, 2027.
-import test_tabs { BrowserTab, css, open_blank_tab }
+import test_tabs { BrowserTab, css }
 import server/scenarios { TestClient, becomes_true, wait }
 import ../site/src/printer { Printer }
-import ./account { sign_in_by_form }
-import ./main { dentist, play, receptionist }
+import ./main { play }
 import ./printing { FakePrinter, asking_again }
 import ./printout { printout }
 import ./rulings { rule_between }
 import ./samples { publish_unruled, set_published }
 import ./sheets { kept_on_device, read }
+import ./helpers/accounts { dentist, desk_in_new_york, receptionist }
 
 with scenarios, test_tabs, Printer = FakePrinter {}
 
@@ -195,10 +195,7 @@ test "a visit whose aftercare has ended is named on the desk, and leaves no trac
 test "a gap is elapsed time when the clocks go forward between the visits" {
   play(() => {
     publish_unruled(dentist())
-    tab = open_blank_tab()
-    tab.set_time_zone("America/New_York")
-    tab.visit("/")
-    sign_in_by_form(tab, "lee", "a-password")
+    tab = desk_in_new_york()
     begin(tab, ["White filling"])
     tab.type("Date", "2027-03-14")
     add_visit(tab, ["Tooth extraction"], "2027-03-13", "09:00")

@@ -1,13 +1,14 @@
 // A finishing time that may be the last patient's, or a slip of the hand.
-import test_tabs { BrowserTab, css }
+import test_tabs { BrowserTab }
 import time
-import server/scenarios { TestClient, becomes_true, wait }
+import server/scenarios { TestClient, wait }
 import ../site/src/printer { Printer }
-import ./main { dentist, play, receptionist }
+import ./main { play }
 import ./printing { FakePrinter, asking_again }
 import ./printout { printout }
 import ./samples { publish_samples, set_published }
 import ./sheets { read }
+import ./helpers/accounts { dentist, receptionist }
 
 with scenarios, test_tabs, Printer = FakePrinter {}
 

@@ -6,12 +6,13 @@ import server/scenarios { TestClient, becomes_true, wait }
 import ../share/advice { Stance }
 import ./between_visits { gap_in }
 import ./earlier_visits { add_visit, begin, is_held, play_at_desk, rinses, set_finish, stretches }
-import ./instructions { Details, in_hours, instructions_of }
-import ./main { dentist, play, receptionist }
+import ./instructions { Details, in_hours }
+import ./main { play }
 import ./previews { previews_in }
 import ./rulings { case_between, rule_between }
 import ./sheets { read }
 import ./treatments { publish }
+import ./helpers/accounts { dentist, receptionist }
 
 with scenarios, test_tabs
 

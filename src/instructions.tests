@@ -1,7 +1,8 @@
 import test_tabs { css, role }
 import server/scenarios { TestClient }
-import ./main { dentist, play }
+import ./main { play }
 import ./treatments { publish }
+import ./helpers/accounts { dentist }
 
 with scenarios
 

@@ -3,12 +3,12 @@ import test_tabs { BrowserTab, css, open_blank_tab, role }
 import server/scenarios { wait }
 import ../share/lengths { Length }
 import ../share/wording { Unit }
-import ./account { sign_in_by_form }
 import ./instructions { Details, in_hours, instructions_of, rewrite }
-import ./main { dentist, play }
+import ./main { play }
 import ./notes { id_of }
 import ./samples { publish_unruled }
 import ./treatments { publish }
+import ./helpers/accounts { dentist, sign_in_by_form }
 
 with scenarios, test_tabs
 

@@ -1,9 +1,5 @@
 // Scenes run the real main on a simulated network, disk and clock.
-import server/scenarios { TestClient }
-import ./people { invited }
-
-pub fn dentist(name: Str = "lee") -> TestClient { invited(name, :dentist).0 }
-pub fn receptionist(name: Str = "ann") -> TestClient { invited(name, :receptionist).0 }
+import server/scenarios
 
 // Starts the server and runs a scene.
 pub fn play(scene: fn()) {

@@ -1,9 +1,10 @@
 // Getting from one screen to another by its links.
 import test_tabs { css }
 import server/scenarios { anonymous }
-import ./main { dentist, play, receptionist }
+import ./main { play }
 import ./requests
 import ./rulings { publish_rivals }
+import ./helpers/accounts { dentist, receptionist }
 
 with scenarios, test_tabs
 

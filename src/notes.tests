@@ -6,12 +6,13 @@ import server/scenarios { TestClient, wait }
 import ../site/src/printer { Printer }
 import ./earlier_visits { add_visit, begin, play_at_desk, set_finish }
 import ./instructions { Details, in_hours, instructions_of, rewrite }
-import ./main { dentist, play }
+import ./main { play }
 import ./printing { FakePrinter }
 import ./printout { printout }
 import ./rulings { publish_rivals, rule }
 import ./sheets { pick_rivals, read }
 import ./treatments { publish }
+import ./helpers/accounts { dentist }
 
 with scenarios, test_tabs, Printer = FakePrinter {}
 

@@ -13,12 +13,13 @@ import ./activities { activity_names }
 import ./contradictions { Status }
 import ./earlier_visits { add_visit, begin }
 import ./instructions { in_hours, instructions_of, rewrite }
-import ./main { dentist, play_after }
+import ./main { play_after }
+import ./requests
 import ./rulings { first_case, rule, rule_between }
 import ./sheets { hours_before, lines }
 import ./state { Treatment }
 import ./treatments { publish }
-import ./requests
+import ./helpers/accounts { dentist }
 
 with scenarios
 

@@ -1,17 +1,17 @@
 // No claim says what a view draws, so these tests read the sheet as a patient would.
 import calls { Seen }
-import test_tabs { BrowserTab, css, open_blank_tab }
+import test_tabs { css }
 import time
 import server/scenarios
 import ../share/advice { Stance }
-import ./account { sign_in_by_form }
 import ./earlier_visits { add_visit, begin, play_at_desk }
 import ./instructions { in_hours }
-import ./main { dentist, play }
+import ./main { play }
 import ./notes { caution, notice_about }
 import ./rulings { rule_between }
 import ./sheets { pick_rivals, read }
 import ./treatments { publish }
+import ./helpers/accounts { dentist, desk_in_new_york }
 
 with scenarios, test_tabs
 
@@ -209,14 +209,6 @@ test "in each week of a year, no date can be taken for another" {
       }
     }
   })
-}
-
-fn desk_in_new_york() -> BrowserTab {
-  tab = open_blank_tab()
-  tab.set_time_zone("America/New_York")
-  tab.visit("/")
-  sign_in_by_form(tab, "lee", "a-password")
-  tab
 }
 
 test "in the hour that's repeated, a time means the earlier of the two" {

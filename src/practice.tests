@@ -1,6 +1,7 @@
 import test_tabs
 import server/scenarios
-import ./main { dentist, play, receptionist }
+import ./main { play }
+import ./helpers/accounts { dentist, receptionist }
 
 test "a dentist sets the practice's details, which reception can only read"
     with scenarios, test_tabs {

@@ -6,10 +6,11 @@ import ../share/advice { Instruction, Stance }
 import ../share/spans { hours }
 import ../share/wording
 import ./instructions { Details, in_hours, instructions_of, rewrite }
-import ./main { dentist, play }
+import ./main { play }
 import ./rulings { Case }
 import ./samples { publish_samples, set_published }
 import ./treatments { as_seen, publish }
+import ./helpers/accounts { dentist }
 
 with scenarios, test_tabs
 

@@ -4,13 +4,13 @@ import test_tabs { BrowserTab, css }
 import server/scenarios { TestClient, becomes_true, wait }
 import ../site/src/printer { Printer }
 import ./instructions { in_hours, rewrite }
-import ./account { signed_in }
-import ./main { dentist, play, receptionist }
+import ./main { play }
 import ./people
 import ./practice { Letterhead }
 import ./rulings { publish_rivals, rule }
 import ./sheets { pick_rivals }
 import ./treatments { as_seen }
+import ./helpers/accounts { dentist, receptionist, signed_in }
 
 with scenarios, test_tabs, Printer = FakePrinter {}
 

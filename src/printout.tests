@@ -2,11 +2,12 @@
 import test_tabs { BrowserTab, css }
 import server/scenarios { TestClient, becomes_true, wait }
 import ../site/src/printer { Printer }
-import ./main { dentist, play, receptionist }
-import ./printing { FakePrinter, asking_again }
-import ./samples { extraction_question, publish_samples }
-import ./rulings
+import ./main { play }
 import ./people
+import ./printing { FakePrinter, asking_again }
+import ./rulings
+import ./samples { extraction_question, publish_samples }
+import ./helpers/accounts { dentist, receptionist }
 
 with scenarios, test_tabs, Printer = FakePrinter {}
 

@@ -3,10 +3,11 @@ import calls { Seen }
 import test_tabs { BrowserTab, css }
 import server/scenarios { TestClient, wait }
 import ./instructions { in_hours, rewrite }
-import ./main { dentist, play }
+import ./main { play }
 import ./requests
 import ./rulings { Case, case_between, first_case, publish_circle, publish_rivals, rule }
 import ./sheets { hours_before, kept_on_device }
+import ./helpers/accounts { dentist }
 
 with scenarios, test_tabs
 

@@ -3,10 +3,11 @@ import tasks
 import test_tabs { css }
 import server/scenarios { TestClient, wait }
 import ./instructions { in_hours, rewrite }
-import ./main { dentist, play, receptionist }
+import ./main { play }
 import ./rulings { case_between, publish_rivals, rule, rule_between }
 import ./sheets { hours_before, pick_rivals }
 import ./treatments { as_seen, publish }
+import ./helpers/accounts { dentist, receptionist }
 
 with scenarios
 

@@ -3,9 +3,10 @@ import test_tabs { css }
 import server/scenarios { TestClient, becomes_true, kill, start }
 import ../share/visits { Order }
 import ./instructions { in_hours, instructions_of, rewrite }
-import ./main { dentist, play, receptionist }
+import ./main { play }
 import ./sheets { hours_before, lines }
 import ./treatments { as_seen, publish }
+import ./helpers/accounts { dentist, receptionist }
 
 with scenarios
 

@@ -6,11 +6,12 @@ import ../share/advice { Stance }
 import ../share/lengths { Length }
 import ./earlier_visits { add_visit, begin, is_held, play_at_desk, rinses, stretches }
 import ./instructions { Details, in_hours, rewrite }
-import ./main { dentist, play, receptionist }
+import ./main { play }
 import ./requests
-import ./sheets { hours_before }
 import ./rulings { case_between, publish_circle, publish_rivals, rule, rule_between, signatures }
+import ./sheets { hours_before }
 import ./treatments
+import ./helpers/accounts { dentist, receptionist }
 
 with scenarios, test_tabs
 

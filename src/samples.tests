@@ -1,9 +1,10 @@
 import calls { Seen }
 import test_tabs { css }
 import server/scenarios { TestClient }
-import ./main { dentist, play, receptionist }
+import ./main { play }
 import ./rulings
 import ./treatments { as_seen }
+import ./helpers/accounts { dentist, receptionist }
 
 pub fn publish_unruled(client: TestClient) {
   client.send(Server.samples.load())

@@ -1,12 +1,12 @@
 import calls { Edit, Seen }
-import test_tabs { BrowserTab, TabStorageArea, css, open_blank_tab }
+import test_tabs { BrowserTab, TabStorageArea, css }
 import server/scenarios { TestClient, anonymous, becomes_true, wait }
-import ./account { sign_in_by_form }
 import ./instructions { in_hours, rewrite }
-import ./main { dentist, play, receptionist }
+import ./main { play }
 import ./practice { Letterhead }
 import ./rulings { publish_circle, publish_rivals, rule }
 import ./treatments { as_seen, publish }
+import ./helpers/accounts { dentist, desk_in_new_york, receptionist }
 
 with scenarios
 
@@ -206,10 +206,7 @@ test "24 hours are still 24 hours when the clocks go forward" with test_tabs {
   play(() => {
     lee = dentist()
     _ = publish_rivals(lee)
-    tab = open_blank_tab()
-    tab.set_time_zone("America/New_York")
-    tab.visit("/")
-    sign_in_by_form(tab, "lee", "a-password")
+    tab = desk_in_new_york()
     tab.click("Extraction")
     (other_day, clocks) = ("it isn't today's", "The clocks change")
     expect tab.value("Time") == "04:00"

@@ -1,7 +1,8 @@
 import test_tabs { css }
 import server/scenarios { TestClient }
 import ./instructions { in_hours, instructions_of, rewrite }
-import ./main { dentist, play, receptionist }
+import ./main { play }
+import ./helpers/accounts { dentist, receptionist }
 
 with scenarios
 

@@ -8,12 +8,13 @@ import ../share/spans { Span }
 import ../share/visits { EarlierVisits, Visit }
 import ./contradictions { Contradiction }
 import ./instructions { Details, instructions_of }
-import ./main { dentist, play }
+import ./main { play }
 import ./previews
 import ./requests
 import ./rulings { Case, rule_with_tick }
 import ./sheets
 import ./treatments { publish }
+import ./helpers/accounts { dentist }
 
 with scenarios
 
