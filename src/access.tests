@@ -2,15 +2,16 @@ import calls { Seen }
 import server/access_test { Customer }
 import server/scenarios { TestClient, anonymous }
 import server/two_worlds
-import ./instructions { in_hours, rewrite }
+import ./instructions
 import ./main { play }
 import ./people
 import ./previews
 import ./requests
-import ./rulings { first_case, publish_rivals, seen_slots }
+import ./rulings { first_case, seen_slots }
 import ./samples
-import ./treatments { publish }
+import ./treatments
 import ./helpers/accounts { invited, receptionist, signed_in }
+import ./helpers/libraries { in_hours, publish, publish_rivals, rewrite }
 
 // The whole practice works on one library, so every route is shared, and this tests the roles. It
 // finds each export by itself.

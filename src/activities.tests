@@ -1,11 +1,12 @@
 import test_tabs { css, role }
 import server/scenarios { TestClient }
-import ./instructions { in_hours, instructions_of }
+import ./instructions
 import ./main { play }
-import ./rulings { first_case, publish_rivals, rule }
+import ./rulings { first_case, rule }
 import ./sheets { lines, pick_rivals, read }
-import ./treatments { publish }
+import ./treatments
 import ./helpers/accounts { dentist, receptionist }
+import ./helpers/libraries { in_hours, instructions_of, publish, publish_rivals }
 
 with scenarios
 

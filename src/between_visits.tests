@@ -1,15 +1,14 @@
 // What a dentist sees of the contradictions between visits.
 import test_tabs { BrowserTab, css }
 import server/scenarios { becomes_true }
-import ./instructions { in_hours, rewrite }
 import ./main { play }
 import ./previews { previews_in }
 import ./requests
-import ./rulings { case_between, publish_rivals, rule, rule_between }
-import ./samples { publish_unruled }
+import ./rulings { case_between, rule, rule_between }
+import ./samples
 import ./sheets { hours_before, kept_on_device }
-import ./treatments { publish }
 import ./helpers/accounts { dentist, receptionist }
+import ./helpers/libraries { in_hours, publish, publish_rivals, publish_samples, rewrite }
 
 with scenarios, test_tabs
 
@@ -51,7 +50,7 @@ test "the samples have 10 pairs between visits, which aren't in the menu's count
 test "a dentist rules ahead on one treatment at two visits, changes it and takes it back" {
   play(() => {
     lee = dentist()
-    publish_unruled(lee)
+    publish_samples(lee)
     tab = lee.open_tab("/rulings?show=between_visits")
     review = "Review Salt-water rinses: Tooth extraction, then Tooth extraction"
     tab.click(review)
@@ -81,7 +80,7 @@ test "a dentist rules ahead on one treatment at two visits, changes it and takes
 test "the previews follow the gap, which isn't kept, and Enter in it saves nothing" {
   play(() => {
     lee = dentist()
-    publish_unruled(lee)
+    publish_samples(lee)
     tab = lee.open_tab("/rulings?show=between_visits")
     tab.click("Review Salt-water rinses: Deep cleaning, then Tooth extraction")
     expect gap_in(tab) == ["0", "24", "0"]

@@ -3,10 +3,10 @@ import calls { Seen }
 import test_tabs { css }
 import server/scenarios { wait }
 import ./activities
-import ./instructions { in_hours, rewrite }
 import ./main { play }
-import ./rulings { publish_rivals, rule }
+import ./rulings { rule }
 import ./helpers/accounts { dentist }
+import ./helpers/libraries { in_hours, publish_rivals, rewrite }
 
 with scenarios, test_tabs
 

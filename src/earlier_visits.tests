@@ -7,9 +7,9 @@ import ./main { play }
 import ./printing { FakePrinter, asking_again }
 import ./printout { printout }
 import ./rulings { rule_between }
-import ./samples { publish_unruled, set_published }
 import ./sheets { kept_on_device, read }
 import ./helpers/accounts { dentist, desk_in_new_york, receptionist }
+import ./helpers/libraries { publish_samples, rinses, set_published }
 
 with scenarios, test_tabs, Printer = FakePrinter {}
 
@@ -17,7 +17,7 @@ with scenarios, test_tabs, Printer = FakePrinter {}
 pub fn play_at_desk(scene: fn(BrowserTab, TestClient)) {
   play(() => {
     lee = dentist()
-    publish_unruled(lee)
+    publish_samples(lee)
     scene(receptionist().open_tab("/"), lee)
   })
 }
@@ -56,8 +56,6 @@ pub fn stretches(tab: BrowserTab, activity: Str) -> List<Text> {
 
   found
 }
-
-pub const rinses = "Salt-water rinses"
 
 pub fn is_held(tab: BrowserTab) -> Bool {
   tab.is_visible("This sheet needs the dentist first")
@@ -194,7 +192,7 @@ test "a visit whose aftercare has ended is named on the desk, and leaves no trac
 
 test "a gap is elapsed time when the clocks go forward between the visits" {
   play(() => {
-    publish_unruled(dentist())
+    publish_samples(dentist())
     tab = desk_in_new_york()
     begin(tab, ["White filling"])
     tab.type("Date", "2027-03-14")

@@ -6,9 +6,9 @@ import ../site/src/printer { Printer }
 import ./main { play }
 import ./printing { FakePrinter, asking_again }
 import ./printout { printout }
-import ./samples { publish_samples, set_published }
 import ./sheets { read }
 import ./helpers/accounts { dentist, receptionist }
+import ./helpers/libraries { publish_samples, set_published }
 
 with scenarios, test_tabs, Printer = FakePrinter {}
 

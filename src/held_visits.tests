@@ -5,20 +5,17 @@ import test_tabs { BrowserTab, css }
 import server/scenarios { TestClient, becomes_true, wait }
 import ../share/advice { Stance }
 import ./between_visits { gap_in }
-import ./earlier_visits { add_visit, begin, is_held, play_at_desk, rinses, set_finish, stretches }
-import ./instructions { Details, in_hours }
+import ./earlier_visits { add_visit, begin, is_held, play_at_desk, set_finish, stretches }
 import ./main { play }
 import ./previews { previews_in }
 import ./rulings { case_between, rule_between }
 import ./sheets { read }
-import ./treatments { publish }
 import ./helpers/accounts { dentist, receptionist }
+import ./helpers/libraries { deep_cleaning, edit_note, in_hours, publish, rinses, tooth_extraction }
 
 with scenarios, test_tabs
 
 const ask = "Tell the dentist a patient is waiting"
-const cleaning = "Deep cleaning"
-const extraction = "Tooth extraction"
 
 fn rule_within(client: TestClient, to_do: Str, to_avoid: Str, winner: Stance) {
   case = client.send(Server.rulings.list())
@@ -31,8 +28,8 @@ fn gets_sheet(tab: BrowserTab) -> Bool { becomes_true(15s, () => tab.count(css("
 test "two visits need no ruling until they dispute a minute, and then one for one visit is no help" {
   set_time_limit(120s)
   play_at_desk((tab, lee) => {
-    begin(tab, [cleaning])
-    add_visit(tab, [extraction], "2027-02-28", "09:00")
+    begin(tab, [deep_cleaning])
+    add_visit(tab, [tooth_extraction], "2027-02-28", "09:00")
     expect stretches(tab, rinses) == ["Right away: Do until Sun Mar 7, 9:00 AM"]
     expect stretches(tab, "Hard exercise") == ["Right away: Avoid until Tue Mar 2, 9:00 AM"]
     set_finish(tab, 1, "2027-02-28", "11:00")
@@ -45,7 +42,7 @@ test "two visits need no ruling until they dispute a minute, and then one for on
     expect read(tab, ".held li small") == [
       "Deep cleaning (this visit) asks for it and Tooth extraction (earlier visit, Sunday, February 28, 2027 at 11:01 AM) forbids it, from 2 hours to 2 hours 1 minute after.",
     ]
-    rule_within(lee, cleaning, extraction, :avoid)
+    rule_within(lee, deep_cleaning, tooth_extraction, :avoid)
     wait(5s)
     expect is_held(tab)
   })
@@ -55,8 +52,8 @@ test "reception asks about two visits, the dentist rules, and reception comes ba
   set_time_limit(120s)
   play_at_desk((desk, lee) => {
     surgery = lee.open_tab("/treatments")
-    begin(desk, [extraction])
-    add_visit(desk, [cleaning], "2027-02-28", "09:00")
+    begin(desk, [tooth_extraction])
+    add_visit(desk, [deep_cleaning], "2027-02-28", "09:00")
     expect is_held(desk) and surgery.texts(css("nav .badge")) == ["3"]
     desk.click(ask)
     expect not desk.is_visible(ask)
@@ -87,7 +84,7 @@ test "reception asks about two visits, the dentist rules, and reception comes ba
 
     desk.click(title)
     expect desk.count(css(".visit")) == 1 and desk.count(css("input:checked")) == 2
-    expect desk.is_checked(extraction) and desk.is_checked("Deep cleaning at earlier visit 1")
+    expect desk.is_checked(tooth_extraction) and desk.is_checked("Deep cleaning at earlier visit 1")
     for field in ["Time", "Date of earlier visit 1", "Time of earlier visit 1"] {
       expect desk.value(field) == ""
     }
@@ -105,7 +102,7 @@ test "reception asks about two visits, the dentist rules, and reception comes ba
 
 test "going back to a request for one visit removes the desk's earlier visits" {
   play_at_desk((tab, _) => {
-    begin(tab, [cleaning, extraction])
+    begin(tab, [deep_cleaning, tooth_extraction])
     tab.click(ask)
     add_visit(tab, ["Root canal"], "2027-02-28", "09:00")
     expect tab.is_visible(ask)
@@ -117,22 +114,21 @@ test "going back to a request for one visit removes the desk's earlier visits" {
 test "two treatments have three rulings, each for its own sheets, and an edit reopens them all" {
   set_time_limit(120s)
   play_at_desk((saturday, lee) => {
-    rule_between(lee, cleaning, extraction, :avoid)
+    rule_between(lee, deep_cleaning, tooth_extraction, :avoid)
     (together, reversed) = (lee.open_tab("/"), lee.open_tab("/"))
-    begin(saturday, [extraction])
-    add_visit(saturday, [cleaning], "2027-02-27", "09:00")
-    begin(together, [cleaning, extraction])
-    begin(reversed, [cleaning])
-    add_visit(reversed, [extraction], "2027-02-28", "11:01")
+    begin(saturday, [tooth_extraction])
+    add_visit(saturday, [deep_cleaning], "2027-02-27", "09:00")
+    begin(together, [deep_cleaning, tooth_extraction])
+    begin(reversed, [deep_cleaning])
+    add_visit(reversed, [tooth_extraction], "2027-02-28", "11:01")
     expect gets_sheet(saturday) and is_held(together) and is_held(reversed)
 
-    rule_within(lee, cleaning, extraction, :avoid)
-    rule_between(lee, extraction, cleaning, :avoid)
+    rule_within(lee, deep_cleaning, tooth_extraction, :avoid)
+    rule_between(lee, tooth_extraction, deep_cleaning, :avoid)
     expect gets_sheet(together) and gets_sheet(reversed)
 
-    saved = case_between(lee, cleaning, extraction).to_do.instruction
-    change = calls.Edit.of(Details(saved), Details { ..Details(saved), note: "Use warm water." })
-    _ = lee.send(Server.instructions.update(saved.id, change))
+    saved = case_between(lee, deep_cleaning, tooth_extraction).to_do.instruction
+    edit_note(lee, saved, "Use warm water.")
     cases = lee.send(Server.rulings.list()) + lee.send(Server.rulings.between_visits())
     expect cases.filter(it => it.status != :open).map(it => it.status)
       == [:reopened, :reopened, :reopened]
@@ -142,13 +138,13 @@ test "two treatments have three rulings, each for its own sheets, and an edit re
 
 test "one treatment at two visits needs a ruling between visits" {
   play_at_desk((tab, lee) => {
-    begin(tab, [extraction])
-    add_visit(tab, [extraction], "2027-02-25", "09:00")
+    begin(tab, [tooth_extraction])
+    add_visit(tab, [tooth_extraction], "2027-02-25", "09:00")
     expect is_held(tab)
       and read(tab, ".held li small") == [
         "Tooth extraction (earlier visit, Thursday, February 25, 2027 at 9:00 AM) asks for it and Tooth extraction (this visit) forbids it, for the first 24 hours.",
       ]
-    rule_between(lee, extraction, extraction, :avoid)
+    rule_between(lee, tooth_extraction, tooth_extraction, :avoid)
     expect gets_sheet(tab)
       and stretches(tab, rinses) == [
         "Right away: Avoid until Tue Mar 2, 9:00 AM",
@@ -160,11 +156,11 @@ test "one treatment at two visits needs a ruling between visits" {
 test "an earlier visit's own contradiction holds the sheet until its hours are over" {
   play_at_desk((tab, lee) => {
     begin(tab, ["Root canal"])
-    add_visit(tab, [cleaning, "Temporary crown"], "2027-02-27", "09:00")
+    add_visit(tab, [deep_cleaning, "Temporary crown"], "2027-02-27", "09:00")
     expect stretches(tab, "Flossing") == ["Right away: Do until Sat Mar 6, 9:00 AM"]
     set_finish(tab, 1, "2027-02-27", "10:00")
     expect is_held(tab)
-    rule_within(lee, cleaning, "Temporary crown", :avoid)
+    rule_within(lee, deep_cleaning, "Temporary crown", :avoid)
     expect gets_sheet(tab)
       and stretches(tab, "Flossing") == [
         "Right away: Avoid until Mon Mar 1, 10:00 AM",

@@ -1,24 +1,11 @@
 import test_tabs { css, role }
-import server/scenarios { TestClient }
+import server/scenarios
 import ./main { play }
-import ./treatments { publish }
+import ./treatments
 import ./helpers/accounts { dentist }
+import ./helpers/libraries { in_hours, instructions_of, publish, rewrite }
 
 with scenarios
-
-pub fn in_hours(stance: Stance, activity: Str, from: Int, until: Int, note: Str = "") -> Details {
-  Details { activity, stance, from: Length { amount: from }, until: Length { amount: until }, note }
-}
-
-pub fn instructions_of(client: TestClient, treatment_id: Str) -> List<Instruction> {
-  client.send(Server.treatments.one(treatment_id)).lines.map(line => line.instruction)
-}
-
-// Rewrites the instruction that a treatment lists first.
-pub fn rewrite(client: TestClient, treatment_id: Str, details: Details) {
-  saved = instructions_of(client, treatment_id)[0]
-  _ = client.send(Server.instructions.update(saved.id, Edit.of(Details(saved), details)))
-}
 
 test "hours that run backward or past a year are refused" {
   play(() => {

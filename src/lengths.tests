@@ -3,12 +3,10 @@ import test_tabs { BrowserTab, css, open_blank_tab, role }
 import server/scenarios { wait }
 import ../share/lengths { Length }
 import ../share/wording { Unit }
-import ./instructions { Details, in_hours, instructions_of, rewrite }
+import ./instructions { Details }
 import ./main { play }
-import ./notes { id_of }
-import ./samples { publish_unruled }
-import ./treatments { publish }
 import ./helpers/accounts { dentist, sign_in_by_form }
+import ./helpers/libraries { id_of, in_hours, instructions_of, publish, publish_samples, rewrite }
 
 with scenarios, test_tabs
 
@@ -20,7 +18,7 @@ fn length_in(tab: BrowserTab, label: Str) -> Text {
 
 // Opens Dental implant's screen as a dentist, with the samples published.
 fn implant_on(has_touch: Bool) -> BrowserTab {
-  publish_unruled(dentist())
+  publish_samples(dentist())
   tab = open_blank_tab()
   if has_touch { tab.add_touch_screen() }
   tab.visit("/treatments")
@@ -102,7 +100,7 @@ test "a length is a whole number, in any digits, and may have the reader's separ
 // Lee and Kim each open the form for a sample's instruction.
 fn both_edit(treatment: Str, summary: Str) -> (BrowserTab, BrowserTab) {
   (lee, kim) = (dentist(), dentist("kim"))
-  publish_unruled(lee)
+  publish_samples(lee)
   address = "/treatments/{id_of(lee, treatment)}"
   (first, second) = (lee.open_tab(address), kim.open_tab(address))
   for tab in [first, second] { tab.click("Edit {summary}") }

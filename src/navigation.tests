@@ -3,8 +3,8 @@ import test_tabs { css }
 import server/scenarios { anonymous }
 import ./main { play }
 import ./requests
-import ./rulings { publish_rivals }
 import ./helpers/accounts { dentist, receptionist }
+import ./helpers/libraries { publish_rivals }
 
 with scenarios, test_tabs
 

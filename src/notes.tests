@@ -5,20 +5,18 @@ import test_tabs { BrowserTab, css, role }
 import server/scenarios { TestClient, wait }
 import ../site/src/printer { Printer }
 import ./earlier_visits { add_visit, begin, play_at_desk, set_finish }
-import ./instructions { Details, in_hours, instructions_of, rewrite }
+import ./instructions { Details }
 import ./main { play }
 import ./printing { FakePrinter }
 import ./printout { printout }
-import ./rulings { publish_rivals, rule }
+import ./rulings { rule }
 import ./sheets { pick_rivals, read }
-import ./treatments { publish }
 import ./helpers/accounts { dentist }
+import ./helpers/libraries {
+  edit_note, id_of, in_hours, instructions_of, publish, publish_rivals, rewrite,
+}
 
 with scenarios, test_tabs, Printer = FakePrinter {}
-
-pub fn id_of(client: TestClient, treatment: Str) -> Text {
-  client.send(Server.treatments.list()).filter(it => it.name == treatment)[0].id
-}
 
 fn add_to(client: TestClient, treatment: Str, details: Details) {
   _ = client.send(Server.instructions.add(id_of(client, treatment), details))
@@ -161,8 +159,7 @@ test "the caution and the notice go when the two notes are made the same, or one
     add_two_doses(lee)
     begin(desk, ["White filling", "Root canal"])
     saved = instructions_of(lee, id_of(lee, "Root canal")).filter(it => it.note == high_dose)[0]
-    edited = Details { ..Details(saved), note: each(low_dose, "") }
-    _ = lee.send(Server.instructions.update(saved.id, Edit.of(Details(saved), edited)))
+    edit_note(lee, saved, each(low_dose, ""))
     wait(3s)
     expect to_do(desk) == ["Do Ibuprofen until Wed Mar 3, 9:00 AM", low_dose]
     expect notices(desk).is_empty()

@@ -12,14 +12,14 @@ import ../share/spans { hours }
 import ./activities { activity_names }
 import ./contradictions { Status }
 import ./earlier_visits { add_visit, begin }
-import ./instructions { in_hours, instructions_of, rewrite }
+import ./instructions
 import ./main { play_after }
 import ./requests
 import ./rulings { first_case, rule, rule_between }
 import ./sheets { hours_before, lines }
 import ./state { Treatment }
-import ./treatments { publish }
 import ./helpers/accounts { dentist }
+import ./helpers/libraries { in_hours, instructions_of, publish, rewrite }
 
 with scenarios
 

@@ -5,13 +5,12 @@ import time
 import server/scenarios
 import ../share/advice { Stance }
 import ./earlier_visits { add_visit, begin, play_at_desk }
-import ./instructions { in_hours }
 import ./main { play }
 import ./notes { caution, notice_about }
 import ./rulings { rule_between }
 import ./sheets { pick_rivals, read }
-import ./treatments { publish }
 import ./helpers/accounts { dentist, desk_in_new_york }
+import ./helpers/libraries { in_hours, publish }
 
 with scenarios, test_tabs
 

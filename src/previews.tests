@@ -5,12 +5,15 @@ import server/scenarios { TestClient, becomes_true }
 import ../share/advice { Instruction, Stance }
 import ../share/spans { hours }
 import ../share/wording
-import ./instructions { Details, in_hours, instructions_of, rewrite }
+import ./instructions
 import ./main { play }
 import ./rulings { Case }
-import ./samples { publish_samples, set_published }
-import ./treatments { as_seen, publish }
+import ./samples { extraction_question }
+import ./treatments
 import ./helpers/accounts { dentist }
+import ./helpers/libraries {
+  as_seen, edit_note, in_hours, instructions_of, publish, publish_samples, set_published,
+}
 
 with scenarios, test_tabs
 
@@ -73,6 +76,7 @@ test "a saved ruling's review shows its sheet's hours, and what the other choice
   play(() => {
     lee = dentist()
     publish_samples(lee)
+    lee.send(Server.rulings.decide(extraction_question(lee), :avoid, ""))
     tab = lee.open_tab("/")
     for name in ["Deep cleaning", "Tooth extraction"] { tab.click(name) }
     expect tab.is_visible(role(:img, "Avoid: Salt-water rinses, for the first 24 hours"))
@@ -198,9 +202,7 @@ test "every preview on the screen matches the model, whatever else is written an
       lee.send(Server.rulings.decide(Seen.of(case.question), winner, ""))
     }
 
-    if is_edited {
-      rewrite(lee, ids[0], Details { ..Details(instructions_of(lee, ids[0])[0]), note: "Gently." })
-    }
+    if is_edited { edit_note(lee, instructions_of(lee, ids[0])[0], "Gently.") }
 
     (cases, tab) = (lee.send(Server.rulings.list()), lee.open_tab("/rulings"))
     wins: Wins = cases

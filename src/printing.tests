@@ -3,14 +3,14 @@ import calls { Edit }
 import test_tabs { BrowserTab, css }
 import server/scenarios { TestClient, becomes_true, wait }
 import ../site/src/printer { Printer }
-import ./instructions { in_hours, rewrite }
 import ./main { play }
 import ./people
 import ./practice { Letterhead }
-import ./rulings { publish_rivals, rule }
+import ./rulings { rule }
 import ./sheets { pick_rivals }
-import ./treatments { as_seen }
+import ./treatments
 import ./helpers/accounts { dentist, receptionist, signed_in }
+import ./helpers/libraries { as_seen, in_hours, publish_rivals, rewrite }
 
 with scenarios, test_tabs, Printer = FakePrinter {}
 

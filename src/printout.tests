@@ -6,8 +6,9 @@ import ./main { play }
 import ./people
 import ./printing { FakePrinter, asking_again }
 import ./rulings
-import ./samples { extraction_question, publish_samples }
+import ./samples { extraction_question }
 import ./helpers/accounts { dentist, receptionist }
+import ./helpers/libraries { publish_samples }
 
 with scenarios, test_tabs, Printer = FakePrinter {}
 
@@ -26,6 +27,7 @@ pub fn play_with_samples(scene: fn(BrowserTab, TestClient)) {
   play(() => {
     lee = dentist()
     publish_samples(lee)
+    lee.send(Server.rulings.decide(extraction_question(lee), :avoid, ""))
     tab = receptionist().open_tab("/")
     tab.click("Deep cleaning")
     tab.click("Tooth extraction")

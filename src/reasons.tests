@@ -2,12 +2,12 @@
 import calls { Seen }
 import test_tabs { BrowserTab, css }
 import server/scenarios { TestClient, wait }
-import ./instructions { in_hours, rewrite }
 import ./main { play }
 import ./requests
-import ./rulings { Case, case_between, first_case, publish_circle, publish_rivals, rule }
+import ./rulings { Case, case_between, first_case, publish_circle, rule }
 import ./sheets { hours_before, kept_on_device }
 import ./helpers/accounts { dentist }
+import ./helpers/libraries { in_hours, publish_rivals, rewrite }
 
 with scenarios, test_tabs
 

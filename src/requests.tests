@@ -2,12 +2,12 @@ import json
 import tasks
 import test_tabs { css }
 import server/scenarios { TestClient, wait }
-import ./instructions { in_hours, rewrite }
 import ./main { play }
-import ./rulings { case_between, publish_rivals, rule, rule_between }
+import ./rulings { case_between, rule, rule_between }
 import ./sheets { hours_before, pick_rivals }
-import ./treatments { as_seen, publish }
+import ./treatments
 import ./helpers/accounts { dentist, receptionist }
+import ./helpers/libraries { as_seen, in_hours, publish, publish_rivals, rewrite }
 
 with scenarios
 

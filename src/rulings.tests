@@ -2,26 +2,14 @@ import tasks
 import test_tabs { css }
 import server/scenarios { TestClient, becomes_true, kill, start }
 import ../share/visits { Order }
-import ./instructions { in_hours, instructions_of, rewrite }
+import ./instructions
 import ./main { play }
 import ./sheets { hours_before, lines }
-import ./treatments { as_seen, publish }
+import ./treatments
 import ./helpers/accounts { dentist, receptionist }
+import ./helpers/libraries { as_seen, in_hours, instructions_of, publish, publish_rivals, rewrite }
 
 with scenarios
-
-// Publishes two treatments that disagree about rinsing from hour 2 to 24, and returns their ids.
-pub fn publish_rivals(client: TestClient) -> (Text, Text) {
-  extraction = publish(client, "Extraction", [
-    in_hours(:avoid, "Rinsing", 0, 24), in_hours(:avoid, "Smoking", 0, 48),
-  ])
-  (
-    extraction,
-    publish(client, "Cleaning", [
-      in_hours(:do, "Rinsing", 2, 48), in_hours(:avoid, "Smoking", 24, 72),
-    ]),
-  )
-}
 
 pub fn first_case(client: TestClient) -> Case { client.send(Server.rulings.list())[0] }
 

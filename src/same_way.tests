@@ -1,23 +1,23 @@
 // The tick that rules the same way between visits. It's 9:00 AM on Monday, March 1, 2027.
-import calls { Edit, Seen }
+import calls { Seen }
 import test_tabs { BrowserTab, css }
 import server/scenarios { TestClient, becomes_true, wait }
 import ../share/advice { Stance }
-import ../share/lengths { Length }
-import ./earlier_visits { add_visit, begin, is_held, play_at_desk, rinses, stretches }
-import ./instructions { Details, in_hours, rewrite }
+import ./earlier_visits { add_visit, begin, is_held, play_at_desk, stretches }
+import ./instructions
 import ./main { play }
 import ./requests
-import ./rulings { case_between, publish_circle, publish_rivals, rule, rule_between, signatures }
+import ./rulings { case_between, publish_circle, rule, rule_between, signatures }
 import ./sheets { hours_before }
 import ./treatments
 import ./helpers/accounts { dentist, receptionist }
+import ./helpers/libraries {
+  deep_cleaning, edit_note, in_hours, in_minutes, publish_rivals, rewrite, rinses, tooth_extraction,
+}
 
 with scenarios, test_tabs
 
 const box = "Rule the same way between visits"
-const cleaning = "Deep cleaning"
-const extraction = "Tooth extraction"
 const rinses_form = "[aria-label='Salt-water rinses: Deep cleaning and Tooth extraction']"
 const review_rinses = "Review Salt-water rinses: Tooth extraction over Deep cleaning"
 
@@ -33,17 +33,17 @@ fn orders_in(tab: BrowserTab, form: Str) -> List<Text> { tab.texts(css("{form} .
 fn protect_the_clot(tab: BrowserTab) {
   tick(tab, rinses_form)
   tab.type(css("{rinses_form} [name=reason]"), "Protect the clot.")
-  save(tab, rinses_form, extraction)
+  save(tab, rinses_form, tooth_extraction)
 }
 
 // Desks for Tooth extraction after Deep cleaning, for the reverse, and for both at one visit.
 fn open_desks(client: TestClient) -> List<BrowserTab> {
   desks = List.filled_by(3, _ => client.open_tab("/"))
-  begin(desks[0], [extraction])
-  add_visit(desks[0], [cleaning], "2027-02-28", "09:00")
-  begin(desks[1], [cleaning])
-  add_visit(desks[1], [extraction], "2027-02-28", "15:00")
-  begin(desks[2], [cleaning, extraction])
+  begin(desks[0], [tooth_extraction])
+  add_visit(desks[0], [deep_cleaning], "2027-02-28", "09:00")
+  begin(desks[1], [deep_cleaning])
+  add_visit(desks[1], [tooth_extraction], "2027-02-28", "15:00")
+  begin(desks[2], [deep_cleaning, tooth_extraction])
   desks
 }
 
@@ -105,7 +105,7 @@ test "a ruling without the tick is for one visit, and can be saved again with it
   set_time_limit(120s)
   play_at_desk((_, lee) => {
     tab = lee.open_tab("/rulings")
-    save(tab, rinses_form, extraction)
+    save(tab, rinses_form, tooth_extraction)
     expect tab.is_visible("Your ruling is saved.")
     desks = open_desks(lee)
     expect desks.map(is_held) == [true, true, false] and desks[2].count(css(".paper")) == 1
@@ -114,7 +114,7 @@ test "a ruling without the tick is for one visit, and can be saved again with it
     tab.click(review_rinses)
     expect not tab.is_checked(box)
     tab.click(box)
-    save(tab, "dialog", extraction)
+    save(tab, "dialog", tooth_extraction)
     expect tab.is_visible("3 rulings are saved.")
     expect_clot_protected(desks)
   })
@@ -125,11 +125,11 @@ test "a \"do\" that wins with the tick wins in both orders, for just the dispute
   play_at_desk((desk, lee) => {
     (tab, form) = (lee.open_tab("/rulings"), "[aria-label^='Flossing:']")
     tick(tab, form)
-    save(tab, form, cleaning)
+    save(tab, form, deep_cleaning)
     begin(desk, ["Temporary crown"])
-    add_visit(desk, [cleaning], "2027-02-28", "09:00")
+    add_visit(desk, [deep_cleaning], "2027-02-28", "09:00")
     expect stretches(desk, "Flossing") == ["Right away: Do until Sun Mar 7, 9:00 AM"]
-    begin(desk, [cleaning])
+    begin(desk, [deep_cleaning])
     add_visit(desk, ["Temporary crown"], "2027-03-01", "07:00")
     expect stretches(desk, "Flossing") == [
       "Right away: Avoid until Tue Mar 2, 9:00 AM",
@@ -152,18 +152,13 @@ test "taking back the ruling for one visit leaves the other two" {
   })
 }
 
-fn edit_rinses_note(client: TestClient) {
-  saved = case_between(client, cleaning, extraction).to_do.instruction
-  change = Edit.of(Details(saved), Details { ..Details(saved), note: "Use warm water." })
-  _ = client.send(Server.instructions.update(saved.id, change))
-}
-
 test "an edit reopens all three" {
   set_time_limit(120s)
   play_at_desk((_, lee) => {
     protect_the_clot(lee.open_tab("/rulings"))
     desks = open_desks(lee)
-    edit_rinses_note(lee)
+    saved = case_between(lee, deep_cleaning, tooth_extraction).to_do.instruction
+    edit_note(lee, saved, "Use warm water.")
     cases = lee.send(Server.rulings.list()) + lee.send(Server.rulings.between_visits())
     expect cases.filter(it => it.status != :open).map(it => it.status)
       == [:reopened, :reopened, :reopened]
@@ -172,9 +167,8 @@ test "an edit reopens all three" {
 }
 
 fn add_draft(client: TestClient, name: Str, stance: Stance, minutes: Int) {
-  (from, until) = (Length { amount: 0, unit: :minutes }, Length { amount: minutes, unit: :minutes })
   id = client.send(Server.treatments.add(name))
-  _ = client.send(Server.instructions.add(id, Details { activity: "Rinsing", stance, from, until }))
+  _ = client.send(Server.instructions.add(id, in_minutes(stance, "Rinsing", 0, minutes)))
 }
 
 test "two drafts that disagree in only one order get two rulings" {
@@ -271,23 +265,24 @@ test "a ruling that's saved again keeps its reason, until a dentist changes or c
   play_at_desk((_, lee) => {
     kims = dentist("kim").open_tab("/rulings")
     kims.type(css("{rinses_form} [name=reason]"), "Protect the clot.")
-    save(kims, rinses_form, extraction)
+    save(kims, rinses_form, tooth_extraction)
 
     tab = lee.open_tab("/rulings?show=settled")
     tab.click(review_rinses)
     expect tab.value("Reason") == "Protect the clot."
     tab.click(box)
-    save(tab, "dialog", extraction)
+    save(tab, "dialog", tooth_extraction)
     (kept, cleared) = ("avoid, lee, Protect the clot.", "avoid, lee, ")
     expect signatures(lee).filter(it => it != "none") == [kept, kept, kept]
 
     tab.click("Between visits")
     tab.click("Review Salt-water rinses: Tooth extraction, then Deep cleaning")
     tab.type("Reason", "")
-    save(tab, "dialog", extraction)
+    save(tab, "dialog", tooth_extraction)
     expect signatures(lee).filter(it => it != "none") == [kept, kept, cleared]
 
-    edit_rinses_note(lee)
+    saved = case_between(lee, deep_cleaning, tooth_extraction).to_do.instruction
+    edit_note(lee, saved, "Use warm water.")
     tab.visit("/rulings")
     expect tab.has_text(css(rinses_form), "Reopened by an edit.")
     expect tab.value(css("{rinses_form} [name=reason]")) == "Protect the clot."

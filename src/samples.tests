@@ -3,24 +3,8 @@ import test_tabs { css }
 import server/scenarios { TestClient }
 import ./main { play }
 import ./rulings
-import ./treatments { as_seen }
+import ./treatments
 import ./helpers/accounts { dentist, receptionist }
-
-pub fn publish_unruled(client: TestClient) {
-  client.send(Server.samples.load())
-  for it in client.send(Server.treatments.list()) { set_published(client, it.name, true) }
-}
-
-// Loads and publishes the samples, and rules for Tooth extraction against Deep cleaning.
-pub fn publish_samples(client: TestClient) {
-  publish_unruled(client)
-  client.send(Server.rulings.decide(extraction_question(client), :avoid, ""))
-}
-
-pub fn set_published(client: TestClient, name: Str, is_published: Bool) {
-  id = client.send(Server.treatments.list()).filter(it => it.name == name)[0].id
-  client.send(Server.treatments.set_published(as_seen(client, id), is_published))
-}
 
 pub fn extraction_question(client: TestClient) -> Seen<rulings.Question> {
   cases = client.send(Server.rulings.list())

@@ -1,12 +1,12 @@
 import calls { Edit, Seen }
 import test_tabs { BrowserTab, TabStorageArea, css }
 import server/scenarios { TestClient, anonymous, becomes_true, wait }
-import ./instructions { in_hours, rewrite }
 import ./main { play }
 import ./practice { Letterhead }
-import ./rulings { publish_circle, publish_rivals, rule }
-import ./treatments { as_seen, publish }
+import ./rulings { publish_circle, rule }
+import ./treatments
 import ./helpers/accounts { dentist, desk_in_new_york, receptionist }
+import ./helpers/libraries { as_seen, in_hours, publish, publish_rivals, rewrite }
 
 with scenarios
 

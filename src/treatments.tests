@@ -1,22 +1,11 @@
 import test_tabs { css }
-import server/scenarios { TestClient }
-import ./instructions { in_hours, instructions_of, rewrite }
+import server/scenarios
+import ./instructions
 import ./main { play }
 import ./helpers/accounts { dentist, receptionist }
+import ./helpers/libraries { as_seen, in_hours, instructions_of, publish, rewrite }
 
 with scenarios
-
-// Writes a treatment, publishes it and returns its id.
-pub fn publish(client: TestClient, name: Str, lines: [Details]) -> Text {
-  id = client.send(Server.treatments.add(name))
-  for details in lines { _ = client.send(Server.instructions.add(id, details)) }
-  client.send(Server.treatments.set_published(as_seen(client, id), true))
-  id
-}
-
-pub fn as_seen(client: TestClient, id: Str) -> Seen<Whole> {
-  Seen.of(client.send(Server.treatments.one(id)))
-}
 
 test "a dentist adds drafts, which reception doesn't see" with test_tabs {
   play(() => {

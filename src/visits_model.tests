@@ -3,18 +3,17 @@
 import calls { Seen }
 import server/scenarios { TestClient }
 import ../share/advice { Instruction, Stance }
-import ../share/lengths { Length }
 import ../share/spans { Span }
 import ../share/visits { EarlierVisits, Visit }
 import ./contradictions { Contradiction }
-import ./instructions { Details, instructions_of }
+import ./instructions { Details }
 import ./main { play }
 import ./previews
 import ./requests
 import ./rulings { Case, rule_with_tick }
 import ./sheets
-import ./treatments { publish }
 import ./helpers/accounts { dentist }
+import ./helpers/libraries { in_minutes, instructions_of, publish }
 
 with scenarios
 
@@ -96,16 +95,13 @@ type Few = Int where 0 <= it <= 3
 data Drawn { from: Few, extra: Few, changes: Bool }
 data DrawnVisit { picks: [Bool; 4], more_gap: Few }
 
-fn in_minutes(stance: Stance, from: Int, until: Int, note: Str) -> Details {
-  (start, end) = (Length { amount: from, unit: :minutes }, Length { amount: until, unit: :minutes })
-  Details { activity: "Rinsing", stance, from: start, until: end, note }
-}
-
 fn publish_drawn(client: TestClient, i: Int, drawn: Drawn) -> Text {
   until = drawn.from + drawn.extra + 4
-  var lines: List<Details> = [in_minutes(Stance.all[i % 2], drawn.from, until, "Note {i}.")]
+  var lines: List<Details> = [
+    in_minutes(Stance.all[i % 2], "Rinsing", drawn.from, until, note: "Note {i}."),
+  ]
   if drawn.changes {
-    lines.push(in_minutes(Stance.all[1 - i % 2], until, until + 3, "Later."))
+    lines.push(in_minutes(Stance.all[1 - i % 2], "Rinsing", until, until + 3, note: "Later."))
   }
 
   publish(client, "Treatment {i}", lines)
