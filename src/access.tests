@@ -7,11 +7,12 @@ import ./main { play }
 import ./people
 import ./previews
 import ./requests
-import ./rulings { first_case, seen_slots }
+import ./rulings
 import ./samples
 import ./treatments
 import ./helpers/accounts { invited, receptionist, signed_in }
 import ./helpers/libraries { in_hours, publish, publish_rivals, rewrite }
+import ./helpers/ruling { first_case, seen_slots }
 
 // The whole practice works on one library, so every route is shared, and this tests the roles. It
 // finds each export by itself.

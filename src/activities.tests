@@ -2,11 +2,12 @@ import test_tabs { css, role }
 import server/scenarios { TestClient }
 import ./instructions
 import ./main { play }
-import ./rulings { first_case, rule }
+import ./rulings
 import ./sheets { lines, pick_rivals, read }
 import ./treatments
 import ./helpers/accounts { dentist, receptionist }
 import ./helpers/libraries { in_hours, instructions_of, publish, publish_rivals }
+import ./helpers/ruling { first_case, rule }
 
 with scenarios
 

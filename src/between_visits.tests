@@ -1,20 +1,15 @@
 // What a dentist sees of the contradictions between visits.
-import test_tabs { BrowserTab, css }
+import test_tabs { css }
 import server/scenarios { becomes_true }
 import ./main { play }
-import ./previews { previews_in }
 import ./requests
-import ./rulings { case_between, rule, rule_between }
 import ./samples
 import ./sheets { hours_before, kept_on_device }
 import ./helpers/accounts { dentist, receptionist }
 import ./helpers/libraries { in_hours, publish, publish_rivals, publish_samples, rewrite }
+import ./helpers/ruling { case_between, gap_in, previews_in, rule, rule_between }
 
 with scenarios, test_tabs
-
-pub fn gap_in(tab: BrowserTab) -> List<Text> {
-  ["Days", "Hours", "Minutes"].map(it => tab.value(it))
-}
 
 test "the samples have 10 pairs between visits, which aren't in the menu's count" {
   play(() => {

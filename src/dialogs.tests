@@ -4,9 +4,9 @@ import test_tabs { css }
 import server/scenarios { wait }
 import ./activities
 import ./main { play }
-import ./rulings { rule }
 import ./helpers/accounts { dentist }
 import ./helpers/libraries { in_hours, publish_rivals, rewrite }
+import ./helpers/ruling { rule }
 
 with scenarios, test_tabs
 

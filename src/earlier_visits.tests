@@ -6,10 +6,10 @@ import ../site/src/printer { Printer }
 import ./main { play }
 import ./printing { FakePrinter, asking_again }
 import ./printout { printout }
-import ./rulings { rule_between }
 import ./sheets { kept_on_device, read }
 import ./helpers/accounts { dentist, desk_in_new_york, receptionist }
 import ./helpers/libraries { publish_samples, rinses, set_published }
+import ./helpers/ruling { rule_between }
 
 with scenarios, test_tabs, Printer = FakePrinter {}
 

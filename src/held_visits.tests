@@ -1,27 +1,20 @@
 // Sheets that earlier visits hold, from the desk to the dentist and back. It's 9:00 AM on Monday,
 // March 1, 2027.
-import calls { Seen }
 import test_tabs { BrowserTab, css }
-import server/scenarios { TestClient, becomes_true, wait }
+import server/scenarios { becomes_true, wait }
 import ../share/advice { Stance }
-import ./between_visits { gap_in }
 import ./earlier_visits { add_visit, begin, is_held, play_at_desk, set_finish, stretches }
 import ./main { play }
-import ./previews { previews_in }
-import ./rulings { case_between, rule_between }
 import ./sheets { read }
 import ./helpers/accounts { dentist, receptionist }
 import ./helpers/libraries { deep_cleaning, edit_note, in_hours, publish, rinses, tooth_extraction }
+import ./helpers/ruling {
+  all_cases, case_between, gap_in, previews_in, rule_between, rule_within, save_ruling,
+}
 
 with scenarios, test_tabs
 
 const ask = "Tell the dentist a patient is waiting"
-
-fn rule_within(client: TestClient, to_do: Str, to_avoid: Str, winner: Stance) {
-  case = client.send(Server.rulings.list())
-    .filter(it => it.to_do.treatment == to_do and it.to_avoid.treatment == to_avoid)[0]
-  client.send(Server.rulings.decide(Seen.of(case.question), winner, ""))
-}
 
 fn gets_sheet(tab: BrowserTab) -> Bool { becomes_true(15s, () => tab.count(css(".paper")) == 1) }
 
@@ -76,8 +69,7 @@ test "reception asks about two visits, the dentist rules, and reception comes ba
       "Do for the first 7 days",
       "Avoid for the first 24 hours, Do from 24 hours to 7 days after",
     ]
-    surgery.click(css("{form} [aria-label='Tooth extraction wins']"))
-    surgery.click(css("{form} button.primary"))
+    save_ruling(surgery, form, tooth_extraction)
     wait(3s)
     expect surgery.texts(css("nav .badge")) == ["3"]
       and desk.texts(css(".requests .badge")) == ["Ready"]
@@ -129,8 +121,7 @@ test "two treatments have three rulings, each for its own sheets, and an edit re
 
     saved = case_between(lee, deep_cleaning, tooth_extraction).to_do.instruction
     edit_note(lee, saved, "Use warm water.")
-    cases = lee.send(Server.rulings.list()) + lee.send(Server.rulings.between_visits())
-    expect cases.filter(it => it.status != :open).map(it => it.status)
+    expect all_cases(lee).filter(it => it.status != :open).map(it => it.status)
       == [:reopened, :reopened, :reopened]
     expect becomes_true(15s, () => is_held(saturday) and is_held(together) and is_held(reversed))
   })
@@ -201,9 +192,7 @@ test "a circle of both kinds of ruling holds the sheet, and is shown once recept
       "A (24 hours earlier) beats B (24 hours earlier) beats C (this visit) beats D (this visit) beats A (24 hours earlier).",
     )
 
-    form = "[aria-label='Rinsing: A, then D']"
-    surgery.click(css("{form} [aria-label='A wins']"))
-    surgery.click(css("{form} button.primary"))
+    save_ruling(surgery, "[aria-label='Rinsing: A, then D']", "A")
     expect gets_sheet(desk) and read(desk, ".rule") == ["Do Rinsing until Fri Mar 5, 9:00 AM"]
     expect surgery.is_visible("To settle (2)") and surgery.is_visible("Settled (2)")
   })

@@ -9,12 +9,12 @@ import ./instructions { Details }
 import ./main { play }
 import ./printing { FakePrinter }
 import ./printout { printout }
-import ./rulings { rule }
 import ./sheets { pick_rivals, read }
 import ./helpers/accounts { dentist }
 import ./helpers/libraries {
   edit_note, id_of, in_hours, instructions_of, publish, publish_rivals, rewrite,
 }
+import ./helpers/ruling { rule }
 
 with scenarios, test_tabs, Printer = FakePrinter {}
 

@@ -15,11 +15,12 @@ import ./earlier_visits { add_visit, begin }
 import ./instructions
 import ./main { play_after }
 import ./requests
-import ./rulings { first_case, rule, rule_between }
+import ./rulings
 import ./sheets { hours_before, lines }
 import ./state { Treatment }
 import ./helpers/accounts { dentist }
 import ./helpers/libraries { in_hours, instructions_of, publish, rewrite }
+import ./helpers/ruling { first_case, rule, rule_between, rule_with_tick }
 
 with scenarios
 
@@ -190,7 +191,7 @@ test "a saved treatment that contradicts itself gets no sheet until it's edited"
     lee = dentist()
     expect lee.send(Server.rulings.decide(Seen.of(first_case(lee).question), :do, "")) fails e
       and e.message.starts_with("A treatment can't contradict itself.")
-    expect rulings.rule_with_tick(lee, first_case(lee), :do) fails e
+    expect rule_with_tick(lee, first_case(lee), :do) fails e
       and e.message.starts_with("A treatment can't contradict itself.")
     expect lines(lee, ["Extraction"]) is none and scenarios.stored_rows("rulings").is_empty()
 

@@ -5,8 +5,8 @@ import server/scenarios { becomes_true, wait }
 import ../site/src/printer { Printer }
 import ./printing { FakePrinter, asking_again }
 import ./printout { play_with_samples }
-import ./rulings
-import ./samples { extraction_question }
+import ./helpers/libraries { deep_cleaning, tooth_extraction }
+import ./helpers/ruling { case_within, rule_within, take_back }
 
 with scenarios, test_tabs, Printer = FakePrinter {}
 
@@ -17,7 +17,10 @@ test "a desk that's out of touch has a notice and no sheet, and catches up by it
   play_with_samples((tab, lee) => {
     (sheet, is_taken_back) = (tab.texts(css(".paper")), each(true, false))
     tab.set_network(:offline)
-    if is_taken_back { lee.send(Server.rulings.retract(extraction_question(lee))) }
+    if is_taken_back {
+      take_back(lee, case_within(lee, deep_cleaning, tooth_extraction))
+    }
+
     wait(90s)
     expect tab.count(css(".paper")) == 0
     expect tab.is_visible(notice) and tab.is_disabled("Print sheet")
@@ -84,7 +87,7 @@ test "from the first sign of an outage, a desk shows no sheet until it has the r
       () => tab.texts(css(".paper")) != old_sheet,
       () => {
         if outage is :server_down { scenarios.start([]) }
-        lee.send(Server.rulings.decide(extraction_question(lee), :do, ""))
+        rule_within(lee, deep_cleaning, tooth_extraction, :do)
         tab.set_network(:ok)
         expect becomes_true(10s, () => tab.count(css(".paper")) == 1)
       },

@@ -7,10 +7,11 @@ import ../share/advice { Stance }
 import ./earlier_visits { add_visit, begin, play_at_desk }
 import ./main { play }
 import ./notes { caution, notice_about }
-import ./rulings { rule_between }
+import ./rulings
 import ./sheets { pick_rivals, read }
 import ./helpers/accounts { dentist, desk_in_new_york }
 import ./helpers/libraries { in_hours, publish }
+import ./helpers/ruling { rule_between }
 
 with scenarios, test_tabs
 

@@ -1,6 +1,6 @@
 // What a dentist is shown that each ruling would put on the sheet.
 import calls { Seen }
-import test_tabs { BrowserTab, css, role }
+import test_tabs { css, role }
 import server/scenarios { TestClient, becomes_true }
 import ../share/advice { Instruction, Stance }
 import ../share/spans { hours }
@@ -8,21 +8,16 @@ import ../share/wording
 import ./instructions
 import ./main { play }
 import ./rulings { Case }
-import ./samples { extraction_question }
+import ./samples
 import ./treatments
 import ./helpers/accounts { dentist }
 import ./helpers/libraries {
-  as_seen, edit_note, in_hours, instructions_of, publish, publish_samples, set_published,
+  as_seen, deep_cleaning, edit_note, in_hours, instructions_of, publish, publish_samples,
+  set_published, tooth_extraction,
 }
+import ./helpers/ruling { previews_in, rule_within }
 
 with scenarios, test_tabs
-
-// The previews of the choices for "do" and for "avoid", in the case that `form` selects.
-pub fn previews_in(tab: BrowserTab, form: Str) -> List<Text> {
-  ["do", "avoid"].map(
-    winner => tab.texts(css("{form} .choice:has([value={winner}]) .outcome")).join(", ")
-  )
-}
 
 test "a preview takes in both treatments' other instructions, even while they're drafts" {
   play(() => {
@@ -76,7 +71,7 @@ test "a saved ruling's review shows its sheet's hours, and what the other choice
   play(() => {
     lee = dentist()
     publish_samples(lee)
-    lee.send(Server.rulings.decide(extraction_question(lee), :avoid, ""))
+    rule_within(lee, deep_cleaning, tooth_extraction, :avoid)
     tab = lee.open_tab("/")
     for name in ["Deep cleaning", "Tooth extraction"] { tab.click(name) }
     expect tab.is_visible(role(:img, "Avoid: Salt-water rinses, for the first 24 hours"))

@@ -6,11 +6,11 @@ import ../site/src/printer { Printer }
 import ./main { play }
 import ./people
 import ./practice { Letterhead }
-import ./rulings { rule }
 import ./sheets { pick_rivals }
 import ./treatments
 import ./helpers/accounts { dentist, receptionist, signed_in }
 import ./helpers/libraries { as_seen, in_hours, publish_rivals, rewrite }
+import ./helpers/ruling { rule }
 
 with scenarios, test_tabs, Printer = FakePrinter {}
 

@@ -5,10 +5,9 @@ import ../site/src/printer { Printer }
 import ./main { play }
 import ./people
 import ./printing { FakePrinter, asking_again }
-import ./rulings
-import ./samples { extraction_question }
 import ./helpers/accounts { dentist, receptionist }
-import ./helpers/libraries { publish_samples }
+import ./helpers/libraries { deep_cleaning, publish_samples, tooth_extraction }
+import ./helpers/ruling { case_within, rule_within, take_back }
 
 with scenarios, test_tabs, Printer = FakePrinter {}
 
@@ -27,7 +26,7 @@ pub fn play_with_samples(scene: fn(BrowserTab, TestClient)) {
   play(() => {
     lee = dentist()
     publish_samples(lee)
-    lee.send(Server.rulings.decide(extraction_question(lee), :avoid, ""))
+    rule_within(lee, deep_cleaning, tooth_extraction, :avoid)
     tab = receptionist().open_tab("/")
     tab.click("Deep cleaning")
     tab.click("Tooth extraction")
@@ -49,7 +48,7 @@ test "the browser's own Print gives one line, before and after Print sheet's dia
 test "a desk that's out of touch doesn't print a sheet whose ruling has been taken back" {
   play_with_samples((tab, lee) => {
     tab.set_network(:offline)
-    lee.send(Server.rulings.retract(extraction_question(lee)))
+    take_back(lee, case_within(lee, deep_cleaning, tooth_extraction))
     expect printout(tab) == one_line
   })
 }
@@ -124,7 +123,7 @@ fn arrange(tab: BrowserTab, lee: TestClient, situation: Situation) {
     }
     :pressed_for_other_ruling => {
       tab.click("Print sheet")
-      lee.send(Server.rulings.decide(extraction_question(lee), :do, ""))
+      rule_within(lee, deep_cleaning, tooth_extraction, :do)
       expect becomes_true(1s, () => tab.screen().contains("After 2 hours"))
     }
     :pressed_and_came_back => {

@@ -4,10 +4,11 @@ import test_tabs { BrowserTab, css }
 import server/scenarios { TestClient, wait }
 import ./main { play }
 import ./requests
-import ./rulings { Case, case_between, first_case, publish_circle, rule }
+import ./rulings { Case }
 import ./sheets { hours_before, kept_on_device }
 import ./helpers/accounts { dentist }
 import ./helpers/libraries { in_hours, publish_rivals, rewrite }
+import ./helpers/ruling { case_between, first_case, publish_circle, rule, take_back }
 
 with scenarios, test_tabs
 
@@ -94,7 +95,7 @@ test "a form that stays open shows the saved reason, unless it has one that's ye
           saved = reason
         }
         :colleague_takes_back if saved is not none => {
-          kim.send(Server.rulings.retract(Seen.of(first_case(kim).question)))
+          take_back(kim, first_case(kim))
           saved = none
         }
         else => {}

@@ -3,11 +3,12 @@ import tasks
 import test_tabs { css }
 import server/scenarios { TestClient, wait }
 import ./main { play }
-import ./rulings { case_between, rule, rule_between }
+import ./rulings
 import ./sheets { hours_before, pick_rivals }
 import ./treatments
 import ./helpers/accounts { dentist, receptionist }
 import ./helpers/libraries { as_seen, in_hours, publish, publish_rivals, rewrite }
+import ./helpers/ruling { case_between, rule, rule_between }
 
 with scenarios
 

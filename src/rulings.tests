@@ -1,6 +1,6 @@
 import tasks
 import test_tabs { css }
-import server/scenarios { TestClient, becomes_true, kill, start }
+import server/scenarios { becomes_true, kill, start }
 import ../share/visits { Order }
 import ./instructions
 import ./main { play }
@@ -8,14 +8,12 @@ import ./sheets { hours_before, lines }
 import ./treatments
 import ./helpers/accounts { dentist, receptionist }
 import ./helpers/libraries { as_seen, in_hours, instructions_of, publish, publish_rivals, rewrite }
+import ./helpers/ruling {
+  all_cases, case_between, first_case, publish_circle, rule, rule_between, rule_with_tick,
+  seen_slots, signatures, take_back,
+}
 
 with scenarios
-
-pub fn first_case(client: TestClient) -> Case { client.send(Server.rulings.list())[0] }
-
-pub fn rule(client: TestClient, winner: Stance, reason: Str = "") {
-  client.send(Server.rulings.decide(Seen.of(first_case(client).question), winner, reason))
-}
 
 test "a dentist's ruling settles a contradiction, and lasts through a restart" {
   play(() => {
@@ -140,24 +138,6 @@ test "there's no ruling on instructions that agree, or that have been deleted" {
 
 // ## Between visits
 
-// The first case that has one of `earlier`'s instructions before one of `later`'s.
-pub fn case_between(client: TestClient, earlier: Str, later: Str) -> Case {
-  client.send(Server.rulings.between_visits())
-    .filter(case => {
-      names = (case.to_do.treatment[..], case.to_avoid.treatment[..])
-      if case.question.about.order is :do_first {
-        names == (earlier, later)
-      } else {
-        names == (later, earlier)
-      }
-    })[0]
-}
-
-pub fn rule_between(client: TestClient, earlier: Str, later: Str, winner: Stance) {
-  seen = Seen.of(case_between(client, earlier, later).question)
-  client.send(Server.rulings.decide(seen, winner, ""))
-}
-
 test "each order of visits has its own ruling, which can be changed and taken back" {
   play(() => {
     (lee, ann) = (dentist(), receptionist())
@@ -180,7 +160,7 @@ test "each order of visits has its own ruling, which can be changed and taken ba
     expect lines(ann, [extraction], earlier: [hours_before(12, [cleaning])])
       == some(["Avoid Smoking 0-60", "Do Rinsing 0-36"])
 
-    lee.send(Server.rulings.retract(Seen.of(changed.question)))
+    take_back(lee, changed)
     expect lines(ann, [extraction], earlier: [hours_before(12, [cleaning])]) is none
   })
 }
@@ -250,24 +230,6 @@ test "a case within one visit lists the orders in which its two would disagree, 
 
 // ## The same way between visits
 
-pub fn seen_slots(case: Case) -> Seen<List<Slot>> { Seen.of(case.other_orders.map(it => it.slot)) }
-
-pub fn rule_with_tick(client: TestClient, case: Case, winner: Stance) -> Int {
-  client.send(
-    Server.rulings.decide_between_too(Seen.of(case.question), seen_slots(case), winner, "")
-  )
-}
-
-// The rivals' rulings: within one visit, with Cleaning first, and with Extraction first.
-pub fn signatures(client: TestClient) -> List<Text> {
-  cases = client.send(Server.rulings.list()) + client.send(Server.rulings.between_visits())
-  cases.map(case => if case.last_ruling is some(last) {
-    "{last.winner.name}, {last.dentist}, {last.reason}"
-  } else {
-    "none"
-  })
-}
-
 test "a tick replaces the rulings between visits that the dentist saw, and lasts through a restart" {
   play(() => {
     (lee, kim) = (dentist(), dentist("kim"))
@@ -293,7 +255,7 @@ test "a tick saves nothing if any of its rulings has changed since the dentist s
     if was_ruled { _ = rule_with_tick(lee, first_case(lee), :avoid) }
     stale = first_case(lee)
 
-    cases = kim.send(Server.rulings.list()) + kim.send(Server.rulings.between_visits())
+    cases = all_cases(kim)
     seen = Seen.of(cases[changed].question)
     if was_ruled and each(false, true) {
       kim.send(Server.rulings.retract(seen))
@@ -461,21 +423,7 @@ test "a long list of contradictions is shown 20 at a time" with test_tabs {
 
 // ## Taking a ruling back
 
-// Publishes four treatments, and rules that A beats B, which beats C, which beats D, which beats A.
-pub fn publish_circle(client: TestClient) -> List<Text> {
-  stances = [("A", Stance.do), ("B", :avoid), ("C", :do), ("D", :avoid)]
-  ids = stances.map(((name, stance)) => publish(client, name, [in_hours(stance, "Rinsing", 0, 9)]))
-  for case in client.send(Server.rulings.list()) {
-    does_win = (case.to_do.treatment == "A") == (case.to_avoid.treatment == "B")
-    client.send(
-      Server.rulings.decide(Seen.of(case.question), if does_win { :do } else { :avoid }, "")
-    )
-  }
-
-  ids
-}
-
-const take_back = ".case[aria-label='Rinsing: A and B'] button[type=button]"
+const take_back_button = ".case[aria-label='Rinsing: A and B'] button[type=button]"
 
 test "a ruling in a circle can be taken back, since it still decides smaller sheets"
     with test_tabs {
@@ -484,8 +432,8 @@ test "a ruling in a circle can be taken back, since it still decides smaller she
     ids = publish_circle(lee)
     expect lines(lee, ids[..2]) == some(["Do Rinsing 0-9"])
     tab = lee.open_tab("/rulings")
-    expect tab.texts(css(take_back)) == ["Take back"]
-    tab.click(css(take_back))
+    expect tab.texts(css(take_back_button)) == ["Take back"]
+    tab.click(css(take_back_button))
     expect lines(lee, ids[..2]) is none and tab.is_visible("To settle (1)")
   })
 }
@@ -496,7 +444,7 @@ test "whatever its status, a case has Take back exactly when it has a ruling" wi
     (lee, status) = (dentist(), each(Status.all))
     ids = publish_circle(lee)
     match status {
-      :open => lee.send(Server.rulings.retract(Seen.of(first_case(lee).question)))
+      :open => take_back(lee, first_case(lee))
       :reopened => rewrite(lee, ids[0], in_hours(:do, "Rinsing", 0, 8))
       :circular => {}
       :settled => rule(lee, :avoid)
@@ -509,8 +457,9 @@ test "whatever its status, a case has Take back exactly when it has a ruling" wi
     }
 
     expect first_case(lee).status == status
-    expect tab.count(css(take_back, text: "Take back")) == if status is :open { 0 } else { 1 }
-    if status is not :open { tab.click(css(take_back, text: "Take back")) }
+    expect tab.count(css(take_back_button, text: "Take back"))
+      == if status is :open { 0 } else { 1 }
+    if status is not :open { tab.click(css(take_back_button, text: "Take back")) }
     expect first_case(lee).last_ruling is none
   })
 }

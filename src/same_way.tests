@@ -7,33 +7,30 @@ import ./earlier_visits { add_visit, begin, is_held, play_at_desk, stretches }
 import ./instructions
 import ./main { play }
 import ./requests
-import ./rulings { case_between, publish_circle, rule, rule_between, signatures }
+import ./rulings
 import ./sheets { hours_before }
 import ./treatments
 import ./helpers/accounts { dentist, receptionist }
 import ./helpers/libraries {
   deep_cleaning, edit_note, in_hours, in_minutes, publish_rivals, rewrite, rinses, tooth_extraction,
 }
+import ./helpers/ruling {
+  all_cases, case_between, publish_circle, rinses_form, rule, rule_between, save_ruling, signatures,
+}
 
 with scenarios, test_tabs
 
 const box = "Rule the same way between visits"
-const rinses_form = "[aria-label='Salt-water rinses: Deep cleaning and Tooth extraction']"
 const review_rinses = "Review Salt-water rinses: Tooth extraction over Deep cleaning"
 
 fn tick(tab: BrowserTab, form: Str) { tab.click(css("{form} .same-way input")) }
-
-fn save(tab: BrowserTab, form: Str, winner: Str) {
-  tab.click(css("{form} [aria-label='{winner} wins']"))
-  tab.click(css("{form} button.primary"))
-}
 
 fn orders_in(tab: BrowserTab, form: Str) -> List<Text> { tab.texts(css("{form} .same-way li > *")) }
 
 fn protect_the_clot(tab: BrowserTab) {
   tick(tab, rinses_form)
   tab.type(css("{rinses_form} [name=reason]"), "Protect the clot.")
-  save(tab, rinses_form, tooth_extraction)
+  save_ruling(tab, rinses_form, tooth_extraction)
 }
 
 // Desks for Tooth extraction after Deep cleaning, for the reverse, and for both at one visit.
@@ -105,7 +102,7 @@ test "a ruling without the tick is for one visit, and can be saved again with it
   set_time_limit(120s)
   play_at_desk((_, lee) => {
     tab = lee.open_tab("/rulings")
-    save(tab, rinses_form, tooth_extraction)
+    save_ruling(tab, rinses_form, tooth_extraction)
     expect tab.is_visible("Your ruling is saved.")
     desks = open_desks(lee)
     expect desks.map(is_held) == [true, true, false] and desks[2].count(css(".paper")) == 1
@@ -114,7 +111,7 @@ test "a ruling without the tick is for one visit, and can be saved again with it
     tab.click(review_rinses)
     expect not tab.is_checked(box)
     tab.click(box)
-    save(tab, "dialog", tooth_extraction)
+    save_ruling(tab, "dialog", tooth_extraction)
     expect tab.is_visible("3 rulings are saved.")
     expect_clot_protected(desks)
   })
@@ -125,7 +122,7 @@ test "a \"do\" that wins with the tick wins in both orders, for just the dispute
   play_at_desk((desk, lee) => {
     (tab, form) = (lee.open_tab("/rulings"), "[aria-label^='Flossing:']")
     tick(tab, form)
-    save(tab, form, deep_cleaning)
+    save_ruling(tab, form, deep_cleaning)
     begin(desk, ["Temporary crown"])
     add_visit(desk, [deep_cleaning], "2027-02-28", "09:00")
     expect stretches(desk, "Flossing") == ["Right away: Do until Sun Mar 7, 9:00 AM"]
@@ -159,8 +156,7 @@ test "an edit reopens all three" {
     desks = open_desks(lee)
     saved = case_between(lee, deep_cleaning, tooth_extraction).to_do.instruction
     edit_note(lee, saved, "Use warm water.")
-    cases = lee.send(Server.rulings.list()) + lee.send(Server.rulings.between_visits())
-    expect cases.filter(it => it.status != :open).map(it => it.status)
+    expect all_cases(lee).filter(it => it.status != :open).map(it => it.status)
       == [:reopened, :reopened, :reopened]
     expect becomes_true(15s, () => desks.all(is_held))
   })
@@ -179,7 +175,7 @@ test "two drafts that disagree in only one order get two rulings" {
     tab = lee.open_tab("/rulings")
     expect orders_in(tab, ".case") == ["B, then A"]
     tab.click(box)
-    save(tab, ".case", "A")
+    save_ruling(tab, ".case", "A")
     expect tab.is_visible("2 rulings are saved.") and scenarios.stored_rows("rulings").size == 2
   })
 }
@@ -211,9 +207,9 @@ test "the form shows each ruling that a tick would replace, even a reopened one"
     tab.click(box)
     rewrite(dentist("max"), extraction_id, in_hours(:avoid, "Rinsing", 0, 36))
     expect becomes_true(5s, () => orders_in(tab, ".case")[2] == "Reopened by an edit. {kims}")
-    save(tab, ".case", "Extraction")
+    save_ruling(tab, ".case", "Extraction")
     expect signatures(lee) == ["none", "none", "do, kim, It has healed."]
-    save(tab, ".case", "Extraction")
+    save_ruling(tab, ".case", "Extraction")
     expect signatures(lee) == ["avoid, lee, ", "avoid, lee, ", "avoid, lee, "]
   })
 }
@@ -228,7 +224,7 @@ test "a colleague's new ruling between visits stops one press, but only with the
     if is_behind { tab.set_network(:offline) }
     rule_between(dentist("kim"), "Cleaning", "Extraction", :do)
     wait(1s)
-    save(tab, ".case", "Extraction")
+    save_ruling(tab, ".case", "Extraction")
     tab.set_network(:ok)
     wait(20s)
     if not is_ticked {
@@ -239,7 +235,7 @@ test "a colleague's new ruling between visits stops one press, but only with the
     expect signatures(lee) == ["none", "do, kim, ", "none"] and tab.is_checked(box)
     expect tab.count(css(".form-error")) == 1
       and orders_in(tab, ".case")[1].starts_with("kim ruled")
-    save(tab, ".case", "Extraction")
+    save_ruling(tab, ".case", "Extraction")
     expect signatures(lee) == ["avoid, lee, ", "avoid, lee, ", "avoid, lee, "]
   })
 }
@@ -250,10 +246,10 @@ test "a dentist's own ruling for a waiting patient doesn't stop their tick" {
     (extraction_id, cleaning_id) = publish_rivals(lee)
     receptionist().send(Server.requests.ask([extraction_id], [hours_before(5, [cleaning_id])]))
     tab = lee.open_tab("/rulings")
-    save(tab, "[aria-label='Rinsing: Cleaning, then Extraction']", "Extraction")
+    save_ruling(tab, "[aria-label='Rinsing: Cleaning, then Extraction']", "Extraction")
     wait(3s)
     tab.click(box)
-    save(tab, ".case", "Extraction")
+    save_ruling(tab, ".case", "Extraction")
     expect tab.is_visible("3 rulings are saved.")
   })
 }
@@ -265,20 +261,20 @@ test "a ruling that's saved again keeps its reason, until a dentist changes or c
   play_at_desk((_, lee) => {
     kims = dentist("kim").open_tab("/rulings")
     kims.type(css("{rinses_form} [name=reason]"), "Protect the clot.")
-    save(kims, rinses_form, tooth_extraction)
+    save_ruling(kims, rinses_form, tooth_extraction)
 
     tab = lee.open_tab("/rulings?show=settled")
     tab.click(review_rinses)
     expect tab.value("Reason") == "Protect the clot."
     tab.click(box)
-    save(tab, "dialog", tooth_extraction)
+    save_ruling(tab, "dialog", tooth_extraction)
     (kept, cleared) = ("avoid, lee, Protect the clot.", "avoid, lee, ")
     expect signatures(lee).filter(it => it != "none") == [kept, kept, kept]
 
     tab.click("Between visits")
     tab.click("Review Salt-water rinses: Tooth extraction, then Deep cleaning")
     tab.type("Reason", "")
-    save(tab, "dialog", tooth_extraction)
+    save_ruling(tab, "dialog", tooth_extraction)
     expect signatures(lee).filter(it => it != "none") == [kept, kept, cleared]
 
     saved = case_between(lee, deep_cleaning, tooth_extraction).to_do.instruction
@@ -331,7 +327,7 @@ test "the box follows its label and the keyboard, and a tick that's undone saves
     expect tab.is_checked(box)
     tab.press_in(box, "space")
     expect not tab.is_checked(box)
-    save(tab, ".case", "Extraction")
+    save_ruling(tab, ".case", "Extraction")
     expect signatures(lee) == ["avoid, lee, ", "none", "none"]
   })
 }
@@ -343,7 +339,7 @@ test "the box is unticked when a circle keeps its form on the screen" {
     (tab, form) = (lee.open_tab("/rulings"), "[aria-label='Rinsing: A and B']")
     tick(tab, form)
     if each(true, false) {
-      save(tab, form, "A")
+      save_ruling(tab, form, "A")
       expect tab.is_visible("3 rulings are saved.")
     } else {
       tab.click(css("{form} button", text: "Take back"))

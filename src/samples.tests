@@ -1,15 +1,8 @@
-import calls { Seen }
 import test_tabs { css }
-import server/scenarios { TestClient }
+import server/scenarios
 import ./main { play }
-import ./rulings
 import ./treatments
 import ./helpers/accounts { dentist, receptionist }
-
-pub fn extraction_question(client: TestClient) -> Seen<rulings.Question> {
-  cases = client.send(Server.rulings.list())
-  Seen.of(cases.filter(it => it.to_avoid.treatment == "Tooth extraction")[0].question)
-}
 
 test "the samples are loaded once, as drafts" with scenarios, test_tabs {
   play(() => {

@@ -3,10 +3,11 @@ import test_tabs { BrowserTab, TabStorageArea, css }
 import server/scenarios { TestClient, anonymous, becomes_true, wait }
 import ./main { play }
 import ./practice { Letterhead }
-import ./rulings { publish_circle, rule }
+import ./rulings
 import ./treatments
 import ./helpers/accounts { dentist, desk_in_new_york, receptionist }
 import ./helpers/libraries { as_seen, in_hours, publish, publish_rivals, rewrite }
+import ./helpers/ruling { publish_circle, rule }
 
 with scenarios
 

@@ -10,10 +10,11 @@ import ./instructions { Details }
 import ./main { play }
 import ./previews
 import ./requests
-import ./rulings { Case, rule_with_tick }
+import ./rulings { Case }
 import ./sheets
 import ./helpers/accounts { dentist }
 import ./helpers/libraries { in_minutes, instructions_of, publish }
+import ./helpers/ruling { all_cases, rule_with_tick }
 
 with scenarios
 
@@ -198,10 +199,6 @@ fn check_tick(client: TestClient, edit wins: List<Win>, case: Case, winner: Stan
   for i, it in after {
     expect (it.question != before[i].question) == ticked.has(win_for(it, winner))
   }
-}
-
-fn all_cases(client: TestClient) -> List<Case> {
-  client.send(Server.rulings.list()) + client.send(Server.rulings.between_visits())
 }
 
 test "sheets, requests and previews match the model, for drawn libraries, rulings and visits" (
