@@ -1,12 +1,13 @@
 import test_tabs { css, role }
-import server/scenarios { TestClient }
+import server/scenarios
 import ./instructions
 import ./main { play }
 import ./rulings
-import ./sheets { lines, pick_rivals, read }
 import ./treatments
 import ./helpers/accounts { dentist, receptionist }
-import ./helpers/libraries { in_hours, instructions_of, publish, publish_rivals }
+import ./helpers/desks { lines, pick_rivals }
+import ./helpers/libraries { activity_names, in_hours, instructions_of, publish, publish_rivals }
+import ./helpers/pages { read }
 import ./helpers/ruling { first_case, rule }
 
 with scenarios
@@ -54,10 +55,6 @@ test "a join that would make a treatment contradict itself changes nothing" {
 }
 
 // ## Spellings
-
-pub fn activity_names(client: TestClient) -> List<Text> {
-  client.send(Server.activities.list()).map(it => it.name)
-}
 
 test "a space or an invisible character doesn't hide a contradiction" with test_tabs {
   typed = each(

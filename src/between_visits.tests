@@ -4,9 +4,10 @@ import server/scenarios { becomes_true }
 import ./main { play }
 import ./requests
 import ./samples
-import ./sheets { hours_before, kept_on_device }
 import ./helpers/accounts { dentist, receptionist }
+import ./helpers/desks { hours_before }
 import ./helpers/libraries { in_hours, publish, publish_rivals, publish_samples, rewrite }
+import ./helpers/pages { kept_on_device }
 import ./helpers/ruling { case_between, gap_in, previews_in, rule, rule_between }
 
 with scenarios, test_tabs

@@ -1,71 +1,23 @@
 // A patient who is still recovering from an earlier visit, from the desk to the paper. It's 9:00 AM
 // on Monday, March 1, 2027.
 import test_tabs { BrowserTab, css }
-import server/scenarios { TestClient, becomes_true, wait }
+import server/scenarios { becomes_true, wait }
 import ../site/src/printer { Printer }
 import ./main { play }
-import ./printing { FakePrinter, asking_again }
-import ./printout { printout }
-import ./sheets { kept_on_device, read }
-import ./helpers/accounts { dentist, desk_in_new_york, receptionist }
+import ./helpers/accounts { dentist, desk_in_new_york }
+import ./helpers/desks {
+  FakePrinter, add_visit, asking_again, begin_patient, play_at_desk, printout, set_finish,
+  stretches,
+}
 import ./helpers/libraries { publish_samples, rinses, set_published }
+import ./helpers/pages { kept_on_device, read }
 import ./helpers/ruling { rule_between }
 
 with scenarios, test_tabs, Printer = FakePrinter {}
 
-// Gives the scene a desk and a dentist, with the samples published and no rulings.
-pub fn play_at_desk(scene: fn(BrowserTab, TestClient)) {
-  play(() => {
-    lee = dentist()
-    publish_samples(lee)
-    scene(receptionist().open_tab("/"), lee)
-  })
-}
-
-pub fn set_finish(tab: BrowserTab, number: Int, date: Str, time: Str) {
-  tab.type("Date of earlier visit {number}", date)
-  tab.type("Time of earlier visit {number}", time)
-}
-
-pub fn add_visit(tab: BrowserTab, treatments: [Str], date: Str, time: Str) {
-  tab.click("Add an earlier visit")
-  number = tab.count(css(".visit"))
-  for name in treatments { tab.click("{name} at earlier visit {number}") }
-
-  set_finish(tab, number, date, time)
-}
-
-// Begins a patient whose visit finished at 9:00 AM today.
-pub fn begin(tab: BrowserTab, treatments: [Str]) {
-  tab.click("Next patient")
-  for name in treatments { tab.click(name) }
-
-  tab.type("Time", "09:00")
-}
-
-// Each stretch of an activity on the sheet, as in "Right away: Do Flossing until …".
-pub fn stretches(tab: BrowserTab, activity: Str) -> List<Text> {
-  var found = List<Text>(), step = ""
-  for line in read(tab, ".step h3 small, .rule") {
-    if line == "Right away" or line.starts_with("After ") {
-      step = line
-    } else if line.contains(activity) {
-      found.push("{step}: {line.replace(" {activity}", "")}")
-    }
-  }
-
-  found
-}
-
-pub fn is_held(tab: BrowserTab) -> Bool {
-  tab.is_visible("This sheet needs the dentist first")
-    and tab.count(css(".paper")) == 0
-    and tab.is_disabled("Print sheet")
-}
-
 test "one sheet has what's left of an earlier visit, and one press prints it" {
   play_at_desk((tab, _) => {
-    begin(tab, ["White filling"])
+    begin_patient(tab, ["White filling"])
     add_visit(tab, ["Dental implant"], "2027-02-26", "14:30")
     expect read(tab, ".masthead > div p") == [
       "White filling",
@@ -105,7 +57,7 @@ test "one sheet has what's left of an earlier visit, and one press prints it" {
 
 test "the heading has three earlier visits oldest first, and a fourth can't be added" {
   play_at_desk((tab, _) => {
-    begin(tab, ["White filling"])
+    begin_patient(tab, ["White filling"])
     add_visit(tab, ["Root canal"], "2027-02-28", "16:00")
     add_visit(tab, ["Temporary crown", "Root canal"], "2027-02-20", "08:15")
     add_visit(tab, ["White filling"], "2027-03-01", "08:59")
@@ -136,7 +88,7 @@ fn why_not(tab: BrowserTab) -> Text {
 test "there's no sheet until every visit has a treatment and its own minute, and the desk says why" {
   set_time_limit(120s)
   play_at_desk((tab, lee) => {
-    begin(tab, ["White filling"])
+    begin_patient(tab, ["White filling"])
     tab.click("Add an earlier visit")
     expect tab.value("Date of earlier visit 1") == "" and tab.value("Time of earlier visit 1") == ""
     expect why_not(tab) == "Pick the treatments of earlier visit 1, or remove it."
@@ -174,7 +126,7 @@ test "there's no sheet until every visit has a treatment and its own minute, and
 
 test "a visit whose aftercare has ended is named on the desk, and leaves no trace on the paper" {
   play_at_desk((tab, _) => {
-    begin(tab, ["Tooth extraction"])
+    begin_patient(tab, ["Tooth extraction"])
     tab.click("Print sheet")
     alone = printout(tab)
     add_visit(tab, ["Tooth extraction"], "2027-02-22", "09:00")
@@ -194,7 +146,7 @@ test "a gap is elapsed time when the clocks go forward between the visits" {
   play(() => {
     publish_samples(dentist())
     tab = desk_in_new_york()
-    begin(tab, ["White filling"])
+    begin_patient(tab, ["White filling"])
     tab.type("Date", "2027-03-14")
     add_visit(tab, ["Tooth extraction"], "2027-03-13", "09:00")
     expect stretches(tab, rinses) == [
@@ -211,7 +163,7 @@ type Change = none_at_all | time | treatment | removed | added | ended_visit
 test "a press doesn't print once any visit has changed, even one that's off the paper" {
   set_time_limit(120s)
   play_at_desk((tab, _) => {
-    begin(tab, ["White filling"])
+    begin_patient(tab, ["White filling"])
     add_visit(tab, ["Root canal"], "2027-02-28", "09:00")
     add_visit(tab, ["Root canal"], "2026-02-28", "09:00")
     tab.set_network(:late_reply(1500ms), only: asking_again)
@@ -234,7 +186,7 @@ test "a press doesn't print once any visit has changed, even one that's off the 
 
 test "a desk that's out of touch keeps its earlier visits, and catches up with their sheet" {
   play_at_desk((tab, lee) => {
-    begin(tab, ["Tooth extraction"])
+    begin_patient(tab, ["Tooth extraction"])
     add_visit(tab, ["Deep cleaning"], "2027-02-28", "09:00")
     tab.set_network(:offline)
     rule_between(lee, "Deep cleaning", "Tooth extraction", :avoid)
@@ -247,7 +199,7 @@ test "a desk that's out of touch keeps its earlier visits, and catches up with t
 test "a sheet saves no time or gap, on the server or on the device" {
   play_at_desk((tab, _) => {
     (rows, since) = (scenarios.stored_rows(), scenarios.checkpoint())
-    begin(tab, ["White filling"])
+    begin_patient(tab, ["White filling"])
     add_visit(tab, ["Temporary crown"], "2027-02-20", "14:37")
     tab.click("Print sheet")
     tab.hide()

@@ -1,27 +1,13 @@
 // A finishing time that may be the last patient's, or a slip of the hand.
 import test_tabs { BrowserTab }
 import time
-import server/scenarios { TestClient, wait }
+import server/scenarios { wait }
 import ../site/src/printer { Printer }
-import ./main { play }
-import ./printing { FakePrinter, asking_again }
-import ./printout { printout }
-import ./sheets { read }
-import ./helpers/accounts { dentist, receptionist }
-import ./helpers/libraries { publish_samples, set_published }
+import ./helpers/desks { FakePrinter, asking_again, play_at_desk, printout }
+import ./helpers/libraries { set_published }
+import ./helpers/pages { read }
 
 with scenarios, test_tabs, Printer = FakePrinter {}
-
-// Gives the scene a desk on which a sample was picked at 9:00 AM, and a dentist.
-fn play_having_picked(treatment: Str, scene: fn(BrowserTab, TestClient)) {
-  play(() => {
-    lee = dentist()
-    publish_samples(lee)
-    tab = receptionist().open_tab("/")
-    tab.click(treatment)
-    scene(tab, lee)
-  })
-}
 
 fn warnings(tab: BrowserTab) -> List<Text> { read(tab, "[aria-label='Finished at'] .warning") }
 fn questions(tab: BrowserTab) -> List<Text> { read(tab, "dialog h2") }
@@ -35,7 +21,7 @@ fn leave_for(tab: BrowserTab, duration: Duration) {
 
 test "a patient doesn't get the last patient's time because Next patient was forgotten" {
   set_time_limit(120s)
-  play_having_picked("White filling", (tab, _) => {
+  play_at_desk(picked: ["White filling"], (tab, _) => {
     leave_for(tab, 1h)
     expect warnings(tab).is_empty()
     wait(65s)
@@ -62,7 +48,7 @@ test "a patient doesn't get the last patient's time because Next patient was for
 
 test "a time is doubtful from 61 minutes either side of the clock" {
   set_time_limit(120s)
-  play_having_picked("Root canal", (tab, _) => {
+  play_at_desk(picked: ["Root canal"], (tab, _) => {
     (typed, off) = each(
       ("08:00", ""),
       ("10:00", ""),
@@ -81,7 +67,7 @@ test "a time is doubtful from 61 minutes either side of the clock" {
 
 test "a yes prints the doubtful time once, and only if the server then agrees" {
   set_time_limit(120s)
-  play_having_picked("Root canal", (tab, lee) => {
+  play_at_desk(picked: ["Root canal"], (tab, lee) => {
     tab.type("Time", "07:00")
     tab.click("Print sheet")
     tab.click("Yes, print")
@@ -101,7 +87,7 @@ test "a yes prints the doubtful time once, and only if the server then agrees" {
 }
 
 test "the server is asked after the yes" {
-  play_having_picked("Root canal", (tab, _) => {
+  play_at_desk(picked: ["Root canal"], (tab, _) => {
     tab.type("Time", "07:00")
     tab.click("Print sheet")
     wait(3s)
@@ -141,7 +127,7 @@ test "a sheet is printed exactly when its time is within an hour at the press, o
   attempts: [Attempt; 4],
 ) {
   set_time_limit(120s)
-  play_having_picked("Root canal", (tab, _) => {
+  play_at_desk(picked: ["Root canal"], (tab, _) => {
     var entered = clock_minute(), expected = 0
     for it in attempts {
       if not it.keeps_time {

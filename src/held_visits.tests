@@ -1,13 +1,15 @@
 // Sheets that earlier visits hold, from the desk to the dentist and back. It's 9:00 AM on Monday,
 // March 1, 2027.
-import test_tabs { BrowserTab, css }
+import test_tabs { css }
 import server/scenarios { becomes_true, wait }
 import ../share/advice { Stance }
-import ./earlier_visits { add_visit, begin, is_held, play_at_desk, set_finish, stretches }
 import ./main { play }
-import ./sheets { read }
 import ./helpers/accounts { dentist, receptionist }
+import ./helpers/desks {
+  add_visit, begin_patient, gets_sheet, is_held, play_at_desk, set_finish, stretches,
+}
 import ./helpers/libraries { deep_cleaning, edit_note, in_hours, publish, rinses, tooth_extraction }
+import ./helpers/pages { read }
 import ./helpers/ruling {
   all_cases, case_between, gap_in, previews_in, rule_between, rule_within, save_ruling,
 }
@@ -16,12 +18,10 @@ with scenarios, test_tabs
 
 const ask = "Tell the dentist a patient is waiting"
 
-fn gets_sheet(tab: BrowserTab) -> Bool { becomes_true(15s, () => tab.count(css(".paper")) == 1) }
-
 test "two visits need no ruling until they dispute a minute, and then one for one visit is no help" {
   set_time_limit(120s)
   play_at_desk((tab, lee) => {
-    begin(tab, [deep_cleaning])
+    begin_patient(tab, [deep_cleaning])
     add_visit(tab, [tooth_extraction], "2027-02-28", "09:00")
     expect stretches(tab, rinses) == ["Right away: Do until Sun Mar 7, 9:00 AM"]
     expect stretches(tab, "Hard exercise") == ["Right away: Avoid until Tue Mar 2, 9:00 AM"]
@@ -45,7 +45,7 @@ test "reception asks about two visits, the dentist rules, and reception comes ba
   set_time_limit(120s)
   play_at_desk((desk, lee) => {
     surgery = lee.open_tab("/treatments")
-    begin(desk, [tooth_extraction])
+    begin_patient(desk, [tooth_extraction])
     add_visit(desk, [deep_cleaning], "2027-02-28", "09:00")
     expect is_held(desk) and surgery.texts(css("nav .badge")) == ["3"]
     desk.click(ask)
@@ -54,7 +54,7 @@ test "reception asks about two visits, the dentist rules, and reception comes ba
     // Another gap is another patient.
     set_finish(desk, 1, "2027-02-28", "09:01")
     expect desk.is_visible(ask)
-    begin(desk, ["Root canal"])
+    begin_patient(desk, ["Root canal"])
     for hour in ["07:00", "08:00"] { add_visit(desk, ["White filling"], "2027-03-01", hour) }
 
     title = "Tooth extraction, after Deep cleaning (24 hours earlier)"
@@ -94,7 +94,7 @@ test "reception asks about two visits, the dentist rules, and reception comes ba
 
 test "going back to a request for one visit removes the desk's earlier visits" {
   play_at_desk((tab, _) => {
-    begin(tab, [deep_cleaning, tooth_extraction])
+    begin_patient(tab, [deep_cleaning, tooth_extraction])
     tab.click(ask)
     add_visit(tab, ["Root canal"], "2027-02-28", "09:00")
     expect tab.is_visible(ask)
@@ -108,10 +108,10 @@ test "two treatments have three rulings, each for its own sheets, and an edit re
   play_at_desk((saturday, lee) => {
     rule_between(lee, deep_cleaning, tooth_extraction, :avoid)
     (together, reversed) = (lee.open_tab("/"), lee.open_tab("/"))
-    begin(saturday, [tooth_extraction])
+    begin_patient(saturday, [tooth_extraction])
     add_visit(saturday, [deep_cleaning], "2027-02-27", "09:00")
-    begin(together, [deep_cleaning, tooth_extraction])
-    begin(reversed, [deep_cleaning])
+    begin_patient(together, [deep_cleaning, tooth_extraction])
+    begin_patient(reversed, [deep_cleaning])
     add_visit(reversed, [tooth_extraction], "2027-02-28", "11:01")
     expect gets_sheet(saturday) and is_held(together) and is_held(reversed)
 
@@ -129,7 +129,7 @@ test "two treatments have three rulings, each for its own sheets, and an edit re
 
 test "one treatment at two visits needs a ruling between visits" {
   play_at_desk((tab, lee) => {
-    begin(tab, [tooth_extraction])
+    begin_patient(tab, [tooth_extraction])
     add_visit(tab, [tooth_extraction], "2027-02-25", "09:00")
     expect is_held(tab)
       and read(tab, ".held li small") == [
@@ -146,7 +146,7 @@ test "one treatment at two visits needs a ruling between visits" {
 
 test "an earlier visit's own contradiction holds the sheet until its hours are over" {
   play_at_desk((tab, lee) => {
-    begin(tab, ["Root canal"])
+    begin_patient(tab, ["Root canal"])
     add_visit(tab, [deep_cleaning, "Temporary crown"], "2027-02-27", "09:00")
     expect stretches(tab, "Flossing") == ["Right away: Do until Sat Mar 6, 9:00 AM"]
     set_finish(tab, 1, "2027-02-27", "10:00")
@@ -178,7 +178,7 @@ test "a circle of both kinds of ruling holds the sheet, and is shown once recept
     rule_between(lee, "B", "C", :avoid)
     rule_between(lee, "A", "D", :avoid)
     (desk, surgery) = (receptionist().open_tab("/"), lee.open_tab("/rulings"))
-    begin(desk, ["C", "D"])
+    begin_patient(desk, ["C", "D"])
     add_visit(desk, ["A", "B"], "2027-02-28", "09:00")
     expect is_held(desk) and desk.count(css(".held li")) == 4
     expect surgery.is_visible("To settle (2)") and surgery.is_visible("Settled (2)")

@@ -4,16 +4,17 @@ import calls { Edit }
 import test_tabs { BrowserTab, css, role }
 import server/scenarios { TestClient, wait }
 import ../site/src/printer { Printer }
-import ./earlier_visits { add_visit, begin, play_at_desk, set_finish }
 import ./instructions { Details }
 import ./main { play }
-import ./printing { FakePrinter }
-import ./printout { printout }
-import ./sheets { pick_rivals, read }
 import ./helpers/accounts { dentist }
+import ./helpers/desks {
+  FakePrinter, add_visit, begin_patient, caution, notice_about, pick_rivals, play_at_desk, printout,
+  set_finish,
+}
 import ./helpers/libraries {
   edit_note, id_of, in_hours, instructions_of, publish, publish_rivals, rewrite,
 }
+import ./helpers/pages { read, shows }
 import ./helpers/ruling { rule }
 
 with scenarios, test_tabs, Printer = FakePrinter {}
@@ -21,9 +22,6 @@ with scenarios, test_tabs, Printer = FakePrinter {}
 fn add_to(client: TestClient, treatment: Str, details: Details) {
   _ = client.send(Server.instructions.add(id_of(client, treatment), details))
 }
-
-// Unlike `texts` and `screen`, this tells a line break from a space.
-fn shows(tab: BrowserTab, text: Str) -> Bool { tab.count(css("body"), showing: text) == 1 }
 
 test "a dose on one line isn't run into the next, on the desk, the paper or a dentist's screens" {
   set_time_limit(120s)
@@ -37,7 +35,7 @@ test "a dose on one line isn't run into the next, on the desk, the paper or a de
     tab.click("Add")
     expect shows(tab, note)
 
-    begin(desk, ["White filling"])
+    begin_patient(desk, ["White filling"])
     expect shows(desk, note) and not shows(desk, caution)
     desk.click("Print sheet")
     desk.set_printing(true)
@@ -108,7 +106,7 @@ test "several notes are a list, with a gap between them, and a long word stays o
     add_to(lee, "White filling", in_hours(:avoid, "Toffee", 0, 2, note: "It sticks.\nIt pulls."))
     add_to(lee, "Root canal", in_hours(:avoid, "Toffee", 0, 2, note: "W".repeat(300)))
     wait(3s)
-    begin(desk, ["White filling", "Root canal"])
+    begin_patient(desk, ["White filling", "Root canal"])
     desk.resize(320, 800)
     [first, second] =
       desk.bounding_boxes(css(".entry:has(:nth-child(2).note) li"))[..2] else panic("there are two")
@@ -118,12 +116,6 @@ test "several notes are a list, with a gap between them, and a long word stays o
 }
 
 // ## Separate notes
-
-pub const caution = "These are separate notes. If they disagree, ask your dentist which to follow."
-
-pub fn notice_about(activity: Str) -> Text {
-  "{activity} has different notes for the same time. Check them with the dentist."
-}
 
 const low_dose = "Take 400 mg every 6 hours."
 const high_dose = "Take 600 mg every 8 hours."
@@ -141,7 +133,7 @@ fn notices(tab: BrowserTab) -> List<Text> { read(tab, ".desk .alert") }
 test "two doses end with the caution, and one press prints it without the desk's notice" {
   play_at_desk((desk, lee) => {
     add_two_doses(lee)
-    begin(desk, ["White filling", "Root canal"])
+    begin_patient(desk, ["White filling", "Root canal"])
     expect to_do(desk) == ["Do Ibuprofen until Wed Mar 3, 9:00 AM", low_dose, high_dose, caution]
     expect notices(desk) == [notice_about("Ibuprofen")]
     expect desk.bounding_box(css(".desk .alert")).y < desk.bounding_box(css(".paper")).y
@@ -157,7 +149,7 @@ test "two doses end with the caution, and one press prints it without the desk's
 test "the caution and the notice go when the two notes are made the same, or one is emptied" {
   play_at_desk((desk, lee) => {
     add_two_doses(lee)
-    begin(desk, ["White filling", "Root canal"])
+    begin_patient(desk, ["White filling", "Root canal"])
     saved = instructions_of(lee, id_of(lee, "Root canal")).filter(it => it.note == high_dose)[0]
     edit_note(lee, saved, each(low_dose, ""))
     wait(3s)
@@ -169,7 +161,7 @@ test "the caution and the notice go when the two notes are made the same, or one
 test "an earlier visit's dose brings the caution for as long as it has a minute left" {
   play_at_desk((desk, lee) => {
     add_two_doses(lee)
-    begin(desk, ["White filling"])
+    begin_patient(desk, ["White filling"])
     add_visit(desk, ["Root canal"], "2027-02-28", "09:00")
     rule_line = "Do Ibuprofen until Wed Mar 3, 9:00 AM"
     expect to_do(desk) == [rule_line, low_dose, "Until Tue Mar 2, 9:00 AM: {high_dose}", caution]
@@ -187,7 +179,7 @@ test "doses that follow each other only get the caution when two visits make the
       in_hours(:do, "Ibuprofen", 0, 24, note: "Take 600 mg."),
       in_hours(:do, "Ibuprofen", 24, 72, note: "Take 400 mg."),
     ])
-    begin(desk, ["Surgery"])
+    begin_patient(desk, ["Surgery"])
     expect to_do(desk).size == 3 and not shows(desk, caution) and notices(desk).is_empty()
     add_visit(desk, ["Surgery"], "2027-02-28", "09:00")
     expect to_do(desk) == [
@@ -202,7 +194,7 @@ test "doses that follow each other only get the caution when two visits make the
 test "a restriction has both of its notes, and no caution" {
   play_at_desk((desk, lee) => {
     _ = publish(lee, "Whitening", [in_hours(:avoid, "Smoking", 0, 24, note: "It stains.")])
-    begin(desk, ["Tooth extraction", "Whitening"])
+    begin_patient(desk, ["Tooth extraction", "Whitening"])
     expect read(desk, ".several li")
       == ["It slows healing.", "Until Tue Mar 2, 9:00 AM: It stains."]
     expect not shows(desk, caution) and notices(desk).is_empty()
@@ -220,7 +212,7 @@ test "the desk names each activity once, however many entries, notes and spellin
       ])
     }
 
-    begin(desk, ["A", "B", "C"])
+    begin_patient(desk, ["A", "B", "C"])
     expect to_do(desk).count(it => it == caution) == 3
     expect notices(desk) == [notice_about("Ice pack"), notice_about("Gauze")]
   })

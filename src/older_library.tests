@@ -9,17 +9,16 @@ import server/scenarios
 import server/store
 import ../share/advice { Instruction, Stance }
 import ../share/spans { hours }
-import ./activities { activity_names }
+import ./activities
 import ./contradictions { Status }
-import ./earlier_visits { add_visit, begin }
 import ./instructions
 import ./main { play_after }
 import ./requests
 import ./rulings
-import ./sheets { hours_before, lines }
 import ./state { Treatment }
 import ./helpers/accounts { dentist }
-import ./helpers/libraries { in_hours, instructions_of, publish, rewrite }
+import ./helpers/desks { add_visit, begin_patient, hours_before, lines }
+import ./helpers/libraries { activity_names, in_hours, instructions_of, publish, rewrite }
 import ./helpers/ruling { first_case, rule, rule_between, rule_with_tick }
 
 with scenarios
@@ -226,7 +225,7 @@ test "a treatment that contradicts itself holds a later visit's sheet until all 
       == some(["Avoid Eating 0-2"])
 
     desk = lee.open_tab("/")
-    begin(desk, ["Filling"])
+    begin_patient(desk, ["Filling"])
     add_visit(desk, ["Extraction"], "2027-02-28", "08:00")
     expect desk.texts(css(".held li small")) == ["Extraction contradicts itself."]
     desk.click("Tell the dentist a patient is waiting")

@@ -3,8 +3,7 @@ import test_server
 import test_tabs { BrowserTab, css }
 import server/scenarios { becomes_true, wait }
 import ../site/src/printer { Printer }
-import ./printing { FakePrinter, asking_again }
-import ./printout { play_with_samples }
+import ./helpers/desks { FakePrinter, asking_again, play_with_sheet }
 import ./helpers/libraries { deep_cleaning, tooth_extraction }
 import ./helpers/ruling { case_within, rule_within, take_back }
 
@@ -14,7 +13,7 @@ const notice = "This desk is out of touch with the server"
 
 test "a desk that's out of touch has a notice and no sheet, and catches up by itself" {
   set_time_limit(120s)
-  play_with_samples((tab, lee) => {
+  play_with_sheet((tab, lee) => {
     (sheet, is_taken_back) = (tab.texts(css(".paper")), each(true, false))
     tab.set_network(:offline)
     if is_taken_back {
@@ -60,7 +59,7 @@ fn react(tab: BrowserTab, reaction: Reaction) {
 
 test "from the first sign of an outage, a desk shows no sheet until it has the right one" {
   set_time_limit(5m)
-  play_with_samples((tab, lee) => {
+  play_with_sheet((tab, lee) => {
     (outage, reaction) = (each(Outage.all), each(Reaction.all))
     old_sheet = tab.texts(css(".paper"))
     for screen in ["Treatments", "Front desk"] { tab.click(css("nav a", text: screen)) }
@@ -98,7 +97,7 @@ test "from the first sign of an outage, a desk shows no sheet until it has the r
 
 test "a press that gets no answer is a sign of an outage, and so is the next outage" {
   set_time_limit(120s)
-  play_with_samples((tab, _) => {
+  play_with_sheet((tab, _) => {
     tab.set_network(:lost_request(test_server.every_time), only: asking_again)
     tab.click("Print sheet")
     expect becomes_true(10s, () => tab.is_visible("Dismiss"))

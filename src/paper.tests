@@ -4,13 +4,14 @@ import test_tabs { css }
 import time
 import server/scenarios
 import ../share/advice { Stance }
-import ./earlier_visits { add_visit, begin, play_at_desk }
 import ./main { play }
-import ./notes { caution, notice_about }
 import ./rulings
-import ./sheets { pick_rivals, read }
 import ./helpers/accounts { dentist, desk_in_new_york }
+import ./helpers/desks {
+  add_visit, begin_patient, caution, notice_about, pick_rivals, play_at_desk,
+}
 import ./helpers/libraries { in_hours, publish }
+import ./helpers/pages { read }
 import ./helpers/ruling { rule_between }
 
 with scenarios, test_tabs
@@ -146,7 +147,7 @@ test "on a phone, no date is split between lines, and the page doesn't scroll si
   set_time_limit(120s)
   play_at_desk((tab, lee) => {
     rule_between(lee, "Deep cleaning", "Tooth extraction", :avoid)
-    begin(tab, ["Tooth extraction"])
+    begin_patient(tab, ["Tooth extraction"])
     add_visit(tab, ["Deep cleaning"], "2027-02-28", "09:00")
 
     // The boxes that are measured have every date on the sheet, with its weekday.

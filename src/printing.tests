@@ -6,24 +6,16 @@ import ../site/src/printer { Printer }
 import ./main { play }
 import ./people
 import ./practice { Letterhead }
-import ./sheets { pick_rivals }
 import ./treatments
 import ./helpers/accounts { dentist, receptionist, signed_in }
+import ./helpers/desks { FakePrinter, asking_again, pick_rivals }
 import ./helpers/libraries { as_seen, in_hours, publish_rivals, rewrite }
 import ./helpers/ruling { rule }
 
 with scenarios, test_tabs, Printer = FakePrinter {}
 
-pub data FakePrinter {}
-
-pub FakePrinter is Printer {
-  fn print(self) {}
-}
-
-pub const asking_again = "POST /_calls/sheets/make"
-
-// Gives the scene a desk that shows a sheet, a dentist, and Extraction's id.
-fn play_at_desk(scene: fn(BrowserTab, TestClient, Str)) {
+// Gives the scene a desk that shows the rivals' sheet, a dentist, and Extraction's id.
+fn play_with_rivals(scene: fn(BrowserTab, TestClient, Str)) {
   play(() => {
     lee = dentist()
     (extraction, _) = publish_rivals(lee)
@@ -33,7 +25,7 @@ fn play_at_desk(scene: fn(BrowserTab, TestClient, Str)) {
 }
 
 test "each press prints once, and only when the server has answered" {
-  play_at_desk((tab, _, _) => {
+  play_with_rivals((tab, _, _) => {
     expect Printer.print never called
     tab.click("Print sheet")
     expect Printer.print.calls.size == 1 and tab.count(css(".paper")) == 1
@@ -48,7 +40,7 @@ test "each press prints once, and only when the server has answered" {
 
 test "it doesn't print while the server can't be reached, nor by itself afterward" {
   set_time_limit(120s)
-  play_at_desk((tab, _, _) => {
+  play_with_rivals((tab, _, _) => {
     is_server_down = each(true, false)
     if is_server_down { scenarios.kill() } else { tab.set_network(:offline) }
     tab.click("Print sheet")
@@ -67,7 +59,7 @@ type Change = reopened | overturned | withdrawn
 
 test "it doesn't print a sheet that changes on the way to the server, or on the way back" {
   set_time_limit(120s)
-  play_at_desk((tab, lee, extraction) => {
+  play_with_rivals((tab, lee, extraction) => {
     tab.set_network(each(:late_request(1500ms), :late_reply(1500ms)), only: asking_again)
     tab.click("Print sheet")
     match each(Change.reopened, :overturned, :withdrawn) {
@@ -82,7 +74,7 @@ test "it doesn't print a sheet that changes on the way to the server, or on the 
 }
 
 test "it doesn't print a sheet that has left the screen while the server was asked" {
-  play_at_desk((tab, _, _) => {
+  play_with_rivals((tab, _, _) => {
     tab.set_network(:late_reply(1500ms), only: asking_again)
     tab.click("Print sheet")
     control = each("Next patient", "Cleaning", "Time")
@@ -93,7 +85,7 @@ test "it doesn't print a sheet that has left the screen while the server was ask
 }
 
 test "it doesn't print another screen" {
-  play_at_desk((tab, _, _) => {
+  play_with_rivals((tab, _, _) => {
     tab.set_network(:late_reply(1500ms), only: asking_again)
     tab.click("Print sheet")
     tab.click(css("nav a", text: "Treatments"))
@@ -103,7 +95,7 @@ test "it doesn't print another screen" {
 }
 
 test "it doesn't print with a finishing time that's still being typed" {
-  play_at_desk((tab, _, _) => {
+  play_with_rivals((tab, _, _) => {
     tab.set_network(:late_reply(1500ms), only: asking_again)
     tab.click("Print sheet")
     tab.type("Time", "01:00")
@@ -156,7 +148,7 @@ fn paper_in_sight(tab: BrowserTab) -> List<Text> {
 // Interrupts a press of Print sheet, and watches the screen for as long as nothing has been
 // printed.
 fn check_printing(interruptions: [Interruption]) {
-  play_at_desk((tab, _, _) => {
+  play_with_rivals((tab, _, _) => {
     (admin, pressed_for) = (signed_in("admin"), paper_in_sight(tab))
     tab.set_network(:late_reply(1900ms), only: asking_again)
     tab.click("Print sheet")

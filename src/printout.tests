@@ -2,40 +2,17 @@
 import test_tabs { BrowserTab, css }
 import server/scenarios { TestClient, becomes_true, wait }
 import ../site/src/printer { Printer }
-import ./main { play }
 import ./people
-import ./printing { FakePrinter, asking_again }
-import ./helpers/accounts { dentist, receptionist }
-import ./helpers/libraries { deep_cleaning, publish_samples, tooth_extraction }
+import ./helpers/desks { FakePrinter, asking_again, play_with_sheet, printout }
+import ./helpers/libraries { deep_cleaning, tooth_extraction }
 import ./helpers/ruling { case_within, rule_within, take_back }
 
 with scenarios, test_tabs, Printer = FakePrinter {}
 
 const one_line = "Use the Print sheet button to print a sheet."
 
-// Opens a print dialog and closes it, and returns all that was laid out meanwhile.
-pub fn printout(tab: BrowserTab) -> Text {
-  tab.set_printing(true)
-  laid_out = tab.screen().lines()[1..].join("\n")
-  tab.set_printing(false)
-  laid_out.replace("\u{202f}", " ")
-}
-
-// Gives the scene a desk that shows Deep cleaning with Tooth extraction, and a dentist.
-pub fn play_with_samples(scene: fn(BrowserTab, TestClient)) {
-  play(() => {
-    lee = dentist()
-    publish_samples(lee)
-    rule_within(lee, deep_cleaning, tooth_extraction, :avoid)
-    tab = receptionist().open_tab("/")
-    tab.click("Deep cleaning")
-    tab.click("Tooth extraction")
-    scene(tab, lee)
-  })
-}
-
 test "the browser's own Print gives one line, before and after Print sheet's dialog" {
-  play_with_samples((tab, _) => {
+  play_with_sheet((tab, _) => {
     expect printout(tab) == one_line and not tab.is_visible(one_line)
     tab.click("Print sheet")
     sheet = printout(tab)
@@ -46,7 +23,7 @@ test "the browser's own Print gives one line, before and after Print sheet's dia
 }
 
 test "a desk that's out of touch doesn't print a sheet whose ruling has been taken back" {
-  play_with_samples((tab, lee) => {
+  play_with_sheet((tab, lee) => {
     tab.set_network(:offline)
     take_back(lee, case_within(lee, deep_cleaning, tooth_extraction))
     expect printout(tab) == one_line
@@ -136,14 +113,14 @@ fn arrange(tab: BrowserTab, lee: TestClient, situation: Situation) {
 
 test "whatever is on the desk, the paper has just the one line unless a press is owed a dialog" {
   set_time_limit(5m)
-  play_with_samples((tab, lee) => {
+  play_with_sheet((tab, lee) => {
     arrange(tab, lee, each(Situation.all))
     expect printout(tab) == one_line
   })
 }
 
 test "a sheet stays in its print dialog for as long as that's open" {
-  play_with_samples((tab, _) => {
+  play_with_sheet((tab, _) => {
     tab.click("Print sheet")
     tab.set_printing(true)
     wait(1m)
@@ -152,7 +129,7 @@ test "a sheet stays in its print dialog for as long as that's open" {
 }
 
 test "once the session has ended, the paper has the form to sign in, and no sheet" {
-  play_with_samples((tab, lee) => {
+  play_with_sheet((tab, lee) => {
     ann = lee.send(Server.people.list()).filter(it => it.name == "ann")[0]
     lee.send(Server.people.set_disabled(ann.id, true))
     expect becomes_true(30s, () => tab.is_visible("Your session has ended."))
@@ -162,7 +139,7 @@ test "once the session has ended, the paper has the form to sign in, and no shee
 }
 
 test "the browser's own Print still prints other screens" {
-  play_with_samples((tab, _) => {
+  play_with_sheet((tab, _) => {
     tab.click(css("nav a", text: "Treatments"))
     expect printout(tab).contains("Root canal") and not printout(tab).contains(one_line)
   })

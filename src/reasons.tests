@@ -5,9 +5,10 @@ import server/scenarios { TestClient, wait }
 import ./main { play }
 import ./requests
 import ./rulings { Case }
-import ./sheets { hours_before, kept_on_device }
 import ./helpers/accounts { dentist }
+import ./helpers/desks { hours_before }
 import ./helpers/libraries { in_hours, publish_rivals, rewrite }
+import ./helpers/pages { kept_on_device }
 import ./helpers/ruling { case_between, first_case, publish_circle, rule, take_back }
 
 with scenarios, test_tabs

@@ -4,9 +4,9 @@ import test_tabs { css }
 import server/scenarios { TestClient, wait }
 import ./main { play }
 import ./rulings
-import ./sheets { hours_before, pick_rivals }
 import ./treatments
 import ./helpers/accounts { dentist, receptionist }
+import ./helpers/desks { hours_before, pick_rivals }
 import ./helpers/libraries { as_seen, in_hours, publish, publish_rivals, rewrite }
 import ./helpers/ruling { case_between, rule, rule_between }
 

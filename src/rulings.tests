@@ -4,9 +4,9 @@ import server/scenarios { becomes_true, kill, start }
 import ../share/visits { Order }
 import ./instructions
 import ./main { play }
-import ./sheets { hours_before, lines }
 import ./treatments
 import ./helpers/accounts { dentist, receptionist }
+import ./helpers/desks { hours_before, lines }
 import ./helpers/libraries { as_seen, in_hours, instructions_of, publish, publish_rivals, rewrite }
 import ./helpers/ruling {
   all_cases, case_between, first_case, publish_circle, rule, rule_between, rule_with_tick,

@@ -3,14 +3,13 @@ import calls { Seen }
 import test_tabs { BrowserTab, css }
 import server/scenarios { TestClient, becomes_true, wait }
 import ../share/advice { Stance }
-import ./earlier_visits { add_visit, begin, is_held, play_at_desk, stretches }
 import ./instructions
 import ./main { play }
 import ./requests
 import ./rulings
-import ./sheets { hours_before }
 import ./treatments
 import ./helpers/accounts { dentist, receptionist }
+import ./helpers/desks { add_visit, begin_patient, hours_before, is_held, play_at_desk, stretches }
 import ./helpers/libraries {
   deep_cleaning, edit_note, in_hours, in_minutes, publish_rivals, rewrite, rinses, tooth_extraction,
 }
@@ -36,11 +35,11 @@ fn protect_the_clot(tab: BrowserTab) {
 // Desks for Tooth extraction after Deep cleaning, for the reverse, and for both at one visit.
 fn open_desks(client: TestClient) -> List<BrowserTab> {
   desks = List.filled_by(3, _ => client.open_tab("/"))
-  begin(desks[0], [tooth_extraction])
+  begin_patient(desks[0], [tooth_extraction])
   add_visit(desks[0], [deep_cleaning], "2027-02-28", "09:00")
-  begin(desks[1], [deep_cleaning])
+  begin_patient(desks[1], [deep_cleaning])
   add_visit(desks[1], [tooth_extraction], "2027-02-28", "15:00")
-  begin(desks[2], [deep_cleaning, tooth_extraction])
+  begin_patient(desks[2], [deep_cleaning, tooth_extraction])
   desks
 }
 
@@ -123,10 +122,10 @@ test "a \"do\" that wins with the tick wins in both orders, for just the dispute
     (tab, form) = (lee.open_tab("/rulings"), "[aria-label^='Flossing:']")
     tick(tab, form)
     save_ruling(tab, form, deep_cleaning)
-    begin(desk, ["Temporary crown"])
+    begin_patient(desk, ["Temporary crown"])
     add_visit(desk, [deep_cleaning], "2027-02-28", "09:00")
     expect stretches(desk, "Flossing") == ["Right away: Do until Sun Mar 7, 9:00 AM"]
-    begin(desk, [deep_cleaning])
+    begin_patient(desk, [deep_cleaning])
     add_visit(desk, ["Temporary crown"], "2027-03-01", "07:00")
     expect stretches(desk, "Flossing") == [
       "Right away: Avoid until Tue Mar 2, 9:00 AM",

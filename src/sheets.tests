@@ -1,27 +1,17 @@
 import calls { Edit, Seen }
-import test_tabs { BrowserTab, TabStorageArea, css }
-import server/scenarios { TestClient, anonymous, becomes_true, wait }
+import test_tabs { css }
+import server/scenarios { anonymous, becomes_true, wait }
 import ./main { play }
 import ./practice { Letterhead }
 import ./rulings
 import ./treatments
 import ./helpers/accounts { dentist, desk_in_new_york, receptionist }
+import ./helpers/desks { hours_before, lines, pick_rivals }
 import ./helpers/libraries { as_seen, in_hours, publish, publish_rivals, rewrite }
+import ./helpers/pages { kept_on_device, read }
 import ./helpers/ruling { publish_circle, rule }
 
 with scenarios
-
-// The sheet's spans, as in "Avoid Rinsing 0-24", or none if there's no sheet.
-pub fn lines(client: TestClient, ids: List<Text>, earlier: EarlierVisits = []) -> List<Text>? {
-  :ready(sheet) = client.send(Server.sheets.make(ids, earlier)) else return none
-  sheet.tracks
-    .flat_map(
-      track => track.spans.map(
-        span => Text("{track.stance.label} {track.activity} {span.from / 60}-{span.until / 60}")
-      )
-    )
-    .sorted()
-}
 
 test "a sheet is held until there's a ruling, and again after an edit" {
   play(() => {
@@ -77,10 +67,6 @@ test "rulings that go round in a circle hold the sheet, and are shown to the den
 }
 
 // ## With earlier visits
-
-pub fn hours_before(hours: Int, treatment_ids: List<Text>) -> Visit {
-  Visit { treatment_ids, gap: hours * 60 }
-}
 
 test "each instruction counts from its own visit, and hours that are over can't hold a sheet" {
   play(() => {
@@ -140,19 +126,6 @@ test "earlier visits that the desk couldn't have sent are refused" {
 }
 
 // ## Through the page
-
-// Opens the front desk, and picks both of `publish_rivals`'s treatments.
-pub fn pick_rivals(client: TestClient) -> BrowserTab {
-  tab = client.open_tab("/")
-  tab.click("Extraction")
-  tab.click("Cleaning")
-  tab
-}
-
-// Browsers differ in the kind of space that they put before AM.
-pub fn read(tab: BrowserTab, selector: Str) -> List<Text> {
-  tab.texts(css(selector)).map(text => text.replace("\u{202f}", " "))
-}
 
 test "a receptionist gets one timeline, in clock times" with test_tabs {
   play(() => {
@@ -330,14 +303,6 @@ test "the desk fits a phone, and only the sheet is printed" with test_tabs {
 }
 
 // ## What's left behind
-
-pub fn kept_on_device(tab: BrowserTab) -> Text {
-  TabStorageArea.all
-    .flat_map(
-      area => tab.stored_keys(area).map(key => Text("{key} {tab.stored(area, key) else ""}"))
-    )
-    .join("\n")
-}
 
 test "neither a sheet nor its finishing time is saved, logged or kept on the device"
     with test_tabs {

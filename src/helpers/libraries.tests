@@ -3,6 +3,7 @@ import calls { Edit, Seen }
 import server/scenarios { TestClient }
 import ../../share/advice { Instruction, Stance }
 import ../../share/lengths { Length }
+import ../activities
 import ../instructions { Details }
 import ../samples
 import ../treatments { Whole }
@@ -31,6 +32,10 @@ pub fn rewrite(client: TestClient, treatment_id: Str, details: Details) {
 pub fn edit_note(client: TestClient, saved: Instruction, note: Str) {
   change = Edit.of(Details(saved), Details { ..Details(saved), note })
   _ = client.send(Server.instructions.update(saved.id, change))
+}
+
+pub fn activity_names(client: TestClient) -> List<Text> {
+  client.send(Server.activities.list()).map(it => it.name)
 }
 
 // ## Treatments
