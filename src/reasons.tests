@@ -6,19 +6,45 @@ import ./main { play }
 import ./requests
 import ./rulings { Case }
 import ./helpers/accounts { dentist }
-import ./helpers/desks { hours_before }
-import ./helpers/libraries { in_hours, publish_rivals, rewrite }
+import ./helpers/desks { hours_before, play_at_desk }
+import ./helpers/libraries {
+  deep_cleaning, edit_note, in_hours, publish_rivals, rewrite, tooth_extraction,
+}
 import ./helpers/pages { kept_on_device }
-import ./helpers/ruling { case_between, first_case, publish_circle, rule, take_back }
+import ./helpers/ruling {
+  case_between, first_case, publish_circle, rinses_form, rule, save_ruling, signatures, take_back,
+}
 
 with scenarios, test_tabs
 
-// A colleague's change stops one press, so this presses again if it has to.
-fn press(tab: BrowserTab, form: Str, button: Str) {
-  before = scenarios.stored_rows("rulings")
-  for _ in 0..2 {
-    if scenarios.stored_rows("rulings") == before { tab.click(css("{form} button", text: button)) }
-  }
+test "a ruling that's saved again keeps its reason, until a dentist changes or clears it" {
+  set_time_limit(120s)
+  play_at_desk((_, lee) => {
+    kims = dentist("kim").open_tab("/rulings")
+    kims.type(css("{rinses_form} [name=reason]"), "Protect the clot.")
+    save_ruling(kims, rinses_form, tooth_extraction)
+
+    tab = lee.open_tab("/rulings?show=settled")
+    tab.click("Review Salt-water rinses: Tooth extraction over Deep cleaning")
+    expect tab.value("Reason") == "Protect the clot."
+    tab.click("Rule the same way between visits")
+    save_ruling(tab, "dialog", tooth_extraction)
+    (kept, cleared) = ("avoid, lee, Protect the clot.", "avoid, lee, ")
+    expect signatures(lee).filter(it => it != "none") == [kept, kept, kept]
+
+    tab.click("Between visits")
+    tab.click("Review Salt-water rinses: Tooth extraction, then Deep cleaning")
+    tab.type("Reason", "")
+    save_ruling(tab, "dialog", tooth_extraction)
+    expect signatures(lee).filter(it => it != "none") == [kept, kept, cleared]
+
+    saved = case_between(lee, deep_cleaning, tooth_extraction).to_do.instruction
+    edit_note(lee, saved, "Use warm water.")
+    tab.visit("/rulings")
+    expect tab.has_text(css(rinses_form), "Reopened by an edit.")
+    expect tab.value(css("{rinses_form} [name=reason]")) == "Protect the clot."
+    expect tab.value(css("[aria-label^='Flossing:'] [name=reason]")) == ""
+  })
 }
 
 // Each way to the form for a ruling. A waiting patient puts one between visits under To settle.
@@ -56,6 +82,14 @@ test "however a ruling's form is reached, it starts with the reason, and a save 
     expect case_for(lee, way).last_ruling is some(last)
       and (last.winner, last.dentist, last.reason) == (:do, "lee", reason)
   })
+}
+
+// A colleague's change stops one press, so this presses again if it has to.
+fn press(tab: BrowserTab, form: Str, button: Str) {
+  before = scenarios.stored_rows("rulings")
+  for _ in 0..2 {
+    if scenarios.stored_rows("rulings") == before { tab.click(css("{form} button", text: button)) }
+  }
 }
 
 table Reason | words: Str {

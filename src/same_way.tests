@@ -253,38 +253,6 @@ test "a dentist's own ruling for a waiting patient doesn't stop their tick" {
   })
 }
 
-// ## Saving a ruling again
-
-test "a ruling that's saved again keeps its reason, until a dentist changes or clears it" {
-  set_time_limit(120s)
-  play_at_desk((_, lee) => {
-    kims = dentist("kim").open_tab("/rulings")
-    kims.type(css("{rinses_form} [name=reason]"), "Protect the clot.")
-    save_ruling(kims, rinses_form, tooth_extraction)
-
-    tab = lee.open_tab("/rulings?show=settled")
-    tab.click(review_rinses)
-    expect tab.value("Reason") == "Protect the clot."
-    tab.click(box)
-    save_ruling(tab, "dialog", tooth_extraction)
-    (kept, cleared) = ("avoid, lee, Protect the clot.", "avoid, lee, ")
-    expect signatures(lee).filter(it => it != "none") == [kept, kept, kept]
-
-    tab.click("Between visits")
-    tab.click("Review Salt-water rinses: Tooth extraction, then Deep cleaning")
-    tab.type("Reason", "")
-    save_ruling(tab, "dialog", tooth_extraction)
-    expect signatures(lee).filter(it => it != "none") == [kept, kept, cleared]
-
-    saved = case_between(lee, deep_cleaning, tooth_extraction).to_do.instruction
-    edit_note(lee, saved, "Use warm water.")
-    tab.visit("/rulings")
-    expect tab.has_text(css(rinses_form), "Reopened by an edit.")
-    expect tab.value(css("{rinses_form} [name=reason]")) == "Protect the clot."
-    expect tab.value(css("[aria-label^='Flossing:'] [name=reason]")) == ""
-  })
-}
-
 // ## It starts unticked
 
 test "the box is unticked after a reload, after Back, and when a review is opened again" {
