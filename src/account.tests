@@ -1,4 +1,4 @@
-import test_tabs { open_tab }
+import test_tabs { css, open_tab }
 import server/scenarios { Reply, anonymous, checkpoint }
 import ./main { play }
 import ./helpers/accounts { mailed_code, receptionist, sign_in_by_form, signed_in }
@@ -29,6 +29,16 @@ test "nobody joins without the code that was mailed to their address" with scena
     refusal = if anyone_may_join { "That code is wrong" } else { "You need an invitation" }
     expect post_join("bo", code).contains(refusal)
     expect anonymous().send(Server.account.sign_in("bo@example.com", "a-password")) fails _
+  })
+}
+
+test "a visitor can only sign in or ask for a new password" with scenarios, test_tabs {
+  play(() => {
+    tab = open_tab("/")
+    expect tab.texts(css("button")) == ["Sign in"]
+    expect tab.texts(css("a")) == ["Forgot your password?"]
+    refusal = post_join("ann", none)
+    expect refusal.status() == 403 and refusal.contains("You need an invitation to join.")
   })
 }
 

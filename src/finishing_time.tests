@@ -3,8 +3,8 @@ import test_tabs { BrowserTab }
 import time
 import server/scenarios { wait }
 import ../site/src/printer { Printer }
-import ./helpers/desks { FakePrinter, asking_again, play_at_desk, printout }
-import ./helpers/libraries { set_published }
+import ./helpers/desks { FakePrinter, add_visit, asking_again, play_at_desk, printout }
+import ./helpers/libraries { deep_cleaning, set_published, tooth_extraction }
 import ./helpers/pages { read }
 
 with scenarios, test_tabs, Printer = FakePrinter {}
@@ -62,6 +62,19 @@ test "a time is doubtful from 61 minutes either side of the clock" {
     tab.click("Print sheet")
     expect (questions(tab).size, Printer.print.calls.size)
       == if off.is_empty() { (0, 1) } else { (1, 0) }
+  })
+}
+
+test "the warning counts a day from 24 hours, though a gap of the same length doesn't" {
+  play_at_desk(picked: [tooth_extraction], (tab, _) => {
+    tab.type("Date", "2027-02-28")
+    tab.type("Time", "07:59")
+    add_visit(tab, [deep_cleaning], "2027-02-27", "06:58")
+    tab.click("Tell the dentist a patient is waiting")
+    expect warnings(tab)[0]
+      == "Check the time, since it's 1 day and 1 hour and 1 minute behind the clock."
+    expect read(tab, ".requests .link")
+      == ["Tooth extraction, after Deep cleaning (25 hours 1 minute earlier)"]
   })
 }
 

@@ -6,7 +6,11 @@ import ../share/wording { Unit }
 import ./instructions { Details }
 import ./main { play }
 import ./helpers/accounts { dentist, sign_in_by_form }
-import ./helpers/libraries { id_of, in_hours, instructions_of, publish, publish_samples, rewrite }
+import ./helpers/libraries {
+  deep_cleaning, id_of, in_hours, instructions_of, publish, publish_samples, rewrite,
+  tooth_extraction,
+}
+import ./helpers/ruling { case_within, rule_with_tick }
 
 with scenarios, test_tabs
 
@@ -95,6 +99,33 @@ test "a length is a whole number, in any digits, and may have the reader's separ
   })
 }
 
+fn save_rinses_ending(tab: BrowserTab, amount: Str, unit: Str) {
+  tab.click("Edit Salt-water rinses for the first 24 hours")
+  tab.type("Ends after", amount)
+  tab.type("Ends after, unit", unit)
+  tab.click("Save")
+}
+
+test "the same length in another unit keeps its rulings, and a minute less reopens them" {
+  set_time_limit(120s)
+  play(() => {
+    lee = dentist()
+    publish_samples(lee)
+    _ = rule_with_tick(lee, case_within(lee, deep_cleaning, tooth_extraction), :avoid)
+    tab = lee.open_tab("/treatments/{id_of(lee, tooth_extraction)}")
+    row = css("li:has([aria-label^='Edit Salt-water rinses for']) :is(.summary, .badge)")
+    save_rinses_ending(tab, "1", "days")
+    expect tab.count(css("dialog form")) == 0
+    expect tab.texts(row) == ["Salt-water rinses for the first 24 hours", "3 rulings"]
+
+    save_rinses_ending(tab, "1441", "minutes")
+    expect tab.has_text(css("dialog"), "a treatment can't contradict itself")
+    tab.type("Ends after", "1439")
+    tab.click("Save")
+    expect tab.texts(row) == ["Salt-water rinses for the first 1,439 minutes", "1 to settle"]
+  })
+}
+
 // ## Two dentists at once
 
 // Lee and Kim each open the form for a sample's instruction.
@@ -132,6 +163,19 @@ test "10 days against a colleague's 3 stay 10 days, until the dentist chooses" {
     first.click(choice)
     first.click("Save")
     expect is_saved_as(first, "Smoking for the first {length}")
+  })
+}
+
+test "a dentist is asked which to keep even if a colleague saved the very same length" {
+  play(() => {
+    (first, second) = both_edit("Dental implant", "Smoking for the first 14 days")
+    first.type("Ends after", "10")
+    save_ending(second, "10")
+    first.click("Save")
+    expect first.has_text(css("dialog"), "This changed to “10 days” while you were editing.")
+    first.click("Use theirs")
+    first.click("Save")
+    expect is_saved_as(first, "Smoking for the first 10 days")
   })
 }
 

@@ -6,8 +6,10 @@ import ./main { play }
 import ./rulings
 import ./treatments
 import ./helpers/accounts { dentist, receptionist }
-import ./helpers/desks { hours_before, pick_rivals }
-import ./helpers/libraries { as_seen, in_hours, publish, publish_rivals, rewrite }
+import ./helpers/desks { add_visit, begin_patient, hours_before, pick_rivals, play_at_desk }
+import ./helpers/libraries {
+  as_seen, deep_cleaning, in_hours, publish, publish_rivals, rewrite, rinses, tooth_extraction,
+}
 import ./helpers/ruling { case_between, rule, rule_between }
 
 with scenarios
@@ -251,5 +253,29 @@ test "a pair between visits is awaited once, at its own visits' gap, while a req
     }
 
     expect lee.send(Server.rulings.awaited()).is_empty()
+  })
+}
+
+test "requests of both kinds share a banner and come first, and a search leaves the count alone"
+    with test_tabs {
+  set_time_limit(120s)
+  play_at_desk(picked: [deep_cleaning, "Temporary crown"], (desk, lee) => {
+    desk.click("Tell the dentist a patient is waiting")
+    begin_patient(desk, ["Dental implant"])
+    add_visit(desk, [tooth_extraction], "2027-02-27", "09:00")
+    desk.click("Tell the dentist a patient is waiting")
+
+    tab = lee.open_tab("/rulings")
+    expect tab.texts(css("nav .badge")) == ["4"]
+    expect tab.texts(css(".waiting")) == [
+      "Reception is waiting for Deep cleaning + Temporary crown, and for Dental implant, after Tooth extraction (48 hours earlier).",
+    ]
+    expect tab.texts(css(".case h2, .case .badge.warning"))
+      == [rinses, "A patient is waiting", "Flossing", "A patient is waiting", rinses, rinses]
+    for (typed, count) in [("saltwater", 3), (" crown ", 1), ("implant", 2), ("zzz", 0)] {
+      tab.type("Search", typed)
+      expect tab.count(css(".case")) == count and tab.is_visible("To settle (4)")
+      expect tab.is_visible("Nothing that matches your search needs a ruling.") == (count == 0)
+    }
   })
 }

@@ -6,10 +6,14 @@ import ./practice { Letterhead }
 import ./rulings
 import ./treatments
 import ./helpers/accounts { dentist, desk_in_new_york, receptionist }
-import ./helpers/desks { hours_before, lines, pick_rivals }
-import ./helpers/libraries { as_seen, in_hours, publish, publish_rivals, rewrite }
+import ./helpers/desks {
+  gets_sheet, hours_before, is_held, lines, pick_rivals, play_at_desk, stretches,
+}
+import ./helpers/libraries {
+  as_seen, deep_cleaning, in_hours, publish, publish_rivals, rewrite, rinses, tooth_extraction,
+}
 import ./helpers/pages { kept_on_device, read }
-import ./helpers/ruling { publish_circle, rule }
+import ./helpers/ruling { publish_circle, rule, rule_within }
 
 with scenarios
 
@@ -262,6 +266,26 @@ test "reception is shown each unsettled pair once, and no other" with test_tabs 
       "Rinsing",
       "Cleaning asks for it and Extraction forbids it, from 2 hours to 5 hours after.",
     ]
+  })
+}
+
+test "a sheet that's held on two activities appears once both have rulings" with test_tabs {
+  play_at_desk(picked: [tooth_extraction, "Temporary crown", deep_cleaning], (tab, lee) => {
+    expect read(tab, ".held li strong") == [rinses, "Flossing"]
+    rule_within(lee, deep_cleaning, tooth_extraction, :avoid)
+    expect becomes_true(15s, () => read(tab, ".held li strong") == ["Flossing"]) and is_held(tab)
+    rule_within(lee, deep_cleaning, "Temporary crown", :avoid)
+    expect gets_sheet(tab)
+    expect stretches(tab, rinses) == [
+      "Right away: Avoid until Tue Mar 2, 9:00 AM",
+      "After 24 hours: Do until Mon Mar 8, 9:00 AM",
+    ]
+    expect stretches(tab, "Flossing") == [
+      "Right away: Avoid until Wed Mar 3, 9:00 AM",
+      "After 48 hours: Do until Mon Mar 8, 9:00 AM",
+    ]
+    expect read(tab, ".step:last-child :is(h3, p)")
+      == ["Mon Mar 15, 9:00 AM After 14 days", "Restriction ends: Sticky food"]
   })
 }
 

@@ -32,6 +32,11 @@ pub fn signed_in(name: Str) -> TestClient {
   as_user(name).with_login(anonymous().post_call(signing_in))
 }
 
+pub fn can_sign_in(name: Str) -> Bool {
+  signing_in = Server.account.sign_in("{name}@example.com", "a-password")
+  anonymous().post_call(signing_in).status() < 400
+}
+
 // Returns the code in the newest mail to them, which starts with that or with a link that ends in
 // it.
 pub fn mailed_code(name: Str, since: Checkpoint) -> Text {
