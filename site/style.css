@@ -35,7 +35,6 @@ body:has(.sign-in) { min-height: 100dvh; background: var(--tint) }
 .sign-in-again[open] { display: grid; gap: 1rem }
 .sign-in-again > .row { order: -1 }
 .sign-in-again::backdrop { background: var(--background) }
-fieldset[name=code] { display: contents }
 
 @media print {
   /* At this size, a visit with three treatments usually fits on one page. */

@@ -1,11 +1,7 @@
 import test_tabs { css, open_tab }
-import server/scenarios { Reply, anonymous, checkpoint }
+import server/scenarios { anonymous }
 import ./main { play }
-import ./helpers/accounts { mailed_code, receptionist, sign_in_by_form, signed_in }
-
-fn post_join(name: Str, code: Text?) -> Reply {
-  anonymous().post_call(Server.account.join(name, "{name}@example.com", "a-password", code))
-}
+import ./helpers/accounts { can_sign_in, receptionist, sign_in_by_form, signed_in }
 
 test "signing in takes the right password, which its owner can change" with scenarios, test_tabs {
   play(() => {
@@ -21,24 +17,23 @@ test "signing in takes the right password, which its owner can change" with scen
   })
 }
 
-test "nobody joins without the code that was mailed to their address" with scenarios {
-  play(() => {
-    since = checkpoint()
-    _ = post_join("ann", none)
-    code = if anyone_may_join { mailed_code("ann", since) } else { "" }
-    refusal = if anyone_may_join { "That code is wrong" } else { "You need an invitation" }
-    expect post_join("bo", code).contains(refusal)
-    expect anonymous().send(Server.account.sign_in("bo@example.com", "a-password")) fails _
-  })
-}
-
 test "a visitor can only sign in or ask for a new password" with scenarios, test_tabs {
   play(() => {
     tab = open_tab("/")
     expect tab.texts(css("button")) == ["Sign in"]
     expect tab.texts(css("a")) == ["Forgot your password?"]
-    refusal = post_join("ann", none)
-    expect refusal.status() == 403 and refusal.contains("You need an invitation to join.")
+  })
+}
+
+test "a call to join is refused, with or without a code, and makes no account" with scenarios {
+  play(() => {
+    for code in [none, some(Text("")), some(Text("123456"))] {
+      joining = Server.account.join("bo", "bo@example.com", "a-password", code)
+      refusal = anonymous().post_call(joining)
+      expect refusal.status() == 403 and refusal.contains("You need an invitation to join.")
+    }
+
+    expect not can_sign_in("bo")
   })
 }
 

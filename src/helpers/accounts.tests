@@ -37,13 +37,12 @@ pub fn can_sign_in(name: Str) -> Bool {
   anonymous().post_call(signing_in).status() < 400
 }
 
-// Returns the code in the newest mail to them, which starts with that or with a link that ends in
-// it.
+// The newest mail to them starts with a link, which ends in this code.
 pub fn mailed_code(name: Str, since: Checkpoint) -> Text {
   to_them: Text = "MAIL {name.lower_ascii()}@example.com"
   expect becomes_true(20s, () => not since.outgoing_calls(to_them).is_empty())
   line = copy last_as_reply(since.outgoing_calls(to_them)).body.lines()[0]
-  Text(line.cut('#').1 else line)
+  Text(line.cut('#').1 else panic("the link has a code"))
 }
 
 pub fn sign_in_by_form(tab: BrowserTab, name: Str, password: Str) {
