@@ -1,62 +1,41 @@
-// Times after a treatment, as a dentist would say them.
+// Lengths of time in words.
+import ./lengths { Amount, Length }
 import ./spans { Minutes, Span, minutes_per_day, minutes_per_hour }
 import ./visits { Gap }
-
-pub table Unit | length: Int      | noun: Str | short: Str {
-  minutes      | 1                | "minute"  | "min"
-  hours        | minutes_per_hour | "hour"    | "h"
-  days         | minutes_per_day  | "day"     | "d"
-}
-
-// The largest unit that's exact, except that dentists say "72 hours" and not "3 days".
-pub fn unit_for(time: Minutes) -> Unit {
-  claim time % result.length == 0
-
-  if time > 3 * minutes_per_day and time % minutes_per_day == 0 { return :days }
-  if time % minutes_per_hour == 0 { :hours } else { :minutes }
-}
 
 // A dentist chooses round lengths, which suit one unit. The gaps between visits make odd ones.
 pub type Style = one_unit | mixed
 
-// A length in days, hours and minutes. As above, days only begin after 72 hours.
-pub fn split(time: Gap) -> (Int, Int, Int) {
-  claim result.0 * minutes_per_day + result.1 * minutes_per_hour + result.2 == time
-  claim 0 <= result.0 and 0 <= result.1 <= 72 and 0 <= result.2 < minutes_per_hour
-
-  days = if time > 3 * minutes_per_day { time / minutes_per_day } else { 0 }
-  (days, (time - days * minutes_per_day) / minutes_per_hour, time % minutes_per_hour)
+fn parts_of(time: Minutes, style: Style) -> List<Length> {
+  if style is :mixed and time > 0 { nonzero(lengths.mixed(time)) } else { [Length(time)] }
 }
 
-fn amounts(time: Minutes, style: Style) -> List<(Int, Unit)> {
-  if style is :mixed and time > 0 { return mixed_amounts(time) }
-  unit = unit_for(time)
-  [(time / unit.length, unit)]
-}
+fn nonzero(parts: [Length]) -> List<Length> { parts.filter(it => it.amount > 0) }
 
-fn mixed_amounts(time: Gap) -> List<(Int, Unit)> {
-  (days, hours, minutes) = split(time)
-  [(days, Unit.days), (hours, Unit.hours), (minutes, Unit.minutes)].filter(it => it.0 > 0)
-}
-
-fn in_words(parts: [(Int, Unit)]) -> List<Text> {
-  parts.map(((amount, unit)) => amount.with_noun(unit.noun, unit.name))
+fn in_words(parts: [Length]) -> List<Text> {
+  parts.map(it => Text("{it.amount.with_commas()} {it.noun()}"))
 }
 
 // An amount for each unit, as in "5 hours" and "30 minutes".
-pub fn length_parts(time: Minutes, style: Style) -> List<Text> { in_words(amounts(time, style)) }
+pub fn length_parts(time: Minutes, style: Style) -> List<Text> { in_words(parts_of(time, style)) }
 
 pub fn length(time: Minutes, style: Style = :one_unit) -> Text {
   length_parts(time, style).join(" ")
 }
 
 // Unlike an instruction, a gap may be longer than a year.
-pub fn gap_length(gap: Gap) -> Text { in_words(mixed_amounts(gap)).join(" ") }
+pub fn gap_length(gap: Gap) -> Text { in_words(nonzero(lengths.mixed(gap))).join(" ") }
+
+// How far a finishing time is from the clock. This is about a slip in a date or a time, and not
+// about healing, so its days begin at 24 hours, where they show that the date is wrong.
+pub fn clock_difference(minutes: Amount) -> Text {
+  in_words(nonzero(lengths.in_each_unit(minutes))).join(" and ")
+}
 
 // The parts of a length for a chart, as in "5 h" and "30 min".
 pub fn short_length(time: Minutes, style: Style = :one_unit) -> List<Text> {
   if time == 0 { return ["0"] }
-  amounts(time, style).map(((amount, unit)) => Text("{amount} {unit.short}"))
+  parts_of(time, style).map(it => Text("{it.amount} {it.unit.short}"))
 }
 
 // Ends a sentence such as "Avoid it …".
@@ -95,3 +74,11 @@ expect [1, 90, 330, 1440, 4319, 4320, 4321, 5820, 16_170].map(time => length(tim
 
 expect short_length(330) == ["330 min"] and short_length(330, style: :mixed) == ["5 h", "30 min"]
 expect visit(400 * minutes_per_day + 1) == "400 days 1 minute earlier"
+
+expect [61, 720, 1440, 1501, 3000].map(it => clock_difference(it)) == [
+  "1 hour and 1 minute",
+  "12 hours",
+  "1 day",
+  "1 day and 1 hour and 1 minute",
+  "2 days and 2 hours",
+]

@@ -1,8 +1,8 @@
 // The lengths in an instruction's form: that a dentist sees all of one, and saves the one they see.
 import test_tabs { BrowserTab, css, open_blank_tab, role }
 import server/scenarios { wait }
-import ../share/lengths { Length }
-import ../share/wording { Unit }
+import ../share/lengths { Length, Unit }
+import ../share/wording
 import ./instructions { Details }
 import ./main { play }
 import ./helpers/accounts { dentist, sign_in_by_form }

@@ -3,6 +3,7 @@ import calls
 import locale
 import widgets/toasts
 import ../../share/advice { Stance }
+import ../../share/lengths
 import ../../share/spans { Span, minutes_per_day, minutes_per_hour }
 import ../../share/visits { Gap, Order }
 import ../../share/wording { Style }
@@ -184,9 +185,9 @@ view SameWay(case: Case, edit is_ticked: Bool) {
 // The gap is only for the preview, so it's never kept, and Enter doesn't save the ruling. It's 0
 // while what's typed isn't a length.
 view GapFields(first: Gap, on.gap: Gap) {
-  var days = "{wording.split(first).0}"
-  var hours = "{wording.split(first).1}"
-  var minutes = "{wording.split(first).2}"
+  var days = "{lengths.mixed(first)[0].amount}"
+  var hours = "{lengths.mixed(first)[1].amount}"
+  var minutes = "{lengths.mixed(first)[2].amount}"
 
   <div
     class="gap"

@@ -1,7 +1,8 @@
 // Whether a finishing time is too far from the device's clock to be taken on trust.
 import locale
 import widgets/dialog
-import ../../share/spans { minutes_per_day, minutes_per_hour }
+import ../../share/spans { minutes_per_hour }
+import ../../share/wording
 
 const ms_per_minute = 60_000
 
@@ -23,16 +24,7 @@ pub fn is_doubtful(finished: Moment, now: Moment) -> Bool {
 // Ends a sentence such as "It's …".
 pub fn how_far_off(finished: Moment, now: Moment) -> Text {
   ahead = minutes_ahead(finished, now)
-  "{length(ahead.abs())} {if ahead > 0 { "ahead of" } else { "behind" }} the clock"
-}
-
-fn length(minutes: Int) -> Text {
-  amounts = [
-    (minutes / minutes_per_day, "day"),
-    (minutes % minutes_per_day / minutes_per_hour, "hour"),
-    (minutes % minutes_per_hour, "minute"),
-  ]
-  amounts.filter(it => it.0 > 0).map(((n, noun)) => n.with_noun(noun, "{noun}s")).join(" and ")
+  "{wording.clock_difference(ahead.abs())} {if ahead > 0 { "ahead of" } else { "behind" }} the clock"
 }
 
 // Asks the receptionist, if the time is doubtful just now.
@@ -45,11 +37,3 @@ pub fn may_print(finished: Moment) -> Bool {
     accept: "Yes, print",
   )
 }
-
-expect [61, 720, 1440, 1501, 3000].map(length) == [
-  "1 hour and 1 minute",
-  "12 hours",
-  "1 day",
-  "1 day and 1 hour and 1 minute",
-  "2 days and 2 hours",
-]

@@ -5,9 +5,8 @@ import unicode
 import widgets/combobox
 import widgets/dialog
 import ../../share/advice { Activity, Stance }
-import ../../share/lengths { Length }
+import ../../share/lengths { Length, Unit }
 import ../../share/names
-import ../../share/wording { Unit }
 import ../../src/activities
 import ../../src/instructions { Details }
 import ../../src/treatments { Line }
@@ -119,14 +118,12 @@ view ActivityField(edit activity: Draft<Activity>) {
 
 // The two fields edit one part of the draft, which holds text such as "14 days".
 view LengthField(label: Str, edit length: Draft<Length>) {
-  // A form takes a part whose text is as it began for untouched. Nothing that's saved has two
-  // spaces, so a length that's changed back still isn't replaced by a colleague's.
   fn enter(amount: Str, unit: Unit) {
-    plain = "{plain_number(amount)}  {unit.name}"
+    plain = lengths.touched_text(plain_number(amount), unit)
     editing.enter(edit @length, plain, shown: Str("{amount} {unit.name}"))
   }
 
-  (amount, unit) = lengths.split(@length.text()) else panic("it always has a unit")
+  (amount, unit) = lengths.amount_and_unit(@length.text()) else panic("it always has a unit")
 
   <div class="length">
     <label>
