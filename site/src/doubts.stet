@@ -3,13 +3,7 @@ import locale
 import widgets/dialog
 import ../../share/spans { minutes_per_hour }
 import ../../share/wording
-
-const ms_per_minute = 60_000
-
-// A finishing time has no seconds, so the clock's don't count.
-fn minutes_ahead(finished: Moment, now: Moment) -> Int {
-  finished.ms().floor_div(ms_per_minute) - now.ms().floor_div(ms_per_minute)
-}
+import ./moments { minutes_between, ms_per_minute }
 
 pub fn is_doubtful(finished: Moment, now: Moment) -> Bool {
   claim if finished.ms() % ms_per_minute == 0 {
@@ -18,12 +12,12 @@ pub fn is_doubtful(finished: Moment, now: Moment) -> Bool {
         or now.ms() - finished.ms() >= 61 * ms_per_minute)
   }
 
-  minutes_ahead(finished, now).abs() > minutes_per_hour
+  minutes_between(now, finished).abs() > minutes_per_hour
 }
 
 // Ends a sentence such as "It's …".
 pub fn how_far_off(finished: Moment, now: Moment) -> Text {
-  ahead = minutes_ahead(finished, now)
+  ahead = minutes_between(now, finished)
   "{wording.clock_difference(ahead.abs())} {if ahead > 0 { "ahead of" } else { "behind" }} the clock"
 }
 

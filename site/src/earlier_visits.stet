@@ -6,6 +6,7 @@ import time
 import ../../share/visits { EarlierVisits, Gap, Visit, most_earlier }
 import ../../src/treatments { Listed }
 import ./layout { Field }
+import ./moments { minutes_between, ms_per_minute }
 import ./picker { Picker }
 
 data Entered {
@@ -43,7 +44,7 @@ pub fn check(this_finish: Moment?) -> Checked {
       finish_of(it) else return :incomplete("Enter the date and time when {name(i)} finished.")
     latest =
       this_finish else return :incomplete("Enter the date and time when this visit finished.")
-    gap = minute_of(latest) - minute_of(finish)
+    gap = minutes_between(finish, latest)
     if gap <= 0 {
       return :incomplete("Check the times, since {name(i)} has to have finished before this visit.")
     }
@@ -62,10 +63,6 @@ pub fn check(this_finish: Moment?) -> Checked {
 
 fn name(position: Int) -> Text { "earlier visit {position + 1}" }
 fn finish_of(it: Entered) -> Moment? { locale.moment_at(try it.date, try it.of_day) }
-
-const ms_per_minute = 60_000
-
-fn minute_of(moment: Moment) -> Int { moment.ms().floor_div(ms_per_minute) }
 
 pub fn finish_at(this_finish: Moment, gap: Gap) -> Moment {
   Moment.from_ms(this_finish.ms() - gap * ms_per_minute)
