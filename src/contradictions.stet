@@ -52,6 +52,15 @@ pub fn Clash.span(self) -> Span {
 // So nothing has to remember to reopen it.
 pub data Ruling { about: Contradiction, winner: Stance }
 
+// Whether it counts for these two as they now read, in this order of visits. It takes them apart,
+// since making a Contradiction would copy both, and a sheet asks this of every pair.
+pub fn Ruling.counts_for(self, to_do: Instruction, to_avoid: Instruction, order: Order) -> Bool {
+  not @about.is_in_one_treatment()
+    and @about.order == order
+    and @about.to_do == to_do
+    and @about.to_avoid == to_avoid
+}
+
 pub type Rulings = Map<Pair, Ruling>
 pub type Status = open | reopened | circular | settled
 
@@ -227,9 +236,9 @@ pub fn beats(rulings: Rulings, winner: Placed, loser: Placed) -> Bool {
 }
 
 fn ruled_for(rulings: Rulings, to_do: Placed, to_avoid: Placed) -> Stance? {
-  Ruling { about, winner } = try rulings.get(pair_of(to_do, to_avoid))
-  if about.is_in_one_treatment() or about.order != Order(to_do.gap, to_avoid.gap) { return none }
-  if about.to_do == to_do.written and about.to_avoid == to_avoid.written { winner } else { none }
+  ruling = try rulings.get(pair_of(to_do, to_avoid))
+  order = Order(to_do.gap, to_avoid.gap)
+  if ruling.counts_for(to_do.written, to_avoid.written, order) { ruling.winner } else { none }
 }
 
 // Four instructions for the same time, where each beats the next and the last beats the first.

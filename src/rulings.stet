@@ -104,12 +104,12 @@ fn slots_of(db: State, about: Contradiction) -> List<Slot> {
 }
 
 fn OtherOrder.new(db: State, staff: Staff, about: Contradiction, slot: Slot) -> OtherOrder {
-  between = about.in_order(slot.order)
-  signed = db.rulings.get(between.pair())
+  signed = db.rulings.get(about.in_order(slot.order).pair())
   OtherOrder {
     slot,
     last_ruling: signed.map(it => LastRuling(db, staff, it)),
-    is_reopened: signed is some(it) and it.ruling.about != between,
+    is_reopened: signed is some(it)
+      and not it.ruling.counts_for(about.to_do, about.to_avoid, slot.order),
   }
 }
 

@@ -66,9 +66,9 @@ view NavLink(to: Href, icon: icons.Drawing, label: Str, children: view()) {
 }
 
 view RulingsLink() {
-  live unsettled = Server.rulings.unsettled_count()
+  live within_one_visit = Server.rulings.unsettled_count()
   live awaited = Server.rulings.awaited()
-  live count = (@unsettled else 0) + (@awaited?.size else 0)
+  live count = (@within_one_visit else 0) + (@awaited?.size else 0)
 
   <NavLink to="/rulings" icon={icons.scale} label="Rulings">
     if @count > 0 { <span class="badge warning">"{@count}"</span> }

@@ -7,10 +7,12 @@ part of rulings
 export query awaited(staff: Staff, db: State, now: Now) -> List<Case> {
   // So between the two, the dentists are shown all that holds a request's sheet.
   claim succeeds and every it in requests.recent(db, now) {
-    if spans_visits(db, it.1) { shows_holds(result, db, it.1) }
+    if has_earlier_visits(it.1) and is_available(db, it.1) { shows_holds(result, db, it.1) }
   }
 
-  waiting = requests.recent(db, now).map(it => it.1).filter(it => spans_visits(db, it))
+  waiting = requests.recent(db, now)
+    .map(it => it.1)
+    .filter(it => has_earlier_visits(it) and is_available(db, it))
   if waiting.is_empty() { return [] }
 
   rulings = db.all_rulings()
@@ -60,8 +62,11 @@ fn add_holds(
   }
 }
 
-fn spans_visits(db: State, request: Request) -> Bool {
-  not request.earlier.is_empty() and sheets.is_available(db, request.treatment_ids, request.earlier)
+fn has_earlier_visits(request: Request) -> Bool { not request.earlier.is_empty() }
+
+// A request that has a withdrawn treatment waits on no ruling, since none would get it a sheet.
+fn is_available(db: State, request: Request) -> Bool {
+  sheets.is_available(db, request.treatment_ids, request.earlier)
 }
 
 fn chosen_by(db: State, request: Request) -> List<Placed> {

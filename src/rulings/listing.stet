@@ -47,6 +47,7 @@ fn cases_among(db: State, staff: Staff, rulings: Rulings, related: [Placed]) -> 
   found.map(clash => describe(db, staff, rulings, related, clash))
 }
 
+// How many of `list`'s cases are unsettled, so it covers only one visit. The menu adds `awaited`.
 export query unsettled_count(_: Staff, db: State) -> Int {
   rulings = db.all_rulings()
   db.instructions_by_activity().sum(related => contradictions.unsettled(rulings, related).size)
@@ -117,13 +118,14 @@ fn between(db: State) -> List<Clash> {
 export query settled_between(_: Staff, db: State) -> List<Pair> {
   db.all_rulings()
     .values()
-    .map(it => it.about)
-    .filter(about => {
-      about.order != :one_visit
-        and db.instructions.get(about.to_do.id) == about.to_do
-        and db.instructions.get(about.to_avoid.id) == about.to_avoid
-    })
-    .map(about => about.pair())
+    .filter(it => it.about.order != :one_visit and still_counts(db, it))
+    .map(it => it.about.pair())
+}
+
+fn still_counts(db: State, ruling: Ruling) -> Bool {
+  db.instructions.get(ruling.about.to_do.id) is some(to_do)
+    and db.instructions.get(ruling.about.to_avoid.id) is some(to_avoid)
+    and ruling.counts_for(to_do, to_avoid, ruling.about.order)
 }
 
 // ## For the claims
