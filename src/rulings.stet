@@ -1,12 +1,12 @@
 // The contradictions in the library, and the dentists' rulings on them. This file has the Case that
 // a dentist is shown, and each job has a part, whose calls are still `Server.rulings.NAME`.
-part rulings/listing, rulings/awaited, rulings/deciding
+part rulings/listing, rulings/awaited, rulings/deciding, rulings/lemmas
 
 import calls { Seen }
 import unicode
 import server/backend { Now, Staff, Tx }
 import server/private_rows { Private }
-import ../share/advice { Instruction, Note, Placed, Stance }
+import ../share/advice { Instruction, Note, Placed, Stance, is_group }
 import ../share/spans { Span }
 import ../share/visits { Gap, Order }
 import ./access

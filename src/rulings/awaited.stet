@@ -43,20 +43,12 @@ fn add_holds(
   chosen: [Placed],
 ) {
   claim has_holds(shown, rulings, chosen)
-  claim every about: Contradiction {
-    (if (old shown).has(about) { shown.has(about) })
-      and (if has_unsettled(old cases, about) { has_unsettled(cases, about) })
-      and (if shown.has(about) { (old shown).has(about) or has_unsettled(cases, about) })
-  }
+  claim grow_together(old cases, old shown, cases, shown)
 
   holds = contradictions.unsettled(rulings, chosen)
   for done, clash in holds {
     invariant every it in holds[..done] { shown.has(it.about()) }
-    invariant every about: Contradiction {
-      (if (old shown).has(about) { shown.has(about) })
-        and (if has_unsettled(old cases, about) { has_unsettled(cases, about) })
-        and (if shown.has(about) { (old shown).has(about) or has_unsettled(cases, about) })
-    }
+    invariant grow_together(old cases, old shown, cases, shown)
 
     if shown.add(clash.about()) { cases.push(describe(db, staff, rulings, chosen, clash)) }
   }
@@ -93,5 +85,19 @@ spec fn is_listed(db: State, about: Contradiction) -> Bool {
 spec fn has_holds(shown: Set<Contradiction>, rulings: Rulings, chosen: [Placed]) -> Bool {
   every clash: Clash {
     if clash.is_pending(rulings, chosen) { shown.has(clash.about()) }
+  }
+}
+
+// Neither has lost anything, and whatever is newly shown has a case.
+spec fn grow_together(
+  old_cases: [Case],
+  old_shown: Set<Contradiction>,
+  cases: [Case],
+  shown: Set<Contradiction>,
+) -> Bool {
+  every about: Contradiction {
+    (if old_shown.has(about) { shown.has(about) })
+      and (if has_unsettled(old_cases, about) { has_unsettled(cases, about) })
+      and (if shown.has(about) { old_shown.has(about) or has_unsettled(cases, about) })
   }
 }

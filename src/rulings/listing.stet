@@ -12,26 +12,8 @@ export query list(staff: Staff, db: State) -> List<Case> {
 
   rulings = db.all_rulings()
   groups = db.instructions_by_activity()
-  prove every clash: Clash {
-    if clash.is_pending(rulings, db.as_one_visit()) {
-      any related in groups { clash.is_pending(rulings, related) }
-    }
-  } by {
-    contradictions.is_pending_in_its_group(rulings, groups, db.as_one_visit(), clash)
-  }
-
-  var cases = List<Case>()
-  for done, related in groups {
-    invariant every clash: Clash {
-      every earlier in groups[..done] {
-        if clash.is_pending(rulings, earlier) { asks_for_ruling(cases, clash) }
-      }
-    }
-
-    cases.append(cases_among(db, staff, rulings, related))
-  }
-
-  cases
+  proof pending_are_grouped(rulings, groups, db.as_one_visit())
+  groups.flat_map(related => cases_among(db, staff, rulings, related))
 }
 
 fn cases_among(db: State, staff: Staff, rulings: Rulings, related: [Placed]) -> List<Case> {
@@ -84,33 +66,9 @@ fn between(db: State) -> List<Clash> {
   claim every found in result { found.about().is_between_visits() }
 
   groups = db.instructions_by_activity()
-  prove every about: Contradiction {
-    if about.is_between_visits()
-        and db.saved_instructions().has(about.to_do)
-        and db.saved_instructions().has(about.to_avoid) {
-      any related in groups {
-        related.has(about.to_do.at_this_visit()) and related.has(about.to_avoid.at_this_visit())
-      }
-    }
-  }
-
-  var all = List<Clash>()
-  for done, related in groups {
-    invariant every earlier in groups[..done] { contradictions.misses_no_order(all, earlier) }
-
-    all.append(contradictions.find_between(related))
-  }
-
-  prove every related in groups {
-    every about: Contradiction {
-      if about.is_between_visits()
-          and related.has(about.to_do.at_this_visit())
-          and related.has(about.to_avoid.at_this_visit()) {
-        any found in all { found.about() == about }
-      }
-    }
-  }
-
+  prove has_every_pair(db, groups)
+  all = groups.flat_map(related => contradictions.find_between(related))
+  proof groups_miss_no_order(db, groups, all)
   all
 }
 
