@@ -51,10 +51,10 @@ fn once_saved(db: State, ruling: Ruling, gap: Gap) -> Preview {
   // So the claims of those three are true of it.
   claim identical(
     result,
-    Preview(rulings_with(db, ruling), instructions_for(db, ruling.about, gap)),
+    Preview(rulings_with(db, ruling), related_instructions(db, ruling.about, gap)),
   )
 
-  Preview(rulings_with(db, ruling), instructions_for(db, ruling.about, gap))
+  Preview(rulings_with(db, ruling), related_instructions(db, ruling.about, gap))
 }
 
 fn rulings_with(db: State, ruling: Ruling) -> Rulings {
@@ -69,7 +69,7 @@ fn rulings_with(db: State, ruling: Ruling) -> Rulings {
 }
 
 // All that's left of what the two treatments say about the activity.
-fn instructions_for(db: State, about: Contradiction, gap: Gap) -> List<Placed> {
+fn related_instructions(db: State, about: Contradiction, gap: Gap) -> List<Placed> {
   claim every it: Placed {
     result.has(it)
       == (db.saved_instructions().has(it.written)
@@ -77,6 +77,8 @@ fn instructions_for(db: State, about: Contradiction, gap: Gap) -> List<Placed> {
         and it.is_about(about.to_do.activity))
   }
 
+  // Either treatment may be the one at this visit, or both may. So both are passed as visits that
+  // have a gap, since one at a gap of 0 is placed just as this visit is.
   (do_gap, avoid_gap) = about.order.gaps(gap)
   both = [
     Visit { treatment_ids: [about.to_do.treatment_id], gap: do_gap },
@@ -183,7 +185,7 @@ pub proof fn agrees_with_sheet(
 
   if sheets.outcome(db, treatment_ids, earlier) returns :ready(sheet)
       and once_saved(db, ruling, gap) returns preview {
-    (previewed, related) = (rulings_with(db, ruling), instructions_for(db, ruling.about, gap))
+    (previewed, related) = (rulings_with(db, ruling), related_instructions(db, ruling.about, gap))
     (saved, chosen) = (db.all_rulings(), sheets.instructions_for(db, treatment_ids, earlier))
     one_activity_agrees(
       preview, previewed, related, sheet.tracks, saved, chosen, ruling.about.to_do.activity,
