@@ -7,13 +7,15 @@ import ../share/spans { Minutes, Span }
 import ../share/tracks { Track, are_merged, are_readable, are_unrepeated, is_consistent, says }
 import ../share/visits { EarlierVisits, Gap, Order, Visit }
 import ./contradictions { Clash, Contradiction, Pair, Rulings }
+import ./self_contradictions { contradicts_itself }
 import ./state { State }
 import ./timeline
 
 pub data Sheet { treatments: List<Text>, earlier: List<NamedVisit> = [], tracks: List<Track> }
 pub data NamedVisit { key gap: Gap, treatments: List<Text>, has_ended: Bool }
 
-// An unsettled contradiction, as reception is told of it.
+// An unsettled contradiction, as reception is told of it. Its two sources are the same only if a
+// treatment contradicts itself.
 pub data Hold { pair: Pair, activity: Text, asked_by: Source, forbidden_by: Source, span: Span }
 pub data Source { treatment: Text, gap: Gap }
 
@@ -104,11 +106,11 @@ pub fn outcome(db: State, treatment_ids: [Text], earlier: [Visit]) -> Outcome {
   rulings = db.all_rulings()
   tracks = timeline.merge(rulings, instructions) else return :held(holds(db, rulings, instructions))
   proof rulings_are_saved(db, rulings, instructions)
-  faults = earlier_faults(db, instructions)
-  if not faults.is_empty() { return :held(faults.map(clash => Hold(db, clash))) }
+  to_edit = self_contradictions.at_earlier_visits(db, instructions)
+  if not to_edit.is_empty() { return :held(to_edit.map(clash => Hold(db, clash))) }
   prove every it in instructions { not contradicts_itself(db, it.written.treatment_id) } by {
     if it.gap == 0 {
-      has_no_fault(db, rulings, instructions, it.written.treatment_id)
+      self_contradictions.none_at_this_visit(db, rulings, instructions, it.written.treatment_id)
     }
   }
 
@@ -186,81 +188,6 @@ fn NamedVisit.new(db: State, visit: Visit) -> NamedVisit {
   }
 }
 
-spec fn contradicts_itself(db: State, treatment_id: Str) -> Bool {
-  opaque
-
-  any a in db.saved_instructions() {
-    any b in db.saved_instructions() {
-      a.treatment_id == treatment_id and b.treatment_id == treatment_id and a.contradicts(b)
-    }
-  }
-}
-
-// An older library's treatment may contradict itself in hours that are over, where the merge can't
-// see it. It still gets no sheet while any of it is left.
-fn earlier_faults(db: State, chosen: [Placed]) -> List<Clash> {
-  claim result.is_empty() == (every it in chosen {
-    not (it.gap > 0 and contradicts_itself(db, it.written.treatment_id))
-  })
-
-  ids = Set.of(chosen.filter(it => it.gap > 0).map(it => it.written.treatment_id))
-  var faults = List<Clash>()
-  for id in ids {
-    invariant faults.is_empty() == (every done: Text {
-      not (ids.has(done) and not _rest.has(done) and contradicts_itself(db, done))
-    })
-
-    faults.append(faults_of(db, id))
-  }
-
-  faults
-}
-
-fn faults_of(db: State, treatment_id: Str) -> List<Clash> {
-  claim result.is_empty() == not contradicts_itself(db, treatment_id)
-
-  own = db.all_instructions()
-    .filter(it => it.treatment_id == treatment_id)
-    .map(it => it.at_this_visit())
-  prove every it in db.saved_instructions() {
-    if it.treatment_id == treatment_id { own.has(it.at_this_visit()) }
-  }
-
-  prove every it in own {
-    db.saved_instructions().has(it.written)
-      and it.written.treatment_id == treatment_id
-      and it.span == it.written.span
-  }
-
-  faults = contradictions.find(own)
-  prove every it in faults { it.to_do.written.contradicts(it.to_avoid.written) }
-  prove if not faults.is_empty() {
-    own.has(faults[0].to_do)
-      and own.has(faults[0].to_avoid)
-      and contradicts_itself(db, treatment_id)
-  }
-
-  prove every a in own {
-    every b in own {
-      if a.written.contradicts(b.written) {
-        a.contradicts(b) and b.contradicts(a) and not faults.is_empty()
-      }
-    }
-  }
-
-  faults
-}
-
-// At this visit, all of a treatment's hours are on the sheet, so the merge sees any fault.
-proof fn has_no_fault(db: State, rulings: Rulings, chosen: [Placed], treatment_id: Str) {
-  require contradictions.all_are_ruled(rulings, chosen)
-  require every it in db.saved_instructions() {
-    if it.treatment_id == treatment_id { chosen.has(it.at_this_visit()) }
-  }
-
-  claim not contradicts_itself(db, treatment_id)
-}
-
 spec fn have_saved_rulings(db: State, among: [Placed]) -> Bool {
   every a in among {
     every b in among {
@@ -280,6 +207,7 @@ proof fn rulings_are_saved(db: State, rulings: Rulings, among: [Placed]) {
 }
 
 // What's left of every visit's instructions. The oldest is first, since a sheet takes its spelling.
+// A visit in `earlier` whose gap is 0 counts as part of this one.
 pub fn instructions_for(db: State, treatment_ids: [Text], earlier: [Visit]) -> List<Placed> {
   claim every it: Placed {
     result.has(it)

@@ -33,10 +33,14 @@ fn describe(hold: Hold, this_finish: Moment?) -> Text {
   finish = this_finish
     else return "{asked_by.treatment} asks for it and {forbidden_by.treatment} forbids it, {wording.during(span)}."
 
-  // This holds a sheet even if its hours are over.
-  if asked_by == forbidden_by { return "{asked_by.treatment} contradicts itself." }
+  // This holds a sheet even if its hours are over, so they aren't given.
+  if is_self_contradiction(hold) { return "{asked_by.treatment} contradicts itself." }
   "{with_visit(asked_by, finish)} asks for it and {with_visit(forbidden_by, finish)} forbids it, {wording.during(span, style: :mixed)}."
 }
+
+// One treatment at one visit is on both sides, which only an older library allows. The same
+// treatment at two visits has two gaps, and is an ordinary contradiction.
+fn is_self_contradiction(hold: Hold) -> Bool { hold.asked_by == hold.forbidden_by }
 
 fn with_visit(source: Source, this_finish: Moment) -> Text {
   if source.gap == 0 { return "{source.treatment} (this visit)" }
