@@ -53,9 +53,7 @@ fn within(db: State, treatment_id: Str) -> List<Clash> {
   found = contradictions.find(own)
   prove every it in found { it.to_do.written.contradicts(it.to_avoid.written) }
   prove if not found.is_empty() {
-    own.has(found[0].to_do)
-      and own.has(found[0].to_avoid)
-      and contradicts_itself(db, treatment_id)
+    own.has(found[0].to_do) and own.has(found[0].to_avoid) and contradicts_itself(db, treatment_id)
   }
 
   prove every a in own {

@@ -1,51 +1,19 @@
 // One contradiction, with what each ruling would put on the sheet.
 import calls
-import locale
 import widgets/toasts
 import ../../share/advice { Stance }
 import ../../share/lengths
 import ../../share/spans { Span, minutes_per_day, minutes_per_hour }
-import ../../share/visits { Gap, Order }
+import ../../share/visits { Gap }
 import ../../share/wording { Style }
 import ../../src/previews { Preview }
-import ../../src/rulings { Case, LastRuling, Side }
-import ../../src/sheets { Source }
+import ../../src/rulings { Case, Side }
+import ./case_wording {
+  circle_text, is_between_visits, name_of, ordered_sides, ranked_sides, ruling_text, sides_in,
+  title_of, visit_of,
+}
 import ./chart { Bar, Chart, StanceBadge }
 import ./layout { Field }
-
-// The winner and the loser of the last ruling.
-pub fn ranked_sides(case: Case) -> (Side, Side) {
-  if case.last_ruling?.winner is some(:do) {
-    (case.to_do, case.to_avoid)
-  } else {
-    (case.to_avoid, case.to_do)
-  }
-}
-
-pub fn is_between_visits(case: Case) -> Bool { case.question.about.order != :one_visit }
-
-// The sides of the earlier visit and of the later one.
-pub fn ordered_sides(case: Case) -> (Side, Side) { sides_in(case, case.question.about.order) }
-
-fn sides_in(case: Case, order: Order) -> (Side, Side) {
-  if order is :avoid_first { (case.to_avoid, case.to_do) } else { (case.to_do, case.to_avoid) }
-}
-
-fn visit_of(case: Case, side: Side) -> Str? {
-  if not is_between_visits(case) { return none }
-  if side == ordered_sides(case).0 { "earlier visit" } else { "later visit" }
-}
-
-// Between visits, both sides may have the same treatment.
-pub fn name_of(case: Case, side: Side) -> Text {
-  if visit_of(case, side) is some(visit) { "{side.treatment} ({visit})" } else { side.treatment }
-}
-
-pub fn title_of(case: Case) -> Text {
-  (first, second) = ordered_sides(case)
-  joiner = if is_between_visits(case) { ", then " } else { " and " }
-  "{case.to_do.instruction.activity}: {first.treatment}{joiner}{second.treatment}"
-}
 
 fn style_of(case: Case) -> Style {
   if is_between_visits(case) { :mixed } else { :one_unit }
@@ -170,7 +138,7 @@ view SameWay(case: Case, edit is_ticked: Bool) {
         <li>
           <span>"{first.treatment}, then {second.treatment}"</span>
           if other.last_ruling is some(last) {
-            winner = if last.winner is :do { case.to_do } else { case.to_avoid }
+            (winner, _) = ranked_sides(case, last)
             <small class="muted">
               if other.is_reopened { "Reopened by an edit. " }
               "{ruling_text(last, winner.treatment)} The tick replaces that ruling."
@@ -273,25 +241,9 @@ view History(case: Case) {
         }
         else => {}
       }
-      {ruling_text(last, name_of(case, ranked_sides(case).0))}
+      {ruling_text(last, name_of(case, ranked_sides(case, last).0))}
     </p>
   </div>
-}
-
-fn ruling_text(last: LastRuling, winner: Str) -> Text {
-  reason = if last.reason.is_empty() { "" } else { " “{last.reason}”" }
-  "{last.dentist} ruled for {winner} on {locale.moment_date(last.at)}.{reason}"
-}
-
-fn circle_text(circle: [Source]) -> Text {
-  spans_visits = circle.any(it => it.gap > 0)
-  names: List<Text> = circle.map(it => if spans_visits {
-    "{it.treatment} ({wording.visit(it.gap)})"
-  } else {
-    it.treatment
-  })
-
-  "{names.join(" beats ")} beats {names[0]}"
 }
 
 view Choice(case: Case, side: Side, preview: Preview?) {

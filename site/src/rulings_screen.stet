@@ -11,7 +11,8 @@ import ../../share/names
 import ../../share/wording
 import ../../src/requests
 import ../../src/rulings { Case, Side }
-import ./case_form { CaseForm, SelfContradiction, name_of, ordered_sides, ranked_sides, title_of }
+import ./case_form { CaseForm, SelfContradiction }
+import ./case_wording { is_between_visits, name_of, ordered_sides, ranked_sides, title_of }
 import ./chart { StanceBadge }
 import ./layout { Shell }
 
@@ -118,7 +119,7 @@ SettledRow is fields.Fields
 
 fn settled_row(case: Case) -> SettledRow? {
   last = try case.last_ruling
-  (winner, loser) = ranked_sides(case)
+  (winner, loser) = ranked_sides(case, last)
   SettledRow {
     id: case.id,
     activity: winner.instruction.activity,
@@ -189,7 +190,8 @@ fn between_row(case: Case, is_awaited: Bool) -> BetweenRow {
     later: side_text(later),
     ruling: match case.status {
       _ if is_awaited => "A patient is waiting"
-      :settled => "{name_of(case, ranked_sides(case).0)} wins"
+      :settled if case.last_ruling is some(last) =>
+        "{name_of(case, ranked_sides(case, last).0)} wins"
       :reopened => "Reopened"
       else => "No ruling"
     },
@@ -213,7 +215,7 @@ fn side_text(side: Side) -> Text {
 // There are far more of these than of the others, so they're only fetched while they're shown.
 view BetweenTable(awaited: [Case]) {
   live listed = Server.rulings.between_visits()
-  live urgent = awaited.filter(case_form.is_between_visits)
+  live urgent = awaited.filter(is_between_visits)
   live urgent_ids = Set.of(@urgent.map(it => it.id))
   live cases = @urgent + (@listed else []).filter(it => not @urgent_ids.has(it.id))
   live columns = [
