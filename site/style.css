@@ -16,6 +16,7 @@ h1, h2, h3, p, small { overflow-wrap: anywhere }
 .row-link { font-weight: 600 }
 .disputes { margin-top: .3rem }
 .when { display: grid; grid-template-columns: minmax(0, 6fr) minmax(0, 5fr); gap: .5rem }
+.outcome { display: flex; align-items: center; gap: .5rem }
 .search { max-width: 20rem }
 dialog.roomy { width: 52rem }
 .brand .tooth { color: var(--primary-text); fill: var(--tint) }

@@ -1,32 +1,15 @@
-// One contradiction, with what each ruling would put on the sheet.
+// The form in which a dentist rules on one contradiction.
 import calls
 import widgets/toasts
-import ../../share/advice { Stance }
-import ../../share/lengths
-import ../../share/spans { Span, minutes_per_day, minutes_per_hour }
-import ../../share/visits { Gap }
-import ../../share/wording { Style }
-import ../../src/previews { Preview }
-import ../../src/rulings { Case, Side }
+import ../../share/wording
+import ../../src/rulings { Case }
+import ./case_previews { Choices }
 import ./case_wording {
   circle_text, is_between_visits, name_of, ordered_sides, ranked_sides, ruling_text, sides_in,
-  title_of, visit_of,
+  title_of,
 }
-import ./chart { Bar, Chart, StanceBadge }
+import ./chart { StanceBadge }
 import ./layout { Field }
-
-fn style_of(case: Case) -> Style {
-  if is_between_visits(case) { :mixed } else { :one_unit }
-}
-
-// What's left of each side's instruction, when their visits are this far apart.
-fn bars_of(case: Case, gap: Gap) -> List<Bar> {
-  (do_gap, avoid_gap) = case.question.about.order.gaps(gap)
-  [(case.to_do, do_gap), (case.to_avoid, avoid_gap)].filter_map(((side, own_gap)) => {
-    left = try side.instruction.after(own_gap)
-    Bar { label: name_of(case, side), stance: side.instruction.stance, span: left.span }
-  })
-}
 
 pub view CaseForm(case: Case, is_urgent: Bool = false, children: view(), on.done) {
   live decision = calls.deciding_on(case.question)
@@ -35,13 +18,15 @@ pub view CaseForm(case: Case, is_urgent: Bool = false, children: view(), on.done
   live replacing = calls.deciding_on(case.other_orders.map(it => it.slot))
   var is_ticked = false
 
-  // A circle keeps this form on the screen. The reason's field starts over at each of its saves, or
-  // else it would no longer follow the saved one.
-  var saves = 0
-  var gap: Gap = case.gap
-  live choices = Server.previews.choices(
-    case.to_do.instruction.id, case.to_avoid.instruction.id, case.question.about.order, @gap,
-  )
+  // The reason's field starts over whenever this changes.
+  var resets = 0
+
+  // A circle keeps this form on the screen after a save or a Take back. A reason that had been
+  // typed would then no longer follow the saved one.
+  fn reset() {
+    @is_ticked = false
+    @resets += 1
+  }
 
   <form
     class="case"
@@ -54,8 +39,7 @@ pub view CaseForm(case: Case, is_urgent: Bool = false, children: view(), on.done
         1
       }
 
-      @is_ticked = false
-      @saves += 1
+      reset()
       toasts.show(
         if count == 1 { "Your ruling is saved." } else { "{count} rulings are saved." },
         kind: :success,
@@ -73,26 +57,11 @@ pub view CaseForm(case: Case, is_urgent: Bool = false, children: view(), on.done
       }
     </Heading>
     <History case={case}/>
-    if is_between_visits(case) {
-      <GapFields first={@gap} on.gap={@gap = value}/>
-      <AtGap case={case} gap={@gap}/>
-    } else {
-      <Chart bars={bars_of(case, 0)}/>
-    }
-    <div class="sides" role="radiogroup" aria-label="Which wins?">
-      <Choice case={case} side={case.to_do} preview={@choices?.if_do_wins}/>
-      <Choice case={case} side={case.to_avoid} preview={@choices?.if_avoid_wins}/>
-    </div>
-    <small class="muted">
-      {
-        @choices.failure?.message
-          else "That's for a sheet of just these two. Other treatments aren't counted."
-      }
-    </small>
+    <Choices case={case}/>
     <SameWay case={case} is_ticked={edit @is_ticked}/>
     <div class="verdict">
       <Field
-        key={@saves}
+        key={@resets}
         label="Reason"
         name="reason"
         value={case.last_ruling?.reason else ""}
@@ -105,8 +74,7 @@ pub view CaseForm(case: Case, is_urgent: Bool = false, children: view(), on.done
           type="button"
           on.click={
             await Server.rulings.retract(@decision.seen)
-            @is_ticked = false
-            @saves += 1
+            reset()
             await on.done()
           }
         >
@@ -148,55 +116,6 @@ view SameWay(case: Case, edit is_ticked: Bool) {
       }
     </ul>
   </div>
-}
-
-// The gap is only for the preview, so it's never kept, and Enter doesn't save the ruling. It's 0
-// while what's typed isn't a length.
-view GapFields(first: Gap, on.gap: Gap) {
-  var days = "{lengths.mixed(first)[0].amount}"
-  var hours = "{lengths.mixed(first)[1].amount}"
-  var minutes = "{lengths.mixed(first)[2].amount}"
-
-  <div
-    class="gap"
-    role="group"
-    aria-label="Gap between the visits"
-    data-never-store=""
-    on.input={on.gap(typed_gap(@days, @hours, @minutes) else 0)}
-    on.keydown.enter.prevent={}
-  >
-    <strong>"Preview at a gap of"</strong>
-    <Field label="Days" inputmode="numeric" autocomplete="off" value={edit @days}/>
-    <Field label="Hours" inputmode="numeric" autocomplete="off" value={edit @hours}/>
-    <Field label="Minutes" inputmode="numeric" autocomplete="off" value={edit @minutes}/>
-  </div>
-}
-
-fn typed_gap(days: Str, hours: Str, minutes: Str) -> Gap? {
-  var total = 0
-  for (typed, length) in [(days, minutes_per_day), (hours, minutes_per_hour), (minutes, 1)] {
-    if typed.is_blank() { continue }
-    amount = try Gap.of(try typed.trim().to_int())
-    total = try total.checked_add(try amount.checked_mul(length))
-  }
-
-  total
-}
-
-view AtGap(case: Case, gap: Gap) {
-  live bars = bars_of(case, gap)
-
-  if gap == 0 { return }
-  <p class="at-gap">
-    "At a gap of {wording.gap_length(gap)}, "
-    if @bars is [a, b] and a.span.shared_with(b.span) is some(span) {
-      "they disagree {wording.during(span, style: :mixed)}."
-    } else {
-      "they don't disagree."
-    }
-    " Times count from the later visit."
-  </p>
-  <Chart bars={@bars} style={:mixed} start="the later visit"/>
 }
 
 pub view SelfContradiction(case: Case, is_urgent: Bool) {
@@ -244,65 +163,4 @@ view History(case: Case) {
       {ruling_text(last, name_of(case, ranked_sides(case, last).0))}
     </p>
   </div>
-}
-
-view Choice(case: Case, side: Side, preview: Preview?) {
-  live instruction = side.instruction
-  live is_one_treatment = case.to_do.treatment == case.to_avoid.treatment
-  live name = if @is_one_treatment { name_of(case, side) } else { side.treatment }
-
-  <label class="choice">
-    <input
-      type="radio"
-      name="winner"
-      value={@instruction.stance.name}
-      aria-label="{@name} wins"
-      required
-    />
-    <span class="about">
-      <span class="row">
-        <strong>"{side.treatment} wins"</strong>
-        if visit_of(case, side) is some(visit) { <span class="badge">{visit}</span> }
-        if side.is_draft { <span class="badge">"Draft"</span> }
-        <a
-          class="end"
-          href="/treatments/{@instruction.treatment_id}"
-          aria-label="Edit {side.treatment}"
-        >
-          "Edit"
-        </a>
-      </span>
-      if not @instruction.note.is_empty() { <small class="note">"“{@instruction.note}”"</small> }
-      if side.as_ruled is some(was) {
-        <small class="was note">
-          "Before the edit: {was.stance.label} “{was.activity}” {wording.during(was.span)}. {was.note}"
-        </small>
-      }
-      <small class="outcome-title">"Together they will say"</small>
-      if preview is some(known) {
-        for i, (stance, span) in in_order(known) key i {
-          <span class="outcome">
-            if stance is some(settled) {
-              <StanceBadge stance={settled}/>
-            } else {
-              <span class="badge warning">"Still to settle"</span>
-            }
-            " {wording.during(span, style: style_of(case))}"
-          </span>
-        }
-      } else {
-        <span class="muted">"Not worked out yet"</span>
-      }
-    </span>
-  </label>
-}
-
-// Hours that are still to settle have no stance.
-fn in_order(preview: Preview) -> List<(Stance?, Span)> {
-  var stretches = List<(Stance?, Span)>()
-  for span in preview.to_do { stretches.push((:do, span)) }
-  for span in preview.to_avoid { stretches.push((:avoid, span)) }
-  for span in preview.to_settle { stretches.push((none, span)) }
-
-  stretches.sorted_by(it => it.1.from)
 }
