@@ -1,6 +1,8 @@
 // Whether the page may have missed a change. Stet's notice of that can be dismissed, on any screen,
 // and doesn't come back. So it's remembered here until the desk has checked with the server.
 import notices
+import ../../src/sheets { Outcome }
+import ./desk
 
 pub var is_lost = false
 
@@ -13,4 +15,16 @@ task remember_notice {
 }
 
 pub fn mark_lost() { @is_lost = true }
-pub fn mark_caught_up() { @is_lost = @has_notice }
+
+// The desk has caught up once the server gives the very answer that it has. This goes on asking
+// until its task is stopped.
+pub fn catch_up(on_screen: fn() -> Outcome?) {
+  loop {
+    Server.refresh()
+    latest: Outcome? = await Server.sheets.make(desk.treatment_ids, desk.earlier) catch _ { none }
+
+    // allow(stops-itself): all that's cut short is the sleep.
+    if latest is not none and latest == on_screen() { @is_lost = @has_notice }
+    await sleep(2s)
+  }
+}

@@ -1,25 +1,20 @@
 // The front desk, where a receptionist makes a sheet.
 import icons { Icon }
-import widgets/toasts
 import ../../src/practice { Letterhead }
 import ../../src/requests
-import ../../src/sheets { Outcome, Sheet }
+import ../../src/sheets { Sheet }
 import ../../src/treatments { Listed }
 import ./asking { AskButton, RequestList }
 import ./connection
 import ./desk
-import ./doubts
 import ./earlier_visits { EarlierVisitFields }
 import ./holds { HeldNotice }
 import ./layout { Shell }
 import ./paper { Paper }
 import ./picker { Picker }
 import ./printer
+import ./printing
 import ./steps
-
-// How many times a sheet has changed on the screen, or left it. This is outside the screen, since a
-// press of Print sheet goes on waiting after that has gone.
-var sheet_changes = 0
 
 view DeskScreen() at "/" in Shell {
   live listed = await Server.treatments.list()
@@ -30,38 +25,10 @@ view DeskScreen() at "/" in Shell {
   live is_ready =
     @outcome is some(:ready(_)) and desk.finished is not none and not connection.is_lost
 
-  // The desk has caught up once the server gives the very answer that it has.
   task catch_up {
     run while connection.is_lost and not Server.session_ended
 
-    loop {
-      Server.refresh()
-      latest: Outcome? = await Server.sheets.make(desk.treatment_ids, desk.earlier) catch _ { none }
-
-      // allow(stops-itself): all that's cut short is the sleep.
-      if latest is not none and latest == @outcome { connection.mark_caught_up() }
-      await sleep(2s)
-    }
-  }
-
-  // This screen may be behind, so the server has the last word before anything is printed.
-  fn print() {
-    shown: Outcome? = copy @outcome
-    changes_at_press = @sheet_changes
-    finished = desk.finished else return
-    if not await doubts.may_print(finished) { return }
-    latest = await Server.sheets.make(desk.treatment_ids, desk.earlier) catch error {
-      connection.mark_lost()
-      fail error
-    }
-
-    is_still_shown = latest == shown and latest == @outcome and @sheet_changes == changes_at_press
-    if latest is :ready(_) and is_still_shown { return printer.print_once() }
-    Server.refresh()
-    toasts.show(
-      "The sheet has just changed or left the screen, so it wasn't printed. Look at it again.",
-      kind: :warning,
-    )
+    await connection.catch_up(() => @outcome)
   }
 
   <title>"Aftercare sheet"</title>
@@ -72,7 +39,11 @@ view DeskScreen() at "/" in Shell {
     </hgroup>
     <div class="row">
       <button on.click={desk.start_over()}>"Next patient"</button>
-      <button class="primary" disabled={not @is_ready} on.click={await print()}>
+      <button
+        class="primary"
+        disabled={not @is_ready}
+        on.click={await printing.press(() => @outcome)}
+      >
         <Icon name={icons.printer}/>"Print sheet"
       </button>
     </div>
@@ -119,18 +90,7 @@ view DeskScreen() at "/" in Shell {
 }
 
 view WatchedPaper(sheet: Sheet, letterhead: Letterhead, finished: Moment) {
-  task count_changes {
-    run while not Server.session_ended
-    restart on sheet, letterhead, finished
-
-    on_exit(() => {
-      @sheet_changes += 1
-      printer.print_once.stop()
-    })
-
-    await sleep(forever)
-  }
-
+  <printing.Watch sheet={sheet} letterhead={letterhead} finished={finished}/>
   for visit in sheet.earlier if visit.has_ended {
     <p class="alert off-paper over" role="status">
       "The aftercare for {visit.treatments.join(" + ")}, finished {earlier_visits.finish_text(finished, visit.gap)}, has ended. It's left off this sheet."
