@@ -130,13 +130,13 @@ test "a visit whose aftercare has ended is named on the desk, and leaves no trac
     tab.click("Print sheet")
     alone = printout(tab)
     add_visit(tab, ["Tooth extraction"], "2027-02-22", "09:00")
-    expect read(tab, ".over") == [
+    expect read(tab, ".above-sheet") == [
       "The aftercare for Tooth extraction, finished Monday, February 22, 2027 at 9:00 AM, has ended. It's left off this sheet.",
     ]
 
     // This is the earliest year that a date field takes.
     add_visit(tab, ["Dental implant"], "1000-01-01", "09:00")
-    expect tab.count(css(".over")) == 2
+    expect tab.count(css(".above-sheet")) == 2
     tab.click("Print sheet")
     expect printout(tab) == alone and alone.starts_with("Your aftercare")
   })
