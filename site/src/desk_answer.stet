@@ -9,7 +9,7 @@ import ./desk
 import ./earlier_visits
 import ./holds { HeldNotice }
 import ./paper { Paper }
-import ./printing
+import ./print_button
 import ./steps
 
 // The desk's own reasons for having no sheet come before the server's answer. `failure` says why
@@ -31,7 +31,7 @@ pub view DeskAnswer(outcome: Outcome?, failure: Text?, letterhead: Letterhead, a
 view ServersAnswer(outcome: Outcome, letterhead: Letterhead, asked: [Listed]) {
   match outcome {
     :ready(sheet) => if desk.finished is some(finished) {
-      <printing.Watch sheet={sheet} letterhead={letterhead} finished={finished}/>
+      <print_button.Watch sheet={sheet} letterhead={letterhead} finished={finished}/>
       <EndedVisits sheet={sheet} finished={finished}/>
       <NotesToCheck sheet={sheet}/>
       <Paper sheet={sheet} letterhead={letterhead} finished={finished}/>

@@ -12,7 +12,7 @@ import ./earlier_visits { EarlierVisitFields }
 import ./layout { Shell }
 import ./picker { Picker }
 import ./printer
-import ./printing
+import ./print_button
 
 view DeskScreen() at "/" in Shell {
   live listed = await Server.treatments.list()
@@ -40,7 +40,7 @@ view DeskScreen() at "/" in Shell {
       <button
         class="primary"
         disabled={not @is_ready}
-        on.click={await printing.press(() => @outcome)}
+        on.click={await print_button.press(() => @outcome)}
       >
         <Icon name={icons.printer}/>"Print sheet"
       </button>
