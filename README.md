@@ -76,7 +76,7 @@ NOTES.md has the rules in full.
 ## What's proved
 `stet prove --thorough` shows that the following are true of every call that returns. It takes Stet's store, sign-in, transport and page runtime on trust. "The same activity" means one whose name the app takes to be the same, and which names those are is only tested.
 
-**The server's sheet is right,** whatever spellings and rulings are saved, and whatever gaps between visits it's told. Turning the desk's times into gaps is only tested.
+**The sheet that the server sends keeps these rules,** whatever spellings and rulings are saved, and whatever gaps between visits it's told. Turning the desk's times into gaps is only tested.
 - It never requires and forbids the same activity at once.
 - Overlapping restrictions become one. Each visit's instructions are on the sheet for all of their time that's left when this visit finishes, except while one that was ruled to beat it applies, and the sheet says nothing else.
 - Whenever a treatment of any visit still says something about an activity, so does the sheet, however the rulings fall.
@@ -87,7 +87,7 @@ NOTES.md has the rules in full.
 - If a contradiction in its hours holds it, reception is sent every unsettled pair and no other, with the right treatments, visits and hours.
 - The dentists are sent every unsettled pair within one visit, and all that hold up a waiting request of several visits. Saving a request, and finding the ones that are still waiting, are only tested. So is showing their pairs first and counting them in the menu.
 
-**The page turns that sheet into the right steps.** These proofs stop before anything is worded or drawn.
+**The page's steps follow that sheet.** These proofs stop before anything is worded or drawn.
 - Each stretch of doing or avoiding is given once, at its start, with its true end and just its own notes. No note is left out.
 - A stretch is marked for the caution exactly when it's for doing something, and has two different notes in the same minute. Two such notes never escape it by falling in different stretches. The activities for the desk's notice are just those that have a marked stretch.
 - The steps are in order of time. One says that something ends exactly when the sheet stops saying anything about that activity.
@@ -96,14 +96,14 @@ NOTES.md has the rules in full.
 - The page only prints, or lays a sheet out for paper, after the server has answered that press with a sheet. That it's the one on the screen, and that the styles keep it off the paper at other times, is only tested.
 - It only prints after that press has found the time within 60 whole minutes of the clock, or has got a yes. That it uses the sheet's own time and the device's clock for this, and asks the server after the yes, is only tested.
 
-**The server's preview of each choice of a ruling is right.**
+**The server's preview of each choice of a ruling follows the same rules as a sheet.**
 - It's made from all that the two treatments say about the activity, drafts or not, at one visit or at two with the gap that was asked for, and from the saved rulings with that choice in its place.
 - The hours of each contradiction that would be left unsettled are still to settle, and neither do nor avoid. The other hours have just the instructions that stand.
 - Where the two treatments have a sheet, the preview of their saved ruling, in that order and at that gap, has exactly that sheet's hours of doing and avoiding the activity, and nothing still to settle.
 
 **The list of pairs between visits** that the server sends has every ordered pair of instructions that would disagree at some gap, and none that wouldn't.
 
-**The server only changes the library as a dentist asked.** That a form sends what the dentist saw, chose and ticked is only tested.
+**The server keeps these rules when it changes the library.** That a form sends what the dentist saw, chose and ticked is only tested.
 - Editing an instruction reopens its rulings, even if it's then changed back.
 - A dentist can rule on a contradiction between two treatments or two visits, or take its ruling back, exactly when both instructions and any ruling on them are still as their form had them. The saved winner is the one that they chose, and without the tick no other ruling changes.
 - With the tick, the same instruction wins at one visit and in each order in which the two would disagree, and no other ruling changes. That they all get the reason, and the count in the message, are only tested.
